@@ -1,0 +1,39 @@
+# Notes
+
+## Open questions
+
+- **What if a paper expands into the region of a paper that has had the same puzzles?** Saving that
+  region would break the main rule after the fact, so it's refused. The editor lists the region
+  under "Moving into" instead, which keeps the two papers apart from then on. The puzzles that both
+  already have stay where they are, even for dates still to come.
+- **Can a confirmed puzzle be taken back?** We assume not, since the paper has seen its number and
+  may have set the page.
+- **When is a puzzle "printed elsewhere"?** We count it from when it's confirmed for another paper,
+  even if that date hasn't come yet.
+
+## Rules that must always hold
+
+Who may see and do what:
+
+- A visitor can only sign in or reset a password. Accounts come by invitation.
+- A client works for one paper. They order runs for it, cancel one that's still waiting, and see its
+  runs and their confirmed puzzle numbers.
+- A client never sees another paper's orders, nor the other papers, the catalog or a proposal.
+- An editor keeps the kinds, the catalog, the regions and the papers, and says which paper each
+  client works for. They see every run, and may order one on a paper's behalf.
+- Only an editor confirms or declines a run.
+- An admin is an editor who also gives out roles.
+
+Puzzles:
+
+- No puzzle goes to the same paper twice.
+- No puzzle goes to two papers that share a region, even when two runs are confirmed together, or a
+  paper's regions are edited later.
+- A date gets at most one puzzle, of the kind and the difficulty that were ordered for it.
+- A puzzle that has gone to a paper is never taken back, relabeled or deleted.
+- A fresh puzzle is only proposed when no eligible one that has gone elsewhere is left.
+- A date with no eligible puzzle stays unfilled, and both the editor and the client can see that.
+- The editor confirms exactly the puzzles that were on their screen, or nothing.
+- What a run asks for never changes once it's ordered.
+
+## Other rules
