@@ -2,9 +2,10 @@
 import calls { Edit }
 import unicode
 import server/backend { Staff, Tx, User }
-import ./state { Kind, KindName, Reserve, State }
+import ./records { Kind, Name, Reserve }
+import ./state { State }
 
-pub data KindDetails { name: KindName, reserve: Reserve }
+pub data KindDetails { name: Name, reserve: Reserve }
 pub data KindChoice { key id: Text, name: Text }
 
 // Clients need the names to order by. How the stock stands is only for editors.

@@ -1,25 +1,46 @@
 // What the server saves, and the rules that it follows. Rows are held in memory, and each change is
 // synced to a log on disk before the reply is sent.
+import time { Date }
 import server/members
+import server/private_rows { Private }
 import server/saved_state
 import server/store
+import ../share/ordering { Slot }
+import ./readership
+import ./records { Kind, Paper, Placement, Puzzle, Run }
 import ./roles { Role }
 
 // A form shows the message that follows each `where`.
 pub type UserName = Text
   where not it.is_blank() and it.char_count() <= 100, "Enter a name of up to 100 characters."
 
-pub type KindName = Text
-  where not it.is_blank() and it.char_count() <= 40, "Enter a name of up to 40 characters."
+// The paper's id and the run's number. Each paper's runs are numbered from 1, so that the numbers
+// say nothing about other papers' orders.
+pub type RunKey = (Text, Int)
 
-pub type Reserve = Int where 0 <= it <= 9_999, "Enter a number from 0 to 9,999."
+// The puzzle's number and the paper's id, so a paper has no room for the same puzzle twice.
+pub type PlacementKey = (Int, Text)
 
-// A kind is running low when fewer than `reserve` fresh puzzles are left at some difficulty.
-pub data Kind { name: KindName, reserve: Reserve }
+pub data PlacementIndexes { paper: store.Index<Text>, slot: store.Index<(Text, Int, Date)> }
 
+pub PlacementIndexes is store.Indexes<PlacementKey, Private<Placement>> {
+  fn add_keys(edit self, key: PlacementKey, stored: Private<Placement>) {
+    Placement { run_number, date } = stored.read_for_index(@slot)
+    @paper.add(key.1)
+    @slot.add_unique((key.1, run_number, date))  // A date gets at most one puzzle.
+  }
+}
+
+// The owner of a private row is its paper.
 pub type State {
   pub names: store.Table<Text, UserName> = store.Table(),  // by user id
+  pub employers: store.Table<Text, Text> = store.Table(),  // each client's paper, by user id
   pub kinds: store.Table<Text, Kind> = store.Table(),      // by id
+  pub puzzles: store.Table<Int, Puzzle> = store.Table(),   // by number
+  pub papers: store.Table<Text, Paper> = store.Table(),    // by id
+  pub runs: store.Table<RunKey, Private<Run>> = store.Table(),
+  pub placements: store.Table<PlacementKey, Private<Placement>, store.InMemory, PlacementIndexes> =
+    store.Table(),
 }
 
 pub State is store.Tables
@@ -45,15 +66,102 @@ pub State is saved_state.Stored {
   // This runs after every change, whichever mutation, job or sign-up made it. If a rule is broken,
   // nothing is saved. Each `proved require` shows that no mutation can break the rule above it.
   fn rules(before: State, after: State, edit tx: saved_state.Tx) {
-    State { names, kinds } = after
+    State { names, employers, kinds, puzzles, papers, runs, placements } = after
     is_editor = tx.role >= Role.editor.rank()
 
     only_own_name = names.all_changes(before.names, (user_id, _, _) => user_id == tx.user_id)
     tx.guard_rule("only an editor sets someone else's name", is_editor or only_own_name)
 
-    is_desk_untouched = kinds.all_changes(before.kinds, (_, _, _) => false)
+    is_desk_untouched = employers.all_changes(before.employers, (_, _, _) => false)
+      and kinds.all_changes(before.kinds, (_, _, _) => false)
+      and puzzles.all_changes(before.puzzles, (_, _, _) => false)
+      and papers.all_changes(before.papers, (_, _, _) => false)
+      and placements.all_changes(before.placements, (_, _, _) => false)
     kept_desk =
       tx.keeps_rule("only an editor keeps the desk's records", is_editor or is_desk_untouched)
     proved require kept_desk
+
+    only_own_orders = runs.all_changes(before.runs, (key, _, stored) => {
+      before.employers.get(tx.user_id) == key.0
+        and opened(stored)?.status is some(:waiting | :canceled)
+    })
+
+    kept_orders = tx.keeps_rule(
+      "a client only orders and cancels for their own paper",
+      is_editor or only_own_orders,
+    )
+    proved require kept_orders
+
+    is_decided_once = runs.all_changes(before.runs, (_, old_row, new_row) => {
+      old_run = opened(old_row) else return true
+      old_run.status is :waiting and opened(new_row)?.order == old_run.order
+    })
+
+    kept_decisions = tx.keeps_rule("a run is decided once, as it was ordered", is_decided_once)
+    proved require kept_decisions
+
+    is_history_fixed = placements.all_old_rows(before.placements, _ => false)
+    kept_history =
+      tx.keeps_rule("a confirmed puzzle is never taken back or moved", is_history_fixed)
+    proved require kept_history
+
+    are_labels_fixed = puzzles.all_changes(before.puzzles, (number, old_row, new_row) => {
+      placements.count_under(number) == 0
+        or old_row is none
+        or (old_row?.kind_id == new_row?.kind_id and old_row?.difficulty == new_row?.difficulty)
+    })
+
+    kept_labels =
+      tx.keeps_rule("a confirmed puzzle is never relabeled or deleted", are_labels_fixed)
+    proved require kept_labels
+
+    were_ordered = placements.all_changes(before.placements, (key, _, _) => after.was_ordered(key))
+    kept_ordered =
+      tx.keeps_rule("a date gets the kind and difficulty that were ordered", were_ordered)
+    proved require kept_ordered
   }
+
+  // These hold of all the rows, so a new release also tests them on the data that it starts with.
+  // The main rule takes two, since either a new placement or a paper's new region could break it.
+  fn invariants(before: State, after: State, edit checks: saved_state.Checks) {
+    State { papers, placements, .. } = after
+
+    is_placed_apart = placements.all_changes(before.placements, (key, _, _) => {
+      readership.is_kept_apart(after, key)
+    })
+
+    kept_placed =
+      checks.keeps_rule("no puzzle goes to two papers that share a region", is_placed_apart)
+    proved require kept_placed
+
+    stays_apart = papers.all_changes(before.papers, (paper_id, _, _) => {
+      readership.first_clash(after, paper_id) is none
+    })
+
+    kept_regions = checks.keeps_rule("papers with a puzzle in common share no region", stays_apart)
+    proved require kept_regions
+
+    // A start has an empty `before`. Testing every row then gives the proof below its footing.
+    starts_apart = before.placements.size() > 0 or readership.are_all_kept_apart(after)
+    checks.guard_rule("no saved puzzle is at two papers that share a region", starts_apart)
+    proved require if readership.holds(before) and starts_apart and checks.have_passed() {
+      readership.holds(after)
+    }
+  }
+}
+
+// Whether a confirmed run asked for this puzzle's kind and difficulty on its date.
+fn State.was_ordered(self, key: PlacementKey) -> Bool {
+  puzzle = @puzzles.get(key.0) else return false
+  placement = opened(@placements.get(key)) else return false
+  run = opened(@runs.get((key.1, placement.run_number))) else return false
+  run.status is :confirmed
+    and run.order.kind_id == puzzle.kind_id
+    and run.order.slots.has(Slot { date: placement.date, difficulty: puzzle.difficulty })
+}
+
+// Looks inside any paper's row. A claim in main.stet says that only the rules get here.
+fn opened<T: Copy + Owned>(stored: Private<T>?) -> T? {
+  row = try stored
+  copy try row.read(private_rows.read_as(row.owner))
 }

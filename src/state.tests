@@ -1,15 +1,48 @@
 // These tests break each rule on purpose. The mutations never do, so nothing else would notice if a
 // rule were weakened or removed.
+import ./records { Order, RunStatus }
 
+const monday = Date { year: 2027, month: 3, day: 8 }
+const tuesday = Date { year: 2027, month: 3, day: 9 }
+const easy_sudoku = Puzzle { kind_id: "sudoku", difficulty: :easy }
+
+// The Post and the Bay share Chiba. Each paper has a confirmed run and a waiting one, puzzle 1 has
+// gone to the Post, and Ann works there.
 fn sample_state() -> State {
   var db = State {}
   db.kinds.insert("sudoku", Kind { name: "Sudoku", reserve: 5 })
+  for number in [1, 2] { db.puzzles.insert(number, easy_sudoku) }
+  db.puzzles.insert(3, Puzzle { kind_id: "sudoku", difficulty: :hard })
+  db.puzzles.insert(4, Puzzle { kind_id: "kakuro", difficulty: :easy })
+  set_regions(edit db, "post", ["Tokyo", "Chiba"])
+  set_regions(edit db, "bay", ["Ibaraki", "Chiba"])
+  set_regions(edit db, "north", ["Hokkaido"])
+  for paper_id in db.papers.all().keys() {
+    set_run(edit db, paper_id, 1, :confirmed)
+    set_run(edit db, paper_id, 2, :waiting)
+  }
+
+  place(edit db, 1, "post")
+  db.employers.insert("ann", "post")
   db
 }
 
+fn set_regions(edit db: State, paper_id: Str, regions: List<Text>) {
+  db.papers.put(paper_id, Paper { name: "A paper", regions })
+}
+
+fn set_run(edit db: State, paper_id: Str, number: Int, status: RunStatus, kind_id: Str = "sudoku") {
+  slots = [monday, tuesday].map(date => Slot { date, difficulty: :easy })
+  order = Order { kind_id, slots, note: "", placed_by: "ann", placed_at: Moment.epoch() }
+  db.runs.put((paper_id, number), Private(paper_id, Run { order, status }))
+}
+
+fn place(edit db: State, number: Int, paper_id: Str, date: Date = monday, run_number: Int = 1) {
+  db.placements.put((number, paper_id), Private(paper_id, Placement { run_number, date }))
+}
+
 // Returns the name of the rule that Ann would break by making this edit, or "" if there's none.
-fn broken_by(role: Role, make_edit: fn(edit State)) -> Text {
-  before = sample_state()
+fn broken_by(role: Role, before: State = sample_state(), make_edit: fn(edit State)) -> Text {
   var after = copy before, tx = saved_state.fake_tx("ann", Moment.epoch(), role.rank())
   make_edit(edit after)
   saved_state.run_rules(before, after, edit tx)
@@ -26,4 +59,69 @@ test "only an editor keeps the desk's records" {
   kakuro = Kind { name: "Kakuro", reserve: 5 }
   expect broken_by(:editor, db => db.kinds.put("kakuro", kakuro)) == ""
   expect broken_by(:client, db => db.kinds.put("kakuro", kakuro)).contains("only an editor")
+  expect broken_by(:client, db => db.employers.put("ann", "bay")).contains("only an editor")
+  expect broken_by(:client, db => db.puzzles.remove(2)).contains("only an editor")
+  expect broken_by(:client, db => set_regions(edit db, "post", [])).contains("only an editor")
+  expect broken_by(:client, db => place(edit db, 2, "post", tuesday)).contains("only an editor")
+}
+
+test "a client only orders and cancels for their own paper" {
+  expect broken_by(:client, db => set_run(edit db, "post", 3, :waiting)) == ""
+  expect broken_by(:client, db => set_run(edit db, "post", 2, :canceled)) == ""
+  expect broken_by(:client, db => set_run(edit db, "bay", 3, :waiting)).contains("own paper")
+  expect broken_by(:client, db => set_run(edit db, "bay", 2, :canceled)).contains("own paper")
+  expect broken_by(:client, db => set_run(edit db, "post", 2, :confirmed)).contains("own paper")
+}
+
+test "a run is decided once, as it was ordered" {
+  expect broken_by(:editor, db => set_run(edit db, "post", 2, :declined)) == ""
+  expect broken_by(:editor, db => set_run(edit db, "post", 1, :canceled)).contains("decided once")
+  expect broken_by(:editor, db => set_run(edit db, "post", 2, :waiting, "kakuro"))
+    .contains("decided once")
+  expect broken_by(:editor, db => db.runs.remove(("post", 2))).contains("decided once")
+}
+
+test "a confirmed puzzle can't be taken back, or sent to the same paper for another date" {
+  expect broken_by(:editor, db => db.placements.remove((1, "post"))).contains("taken back")
+  expect broken_by(:editor, db => place(edit db, 1, "post", tuesday)).contains("taken back")
+}
+
+test "a confirmed puzzle can be retired, but not relabeled or deleted" {
+  retired = Puzzle { ..easy_sudoku, is_retired: true }
+  relabeled =
+    each(Puzzle { ..easy_sudoku, difficulty: :hard }, Puzzle { ..easy_sudoku, kind_id: "kakuro" })
+  expect broken_by(:editor, db => db.puzzles.put(1, retired)) == ""
+  expect broken_by(:editor, db => db.puzzles.put(2, relabeled)) == ""
+  expect broken_by(:editor, db => db.puzzles.put(1, relabeled)).contains("relabeled")
+  expect broken_by(:editor, db => db.puzzles.remove(1)).contains("relabeled")
+}
+
+test "a date gets the kind and difficulty that a confirmed run ordered" {
+  sunday = Date { year: 2027, month: 3, day: 7 }
+  unsuitable = each(3, 4, 99)
+  expect broken_by(:editor, db => place(edit db, unsuitable, "bay")).contains("were ordered")
+  expect broken_by(:editor, db => place(edit db, 2, "bay", sunday)).contains("were ordered")
+  expect broken_by(:editor, db => place(edit db, 2, "bay", run_number: 2)).contains("were ordered")
+}
+
+test "no puzzle goes to two papers that share a region" {
+  expect broken_by(:editor, db => place(edit db, 1, "north")) == ""
+  expect broken_by(:editor, db => place(edit db, 1, "bay")).contains("share a region")
+
+  both_at_once = broken_by(:editor, db => {
+    place(edit db, 2, "post", tuesday)
+    place(edit db, 2, "bay")
+  })
+
+  expect both_at_once.contains("share a region")
+}
+
+test "papers with a puzzle in common can't come to share a region" {
+  expect broken_by(:editor, db => set_regions(edit db, "north", ["Tokyo"])) == ""
+
+  var before = sample_state()
+  place(edit before, 1, "north")
+  expanding =
+    broken_by(:editor, before: before, db => set_regions(edit db, "north", ["Hokkaido", "Tokyo"]))
+  expect expanding.contains("share no region")
 }

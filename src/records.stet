@@ -1,0 +1,30 @@
+// The rows that the server saves. A form shows the message that follows each `where`.
+import time { Date }
+import ../share/ordering { Difficulty, Slot }
+
+pub type Name = Text
+  where not it.is_blank() and it.char_count() <= 60, "Enter a name of up to 60 characters."
+
+pub type Note = Text where it.char_count() <= 500, "Keep it to 500 characters."
+pub type Reserve = Int where 0 <= it <= 9_999, "Enter a number from 0 to 9,999."
+
+// A kind is running low when fewer than `reserve` fresh puzzles are left at some difficulty.
+pub data Kind { name: Name, reserve: Reserve }
+
+// A retired puzzle goes to no more papers.
+pub data Puzzle { kind_id: Text, difficulty: Difficulty, is_retired: Bool = false }
+
+// The regions that a paper is `moving_into` count as its own for every puzzle from now on, but not
+// for those that it has already had.
+pub data Paper { name: Name, regions: List<Text>, moving_into: List<Text> = [] }
+
+pub type RunStatus = waiting | confirmed | declined | canceled
+
+// What a paper asked for, which never changes.
+pub data Order { kind_id: Text, slots: List<Slot>, note: Note, placed_by: Text, placed_at: Moment }
+
+// `reason` is why the editor declined it.
+pub data Run { order: Order, status: RunStatus = :waiting, reason: Note = "" }
+
+// Says which of a paper's dates a puzzle was confirmed for.
+pub data Placement { run_number: Int, date: Date }
