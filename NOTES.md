@@ -37,3 +37,7 @@ Puzzles:
 - What a run asks for never changes once it's ordered.
 
 ## Other rules
+
+- A puzzle's number is unique across all kinds. A batch of up to 1,000 is added whole or not at all.
+- A retired puzzle is never proposed again, and stays on the dates that already have it.
+- Two kinds can't have the same name. A kind can be renamed, but not deleted.

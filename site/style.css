@@ -21,6 +21,15 @@ h2 { font-size: 1.3rem }
 .short-form { max-width: 28rem }
 .form-dialog { width: 32rem }
 
+/* Difficulties */
+.easy { --ink: var(--success); --tint: var(--success-soft) }
+.medium { --ink: var(--primary-text); --tint: var(--selected) }
+.hard { --ink: light-dark(#7b3fa0, #d2a8f0); --tint: light-dark(#f5edfb, #33233f) }
+.difficulty { display: inline-flex; align-items: center; gap: 0.4em; white-space: nowrap }
+.pips { display: inline-flex; gap: 2px }
+.pips i { width: 0.55em; height: 0.55em; border: 1px solid var(--ink); print-color-adjust: exact }
+.pips .on { background: var(--ink) }
+
 /* Signing in */
 .doorstep { max-width: 30rem; padding-top: 10vh }
 .masthead { display: grid; justify-items: center; gap: 0.5rem; text-align: center }

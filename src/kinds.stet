@@ -33,7 +33,11 @@ export mutation update(
 }
 
 pub fn find(db: State, id: Str) -> Kind {
-  db.kinds.get(id) else fail calls.not_found("That kind of puzzle is no longer offered.")
+  db.kinds.get(id) else fail calls.not_found("There's no such kind of puzzle.")
+}
+
+pub fn name_of(db: State, id: Str) -> Text {
+  db.kinds.get(id)?.name else panic("a kind is never deleted")
 }
 
 fn save(edit db: State, id: Str, details: KindDetails) {

@@ -1,9 +1,11 @@
 // The page. Each screen is a view with an address, in one of the files that's imported here.
 import calls { CallError }
-import ./layout { Doorstep }
 import ./account_screen
+import ./catalog_screen
 import ./home_screen
+import ./layout { Doorstep }
 import ./people_screen
+import ./puzzle_screen
 import ./reset_screens
 import ./sign_in { SignInForm }
 import ./stock_screen

@@ -42,6 +42,7 @@ pub view Shell(children: view()) in Layout {
       <a class="brand" href="/"><Logo/>"Puzzles for the Papers"</a>
       <nav>
         if @profile.is_editor {
+          <NavLink section="catalog"><Icon name={icons.puzzle}/>"Catalog"</NavLink>
           <NavLink section="stock"><Icon name={icons.layers}/>"Stock"</NavLink>
           <NavLink section="people"><Icon name={icons.users}/>"People"</NavLink>
         }

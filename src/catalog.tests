@@ -1,0 +1,70 @@
+import test_tabs { css }
+import server/scenarios { TestClient }
+import ./account { signed_in }
+import ./kinds { add_kind }
+import ./main { play }
+
+pub fn add_puzzles(editor: TestClient, numbers: Str, kind_id: Str, difficulty: Difficulty) {
+  _ = editor.send(Server.catalog.add(numbers, Labels { kind_id, difficulty }))
+}
+
+test "an editor catalogs a batch, and none of one that repeats a number" with scenarios, test_tabs {
+  play(() => {
+    editor = signed_in("admin")
+    _ = (add_kind(editor, "Kakuro"), add_kind(editor, "Sudoku"))
+    tab = editor.open_tab("/catalog")
+    for numbers in ["101-102", "99-101"] {
+      tab.click("Add puzzles")
+      tab.type("Numbers", numbers)
+      tab.type("Kind of puzzle", "Sudoku")
+      tab.type("How hard", "Hard")
+      tab.click("Add to catalog")
+    }
+
+    expect tab.is_visible("No. 101 is already in the catalog.")
+    tab.click("Cancel")
+    expect tab.texts(css("td")).join(" ")
+      == "No. 102 Sudoku Hard Fresh 0 No. 101 Sudoku Hard Fresh 0"
+  })
+}
+
+test "the catalog is searched, filtered, sorted and paged" with scenarios {
+  play(() => {
+    editor = signed_in("admin")
+    (kakuro, sudoku) = (add_kind(editor, "Kakuro"), add_kind(editor, "Sudoku"))
+    add_puzzles(editor, "1-2", sudoku, :hard)
+    add_puzzles(editor, "3", sudoku, :easy)
+    add_puzzles(editor, "14", kakuro, :medium)
+    editor.send(Server.catalog.set_retired(2, true))
+
+    expect numbers_for(editor, Query {}) == [14, 3, 2, 1]
+    expect numbers_for(editor, Query { search: "sud 1" }) == [1]
+    expect numbers_for(editor, Query { filter: "kind:{kakuro}" }) == [14]
+    expect numbers_for(editor, Query { filter: "difficulty:hard,standing:fresh" }) == [1]
+    expect numbers_for(editor, Query { sort: "difficulty" }) == [3, 14, 1, 2]
+    expect numbers_for(editor, Query { sort: "kind", page: 2, page_size: 2 }) == [2, 3]
+  })
+}
+
+fn numbers_for(editor: TestClient, query: Query) -> List<Int> {
+  editor.send(Server.catalog.list(query)).rows.map(row => row.number)
+}
+
+test "an editor corrects a fresh puzzle, retires it and deletes it" with scenarios, test_tabs {
+  play(() => {
+    editor = signed_in("admin")
+    add_puzzles(editor, "7", add_kind(editor, "Sudoku"), :easy)
+    _ = add_kind(editor, "Kakuro")
+    tab = editor.open_tab("/catalog/7")
+    tab.click("Correct")
+    tab.type("Kind of puzzle", "Kakuro")
+    tab.type("How hard", "Medium")
+    tab.click("Save")
+    expect tab.is_visible("Kakuro No. 7") and tab.is_visible("Medium")
+    tab.click("Retire")
+    expect tab.is_visible("Retired")
+    tab.click("Delete")
+    tab.click("Delete it")
+    expect tab.is_visible("No puzzles have been cataloged yet.")
+  })
+}
