@@ -41,3 +41,7 @@ Puzzles:
 - A puzzle's number is unique across all kinds. A batch of up to 1,000 is added whole or not at all.
 - A retired puzzle is never proposed again, and stays on the dates that already have it.
 - Two kinds can't have the same name. A kind can be renamed, but not deleted.
+- The regions are Japan's 47 prefectures, and any abroad that an editor adds. Those mustn't overlap,
+  which the app can't check. One can't be removed while a paper lists it.
+- A paper has a name of its own and at least one region, and can't be deleted. Once it leaves a
+  region, its old puzzles may go to the other papers there.

@@ -54,7 +54,8 @@ fn set_up_users(name: Str) -> Customer {
     people: [user],
     staff: [copy admin, copy clerk],  // They may see every user's data.
     staff_only: [
-      "/_calls/catalog/*", "/_calls/people/*", "/_calls/kinds/add", "/_calls/kinds/update",
+      "/_calls/catalog/*", "/_calls/papers/*", "/_calls/people/*", "/_calls/regions/*",
+      "/_calls/kinds/add", "/_calls/kinds/update",
     ],
     refused: [(signed_out, "/_calls/account/profile"), (clerk, only_for_admins)],
     leavers: [(leaver, admin.new_call(Server.people.set_disabled(leaver_id, true)))],

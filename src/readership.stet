@@ -26,7 +26,7 @@ spec fn circulates_in(db: State, paper_id: Text, region: Text) -> Bool {
 
 pub proof fn holds_on_a_new_server() { claim holds(State {}) }
 
-fn share_a_region(db: State, one_id: Text, other_id: Text) -> Bool {
+pub fn share_a_region(db: State, one_id: Text, other_id: Text) -> Bool {
   claim result == overlap(db, one_id, other_id)
 
   one = db.papers.get(one_id) else return false

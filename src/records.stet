@@ -6,6 +6,7 @@ pub type Name = Text
   where not it.is_blank() and it.char_count() <= 60, "Enter a name of up to 60 characters."
 
 pub type Note = Text where it.char_count() <= 500, "Keep it to 500 characters."
+pub type Regions = List<Text> where not it.is_empty(), "Choose at least one region."
 pub type Reserve = Int where 0 <= it <= 9_999, "Enter a number from 0 to 9,999."
 
 // A kind is running low when fewer than `reserve` fresh puzzles are left at some difficulty.
@@ -16,7 +17,15 @@ pub data Puzzle { kind_id: Text, difficulty: Difficulty, is_retired: Bool = fals
 
 // The regions that a paper is `moving_into` count as its own for every puzzle from now on, but not
 // for those that it has already had.
-pub data Paper { name: Name, regions: List<Text>, moving_into: List<Text> = [] }
+pub data Paper { name: Name, regions: Regions, moving_into: List<Text> = [] }
+
+pub fn Paper.reaches(self, region: Text) -> Bool {
+  @regions.has(region) or @moving_into.has(region)
+}
+
+pub fn Paper.shared_with(self, other: Paper) -> List<Text> {
+  (@regions + @moving_into).filter(region => other.reaches(region))
+}
 
 pub type RunStatus = waiting | confirmed | declined | canceled
 

@@ -33,11 +33,12 @@ pub PlacementIndexes is store.Indexes<PlacementKey, Private<Placement>> {
 
 // The owner of a private row is its paper.
 pub type State {
-  pub names: store.Table<Text, UserName> = store.Table(),  // by user id
-  pub employers: store.Table<Text, Text> = store.Table(),  // each client's paper, by user id
-  pub kinds: store.Table<Text, Kind> = store.Table(),      // by id
-  pub puzzles: store.Table<Int, Puzzle> = store.Table(),   // by number
-  pub papers: store.Table<Text, Paper> = store.Table(),    // by id
+  pub names: store.Table<Text, UserName> = store.Table(),       // by user id
+  pub employers: store.Table<Text, Text> = store.Table(),       // each client's paper, by user id
+  pub kinds: store.Table<Text, Kind> = store.Table(),           // by id
+  pub puzzles: store.Table<Int, Puzzle> = store.Table(),        // by number
+  pub regions_abroad: store.Table<Text, Text> = store.Table(),  // names, by `unicode.name_key`
+  pub papers: store.Table<Text, Paper> = store.Table(),         // by id
   pub runs: store.Table<RunKey, Private<Run>> = store.Table(),
   pub placements: store.Table<PlacementKey, Private<Placement>, store.InMemory, PlacementIndexes> =
     store.Table(),
@@ -66,7 +67,7 @@ pub State is saved_state.Stored {
   // This runs after every change, whichever mutation, job or sign-up made it. If a rule is broken,
   // nothing is saved. Each `proved require` shows that no mutation can break the rule above it.
   fn rules(before: State, after: State, edit tx: saved_state.Tx) {
-    State { names, employers, kinds, puzzles, papers, runs, placements } = after
+    State { names, employers, kinds, puzzles, regions_abroad, papers, runs, placements } = after
     is_editor = tx.role >= Role.editor.rank()
 
     only_own_name = names.all_changes(before.names, (user_id, _, _) => user_id == tx.user_id)
@@ -75,6 +76,7 @@ pub State is saved_state.Stored {
     is_desk_untouched = employers.all_changes(before.employers, (_, _, _) => false)
       and kinds.all_changes(before.kinds, (_, _, _) => false)
       and puzzles.all_changes(before.puzzles, (_, _, _) => false)
+      and regions_abroad.all_changes(before.regions_abroad, (_, _, _) => false)
       and papers.all_changes(before.papers, (_, _, _) => false)
       and placements.all_changes(before.placements, (_, _, _) => false)
     kept_desk =

@@ -61,7 +61,8 @@ test "only an editor keeps the desk's records" {
   expect broken_by(:client, db => db.kinds.put("kakuro", kakuro)).contains("only an editor")
   expect broken_by(:client, db => db.employers.put("ann", "bay")).contains("only an editor")
   expect broken_by(:client, db => db.puzzles.remove(2)).contains("only an editor")
-  expect broken_by(:client, db => set_regions(edit db, "post", [])).contains("only an editor")
+  expect broken_by(:client, db => set_regions(edit db, "post", ["Mie"])).contains("only an editor")
+  expect broken_by(:client, db => db.regions_abroad.put("guam", "Guam")).contains("only an editor")
   expect broken_by(:client, db => place(edit db, 2, "post", tuesday)).contains("only an editor")
 }
 

@@ -1,0 +1,95 @@
+// The client newspapers, and the regions where each circulates.
+import calls { Edit }
+import unicode
+import server/backend { Staff, Tx }
+import ./readership
+import ./records { Name, Paper, Regions }
+import ./regions
+import ./state { State }
+
+pub data PaperDetails { name: Name, regions: Regions, moving_into: List<Text> = [] }
+
+// Another paper that never gets the same puzzles, and the regions that are the reason.
+pub data Neighbor { key id: Text, name: Text, shared: List<Text> }
+
+pub data PaperProfile { key id: Text, details: PaperDetails, neighbors: List<Neighbor> }
+
+fn PaperDetails.new(paper: Paper) -> PaperDetails {
+  PaperDetails { name: paper.name, regions: paper.regions, moving_into: paper.moving_into }
+}
+
+fn PaperProfile.new(db: State, id: Text, paper: Paper) -> PaperProfile {
+  var neighbors = List<Neighbor>()
+  for (other_id, other) in db.papers.all().to_list() {
+    shared = paper.shared_with(other)
+    if other_id != id and not shared.is_empty() {
+      neighbors.push(Neighbor { id: other_id, name: other.name, shared })
+    }
+  }
+
+  PaperProfile { id, details: PaperDetails(paper), neighbors }
+}
+
+export query list(_editor: Staff, db: State) -> List<PaperProfile> {
+  profiles = db.papers.all().map(row => PaperProfile(db, row.key(), row.value()))
+  profiles.sorted_by(paper => unicode.name_key(paper.details.name))
+}
+
+export query profile(_editor: Staff, db: State, id: Text) -> PaperProfile {
+  PaperProfile(db, id, find(db, id))
+}
+
+export mutation add(_editor: Staff, edit db: State, edit tx: Tx, details: PaperDetails) -> Text {
+  id = tx.new_id()
+  save(edit db, id, details)
+  id
+}
+
+export mutation update(
+  _editor: Staff,
+  edit db: State,
+  id: Text,
+  change: Edit<PaperDetails>,
+) -> PaperDetails {
+  save(edit db, id, change.over(PaperDetails(find(db, id))))
+  PaperDetails(find(db, id))
+}
+
+pub fn find(db: State, id: Str) -> Paper {
+  db.papers.get(id) else fail calls.not_found("There's no such paper.")
+}
+
+pub fn name_of(db: State, id: Str) -> Text {
+  db.papers.get(id)?.name else panic("a paper is never deleted")
+}
+
+fn save(edit db: State, id: Text, details: PaperDetails) {
+  for (other_id, other) in db.papers.all().to_list() {
+    if other_id != id and unicode.name_key(other.name) == unicode.name_key(details.name) {
+      fail calls.invalid("There's already a paper called {other.name}.", field: "name")
+    }
+  }
+
+  moving_into = details.moving_into.filter(region => not details.regions.has(region))
+  paper = Paper {
+    name: details.name,
+    regions: regions.checked(db, details.regions),
+    moving_into: regions.checked(db, moving_into),
+  }
+
+  db.papers.put(id, paper)
+  if readership.first_clash(db, id) is some(number) { fail clash_refusal(db, id, number) }
+}
+
+fn clash_refusal(db: State, id: Text, number: Int) -> calls.CallError {
+  rivals = db.placements.all()
+    .under(number)
+    .keys()
+    .filter(key => key.1 != id and readership.share_a_region(db, id, key.1))
+    .map(key => name_of(db, key.1))
+
+  advice = "List the new region under “Moving into” instead, to keep them apart from now on."
+  calls.invalid(
+    "No. {number} has gone to both this paper and {rivals.join(" and ")}, so they can't share a region. {advice}"
+  )
+}

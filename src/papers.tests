@@ -1,0 +1,61 @@
+import server/scenarios { TestClient }
+import ./account { signed_in }
+import ./main { play }
+
+pub fn add_paper(editor: TestClient, name: Str, circulation: List<Text>) -> Text {
+  editor.send(Server.papers.add(PaperDetails { name, regions: circulation }))
+}
+
+pub fn set_regions(
+  editor: TestClient,
+  id: Str,
+  circulation: List<Text>,
+  moving_into: List<Text> = [],
+) {
+  saved = editor.send(Server.papers.profile(id)).details
+  changed = PaperDetails { name: saved.name, regions: circulation, moving_into }
+  _ = editor.send(Server.papers.update(id, Edit.of(saved, changed)))
+}
+
+test "a paper's neighbors are those that share a region, or are moving into one" with scenarios {
+  play(() => {
+    editor = signed_in("admin")
+    post = add_paper(editor, "Post", ["Tokyo", "Chiba", "Tokyo"])
+    _ = (add_paper(editor, "Bay", ["Chiba", "Ibaraki"]), add_paper(editor, "West", ["Osaka"]))
+    set_regions(editor, add_paper(editor, "North", ["Aomori"]), ["Aomori"], ["Tokyo"])
+
+    shown = editor.send(Server.papers.profile(post))
+    expect shown.details.regions == ["Chiba", "Tokyo"]
+    expect shown.neighbors.map(it => "{it.name}: {it.shared.join(" ")}")
+      == ["Bay: Chiba", "North: Tokyo"]
+  })
+}
+
+test "a paper needs a name of its own, and regions from the list" with scenarios {
+  play(() => {
+    editor = signed_in("admin")
+    _ = add_paper(editor, "Post", ["Tokyo"])
+    expect add_paper(editor, "POST ", ["Osaka"]) fails e
+      and e.message == "There's already a paper called Post."
+    expect add_paper(editor, "Bay", ["tokyo"]) fails e
+      and e.message == "tokyo isn't on the list of regions."
+  })
+}
+
+test "a region abroad is added once, and stays while a paper lists it" with scenarios {
+  play(() => {
+    editor = signed_in("admin")
+    editor.send(Server.regions.add(" Hawaii "))
+    for name in ["HAWAII", "tokyo"] {
+      expect editor.send(Server.regions.add(name)) fails e
+        and e.message.contains("already a region")
+    }
+
+    pacific = add_paper(editor, "Pacific", ["Hawaii"])
+    expect editor.send(Server.regions.remove("hawaii")) fails e
+      and e.message == "Hawaii can't be removed while Pacific lists it."
+    set_regions(editor, pacific, ["Okinawa"])
+    editor.send(Server.regions.remove("Hawaii"))
+    expect editor.send(Server.regions.list()).size == 47
+  })
+}
