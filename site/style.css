@@ -18,6 +18,8 @@ h2 { font-size: 1.3rem }
 
 /* Forms */
 .hint { display: block; margin-top: 0.35rem; color: var(--muted-foreground) }
+.field-name { display: block; margin-bottom: 0.4rem; font-weight: 500 }
+.paper-form { max-width: 48rem }
 .short-form { max-width: 28rem }
 .form-dialog { width: 32rem }
 
@@ -29,6 +31,36 @@ h2 { font-size: 1.3rem }
 .pips { display: inline-flex; gap: 2px }
 .pips i { width: 0.55em; height: 0.55em; border: 1px solid var(--ink); print-color-adjust: exact }
 .pips .on { background: var(--ink) }
+
+/* The map of Japan */
+.japan-scroller { overflow-x: auto; contain: inline-size }
+.japan {
+  container-type: inline-size;
+  display: grid;
+  grid-template: repeat(11, 2.3rem) / repeat(12, minmax(0, 1fr));
+  gap: 2px;
+  min-width: 38rem;
+  max-width: 48rem;
+}
+.japan .tile {
+  display: grid;
+  place-content: center;
+  width: 100%;
+  height: 100%;
+  padding: 0;
+  border-radius: 3px;
+  background: var(--secondary);
+  color: var(--muted-foreground);
+  font-size: 1.55cqw;
+  line-height: 1.25;
+  text-align: center;
+  print-color-adjust: exact;
+}
+.japan .tile b { font-size: 1.3em }
+.japan button.tile:hover { outline: 2px solid var(--ring); outline-offset: -2px }
+.japan .tile.served, .japan .tile.moving { background: color-mix(in oklab, var(--primary) 22%, var(--background)); color: var(--foreground) }
+.japan .tile.moving { border: 1px dashed var(--primary-text) }
+.japan .tile.covered { background: var(--primary); color: var(--primary-foreground) }
 
 /* Signing in */
 .doorstep { max-width: 30rem; padding-top: 10vh }

@@ -7,7 +7,7 @@ import ./records { Name, Paper, Regions }
 import ./regions
 import ./state { State }
 
-pub data PaperDetails { name: Name, regions: Regions, moving_into: List<Text> = [] }
+pub data PaperDetails { name: Name, regions: List<Text>, moving_into: List<Text> = [] }
 
 // Another paper that never gets the same puzzles, and the regions that are the reason.
 pub data Neighbor { key id: Text, name: Text, shared: List<Text> }
@@ -73,7 +73,8 @@ fn save(edit db: State, id: Text, details: PaperDetails) {
   moving_into = details.moving_into.filter(region => not details.regions.has(region))
   paper = Paper {
     name: details.name,
-    regions: regions.checked(db, details.regions),
+    regions: Regions.of(regions.checked(db, details.regions))
+      else fail calls.invalid("Choose at least one region.", field: "regions"),
     moving_into: regions.checked(db, moving_into),
   }
 

@@ -1,3 +1,4 @@
+import test_tabs { css }
 import server/scenarios { TestClient }
 import ./account { signed_in }
 import ./main { play }
@@ -57,5 +58,33 @@ test "a region abroad is added once, and stays while a paper lists it" with scen
     set_regions(editor, pacific, ["Okinawa"])
     editor.send(Server.regions.remove("Hawaii"))
     expect editor.send(Server.regions.list()).size == 47
+  })
+}
+
+// ## Through the page
+
+test "an editor picks a paper's regions on the map, or by typing" with scenarios, test_tabs {
+  play(() => {
+    editor = signed_in("admin")
+    _ = add_paper(editor, "Bay", ["Chiba"])
+    tab = editor.open_tab("/papers/new")
+    tab.type("Name", "Post")
+    tab.click("Add paper")
+    expect tab.has_text(css("form"), "Choose at least one region.")
+    for region in ["Tokyo", "Nara", "Chiba", "Nara"] { tab.click(css(".tile", text: region)) }
+    tab.click("Add paper")
+    expect tab.texts(css(".tile.covered")) == ["Chiba", "Tokyo"]
+    expect tab.texts(css(".neighbors li")) == ["Bay in Chiba"]
+
+    tab.click("Edit")
+    tab.type("Moving into", "kana")
+    tab.click(css("[role=option]", text: "Kanagawa"))
+    tab.click("Save")
+    expect tab.is_visible("Circulates in Chiba, Tokyo. Moving into Kanagawa.")
+
+    tab.click("Papers")
+    expect tab.texts(css("td")) == ["Bay", "Chiba", "Post", "Post", "Chiba, Tokyo", "Bay"]
+    expect tab.texts(css(".tile.covered")) == ["Chiba 2"]
+    expect tab.texts(css(".tile.served")) == ["Tokyo 1"]
   })
 }

@@ -6,7 +6,7 @@ pub type Name = Text
   where not it.is_blank() and it.char_count() <= 60, "Enter a name of up to 60 characters."
 
 pub type Note = Text where it.char_count() <= 500, "Keep it to 500 characters."
-pub type Regions = List<Text> where not it.is_empty(), "Choose at least one region."
+pub type Regions = List<Text> where not it.is_empty()
 pub type Reserve = Int where 0 <= it <= 9_999, "Enter a number from 0 to 9,999."
 
 // A kind is running low when fewer than `reserve` fresh puzzles are left at some difficulty.

@@ -4,6 +4,9 @@ import ./account_screen
 import ./catalog_screen
 import ./home_screen
 import ./layout { Doorstep }
+import ./paper_form_screens
+import ./paper_screen
+import ./papers_screen
 import ./people_screen
 import ./puzzle_screen
 import ./reset_screens

@@ -4,6 +4,7 @@ import icons { Icon }
 import router
 import widgets/dialog
 import widgets/toasts
+import widgets/tooltips
 import ../../src/account
 import ./sign_in { SignInAgain }
 
@@ -44,6 +45,7 @@ pub view Shell(children: view()) in Layout {
         if @profile.is_editor {
           <NavLink section="catalog"><Icon name={icons.puzzle}/>"Catalog"</NavLink>
           <NavLink section="stock"><Icon name={icons.layers}/>"Stock"</NavLink>
+          <NavLink section="papers"><Icon name={icons.newspaper}/>"Papers"</NavLink>
           <NavLink section="people"><Icon name={icons.users}/>"People"</NavLink>
         }
       </nav>
@@ -66,6 +68,7 @@ pub view Shell(children: view()) in Layout {
   </div>
   <dialog.ConfirmDialog/>
   <toasts.ToastList/>
+  <tooltips.Tooltips/>
 }
 
 view NavLink(section: Str, children: view()) {

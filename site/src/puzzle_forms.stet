@@ -10,6 +10,7 @@ pub view NewPuzzlesDialog(choices: List<KindChoice>, difficulty: Difficulty = :e
   <FormDialog title="Add finished puzzles" on.close={on.close()}>
     <form
       on.submit={
+        // allow(unchecked-edit): The difficulty is only a suggestion, and nothing is replaced.
         count = await Server.catalog.add(form)
         toasts.show("Cataloged {count.with_noun("puzzle", "puzzles")}.", kind: :success)
         await on.close()

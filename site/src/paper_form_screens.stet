@@ -1,0 +1,107 @@
+// The screens that add a paper and edit one.
+import editing { Draft }
+import router
+import text_search
+import widgets/combobox { MultiSelect, Option }
+import ../../src/papers { PaperDetails }
+import ../../src/regions
+import ./forms { Field, FormButtons }
+import ./layout { Shell }
+import ./region_map { JapanMap }
+
+view NewPaperScreen() at "/papers/new" in Shell {
+  live all_regions = await Server.regions.list()
+  var draft = Draft<PaperDetails>.blank()
+
+  <title>"A new paper"</title>
+  <h1>"A new paper"</h1>
+  <form
+    class="paper-form"
+    edits={edit @draft}
+    key={1}
+    on.submit={
+      id = await Server.papers.add(form)
+      router.push("/papers/{id}")
+    }
+  >
+    <PaperFields paper={edit @draft} all_regions={@all_regions}/>
+    <FormButtons submit="Add paper" on.cancel={router.push("/papers")}/>
+  </form>
+}
+
+view EditPaperScreen(id: Text) at "/papers/{id}/edit" in Shell {
+  live paper = await Server.papers.profile(id)
+  live all_regions = await Server.regions.list()
+  var draft = Draft.of(@paper.details)
+
+  <title>"Edit {@paper.details.name}"</title>
+  <h1>"Edit {@paper.details.name}"</h1>
+  <form
+    class="paper-form"
+    edits={edit @draft}
+    key={id}
+    on.submit={
+      await Server.papers.update(id, form)
+      router.push("/papers/{id}")
+    }
+  >
+    <PaperFields paper={edit @draft} all_regions={@all_regions}/>
+    <RegionsField label="Moving into" chosen={edit @draft.moving_into} all_regions={@all_regions}>
+      "For a new region where another paper has already had some of the same puzzles. It counts for every puzzle from now on."
+    </RegionsField>
+    <FormButtons submit="Save" on.cancel={router.push("/papers/{id}")}/>
+  </form>
+}
+
+view PaperFields(edit paper: Draft<PaperDetails>, all_regions: List<Text>) {
+  live chosen = @paper.regions.value() else []
+
+  fn toggle(region: Text) {
+    @paper.regions.set(
+      if @chosen.has(region) { @chosen.filter(it => it != region) } else { @chosen + [region] }
+    )
+  }
+
+  <Field label="Name" value={edit @paper.name} required/>
+  <RegionsField label="Circulates in" chosen={edit @paper.regions} all_regions={all_regions}>
+    "Type a region, or press it on the map."
+  </RegionsField>
+  <JapanMap label="Prefectures">
+    view tile(region) {
+      // The field above does the same job for a keyboard, without 47 stops.
+      <button
+        type="button"
+        class="plain tile"
+        class.covered={@chosen.has(region)}
+        tabindex="-1"
+        aria-pressed={@chosen.has(region)}
+        on.click={toggle(region)}
+      >
+        {region}
+      </button>
+    }
+  </JapanMap>
+}
+
+view RegionsField(
+  label: Str,
+  edit chosen: Draft<List<Text>>,
+  all_regions: List<Text>,
+  children: view(),
+) {
+  var typed = ""
+
+  <div form-part={edit @chosen}>
+    <span class="field-name">{label}</span>
+    <MultiSelect
+      aria-label={label}
+      chosen={options(@chosen.value() else [])}
+      options={options(all_regions.filter(region => text_search.contains(region, @typed)))}
+      on.search={@typed = value}
+      on.change={@chosen.set(value.map(option => option.value))}
+    />
+    <small class="hint">children()</small>
+  </div>
+}
+
+fn options(names: [Text]) -> List<Option> { names.map(name => Option { value: name, label: name }) }

@@ -1,0 +1,47 @@
+// One client paper, as the editor sees it.
+import ../../src/papers { Neighbor }
+import ./layout { Shell }
+import ./region_map { RegionMap }
+
+view PaperScreen(id: Text) at "/papers/{id}" in Shell {
+  live paper = await Server.papers.profile(id)
+  live details = @paper.details
+
+  <title>{@details.name}</title>
+  <header>
+    <hgroup>
+      <h1>{@details.name}</h1>
+      <p>
+        "Circulates in {@details.regions.join(", ")}."
+        if not @details.moving_into.is_empty() { " Moving into {@details.moving_into.join(", ")}." }
+      </p>
+    </hgroup>
+    <a class="button" href="/papers/{id}/edit">"Edit"</a>
+  </header>
+  <div class="columns">
+    <section class="wide">
+      <h2>"Circulation"</h2>
+      <RegionMap label="Circulation" regions={@details.regions} moving_into={@details.moving_into}/>
+    </section>
+    <Neighbors neighbors={@paper.neighbors}/>
+  </div>
+}
+
+view Neighbors(neighbors: List<Neighbor>) {
+  <section>
+    <h2>"Shares readers with"</h2>
+    if neighbors.is_empty() {
+      <p class="muted">"No other paper, so it can reuse any of their puzzles."</p>
+    }
+    <ul class="list neighbors">
+      for neighbor in neighbors {
+        <li>
+          <div>
+            <a href="/papers/{neighbor.id}">{neighbor.name}</a>
+            <small>" in {neighbor.shared.join(", ")}"</small>
+          </div>
+        </li>
+      }
+    </ul>
+  </section>
+}
