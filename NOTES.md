@@ -45,3 +45,4 @@ Puzzles:
   which the app can't check. One can't be removed while a paper lists it.
 - A paper has a name of its own and at least one region, and can't be deleted. Once it leaves a
   region, its old puzzles may go to the other papers there.
+- A client who has no paper yet can sign in, and sees no runs until an editor gives them one.

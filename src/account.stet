@@ -4,19 +4,22 @@ import server/backend { Password, Session, User }
 import ../share/joining { anyone_may_join }
 import ./access
 import ./account_mail
+import ./papers
 import ./state { database, State }
 
 pub type UserName = state.UserName
 
 pub fn name_of(db: State, user_id: Str) -> Text { db.names.get(user_id) else "" }
 
-pub data Profile { name: Text, is_editor: Bool, is_admin: Bool }
+pub data Employer { id: Text, name: Text }
+pub data Profile { name: Text, is_editor: Bool, is_admin: Bool, paper: Employer? }
 
 export query profile(user: User, db: State) -> Profile {
   Profile {
     name: name_of(db, user.id),
     is_editor: access.is_editor(user),
     is_admin: access.is_admin(user),
+    paper: db.employers.get(user.id).map(id => Employer { id, name: papers.name_of(db, id) }),
   }
 }
 

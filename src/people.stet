@@ -1,16 +1,17 @@
-// What staff and admins do to other people's accounts. Each can change those of a lower rank, and
+// What editors and admins do to other people's accounts. Each can change those of a lower rank, and
 // admins can also demote or disable each other. Nobody can change their own, so an admin is always
 // left.
 //
 // Nothing here sets a password or an address, since whoever can do that can sign in as anyone, and
 // read what's private to them. People choose their own passwords, by a link that's mailed to them.
+import calls
+import fields
 import server/backend { After, Staff, Tx }
 import server/members
 import server/password_reset
-import ./account
 import ./account { UserName }
 import ./account_mail
-import ./roles
+import ./papers
 import ./roles { Role }
 import ./state { database, State }
 
@@ -31,10 +32,13 @@ pub data Person {
   name: Text,
   email: Text,
   role: Role,
+  paper: Text,  // Its name, or "" for someone who has none.
   is_invited: Bool,
   is_disabled: Bool,
   may_change: Bool,
 }
+
+pub Person is fields.Fields
 
 export query list(staff: Staff) -> List<Person> {
   database.members().list().items.map(member => Person {
@@ -42,6 +46,7 @@ export query list(staff: Staff) -> List<Person> {
     name: account.name_of(database.state(), member.id),
     email: member.name,
     role: roles.with_rank(member.role),
+    paper: employer_name(database.state(), member.id),
     is_invited: member.invited,
     is_disabled: member.disabled,
     may_change: member.role < staff.role
@@ -49,15 +54,25 @@ export query list(staff: Staff) -> List<Person> {
   })
 }
 
+fn employer_name(db: State, user_id: Str) -> Text {
+  if db.employers.get(user_id) is some(paper_id) { papers.name_of(db, paper_id) } else { "" }
+}
+
 // Adds a member, and mails them a link. Until they've used it, inviting them again sends a new one.
 // Checking the mail settings needs a port, which a transaction can't use. So this returns `After`,
 // and Invitation's `save` is the transaction.
-export mutation invite(_: Staff, name: UserName, email: Text, role: Role) -> After<Invitation, ()> {
+export mutation invite(
+  _: Staff,
+  name: UserName,
+  email: Text,
+  role: Role,
+  paper_id: Text? = none,
+) -> After<Invitation, ()> {
   account_mail.check_can_send()
-  After(Invitation { name, email, role })
+  After(Invitation { name, email, role, paper_id })
 }
 
-data Invitation { name: UserName, email: Text, role: Role }
+data Invitation { name: UserName, email: Text, role: Role, paper_id: Text? }
 
 Invitation is backend.Change {
   fn save(self, staff: Staff, edit db: State, edit tx: Tx) {
@@ -65,6 +80,7 @@ Invitation is backend.Change {
     member = password_reset.invite(edit tx, @email, members.as_staff(staff), database)
     members.set_role(edit tx, member.id, @role.rank(), members.as_staff(staff), database)
     db.names.put(member.id, @name)
+    employ(edit db, member.id, if @role is :client { @paper_id } else { none })
   }
 }
 
@@ -72,11 +88,28 @@ Invitation is backend.Change {
 export mutation withdraw(staff: Staff, edit db: State, edit tx: Tx, id: Text) {
   members.withdraw_invitation(edit tx, id, members.as_staff(staff), database)
   db.names.remove(id)
+  db.employers.remove(id)
 }
 
-export mutation set_role(staff: Staff, edit _db: State, edit tx: Tx, id: Text, role: Role) {
+export mutation set_role(staff: Staff, edit db: State, edit tx: Tx, id: Text, role: Role) {
   roles.check_at_least(staff.role, :admin)
   members.set_role(edit tx, id, role.rank(), members.as_staff(staff), database)
+  if role is not :client { db.employers.remove(id) }
+}
+
+export mutation set_paper(_: Staff, edit db: State, edit tx: Tx, id: Text, paper_id: Text?) {
+  member = tx.members.get(id) else fail calls.not_found("That account has been removed.")
+  if member.role != Role.client.rank() { fail calls.invalid("Only a client works for a paper.") }
+  employ(edit db, id, paper_id)
+}
+
+fn employ(edit db: State, user_id: Str, paper_id: Text?) {
+  if paper_id is some(id) {
+    _ = papers.find(db, id)
+    db.employers.put(user_id, id)
+  } else {
+    db.employers.remove(user_id)
+  }
 }
 
 // For someone who has left. They're signed out and can't sign in, and their rows stay.

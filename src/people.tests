@@ -2,6 +2,7 @@ import test_tabs { open_tab }
 import server/scenarios { TestClient, anonymous, checkpoint }
 import ./account { mailed_code, signed_in }
 import ./main { play }
+import ./papers { add_paper }
 import ./people
 import ./reset
 import ./roles { Role }
@@ -14,6 +15,13 @@ pub fn invited(name: Str, role: Role = :client) -> (TestClient, Text) {
   (signed_in(name), id_of(admin, name))
 }
 
+// Returns a client who works for this paper.
+pub fn client_of(paper_id: Str, name: Str) -> TestClient {
+  (client, id) = invited(name)
+  signed_in("admin").send(Server.people.set_paper(id, paper_id))
+  client
+}
+
 fn id_of(staff: TestClient, name: Str) -> Text {
   everyone = staff.send(Server.people.list())
   copy (everyone.first_where(it => it.email == "{name}@example.com") else panic("not listed")).id
@@ -24,6 +32,7 @@ test "an admin invites someone as an editor, demotes them, and disables them"
   play(() => {
     (office, since) = (signed_in("admin").open_tab("/account"), checkpoint())
     office.click("People")
+    office.click("Invite someone")
     office.type("Their name", "ann")
     office.type("Their email", "ann@example.com")
     office.type("Their role", "editor")
@@ -32,9 +41,11 @@ test "an admin invites someone as an editor, demotes them, and disables them"
 
     ann = signed_in("ann")
     expect ann.send(Server.people.list()).size == 2
-    office.click("Make ann@example.com client")
+    office.click("Change ann@example.com")
+    office.click("Make client")
     expect ann.send(Server.people.list()) fails e and e.kind is :forbidden
-    office.click("Disable ann@example.com")
+    office.click("Change ann@example.com")
+    office.click("Disable")
     expect ann.send(Server.people.list()) fails e and e.kind is :signed_out
   })
 }
@@ -56,5 +67,29 @@ test "an admin can disable another, even the first, but not themselves" with sce
     ann.send(Server.people.set_disabled(id_of(ann, "admin"), true))
     expect first.send(Server.people.list()) fails e and e.kind is :signed_out
     expect ann.send(Server.people.set_disabled(ann_id, true)) fails e and e.kind is :forbidden
+  })
+}
+
+test "an editor invites a client for one paper, and moves them to another"
+    with scenarios, test_tabs {
+  play(() => {
+    (editor, _) = invited("emi", :editor)
+    (post, _) = (add_paper(editor, "Post", ["Tokyo"]), add_paper(editor, "Bay", ["Chiba"]))
+    (office, since) = (editor.open_tab("/people"), checkpoint())
+    office.click("Invite someone")
+    office.type("Their name", "ann")
+    office.type("Their email", "ann@example.com")
+    office.type("Their paper", "Post")
+    office.click("Invite")
+    anonymous().send(Server.reset.set_password(mailed_code("ann", since), "a-password"))
+    ann = signed_in("ann")
+    expect ann.send(Server.account.profile()).paper?.name == "Post"
+
+    office.click("Change ann@example.com")
+    office.click("Works for")
+    office.click("Bay")
+    expect ann.send(Server.account.profile()).paper?.name == "Bay"
+    moving_back = Server.people.set_paper(id_of(editor, "ann"), post)
+    expect ann.send(moving_back) fails e and e.kind is :forbidden
   })
 }
