@@ -46,3 +46,7 @@ Puzzles:
 - A paper has a name of its own and at least one region, and can't be deleted. Once it leaves a
   region, its old puzzles may go to the other papers there.
 - A client who has no paper yet can sign in, and sees no runs until an editor gives them one.
+- A run is for one kind, and has each date once. It lasts a year at most, and ends within two years.
+- Dates go by Tokyo's calendar. Today can be ordered, and a date that has passed can't.
+- A paper can't order a kind and difficulty for a date that a waiting or confirmed run has it on.
+- Only a waiting run can be canceled, or declined. A decline needs a reason, which the paper sees.

@@ -5,24 +5,40 @@ import ./account { joined, signed_in }
 import ./catalog { add_puzzles }
 import ./kinds { add_kind }
 import ./main { play }
+import ./office { Office, daily, newsroom, open_office }
+import ./orders { Request }
 import ./people { invited }
 
-// This fails if a user can see or change what's another's, or use what's only for staff. It finds
-// each export by itself, so keep it when you replace the example. If the app is meant to share
-// something, list that here.
-test "each route keeps users apart" with scenarios {
+// This fails if a client can see or change what's another paper's, or use what's only for editors.
+// It finds each export by itself.
+test "each route keeps papers apart" with scenarios {
   set_time_limit(5m)
-  access_test.run(play, set_up_users, [
+  access_test.run(play, set_up_paper, [
     :shared("/_calls/account/join"),
     :shared("/_calls/reset/*"),
-    :shared_reply("/_calls/kinds/list"),
+    :shared_reply("/_calls/kinds/list"),  // Every paper orders from the same kinds.
+    :shared_input("/_calls/orders/place", "kind_id"),
   ])
 }
 
-// The test above lets a `:shared` route send anything. This one plays a scene twice, changing only
-// a secret, and fails if any route then sends an outsider something different. Copy it for each
-// thing that your app hides, such as a private title or a bid.
-test "only staff can tell what a member's email address is" with scenarios {
+// Each of these plays a scene twice, changing only a secret, and fails if any route then sends an
+// outsider something different.
+test "a client can't tell that another paper has ordered" with scenarios {
+  set_time_limit(5m)
+  two_worlds.run(play, worlds => {
+    Office { sudoku, post, bay, .. } = open_office()
+    request = Request { kind_id: sudoku, slots: daily(8, [:easy]), note: "For the spring issue" }
+    _ = worlds.secretly(
+      owner: post.client,
+      outsiders: [bay.client, anonymous()],
+      () => post.client.post_call(Server.orders.place(post.id, request)),
+    )
+
+    _ = bay.order(sudoku, daily(8, [:easy]))
+  })
+}
+
+test "only editors can tell what a client's email address is" with scenarios {
   set_time_limit(5m)
   two_worlds.run(play, worlds => {
     (admin, (bo, _)) = (signed_in("admin"), invited("bo"))
@@ -41,23 +57,42 @@ const only_for_admins = """
   /_calls/people/set_disabled /_calls/people/set_paper
   """
 
-// This is called for each of two users, on one server. If the test can't make an export work, it
-// prints a line to add here, and a release waits for that.
-fn set_up_users(name: Str) -> Customer {
-  (user, signed_out, admin) = (joined(name), joined("old-{name}"), signed_in("admin"))
+const only_for_editors = """
+  /_calls/* except /_calls/account/* /_calls/reset/* /_calls/session /_calls/sign_out
+  /_calls/kinds/list /_calls/orders/place /_calls/orders/cancel /_calls/runs/*
+  """
+
+// This is called for each of two papers, on one server.
+fn set_up_paper(name: Str) -> Customer {
+  admin = signed_in("admin")
+  (kind_id, paper) =
+    (add_kind(admin, "{name} sudoku"), newsroom(admin, "{name} times", ["Tokyo"], name))
+  add_puzzles(admin, if name == access_test.names[0] { "1-3" } else { "4-6" }, kind_id, :easy)
+  for day in [8, 9] {
+    request = Request { kind_id, slots: daily(day, [:easy]), note: "A note from {name}" }
+    _ = paper.client.send(Server.orders.place(paper.id, request))
+  }
+
+  signed_out = joined("old-{name}")
   expect signed_out.post("/_calls/sign_out", "").status() == 204
   ((clerk, _), (leaver, leaver_id)) =
     (invited("clerk-{name}", :editor), invited("left-{name}", :editor))
-  kind_id = add_kind(admin, "{name} sudoku")
-  add_puzzles(admin, if name == access_test.names[0] { "1-3" } else { "4-6" }, kind_id, :easy)
+  (mover, mover_id) = invited("moved-{name}", paper_id: paper.id)
   Customer {
-    people: [user],
-    staff: [copy admin, copy clerk],  // They may see every user's data.
+    people: [paper.client],
+    staff: [copy admin, copy clerk],  // They may see every paper's data.
     staff_only: [
-      "/_calls/catalog/*", "/_calls/papers/*", "/_calls/people/*", "/_calls/regions/*",
-      "/_calls/kinds/add", "/_calls/kinds/update",
+      "/_calls/catalog/*", "/_calls/kinds/add", "/_calls/kinds/update", "/_calls/orders/decline",
+      "/_calls/papers/*", "/_calls/people/*", "/_calls/regions/*",
     ],
-    refused: [(signed_out, "/_calls/account/profile"), (clerk, only_for_admins)],
-    leavers: [(leaver, admin.new_call(Server.people.set_disabled(leaver_id, true)))],
+    refused: [
+      (signed_out, "/_calls/account/profile"),
+      (paper.client, only_for_editors),
+      (clerk, only_for_admins),
+    ],
+    leavers: [
+      (leaver, admin.new_call(Server.people.set_disabled(leaver_id, true))),
+      (mover, admin.new_call(Server.people.set_paper(mover_id, none))),
+    ],
   }
 }

@@ -15,9 +15,10 @@ import server/saved_state
 import ./people
 import ./routes
 import ./state { database }
+import ./access
 
-// Only the rules can look inside a saved run or placement.
-claim never uses private_rows.read_as except [state.State.rules]
+// Only the rules, and whoever holds a paper's Pass, can look inside its saved runs and placements.
+claim never uses private_rows.read_as except [access.pass, state.State.rules]
 
 fn main() {
   system.private_file_modes()  // so that this machine's other users can't read what it saves

@@ -8,18 +8,11 @@ import ./reset
 import ./roles { Role }
 
 // Returns someone whom the admin has invited, and their account's id.
-pub fn invited(name: Str, role: Role = :client) -> (TestClient, Text) {
+pub fn invited(name: Str, role: Role = :client, paper_id: Text? = none) -> (TestClient, Text) {
   (admin, since) = (signed_in("admin"), checkpoint())
-  admin.send(Server.people.invite(name, "{name}@example.com", role))
+  admin.send(Server.people.invite(name, "{name}@example.com", role, paper_id))
   anonymous().send(Server.reset.set_password(mailed_code(name, since), "a-password"))
   (signed_in(name), id_of(admin, name))
-}
-
-// Returns a client who works for this paper.
-pub fn client_of(paper_id: Str, name: Str) -> TestClient {
-  (client, id) = invited(name)
-  signed_in("admin").send(Server.people.set_paper(id, paper_id))
-  client
 }
 
 fn id_of(staff: TestClient, name: Str) -> Text {

@@ -29,8 +29,13 @@ pub fn Paper.shared_with(self, other: Paper) -> List<Text> {
 
 pub type RunStatus = waiting | confirmed | declined | canceled
 
+pub fn RunStatus.is_live(self) -> Bool { self is :waiting | :confirmed }
+
+pub type Slots = List<Slot>
+  where it.size > 0 and every i in 1..it.size { it[i - 1].date < it[i].date }
+
 // What a paper asked for, which never changes.
-pub data Order { kind_id: Text, slots: List<Slot>, note: Note, placed_by: Text, placed_at: Moment }
+pub data Order { kind_id: Text, slots: Slots, note: Note, placed_by: Text, placed_at: Moment }
 
 // `reason` is why the editor declined it.
 pub data Run { order: Order, status: RunStatus = :waiting, reason: Note = "" }

@@ -5,10 +5,12 @@ import ./account
 import ./account_mail
 import ./catalog
 import ./kinds
+import ./orders
 import ./papers
 import ./people
 import ./regions
 import ./reset
+import ./runs
 import ./state { database }
 
 // To keep one user from filling the server, add `calls_per_tenant` (`stet doc OVERLOAD`).
@@ -23,10 +25,12 @@ pub fn add(edit router: backend.Router) {
   account.add_routes(edit router)
   catalog.add_routes(edit router)
   kinds.add_routes(edit router)
+  orders.add_routes(edit router)
   papers.add_routes(edit router)
   people.add_routes(edit router)
   regions.add_routes(edit router)
   reset.add_routes(edit router)
+  runs.add_routes(edit router)
   backend.add_sign_out(edit router, database)
   router.background(() => account_mail.send_codes(database))
   router.background(() => account_mail.send_links(database))

@@ -11,6 +11,7 @@ pub view InviteDialog(all_papers: List<PaperProfile>, is_admin: Bool, on.close) 
   <FormDialog title="Send an invitation" on.close={on.close()}>
     <form
       on.submit={
+        // allow(unchecked-edit): The form shows nothing that it replaces.
         await Server.people.invite(form)
         toasts.show("The invitation is on its way.", kind: :success)
         await on.close()

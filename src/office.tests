@@ -1,0 +1,46 @@
+// The small publisher that most scenes start from. A scene's first day is Monday 2027-03-01.
+import time { Date }
+import server/scenarios { TestClient }
+import ../share/ordering { Difficulty, Slot }
+import ./account { signed_in }
+import ./kinds { add_kind }
+import ./orders { Request }
+import ./papers { add_paper }
+import ./people { invited }
+
+// A paper, and someone who works for it.
+pub data Newsroom { id: Text, client: TestClient }
+
+// The Post and the Bay share Chiba, and the North shares a region with neither.
+pub data Office { editor: TestClient, sudoku: Text, post: Newsroom, bay: Newsroom, north: Newsroom }
+
+pub fn open_office() -> Office {
+  editor = signed_in("admin")
+  Office {
+    editor,
+    sudoku: add_kind(editor, "Sudoku"),
+    post: newsroom(editor, "Post", ["Tokyo", "Chiba"], "ann"),
+    bay: newsroom(editor, "Bay", ["Ibaraki", "Chiba"], "bo"),
+    north: newsroom(editor, "North", ["Hokkaido"], "cy"),
+  }
+}
+
+pub fn newsroom(editor: TestClient, name: Str, circulation: List<Text>, person: Str) -> Newsroom {
+  id = add_paper(editor, name, circulation)
+  Newsroom { id, client: invited(person, paper_id: id).0 }
+}
+
+pub fn march(day: Int) -> Date { Date.of(2027, 3, day) else panic("March has no such day") }
+
+// One date after another, from the day of March that's given.
+pub fn daily(from: Int, difficulties: [Difficulty]) -> List<Slot> {
+  List.filled_by(difficulties.size, i => Slot {
+    date: march(from + i),
+    difficulty: difficulties[i],
+  })
+}
+
+// Returns the run's number.
+pub fn Newsroom.order(self, kind_id: Str, slots: List<Slot>) -> Int {
+  @client.send(Server.orders.place(@id, Request { kind_id, slots }))
+}

@@ -1,0 +1,76 @@
+// Ordering a run, and calling one off before it's confirmed.
+import calls
+import time { Date }
+import server/backend { Now, Staff, User }
+import server/private_rows { Private }
+import ../share/ordering { Slot, span_refusal, tokyo_date }
+import ./access { Pass }
+import ./kinds
+import ./records { Note, Order, Run, Slots }
+import ./state { State }
+
+pub data Request { kind_id: Text, slots: List<Slot>, note: Note = "" }
+
+// Returns the run's number.
+export mutation place(
+  user: User,
+  edit db: State,
+  now: Now,
+  paper_id: Text,
+  request: Request,
+) -> Int {
+  pass = access.pass(db, user, paper_id)
+  _ = kinds.find(db, request.kind_id)
+  order = Order {
+    kind_id: request.kind_id,
+    slots: checked_slots(request.slots, tokyo_date(now)),
+    note: request.note,
+    placed_by: user.id,
+    placed_at: now,
+  }
+
+  check_is_not_a_repeat(db, pass, order)
+  number = db.runs.count_under(paper_id) + 1
+  db.runs.insert((paper_id, number), Private(paper_id, Run { order }))
+  number
+}
+
+export mutation cancel(user: User, edit db: State, paper_id: Text, number: Int) {
+  run = waiting_run(db, access.pass(db, user, paper_id), number)
+  db.runs.put((paper_id, number), Private(paper_id, Run { ..run, status: :canceled }))
+}
+
+export mutation decline(editor: Staff, edit db: State, paper_id: Text, number: Int, reason: Note) {
+  run = waiting_run(db, access.editor_pass(db, editor, paper_id), number)
+  if reason.is_blank() { fail calls.invalid("Tell the paper why.", field: "reason") }
+  db.runs.put((paper_id, number), Private(paper_id, Run { ..run, status: :declined, reason }))
+}
+
+// An order never changes, so a run that's still waiting is the one that the person saw.
+fn waiting_run(db: State, pass: Pass, number: Int) -> Run {
+  run = pass.run(db, number)
+  if run.status is not :waiting {
+    fail calls.invalid("This run has already been {run.status.name}.")
+  }
+
+  run
+}
+
+fn checked_slots(requested: [Slot], today: Date) -> Slots {
+  slots = requested.sorted_by(slot => slot.date)
+  (some(first), some(last)) =
+    (slots.first(), slots.last()) else fail calls.invalid("Choose at least one date.")
+  if span_refusal(first.date, last.date, today) is some(reason) { fail calls.invalid(reason) }
+  Slots.of(slots) else fail calls.invalid("A run can have each date only once.")
+}
+
+// Two colleagues may both think that next month is theirs to order.
+fn check_is_not_a_repeat(db: State, pass: Pass, order: Order) {
+  wanted = Set.of(order.slots)
+  for (number, run) in pass.runs(db) {
+    if not run.status.is_live() or run.order.kind_id != order.kind_id { continue }
+    if run.order.slots.first_where(slot => wanted.has(slot)) is some(repeat) {
+      fail calls.invalid("Run {number} already has that kind and difficulty on {repeat.date}.")
+    }
+  }
+}
