@@ -32,6 +32,46 @@ h2 { font-size: 1.3rem }
 .pips i { width: 0.55em; height: 0.55em; border: 1px solid var(--ink); print-color-adjust: exact }
 .pips .on { background: var(--ink) }
 
+/* Calendars */
+.calendar .weekdays, .calendar ol { display: grid; grid-template-columns: repeat(7, minmax(0, 1fr)); gap: 1px }
+.calendar .weekdays { border-top: 3px double var(--foreground); font-size: 0.75rem; font-weight: 600; letter-spacing: 0.08em; text-transform: uppercase }
+.calendar .weekdays span { padding: 0.5rem }
+.calendar ol { margin: 0; padding: 1px; list-style: none }
+.calendar li {
+  display: flex;
+  flex-direction: column;
+  gap: 0.25rem;
+  min-height: 5rem;
+  margin: 0;
+  padding: 0.4rem;
+  box-shadow: 0 0 0 1px var(--border);
+  break-inside: avoid;
+}
+.calendar time { align-self: start; color: var(--muted-foreground); font-size: 0.8rem; white-space: nowrap }
+.calendar [aria-current] time { padding-inline: 0.5em; border-radius: 1em; background: var(--foreground); color: var(--background) }
+
+.ticket { position: relative; display: grid; padding: 0.35rem 0.5rem; border: 1px solid transparent; border-radius: 4px; font-size: 0.8rem }
+.ticket strong { font-size: 1.05rem; font-variant-numeric: tabular-nums }
+.ticket small { color: var(--muted-foreground); font-size: inherit }
+.ticket.filled { background: var(--tint) }
+.ticket.pending { border: 1px dashed var(--ink) }
+.ticket.unfilled {
+  border-color: var(--destructive);
+  background: repeating-linear-gradient(135deg, var(--destructive-soft) 0 6px, transparent 6px 12px);
+}
+.ticket.unfilled strong { color: var(--destructive) }
+.note { white-space: pre-wrap; overflow-wrap: anywhere }
+
+@media (width < 48rem) {
+  .calendar li { padding: 2px }
+  .calendar .weekdays span { padding-inline: 2px }
+  .ticket { justify-items: center; gap: 2px; padding: 0.3rem 0; font-size: 0.62rem }
+  .ticket strong { font-size: 0.85rem; overflow-wrap: anywhere }
+  .ticket.unfilled strong { font-size: 0.62rem }
+  .ticket .difficulty { gap: 0; font-size: 0.8rem }
+  .ticket .word { font-size: 0 }
+}
+
 /* The map of Japan */
 .japan-scroller { overflow-x: auto; contain: inline-size }
 .japan {

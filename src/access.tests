@@ -67,7 +67,6 @@ fn set_up_paper(name: Str) -> Customer {
   admin = signed_in("admin")
   (kind_id, paper) =
     (add_kind(admin, "{name} sudoku"), newsroom(admin, "{name} times", ["Tokyo"], name))
-  add_puzzles(admin, if name == access_test.names[0] { "1-3" } else { "4-6" }, kind_id, :easy)
   for day in [8, 9] {
     request = Request { kind_id, slots: daily(day, [:easy]), note: "A note from {name}" }
     _ = paper.client.send(Server.orders.place(paper.id, request))
@@ -78,6 +77,7 @@ fn set_up_paper(name: Str) -> Customer {
   ((clerk, _), (leaver, leaver_id)) =
     (invited("clerk-{name}", :editor), invited("left-{name}", :editor))
   (mover, mover_id) = invited("moved-{name}", paper_id: paper.id)
+  add_puzzles(admin, if name == access_test.names[0] { "1-3" } else { "4-6" }, kind_id, :easy)
   Customer {
     people: [paper.client],
     staff: [copy admin, copy clerk],  // They may see every paper's data.

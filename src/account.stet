@@ -1,7 +1,9 @@
 // Joining, signing in, and a user's own account.
 import calls
-import server/backend { Password, Session, User }
+import time { Date }
+import server/backend { Now, Password, Session, User }
 import ../share/joining { anyone_may_join }
+import ../share/ordering { tokyo_date }
 import ./access
 import ./account_mail
 import ./papers
@@ -12,14 +14,15 @@ pub type UserName = state.UserName
 pub fn name_of(db: State, user_id: Str) -> Text { db.names.get(user_id) else "" }
 
 pub data Employer { id: Text, name: Text }
-pub data Profile { name: Text, is_editor: Bool, is_admin: Bool, paper: Employer? }
+pub data Profile { name: Text, is_editor: Bool, is_admin: Bool, paper: Employer?, today: Date }
 
-export query profile(user: User, db: State) -> Profile {
+export query profile(user: User, db: State, now: Now) -> Profile {
   Profile {
     name: name_of(db, user.id),
     is_editor: access.is_editor(user),
     is_admin: access.is_admin(user),
     paper: db.employers.get(user.id).map(id => Employer { id, name: papers.name_of(db, id) }),
+    today: tokyo_date(now),
   }
 }
 

@@ -27,7 +27,12 @@ pub fn Paper.shared_with(self, other: Paper) -> List<Text> {
   (@regions + @moving_into).filter(region => other.reaches(region))
 }
 
-pub type RunStatus = waiting | confirmed | declined | canceled
+pub table RunStatus | label: Str {
+  waiting | "Waiting"
+  confirmed | "Confirmed"
+  declined | "Declined"
+  canceled | "Canceled"
+}
 
 pub fn RunStatus.is_live(self) -> Bool { self is :waiting | :confirmed }
 

@@ -1,4 +1,5 @@
 // What a paper and the editor can both see of its runs. Proposals aren't here.
+import fields
 import time { Date }
 import server/backend { User }
 import ../share/ordering { Difficulty, tokyo_date }
@@ -22,6 +23,8 @@ pub data RunSummary {
   date_count: Int,
   unfilled_count: Int,  // This is 0 until the run is confirmed.
 }
+
+pub RunSummary is fields.Fields
 
 pub data RunSheet {
   summary: RunSummary,

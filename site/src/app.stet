@@ -10,6 +10,8 @@ import ./papers_screen
 import ./people_screen
 import ./puzzle_screen
 import ./reset_screens
+import ./run_screen
+import ./runs_screen
 import ./sign_in { SignInForm }
 import ./stock_screen
 

@@ -1,6 +1,7 @@
 // The small labels that several screens show.
 import ../../share/ordering { Difficulty }
 import ../../src/catalog { Standing }
+import ../../src/records { RunStatus }
 
 // One to three pips, as on a puzzle page, so that it doesn't rest on color.
 pub view DifficultyMark(difficulty: Difficulty) {
@@ -16,4 +17,8 @@ pub view StandingBadge(standing: Standing) {
   <span class="badge" class.success={standing is :fresh} class.primary={standing is :reusable}>
     {standing.label}
   </span>
+}
+
+pub view StatusBadge(status: RunStatus) {
+  <span class="badge" class.warning={status is :waiting} class.success={status is :confirmed}>{status.label}</span>
 }

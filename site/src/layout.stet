@@ -42,6 +42,7 @@ pub view Shell(children: view()) in Layout {
     <header>
       <a class="brand" href="/"><Logo/>"Puzzles for the Papers"</a>
       <nav>
+        <NavLink section="runs"><Icon name={icons.list_ordered}/>"Runs"</NavLink>
         if @profile.is_editor {
           <NavLink section="catalog"><Icon name={icons.puzzle}/>"Catalog"</NavLink>
           <NavLink section="stock"><Icon name={icons.layers}/>"Stock"</NavLink>

@@ -1,10 +1,13 @@
 // One client paper, as the editor sees it.
 import ../../src/papers { Neighbor }
+import ../../src/runs
 import ./layout { Shell }
 import ./region_map { RegionMap }
+import ./runs_screen { RunsTable }
 
 view PaperScreen(id: Text) at "/papers/{id}" in Shell {
   live paper = await Server.papers.profile(id)
+  live all_runs = await Server.runs.list()
   live details = @paper.details
 
   <title>{@details.name}</title>
@@ -25,6 +28,7 @@ view PaperScreen(id: Text) at "/papers/{id}" in Shell {
     </section>
     <Neighbors neighbors={@paper.neighbors}/>
   </div>
+  <section><h2>"Its runs"</h2><RunsTable rows={@all_runs.filter(run => run.paper_id == id)} shows_paper={false}/></section>
 }
 
 view Neighbors(neighbors: List<Neighbor>) {
