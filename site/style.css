@@ -60,10 +60,15 @@ h2 { font-size: 1.3rem }
   background: repeating-linear-gradient(135deg, var(--destructive-soft) 0 6px, transparent 6px 12px);
 }
 .ticket.unfilled strong { color: var(--destructive) }
+.usual-week { display: grid; grid-template-columns: repeat(auto-fit, minmax(6rem, 1fr)); gap: 0.75rem }
+.level { background-color: var(--tint); color: var(--ink); border-color: color-mix(in oklab, var(--ink) 45%, transparent); font-weight: 500 }
+.level.skipped { --tint: var(--background); --ink: var(--muted-foreground); border-style: dashed }
+.calendar .level { width: 100%; min-width: 0 }
 .note { white-space: pre-wrap; overflow-wrap: anywhere }
 
 @media (width < 48rem) {
   .calendar li { padding: 2px }
+  .calendar .level { padding: 0; background-image: none; font-size: 0.62rem; text-align: center }
   .calendar .weekdays span { padding-inline: 2px }
   .ticket { justify-items: center; gap: 2px; padding: 0.3rem 0; font-size: 0.62rem }
   .ticket strong { font-size: 0.85rem; overflow-wrap: anywhere }

@@ -59,7 +59,7 @@ const only_for_admins = """
 
 const only_for_editors = """
   /_calls/* except /_calls/account/* /_calls/reset/* /_calls/session /_calls/sign_out
-  /_calls/kinds/list /_calls/orders/place /_calls/orders/cancel /_calls/runs/*
+  /_calls/kinds/list /_calls/orders/blank /_calls/orders/place /_calls/orders/cancel /_calls/runs/*
   """
 
 // This is called for each of two papers, on one server.

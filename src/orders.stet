@@ -6,10 +6,19 @@ import server/private_rows { Private }
 import ../share/ordering { Slot, span_refusal, tokyo_date }
 import ./access { Pass }
 import ./kinds
+import ./papers
 import ./records { Note, Order, Run, Slots }
 import ./state { State }
 
 pub data Request { kind_id: Text, slots: List<Slot>, note: Note = "" }
+
+// What the order form starts from.
+pub data BlankOrder { paper: Text, today: Date }
+
+export query blank(user: User, db: State, now: Now, paper_id: Text) -> BlankOrder {
+  pass = access.pass(db, user, paper_id)
+  BlankOrder { paper: papers.name_of(db, pass.paper_id()), today: tokyo_date(now) }
+}
 
 // Returns the run's number.
 export mutation place(

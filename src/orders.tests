@@ -1,9 +1,10 @@
 import tasks
+import test_tabs { css }
 import server/scenarios { anonymous, wait }
 import ./main { play }
 import ./office { Office, daily, march, open_office }
 import ./people { invited }
-import ./runs
+import ./runs { calendar_of }
 
 test "each paper's runs are numbered from 1, and only an editor sees them all" with scenarios {
   play(() => {
@@ -93,5 +94,41 @@ test "nobody outside a paper can read, cancel or add to its runs" with scenarios
     }
 
     expect anonymous().send(Server.runs.list()) fails e and e.kind is :signed_out
+  })
+}
+
+// ## Through the page
+
+test "a client orders a usual week with an exception, once, whatever the network does"
+    with scenarios, test_tabs {
+  play(() => {
+    Office { post, .. } = open_office()
+    tab = post.client.open_tab("/runs")
+    tab.click("Order")
+    expect tab.is_visible("14 puzzles: 4 easy, 6 medium, 4 hard")
+    tab.type("Last date", "2027-03-11")
+    tab.type("Mar 9, 2027", "None")
+    tab.type("Wednesday", "Hard")
+    expect tab.is_visible("3 puzzles: 1 easy, 1 medium, 1 hard")
+    tab.type("A note for the editor, if you have one", "For the spring issue")
+    tab.set_network(each(:ok, :lost_request(1), :lost_reply(1)))
+    tab.click("Place the order")
+    wait(45s)
+    expect calendar_of(tab) == ["Mar 8 Easy Waiting", "9", "10 Hard Waiting", "11 Medium Waiting"]
+    expect tab.is_visible("For the spring issue")
+    expect post.client.send(Server.runs.list()).size == 1
+  })
+}
+
+test "the form says what's wrong with its dates" with scenarios, test_tabs {
+  play(() => {
+    Office { post, .. } = open_office()
+    tab = post.client.open_tab("/order/{post.id}")
+    tab.type("Last date", "2027-03-07")
+    expect tab.is_visible("The last date is before the first.")
+    tab.type("Last date", "2027-03-08")
+    tab.type("Monday", "None")
+    tab.click("Place the order")
+    expect tab.has_text(css("form"), "Choose at least one date.")
   })
 }

@@ -28,10 +28,10 @@ pub fn Paper.shared_with(self, other: Paper) -> List<Text> {
 }
 
 pub table RunStatus | label: Str {
-  waiting | "Waiting"
-  confirmed | "Confirmed"
-  declined | "Declined"
-  canceled | "Canceled"
+  waiting           | "Waiting"
+  confirmed         | "Confirmed"
+  declined          | "Declined"
+  canceled          | "Canceled"
 }
 
 pub fn RunStatus.is_live(self) -> Bool { self is :waiting | :confirmed }

@@ -20,5 +20,7 @@ pub view StandingBadge(standing: Standing) {
 }
 
 pub view StatusBadge(status: RunStatus) {
-  <span class="badge" class.warning={status is :waiting} class.success={status is :confirmed}>{status.label}</span>
+  <span class="badge" class.warning={status is :waiting} class.success={status is :confirmed}>
+    {status.label}
+  </span>
 }

@@ -43,6 +43,11 @@ pub view Shell(children: view()) in Layout {
       <a class="brand" href="/"><Logo/>"Puzzles for the Papers"</a>
       <nav>
         <NavLink section="runs"><Icon name={icons.list_ordered}/>"Runs"</NavLink>
+        if @profile.paper is some(paper) {
+          <a href="/order/{paper.id}" aria-current={if is_in("order") { "page" }}>
+            <Icon name={icons.calendar_plus}/>"Order"
+          </a>
+        }
         if @profile.is_editor {
           <NavLink section="catalog"><Icon name={icons.puzzle}/>"Catalog"</NavLink>
           <NavLink section="stock"><Icon name={icons.layers}/>"Stock"</NavLink>
@@ -73,12 +78,12 @@ pub view Shell(children: view()) in Layout {
 }
 
 view NavLink(section: Str, children: view()) {
-  live is_current = (router.segments().first() else "") == section
-
-  <a href="/{section}" aria-current={if @is_current { "page" }}>
+  <a href="/{section}" aria-current={if is_in(section) { "page" }}>
     children()
   </a>
 }
+
+fn is_in(section: Str) -> Bool { (router.segments().first() else "") == section }
 
 // The corner of a crossword.
 view Logo() {

@@ -20,6 +20,7 @@ view PaperScreen(id: Text) at "/papers/{id}" in Shell {
       </p>
     </hgroup>
     <a class="button" href="/papers/{id}/edit">"Edit"</a>
+    <a class="button primary" href="/order/{id}">"Order for them"</a>
   </header>
   <div class="columns">
     <section class="wide">
@@ -28,7 +29,10 @@ view PaperScreen(id: Text) at "/papers/{id}" in Shell {
     </section>
     <Neighbors neighbors={@paper.neighbors}/>
   </div>
-  <section><h2>"Its runs"</h2><RunsTable rows={@all_runs.filter(run => run.paper_id == id)} shows_paper={false}/></section>
+  <section>
+    <h2>"Its runs"</h2>
+    <RunsTable rows={@all_runs.filter(run => run.paper_id == id)} shows_paper={false}/>
+  </section>
 }
 
 view Neighbors(neighbors: List<Neighbor>) {

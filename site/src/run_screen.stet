@@ -54,7 +54,9 @@ view RunCalendar(sheet: RunSheet, today: Date) {
   }
   <Calendar label="Dates" first={@run.first} last={@run.last} today={today}>
     view day(date) {
-      if sheet.days.first_where(it => it.date == date) is some(found) { <DayTicket day={found} status={@run.status}/> }
+      if sheet.days.first_where(it => it.date == date) is some(found) {
+        <DayTicket day={found} status={@run.status}/>
+      }
     }
   </Calendar>
 }
@@ -62,7 +64,12 @@ view RunCalendar(sheet: RunSheet, today: Date) {
 view CancelButton(run: RunSummary) {
   <button
     on.click={
-      if await dialog.confirm("Cancel run {run.number}?", accept: "Cancel it", decline: "Keep it", is_destructive: true) {
+      if await dialog.confirm(
+        "Cancel run {run.number}?",
+        accept: "Cancel it",
+        decline: "Keep it",
+        is_destructive: true,
+      ) {
         await Server.orders.cancel(run.paper_id, run.number)
       }
     }
@@ -78,7 +85,9 @@ view DeclineButton(run: RunSummary) {
   if @is_asking {
     <FormDialog title="Decline this run?" on.close={@is_asking = false}>
       <form on.submit={await Server.orders.decline(run.paper_id, run.number, form)}>
-        <label>"What to tell the paper" <textarea name="reason" required autofocus></textarea></label>
+        <label>
+          "What to tell the paper" <textarea name="reason" required autofocus></textarea>
+        </label>
         <FormButtons submit="Decline it" on.cancel={@is_asking = false}/>
       </form>
     </FormDialog>

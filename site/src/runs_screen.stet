@@ -26,15 +26,22 @@ pub view RunsTable(rows: List<RunSummary>, shows_paper: Bool) {
     column("date_count", "Ordered"),
     column("unfilled_count", "Unfilled"),
   ].filter(it => shows_paper or it.field != "paper")
-  live table = data_table.table(rows, run => "{run.paper_id}/{run.number}", @columns, default_sort: "-first")
+  live table =
+    data_table.table(rows, run => "{run.paper_id}/{run.number}", @columns, default_sort: "-first")
 
   <DataTable table={@table} label="All runs" empty="Nothing has been ordered yet.">
     view cell(run, field) {
       match field {
-        "kind" => <a class="row-link" href="/runs/{run.paper_id}/{run.number}">"{run.kind} "<small class="muted">"run {run.number}"</small></a>
+        "kind" => <a class="row-link" href="/runs/{run.paper_id}/{run.number}">
+          "{run.kind} "<small class="muted">"run {run.number}"</small>
+        </a>
         "first" => "{date_span(run.first, run.last)}"
         "status" => <StatusBadge status={run.status}/>
-        "unfilled_count" => if run.unfilled_count > 0 { <span class="badge danger">"{run.unfilled_count}"</span> } else { "–" }
+        "unfilled_count" => if run.unfilled_count > 0 {
+          <span class="badge danger">"{run.unfilled_count}"</span>
+        } else {
+          "–"
+        }
         else => "{@table.cell_text(run, field)}"
       }
     }
