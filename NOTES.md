@@ -50,3 +50,5 @@ Puzzles:
 - Dates go by Tokyo's calendar. Today can be ordered, and a date that has passed can't.
 - A paper can't order a kind and difficulty for a date that a waiting or confirmed run has it on.
 - Only a waiting run can be canceled, or declined. A decline needs a reason, which the paper sees.
+- Dates are filled in order. Each gets the eligible puzzle that the most papers have had, and of
+  those the lowest number.
