@@ -52,3 +52,7 @@ Puzzles:
 - Only a waiting run can be canceled, or declined. A decline needs a reason, which the paper sees.
 - Dates are filled in order. Each gets the eligible puzzle that the most papers have had, and of
   those the lowest number.
+- A proposal reserves nothing. If it has changed by the time it's confirmed, nothing is saved.
+- The editor can pass over a proposed puzzle for the next best, even if that's a fresh one. That's
+  forgotten when they leave the screen.
+- A run can be confirmed with dates unfilled. The editor fills those later, until they've passed.

@@ -1,4 +1,5 @@
 // The small publisher that most scenes start from. A scene's first day is Monday 2027-03-01.
+import calls { ExportCall, Seen }
 import time { Date }
 import server/scenarios { TestClient }
 import ../share/ordering { Difficulty, Slot }
@@ -7,6 +8,8 @@ import ./kinds { add_kind }
 import ./orders { Request }
 import ./papers { add_paper }
 import ./people { invited }
+import ./proposals
+import ./runs
 
 // A paper, and someone who works for it.
 pub data Newsroom { id: Text, client: TestClient }
@@ -43,4 +46,21 @@ pub fn daily(from: Int, difficulties: [Difficulty]) -> List<Slot> {
 // Returns the run's number.
 pub fn Newsroom.order(self, kind_id: Str, slots: List<Slot>) -> Int {
   @client.send(Server.orders.place(@id, Request { kind_id, slots }))
+}
+
+// The call that would confirm what's proposed for a run just now.
+pub fn Newsroom.confirming(self, editor: TestClient, number: Int) -> ExportCall<()> {
+  Server.proposals.confirm(Seen.of(editor.send(Server.proposals.propose(@id, number, [])).plan))
+}
+
+// The puzzle that the client sees for each date of a run.
+pub fn Newsroom.numbers(self, number: Int) -> List<Int?> {
+  @client.send(Server.runs.sheet(@id, number)).days.map(day => day.puzzle)
+}
+
+// Orders a run, has the editor confirm it, and returns its puzzles.
+pub fn Newsroom.supply(self, editor: TestClient, kind_id: Str, slots: List<Slot>) -> List<Int?> {
+  number = @order(kind_id, slots)
+  editor.send(@confirming(editor, number))
+  @numbers(number)
 }

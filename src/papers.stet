@@ -5,6 +5,7 @@ import server/backend { Staff, Tx }
 import ./readership
 import ./records { Name, Paper, Regions }
 import ./regions
+import ./shelf { holders_of }
 import ./state { State }
 
 pub data PaperDetails { name: Name, regions: List<Text>, moving_into: List<Text> = [] }
@@ -83,11 +84,9 @@ fn save(edit db: State, id: Text, details: PaperDetails) {
 }
 
 fn clash_refusal(db: State, id: Text, number: Int) -> calls.CallError {
-  rivals = db.placements.all()
-    .under(number)
-    .keys()
-    .filter(key => key.1 != id and readership.share_a_region(db, id, key.1))
-    .map(key => name_of(db, key.1))
+  rivals = holders_of(db, number)
+    .filter(other => other != id and readership.share_a_region(db, id, other))
+    .map(other => name_of(db, other))
 
   advice = "List the new region under “Moving into” instead, to keep them apart from now on."
   calls.invalid(

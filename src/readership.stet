@@ -14,6 +14,13 @@ spec fn is_breach(db: State, number: Int, one: Text, other: Text) -> Bool {
     and overlap(db, one, other)
 }
 
+// Whether this paper shares a region with no other that has the puzzle.
+pub spec fn is_clear(db: State, key: PlacementKey) -> Bool {
+  every other: Text {
+    other == key.1 or db.placements.row((key.0, other)) is none or not overlap(db, key.1, other)
+  }
+}
+
 spec fn overlap(db: State, one: Text, other: Text) -> Bool {
   any region: Text {
     circulates_in(db, one, region) and circulates_in(db, other, region)
@@ -34,11 +41,8 @@ pub fn share_a_region(db: State, one_id: Text, other_id: Text) -> Bool {
   one.regions.any(region => other.regions.has(region))
 }
 
-// Whether this paper shares a region with no other that has the puzzle.
 pub fn is_kept_apart(db: State, key: PlacementKey) -> Bool {
-  claim result == every other: Text {
-    other == key.1 or db.placements.row((key.0, other)) is none or not overlap(db, key.1, other)
-  }
+  claim result == is_clear(db, key)
 
   holders = db.placements.all().under(key.0).keys()
   holders.all(other => other.1 == key.1 or not share_a_region(db, key.1, other.1))

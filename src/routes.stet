@@ -8,6 +8,7 @@ import ./kinds
 import ./orders
 import ./papers
 import ./people
+import ./proposals
 import ./regions
 import ./reset
 import ./runs
@@ -28,6 +29,7 @@ pub fn add(edit router: backend.Router) {
   orders.add_routes(edit router)
   papers.add_routes(edit router)
   people.add_routes(edit router)
+  proposals.add_routes(edit router)
   regions.add_routes(edit router)
   reset.add_routes(edit router)
   runs.add_routes(edit router)

@@ -1,0 +1,84 @@
+// The puzzles that the desk proposes for a run, and the editor's confirmation of them. A proposal
+// reserves nothing. It's worked out again inside the change that confirms it, so of two runs that
+// are confirmed together, the second sees what the first has taken.
+import calls { Seen }
+import time { Date }
+import server/backend { Now, Staff }
+import server/private_rows { Private }
+import ../share/ordering { Slot, tokyo_date }
+import ./access { Pass }
+import ./matching
+import ./papers
+import ./placing { Pick }
+import ./records { Run }
+import ./shelf { Shelf, holders_of, readership_of }
+import ./state { State }
+
+// All that the editor's decision rests on. `passed_over` has the puzzles that they've turned down.
+pub data Plan { paper_id: Text, run_number: Int, passed_over: List<Int>, picks: List<Pick> }
+
+pub data Reuse { puzzle: Int, paper_names: List<Text> }
+
+// A pick that isn't in `reuses` is fresh.
+pub data Proposal { plan: Plan, reuses: List<Reuse> }
+
+// The dates that still need a puzzle, which leaves out those that have passed.
+pub fn open_slots(db: State, pass: Pass, number: Int, today: Date) -> List<Slot> {
+  run = pass.run(db, number)
+  if not run.status.is_live() { return [] }
+  run.order.slots.filter(
+    slot => slot.date >= today and pass.puzzle_on(db, number, slot.date) is none
+  )
+}
+
+fn Plan.new(db: State, pass: Pass, run_number: Int, passed_over: [Int], today: Date) -> Plan {
+  shelf = Shelf(db, pass.run(db, run_number).order.kind_id)
+  eligible = shelf.unseen_by(readership_of(db, pass.paper_id()))
+  slots = open_slots(db, pass, run_number, today)
+  chosen = matching.choose(
+    eligible.filter(it => not passed_over.has(it.number)),
+    slots.map(slot => slot.difficulty),
+  )
+  picks = List.filled_by(slots.size, i => Pick { slot: slots[i], puzzle: chosen[i]?.number })
+  Plan { paper_id: pass.paper_id(), run_number, passed_over, picks }
+}
+
+export query propose(
+  editor: Staff,
+  db: State,
+  now: Now,
+  paper_id: Text,
+  number: Int,
+  passed_over: List<Int>,
+) -> Proposal {
+  plan = Plan(db, access.editor_pass(db, editor, paper_id), number, passed_over, tokyo_date(now))
+  reuses = plan.picks.filter_map(pick => reuse_of(db, try pick.puzzle))
+  Proposal { plan, reuses }
+}
+
+fn reuse_of(db: State, puzzle: Int) -> Reuse? {
+  paper_names = holders_of(db, puzzle).map(id => papers.name_of(db, id))
+  if paper_names.is_empty() { none } else { Reuse { puzzle, paper_names } }
+}
+
+const changed_message =
+  "The proposal has changed, so nothing was confirmed. Check it and confirm again."
+
+// Confirms a waiting run, or fills more dates of one that was confirmed with some unfilled.
+export mutation confirm(editor: Staff, edit db: State, now: Now, seen: Seen<Plan>) {
+  Plan { paper_id, run_number, passed_over, .. } = seen.value
+  pass = access.editor_pass(db, editor, paper_id)
+  run = pass.run(db, run_number)
+  plan = Plan(db, pass, run_number, passed_over, tokyo_date(now))
+  if not run.status.is_live() or (run.status is :confirmed and plan.picks.is_empty()) {
+    fail calls.invalid("This run has already been {run.status.name}.")
+  }
+
+  seen.check_unchanged(plan, message: changed_message)
+  if plan.picks.is_empty() { fail calls.invalid("All of this run's dates have passed.") }
+  if run.status is :waiting {
+    db.runs.put((paper_id, run_number), Private(paper_id, Run { ..run, status: :confirmed }))
+  }
+
+  placing.place_all(edit db, paper_id, run_number, run.order, plan.picks)
+}

@@ -1,0 +1,129 @@
+import calls { Edit }
+import tasks
+import server/scenarios { kill, start, wait }
+import ./catalog { Labels, add_puzzles }
+import ./kinds { add_kind }
+import ./main { play }
+import ./office { Office, daily, open_office }
+import ./orders
+import ./papers { set_regions }
+
+test "a puzzle is reused where no readers are shared, and nowhere else" with scenarios {
+  play(() => {
+    Office { editor, sudoku, post, bay, north } = open_office()
+    add_puzzles(editor, "1", add_kind(editor, "Kakuro"), :easy)
+    add_puzzles(editor, "21-22", sudoku, :easy)
+    expect post.supply(editor, sudoku, daily(8, [:easy, :easy])) == [21, 22]
+    add_puzzles(editor, "11-13", sudoku, :easy)
+    expect north.supply(editor, sudoku, daily(8, [:easy, :easy, :easy])) == [21, 22, 11]
+    expect bay.supply(editor, sudoku, daily(8, [:easy, :easy])) == [11, 12]
+    expect post.supply(editor, sudoku, daily(15, [:easy, :easy])) == [13, none]
+  })
+}
+
+test "an unfilled date is filled later, unless it has passed, and the others stay" with scenarios {
+  play(() => {
+    Office { editor, sudoku, post, .. } = open_office()
+    add_puzzles(editor, "5", sudoku, :easy)
+    expect post.supply(editor, sudoku, daily(1, [:hard, :hard, :easy])) == [none, none, 5]
+    _ = post.order(sudoku, daily(1, [:easy]))
+    add_puzzles(editor, "1", sudoku, :easy)
+    add_puzzles(editor, "7-8", sudoku, :hard)
+    wait(6h)  // Tokyo's March 1 is now over.
+    editor.send(post.confirming(editor, 1))
+    expect post.numbers(1) == [none, 7, 5]
+    expect editor.send(post.confirming(editor, 2)) fails e
+      and e.message == "All of this run's dates have passed."
+  })
+}
+
+test "a puzzle that has gone out can only be retired, and is then not proposed" with scenarios {
+  play(() => {
+    Office { editor, sudoku, post, north, .. } = open_office()
+    add_puzzles(editor, "1-2", sudoku, :easy)
+    _ = post.supply(editor, sudoku, daily(8, [:easy]))
+    refusal = "No. 1 has gone to a paper, so it can only be retired."
+    deleting = Server.catalog.delete(Seen.of(editor.send(Server.catalog.entry(1))))
+    expect editor.send(deleting) fails e and e.message == refusal
+    change = Edit.of(
+      Labels { kind_id: sudoku, difficulty: :easy },
+      Labels { kind_id: sudoku, difficulty: :hard },
+    )
+    expect editor.send(Server.catalog.relabel(1, change)) fails e and e.message == refusal
+
+    editor.send(Server.catalog.set_retired(1, true))
+    expect north.supply(editor, sudoku, daily(8, [:easy])) == [2] and post.numbers(1) == [1]
+  })
+}
+
+test "a paper can't take a region where its puzzles have run, but can be moving into it"
+    with scenarios {
+  play(() => {
+    Office { editor, sudoku, post, north, .. } = open_office()
+    add_puzzles(editor, "1-4", sudoku, :easy)
+    expect post.supply(editor, sudoku, daily(8, [:easy, :easy])) == [1, 2]
+    expect north.supply(editor, sudoku, daily(8, [:easy])) == [1]
+    expect set_regions(editor, north.id, ["Hokkaido", "Tokyo"]) fails e
+      and e.message.starts_with("No. 1 has gone to both this paper and Post,")
+
+    set_regions(editor, north.id, ["Hokkaido"], moving_into: ["Tokyo"])
+    expect north.supply(editor, sudoku, daily(9, [:easy])) == [3]
+    expect post.supply(editor, sudoku, daily(10, [:easy])) == [4]
+  })
+}
+
+test "nothing is confirmed from a forged plan, by a client, twice, or after a cancel"
+    with scenarios {
+  play(() => {
+    Office { editor, sudoku, post, bay, .. } = open_office()
+    add_puzzles(editor, "1-2", sudoku, :easy)
+    for_post = post.confirming(editor, post.order(sudoku, daily(8, [:easy])))
+    expect post.client.send(for_post) fails e and e.kind is :forbidden
+    editor.send(for_post)
+    expect editor.send(for_post) fails e and e.message == "This run has already been confirmed."
+
+    for_bay = bay.confirming(editor, bay.order(sudoku, daily(8, [:easy])))
+    var forged = editor.send(Server.proposals.propose(bay.id, 1, [])).plan
+    forged.picks[0].puzzle = 1
+    expect editor.send(Server.proposals.confirm(Seen.of(forged))) fails e
+      and e.message == changed_message
+    bay.client.send(Server.orders.cancel(bay.id, 1))
+    expect editor.send(for_bay) fails e and e.message == "This run has already been canceled."
+    expect bay.numbers(1) == [none]
+  })
+}
+
+test "of three runs that are confirmed together, the two that share a region never share a puzzle"
+    with scenarios {
+  play(() => {
+    Office { editor, sudoku, post, bay, north } = open_office()
+    add_puzzles(editor, "1-3", sudoku, :easy)
+    rooms = [copy post, copy bay, copy north]
+    confirmations =
+      rooms.map(room => room.confirming(editor, room.order(sudoku, daily(8, [:easy, :easy]))))
+    replies = simulate(only: [], () => tasks.map_index(3, i => editor.post_call(confirmations[i])))
+    (winner, loser) = if replies[0].status() == 200 { (0, 1) } else { (1, 0) }
+    expect rooms[winner].numbers(1) == [1, 2] and north.numbers(1) == [1, 2]
+    expect replies[loser].contains(changed_message) and rooms[loser].numbers(1) == [none, none]
+
+    editor.send(rooms[loser].confirming(editor, 1))
+    expect rooms[loser].numbers(1) == [3, none]
+  })
+}
+
+test "a run is confirmed whole and once through a crash, and a restart remembers it"
+    with scenarios {
+  play(() => {
+    Office { editor, sudoku, post, bay, .. } = open_office()
+    add_puzzles(editor, "1-3", sudoku, :easy)
+    confirming = post.confirming(editor, post.order(sudoku, daily(8, [:easy, :easy])))
+    same_call = editor.with_header("idempotency-key", "first-run")
+    _ = simulate(() => same_call.post_call(confirming))
+    expect post.numbers(1) == [1, 2] or post.numbers(1) == [none, none]
+    same_call.send(confirming)
+    kill()
+    start([])
+    expect post.numbers(1) == [1, 2]
+    expect bay.supply(editor, sudoku, daily(8, [:easy, :easy])) == [3, none]
+  })
+}
