@@ -52,7 +52,11 @@ h2 { font-size: 1.3rem }
 
 .ticket { position: relative; display: grid; padding: 0.35rem 0.5rem; border: 1px solid transparent; border-radius: 4px; font-size: 0.8rem }
 .ticket strong { font-size: 1.05rem; font-variant-numeric: tabular-nums }
-.ticket small { color: var(--muted-foreground); font-size: inherit }
+.ticket a { color: inherit; text-decoration: none }
+.ticket a:hover { text-decoration: underline }
+.ticket small { display: flex; align-items: center; gap: 0.3em; color: var(--muted-foreground); font-size: inherit }
+.ticket small svg { width: 1em; height: 1em }
+.ticket button { position: absolute; inset: 0 0 auto auto; color: var(--muted-foreground) }
 .ticket.filled { background: var(--tint) }
 .ticket.pending { border: 1px dashed var(--ink) }
 .ticket.unfilled {
@@ -75,7 +79,16 @@ h2 { font-size: 1.3rem }
   .ticket.unfilled strong { font-size: 0.62rem }
   .ticket .difficulty { gap: 0; font-size: 0.8rem }
   .ticket .word { font-size: 0 }
+  .ticket small { text-align: center }
+  .ticket small svg { display: none }
+  .ticket button { position: static }
 }
+
+/* The editor's review of a run */
+.verdict { display: flex; flex-wrap: wrap; align-items: center; justify-content: space-between; gap: 1rem }
+.tally { display: flex; gap: 2.5rem; margin: 0 }
+.tally > div { display: block }
+.tally dd { margin: 0; font: 700 1.9rem/1.2 var(--font-heading) }
 
 /* The map of Japan */
 .japan-scroller { overflow-x: auto; contain: inline-size }

@@ -4,7 +4,7 @@ import calls
 import time { Date }
 import server/backend { Staff, User }
 import server/private_rows { Reader }
-import ./records { Run }
+import ./records { Placement, Run }
 import ./roles { Role }
 import ./state { State }
 
@@ -51,4 +51,9 @@ pub fn Pass.runs(self, db: State) -> List<(Int, Run)> {
 pub fn Pass.puzzle_on(self, db: State, run_number: Int, date: Date) -> Int? {
   (key, _) = try db.placements.find(it => it.slot, (@paper_id(), run_number, date))
   key.0
+}
+
+pub fn Pass.placement(self, db: State, puzzle_number: Int) -> Placement? {
+  stored = try db.placements.get((puzzle_number, @paper_id()))
+  stored.read(@reader)
 }

@@ -2,13 +2,17 @@
 import calls { Edit, Seen }
 import fields
 import text_search
+import time { Date }
 import unicode
 import extra/data_table { Query, ServerPage }
 import server/backend { Staff }
 import ../share/ordering { Difficulty }
+import ./access
 import ./kinds
 import ./number_ranges
-import ./records { Puzzle }
+import ./papers
+import ./records { Placement, Puzzle }
+import ./shelf { holders_of }
 import ./state { State }
 
 pub table Standing | label: Str {
@@ -78,6 +82,19 @@ export query list(_editor: Staff, db: State, query: Query) -> ServerPage<Entry> 
 
 export query entry(_editor: Staff, db: State, number: Int) -> Entry {
   Entry(db, number, find(db, number))
+}
+
+pub data Printing { key paper_id: Text, paper: Text, regions: List<Text>, run_number: Int, date: Date }
+
+// Each paper that a puzzle has gone to, earliest date first.
+export query printings(editor: Staff, db: State, number: Int) -> List<Printing> {
+  found = holders_of(db, number).filter_map(paper_id => {
+    Placement { run_number, date } = try access.editor_pass(db, editor, paper_id).placement(db, number)
+    paper = papers.find(db, paper_id)
+    Printing { paper_id, paper: paper.name, regions: paper.regions, run_number, date }
+  })
+
+  found.sorted_by(printing => printing.date)
 }
 
 // Adds all of the puzzles or none, and returns how many there are.

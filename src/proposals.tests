@@ -1,12 +1,15 @@
 import calls { Edit }
 import tasks
-import server/scenarios { kill, start, wait }
+import test_tabs { css }
+import server/scenarios { becomes_true, kill, start, wait }
 import ./catalog { Labels, add_puzzles }
 import ./kinds { add_kind }
 import ./main { play }
 import ./office { Office, daily, open_office }
 import ./orders
 import ./papers { set_regions }
+import ./people { invited }
+import ./runs { calendar_of, lines_of }
 
 test "a puzzle is reused where no readers are shared, and nowhere else" with scenarios {
   play(() => {
@@ -125,5 +128,60 @@ test "a run is confirmed whole and once through a crash, and a restart remembers
     start([])
     expect post.numbers(1) == [1, 2]
     expect bay.supply(editor, sudoku, daily(8, [:easy, :easy])) == [3, none]
+  })
+}
+
+// ## Through the page
+
+test "the editor reviews and confirms a run, and only then the client sees its numbers"
+    with scenarios, test_tabs {
+  play(() => {
+    Office { editor, sudoku, post, north, .. } = open_office()
+    add_puzzles(editor, "1-4", sudoku, :easy)
+    _ = north.supply(editor, sudoku, daily(20, [:easy]))
+    _ = post.order(sudoku, daily(8, [:easy, :hard, :easy, :easy]))
+    (desk, tab) = (editor.open_tab("/runs/{post.id}/1"), post.client.open_tab("/runs/{post.id}/1"))
+    expect lines_of(desk, ".tally") == ["Reused 1 Fresh 2 Unfilled 1"]
+    desk.click("Pass over No. 2")
+    expect calendar_of(desk) == [
+      "Mar 8 Easy No. 1 Reused",
+      "9 Hard Unfilled None eligible",
+      "10 Easy No. 3 Fresh",
+      "11 Easy No. 4 Fresh",
+    ]
+    expect not tab.has_text(css("main"), "No.")
+
+    desk.click("Confirm this run")
+    expect becomes_true(15s, () => tab.has_text(css("main"), "1 date has no puzzle."))
+    expect calendar_of(tab)
+      == ["Mar 8 Easy No. 1", "9 Hard Unfilled", "10 Easy No. 3", "11 Easy No. 4"]
+
+    add_puzzles(editor, "9", sudoku, :hard)
+    expect becomes_true(15s, () => desk.is_visible("Confirm the new puzzles"))
+    desk.click("Confirm the new puzzles")
+    expect becomes_true(15s, () => calendar_of(tab)[1] == "9 Hard No. 9")
+
+    desk.click("No. 1")
+    expect lines_of(desk, ".printings li") == ["Post Mar 8, 2027", "North Mar 20, 2027"]
+    expect lines_of(desk, ".tile.covered") == ["Hokkaido", "Chiba", "Tokyo"]
+  })
+}
+
+test "an editor whose puzzle was just taken is told, and shown the new proposal"
+    with scenarios, test_tabs {
+  play(() => {
+    Office { editor, sudoku, post, bay, .. } = open_office()
+    add_puzzles(editor, "1-2", sudoku, :easy)
+    _ = (post.order(sudoku, daily(8, [:easy])), bay.order(sudoku, daily(8, [:easy])))
+    quick = editor.open_tab("/runs/{post.id}/1")
+    slow = invited("emi", :editor).0.open_tab("/runs/{bay.id}/1")
+    slow.set_network(:late_request(2s))
+    slow.click("Confirm this run")
+    quick.click("Confirm this run")
+    slow.set_network(:ok)
+    expect becomes_true(15s, () => slow.has_text(css("body"), changed_message))
+    expect calendar_of(slow) == ["Mar 8 Easy No. 2 Fresh"] and bay.numbers(1) == [none]
+    slow.click("Confirm this run")
+    expect post.numbers(1) == [1] and bay.numbers(1) == [2]
   })
 }

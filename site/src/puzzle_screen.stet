@@ -1,15 +1,18 @@
 // One puzzle of the catalog.
 import calls
+import locale
 import router
 import widgets/dialog
-import ../../src/catalog { Entry }
+import ../../src/catalog { Entry, Printing }
 import ../../src/kinds
 import ./badges { DifficultyMark, StandingBadge }
 import ./layout { Shell }
 import ./puzzle_forms { RelabelDialog }
+import ./region_map { RegionMap }
 
 view PuzzleScreen(number: Int) at "/catalog/{number}" in Shell {
   live entry = await Server.catalog.entry(number)
+  live printings = await Server.catalog.printings(number)
   live all_kinds = await Server.kinds.list()
   live is_retired = @entry.standing is :retired
   var is_relabeling = false
@@ -33,9 +36,34 @@ view PuzzleScreen(number: Int) at "/catalog/{number}" in Shell {
   if @is_retired {
     <p class="alert">"This puzzle is retired, so it goes to no more papers."</p>
   }
+  <Travels printings={@printings}/>
   if @is_relabeling {
     <RelabelDialog entry={@entry} choices={@all_kinds} on.close={@is_relabeling = false}/>
   }
+}
+
+view Travels(printings: List<Printing>) {
+  if printings.is_empty() {
+    <p class="empty">"No paper has had this puzzle yet."</p>
+    return
+  }
+  <div class="columns">
+    <section class="wide">
+      <h2>"Where its readers are"</h2>
+      <RegionMap label="Regions reached" regions={printings.flat_map(it => it.regions)}/>
+    </section>
+    <section>
+      <h2>"Papers that have had it"</h2>
+      <ul class="list printings">
+        for printing in printings {
+          <li>
+            <div><a href="/runs/{printing.paper_id}/{printing.run_number}">{printing.paper}</a></div>
+            <span class="muted">{locale.date(printing.date)}</span>
+          </li>
+        }
+      </ul>
+    </section>
+  </div>
 }
 
 view DeleteButton(entry: Entry) {

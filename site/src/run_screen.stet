@@ -9,6 +9,7 @@ import ./badges { StatusBadge }
 import ./calendar { Calendar, date_span }
 import ./forms { FormButtons, FormDialog }
 import ./layout { Shell }
+import ./review { Review }
 import ./tickets { DayTicket }
 
 view RunScreen(paper_id: Text, number: Int) at "/runs/{paper_id}/{number}" in Shell {
@@ -31,7 +32,11 @@ view RunScreen(paper_id: Text, number: Int) at "/runs/{paper_id}/{number}" in Sh
     }
   </header>
   <Messages sheet={@sheet}/>
-  <RunCalendar sheet={@sheet} today={@profile.today}/>
+  if @profile.is_editor and @run.status is :waiting | :confirmed {
+    <Review sheet={@sheet} today={@profile.today}/>
+  } else {
+    <RunCalendar sheet={@sheet} today={@profile.today}/>
+  }
 }
 
 view Messages(sheet: RunSheet) {
