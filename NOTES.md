@@ -56,3 +56,6 @@ Puzzles:
 - The editor can pass over a proposed puzzle for the next best, even if that's a fresh one. That's
   forgotten when they leave the screen.
 - A run can be confirmed with dates unfilled. The editor fills those later, until they've passed.
+- The stock is judged as it would be once every open run was confirmed, nearest date first. A
+  difficulty is short if a date would go unfilled, and low if fewer fresh puzzles than the kind's
+  reserve would be left.

@@ -37,6 +37,19 @@ pub fn Shelf.unseen_by(self, paper_ids: [Text]) -> List<Candidate> {
   candidates
 }
 
+pub fn Shelf.hand_out(edit self, number: Int, paper_id: Str) {
+  edit puzzle = @puzzles.get(number) else panic("that puzzle isn't on this shelf")
+  puzzle.holders.push(paper_id)
+}
+
+pub fn Shelf.fresh_count(self, difficulty: Difficulty) -> Int {
+  @puzzles.count((_, puzzle) => puzzle.difficulty == difficulty and puzzle.holders.is_empty())
+}
+
+pub fn Shelf.used_count(self, difficulty: Difficulty) -> Int {
+  @puzzles.count((_, puzzle) => puzzle.difficulty == difficulty and not puzzle.holders.is_empty())
+}
+
 // The ids of the papers that a puzzle has gone to.
 pub fn holders_of(db: State, number: Int) -> List<Text> {
   db.placements.all().under(number).keys().map(key => key.1)

@@ -2,6 +2,7 @@
 import ../../share/ordering { Difficulty }
 import ../../src/catalog { Standing }
 import ../../src/records { RunStatus }
+import ../../src/stock { Health }
 
 // One to three pips, as on a puzzle page, so that it doesn't rest on color.
 pub view DifficultyMark(difficulty: Difficulty) {
@@ -23,4 +24,8 @@ pub view StatusBadge(status: RunStatus) {
   <span class="badge" class.warning={status is :waiting} class.success={status is :confirmed}>
     {status.label}
   </span>
+}
+
+pub view HealthBadge(health: Health) {
+  <span class="badge" class.warning={health is :low} class.danger={health is :short}>{health.label}</span>
 }

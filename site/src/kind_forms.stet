@@ -1,5 +1,6 @@
 // The dialogs that add a kind of puzzle and edit one.
-import ../../src/kinds
+import editing { Draft }
+import ../../src/kinds { KindDetails }
 import ./forms { Field, FormButtons, FormDialog }
 
 const reserve_hint = "It's running low when a difficulty has fewer fresh puzzles than this."
@@ -22,6 +23,25 @@ pub view NewKindDialog(on.close) {
         required
       />
       <FormButtons submit="Add kind" on.cancel={on.close()}/>
+    </form>
+  </FormDialog>
+}
+
+pub view EditKindDialog(id: Text, details: KindDetails, on.close) {
+  var draft = Draft.of(details)
+
+  <FormDialog title="Edit this kind" on.close={on.close()}>
+    <form
+      edits={edit @draft}
+      key={id}
+      on.submit={
+        await Server.kinds.update(id, form)
+        await on.close()
+      }
+    >
+      <Field label="Name" value={edit @draft.name} required autofocus/>
+      <Field label="Reserve" hint={reserve_hint} inputmode="numeric" value={edit @draft.reserve} required/>
+      <FormButtons submit="Save" on.cancel={on.close()}/>
     </form>
   </FormDialog>
 }
