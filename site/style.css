@@ -16,6 +16,9 @@ h2 { font-size: 1.3rem }
 .brand { font-family: var(--font-heading); font-size: 1.05rem; line-height: 1.1 }
 .account-link { color: inherit; text-decoration: none; flex-wrap: nowrap; min-width: 0 }
 
+.nameplate { align-items: baseline; padding-bottom: 0.6rem; border-bottom: 3px double var(--foreground) }
+.nameplate p { color: var(--muted-foreground); font-family: var(--font-heading); font-style: italic }
+
 /* Forms */
 .hint { display: block; margin-top: 0.35rem; color: var(--muted-foreground) }
 .field-name { display: block; margin-bottom: 0.4rem; font-weight: 500 }

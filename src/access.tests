@@ -82,7 +82,7 @@ fn set_up_paper(name: Str) -> Customer {
     people: [paper.client],
     staff: [copy admin, copy clerk],  // They may see every paper's data.
     staff_only: [
-      "/_calls/catalog/*", "/_calls/kinds/add", "/_calls/kinds/update", "/_calls/orders/decline",
+      "/_calls/catalog/*", "/_calls/desk/*", "/_calls/kinds/add", "/_calls/kinds/update", "/_calls/orders/decline",
       "/_calls/papers/*", "/_calls/people/*", "/_calls/proposals/*", "/_calls/regions/*", "/_calls/stock/*",
     ],
     refused: [

@@ -4,6 +4,7 @@ import server/http
 import ./account
 import ./account_mail
 import ./catalog
+import ./desk
 import ./kinds
 import ./orders
 import ./papers
@@ -26,6 +27,7 @@ pub fn config() -> http.Config {
 pub fn add(edit router: backend.Router) {
   account.add_routes(edit router)
   catalog.add_routes(edit router)
+  desk.add_routes(edit router)
   kinds.add_routes(edit router)
   orders.add_routes(edit router)
   papers.add_routes(edit router)

@@ -1,6 +1,10 @@
 // The first screen after signing in.
+import ../../src/account
+import ./editor_desk { EditorDesk }
 import ./layout { Shell }
 
 view HomeScreen() at "/" in Shell {
-  <h1>"Order desk"</h1>
+  live profile = await Server.account.profile()
+
+  if @profile.is_editor { <EditorDesk today={@profile.today}/> }
 }

@@ -1,0 +1,39 @@
+import test_tabs
+import server/scenarios { wait }
+import ./account { signed_in }
+import ./catalog { add_puzzles }
+import ./main { play }
+import ./office { Office }
+import ./runs { lines_of }
+import ./stock { busy_office }
+
+test "the desk lists what needs doing, soonest first" with scenarios, test_tabs {
+  play(() => {
+    Office { editor, sudoku, post, bay, .. } = busy_office()
+    tab = editor.open_tab("/")
+    expect lines_of(tab, ".stats dd") == ["3", "6", "1", "7"]
+    expect lines_of(tab, ".low-stock li") == ["Sudoku Medium 1 left", "Sudoku Hard 1 short"]
+
+    editor.send(bay.confirming(editor, 1))
+    tab.reload()
+    expect lines_of(tab, ".queue li") == [
+      "Sudoku for North Mar 5, 2027 · Due in 4 days To confirm",
+      "Sudoku for Post Mar 8 – Mar 11, 2027 · Due in 1 week 1 unfilled To confirm",
+    ]
+
+    editor.send(post.confirming(editor, 1))
+    add_puzzles(editor, "22", sudoku, :hard)
+    tab.close()
+    wait(120h)
+    expect lines_of(signed_in("admin").open_tab("/"), ".queue li") == [
+      "Sudoku for North Mar 5, 2027 · Due yesterday Its dates have passed",
+      "Sudoku for Post Mar 8 – Mar 11, 2027 · Due in 5 days 1 can now be filled",
+    ]
+  })
+}
+
+test "a new desk says how to begin" with scenarios, test_tabs {
+  play(() => {
+    expect signed_in("admin").open_tab("/").is_visible("Add the kinds of puzzle")
+  })
+}
