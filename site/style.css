@@ -60,6 +60,9 @@ h2 { font-size: 1.3rem }
 .ticket small { display: flex; align-items: center; gap: 0.3em; color: var(--muted-foreground); font-size: inherit }
 .ticket small svg { width: 1em; height: 1em }
 .ticket button { position: absolute; inset: 0 0 auto auto; color: var(--muted-foreground) }
+.ticket-kind { max-width: 100%; overflow: hidden; font-weight: 600; text-overflow: ellipsis; white-space: nowrap }
+.scheduled { color: inherit; text-decoration: none }
+.month-bar h2 { margin: 0 }
 .ticket.filled { background: var(--tint) }
 .ticket.pending { border: 1px dashed var(--ink) }
 .ticket.unfilled {

@@ -82,3 +82,22 @@ export query sheet(user: User, db: State, paper_id: Text, number: Int) -> RunShe
     reason: run.reason,
   }
 }
+
+pub data ScheduledDay { run_number: Int, kind: Text, status: RunStatus, day: Day }
+
+// What a paper has on order or confirmed, in the month that `date` is in.
+export query schedule(user: User, db: State, paper_id: Text, date: Date) -> List<ScheduledDay> {
+  pass = access.pass(db, user, paper_id)
+  var scheduled = List<ScheduledDay>()
+  for (run_number, run) in pass.runs(db) {
+    if not run.status.is_live() { continue }
+    kind = kinds.name_of(db, run.order.kind_id)
+    for day in days_of(db, pass, run_number, run) {
+      if day.date.year_month() == date.year_month() {
+        scheduled.push(ScheduledDay { run_number, kind, status: run.status, day })
+      }
+    }
+  }
+
+  scheduled
+}

@@ -1,7 +1,12 @@
 import test_tabs { BrowserTab, css }
 import server/scenarios
+import ../share/ordering { Slot }
+import ./catalog { add_puzzles }
+import ./kinds { add_kind }
 import ./main { play }
 import ./office { Office, daily, open_office }
+import ./orders
+import ./people { invited }
 
 // Reads each date of the calendar as one line, such as "9 Easy No. 101".
 pub fn calendar_of(tab: BrowserTab) -> List<Text> { lines_of(tab, ".calendar li") }
@@ -36,5 +41,41 @@ test "a client is told why the editor declined a run" with scenarios, test_tabs 
     desk.click("Decline it")
     tab = post.client.open_tab(address)
     expect tab.is_visible("The editor declined this run: We're closed that week.")
+  })
+}
+
+test "a client's schedule has this month of their own live runs" with scenarios, test_tabs {
+  play(() => {
+    Office { editor, sudoku, post, north, .. } = open_office()
+    add_puzzles(editor, "1-3", sudoku, :easy)
+    in_april = Slot { date: Date { year: 2027, month: 4, day: 1 }, difficulty: :easy }
+    _ = post.supply(editor, sudoku, daily(1, [:easy, :hard, :easy]) + [in_april])
+    _ = post.order(add_kind(editor, "Kakuro"), daily(3, [:medium]) + daily(30, [:easy, :easy]))
+    post.client.send(Server.orders.cancel(post.id, post.order(sudoku, daily(4, [:easy]))))
+    _ = north.supply(editor, sudoku, daily(5, [:easy]))
+
+    tab = post.client.open_tab("/")
+    expect lines_of(tab, ".tally") == ["Confirmed 2 Waiting 3 Unfilled 1"]
+    expect calendar_of(tab)[..5] == [
+      "Mar 1 Sudoku Easy No. 1",
+      "2 Sudoku Hard Unfilled",
+      "3 Sudoku Easy No. 2 Kakuro Medium Waiting",
+      "4",
+      "5",
+    ]
+
+    tab.click("Next month")
+    expect calendar_of(tab)[0] == "Apr 1 Sudoku Easy No. 3" and calendar_of(tab).size == 30
+    expect tab.attribute(css(".calendar li:first-child"), "style") == "grid-column: 4;"
+
+    tab.click("Runs")
+    expect lines_of(tab, "td")[10..]
+      == ["Sudoku run 1", "Mar 1 – Apr 1, 2027", "Confirmed", "4", "1"]
+  })
+}
+
+test "someone who has no paper is told what to do" with scenarios, test_tabs {
+  play(() => {
+    expect invited("di").0.open_tab("/").has_text(css("main"), "Ask the editor")
   })
 }

@@ -42,7 +42,11 @@ pub view Shell(children: view()) in Layout {
     <header>
       <a class="brand" href="/"><Logo/>"Puzzles for the Papers"</a>
       <nav>
-        if @profile.is_editor { <NavLink section=""><Icon name={icons.inbox}/>"Desk"</NavLink> }
+        if @profile.is_editor {
+          <NavLink section=""><Icon name={icons.inbox}/>"Desk"</NavLink>
+        } else {
+          <NavLink section=""><Icon name={icons.calendar_days}/>"Schedule"</NavLink>
+        }
         <NavLink section="runs"><Icon name={icons.list_ordered}/>"Runs"</NavLink>
         if @profile.paper is some(paper) {
           <a href="/order/{paper.id}" aria-current={if is_in("order") { "page" }}>

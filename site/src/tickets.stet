@@ -6,20 +6,22 @@ import ./badges { DifficultyMark }
 
 pub type Look = filled | pending | unfilled
 
-pub view Ticket(difficulty: Difficulty, look: Look, children: view()) {
+// `kind` is for a calendar that has several runs on it.
+pub view Ticket(difficulty: Difficulty, look: Look, kind: Str = "", children: view()) {
   <div class="ticket {difficulty.name} {look.name}">
+    if not kind.is_empty() { <span class="ticket-kind">{kind}</span> }
     <DifficultyMark difficulty={difficulty}/>
     children()
   </div>
 }
 
-pub view DayTicket(day: Day, status: RunStatus) {
+pub view DayTicket(day: Day, status: RunStatus, kind: Str = "") {
   if day.puzzle is some(number) {
-    <Ticket difficulty={day.difficulty} look={:filled}><PuzzleNumber number={number}/></Ticket>
+    <Ticket difficulty={day.difficulty} look={:filled} kind={kind}><PuzzleNumber number={number}/></Ticket>
   } else if status is :confirmed {
-    <Ticket difficulty={day.difficulty} look={:unfilled}><strong>"Unfilled"</strong></Ticket>
+    <Ticket difficulty={day.difficulty} look={:unfilled} kind={kind}><strong>"Unfilled"</strong></Ticket>
   } else {
-    <Ticket difficulty={day.difficulty} look={:pending}><small>{status.label}</small></Ticket>
+    <Ticket difficulty={day.difficulty} look={:pending} kind={kind}><small>{status.label}</small></Ticket>
   }
 }
 
