@@ -9,7 +9,7 @@
 }
 
 h1 { font-size: 2rem }
-h2 { font-size: 1.3rem }
+h2 { font-family: var(--font-heading); font-size: 1.35rem }
 
 /* The frame */
 .logo { width: 1.75rem; height: 1.75rem; flex: none; color: var(--foreground) }
@@ -19,10 +19,18 @@ h2 { font-size: 1.3rem }
 .nameplate { align-items: baseline; padding-bottom: 0.6rem; border-bottom: 3px double var(--foreground) }
 .nameplate p { color: var(--muted-foreground); font-family: var(--font-heading); font-style: italic }
 
+.nameplate + .stats > div { padding-top: 0; border-top: 0 }
+.list li { align-items: center }
+.list a { color: inherit; font-weight: 600; text-decoration: none }
+.list a:hover { text-decoration: underline }
+.queue li { position: relative }
+.queue a::after { content: ""; position: absolute; inset: 0 }
+
 /* Forms */
 .hint { display: block; margin-top: 0.35rem; color: var(--muted-foreground) }
 .field-name { display: block; margin-bottom: 0.4rem; font-weight: 500 }
 .paper-form { max-width: 48rem }
+.order-form { max-width: 60rem }
 .short-form { max-width: 28rem }
 .form-dialog { width: 32rem }
 
@@ -92,7 +100,9 @@ h2 { font-size: 1.3rem }
 
 /* The editor's review of a run */
 .verdict { display: flex; flex-wrap: wrap; align-items: center; justify-content: space-between; gap: 1rem }
-.tally { display: flex; gap: 2.5rem; margin: 0 }
+.verdict p { flex: 1 1 14rem; margin: 0; text-align: end }
+.tally { display: flex; gap: 2.5rem }
+.verdict .tally { margin: 0 }
 .tally > div { display: block }
 .tally dd { margin: 0; font: 700 1.9rem/1.2 var(--font-heading) }
 
@@ -101,7 +111,7 @@ h2 { font-size: 1.3rem }
 .japan {
   container-type: inline-size;
   display: grid;
-  grid-template: repeat(11, 2.3rem) / repeat(12, minmax(0, 1fr));
+  grid-template: repeat(11, 2.45rem) / repeat(12, minmax(0, 1fr));
   gap: 2px;
   min-width: 38rem;
   max-width: 48rem;
@@ -115,7 +125,7 @@ h2 { font-size: 1.3rem }
   border-radius: 3px;
   background: var(--secondary);
   color: var(--muted-foreground);
-  font-size: 1.55cqw;
+  font-size: 1.45cqw;
   line-height: 1.25;
   text-align: center;
   print-color-adjust: exact;

@@ -87,8 +87,7 @@ view LowStock(outlook: List<KindStock>) {
     for kind in outlook {
       for level in kind.levels if level.health is not :ample {
         <li>
-          <div><a href="/stock">"{kind.details.name} "</a></div>
-          <DifficultyMark difficulty={level.difficulty}/>
+          <div><a href="/stock">"{kind.details.name} "</a><small><DifficultyMark difficulty={level.difficulty}/></small></div>
           <span class="badge {if level.health is :short { "danger" } else { "warning" }}">" {verdict(level)}"</span>
         </li>
       }

@@ -55,7 +55,7 @@ view OrderScreen(paper_id: Text) at "/order/{paper_id}" in Shell {
     <p class="empty">"No kinds of puzzle are on offer yet."</p>
     return
   }
-  <form on.submit={place(form)}>
+  <form class="order-form" on.submit={place(form)}>
     <div class="columns">
       <div>
         <label>
