@@ -49,6 +49,7 @@ h2 { font-family: var(--font-heading); font-size: 1.35rem }
 .calendar .weekdays span { padding: 0.5rem }
 .calendar ol { margin: 0; padding: 1px; list-style: none }
 .calendar li {
+  grid-column: var(--weekday);
   display: flex;
   flex-direction: column;
   gap: 0.25rem;

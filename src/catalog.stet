@@ -84,12 +84,19 @@ export query entry(_editor: Staff, db: State, number: Int) -> Entry {
   Entry(db, number, find(db, number))
 }
 
-pub data Printing { key paper_id: Text, paper: Text, regions: List<Text>, run_number: Int, date: Date }
+pub data Printing {
+  key paper_id: Text,
+  paper: Text,
+  regions: List<Text>,
+  run_number: Int,
+  date: Date,
+}
 
 // Each paper that a puzzle has gone to, earliest date first.
 export query printings(editor: Staff, db: State, number: Int) -> List<Printing> {
   found = holders_of(db, number).filter_map(paper_id => {
-    Placement { run_number, date } = try access.editor_pass(db, editor, paper_id).placement(db, number)
+    Placement { run_number, date } =
+      try access.editor_pass(db, editor, paper_id).placement(db, number)
     paper = papers.find(db, paper_id)
     Printing { paper_id, paper: paper.name, regions: paper.regions, run_number, date }
   })

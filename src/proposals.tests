@@ -142,7 +142,11 @@ test "the editor reviews and confirms a run, and only then the client sees its n
     _ = post.order(sudoku, daily(8, [:easy, :hard, :easy, :easy]))
     (desk, tab) = (editor.open_tab("/runs/{post.id}/1"), post.client.open_tab("/runs/{post.id}/1"))
     expect lines_of(desk, ".tally") == ["Reused 1 Fresh 2 Unfilled 1"]
+    desk.set_network(:late_request(2s), only: "proposals/propose")
     desk.click("Pass over No. 2")
+    expect desk.is_disabled("Confirm this run")
+    desk.set_network(:ok)
+    wait(3s)
     expect calendar_of(desk) == [
       "Mar 8 Easy No. 1 Reused",
       "9 Hard Unfilled None eligible",
@@ -156,8 +160,9 @@ test "the editor reviews and confirms a run, and only then the client sees its n
     expect calendar_of(tab)
       == ["Mar 8 Easy No. 1", "9 Hard Unfilled", "10 Easy No. 3", "11 Easy No. 4"]
 
-    add_puzzles(editor, "9", sudoku, :hard)
-    expect becomes_true(15s, () => desk.is_visible("Confirm the new puzzles"))
+    desk.click("Add puzzles")
+    desk.type("Numbers", "9")
+    desk.click("Add to catalog")
     desk.click("Confirm the new puzzles")
     expect becomes_true(15s, () => calendar_of(tab)[1] == "9 Hard No. 9")
 

@@ -28,6 +28,7 @@ pub RunSummary is fields.Fields
 
 pub data RunSheet {
   summary: RunSummary,
+  kind_id: Text,
   days: List<Day>,
   placed_by: Text,
   placed_on: Date,
@@ -75,6 +76,7 @@ export query sheet(user: User, db: State, paper_id: Text, number: Int) -> RunShe
   run = pass.run(db, number)
   RunSheet {
     summary: RunSummary(db, pass, number, run),
+    kind_id: run.order.kind_id,
     days: days_of(db, pass, number, run),
     placed_by: account.name_of(db, run.order.placed_by),
     placed_on: tokyo_date(run.order.placed_at),

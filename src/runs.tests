@@ -66,8 +66,7 @@ test "a client's schedule has this month of their own live runs" with scenarios,
 
     tab.click("Next month")
     expect calendar_of(tab)[0] == "Apr 1 Sudoku Easy No. 3" and calendar_of(tab).size == 30
-    tab.reload()
-    expect tab.attribute(css(".calendar li:first-child"), "style") == "grid-column: 4;"
+    expect tab.attribute(css(".calendar li:first-child"), "style") == "--weekday: 4;"
 
     tab.click("Runs")
     expect lines_of(tab, "td")[10..]

@@ -27,5 +27,7 @@ pub view StatusBadge(status: RunStatus) {
 }
 
 pub view HealthBadge(health: Health) {
-  <span class="badge" class.warning={health is :low} class.danger={health is :short}>{health.label}</span>
+  <span class="badge" class.warning={health is :low} class.danger={health is :short}>
+    {health.label}
+  </span>
 }

@@ -10,7 +10,7 @@ pub view Calendar(label: Str, first: Date, last: Date, today: Date, day: view(Da
     </div>
     <ol aria-label={label}>
       for date in first.through(last) key date {
-        <li style.grid-column="{date.weekday()}" aria-current={if date == today { "date" }}>
+        <li style.--weekday="{date.weekday()}" aria-current={if date == today { "date" }}>
           <time datetime="{date}">
             if date == first or date.day == 1 { "{short_date(date)}" } else { "{date.day}" }
           </time>

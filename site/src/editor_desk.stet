@@ -12,8 +12,12 @@ pub view EditorDesk(today: Date) {
   live loaded_outlook = Server.stock.outlook()
 
   <title>"Order desk"</title>
-  <header class="nameplate"><h1>"Order desk"</h1><p>"Tokyo, {locale.date(today, :full)}"</p></header>
+  <header class="nameplate">
+    <h1>"Order desk"</h1><p>"Tokyo, {locale.date(today, :full)}"</p>
+  </header>
+
   (some(queue), some(outlook)) = (@loaded_queue, @loaded_outlook) else return
+
   if outlook.is_empty() {
     <FirstSteps/>
     return
@@ -31,7 +35,9 @@ view FirstSteps() {
     <ol>
       <li><a href="/stock">"Add the kinds of puzzle"</a>" that you offer."</li>
       <li><a href="/catalog">"Catalog your finished puzzles"</a>" by number and difficulty."</li>
-      <li><a href="/papers">"Add each client paper,"</a>" with the regions where it circulates."</li>
+      <li>
+        <a href="/papers">"Add each client paper,"</a>" with the regions where it circulates."
+      </li>
       <li><a href="/people">"Invite someone from each paper"</a>" to order its runs."</li>
     </ol>
   </section>
@@ -41,23 +47,32 @@ view Totals(queue: List<QueuedRun>, outlook: List<KindStock>) {
   live levels = outlook.flat_map(kind => kind.levels)
 
   <dl class="stats">
-    <div><dt>"Runs waiting"</dt><dd>"{queue.count(run => run.summary.status is :waiting)}"</dd></div>
+    <div>
+      <dt>"Runs waiting"</dt><dd>"{queue.count(run => run.summary.status is :waiting)}"</dd>
+    </div>
     <div><dt>"Dates to fill"</dt><dd>{queue.sum(run => run.open_count).with_commas()}</dd></div>
-    <div><dt>"Dates short of a puzzle"</dt><dd>{@levels.sum(level => level.shortfall).with_commas()}</dd></div>
+    <div>
+      <dt>"Dates short of a puzzle"</dt>
+      <dd>{@levels.sum(level => level.shortfall).with_commas()}</dd>
+    </div>
     <div><dt>"Fresh puzzles"</dt><dd>{@levels.sum(level => level.fresh).with_commas()}</dd></div>
   </dl>
 }
 
 view Queue(queue: List<QueuedRun>, today: Date) {
   <h2>"Runs that need you"</h2>
-  if queue.is_empty() { <p class="empty">"No run is waiting, and every date to come has its puzzle."</p> }
+  if queue.is_empty() {
+    <p class="empty">"No run is waiting, and every date to come has its puzzle."</p>
+  }
   <ul class="list queue">
     for queued in queue key (queued.summary.paper_id, queued.summary.number) {
       run = queued.summary
       <li>
         <div>
           <a href="/runs/{run.paper_id}/{run.number}">"{run.kind} for {run.paper}"</a>
-          <small>" {date_span(run.first, run.last)} · Due {locale.relative_date(queued.due, today)}"</small>
+          <small>
+            " {date_span(run.first, run.last)} · Due {locale.relative_date(queued.due, today)}"
+          </small>
         </div>
         <Readiness queued={queued}/>
       </li>
@@ -87,8 +102,13 @@ view LowStock(outlook: List<KindStock>) {
     for kind in outlook {
       for level in kind.levels if level.health is not :ample {
         <li>
-          <div><a href="/stock">"{kind.details.name} "</a><small><DifficultyMark difficulty={level.difficulty}/></small></div>
-          <span class="badge {if level.health is :short { "danger" } else { "warning" }}">" {verdict(level)}"</span>
+          <div>
+            <a href="/stock">"{kind.details.name} "</a>
+            <small><DifficultyMark difficulty={level.difficulty}/></small>
+          </div>
+          <span class="badge {if level.health is :short { "danger" } else { "warning" }}">
+            " {verdict(level)}"
+          </span>
         </li>
       }
     }

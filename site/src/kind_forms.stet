@@ -40,7 +40,13 @@ pub view EditKindDialog(id: Text, details: KindDetails, on.close) {
       }
     >
       <Field label="Name" value={edit @draft.name} required autofocus/>
-      <Field label="Reserve" hint={reserve_hint} inputmode="numeric" value={edit @draft.reserve} required/>
+      <Field
+        label="Reserve"
+        hint={reserve_hint}
+        inputmode="numeric"
+        value={edit @draft.reserve}
+        required
+      />
       <FormButtons submit="Save" on.cancel={on.close()}/>
     </form>
   </FormDialog>

@@ -59,7 +59,8 @@ view OrderScreen(paper_id: Text) at "/order/{paper_id}" in Shell {
     <div class="columns">
       <div>
         <label>
-          "Kind of puzzle" <select name="kind_id"><KindOptions choices={@all_kinds}/></select>
+          "Kind of puzzle"
+          <select name="kind_id" required><KindOptions choices={@all_kinds}/></select>
         </label>
       </div>
       <Field label="First date" type="date" value={edit @first} required/>

@@ -25,7 +25,7 @@ pub view NewPuzzlesDialog(choices: List<KindChoice>, difficulty: Difficulty = :e
         autofocus
       />
       <label>
-        "Kind of puzzle" <select name="kind_id"><KindOptions choices={choices}/></select>
+        "Kind of puzzle" <select name="kind_id" required><KindOptions choices={choices}/></select>
       </label>
       <label>
         "How hard" <select name="difficulty" value={difficulty.name}><DifficultyOptions/></select>
@@ -49,7 +49,7 @@ pub view RelabelDialog(entry: Entry, choices: List<KindChoice>, on.close) {
     >
       <label>
         "Kind of puzzle"
-        <select value={edit @draft.kind_id}><KindOptions choices={choices}/></select>
+        <select value={edit @draft.kind_id} required><KindOptions choices={choices}/></select>
       </label>
       <label>"How hard" <select value={edit @draft.difficulty}><DifficultyOptions/></select></label>
       <FormButtons submit="Save" on.cancel={on.close()}/>
@@ -57,7 +57,9 @@ pub view RelabelDialog(entry: Entry, choices: List<KindChoice>, on.close) {
   </FormDialog>
 }
 
+// The list starts blank, so that no kind is chosen just for being first in the alphabet.
 pub view KindOptions(choices: List<KindChoice>) {
+  if choices.size > 1 { <option value="">"Choose…"</option> }
   for kind in choices { <option value={kind.id}>{kind.name}</option> }
 }
 

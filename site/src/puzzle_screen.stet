@@ -57,7 +57,9 @@ view Travels(printings: List<Printing>) {
       <ul class="list printings">
         for printing in printings {
           <li>
-            <div><a href="/runs/{printing.paper_id}/{printing.run_number}">{printing.paper}</a></div>
+            <div>
+              <a href="/runs/{printing.paper_id}/{printing.run_number}">{printing.paper}</a>
+            </div>
             <span class="muted">{locale.date(printing.date)}</span>
           </li>
         }

@@ -3,9 +3,12 @@ import calls
 import icons { Icon }
 import time { Date }
 import widgets/toasts
+import ../../share/ordering { Difficulty }
+import ../../src/kinds { KindChoice }
 import ../../src/proposals { Plan, Proposal }
 import ../../src/runs { Day, RunSheet }
 import ./calendar { Calendar }
+import ./puzzle_forms { NewPuzzlesDialog }
 import ./tickets { PuzzleNumber, Ticket }
 
 pub view Review(sheet: RunSheet, today: Date) {
@@ -15,14 +18,33 @@ pub view Review(sheet: RunSheet, today: Date) {
   live kept = calls.keep_previous(@latest)
 
   proposal = @kept.value else return
+
   if not proposal.plan.picks.is_empty() {
     <div class="card verdict">
       <Tally proposal={proposal}/>
-      if @run.status is :waiting or proposal.plan.picks.any(pick => pick.puzzle is not none) {
+      can_confirm =
+        @run.status is :waiting or proposal.plan.picks.any(pick => pick.puzzle is not none)
+      <p class="muted">
+        if can_confirm {
+          "A confirmed puzzle can't be taken back."
+        } else {
+          "These dates need new puzzles."
+        }
+      </p>
+      if proposal.plan.picks.first_where(pick => pick.puzzle is none) is some(gap) {
+        <RestockButton
+          kind={KindChoice { id: sheet.kind_id, name: @run.kind }}
+          difficulty={gap.slot.difficulty}
+        />
+      }
+      if can_confirm {
         // The key keeps the editor's own passing over from counting as someone else's change.
-        <ConfirmButton key={proposal.plan.passed_over.size} plan={proposal.plan} is_first={@run.status is :waiting}/>
-      } else {
-        <a class="button" href="/catalog">"Catalog more puzzles"</a>
+        <ConfirmButton
+          key={proposal.plan.passed_over.size}
+          plan={proposal.plan}
+          is_first={@run.status is :waiting}
+          disabled={@kept.is_stale}
+        />
       }
     </div>
     if not @passed_over.is_empty() {
@@ -35,7 +57,12 @@ pub view Review(sheet: RunSheet, today: Date) {
   <Calendar label="Dates" first={@run.first} last={@run.last} today={today}>
     view day(date) {
       if sheet.days.first_where(it => it.date == date) is some(found) {
-        <ReviewTicket day={found} proposal={proposal} on.pass_over={@passed_over.push(value)}/>
+        <ReviewTicket
+          day={found}
+          proposal={proposal}
+          today={today}
+          on.pass_over={if not @passed_over.has(value) { @passed_over.push(value) }}
+        />
       }
     }
   </Calendar>
@@ -52,7 +79,16 @@ view Tally(proposal: Proposal) {
   </dl>
 }
 
-view ConfirmButton(plan: Plan, is_first: Bool) {
+view RestockButton(kind: KindChoice, difficulty: Difficulty) {
+  var is_adding = false
+
+  <button on.click={@is_adding = true}><Icon name={icons.plus}/>"Add puzzles"</button>
+  if @is_adding {
+    <NewPuzzlesDialog choices={[kind]} difficulty={difficulty} on.close={@is_adding = false}/>
+  }
+}
+
+view ConfirmButton(plan: Plan, is_first: Bool, ...button) {
   live decision = calls.deciding_on(plan)
 
   <button
@@ -61,33 +97,45 @@ view ConfirmButton(plan: Plan, is_first: Bool) {
       await Server.proposals.confirm(@decision.seen)
       toasts.show("Confirmed. The paper can now see its numbers.", kind: :success)
     }
+    ...
   >
     <Icon name={icons.stamp}/>
     if is_first { "Confirm this run" } else { "Confirm the new puzzles" }
   </button>
 }
 
-view ReviewTicket(day: Day, proposal: Proposal, on.pass_over: Int) {
+view ReviewTicket(day: Day, proposal: Proposal, today: Date, on.pass_over: Int) {
   live pick = proposal.plan.picks.first_where(it => it.slot.date == day.date)
 
   if day.puzzle is some(number) {
-    <Ticket difficulty={day.difficulty} look={:filled}><a href="/catalog/{number}"><PuzzleNumber number={number}/></a></Ticket>
+    <Ticket difficulty={day.difficulty} look={:filled}>
+      <a href="/catalog/{number}"><PuzzleNumber number={number}/></a>
+    </Ticket>
   } else if @pick?.puzzle is some(number) {
     <Ticket difficulty={day.difficulty} look={:pending}>
       <a href="/catalog/{number}"><PuzzleNumber number={number}/></a>
       if proposal.reuses.first_where(it => it.puzzle == number) is some(reuse) {
-        <small tabindex="0" data-tip="Also in {reuse.paper_names.join(", ")}"><Icon name={icons.repeat}/>"Reused"</small>
+        <small tabindex="0" data-tip="Also in {reuse.paper_names.join(", ")}">
+          <Icon name={icons.repeat}/>"Reused"
+        </small>
       } else {
         <small><Icon name={icons.sparkle}/>"Fresh"</small>
       }
-      <button class="ghost icon small" aria-label="Pass over No. {number}" data-tip="Pass over this puzzle" on.click={on.pass_over(number)}>
+      <button
+        class="ghost icon small"
+        aria-label="Pass over No. {number}"
+        data-tip="Pass over this puzzle"
+        on.click={on.pass_over(number)}
+      >
         <Icon name={icons.x}/>
       </button>
     </Ticket>
   } else {
     <Ticket difficulty={day.difficulty} look={:unfilled}>
       <strong>"Unfilled"</strong>
-      <small>if @pick is none { "Date has passed" } else { "None eligible" }</small>
+      <small>
+        if day.date < today { "Date has passed" } else { "None eligible" }
+      </small>
     </Ticket>
   }
 }

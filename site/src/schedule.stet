@@ -17,13 +17,28 @@ pub view Schedule(paper: Employer, month: YearMonth, today: Date) {
   </header>
   <div class="row month-bar">
     <h2>{locale.date(month.first_day(), :month_and_year)}</h2>
-    <a class="button icon end" href="/?month={month.plus_months(-1) else month}" aria-label="Previous month"><Icon name={icons.chevron_left}/></a>
+    <a
+      class="button icon end"
+      href="/?month={month.plus_months(-1) else month}"
+      aria-label="Previous month"
+    >
+      <Icon name={icons.chevron_left}/>
+    </a>
     <a class="button" href="/">"This month"</a>
-    <a class="button icon" href="/?month={month.plus_months(1) else month}" aria-label="Next month"><Icon name={icons.chevron_right}/></a>
+    <a class="button icon" href="/?month={month.plus_months(1) else month}" aria-label="Next month">
+      <Icon name={icons.chevron_right}/>
+    </a>
   </div>
+
   scheduled = @loaded else return
+
   <Totals scheduled={scheduled}/>
-  <Calendar label="Puzzles this month" first={month.first_day()} last={month.last_day()} today={today}>
+  <Calendar
+    label="Puzzles this month"
+    first={month.first_day()}
+    last={month.last_day()}
+    today={today}
+  >
     view day(date) {
       for entry in scheduled.filter(it => it.day.date == date) key entry.run_number {
         <a class="scheduled" href="/runs/{paper.id}/{entry.run_number}">

@@ -15,7 +15,9 @@ view StockScreen() at "/stock" in Shell {
       <h1>"Stock"</h1>
       <p>"The fresh puzzles that will be left once every open run is confirmed, nearest first."</p>
     </hgroup>
-    <button class="primary" on.click={@is_adding = true}><Icon name={icons.plus}/>"New kind"</button>
+    <button class="primary" on.click={@is_adding = true}>
+      <Icon name={icons.plus}/>"New kind"
+    </button>
   </header>
   if @outlook.is_empty() {
     <p class="empty">"Add the kinds of puzzle that you offer, such as sudoku or kakuro."</p>
@@ -26,7 +28,9 @@ view StockScreen() at "/stock" in Shell {
       <span><i class="reserve"></i>"The kind's reserve"</span>
     </p>
   }
-  <div class="kinds">for kind in @outlook { <KindCard kind={kind}/> }</div>
+  <div class="kinds">
+    for kind in @outlook { <KindCard kind={kind}/> }
+  </div>
   if @is_adding { <NewKindDialog on.close={@is_adding = false}/> }
 }
 
@@ -39,7 +43,11 @@ view KindCard(kind: KindStock) {
     <div class="row">
       <h2><a href="/catalog?filter=kind:{kind.id}">{kind.details.name}</a></h2>
       <HealthBadge health={@worst}/>
-      <button class="ghost icon small end" aria-label="Edit {kind.details.name}" on.click={@is_editing = true}>
+      <button
+        class="ghost icon small end"
+        aria-label="Edit {kind.details.name}"
+        on.click={@is_editing = true}
+      >
         <Icon name={icons.pencil}/>
       </button>
     </div>
@@ -51,7 +59,9 @@ view KindCard(kind: KindStock) {
         <small>"{level.fresh} fresh now · {level.reusable} reusable"</small>
       </div>
     }
-    if @is_editing { <EditKindDialog id={kind.id} details={kind.details} on.close={@is_editing = false}/> }
+    if @is_editing {
+      <EditKindDialog id={kind.id} details={kind.details} on.close={@is_editing = false}/>
+    }
   </article>
 }
 

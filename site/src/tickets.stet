@@ -17,11 +17,17 @@ pub view Ticket(difficulty: Difficulty, look: Look, kind: Str = "", children: vi
 
 pub view DayTicket(day: Day, status: RunStatus, kind: Str = "") {
   if day.puzzle is some(number) {
-    <Ticket difficulty={day.difficulty} look={:filled} kind={kind}><PuzzleNumber number={number}/></Ticket>
+    <Ticket difficulty={day.difficulty} look={:filled} kind={kind}>
+      <PuzzleNumber number={number}/>
+    </Ticket>
   } else if status is :confirmed {
-    <Ticket difficulty={day.difficulty} look={:unfilled} kind={kind}><strong>"Unfilled"</strong></Ticket>
+    <Ticket difficulty={day.difficulty} look={:unfilled} kind={kind}>
+      <strong>"Unfilled"</strong>
+    </Ticket>
   } else {
-    <Ticket difficulty={day.difficulty} look={:pending} kind={kind}><small>{status.label}</small></Ticket>
+    <Ticket difficulty={day.difficulty} look={:pending} kind={kind}>
+      <small>{status.label}</small>
+    </Ticket>
   }
 }
 
