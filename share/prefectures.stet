@@ -52,4 +52,6 @@ pub table Prefecture | label: Str  | column: Int | row: Int {
 
 pub fn is_prefecture(region: Str) -> Bool { Prefecture.all.any(it => it.label == region) }
 
+pub fn all_of_japan() -> List<Text> { Prefecture.all.map(it => Text(it.label)) }
+
 expect Set.of(Prefecture.all.map(it => (it.column, it.row))).size == 47

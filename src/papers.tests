@@ -88,3 +88,21 @@ test "an editor picks a paper's regions on the map, or by typing" with scenarios
     expect tab.texts(css(".tile.served")) == ["Tokyo 1"]
   })
 }
+
+test "a national paper with readers abroad shares them with every other" with scenarios, test_tabs {
+  play(() => {
+    editor = signed_in("admin")
+    _ = add_paper(editor, "Bay", ["Chiba"])
+    tab = editor.open_tab("/papers")
+    tab.type("New region", "Hawaii")
+    tab.click("Add")
+    tab.click("New paper")
+    tab.type("Name", "Nation")
+    tab.type("Circulates in", "haw")
+    tab.click(css("[role=option]", text: "Hawaii"))
+    tab.click("Choose all of Japan")
+    tab.click("Add paper")
+    expect tab.is_visible("Circulates in all of Japan, Hawaii.")
+    expect tab.texts(css(".neighbors li")) == ["Bay in Chiba"]
+  })
+}

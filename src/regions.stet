@@ -3,13 +3,13 @@
 import calls
 import unicode
 import server/backend { Staff }
-import ../share/prefectures { Prefecture }
+import ../share/prefectures { all_of_japan }
 import ./records { Name }
 import ./state { State }
 
 // The prefectures from north to south, and then the regions abroad.
 fn all(db: State) -> List<Text> {
-  Prefecture.all.map(it => Text(it.label)) + db.regions_abroad.all().values()
+  all_of_japan() + db.regions_abroad.all().values()
 }
 
 // Returns the chosen regions once each, in the list's order.

@@ -3,6 +3,7 @@ import editing { Draft }
 import router
 import text_search
 import widgets/combobox { MultiSelect, Option }
+import ../../share/prefectures { all_of_japan, is_prefecture }
 import ../../src/papers { PaperDetails }
 import ../../src/regions
 import ./forms { Field, FormButtons }
@@ -62,9 +63,14 @@ view PaperFields(edit paper: Draft<PaperDetails>, all_regions: List<Text>) {
     )
   }
 
+  fn go_national() {
+    @paper.regions.set(all_of_japan() + @chosen.filter(region => not is_prefecture(region)))
+  }
+
   <Field label="Name" value={edit @paper.name} required/>
   <RegionsField label="Circulates in" chosen={edit @paper.regions} all_regions={all_regions}>
-    "Type a region, or press it on the map."
+    "Type a region, or press it on the map. "
+    <button type="button" class="link" on.click={go_national()}>"Choose all of Japan"</button>
   </RegionsField>
   <JapanMap label="Prefectures">
     view tile(region) {

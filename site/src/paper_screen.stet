@@ -2,7 +2,7 @@
 import ../../src/papers { Neighbor }
 import ../../src/runs
 import ./layout { Shell }
-import ./region_map { RegionMap }
+import ./region_map { RegionMap, region_list }
 import ./runs_screen { RunsTable }
 
 view PaperScreen(id: Text) at "/papers/{id}" in Shell {
@@ -15,8 +15,8 @@ view PaperScreen(id: Text) at "/papers/{id}" in Shell {
     <hgroup>
       <h1>{@details.name}</h1>
       <p>
-        "Circulates in {@details.regions.join(", ")}."
-        if not @details.moving_into.is_empty() { " Moving into {@details.moving_into.join(", ")}." }
+        "Circulates in {region_list(@details.regions)}."
+        if not @details.moving_into.is_empty() { " Moving into {region_list(@details.moving_into)}." }
       </p>
     </hgroup>
     <a class="button" href="/papers/{id}/edit">"Edit"</a>
@@ -46,7 +46,7 @@ view Neighbors(neighbors: List<Neighbor>) {
         <li>
           <div>
             <a href="/papers/{neighbor.id}">{neighbor.name}</a>
-            <small>" in {neighbor.shared.join(", ")}"</small>
+            <small>" in {region_list(neighbor.shared)}"</small>
           </div>
         </li>
       }

@@ -6,7 +6,7 @@ import ../../share/prefectures { is_prefecture }
 import ../../src/papers { PaperProfile }
 import ../../src/regions
 import ./layout { Shell }
-import ./region_map { JapanMap }
+import ./region_map { JapanMap, region_list }
 
 pub data PaperRow { id: Text, name: Text, circulation: Text, neighbors: Text }
 
@@ -16,7 +16,7 @@ fn PaperRow.new(paper: PaperProfile) -> PaperRow {
   PaperRow {
     id: paper.id,
     name: paper.details.name,
-    circulation: paper.details.regions.join(", "),
+    circulation: region_list(paper.details.regions),
     neighbors: paper.neighbors.map(it => it.name).join(", "),
   }
 }

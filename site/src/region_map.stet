@@ -1,5 +1,5 @@
 // Japan as a grid of tiles, with one for each prefecture.
-import ../../share/prefectures { Prefecture, is_prefecture }
+import ../../share/prefectures { Prefecture, all_of_japan, is_prefecture }
 
 // `tile` draws one prefecture, given its name.
 pub view JapanMap(label: Str, tile: view(Text)) {
@@ -26,4 +26,12 @@ pub view RegionMap(label: Str, regions: List<Text>, moving_into: List<Text> = []
   abroad = (regions + moving_into).filter(region => not is_prefecture(region))
 
   if not abroad.is_empty() { <p class="muted">"Abroad: {abroad.join(", ")}"</p> }
+}
+
+// Lists the regions, without spelling out a national paper's 47 prefectures.
+pub fn region_list(regions: [Text]) -> Text {
+  if not all_of_japan().all(prefecture => regions.has(prefecture)) { return regions.join(", ") }
+  var parts = regions.filter(region => not is_prefecture(region))
+  parts.insert(0, "all of Japan")
+  parts.join(", ")
 }
