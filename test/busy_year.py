@@ -1,0 +1,98 @@
+#!/usr/bin/env python3
+"""Runs the built server at its largest sizes. Batches of 1,000 puzzles go to 40 papers, which each
+order a whole year, and four threads confirm those runs at once."""
+import datetime
+import itertools
+import json
+import os
+import subprocess
+import time
+import urllib.error
+import urllib.request
+import uuid
+from concurrent.futures import ThreadPoolExecutor
+
+DIFFICULTIES = ["easy", "medium", "hard"]
+ADMIN = {"email": "admin@example.com", "password": "a-long-test-password"}
+URL = os.environ["URL"]
+headers = {"content-type": "application/json", "origin": URL}
+
+
+def post(name, arguments):
+    keyed = {**headers, "idempotency-key": str(uuid.uuid4())}
+    request = urllib.request.Request(f"{URL}/_calls/{name}", json.dumps(arguments).encode(), keyed)
+    return urllib.request.urlopen(request, timeout=60)
+
+
+def call(name, **arguments):
+    return json.load(post(name, arguments))
+
+
+def sign_in():
+    for _ in range(300):
+        try:
+            urllib.request.urlopen(f"{URL}/healthz")
+            break
+        except OSError:
+            time.sleep(0.1)
+    cookies = post("account/sign_in", ADMIN).headers.get_all("set-cookie")
+    headers["cookie"] = "; ".join(cookie.split(";")[0] for cookie in cookies)
+
+
+def order_a_year_each():
+    """Returns each paper's regions, by its id."""
+    kind = call("kinds/add", details={"name": "Sudoku", "reserve": 10})
+    for batch in range(9):
+        numbers = f"{batch * 1000 + 1}-{batch * 1000 + 1000}"
+        labels = {"kind_id": kind, "difficulty": DIFFICULTIES[batch % 3]}
+        call("catalog/add", numbers=numbers, labels=labels)
+
+    days = [datetime.date.today() + datetime.timedelta(days=7 + i) for i in range(366)]
+    slots = [{"date": str(day), "difficulty": DIFFICULTIES[i % 3]} for i, day in enumerate(days)]
+    regions, papers = call("regions/list"), {}
+    for i in range(40):
+        paper = call("papers/add", details={"name": f"Paper {i}", "regions": regions[i : i + 3]})
+        call("orders/place", paper_id=paper, request={"kind_id": kind, "slots": slots})
+        papers[paper] = set(regions[i : i + 3])
+    return papers
+
+
+def confirm(paper):
+    # A proposal only changes when one of the 39 other runs is confirmed.
+    for _ in range(40):
+        plan = call("proposals/propose", paper_id=paper, number=1, passed_over=[])["plan"]
+        try:
+            return call("proposals/confirm", seen=plan)
+        except urllib.error.HTTPError as refusal:
+            reason = refusal.read().decode()
+            assert "The proposal has changed" in reason, reason
+    raise AssertionError("a run was never confirmed")
+
+
+def check(papers):
+    puzzles = {}
+    for paper in papers:
+        days = call("runs/sheet", paper_id=paper, number=1)["days"]
+        puzzles[paper] = {day["puzzle"] for day in days} - {None}
+        assert len(puzzles[paper]) == 366
+    for one, other in itertools.combinations(papers, 2):
+        assert not (papers[one] & papers[other] and puzzles[one] & puzzles[other])
+
+    fresh = sum(level["fresh"] for level in call("stock/outlook")[0]["levels"])
+    assert fresh == 9000 - len(set.union(*puzzles.values()))
+    assert call("desk/queue") == []
+
+
+settings = {"ADMIN_EMAIL": ADMIN["email"], "ADMIN_PASSWORD": ADMIN["password"]}
+server = subprocess.Popen([os.environ["PROGRAM"]], env={**os.environ, **settings})
+try:
+    sign_in()
+    all_papers = order_a_year_each()
+    assert [run["fillable_count"] for run in call("desk/queue")] == [366] * 40
+    assert all(level["shortfall"] == 0 for level in call("stock/outlook")[0]["levels"])
+    with ThreadPoolExecutor(4) as threads:
+        list(threads.map(confirm, all_papers))
+    check(all_papers)
+finally:
+    server.terminate()
+    server.wait()
