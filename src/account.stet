@@ -27,7 +27,7 @@ export query profile(user: User, db: State, now: Now) -> Profile {
 }
 
 // The page calls this twice: the first call mails a code, and the second brings it. Without that, a
-// stranger could take someone's address, and be given their records by staff who go by it. The
+// stranger could take someone's address, and be given their records by editors who go by it. The
 // function that's passed last runs in the transaction that adds the user. It can refuse them or
 // save rows.
 export mutation join(

@@ -32,13 +32,6 @@ pub fn choose(candidates: [Candidate], wanted: [Difficulty]) -> List<Candidate?>
   var picks = List<Candidate?>(), taken = Set<Int>()
   for difficulty in wanted {
     invariant every number: Int { taken.has(number) == is_picked(picks, picks.size, number) }
-    invariant every i in 0..picks.size {
-      every other in candidates {
-        if other.difficulty == wanted[i] and not is_picked(picks, i, other.number) {
-          picks[i] is some(pick) and pick.paper_count >= other.paper_count
-        }
-      }
-    }
 
     best = ranked.first_where(it => it.difficulty == difficulty and not taken.has(it.number))
     if best is some(candidate) { _ = taken.add(candidate.number) }

@@ -12,6 +12,7 @@ pub data Pick { slot: Slot, puzzle: Int? }
 pub fn place_all(edit db: State, paper_id: Text, run_number: Int, order: Order, picks: [Pick]) {
   spec start = db
   for pick in picks {
+    // Each row that's been added passed both checks, and the others are as they were.
     invariant every number: Int, id: Text {
       if start.placements.row((number, id)) is none
           and db.placements.row((number, id)) is some(stored) {
@@ -30,10 +31,8 @@ pub fn place_all(edit db: State, paper_id: Text, run_number: Int, order: Order, 
       panic("a proposal would share readers")
     }
 
-    db.placements.insert((number, paper_id), Private(paper_id, Placement {
-      run_number,
-      date: pick.slot.date,
-    }))
+    placement = Placement { run_number, date: pick.slot.date }
+    db.placements.insert((number, paper_id), Private(paper_id, placement))
   }
 }
 

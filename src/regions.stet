@@ -8,9 +8,7 @@ import ./records { Name }
 import ./state { State }
 
 // The prefectures from north to south, and then the regions abroad.
-fn all(db: State) -> List<Text> {
-  all_of_japan() + db.regions_abroad.all().values()
-}
+fn all(db: State) -> List<Text> { all_of_japan() + db.regions_abroad.all().values() }
 
 // Returns the chosen regions once each, in the list's order.
 pub fn checked(db: State, chosen: [Text]) -> List<Text> {

@@ -143,7 +143,8 @@ pub State is saved_state.Stored {
     kept_regions = checks.keeps_rule("papers with a puzzle in common share no region", stays_apart)
     proved require kept_regions
 
-    // A start has an empty `before`. Testing every row then gives the proof below its footing.
+    // A start has an empty `before`, and tests every row. From there on, each change that's saved
+    // is proved to keep the rule as the brief puts it.
     starts_apart = before.placements.size() > 0 or readership.are_all_kept_apart(after)
     checks.guard_rule("no saved puzzle is at two papers that share a region", starts_apart)
     proved require if readership.holds(before) and starts_apart and checks.have_passed() {

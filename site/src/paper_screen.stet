@@ -16,7 +16,9 @@ view PaperScreen(id: Text) at "/papers/{id}" in Shell {
       <h1>{@details.name}</h1>
       <p>
         "Circulates in {region_list(@details.regions)}."
-        if not @details.moving_into.is_empty() { " Moving into {region_list(@details.moving_into)}." }
+        if not @details.moving_into.is_empty() {
+          " Moving into {region_list(@details.moving_into)}."
+        }
       </p>
     </hgroup>
     <a class="button" href="/papers/{id}/edit">"Edit"</a>
