@@ -138,7 +138,9 @@ h2 { font-family: var(--font-heading); font-size: 1.35rem }
 .japan .tile.covered { background: var(--primary); color: var(--primary-foreground) }
 
 /* Signing in */
-.doorstep { max-width: 30rem; padding-top: 10vh }
+.doorstep { --gap: 1.5rem; max-width: 28rem; margin-inline: auto; padding: 10vh 1rem 2rem }
+.doorstep h1 { font-size: 1.5rem }
+.shell .masthead { display: none }
 .masthead { display: grid; justify-items: center; gap: 0.5rem; text-align: center }
 .masthead .logo { width: 3.5rem; height: 3.5rem }
 .masthead strong { font: 700 2.1rem/1.2 var(--font-heading) }

@@ -3,7 +3,7 @@ import calls { CallError }
 import ./account_screen
 import ./catalog_screen
 import ./home_screen
-import ./layout { Doorstep }
+import ./layout { Doorstep, Layout }
 import ./order_screen
 import ./paper_form_screens
 import ./paper_screen
@@ -18,12 +18,14 @@ import ./stock_screen
 
 // This takes a screen's place if there's no such address, or if a query that the screen awaits is
 // refused.
-view ErrorPage(error: CallError) at else in Doorstep {
-  // If a session has just ended, the layout is already offering a sign-in.
-  if error.kind is :signed_out and not Server.session_ended {
-    <SignInForm/>
-  } else {
-    <h1>{error.message}</h1>
-    <a href="/">"Go to the front page"</a>
-  }
+view ErrorPage(error: CallError) at else in Layout {
+  <Doorstep>
+    // If a session has just ended, the layout is already offering a sign-in.
+    if error.kind is :signed_out and not Server.session_ended {
+      <SignInForm/>
+    } else {
+      <h1>{error.message}</h1>
+      <a href="/">"Go to the front page"</a>
+    }
+  </Doorstep>
 }

@@ -9,7 +9,7 @@ import ../../src/account
 import ./sign_in { SignInAgain }
 
 // Goes around every screen.
-view Layout(children: view()) {
+pub view Layout(children: view()) {
   <title>"Puzzles for the Papers"</title>
   if Server.session_ended { <SignInAgain/> }
 
@@ -20,16 +20,17 @@ view Layout(children: view()) {
   if Server.session_ended { <title>"Sign in again"</title> }
 }
 
-// Goes around the screens that need no account.
-pub view Doorstep(children: view()) in Layout {
-  <main class="flow doorstep">
+// A narrow column under the masthead, for signing in and for errors. It isn't a layout, since the
+// error page is drawn wherever a query was refused.
+pub view Doorstep(children: view()) {
+  <div class="stack doorstep">
     <div class="masthead">
       <Logo/>
       <strong>"Puzzles for the Papers"</strong>
       <small>"The order desk · Tokyo"</small>
     </div>
     children()
-  </main>
+  </div>
 }
 
 // Goes around the screens that need an account.

@@ -20,7 +20,7 @@ view RunsScreen() at "/runs" in Shell {
 pub view RunsTable(rows: List<RunSummary>, shows_paper: Bool) {
   live columns = [
     column("paper", "Paper", filter: true),
-    column("kind", "Run", filter: true, also_shows: ["number"]),
+    column("kind", "Kind", filter: true, also_shows: ["number"]),
     column("first", "Dates"),
     column("status", "Status", filter: true),
     column("date_count", "Ordered"),
