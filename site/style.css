@@ -44,6 +44,7 @@ h2 { font-family: var(--font-heading); font-size: 1.35rem }
 .pips .on { background: var(--ink) }
 
 /* Calendars */
+.calendar { container-type: inline-size }
 .calendar .weekdays, .calendar ol { display: grid; grid-template-columns: repeat(7, minmax(0, 1fr)); gap: 1px }
 .calendar .weekdays { border-top: 3px double var(--foreground); font-size: 0.75rem; font-weight: 600; letter-spacing: 0.08em; text-transform: uppercase }
 .calendar .weekdays span { padding: 0.5rem }
@@ -85,23 +86,28 @@ h2 { font-family: var(--font-heading); font-size: 1.35rem }
 .calendar .level { width: 100%; min-width: 0 }
 .note { white-space: pre-wrap; overflow-wrap: anywhere }
 
-@media (width < 48rem) {
+/* The pips stand in for the word, which screen readers still get. */
+@container (width < 58rem) {
+  .ticket .word, .ticket .prefix { font-size: 0 }
+  .calendar .level { padding: 0; background-image: none; text-align: center }
+}
+
+@container (width < 42rem) {
   .calendar li { padding: 2px }
-  .calendar .level { padding: 0; background-image: none; font-size: 0.62rem; text-align: center }
+  .calendar .level { font-size: 0.62rem }
   .calendar .weekdays span { padding-inline: 2px }
   .ticket { justify-items: center; gap: 2px; padding: 0.3rem 0; font-size: 0.62rem }
   .ticket strong { font-size: 0.85rem; overflow-wrap: anywhere }
   .ticket.unfilled strong { font-size: 0.62rem }
   .ticket .difficulty { gap: 0; font-size: 0.8rem }
-  .ticket .word { font-size: 0 }
   .ticket small { text-align: center }
   .ticket small svg { display: none }
   .ticket button { position: static }
 }
 
 /* The editor's review of a run */
-.verdict { display: flex; flex-wrap: wrap; align-items: center; justify-content: space-between; gap: 1rem }
-.verdict p { flex: 1 1 14rem; margin: 0; text-align: end }
+.verdict { display: flex; flex-wrap: wrap; align-items: center; gap: 1rem 2.5rem }
+.verdict p { flex: 1 1 14rem; margin: 0 }
 .tally { display: flex; gap: 2.5rem }
 .verdict .tally { margin: 0 }
 .tally > div { display: block }

@@ -31,21 +31,23 @@ pub view Review(sheet: RunSheet, today: Date) {
           "These dates need new puzzles."
         }
       </p>
-      if proposal.plan.picks.first_where(pick => pick.puzzle is none) is some(gap) {
-        <RestockButton
-          kind={KindChoice { id: sheet.kind_id, name: @run.kind }}
-          difficulty={gap.slot.difficulty}
-        />
-      }
-      if can_confirm {
-        // The key keeps the editor's own passing over from counting as someone else's change.
-        <ConfirmButton
-          key={proposal.plan.passed_over.size}
-          plan={proposal.plan}
-          is_first={@run.status is :waiting}
-          disabled={@kept.is_stale}
-        />
-      }
+      <div class="row">
+        if proposal.plan.picks.first_where(pick => pick.puzzle is none) is some(gap) {
+          <RestockButton
+            kind={KindChoice { id: sheet.kind_id, name: @run.kind }}
+            difficulty={gap.slot.difficulty}
+          />
+        }
+        if can_confirm {
+          // The key keeps the editor's own passing over from counting as someone else's change.
+          <ConfirmButton
+            key={proposal.plan.passed_over.size}
+            plan={proposal.plan}
+            is_first={@run.status is :waiting}
+            disabled={@kept.is_stale}
+          />
+        }
+      </div>
     </div>
     if not @passed_over.is_empty() {
       <p class="muted">

@@ -54,7 +54,7 @@ view RunCalendar(sheet: RunSheet, today: Date) {
   }
   if @run.unfilled_count > 0 {
     <p class="alert danger">
-      "{@run.unfilled_count.with_noun("date has", "dates have")} no puzzle. The editor can fill any that's still to come when a suitable one is ready."
+      "{@run.unfilled_count.with_noun("date has", "dates have")} no puzzle. The editor can still fill a date until it has passed."
     </p>
   }
   <Calendar label="Dates" first={@run.first} last={@run.last} today={today}>

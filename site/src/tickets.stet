@@ -32,5 +32,5 @@ pub view DayTicket(day: Day, status: RunStatus, kind: Str = "") {
 }
 
 pub view PuzzleNumber(number: Int) {
-  <strong><span class="wide-only">"No. "</span>"{number}"</strong>
+  <strong><span class="prefix">"No. "</span>"{number}"</strong>
 }
