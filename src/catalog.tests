@@ -3,6 +3,7 @@ import server/scenarios { TestClient }
 import ./account { signed_in }
 import ./kinds { add_kind }
 import ./main { play }
+import ./stock { busy_office }
 
 pub fn add_puzzles(editor: TestClient, numbers: Str, kind_id: Str, difficulty: Difficulty) {
   _ = editor.send(Server.catalog.add(numbers, Labels { kind_id, difficulty }))
@@ -66,5 +67,13 @@ test "an editor corrects a fresh puzzle, retires it and deletes it" with scenari
     tab.click("Delete")
     tab.click("Delete it")
     expect tab.is_visible("No puzzles have been cataloged yet.")
+  })
+}
+
+test "a puzzle is reusable once a paper has had it, and not when it's only proposed"
+    with scenarios, test_tabs {
+  play(() => {
+    tab = busy_office().editor.open_tab("/catalog?filter=standing:reusable")
+    expect tab.texts(css("td")) == ["No. 1", "Sudoku", "Easy", "Reusable", "1"]
   })
 }

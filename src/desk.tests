@@ -25,7 +25,9 @@ test "the desk lists what needs doing, soonest first" with scenarios, test_tabs 
     add_puzzles(editor, "22", sudoku, :hard)
     tab.close()
     wait(120h)
-    expect lines_of(signed_in("admin").open_tab("/"), ".queue li") == [
+    later = signed_in("admin").open_tab("/")
+    expect lines_of(later, ".stats dd") == ["1", "1", "0", "5"]
+    expect lines_of(later, ".queue li") == [
       "Sudoku for North Mar 5, 2027 · Due yesterday Its dates have passed",
       "Sudoku for Post Mar 8 – Mar 11, 2027 · Due in 5 days 1 can now be filled",
     ]

@@ -1,6 +1,7 @@
 import tasks
 import test_tabs { css }
 import server/scenarios { anonymous, wait }
+import ./kinds { add_kind }
 import ./main { play }
 import ./office { Office, daily, march, open_office }
 import ./people { invited }
@@ -64,6 +65,8 @@ test "of two people who order the same date at once, one is told of the other's 
 
     post.client.send(Server.orders.cancel(post.id, 1))
     expect post.client.send(ordering) == 2
+    expect post.order(sudoku, daily(8, [:hard])) == 3
+    expect post.order(add_kind(editor, "Kakuro"), daily(8, [:easy])) == 4
   })
 }
 
