@@ -31,14 +31,16 @@ Puzzles:
   paper's regions are edited later.
 - A date gets at most one puzzle, of the kind and the difficulty that were ordered for it.
 - A puzzle that has gone to a paper is never taken back, relabeled or deleted.
-- A fresh puzzle is only proposed when no eligible one that has gone elsewhere is left.
+- A fresh puzzle is only proposed when every eligible one that has gone elsewhere is taken or passed
+  over.
 - A date with no eligible puzzle stays unfilled, and both the editor and the client can see that.
 - The editor confirms exactly the puzzles that were on their screen, or nothing.
 - What a run asks for never changes once it's ordered.
 
 ## Other rules
 
-- A puzzle's number is unique across all kinds. A batch of up to 1,000 is added whole or not at all.
+- A puzzle's number is from 1 to 9,999,999, and is unique across all kinds. It's easy, medium or hard.
+- A batch of up to 1,000 puzzles is added whole or not at all.
 - A retired puzzle is never proposed again, and stays on the dates that already have it.
 - Two kinds can't have the same name. A kind can be renamed, but not deleted.
 - The regions are Japan's 47 prefectures, and any abroad that an editor adds. Those mustn't overlap,
