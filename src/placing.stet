@@ -16,7 +16,7 @@ pub fn place_all(edit db: State, paper_id: Text, run_number: Int, order: Order, 
     invariant every number: Int, id: Text {
       if start.placements.row((number, id)) is none
           and db.placements.row((number, id)) is some(stored) {
-        id == paper_id and readership.is_clear(start, (number, id)) and any slot in order.slots {
+        id == paper_id and readership.will_be_clear(start, (number, id)) and any slot in order.slots {
           suits(start, number, order, slot)
             and identical(stored, Private(paper_id, Placement { run_number, date: slot.date }))
         }
@@ -27,7 +27,7 @@ pub fn place_all(edit db: State, paper_id: Text, run_number: Int, order: Order, 
 
     number = pick.puzzle else continue
     if not suits(db, number, order, pick.slot) { panic("a proposal doesn't fit its order") }
-    if not readership.is_kept_apart(db, (number, paper_id)) {
+    if not readership.will_be_kept_apart(db, (number, paper_id)) {
       panic("a proposal would share readers")
     }
 
@@ -38,5 +38,5 @@ pub fn place_all(edit db: State, paper_id: Text, run_number: Int, order: Order, 
 
 fn suits(db: State, number: Int, order: Order, slot: Slot) -> Bool {
   puzzle = db.puzzles.get(number) else return false
-  puzzle.kind_id == order.kind_id and puzzle.difficulty == slot.difficulty and order.slots.has(slot)
+  not puzzle.is_retired and puzzle.kind_id == order.kind_id and puzzle.difficulty == slot.difficulty and order.slots.has(slot)
 }

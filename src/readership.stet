@@ -31,6 +31,24 @@ spec fn circulates_in(db: State, paper_id: Text, region: Text) -> Bool {
   db.papers.row(paper_id) is some(paper) and paper.regions.has(region)
 }
 
+// These three are the same, but also count the regions that a paper is moving into. They apply when
+// a puzzle goes out, and not to those that papers already have.
+pub spec fn will_be_clear(db: State, key: PlacementKey) -> Bool {
+  every other: Text {
+    other == key.1 or db.placements.row((key.0, other)) is none or not will_overlap(db, key.1, other)
+  }
+}
+
+pub spec fn will_overlap(db: State, one: Text, other: Text) -> Bool {
+  any region: Text {
+    will_circulate_in(db, one, region) and will_circulate_in(db, other, region)
+  }
+}
+
+spec fn will_circulate_in(db: State, paper_id: Text, region: Text) -> Bool {
+  db.papers.row(paper_id) is some(paper) and (paper.regions.has(region) or paper.moving_into.has(region))
+}
+
 pub proof fn holds_on_a_new_server() { claim holds(State {}) }
 
 pub fn share_a_region(db: State, one_id: Text, other_id: Text) -> Bool {
@@ -46,6 +64,21 @@ pub fn is_kept_apart(db: State, key: PlacementKey) -> Bool {
 
   holders = db.placements.all().under(key.0).keys()
   holders.all(other => other.1 == key.1 or not share_a_region(db, key.1, other.1))
+}
+
+fn will_share_a_region(db: State, one_id: Text, other_id: Text) -> Bool {
+  claim result == will_overlap(db, one_id, other_id)
+
+  one = db.papers.get(one_id) else return false
+  other = db.papers.get(other_id) else return false
+  one.regions.any(region => other.reaches(region)) or one.moving_into.any(region => other.reaches(region))
+}
+
+pub fn will_be_kept_apart(db: State, key: PlacementKey) -> Bool {
+  claim result == will_be_clear(db, key)
+
+  holders = db.placements.all().under(key.0).keys()
+  holders.all(other => other.1 == key.1 or not will_share_a_region(db, key.1, other.1))
 }
 
 // Returns the number of a puzzle that this paper has in common with one that shares a region.

@@ -121,6 +121,26 @@ pub State is saved_state.Stored {
     kept_ordered =
       tx.keeps_rule("a date gets the kind and difficulty that were ordered", were_ordered)
     proved require kept_ordered
+
+    // The next two aren't invariants, since a puzzle stays where it is when it's retired, or when a
+    // paper begins moving into a region.
+    none_is_retired = placements.all_changes(before.placements, (key, _, _) => {
+      puzzles.get(key.0)?.is_retired != true
+    })
+
+    kept_retired = tx.keeps_rule("a retired puzzle goes to no more papers", none_is_retired)
+    proved require kept_retired
+
+    are_moves_heeded = placements.all_changes(before.placements, (key, _, _) => {
+      // A region that they already share is left to `invariants`.
+      readership.will_be_kept_apart(after, key) or not readership.is_kept_apart(after, key)
+    })
+
+    kept_moves = tx.keeps_rule(
+      "no puzzle goes to two papers that are about to share readers",
+      are_moves_heeded,
+    )
+    proved require kept_moves
   }
 
   // These hold of all the rows, so a new release also tests them on the data that it starts with.

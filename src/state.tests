@@ -27,8 +27,8 @@ fn sample_state() -> State {
   db
 }
 
-fn set_regions(edit db: State, paper_id: Str, regions: List<Text>) {
-  db.papers.put(paper_id, Paper { name: "A paper", regions })
+fn set_regions(edit db: State, paper_id: Str, regions: List<Text>, moving_into: List<Text> = []) {
+  db.papers.put(paper_id, Paper { name: "A paper", regions, moving_into })
 }
 
 fn set_run(edit db: State, paper_id: Str, number: Int, status: RunStatus, kind_id: Str = "sudoku") {
@@ -125,4 +125,39 @@ test "papers with a puzzle in common can't come to share a region" {
   expanding =
     broken_by(:editor, before: before, db => set_regions(edit db, "north", ["Hokkaido", "Tokyo"]))
   expect expanding.contains("share no region")
+}
+
+test "a retired puzzle goes to no more papers, whether it's fresh or used" {
+  number = each(1, 2)
+  expect broken_by(:editor, db => place(edit db, number, "north")) == ""
+
+  var before = sample_state()
+  before.puzzles.put(number, Puzzle { ..easy_sudoku, is_retired: true })
+  expect broken_by(:editor, before: before, db => place(edit db, number, "north"))
+    .contains("a retired puzzle")
+}
+
+test "no puzzle goes to two papers that are about to share a region, whichever is moving" {
+  (post_target, north_target, will_meet) = each(
+    ("Hokkaido", "Aomori", true),
+    ("Nara", "Tokyo", true),
+    ("Nara", "Nara", true),
+    ("Nara", "Aomori", false),
+  )
+
+  var before = sample_state()
+  set_regions(edit before, "post", ["Tokyo"], moving_into: [post_target])
+  set_regions(edit before, "north", ["Hokkaido"], moving_into: [north_target])
+  broken = broken_by(:editor, before: before, db => place(edit db, 1, "north"))
+  expect if will_meet { broken.contains("are about to") } else { broken == "" }
+}
+
+test "papers with a puzzle in common keep it when one begins moving into the other's region" {
+  var before = sample_state()
+  place(edit before, 1, "north")
+  moving = broken_by(:editor, before: before, db => {
+    set_regions(edit db, "north", ["Hokkaido"], moving_into: ["Tokyo"])
+  })
+
+  expect moving == ""
 }
