@@ -16,10 +16,12 @@ pub fn place_all(edit db: State, paper_id: Text, run_number: Int, order: Order, 
     invariant every number: Int, id: Text {
       if start.placements.row((number, id)) is none
           and db.placements.row((number, id)) is some(stored) {
-        id == paper_id and readership.will_be_clear(start, (number, id)) and any slot in order.slots {
-          suits(start, number, order, slot)
-            and identical(stored, Private(paper_id, Placement { run_number, date: slot.date }))
-        }
+        id == paper_id
+          and readership.will_be_clear(start, (number, id))
+          and any slot in order.slots {
+            suits(start, number, order, slot)
+              and identical(stored, Private(paper_id, Placement { run_number, date: slot.date }))
+          }
       } else {
         identical(db.placements.row((number, id)), start.placements.row((number, id)))
       }
@@ -38,5 +40,8 @@ pub fn place_all(edit db: State, paper_id: Text, run_number: Int, order: Order, 
 
 fn suits(db: State, number: Int, order: Order, slot: Slot) -> Bool {
   puzzle = db.puzzles.get(number) else return false
-  not puzzle.is_retired and puzzle.kind_id == order.kind_id and puzzle.difficulty == slot.difficulty and order.slots.has(slot)
+  not puzzle.is_retired
+    and puzzle.kind_id == order.kind_id
+    and puzzle.difficulty == slot.difficulty
+    and order.slots.has(slot)
 }

@@ -11,7 +11,7 @@ import ./matching
 import ./papers
 import ./placing { Pick }
 import ./records { Run }
-import ./shelf { Shelf, holders_of, readership_of }
+import ./shelf { holders_of }
 import ./state { State }
 
 // All that the editor's decision rests on. `passed_over` has the puzzles that they've turned down.
@@ -32,8 +32,7 @@ pub fn open_slots(db: State, pass: Pass, number: Int, today: Date) -> List<Slot>
 }
 
 fn Plan.new(db: State, pass: Pass, run_number: Int, passed_over: [Int], today: Date) -> Plan {
-  shelf = Shelf(db, pass.run(db, run_number).order.kind_id)
-  eligible = shelf.unseen_by(readership_of(db, pass.paper_id()))
+  eligible = shelf.eligible_for(db, pass.paper_id(), pass.run(db, run_number).order.kind_id)
   slots = open_slots(db, pass, run_number, today)
   chosen = matching.choose(
     eligible.filter(it => not passed_over.has(it.number)),

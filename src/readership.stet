@@ -35,7 +35,9 @@ spec fn circulates_in(db: State, paper_id: Text, region: Text) -> Bool {
 // a puzzle goes out, and not to those that papers already have.
 pub spec fn will_be_clear(db: State, key: PlacementKey) -> Bool {
   every other: Text {
-    other == key.1 or db.placements.row((key.0, other)) is none or not will_overlap(db, key.1, other)
+    other == key.1
+      or db.placements.row((key.0, other)) is none
+      or not will_overlap(db, key.1, other)
   }
 }
 
@@ -46,7 +48,8 @@ pub spec fn will_overlap(db: State, one: Text, other: Text) -> Bool {
 }
 
 spec fn will_circulate_in(db: State, paper_id: Text, region: Text) -> Bool {
-  db.papers.row(paper_id) is some(paper) and (paper.regions.has(region) or paper.moving_into.has(region))
+  db.papers.row(paper_id) is some(paper)
+    and (paper.regions.has(region) or paper.moving_into.has(region))
 }
 
 pub proof fn holds_on_a_new_server() { claim holds(State {}) }
@@ -66,12 +69,13 @@ pub fn is_kept_apart(db: State, key: PlacementKey) -> Bool {
   holders.all(other => other.1 == key.1 or not share_a_region(db, key.1, other.1))
 }
 
-fn will_share_a_region(db: State, one_id: Text, other_id: Text) -> Bool {
+pub fn will_share_a_region(db: State, one_id: Text, other_id: Text) -> Bool {
   claim result == will_overlap(db, one_id, other_id)
 
   one = db.papers.get(one_id) else return false
   other = db.papers.get(other_id) else return false
-  one.regions.any(region => other.reaches(region)) or one.moving_into.any(region => other.reaches(region))
+  one.regions.any(region => other.reaches(region))
+    or one.moving_into.any(region => other.reaches(region))
 }
 
 pub fn will_be_kept_apart(db: State, key: PlacementKey) -> Bool {

@@ -1,17 +1,34 @@
 // One kind's puzzles, and the papers that have had each. It's a copy, so a forecast can hand out
 // its puzzles without saving anything.
 import ../share/ordering { Difficulty }
+import ./eligibility { has_had, is_fresh, is_in_stock, is_new_to_readers }
 import ./matching { Candidate }
-import ./papers
+import ./readership
 import ./state { State }
 
 data Shelved { difficulty: Difficulty, holders: List<Text> }
 
 pub type Shelf { puzzles: Map<Int, Shelved> = Map() }
 
-pub fn Shelf.new(db: State, kind_id: Str) -> Shelf {
+pub fn Shelf.new(db: State, kind_id: Text) -> Shelf {
+  claim every number: Int, difficulty: Difficulty {
+    (result.puzzles.get(number)?.difficulty == difficulty)
+      == is_in_stock(db, number, kind_id, difficulty)
+  }
+
+  claim every number, puzzle in result.puzzles { are_holders(db, number, puzzle.holders) }
+
   var shelf = Shelf {}
-  for (number, puzzle) in db.puzzles.all().to_list() {
+  catalog = db.puzzles.all().to_list()
+  for done, (number, puzzle) in catalog {
+    invariant every kept, shelved in shelf.puzzles {
+      is_in_stock(db, kept, kind_id, shelved.difficulty) and are_holders(db, kept, shelved.holders)
+    }
+
+    invariant every (seen, row) in catalog[..done] {
+      if row.kind_id == kind_id and not row.is_retired { shelf.puzzles.has(seen) }
+    }
+
     if puzzle.kind_id != kind_id or puzzle.is_retired { continue }
     shelf.puzzles[number] = Shelved {
       difficulty: puzzle.difficulty,
@@ -24,6 +41,18 @@ pub fn Shelf.new(db: State, kind_id: Str) -> Shelf {
 
 // The puzzles that none of these papers has had, in order of their numbers.
 pub fn Shelf.unseen_by(self, paper_ids: [Text]) -> List<Candidate> {
+  claim every candidate in result {
+    @puzzles.get(candidate.number) is some(puzzle)
+      and not puzzle.holders.any(holder => paper_ids.has(holder))
+      and candidate.difficulty == puzzle.difficulty
+      and candidate.paper_count == puzzle.holders.size
+  }
+
+  claim every number, puzzle in @puzzles {
+    puzzle.holders.any(holder => paper_ids.has(holder))
+      or result.any(candidate => candidate.number == number)
+  }
+
   var candidates = List<Candidate>()
   for number, puzzle in @puzzles {
     if puzzle.holders.any(holder => paper_ids.has(holder)) { continue }
@@ -35,6 +64,24 @@ pub fn Shelf.unseen_by(self, paper_ids: [Text]) -> List<Candidate> {
   }
 
   candidates
+}
+
+// The puzzles of this kind that the paper may have.
+pub fn eligible_for(db: State, paper_id: Text, kind_id: Text) -> List<Candidate> {
+  claim every candidate in result {
+    is_in_stock(db, candidate.number, kind_id, candidate.difficulty)
+      and is_new_to_readers(db, candidate.number, paper_id)
+      and (candidate.paper_count == 0) == is_fresh(db, candidate.number)
+  }
+
+  // None is missed.
+  claim every number: Int, difficulty: Difficulty {
+    if is_in_stock(db, number, kind_id, difficulty) and is_new_to_readers(db, number, paper_id) {
+      result.any(candidate => candidate.number == number)
+    }
+  }
+
+  Shelf(db, kind_id).unseen_by(readership_of(db, paper_id))
 }
 
 pub fn Shelf.hand_out(edit self, number: Int, paper_id: Str) {
@@ -52,13 +99,23 @@ pub fn Shelf.used_count(self, difficulty: Difficulty) -> Int {
 
 // The ids of the papers that a puzzle has gone to.
 pub fn holders_of(db: State, number: Int) -> List<Text> {
+  claim are_holders(db, number, result)
+
   db.placements.all().under(number).keys().map(key => key.1)
 }
 
+spec fn are_holders(db: State, number: Int, paper_ids: [Text]) -> Bool {
+  every id: Text { paper_ids.has(id) == has_had(db, id, number) }
+}
+
 // The ids of the papers that this one's readers may see, which include itself.
-pub fn readership_of(db: State, paper_id: Str) -> List<Text> {
-  paper = papers.find(db, paper_id)
-  db.papers.all()
-    .to_list()
-    .filter_map(((id, other)) => if not paper.shared_with(other).is_empty() { id } else { none })
+pub fn readership_of(db: State, paper_id: Text) -> List<Text> {
+  claim every id: Text {
+    result.has(id) == (id == paper_id or readership.will_overlap(db, paper_id, id))
+  }
+
+  neighbors = db.papers.all()
+    .keys()
+    .filter(id => id != paper_id and readership.will_share_a_region(db, paper_id, id))
+  neighbors + [paper_id]
 }

@@ -1,0 +1,24 @@
+// Which puzzles a paper may have, and what a proposal has to do with them, as the brief puts it.
+// This reads only the saved rows, and calls none of the code that makes a proposal.
+import ../share/ordering { Difficulty }
+import ./readership
+import ./state { State }
+
+pub spec fn has_had(db: State, paper_id: Text, number: Int) -> Bool {
+  db.placements.row((number, paper_id)) is not none
+}
+
+pub spec fn is_fresh(db: State, number: Int) -> Bool {
+  every paper_id: Text { not has_had(db, paper_id, number) }
+}
+
+pub spec fn is_in_stock(db: State, number: Int, kind_id: Text, difficulty: Difficulty) -> Bool {
+  db.puzzles.row(number) is some(puzzle)
+    and puzzle.kind_id == kind_id
+    and puzzle.difficulty == difficulty
+    and not puzzle.is_retired
+}
+
+pub spec fn is_new_to_readers(db: State, number: Int, paper_id: Text) -> Bool {
+  not has_had(db, paper_id, number) and readership.will_be_clear(db, (number, paper_id))
+}
