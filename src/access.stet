@@ -4,6 +4,7 @@ import calls
 import time { Date }
 import server/backend { Staff, User }
 import server/private_rows { Reader }
+import ./proposal_rules { is_placed }
 import ./records { Placement, Run }
 import ./roles { Role }
 import ./state { State }
@@ -49,6 +50,11 @@ pub fn Pass.runs(self, db: State) -> List<(Int, Run)> {
 }
 
 pub fn Pass.puzzle_on(self, db: State, run_number: Int, date: Date) -> Int? {
+  claim if result is some(number) { is_placed(db, number, @paper_id(), run_number, date) }
+  claim if result is none {
+    every number: Int { not is_placed(db, number, @paper_id(), run_number, date) }
+  }
+
   (key, _) = try db.placements.find(it => it.slot, (@paper_id(), run_number, date))
   key.0
 }

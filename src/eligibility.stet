@@ -1,5 +1,5 @@
-// Which puzzles a paper may have, and what a proposal has to do with them, as the brief puts it.
-// This reads only the saved rows, and calls none of the code that makes a proposal.
+// Which puzzles a paper may have, as the brief puts it. This reads only the saved rows, and calls
+// none of the code that makes a proposal.
 import ../share/ordering { Difficulty }
 import ./readership
 import ./state { State }

@@ -10,7 +10,9 @@ import ./access { Pass }
 import ./matching
 import ./papers
 import ./placing { Pick }
+import ./proposal_rules
 import ./records { Run }
+import ./roles { Role }
 import ./shelf { holders_of }
 import ./state { State }
 
@@ -24,6 +26,10 @@ pub data Proposal { plan: Plan, reuses: List<Reuse> }
 
 // The dates that still need a puzzle, which leaves out those that have passed.
 pub fn open_slots(db: State, pass: Pass, number: Int, today: Date) -> List<Slot> {
+  claim if succeeds {
+    proposal_rules.are_open_slots(db, pass.paper_id(), number, today, result)
+  }
+
   run = pass.run(db, number)
   if not run.status.is_live() { return [] }
   run.order.slots.filter(
@@ -32,6 +38,15 @@ pub fn open_slots(db: State, pass: Pass, number: Int, today: Date) -> List<Slot>
 }
 
 fn Plan.new(db: State, pass: Pass, run_number: Int, passed_over: [Int], today: Date) -> Plan {
+  claim succeeds == (db.runs.row((pass.paper_id(), run_number)) is not none)
+  claim if succeeds {
+    result.paper_id == pass.paper_id()
+      and result.run_number == run_number
+      and result.passed_over == passed_over
+  }
+
+  claim if succeeds { proposal_rules.hold_for(db, result, today) }
+
   eligible = shelf.eligible_for(db, pass.paper_id(), pass.run(db, run_number).order.kind_id)
   slots = open_slots(db, pass, run_number, today)
   chosen = matching.choose(
@@ -50,6 +65,21 @@ export query propose(
   number: Int,
   passed_over: List<Int>,
 ) -> Proposal {
+  claim if editor.role >= Role.editor.rank()
+      and db.papers.row(paper_id) is not none
+      and db.runs.row((paper_id, number)) is not none {
+    succeeds
+  }
+
+  claim if succeeds {
+    result.plan.paper_id == paper_id
+      and result.plan.run_number == number
+      and result.plan.passed_over == passed_over
+  }
+
+  claim if succeeds { proposal_rules.hold_for(db, result.plan, tokyo_date(now)) }
+  claim if succeeds { proposal_rules.marks_reuses(db, result) }
+
   plan = Plan(db, access.editor_pass(db, editor, paper_id), number, passed_over, tokyo_date(now))
   reuses = plan.picks.filter_map(pick => reuse_of(db, try pick.puzzle))
   Proposal { plan, reuses }

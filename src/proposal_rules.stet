@@ -1,0 +1,102 @@
+// What a proposal has to do, in terms of the saved rows. `proposals.propose` is proved to keep each
+// of these rules, and they call none of the code that it runs.
+import time { Date }
+import server/private_rows { Private }
+import ../share/ordering { Slot }
+import ./eligibility { is_fresh, is_in_stock, is_new_to_readers }
+import ./proposals { Plan, Proposal }
+import ./records { Placement, Run }
+import ./state { State }
+
+pub spec fn hold_for(db: State, plan: Plan, today: Date) -> Bool {
+  covers_open_dates(db, plan, today)
+    and picks_only_eligible(db, plan)
+    and fills_all_it_can(db, plan)
+    and reuses_before_fresh(db, plan)
+}
+
+// It has each of a live run's dates that's still to come and has no puzzle, in order.
+spec fn covers_open_dates(db: State, plan: Plan, today: Date) -> Bool {
+  are_open_slots(db, plan.paper_id, plan.run_number, today, plan.picks.map(pick => pick.slot))
+}
+
+spec fn picks_only_eligible(db: State, plan: Plan) -> Bool {
+  every i in 0..plan.picks.size {
+    if plan.picks[i].puzzle is some(number) { is_available(db, plan, i, number) }
+  }
+}
+
+spec fn fills_all_it_can(db: State, plan: Plan) -> Bool {
+  every i in 0..plan.picks.size {
+    if plan.picks[i].puzzle is none {
+      every other: Int { not is_available(db, plan, i, other) }
+    }
+  }
+}
+
+spec fn reuses_before_fresh(db: State, plan: Plan) -> Bool {
+  every i in 0..plan.picks.size {
+    if plan.picks[i].puzzle is some(number) and is_fresh(db, number) {
+      every other: Int {
+        if is_available(db, plan, i, other) { is_fresh(db, other) }
+      }
+    }
+  }
+}
+
+// The page calls a pick reused if it's in `reuses`, and fresh if it isn't.
+pub spec fn marks_reuses(db: State, proposal: Proposal) -> Bool {
+  every pick in proposal.plan.picks {
+    if pick.puzzle is some(number) {
+      proposal.reuses.any(reuse => reuse.puzzle == number) != is_fresh(db, number)
+    }
+  }
+}
+
+// Whether the puzzle is eligible for the plan's date at position `at`, and hasn't been passed over
+// or taken by an earlier date.
+spec fn is_available(db: State, plan: Plan, at: Int, number: Int) -> Bool {
+  saved_run(db, plan.paper_id, plan.run_number) is some(run)
+    and plan.picks.get(at) is some(pick)
+    and is_in_stock(db, number, run.order.kind_id, pick.slot.difficulty)
+    and is_new_to_readers(db, number, plan.paper_id)
+    and not plan.passed_over.has(number)
+    and every earlier in 0..at { plan.picks[earlier].puzzle != number }
+}
+
+pub spec fn are_open_slots(
+  db: State,
+  paper_id: Text,
+  run_number: Int,
+  today: Date,
+  slots: [Slot],
+) -> Bool {
+  is_in_order = every later in 0..slots.size {
+    every earlier in 0..later { slots[earlier].date < slots[later].date }
+  }
+
+  is_in_order and every slot: Slot {
+    slots.has(slot) == is_open(db, paper_id, run_number, today, slot)
+  }
+}
+
+spec fn is_open(db: State, paper_id: Text, run_number: Int, today: Date, slot: Slot) -> Bool {
+  saved_run(db, paper_id, run_number) is some(run)
+    and run.status is :waiting | :confirmed
+    and run.order.slots.has(slot)
+    and slot.date >= today
+    and every number: Int { not is_placed(db, number, paper_id, run_number, slot.date) }
+}
+
+pub spec fn is_placed(db: State, number: Int, paper_id: Text, run_number: Int, date: Date) -> Bool {
+  inside(db.placements.row((number, paper_id))) == Placement { run_number, date }
+}
+
+pub spec fn saved_run(db: State, paper_id: Text, run_number: Int) -> Run? {
+  inside(db.runs.row((paper_id, run_number)))
+}
+
+spec fn inside<T: Copy + Owned>(stored: Private<T>?) -> T? {
+  row = try stored
+  row.read(private_rows.read_as(row.owner))
+}
