@@ -1,47 +1,79 @@
-// The one place where a puzzle is given to a paper. It checks each one itself, so the rules' proofs
-// don't rest on the search that made the proposal.
+// The one place where a puzzle is given to a paper. Its caller has to prove that each pick is
+// eligible, so a run is never given up halfway. `State.rules` checks what's saved as well.
 import server/private_rows { Private }
 import ../share/ordering { Slot }
+import ./eligibility { is_in_stock, is_new_to_readers }
+import ./proposal_rules { is_placed, saved_run }
 import ./readership
-import ./records { Order, Placement }
-import ./state { State }
+import ./records { Placement }
+import ./state { PlacementKey, State }
 
 // `puzzle` is none if no puzzle is eligible.
 pub data Pick { slot: Slot, puzzle: Int? }
 
-pub fn place_all(edit db: State, paper_id: Text, run_number: Int, order: Order, picks: [Pick]) {
+pub fn place_all(edit db: State, paper_id: Text, run_number: Int, picks: [Pick]) {
+  proved require every i in 0..picks.size {
+    if picks[i].puzzle is some(number) {
+      is_new_to_readers(db, number, paper_id)
+        and every earlier in 0..i { picks[earlier].puzzle != number }
+    }
+  }
+
+  proved require saved_run(db, paper_id, run_number) is some(run)
+    and run.status is :confirmed
+    and every pick in picks {
+      if pick.puzzle is some(number) {
+        run.order.slots.has(pick.slot)
+          and is_in_stock(db, number, run.order.kind_id, pick.slot.difficulty)
+      }
+    }
+
+  claim every number: Int, id: Text {
+    identical(db.placements.row((number, id)), (old db).placements.row((number, id)))
+      or (id == paper_id and picks.any(pick => pick.puzzle == number))
+  }
+
+  claim every pick in picks {
+    if pick.puzzle is some(number) { is_placed(db, number, paper_id, run_number, pick.slot.date) }
+  }
+
+  // This is what the proofs of `State.rules` need.
+  claim every key: PlacementKey {
+    identical(db.placements.row(key), (old db).placements.row(key))
+      or (readership.will_be_clear(db, key) and db.was_ordered(key))
+  }
+
   spec start = db
-  for pick in picks {
-    // Each row that's been added passed both checks, and the others are as they were.
+  for done, pick in picks {
+    // Each row that's been added is one of the picks so far, and the others are as they were.
     invariant every number: Int, id: Text {
       if start.placements.row((number, id)) is none
           and db.placements.row((number, id)) is some(stored) {
-        id == paper_id
-          and readership.will_be_clear(start, (number, id))
-          and any slot in order.slots {
-            suits(start, number, order, slot)
-              and identical(stored, Private(paper_id, Placement { run_number, date: slot.date }))
-          }
+        id == paper_id and any i in 0..done {
+          picks[i].puzzle == number and identical(stored, Private(paper_id, Placement {
+            run_number,
+            date: picks[i].slot.date,
+          }))
+        }
       } else {
         identical(db.placements.row((number, id)), start.placements.row((number, id)))
       }
     }
 
-    number = pick.puzzle else continue
-    if not suits(db, number, order, pick.slot) { panic("a proposal doesn't fit its order") }
-    if not readership.will_be_kept_apart(db, (number, paper_id)) {
-      panic("a proposal would share readers")
+    invariant every i in 0..done {
+      if picks[i].puzzle is some(number) {
+        identical(
+          db.placements.row((number, paper_id)),
+          some(Private(paper_id, Placement { run_number, date: picks[i].slot.date })),
+        )
+      }
     }
 
+    number = pick.puzzle else continue
     placement = Placement { run_number, date: pick.slot.date }
+
+    // So `insert` doesn't panic.
+    prove db.placements.row((number, paper_id)) is none
     db.placements.insert((number, paper_id), Private(paper_id, placement))
   }
-}
-
-fn suits(db: State, number: Int, order: Order, slot: Slot) -> Bool {
-  puzzle = db.puzzles.get(number) else return false
-  not puzzle.is_retired
-    and puzzle.kind_id == order.kind_id
-    and puzzle.difficulty == slot.difficulty
-    and order.slots.has(slot)
 }

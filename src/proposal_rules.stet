@@ -3,7 +3,7 @@
 import time { Date }
 import server/private_rows { Private }
 import ../share/ordering { Slot }
-import ./eligibility { is_fresh, is_in_stock, is_new_to_readers }
+import ./eligibility { has_had, is_fresh, is_in_stock, is_new_to_readers }
 import ./proposals { Plan, Proposal }
 import ./records { Placement, Run }
 import ./state { State }
@@ -49,6 +49,36 @@ pub spec fn marks_reuses(db: State, proposal: Proposal) -> Bool {
   every pick in proposal.plan.picks {
     if pick.puzzle is some(number) {
       proposal.reuses.any(reuse => reuse.puzzle == number) != is_fresh(db, number)
+    }
+  }
+}
+
+// The run is confirmed, each pick is on its date, and no other puzzle has gone to any paper.
+pub spec fn saves_exactly(before: State, after: State, plan: Plan) -> Bool {
+  has_each_pick = every pick in plan.picks {
+    if pick.puzzle is some(number) {
+      is_placed(after, number, plan.paper_id, plan.run_number, pick.slot.date)
+    }
+  }
+
+  has_no_others = every number: Int, paper_id: Text {
+    if has_had(after, paper_id, number) and not has_had(before, paper_id, number) {
+      paper_id == plan.paper_id and plan.picks.any(pick => pick.puzzle == number)
+    }
+  }
+
+  saved_run(after, plan.paper_id, plan.run_number)?.status == some(:confirmed)
+    and has_each_pick
+    and has_no_others
+}
+
+// The store would refuse the change otherwise, since its index of dates is unique.
+pub spec fn fills_no_date_twice(after: State, plan: Plan) -> Bool {
+  every pick in plan.picks {
+    every number: Int {
+      if is_placed(after, number, plan.paper_id, plan.run_number, pick.slot.date) {
+        pick.puzzle == number
+      }
     }
   }
 }

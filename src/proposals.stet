@@ -7,6 +7,7 @@ import server/backend { Now, Staff }
 import server/private_rows { Private }
 import ../share/ordering { Slot, tokyo_date }
 import ./access { Pass }
+import ./eligibility
 import ./matching
 import ./papers
 import ./placing { Pick }
@@ -95,6 +96,24 @@ const changed_message =
 
 // Confirms a waiting run, or fills more dates of one that was confirmed with some unfilled.
 export mutation confirm(editor: Staff, edit db: State, now: Now, seen: Seen<Plan>) {
+  spec shown = seen.value
+
+  // It's accepted just when it has a date, and is what `propose` would send now.
+  claim if propose(
+    editor,
+    old db,
+    now,
+    shown.paper_id,
+    shown.run_number,
+    shown.passed_over,
+  ) returns current {
+    succeeds == (current.plan == shown and not shown.picks.is_empty())
+  }
+
+  claim if succeeds { proposal_rules.hold_for(old db, shown, tokyo_date(now)) }
+  claim if succeeds { proposal_rules.saves_exactly(old db, db, shown) }
+  claim if succeeds { proposal_rules.fills_no_date_twice(db, shown) }
+
   Plan { paper_id, run_number, passed_over, .. } = seen.value
   pass = access.editor_pass(db, editor, paper_id)
   run = pass.run(db, run_number)
@@ -105,9 +124,30 @@ export mutation confirm(editor: Staff, edit db: State, now: Now, seen: Seen<Plan
 
   seen.check_unchanged(plan, message: changed_message)
   if plan.picks.is_empty() { fail calls.invalid("All of this run's dates have passed.") }
+  spec order = run.order
   if run.status is :waiting {
     db.runs.put((paper_id, run_number), Private(paper_id, Run { ..run, status: :confirmed }))
   }
 
-  placing.place_all(edit db, paper_id, run_number, run.order, plan.picks)
+  prove every pick in plan.picks { order.slots.has(pick.slot) }
+  prove every pick in plan.picks {
+    if pick.puzzle is some(number) {
+      eligibility.is_in_stock(db, number, order.kind_id, pick.slot.difficulty)
+    }
+  }
+
+  prove every pick in plan.picks {
+    every number: Int {
+      not proposal_rules.is_placed(db, number, paper_id, run_number, pick.slot.date)
+    }
+  }
+
+  prove every one in plan.picks {
+    every other in plan.picks {
+      if one.slot.date == other.slot.date { one.puzzle == other.puzzle }
+    }
+  }
+
+  prove identical(plan.picks, shown.picks)
+  placing.place_all(edit db, paper_id, run_number, plan.picks)
 }

@@ -174,7 +174,7 @@ pub State is saved_state.Stored {
 }
 
 // Whether a confirmed run asked for this puzzle's kind and difficulty on its date.
-fn State.was_ordered(self, key: PlacementKey) -> Bool {
+pub fn State.was_ordered(self, key: PlacementKey) -> Bool {
   puzzle = @puzzles.get(key.0) else return false
   placement = opened(@placements.get(key)) else return false
   run = opened(@runs.get((key.1, placement.run_number))) else return false
