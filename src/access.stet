@@ -3,11 +3,11 @@
 import calls
 import time { Date }
 import server/backend { Staff, User }
-import server/private_rows { Reader }
+import server/private_rows { Private, Reader }
 import ./proposal_rules { is_placed }
 import ./records { Placement, Run }
 import ./roles { Role }
-import ./state { State }
+import ./state { RunKey, State }
 
 pub fn is_editor(user: User) -> Bool { user.role >= Role.editor.rank() }
 pub fn is_admin(user: User) -> Bool { user.role >= Role.admin.rank() }
@@ -29,8 +29,11 @@ pub fn editor_pass(db: State, editor: Staff, paper_id: Text) -> Pass {
   pass(db, User.of_staff(editor), paper_id)
 }
 
-pub fn visible_papers(db: State, user: User) -> List<Text> {
-  db.papers.all().keys().filter(paper_id => may_see(db, user, paper_id))
+// One for each paper that the user may see.
+pub fn all_passes(db: State, user: User) -> List<Pass> {
+  claim is_editor(user) or every it in result { db.employers.row(user.id) == it.paper_id() }
+
+  db.papers.all().keys().filter_map(paper_id => some(pass(db, user, paper_id)) catch _ { none })
 }
 
 fn may_see(db: State, user: User, paper_id: Text) -> Bool {
@@ -40,19 +43,32 @@ fn may_see(db: State, user: User, paper_id: Text) -> Bool {
 pub fn Pass.paper_id(self) -> Text { @reader.owner }
 
 pub fn Pass.run(self, db: State, number: Int) -> Run {
-  stored = db.runs.get((@paper_id(), number)) else fail calls.not_found()
-  stored.read(@reader) else panic("a run is saved under its own paper")
+  @open(db.runs.get((@paper_id(), number)) else fail calls.not_found())
 }
 
 // The paper's runs, with their numbers.
 pub fn Pass.runs(self, db: State) -> List<(Int, Run)> {
-  db.runs.all().under(@paper_id()).keys().map(key => (key.1, @run(db, key.1)))
+  @stored_runs(db).map(((key, stored)) => (key.1, @open(stored)))
+}
+
+// These claims fix the result, so privacy.stet can show that other papers' rows don't affect it.
+pub fn Pass.stored_runs(self, db: State) -> List<(RunKey, Private<Run>)> {
+  claim every key: RunKey, stored: Private<Run> {
+    result.has((key, stored)) == (key.0 == @paper_id() and db.runs.row(key) == stored)
+  }
+
+  claim result.strictly_sorted((a, b) => a.0.1 < b.0.1)
+
+  db.runs.all().under(@paper_id()).to_list()
+}
+
+fn Pass.open(self, stored: Private<Run>) -> Run {
+  stored.read(@reader) else panic("a run is saved under its own paper")
 }
 
 pub fn Pass.puzzle_on(self, db: State, run_number: Int, date: Date) -> Int? {
-  claim if result is some(number) { is_placed(db, number, @paper_id(), run_number, date) }
-  claim if result is none {
-    every number: Int { not is_placed(db, number, @paper_id(), run_number, date) }
+  claim every number: Int {
+    (result == number) == is_placed(db, number, @paper_id(), run_number, date)
   }
 
   (key, _) = try db.placements.find(it => it.slot, (@paper_id(), run_number, date))

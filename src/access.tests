@@ -57,9 +57,12 @@ const only_for_admins = """
   /_calls/people/set_disabled /_calls/people/set_paper
   """
 
+// A route that's added here for clients needs a proof in privacy.stet too.
 const only_for_editors = """
-  /_calls/* except /_calls/account/* /_calls/reset/* /_calls/session /_calls/sign_out
-  /_calls/kinds/list /_calls/orders/blank /_calls/orders/place /_calls/orders/cancel /_calls/runs/*
+  /_calls/* except /_calls/account/join /_calls/account/sign_in /_calls/account/change_password
+  /_calls/reset/* /_calls/session /_calls/sign_out /_calls/account/profile /_calls/kinds/list
+  /_calls/orders/blank /_calls/orders/place /_calls/orders/cancel
+  /_calls/runs/list /_calls/runs/sheet /_calls/runs/schedule
   """
 
 // This is called for each of two papers, on one server.

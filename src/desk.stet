@@ -4,7 +4,7 @@ import server/backend { Now, Staff }
 import ../share/ordering { tokyo_date }
 import ./access
 import ./open_runs
-import ./runs { RunSummary }
+import ./runs { FilledRun, RunSummary }
 import ./shelf { Shelf }
 import ./state { State }
 
@@ -17,7 +17,7 @@ export query queue(editor: Staff, db: State, now: Now) -> List<QueuedRun> {
   open_runs.all(db, editor, tokyo_date(now)).map(run => {
     pass = access.editor_pass(db, editor, run.paper_id)
     QueuedRun {
-      summary: RunSummary(db, pass, run.number, pass.run(db, run.number)),
+      summary: RunSummary(db, FilledRun(db, pass, run.number, pass.run(db, run.number))),
       due: run.due,
       open_count: run.slots.size,
       fillable_count: run.choose_from(db, shelves[run.kind_id]).count(pick => pick is not none),

@@ -7,6 +7,7 @@ import ../share/ordering { Slot, span_refusal, tokyo_date }
 import ./access { Pass }
 import ./kinds
 import ./papers
+import ./privacy
 import ./records { Note, Order, Run, Slots }
 import ./state { State }
 
@@ -28,6 +29,8 @@ export mutation place(
   paper_id: Text,
   request: Request,
 ) -> Int {
+  claim privacy.changes_only(old db, db, paper_id)
+
   pass = access.pass(db, user, paper_id)
   _ = kinds.find(db, request.kind_id)
   order = Order {
@@ -38,18 +41,23 @@ export mutation place(
     placed_at: now,
   }
 
-  check_is_not_a_repeat(db, pass, order)
-  number = db.runs.count_under(paper_id) + 1
+  earlier = pass.runs(db)
+  check_is_not_a_repeat(earlier, order)
+  number = earlier.size + 1
   db.runs.insert((paper_id, number), Private(paper_id, Run { order }))
   number
 }
 
 export mutation cancel(user: User, edit db: State, paper_id: Text, number: Int) {
+  claim privacy.changes_only(old db, db, paper_id)
+
   run = waiting_run(db, access.pass(db, user, paper_id), number)
   db.runs.put((paper_id, number), Private(paper_id, Run { ..run, status: :canceled }))
 }
 
 export mutation decline(editor: Staff, edit db: State, paper_id: Text, number: Int, reason: Note) {
+  claim privacy.changes_only(old db, db, paper_id)
+
   run = waiting_run(db, access.editor_pass(db, editor, paper_id), number)
   if reason.is_blank() { fail calls.invalid("Tell the paper why.", field: "reason") }
   db.runs.put((paper_id, number), Private(paper_id, Run { ..run, status: :declined, reason }))
@@ -74,9 +82,9 @@ fn checked_slots(requested: [Slot], today: Date) -> Slots {
 }
 
 // Two colleagues may both think that next month is theirs to order.
-fn check_is_not_a_repeat(db: State, pass: Pass, order: Order) {
+fn check_is_not_a_repeat(earlier: [(Int, Run)], order: Order) {
   wanted = Set.of(order.slots)
-  for (number, run) in pass.runs(db) {
+  for (number, run) in earlier {
     if not run.status.is_live() or run.order.kind_id != order.kind_id { continue }
     if run.order.slots.first_where(slot => wanted.has(slot)) is some(repeat) {
       fail calls.invalid("Run {number} already has that kind and difficulty on {repeat.date}.")

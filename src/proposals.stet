@@ -11,6 +11,7 @@ import ./eligibility
 import ./matching
 import ./papers
 import ./placing { Pick }
+import ./privacy
 import ./proposal_rules
 import ./records { Run }
 import ./roles { Role }
@@ -113,6 +114,7 @@ export mutation confirm(editor: Staff, edit db: State, now: Now, seen: Seen<Plan
   claim if succeeds { proposal_rules.hold_for(old db, shown, tokyo_date(now)) }
   claim if succeeds { proposal_rules.saves_exactly(old db, db, shown) }
   claim if succeeds { proposal_rules.fills_no_date_twice(db, shown) }
+  claim privacy.changes_only(old db, db, shown.paper_id)
 
   Plan { paper_id, run_number, passed_over, .. } = seen.value
   pass = access.editor_pass(db, editor, paper_id)

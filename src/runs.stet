@@ -36,19 +36,29 @@ pub data RunSheet {
   reason: Text,
 }
 
-pub fn days_of(db: State, pass: Pass, number: Int, run: Run) -> List<Day> {
-  run.order.slots.map(slot => Day {
+// A run, with the puzzle on each of its dates. Each query here reads these first, and builds its
+// reply from them with no further look at runs or placements, which privacy.stet's proofs rely on.
+pub data FilledRun { paper_id: Text, number: Int, run: Run, days: List<Day> }
+
+pub fn FilledRun.new(db: State, pass: Pass, number: Int, run: Run) -> FilledRun {
+  days = run.order.slots.map(slot => Day {
     date: slot.date,
     difficulty: slot.difficulty,
     puzzle: pass.puzzle_on(db, number, slot.date),
   })
+
+  FilledRun { paper_id: pass.paper_id(), number, run, days }
 }
 
-pub fn RunSummary.new(db: State, pass: Pass, number: Int, run: Run) -> RunSummary {
-  days = days_of(db, pass, number, run)
+pub fn filled_runs(db: State, pass: Pass) -> List<FilledRun> {
+  pass.runs(db).map(((number, run)) => FilledRun(db, pass, number, run))
+}
+
+pub fn RunSummary.new(db: State, filled: FilledRun) -> RunSummary {
+  FilledRun { paper_id, number, run, days } = filled
   RunSummary {
-    paper_id: pass.paper_id(),
-    paper: papers.name_of(db, pass.paper_id()),
+    paper_id,
+    paper: papers.name_of(db, paper_id),
     number,
     kind: kinds.name_of(db, run.order.kind_id),
     status: run.status,
@@ -65,19 +75,21 @@ pub fn RunSummary.new(db: State, pass: Pass, number: Int, run: Run) -> RunSummar
 
 // Every run that the user may see.
 export query list(user: User, db: State) -> List<RunSummary> {
-  access.visible_papers(db, user).flat_map(paper_id => {
-    pass = access.pass(db, user, paper_id)
-    pass.runs(db).map(((number, run)) => RunSummary(db, pass, number, run))
-  })
+  summarize(db, access.all_passes(db, user).map(pass => filled_runs(db, pass)))
+}
+
+fn summarize(db: State, by_paper: [List<FilledRun>]) -> List<RunSummary> {
+  by_paper.flat_map(runs => runs.map(filled => RunSummary(db, filled)))
 }
 
 export query sheet(user: User, db: State, paper_id: Text, number: Int) -> RunSheet {
   pass = access.pass(db, user, paper_id)
   run = pass.run(db, number)
+  filled = FilledRun(db, pass, number, run)
   RunSheet {
-    summary: RunSummary(db, pass, number, run),
+    summary: RunSummary(db, filled),
     kind_id: run.order.kind_id,
-    days: days_of(db, pass, number, run),
+    days: filled.days,
     placed_by: account.name_of(db, run.order.placed_by),
     placed_on: tokyo_date(run.order.placed_at),
     note: run.order.note,
@@ -89,14 +101,17 @@ pub data ScheduledDay { run_number: Int, kind: Text, status: RunStatus, day: Day
 
 // What a paper has on order or confirmed, in the month that `date` is in.
 export query schedule(user: User, db: State, paper_id: Text, date: Date) -> List<ScheduledDay> {
-  pass = access.pass(db, user, paper_id)
+  days_in_month(db, filled_runs(db, access.pass(db, user, paper_id)), date)
+}
+
+fn days_in_month(db: State, runs: [FilledRun], date: Date) -> List<ScheduledDay> {
   var scheduled = List<ScheduledDay>()
-  for (run_number, run) in pass.runs(db) {
+  for FilledRun { number, run, days, .. } in runs {
     if not run.status.is_live() { continue }
     kind = kinds.name_of(db, run.order.kind_id)
-    for day in days_of(db, pass, run_number, run) {
+    for day in days {
       if day.date.year_month() == date.year_month() {
-        scheduled.push(ScheduledDay { run_number, kind, status: run.status, day })
+        scheduled.push(ScheduledDay { run_number: number, kind, status: run.status, day })
       }
     }
   }
