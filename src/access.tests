@@ -1,11 +1,11 @@
 import server/access_test { Customer }
-import server/scenarios { anonymous }
+import server/scenarios { Reply, TestClient, anonymous }
 import server/two_worlds
 import ./account { joined, signed_in }
 import ./catalog { add_puzzles }
 import ./kinds { add_kind }
 import ./main { play }
-import ./office { Office, daily, newsroom, open_office }
+import ./office { Newsroom, Office, daily, newsroom, open_office }
 import ./orders { Request }
 import ./people { invited }
 
@@ -35,6 +35,46 @@ test "a client can't tell that another paper has ordered" with scenarios {
     )
 
     _ = bay.order(sudoku, daily(8, [:easy]))
+  })
+}
+
+test "a client can't tell that another paper's run has been confirmed" with scenarios {
+  set_time_limit(5m)
+  check_is_hidden((editor, post) => editor.post_call(post.confirming(editor, 2)))
+}
+
+test "a client can't tell that another paper's unfilled date has been filled" with scenarios {
+  set_time_limit(5m)
+  check_is_hidden((editor, post) => editor.post_call(post.confirming(editor, 1)))
+}
+
+test "a client can't tell that another paper has canceled a run" with scenarios {
+  set_time_limit(5m)
+  check_is_hidden((_, post) => post.client.post_call(Server.orders.cancel(post.id, 2)))
+}
+
+test "a client can't tell that another paper's run has been declined" with scenarios {
+  set_time_limit(5m)
+  check_is_hidden((editor, post) => editor.post_call(Server.orders.decline(post.id, 2, "Unpaid")))
+}
+
+// `decide` is given the editor and the Post, whose first run is unfilled and whose second is
+// waiting. Either would take the puzzle that the North has had, which is also next in line for the
+// Bay.
+fn check_is_hidden(decide: concurrent fn(TestClient, Newsroom) -> Reply) {
+  two_worlds.run(play, worlds => {
+    Office { editor, sudoku, post, bay, north } = open_office()
+    expect post.supply(editor, sudoku, daily(8, [:easy])) == [none]
+    add_puzzles(editor, "1-2", sudoku, :easy)
+    expect north.supply(editor, sudoku, daily(8, [:easy])) == [1]
+    _ = (post.order(sudoku, daily(9, [:easy, :easy])), bay.order(sudoku, daily(9, [:easy])))
+    _ = worlds.secretly(
+      owner: post.client,
+      outsiders: [bay.client, north.client],
+      () => decide(editor, post),
+    )
+
+    bay.client.send(Server.orders.cancel(bay.id, bay.order(sudoku, daily(8, [:easy]))))
   })
 }
 
