@@ -1,85 +1,129 @@
-// Compares the whole server with a slow, plain model of the brief, over generated orders and moves.
-import server/scenarios
+// Compares the whole server with the plain model, over generated days at the desk.
+import random
+import server/scenarios { wait }
 import ./account { signed_in }
-import ./catalog { add_puzzles }
-import ./kinds { add_kind }
 import ./main { play }
-import ./office { Newsroom, daily }
-import ./papers { add_paper, set_regions }
+import ./model { Day, Proposal, Puzzle, Run, Territory }
+import ./twins { Twins }
 
-type PaperIndex = Int where 0 <= it <= 3
-type Place = Int where 0 <= it <= 3
-type Step = order(PaperIndex, Difficulty, Difficulty) | move(PaperIndex, Place, Place)
-type Steps = List<Step> where it.size <= 14
+type Step =
+  | order
+  | supply
+  | review
+  | pass_over
+  | confirm
+  | cancel
+  | decline
+  | catalog
+  | retire
+  | restore
+  | move
+  | move_into
+  | sleep
+
+// The seed chooses each step's details, out of the runs and proposals that there are by then.
+type Steps = List<Step> where it.size <= 20
 
 const places: List<Text> = ["Tokyo", "Chiba", "Osaka", "Nara"]
 
-// Puzzles 1 to 4 are easy, 5 and 6 are medium, and 7 is hard.
-const difficulties: List<Difficulty> = [:easy, :easy, :easy, :easy, :medium, :medium, :hard]
+// `screens` has the proposals that the editor has open, which may be out of date.
+data Shift { twins: Twins, dice: random.Rng, screens: List<Proposal> = [] }
 
-// Both lists have an item for each paper.
-data Model { regions: List<List<Text>>, puzzles: List<List<Int>> }
-
-fn Model.is_sound(self) -> Bool {
-  for one in 0..4 {
-    if Set.of(@puzzles[one]).size != @puzzles[one].size { return false }
-    for other in 0..one {
-      share_readers = @regions[one].any(region => @regions[other].has(region))
-      if share_readers and @puzzles[one].any(number => @puzzles[other].has(number)) { return false }
+fn Shift.perform(edit self, step: Step) {
+  match step {
+    :order => @order()
+    :supply => {
+      @order()
+      if @twins.model.runs.is_empty() { return }
+      shown = @twins.propose(@twins.model.runs.size - 1, [])
+      @twins.apply(:confirm(shown))
+    }
+    :review => if @any_run() is some(run) { @screens.push(@twins.propose(run, [])) }
+    :pass_over => if @screens.pop() is some(shown) and not shown.days.is_empty() {
+      unwanted = shown.days[@dice.below(shown.days.size)].puzzle else @any_number()
+      @screens.push(@twins.propose(shown.run, shown.passed_over + [unwanted]))
+    }
+    :confirm => if @screens.pop() is some(shown) { @twins.apply(:confirm(shown)) }
+    :cancel => if @any_run() is some(run) { @twins.apply(:cancel(run)) }
+    :decline => if @any_run() is some(run) { @twins.apply(:decline(run)) }
+    :catalog => {
+      puzzle = Puzzle { number: @any_number(), kind: @any_kind(), difficulty: @any_difficulty() }
+      @twins.apply(:catalog(puzzle))
+    }
+    :retire | :restore => {
+      number = @any_number()
+      @twins.apply(:set_retired(number, step is :retire))
+    }
+    :move => {
+      (paper, territory) = (@dice.below(4), Territory { regions: [@any_place(), @any_place()] })
+      @twins.apply(:move(paper, territory))
+    }
+    :move_into => {
+      (paper, place) = (@dice.below(4), @any_place())
+      territory = Territory { ..@twins.model.papers[paper], moving_into: [place] }
+      @twins.apply(:move(paper, territory))
+    }
+    :sleep => {
+      wait(24h)
+      @twins.editor = signed_in("admin")
+      @twins.model.today += 1
     }
   }
-
-  true
 }
 
-// Tries each puzzle, most used first, and keeps the first that breaks no rule.
-fn Model.fill(edit self, paper: PaperIndex, difficulty: Difficulty) -> Int? {
-  for number in [1, 2, 3, 4, 5, 6, 7].sorted_by(it => -@puzzles.count(had => had.has(it))) {
-    @puzzles[paper].push(number)
-    if difficulties[number - 1] == difficulty and @is_sound() { return number }
-    _ = @puzzles[paper].pop()
+// It may start yesterday, or repeat a date, and is then refused.
+fn Shift.order(edit self) {
+  first = @twins.model.today + @dice.below(7) - 1
+  var days = List<Day>()
+  for i in 0..=@dice.below(3) {
+    days.push(Day { date: first + i, difficulty: @any_difficulty() })
   }
 
-  none
+  run = Run { paper: @dice.below(4), kind: @any_kind(), days }
+  @twins.apply(:order(run))
 }
 
-// Returns false, and changes nothing, if the move would break a rule.
-fn Model.move(edit self, paper: PaperIndex, take circulation: List<Text>) -> Bool {
-  previous = replace(edit @regions[paper], circulation)
-  if @is_sound() { return true }
-  @regions[paper] = previous
-  false
+// Three times in four, it's one that needs the editor.
+fn Shift.any_run(edit self) -> Int? {
+  (queue, count) = (@twins.model.queue(), @twins.model.runs.size)
+  if not queue.is_empty() and @dice.below(4) > 0 { return queue[@dice.below(queue.size)] }
+  if count > 0 { @dice.below(count) } else { none }
 }
 
-test "clients get the puzzles that a plain model gives them" (steps: Steps) with scenarios {
-  set_time_limit(5m)
+// These two lean one way, so that runs often want the same puzzles.
+fn Shift.any_kind(edit self) -> Int { [0, 0, 1][@dice.below(3)] }
+
+fn Shift.any_difficulty(edit self) -> Difficulty {
+  [Difficulty.easy, :easy, :medium, :hard][@dice.below(4)]
+}
+
+fn Shift.any_number(edit self) -> Int { 1 + @dice.below(20) }
+fn Shift.any_place(edit self) -> Text { places[@dice.below(places.size)] }
+
+fn check_against_model(steps: [Step], seed: u64) {
   play(() => {
-    editor = signed_in("admin")
-    sudoku = add_kind(editor, "Sudoku")
-    for i, difficulty in difficulties { add_puzzles(editor, "{i + 1}", sudoku, difficulty) }
-    var model = Model {
-      regions: [["Tokyo"], ["Tokyo", "Chiba"], ["Chiba"], ["Osaka"]],
-      puzzles: [[], [], [], []],
-    }
-
-    rooms = List.filled_by(4, i => Newsroom {
-      id: add_paper(editor, "Paper {i}", model.regions[i]),
-      client: editor,
-    })
-
-    for i, step in steps {
-      match step {
-        :order(paper, first, second) => {
-          expected = [model.fill(paper, first), model.fill(paper, second)]
-          expect rooms[paper].supply(editor, sudoku, daily(2 + 2 * i, [first, second])) == expected
-        }
-        :move(paper, one, other) => {
-          circulation: List<Text> = [places[one], places[other]]
-          is_refused =
-            set_regions(editor, rooms[paper].id, circulation) fails e and e.kind is :invalid
-          expect model.move(paper, circulation) != is_refused
-        }
-      }
+    var shift = Shift { twins: Twins(), dice: random.new(seed) }
+    for step in steps {
+      shift.perform(step)
+      shift.twins.check_agreement()
     }
   })
+}
+
+test "clients get the puzzles that a plain model gives them" (steps: Steps, seed: u64)
+    with scenarios {
+  set_time_limit(5m)
+  check_against_model(steps, seed)
+}
+
+// Generated lists are mostly short, and seldom use up the stock or come back to an unfilled date.
+test "the desk agrees with the model through a busy week" (seed: u64) with scenarios {
+  set_time_limit(5m)
+  day: List<Step> = [
+    :supply, :order, :order, :review, :pass_over, :confirm, :review, :retire, :move_into, :supply,
+    :confirm, :catalog, :catalog, :restore, :review, :confirm, :review, :cancel, :move, :confirm,
+    :decline, :review, :sleep, :confirm,
+  ]
+
+  check_against_model(List.filled_by(5 * day.size, i => day[i % day.size]), seed)
 }

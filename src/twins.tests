@@ -1,0 +1,137 @@
+// The real server beside the plain model, so that a test can make each change on both.
+import calls { Seen }
+import server/scenarios { TestClient }
+import ../share/ordering { Difficulty, Slot, days_between }
+import ./account { signed_in }
+import ./catalog { add_puzzles }
+import ./desk
+import ./kinds { add_kind }
+import ./model { Change, Day, Model, Proposal, Puzzle, Territory }
+import ./office { march }
+import ./orders { Request }
+import ./papers { add_paper, set_regions }
+import ./placing { Pick }
+import ./proposals { Plan, Reuse }
+import ./runs
+import ./stock
+
+pub data Twins { editor: TestClient, paper_ids: List<Text>, kind_ids: List<Text>, model: Model }
+
+const reserves = [2, 1]
+
+// There are two kinds. Of the four papers, the second shares a region with the first and the third.
+pub fn Twins.new() -> Twins {
+  editor = signed_in("admin")
+  circulations: List<List<Text>> = [["Tokyo"], ["Tokyo", "Chiba"], ["Chiba"], ["Osaka"]]
+  var twins = Twins {
+    editor,
+    paper_ids: List.filled_by(4, i => add_paper(editor, "Paper {i}", circulations[i])),
+    kind_ids: List.filled_by(2, i => add_kind(editor, "Kind {i}", reserve: reserves[i])),
+    model: Model { papers: circulations.map(regions => Territory { regions }) },
+  }
+
+  // The numbers are even, so that puzzles which are cataloged later can fall between them.
+  labels: List<(Int, Difficulty)> = [
+    (0, :easy), (1, :easy), (0, :easy), (0, :easy), (0, :medium), (1, :easy), (0, :hard),
+    (0, :easy), (0, :medium), (1, :medium),
+  ]
+
+  for i, (kind, difficulty) in labels {
+    twins.apply(:catalog(Puzzle { number: 2 * i + 2, kind, difficulty }))
+  }
+
+  twins
+}
+
+pub fn Twins.apply(edit self, change: Change) {
+  is_accepted = @send(change)
+  expect @model.apply(change) == is_accepted
+}
+
+// Makes a change on the server alone, and returns whether it was accepted. A broken rule or a panic
+// doesn't count as a refusal, and fails the test.
+pub fn Twins.send(self, change: Change) -> Bool {
+  @call(change) catch refusal {
+    expect refusal.kind is :invalid | :not_found
+    return false
+  }
+
+  true
+}
+
+fn Twins.call(self, change: Change) {
+  match change {
+    :order(run) => {
+      request = Request { kind_id: @kind_ids[run.kind], slots: run.days.map(slot_of) }
+      _ = @editor.send(Server.orders.place(@paper_ids[run.paper], request))
+    }
+    :confirm(shown) => @editor.send(Server.proposals.confirm(Seen.of(@plan_of(shown))))
+    :cancel(run) => @editor.send(Server.orders.cancel(@paper_of(run), @number_of(run)))
+    :decline(run) => @editor.send(Server.orders.decline(@paper_of(run), @number_of(run), "Sorry."))
+    :catalog(it) => add_puzzles(@editor, "{it.number}", @kind_ids[it.kind], it.difficulty)
+    :set_retired(number, is_retired) => @editor.send(Server.catalog.set_retired(number, is_retired))
+    :move(paper, to) => set_regions(@editor, @paper_ids[paper], to.regions, to.moving_into)
+  }
+}
+
+// Returns the proposal for a run, once both have been found to make the same one.
+pub fn Twins.propose(self, run: Int, passed_over: [Int]) -> Proposal {
+  expected = @model.propose(run, passed_over)
+  sent = @editor.send(Server.proposals.propose(@paper_of(run), @number_of(run), passed_over))
+  expect sent.plan == @plan_of(expected)
+
+  histories = expected.days
+    .filter_map(day => day.puzzle)
+    .map(puzzle => Reuse { puzzle, paper_names: @model.holders(puzzle).map(i => "Paper {i}") })
+  expect sent.reuses == histories.filter(it => not it.paper_names.is_empty())
+  expected
+}
+
+pub fn Twins.check_agreement(self) {
+  for i, run in @model.runs {
+    sheet = @editor.send(Server.runs.sheet(@paper_of(i), @number_of(i)))
+    expect sheet.summary.status == run.status
+    expect sheet.days.map(it => Day {
+      date: days_between(march(1), it.date),
+      difficulty: it.difficulty,
+      puzzle: it.puzzle,
+    }) == run.days
+
+    expect sheet.summary.unfilled_count
+      == run.days.count(day => run.status is :confirmed and day.puzzle is none)
+  }
+
+  queue = @editor.send(Server.desk.queue())
+  expect queue.map(it => (it.summary.paper_id, it.summary.number))
+    == @model.queue().map(run => (@paper_of(run), @number_of(run)))
+  for i, run in @model.queue() {
+    days = @model.propose(run, []).days
+    expect queue[i].open_count == days.size
+    expect queue[i].fillable_count == days.count(day => day.puzzle is not none)
+  }
+
+  outlook = @editor.send(Server.stock.outlook())
+  for kind, reserve in reserves {
+    expect outlook[kind].levels == Difficulty.all.map(it => @model.forecast(kind, it, reserve))
+  }
+}
+
+fn Twins.paper_of(self, run: Int) -> Text { @paper_ids[@model.runs[run].paper] }
+
+fn Twins.number_of(self, run: Int) -> Int {
+  @model.runs[..run + 1].count(it => it.paper == @model.runs[run].paper)
+}
+
+fn Twins.plan_of(self, proposal: Proposal) -> Plan {
+  Plan {
+    paper_id: @paper_of(proposal.run),
+    run_number: @number_of(proposal.run),
+    passed_over: proposal.passed_over,
+    picks: proposal.days.map(day => Pick { slot: slot_of(day), puzzle: day.puzzle }),
+  }
+}
+
+fn slot_of(day: Day) -> Slot {
+  date = march(1).plus_days(day.date) else panic("that's off the calendar")
+  Slot { date, difficulty: day.difficulty }
+}
