@@ -88,6 +88,12 @@ pub fn Twins.propose(self, run: Int, passed_over: [Int]) -> Proposal {
 }
 
 pub fn Twins.check_agreement(self) {
+  for i, paper in @editor.send(Server.papers.list()) {
+    Territory { regions, moving_into } = @model.papers[i]
+    expect Set.of(paper.details.regions) == Set.of(regions)
+    expect paper.details.moving_into == moving_into.filter(region => not regions.has(region))
+  }
+
   for i, run in @model.runs {
     sheet = @editor.send(Server.runs.sheet(@paper_of(i), @number_of(i)))
     expect sheet.summary.status == run.status

@@ -1,0 +1,132 @@
+// Races a confirmation against each change that could spoil it. Whatever the server does has to be
+// what the plain model does for the same calls in some order.
+import concurrency_check { Call, Timing }
+import random
+import tasks
+import server/scenarios
+import ./main { play }
+import ./model { Change, Day, Model, Run, Territory }
+import ./twins { Twins }
+
+// Paper 3, in Osaka, has had No. 2. Runs 0 to 2 are waiting, for the papers with those positions,
+// and each is proposed No. 2 and then the fresh No. 6.
+fn contested_desk() -> Twins {
+  var twins = Twins()
+  days = [7, 8].map(date => Day { date, difficulty: :easy })
+  for paper in 0..4 {
+    twins.apply(:order(Run { paper, kind: 0, days: if paper == 3 { days[..1] } else { days } }))
+  }
+
+  for_osaka = confirming(twins, 3)
+  twins.apply(for_osaka)
+  twins
+}
+
+fn confirming(twins: Twins, run: Int) -> Change { :confirm(twins.propose(run, [])) }
+
+fn numbers(twins: Twins, run: Int) -> List<Int?> {
+  twins.model.runs[run].days.map(day => day.puzzle)
+}
+
+// Sends the changes at once, and returns whether each was accepted.
+fn race(edit twins: Twins, changes: [Change]) -> List<Bool> {
+  pace = Timing { gaps: [0s, 0s, 1ms, 5ms] }
+  sent = simulate(only: [], () => {
+    tasks.map_index(
+      changes.size,
+      i => concurrency_check.call(changes[i], pace, change => twins.send(change)),
+    )
+  })
+
+  twins.model = replay(twins.model, sent) else panic("no order of the calls explains their replies")
+  twins.check_agreement()
+  sent.map(call => call.result == true)
+}
+
+// Returns the model after the calls, in the first order that fits their times and their replies.
+fn replay(start: Model, sent: [Call<Change, Bool>]) -> Model? {
+  if sent.is_empty() { return start }
+  for i, call in sent {
+    if sent.any(other => other.end_ms < call.start_ms) { continue }
+    var next = copy start
+    if next.apply(call.request) != call.result { continue }
+    if replay(next, sent[..i] + sent[i + 1..]) is some(end) { return end }
+  }
+
+  none
+}
+
+test "of a confirmation and a new region that clash, just one is saved" with scenarios {
+  expanding = Change.move(each(0, 3), Territory { regions: ["Tokyo", "Osaka"] })
+  play(() => {
+    var twins = contested_desk()
+    changes = [confirming(twins, 0), expanding]
+    accepted = race(edit twins, changes)
+    if accepted[0] {
+      expect not accepted[1] and numbers(twins, 0) == [2, 6]
+    } else {
+      expect accepted[1] and numbers(twins, 0) == [none, none]
+    }
+  })
+}
+
+test "a confirmation is refused whole if a retirement or a move gets there first" with scenarios {
+  spoiling = each(
+    Change.set_retired(2, true),
+    Change.move(3, Territory { regions: ["Osaka"], moving_into: ["Tokyo"] }),
+  )
+
+  play(() => {
+    var twins = contested_desk()
+    changes = [confirming(twins, 0), spoiling]
+    accepted = race(edit twins, changes)
+    expect accepted[1]
+    if accepted[0] {
+      expect numbers(twins, 0) == [2, 6]
+    } else {
+      expect numbers(twins, 0) == [none, none]
+      again = confirming(twins, 0)
+      twins.apply(again)
+      expect numbers(twins, 0) == [6, 8]
+    }
+  })
+}
+
+test "a run is confirmed or called off, and never both" with scenarios {
+  calling_off = each(Change.cancel(0), Change.decline(0))
+  play(() => {
+    var twins = contested_desk()
+    changes = [confirming(twins, 0), calling_off]
+    accepted = race(edit twins, changes)
+    if accepted[0] {
+      expect not accepted[1] and numbers(twins, 0) == [2, 6]
+    } else {
+      expect accepted[1] and numbers(twins, 0) == [none, none]
+    }
+  })
+}
+
+test "three confirmations, a new region, a retirement and a cancellation can all come at once" (
+  seed: u64,
+) with scenarios {
+  set_time_limit(5m)
+  play(() => {
+    var twins = contested_desk()
+    var changes: List<Change> = [
+      confirming(twins, 0),
+      confirming(twins, 1),
+      confirming(twins, 2),
+      :move(2, Territory { regions: ["Tokyo", "Chiba"] }),
+      :set_retired(6, true),
+      :cancel(1),
+    ]
+
+    var dice = random.new(seed)
+    dice.shuffle(edit changes)
+    _ = race(edit twins, changes)
+
+    // Paper 1 shares a region with each of the others.
+    holders = twins.model.holders(6)
+    expect holders == [1] or not holders.has(1)
+  })
+}
