@@ -11,6 +11,17 @@ import ./state { PlacementKey, State }
 // `puzzle` is none if no puzzle is eligible.
 pub data Pick { slot: Slot, puzzle: Int? }
 
+// What the proofs of `State.rules` need to know of each placement that a change adds.
+pub spec fn adds_only_allowed(before: State, after: State) -> Bool {
+  every key: PlacementKey {
+    identical(after.placements.row(key), before.placements.row(key))
+      or (before.placements.row(key) is none
+        and after.puzzles.row(key.0)?.is_retired != true
+        and readership.will_be_clear(after, key)
+        and after.was_ordered(key))
+  }
+}
+
 pub fn place_all(edit db: State, paper_id: Text, run_number: Int, picks: [Pick]) {
   proved require every i in 0..picks.size {
     if picks[i].puzzle is some(number) {
@@ -37,11 +48,7 @@ pub fn place_all(edit db: State, paper_id: Text, run_number: Int, picks: [Pick])
     if pick.puzzle is some(number) { is_placed(db, number, paper_id, run_number, pick.slot.date) }
   }
 
-  // This is what the proofs of `State.rules` need.
-  claim every key: PlacementKey {
-    identical(db.placements.row(key), (old db).placements.row(key))
-      or (readership.will_be_clear(db, key) and db.was_ordered(key))
-  }
+  claim adds_only_allowed(old db, db)
 
   spec start = db
   for done, pick in picks {

@@ -114,6 +114,7 @@ export mutation confirm(editor: Staff, edit db: State, now: Now, seen: Seen<Plan
   claim if succeeds { proposal_rules.hold_for(old db, shown, tokyo_date(now)) }
   claim if succeeds { proposal_rules.saves_exactly(old db, db, shown) }
   claim if succeeds { proposal_rules.fills_no_date_twice(db, shown) }
+  claim if succeeds { placing.adds_only_allowed(old db, db) }
   claim privacy.changes_only(old db, db, shown.paper_id)
 
   Plan { paper_id, run_number, passed_over, .. } = seen.value
