@@ -105,7 +105,6 @@ pub fn same_run_list(one: State, other: State, client: User) -> ProofOnly<Bool> 
   // These steps follow the query as far as `summarize`, which reads no run or placement.
   (passes, other_passes) = (access.all_passes(one, client), access.all_passes(other, client))
   prove identical(passes, other_passes)
-  prove every pass in passes { agree_on(one, other, pass.paper_id()) }
   (found, other_found) = (
     passes.map(pass => runs.filled_runs(one, pass)),
     passes.map(pass => runs.filled_runs(other, pass)),
@@ -113,8 +112,6 @@ pub fn same_run_list(one: State, other: State, client: User) -> ProofOnly<Bool> 
   prove every i in 0..passes.size { identical(found[i], other_found[i]) } by {
     runs_agree(one, other, passes[i])
   }
-
-  prove identical(found, other_found)
 
   first = outcome(() => runs.list(client, one))
   second = outcome(() => runs.list(client, other))
@@ -178,10 +175,12 @@ proof fn walks_agree(one: State, other: State) {
       identical(pass.stored_runs(one), pass.stored_runs(other))
     }
   } by {
+    // The second walk finds each run that the first does.
     prove every (key, stored) in pass.stored_runs(one) {
       pass.stored_runs(other).has((key, stored))
     }
 
+    // And the other way around.
     prove every (key, stored) in pass.stored_runs(other) {
       pass.stored_runs(one).has((key, stored))
     }

@@ -7,7 +7,6 @@ import server/backend { Now, Staff }
 import server/private_rows { Private }
 import ../share/ordering { Slot, tokyo_date }
 import ./access { Pass }
-import ./eligibility
 import ./matching
 import ./papers
 import ./placing { Pick }
@@ -127,18 +126,11 @@ export mutation confirm(editor: Staff, edit db: State, now: Now, seen: Seen<Plan
 
   seen.check_unchanged(plan, message: changed_message)
   if plan.picks.is_empty() { fail calls.invalid("All of this run's dates have passed.") }
-  spec order = run.order
   if run.status is :waiting {
     db.runs.put((paper_id, run_number), Private(paper_id, Run { ..run, status: :confirmed }))
   }
 
-  prove every pick in plan.picks { order.slots.has(pick.slot) }
-  prove every pick in plan.picks {
-    if pick.puzzle is some(number) {
-      eligibility.is_in_stock(db, number, order.kind_id, pick.slot.difficulty)
-    }
-  }
-
+  // No date gets a second puzzle, since each is empty so far, and is in the plan once.
   prove every pick in plan.picks {
     every number: Int {
       not proposal_rules.is_placed(db, number, paper_id, run_number, pick.slot.date)
