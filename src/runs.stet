@@ -7,6 +7,7 @@ import ./access { Pass }
 import ./account
 import ./kinds
 import ./papers
+import ./proposal_rules { is_placed, saved_run }
 import ./records { Run, RunStatus }
 import ./state { State }
 
@@ -83,6 +84,23 @@ fn summarize(db: State, by_paper: [List<FilledRun>]) -> List<RunSummary> {
 }
 
 export query sheet(user: User, db: State, paper_id: Text, number: Int) -> RunSheet {
+  spec saved = saved_run(db, paper_id, number)
+  spec is_own_paper = db.employers.row(user.id) == paper_id and db.papers.row(paper_id) is not none
+  claim if is_own_paper and saved is not none { succeeds }
+
+  // It has each date that was ordered, with the puzzle that's saved for it, or else none.
+  claim if succeeds {
+    saved is some(it) and result.days.map(day => day.date) == it.order.slots.map(slot => slot.date)
+  }
+
+  claim if succeeds {
+    every day in result.days {
+      every puzzle: Int {
+        (day.puzzle == puzzle) == is_placed(db, puzzle, paper_id, number, day.date)
+      }
+    }
+  }
+
   pass = access.pass(db, user, paper_id)
   run = pass.run(db, number)
   filled = FilledRun(db, pass, number, run)
