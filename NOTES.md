@@ -29,19 +29,22 @@ Puzzles:
 - No puzzle goes to the same paper twice.
 - No puzzle goes to two papers that share a region, even when two runs are confirmed together, or a
   paper's regions are edited later.
+- When a puzzle goes out, the regions that a paper is moving into count as its own.
+- No puzzle is proposed, or goes to a paper, while it's retired.
 - A date gets at most one puzzle, of the kind and the difficulty that were ordered for it.
 - A puzzle that has gone to a paper is never taken back, relabeled or deleted.
 - A fresh puzzle is only proposed when every eligible one that has gone elsewhere is taken or passed
   over.
 - A date with no eligible puzzle stays unfilled, and both the editor and the client can see that.
 - The editor confirms exactly the puzzles that were on their screen, or nothing.
+- A proposal that hasn't changed can be confirmed, as long as it has a date still to come.
 - What a run asks for never changes once it's ordered.
 
 ## Other rules
 
 - A puzzle's number is from 1 to 9,999,999, and is unique across all kinds. It's easy, medium or hard.
 - A batch of up to 1,000 puzzles is added whole or not at all.
-- A retired puzzle is never proposed again, and stays on the dates that already have it.
+- A retired puzzle stays on the dates that already have it, and can be put back in use.
 - Two kinds can't have the same name. A kind can be renamed, but not deleted.
 - The regions are Japan's 47 prefectures, and any abroad that an editor adds. Those mustn't overlap,
   which the app can't check. One can't be removed while a paper lists it.
@@ -61,3 +64,5 @@ Puzzles:
 - The stock is judged as it would be once every open run was confirmed, nearest date first. A
   difficulty is short if a date would go unfilled, and low if fewer fresh puzzles than the kind's
   reserve would be left.
+- Of runs that are due on the same date, the desk and the forecast take the paper that was added
+  first, and then its earlier run.

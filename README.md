@@ -11,26 +11,42 @@ These need Node 22.15 or later.
 Sign in as that admin, and the desk lists the first steps: add kinds, catalog puzzles, add papers, and invite their people. Invitations and forgotten passwords go by mail, which `stet run` prints. An admin gives out roles, and can demote or disable another admin.
 
 ## What's proved
-For every change that the server saves, whichever mutation makes it:
+Every proof takes the store's word for what it does, and covers the calls that return or are refused. It says nothing of one that panics, or runs out of time or disk.
+
+**For every change that the server saves,** whichever mutation makes it (src/state.stet):
 - Two papers that share a region never have the same puzzle.
+- A puzzle doesn't go out while it's retired, or to a paper that would share a region with one that has had it, counting the regions that either is moving into.
 - A paper has a puzzle on just one date, and it's never taken back, moved, relabeled or deleted.
 - A puzzle only goes to a date of a confirmed run that ordered its kind and difficulty.
 - Only an editor changes the kinds, the catalog, the regions, the papers or who works for them, or confirms or declines a run. A client only orders and cancels for their own paper.
 - A run is decided once, and what it asks for never changes.
 
-Where a puzzle may go is checked on every call: src/placing.stet tests each one as it's saved, and gives up on the whole run if one is wrong. So those proofs don't show that a run can be confirmed.
+**For the proposal that the editor is sent,** judged against all the saved rows (src/proposal_rules.stet):
+- An editor gets one for any run. If the run is waiting or confirmed, it has each date that's still to come and has no puzzle.
+- Each puzzle in it is eligible, hasn't been passed over, comes once, and is rightly marked as reused or fresh.
+- A date gets a fresh puzzle only if every eligible used one is passed over or on an earlier date. It's unfilled only if that's true of every eligible puzzle.
+- Confirming it succeeds just when it's unchanged and has at least one date. That saves those puzzles on those dates, and no others.
+- A client can open any of their paper's runs, and is sent each date with its saved puzzle, or with none.
 
-For two functions:
-- Out of the puzzles that were found eligible, a date gets a fresh one only if no used one is left, and goes unfilled only if none is left. Finding the eligible ones is only tested.
-- A saved run can only be opened with its paper's pass, which only editors and that paper's clients can get. That doesn't cover the tables' keys and indexes, which say which puzzle went where and when. That no query shows those to another paper is only tested.
+These stop at the server's reply, so what the page draws and sends back is only tested. So are working out today's date in Tokyo, and choosing the most used puzzle and then the lowest number.
+
+**Clients never see one another's orders** (src/privacy.stet). What a client is sent, including a refusal, doesn't depend on the catalog or on any other paper's runs or puzzles. Ordering, canceling, declining or confirming one paper's run changes nothing that another's clients are sent.
+- That covers the eight calls that a client makes at the desk: their profile, the kinds, the order form, ordering, canceling, and their list, sheet and schedule of runs. A new call needs its own proof.
+- It doesn't cover signing in, how long a reply takes, or other papers' names, regions and people.
+- It takes the client's own puzzles as given. Papers draw on one stock, so a gap in their numbers can hint that some other paper has had a puzzle.
+
+## What's checked as it runs
+A change is refused if it gives a date two puzzles, or if a client sets someone else's name. The first is proved of confirming, but not of a mutation that's added later. On rows that another release saved, a start checks that no two papers which share a region have the same puzzle, and none of the other proved rules.
 
 ## What's only tested
-Everything else, including the whole page, the stock forecast, retired puzzles, the regions that a paper is moving into, and that the editor confirms just what they saw. The tests race confirmations, lose replies, crash the server, call every route as another paper, and compare the proposals with a plain model. test/busy_year.py gives the built server 9,000 puzzles and 40 year-long runs.
-
-Papers draw on one stock, so a gap in a client's own numbers can hint that some other paper has had a puzzle.
+Everything else, including the whole page, the stock forecast, the editor's queue, the limits on an order, and that the editors' routes refuse a client.
+- src/shelf.tests compares the server with a plain model after each generated step. It has two kinds, stale proposals, passing over, retiring, moving into, later filling, the queue and the forecast.
+- src/races.tests races a confirmation against others, a change of regions, a retirement, a cancellation and a decline. It tries some of the orders that they can run in, and not all.
+- src/access.tests calls every route as another paper. It also checks that no reply gives away another paper's order, confirmation, later filling, cancellation or decline.
+- Other tests lose replies and crash the server. test/busy_year.py gives the built server 9,000 puzzles and 40 year-long runs.
 
 ## Where things are
-- src/ is the server. Start with records.stet and state.stet for the data and its rules, readership.stet for the main rule, and access.stet for who may see what. A proposal goes through shelf, matching, proposals and placing.stet.
+- src/ is the server. Start with records.stet and state.stet for the data and its rules, readership.stet for the main rule, and access.stet for who may see what. A proposal goes through shelf, matching, proposals and placing.stet, and is proved against eligibility.stet and proposal_rules.stet.
 - site/ is the page, which starts in site/src/app.stet. share/ has what both sides use.
 - Run `stet accept` after changing a saved type.
 

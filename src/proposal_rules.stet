@@ -1,5 +1,5 @@
-// What a proposal has to do, in terms of the saved rows. `proposals.propose` is proved to keep each
-// of these rules, and they call none of the code that it runs.
+// What a proposal has to do, in terms of the saved rows. `propose` and `confirm` are proved to keep
+// these rules, which call none of the code that those run.
 import time { Date }
 import server/private_rows { Private }
 import ../share/ordering { Slot }
