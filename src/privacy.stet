@@ -93,6 +93,14 @@ pub fn same_sheet(
   proved require look_alike(one, other, client)
   claim result
 
+  // This is all that the query reads of the placements.
+  if outcome(() => access.pass(one, client, paper_id)) is :replied(pass)
+      and outcome(() => pass.run(one, number)) is :replied(run) {
+    found = runs.FilledRun(one, pass, number, run)
+    other_found = runs.FilledRun(other, pass, number, run)
+    prove identical(found, other_found)
+  }
+
   first = outcome(() => runs.sheet(client, one, paper_id, number))
   second = outcome(() => runs.sheet(client, other, paper_id, number))
   proof_only(identical(first, second))

@@ -126,6 +126,9 @@ export mutation confirm(editor: Staff, edit db: State, now: Now, seen: Seen<Plan
 
   seen.check_unchanged(plan, message: changed_message)
   if plan.picks.is_empty() { fail calls.invalid("All of this run's dates have passed.") }
+
+  // `place_all` only takes dates that were ordered.
+  prove every pick in plan.picks { run.order.slots.has(pick.slot) }
   if run.status is :waiting {
     db.runs.put((paper_id, run_number), Private(paper_id, Run { ..run, status: :confirmed }))
   }
