@@ -61,6 +61,13 @@ test "a region abroad is added once, and stays while a paper lists it" with scen
   })
 }
 
+test "Tokyo can't be added again under its Japanese name" with scenarios {
+  play(() => {
+    expect signed_in("admin").send(Server.regions.add("東京都")) fails e
+      and e.message == "Tokyo is already a region."
+  })
+}
+
 // ## Through the page
 
 test "an editor picks a paper's regions on the map, or by typing" with scenarios, test_tabs {
