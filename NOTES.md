@@ -46,8 +46,10 @@ Puzzles:
 - A batch of up to 1,000 puzzles is added whole or not at all.
 - A retired puzzle stays on the dates that already have it, and can be put back in use.
 - Two kinds can't have the same name. A kind can be renamed, but not deleted.
-- The regions are Japan's 47 prefectures, and any abroad that an editor adds. Those mustn't overlap,
-  which the app can't check. One can't be removed while a paper lists it.
+- The regions are Japan's 47 prefectures, and any abroad that an editor adds. One can't be removed
+  while a paper lists it.
+- A new region is refused if it's Japan or a prefecture, in English or in kanji, or if it differs
+  from a region only in case, width, accents, spaces or punctuation.
 - A paper has a name of its own and at least one region, and can't be deleted. Once it leaves a
   region, its old puzzles may go to the other papers there.
 - A client who has no paper yet can sign in, and sees no runs until an editor gives them one.

@@ -3,7 +3,7 @@
 import calls
 import unicode
 import server/backend { Staff }
-import ../share/prefectures { all_of_japan }
+import ../share/prefectures { Prefecture, all_of_japan }
 import ./records { Name }
 import ./state { State }
 
@@ -23,12 +23,15 @@ pub fn checked(db: State, chosen: [Text]) -> List<Text> {
 export query list(_editor: Staff, db: State) -> List<Text> { all(db) }
 
 export mutation add(_editor: Staff, edit db: State, name: Name) {
-  key = unicode.name_key(name)
-  if all(db).first_where(region => unicode.name_key(region) == key) is some(taken) {
+  if ["Japan", "all of Japan", "日本", "全国"].any(it => place_key(it) == place_key(name)) {
+    fail calls.invalid("For a national paper, choose all of Japan on its form.", field: "name")
+  }
+
+  if also_called(db, name) is some(taken) {
     fail calls.invalid("{taken} is already a region.", field: "name")
   }
 
-  db.regions_abroad.put(key, unicode.trim(name))
+  db.regions_abroad.put(unicode.name_key(name), unicode.trim(name))
 }
 
 export mutation remove(_editor: Staff, edit db: State, name: Text) {
@@ -39,4 +42,31 @@ export mutation remove(_editor: Staff, edit db: State, name: Text) {
   }
 
   db.regions_abroad.remove(key)
+}
+
+// As in "Osaka-fu" or "大阪府".
+const prefecture_endings: List<Text> = ["", "prefecture", "to", "fu", "ken", "都", "府", "県"]
+
+// Returns the region that this is another name for.
+fn also_called(db: State, name: Str) -> Text? {
+  key = place_key(name)
+  for prefecture in Prefecture.all {
+    ending = key.strip_prefix(place_key(prefecture.label)) else key.strip_prefix(prefecture.kanji)
+    if ending is some(rest) and prefecture_endings.has(rest) { return prefecture.label }
+  }
+
+  db.regions_abroad.all().values().first_where(region => place_key(region) == key)
+}
+
+// Leaves out case, width, accents, spaces and punctuation. The marks on kana stay, since they tell
+// パリ from バリ.
+fn place_key(name: Str) -> Text {
+  var key = ""
+  for char in unicode.lower(unicode.nfkd(unicode.name_key(name))).chars {
+    is_accent = char is '\u{300}'..='\u{36f}'
+    is_mark = unicode.mark_category(char) is not none and not is_accent
+    if unicode.is_letter(char) or unicode.is_digit(char) or is_mark { key.push_char(char) }
+  }
+
+  key
 }
