@@ -47,3 +47,7 @@ test "anything else is refused" {
   typed = each("9-7", "0", "-4", "4-", "1-2-3", "1 2", "ten", "10000000", "99999999999999999999")
   expect parse(typed) fails e and e.message.starts_with("“{typed}” isn't a number")
 }
+
+test "a number with a comma in it isn't read as two small ones" {
+  expect parse("4,200") fails e and e.message.contains("could be one number or two")
+}
