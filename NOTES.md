@@ -43,7 +43,8 @@ Puzzles:
 ## Other rules
 
 - A puzzle's number is from 1 to 9,999,999, and is unique across all kinds. It's easy, medium or hard.
-- A batch of up to 1,000 puzzles is added whole or not at all.
+- A batch of up to 1,000 puzzles is added whole or not at all. It's refused if a comma could be a
+  thousands separator, as in 4,200 or 101,102.
 - A retired puzzle stays on the dates that already have it, and can be put back in use.
 - Two kinds can't have the same name. A kind can be renamed, but not deleted.
 - The regions are Japan's 47 prefectures, and any abroad that an editor adds. One can't be removed
