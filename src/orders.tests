@@ -135,3 +135,16 @@ test "the form says what's wrong with its dates" with scenarios, test_tabs {
     expect tab.has_text(css("form"), "Choose at least one date.")
   })
 }
+
+test "a half-made order is still there after a look at the runs" with scenarios, test_tabs {
+  play(() => {
+    Office { post, .. } = open_office()
+    tab = post.client.open_tab("/order/{post.id}")
+    tab.type("Last date", "2027-03-11")
+    tab.type("Mar 9, 2027", "None")
+    tab.type("Wednesday", "Hard")
+    tab.click("Runs")
+    tab.back()
+    expect tab.is_visible("3 puzzles: 1 easy, 1 medium, 1 hard")
+  })
+}
