@@ -1,0 +1,114 @@
+// Nothing that a person makes on a screen may be lost. Each test here interrupts them after every
+// step, and then checks what's saved. Add one for each new screen that holds unsaved work.
+import test_tabs { BrowserTab, css }
+import server/scenarios { wait }
+import ./catalog { add_puzzles }
+import ./kinds { add_kind }
+import ./main { play }
+import ./office { Office, daily, open_office }
+import ./papers
+import ./runs
+
+type Interruption = nothing | reload | look_elsewhere
+
+// Someone at a screen, who keeps being interrupted in one way.
+data Worker { tab: BrowserTab, interruption: Interruption }
+
+fn Worker.type(self, target: Str, text: Str) {
+  @tab.type(target, text)
+  @be_interrupted()
+}
+
+fn Worker.click(self, target: Str) {
+  @tab.click(target)
+  @be_interrupted()
+}
+
+fn Worker.be_interrupted(self) {
+  match @interruption {
+    :nothing => {}
+    :reload => @tab.reload()
+    :look_elsewhere => {
+      @tab.click("Runs")
+      @tab.back()
+    }
+  }
+
+  wait(1s)
+}
+
+test "an order keeps its kind, dates, week, exceptions and note" with scenarios, test_tabs {
+  interruption = each(Interruption.all)
+  play(() => {
+    Office { editor, post, .. } = open_office()
+    _ = add_kind(editor, "Kakuro")
+    worker = Worker { tab: post.client.open_tab("/order/{post.id}"), interruption }
+    worker.type("Kind of puzzle", "Kakuro")
+    worker.type("First date", "2027-03-09")
+    worker.type("Last date", "2027-03-14")
+    worker.type("Mar 11, 2027", "Hard")
+    worker.type("Mar 12, 2027", "Easy")
+    worker.type("Mar 11, 2027", "None")
+    worker.type("Wednesday", "Hard")
+    worker.type("Sunday", "None")
+    worker.type("A note for the editor, if you have one", "For the spring issue")
+    worker.tab.click("Place the order")
+
+    sheet = post.client.send(Server.runs.sheet(post.id, 1))
+    expect (sheet.summary.kind, sheet.note) == ("Kakuro", "For the spring issue")
+    expect sheet.days.map(day => (day.date.day, day.difficulty))
+      == [(9, :easy), (10, :hard), (12, :easy), (13, :hard)]
+
+    // The next order starts afresh.
+    worker.click("Order")
+    expect worker.tab.is_visible("14 puzzles: 4 easy, 6 medium, 4 hard")
+  })
+}
+
+test "a new paper keeps its name and its regions" with scenarios, test_tabs {
+  interruption = each(Interruption.all)
+  play(() => {
+    editor = open_office().editor
+    worker = Worker { tab: editor.open_tab("/papers/new"), interruption }
+    worker.type("Name", "West")
+    for region in ["Osaka", "Nara"] { worker.click(css(".tile", text: region)) }
+    worker.tab.click("Add paper")
+
+    saved = copy editor.send(Server.papers.list())[3].details
+    expect saved.name == "West" and saved.regions == ["Osaka", "Nara"]
+  })
+}
+
+test "a paper's new regions are kept until they're saved or canceled" with scenarios, test_tabs {
+  interruption = each(Interruption.all)
+  play(() => {
+    Office { editor, post, .. } = open_office()
+    worker = Worker { tab: editor.open_tab("/papers/{post.id}/edit"), interruption }
+    worker.click(css(".tile", text: "Nara"))
+    worker.tab.click("Cancel")
+    worker.click("Edit")
+    worker.click(css(".tile", text: "Osaka"))
+    worker.tab.type("Moving into", "kana")
+    worker.click(css("[role=option]", text: "Kanagawa"))
+    worker.tab.click("Save")
+
+    saved = editor.send(Server.papers.profile(post.id)).details
+    expect saved.regions == ["Chiba", "Tokyo", "Osaka"] and saved.moving_into == ["Kanagawa"]
+  })
+}
+
+test "a puzzle that the editor has passed over isn't confirmed" with scenarios, test_tabs {
+  interruption = each(Interruption.all)
+  play(() => {
+    Office { editor, sudoku, post, .. } = open_office()
+    add_puzzles(editor, "1-4", sudoku, :easy)
+    number = post.order(sudoku, daily(8, [:easy, :easy]))
+    worker = Worker { tab: editor.open_tab("/runs/{post.id}/{number}"), interruption }
+    worker.click("Pass over No. 2")
+    worker.click("Start over")
+    worker.click("Pass over No. 1")
+    worker.click("Pass over No. 3")
+    worker.tab.click("Confirm this run")
+    expect post.numbers(number) == [2, 4]
+  })
+}
