@@ -55,6 +55,7 @@ Puzzles:
   region, its old puzzles may go to the other papers there.
 - A client who has no paper yet can sign in, and sees no runs until an editor gives them one.
 - A run is for one kind, and has each date once. It lasts a year at most, and ends within two years.
+- An unsent order, or an unsaved paper, stays on the device for that account, through a sign-out.
 - Dates go by Tokyo's calendar. Today can be ordered, and a date that has passed can't.
 - A paper can't order a kind and difficulty for a date that a waiting or confirmed run has it on.
 - Only a waiting run can be canceled, or declined. A decline needs a reason, which the paper sees.

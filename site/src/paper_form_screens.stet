@@ -1,4 +1,5 @@
 // The screens that add a paper and edit one.
+import drafts
 import editing { Draft }
 import router
 import text_search
@@ -25,6 +26,7 @@ view NewPaperScreen() at "/papers/new" in Shell {
       router.push("/papers/{id}")
     }
   >
+    <drafts.Autosave name="paper"/>
     <PaperFields paper={edit @draft} all_regions={@all_regions}/>
     <FormButtons submit="Add paper" on.cancel={router.push("/papers")}/>
   </form>
@@ -46,6 +48,7 @@ view EditPaperScreen(id: Text) at "/papers/{id}/edit" in Shell {
       router.push("/papers/{id}")
     }
   >
+    <drafts.Autosave name="paper"/>
     <PaperFields paper={edit @draft} all_regions={@all_regions}/>
     <RegionsField label="Moving into" chosen={edit @draft.moving_into} all_regions={@all_regions}>
       "For a new region where another paper has already had some of the same puzzles. It counts for every puzzle from now on."
