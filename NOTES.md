@@ -62,8 +62,8 @@ Puzzles:
 - Dates are filled in order. Each gets the eligible puzzle that the most papers have had, and of
   those the lowest number.
 - A proposal reserves nothing. If it has changed by the time it's confirmed, nothing is saved.
-- The editor can pass over a proposed puzzle for the next best, even if that's a fresh one. That's
-  forgotten when they leave the screen.
+- The editor can pass over a proposed puzzle for the next best, even if that's a fresh one. A reload
+  or Back keeps that, but opening the run afresh doesn't.
 - A run can be confirmed with dates unfilled. The editor fills those later, until they've passed.
 - The stock is judged as it would be once every open run was confirmed, nearest date first. A
   difficulty is short if a date would go unfilled, and low if fewer fresh puzzles than the kind's

@@ -11,8 +11,7 @@ import ./calendar { Calendar }
 import ./puzzle_forms { NewPuzzlesDialog }
 import ./tickets { PuzzleNumber, Ticket }
 
-pub view Review(sheet: RunSheet, today: Date) {
-  var passed_over: List<Int> = []
+pub view Review(sheet: RunSheet, today: Date, edit passed_over: List<Int>) {
   live run = sheet.summary
   live latest = Server.proposals.propose(@run.paper_id, @run.number, @passed_over)
   live kept = calls.keep_previous(@latest)

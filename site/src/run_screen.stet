@@ -12,7 +12,8 @@ import ./layout { Shell }
 import ./review { Review }
 import ./tickets { DayTicket }
 
-view RunScreen(paper_id: Text, number: Int) at "/runs/{paper_id}/{number}" in Shell {
+// The puzzles that the editor has passed over are in the address, so a reload or Back keeps them.
+view RunScreen(paper_id: Text, number: Int, edit passed_over: List<Int> = []) at "/runs/{paper_id}/{number}" in Shell {
   live sheet = await Server.runs.sheet(paper_id, number)
   live profile = await Server.account.profile()
   live run = @sheet.summary
@@ -33,7 +34,7 @@ view RunScreen(paper_id: Text, number: Int) at "/runs/{paper_id}/{number}" in Sh
   </header>
   <Messages sheet={@sheet}/>
   if @profile.is_editor and @run.status is :waiting | :confirmed {
-    <Review sheet={@sheet} today={@profile.today}/>
+    <Review sheet={@sheet} today={@profile.today} passed_over={edit @passed_over}/>
   } else {
     <RunCalendar sheet={@sheet} today={@profile.today}/>
   }
