@@ -59,6 +59,8 @@ Puzzles:
 - Dates go by Tokyo's calendar. Today can be ordered, and a date that has passed can't.
 - A paper can't order a kind and difficulty for a date that a waiting or confirmed run has it on.
 - Only a waiting run can be canceled, or declined. A decline needs a reason, which the paper sees.
+- While 500 of the runs that a paper ordered in the past year stand canceled, only an editor can
+  order for it.
 - Dates are filled in order. Each gets the eligible puzzle that the most papers have had, and of
   those the lowest number.
 - A proposal reserves nothing. If it has changed by the time it's confirmed, nothing is saved.

@@ -11,6 +11,10 @@ import ./privacy
 import ./records { Note, Order, Run, Slots }
 import ./state { State }
 
+// Runs are never deleted, and the editor's screens read them all. The dates on offer limit a
+// paper's live runs, and this limits those that its clients can add by ordering and canceling.
+const max_canceled_in_a_year = 500
+
 pub data Request { kind_id: Text, slots: List<Slot>, note: Note = "" }
 
 // What the order form starts from.
@@ -43,6 +47,7 @@ export mutation place(
 
   earlier = pass.runs(db)
   check_is_not_a_repeat(earlier, order)
+  if not access.is_editor(user) { check_has_canceled_few(earlier, now) }
   number = earlier.size + 1
   db.runs.insert((paper_id, number), Private(paper_id, Run { order }))
   number
@@ -89,5 +94,13 @@ fn check_is_not_a_repeat(earlier: [(Int, Run)], order: Order) {
     if run.order.slots.first_where(slot => wanted.has(slot)) is some(repeat) {
       fail calls.invalid("Run {number} already has that kind and difficulty on {repeat.date}.")
     }
+  }
+}
+
+fn check_has_canceled_few(earlier: [(Int, Run)], now: Moment) {
+  year_ago = now - 24h * 365
+  canceled = earlier.count(((_, run)) => run.status is :canceled and run.order.placed_at > year_ago)
+  if canceled >= max_canceled_in_a_year {
+    fail calls.invalid("Your paper has canceled too many runs this year. Ask the editor to order.")
   }
 }
