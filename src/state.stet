@@ -117,6 +117,12 @@ pub State is saved_state.Stored {
       tx.keeps_rule("a confirmed puzzle is never relabeled or deleted", are_labels_fixed)
     proved require kept_labels
 
+    // The main rule reads a paper's regions, so it would overlook the puzzles of one that had gone.
+    are_none_deleted = papers.all_changes(before.papers, (_, _, paper) => paper is not none)
+      and kinds.all_changes(before.kinds, (_, _, kind) => kind is not none)
+    kept_rows = tx.keeps_rule("a paper or a kind is never deleted", are_none_deleted)
+    proved require kept_rows
+
     were_ordered = placements.all_changes(before.placements, (key, _, _) => after.was_ordered(key))
     kept_ordered =
       tx.keeps_rule("a date gets the kind and difficulty that were ordered", were_ordered)

@@ -97,6 +97,17 @@ test "a confirmed puzzle can be retired, but not relabeled or deleted" {
   expect broken_by(:editor, db => db.puzzles.remove(1)).contains("relabeled")
 }
 
+// A paper that's gone shares no region, so its neighbors could be given its puzzles.
+test "a paper or a kind can be renamed, but not deleted" {
+  expect broken_by(:editor, db => db.kinds.put("sudoku", Kind { name: "Su", reserve: 5 })) == ""
+  expect broken_by(:editor, db => set_regions(edit db, "post", ["Tokyo"])) == ""
+  expect broken_by(:editor, db => db.kinds.remove("sudoku")).contains("never deleted")
+  expect broken_by(:editor, db => {
+    db.papers.remove("post")
+    place(edit db, 1, "bay")
+  }).contains("never deleted")
+}
+
 test "a date gets the kind and difficulty that a confirmed run ordered" {
   sunday = Date { year: 2027, month: 3, day: 7 }
   unsuitable = each(3, 4, 99)
