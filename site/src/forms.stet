@@ -20,7 +20,15 @@ pub view FormDialog(title: Str, on.close, children: view()) {
 // Cancel resets the form, since a draft that's kept on the device would otherwise come back.
 pub view FormButtons(submit: Str, on.cancel) {
   <footer>
-    <button type="button" on.click={form.reset(); on.cancel()}>"Cancel"</button>
+    <button
+      type="button"
+      on.click={
+        form.reset()
+        on.cancel()
+      }
+    >
+      "Cancel"
+    </button>
     <button class="primary">{submit}</button>
   </footer>
 }

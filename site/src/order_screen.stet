@@ -55,7 +55,11 @@ view OrderScreen(paper_id: Text) at "/order/{paper_id}" in Shell {
   fn place(order: OrderForm) -> Int {
     OrderForm { kind_id, first, last, pattern, note } = order
     if span_refusal(first, last, @blank.today) is some(reason) { fail calls.invalid(reason) }
-    await Server.orders.place(paper_id, Request { kind_id, slots: pattern.slots(first, last), note })
+    await Server.orders.place(paper_id, Request {
+      kind_id,
+      slots: pattern.slots(first, last),
+      note,
+    })
   }
 
   <title>"Order a run"</title>

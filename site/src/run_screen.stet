@@ -13,7 +13,11 @@ import ./review { Review }
 import ./tickets { DayTicket }
 
 // The puzzles that the editor has passed over are in the address, so a reload or Back keeps them.
-view RunScreen(paper_id: Text, number: Int, edit passed_over: List<Int> = []) at "/runs/{paper_id}/{number}" in Shell {
+view RunScreen(
+  paper_id: Text,
+  number: Int,
+  edit passed_over: List<Int> = [],
+) at "/runs/{paper_id}/{number}" in Shell {
   live sheet = await Server.runs.sheet(paper_id, number)
   live profile = await Server.account.profile()
   live run = @sheet.summary
