@@ -8,6 +8,7 @@ import ./access { Pass }
 import ./kinds
 import ./papers
 import ./privacy
+import ./proposal_rules { saved_run }
 import ./records { Note, Order, Run, Slots }
 import ./state { State }
 
@@ -33,6 +34,15 @@ export mutation place(
   paper_id: Text,
   request: Request,
 ) -> Int {
+  // The run that's saved is waiting, and has just what was asked for.
+  claim if succeeds {
+    saved_run(db, paper_id, result) is some(run)
+      and run.status is :waiting
+      and run.order.kind_id == request.kind_id
+      and run.order.note == request.note
+      and is_permutation(run.order.slots, request.slots)
+  }
+
   claim privacy.changes_only(old db, db, paper_id)
 
   pass = access.pass(db, user, paper_id)
@@ -54,6 +64,7 @@ export mutation place(
 }
 
 export mutation cancel(user: User, edit db: State, paper_id: Text, number: Int) {
+  claim if succeeds { saved_run(db, paper_id, number)?.status == some(:canceled) }
   claim privacy.changes_only(old db, db, paper_id)
 
   run = waiting_run(db, access.pass(db, user, paper_id), number)
@@ -61,6 +72,7 @@ export mutation cancel(user: User, edit db: State, paper_id: Text, number: Int) 
 }
 
 export mutation decline(editor: Staff, edit db: State, paper_id: Text, number: Int, reason: Note) {
+  claim if succeeds { saved_run(db, paper_id, number)?.status == some(:declined) }
   claim privacy.changes_only(old db, db, paper_id)
 
   run = waiting_run(db, access.editor_pass(db, editor, paper_id), number)
