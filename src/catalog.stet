@@ -94,9 +94,9 @@ pub data Printing {
 
 // Each paper that a puzzle has gone to, earliest date first.
 export query printings(editor: Staff, db: State, number: Int) -> List<Printing> {
-  found = holders_of(db, number).filter_map(paper_id => {
-    Placement { run_number, date } =
-      try access.editor_pass(db, editor, paper_id).placement(db, number)
+  found = holders_of(db, number).map(paper_id => {
+    Placement { run_number, date } = access.editor_pass(db, editor, paper_id).placement(db, number)
+      else panic("a placement is saved under its own paper")
     paper = papers.find(db, paper_id)
     Printing { paper_id, paper: paper.name, regions: paper.regions, run_number, date }
   })
