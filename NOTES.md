@@ -2,12 +2,28 @@
 
 ## Open questions
 
+The first three let the same readers get a puzzle twice, so decide them before a release.
+
+- **Should a region that a paper has left still count for the puzzles that it had there?** It
+  doesn't. If the Post has No. 1 and then drops Chiba, even by a slip on the map, a Chiba paper is
+  offered No. 1 ahead of any fresh puzzle, even for the same date. Once that's confirmed, the Post
+  can never list Chiba again. The alternative is to save each puzzle's regions when it goes out and
+  keep it out of those for good, so a region that was entered by mistake would use up puzzles too.
 - **What if a paper expands into the region of a paper that has had the same puzzles?** Saving that
-  region would break the main rule after the fact, so it's refused. The editor lists the region
-  under "Moving into" instead, which keeps the two papers apart from then on. The puzzles that both
-  already have stay where they are, even for dates still to come.
+  region would break the main rule after the fact, so it's refused, however long ago they ran. The
+  same goes for a region that was left out by mistake. The editor lists it under "Moving into"
+  instead, which keeps the two papers apart from then on. The puzzles that both already have stay
+  where they are, even for dates still to come, and no screen lists those dates. The alternative is
+  to list them, and let the editor replace their puzzles, which depends on the fourth question.
+- **Should editors be able to add any region?** They can, and the desk can't tell that Yokohama or
+  Kanto overlaps a prefecture, or that Hawaii is in the United States. Papers that list such regions
+  count as apart. The alternative is a fixed list, or having the editor say what each overlaps.
 - **Can a confirmed puzzle be taken back?** We assume not, since the paper has seen its number and
-  may have set the page.
+  may have set the page. So one that's retired as faulty still runs on the dates that have it, and
+  those papers aren't told.
+- **May a client guess from its own numbers that another paper has had a puzzle?** It can. A Chiba
+  paper that's sent No. 2 and never No. 1 can guess that a neighbor has No. 1, though not which or
+  when. Choosing at random among equals would blur that, but puzzles wouldn't go out in order.
 - **When is a puzzle "printed elsewhere"?** We count it from when it's confirmed for another paper,
   even if that date hasn't come yet.
 

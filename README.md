@@ -20,6 +20,11 @@ Every proof takes the store's word for what it does, and covers the calls that r
 - A puzzle only goes to a date of a confirmed run that ordered its kind and difficulty.
 - Only an editor changes the kinds, the catalog, the regions, the papers or who works for them, or confirms or declines a run. A client only orders and cancels for their own paper.
 - A run is decided once, and what it asks for never changes.
+- A paper or a kind is never deleted.
+
+These go by the regions that are on record now, and take two names for two places. The open questions in NOTES.md say how the same readers can still get a puzzle twice.
+
+**For an order** (src/orders.stet): one that's accepted is saved with just the kind, dates, difficulties and note that were sent, and a cancellation or a decline that's accepted takes effect. Which are accepted is only tested.
 
 **For the proposal that the editor is sent,** judged against all the saved rows (src/proposal_rules.stet):
 - An editor gets one for any run. If the run is waiting or confirmed, it has each date that's still to come and has no puzzle.
@@ -28,7 +33,7 @@ Every proof takes the store's word for what it does, and covers the calls that r
 - Confirming it succeeds just when it's unchanged and has at least one date. That saves those puzzles on those dates, and no others.
 - A client can open any of their paper's runs, and is sent each date with its saved puzzle, or with none.
 
-These stop at the server's reply, so what the page draws and sends back is only tested. So are working out today's date in Tokyo, and choosing the most used puzzle and then the lowest number.
+These stop at the server's reply, so what the page draws and sends back is only tested. So are the numbers on a client's monthly schedule, the counts in the list of runs, working out today's date in Tokyo, and choosing the most used puzzle and then the lowest number.
 
 **Clients never see one another's orders** (src/privacy.stet). What a client is sent, including a refusal, doesn't depend on the catalog or on any other paper's runs or puzzles. Ordering, canceling, declining or confirming one paper's run changes nothing that another's clients are sent.
 - That covers the eight calls that a client makes at the desk: their profile, the kinds, the order form, ordering, canceling, and their list, sheet and schedule of runs. A new call needs its own proof.
@@ -39,10 +44,11 @@ These stop at the server's reply, so what the page draws and sends back is only 
 A change is refused if it gives a date two puzzles, or if a client sets someone else's name. The first is proved of confirming, but not of a mutation that's added later. On rows that another release saved, a start checks that no two papers which share a region have the same puzzle, and none of the other proved rules.
 
 ## What's only tested
-Everything else, including the whole page, the stock forecast, the editor's queue, the limits on an order, and that the editors' routes refuse a client.
+Everything else, including the whole page, the stock forecast, the editor's queue, the limits on an order, recognizing a region's other names, and that the editors' routes refuse a client.
 - src/shelf.tests compares the server with a plain model after each generated step. It has two kinds, stale proposals, passing over, retiring, moving into, later filling, the queue and the forecast.
 - src/races.tests races a confirmation against others, a change of regions, a retirement, a cancellation and a decline. It tries some of the orders that they can run in, and not all.
 - src/access.tests calls every route as another paper. It also checks that no reply gives away another paper's order, confirmation, later filling, cancellation or decline.
+- src/interruptions.tests reloads or leaves each screen that holds unsaved work, after every step. src/flood.tests has a paper order and cancel until it's stopped.
 - Other tests lose replies and crash the server. test/busy_year.py gives the built server 9,000 puzzles and 40 year-long runs.
 
 ## Where things are
@@ -50,7 +56,7 @@ Everything else, including the whole page, the stock forecast, the editor's queu
 - site/ is the page, which starts in site/src/app.stet. share/ has what both sides use.
 - Run `stet accept` after changing a saved type.
 
-The page uses Stet's look, data table, dialogs, menus, toasts, tooltips, icons and MultiSelect. Stet has no calendar, map or gauge, so those are drawn here. A calendar isn't a data table, since its weeks aren't rows to sort or filter. The short lists of kinds and papers are plain selects, and not comboboxes.
+The page uses Stet's look, drafts, data table, dialogs, menus, toasts, tooltips, icons and MultiSelect. Stet has no calendar, map or gauge, so those are drawn here. A calendar isn't a data table, since its weeks aren't rows to sort or filter. The short lists of kinds and papers are plain selects, and not comboboxes.
 
 ## Putting it online
 Stet's pages are experimental, and `stet doc KNOWN.pages` lists their known bugs.

@@ -1,5 +1,7 @@
 // Who may see and do what. An export that's only for editors takes `Staff`. Runs and their puzzles
-// are private to a paper, and every export reads them through a Pass.
+// are private to a paper, and it takes a Pass to look inside one. Their keys aren't private, and
+// say which paper has which puzzle on which date, so each export for clients has a proof in
+// privacy.stet.
 import calls
 import time { Date }
 import server/backend { Staff, User }
