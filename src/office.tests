@@ -4,6 +4,7 @@ import time { Date }
 import server/scenarios { TestClient }
 import ../share/ordering { Difficulty, Slot }
 import ./account { signed_in }
+import ./catalog { add_puzzles }
 import ./kinds { add_kind }
 import ./orders { Request }
 import ./papers { add_paper }
@@ -25,6 +26,29 @@ pub fn open_office() -> Office {
     post: newsroom(editor, "Post", ["Tokyo", "Chiba"], "ann"),
     bay: newsroom(editor, "Bay", ["Ibaraki", "Chiba"], "bo"),
     north: newsroom(editor, "North", ["Hokkaido"], "cy"),
+  }
+}
+
+// An office with easy Nos. 1 to 5. The News has only Chiba, which it shares with the Post, and the
+// Times is in Osaka.
+pub data StockedOffice {
+  editor: TestClient,
+  sudoku: Text,
+  post: Newsroom,
+  news: Newsroom,
+  times: Newsroom,
+}
+
+pub fn stocked_office() -> StockedOffice {
+  editor = signed_in("admin")
+  sudoku = add_kind(editor, "Sudoku")
+  add_puzzles(editor, "1-5", sudoku, :easy)
+  StockedOffice {
+    editor,
+    sudoku,
+    post: newsroom(editor, "Post", ["Tokyo", "Chiba"], "ann"),
+    news: newsroom(editor, "News", ["Chiba"], "bo"),
+    times: newsroom(editor, "Times", ["Osaka"], "cy"),
   }
 }
 
