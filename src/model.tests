@@ -10,10 +10,14 @@ pub data Day { date: Int, difficulty: Difficulty, puzzle: Int? = none }
 pub data Run { paper: Int, kind: Int, days: List<Day>, status: RunStatus = :waiting }
 pub data Proposal { run: Int, passed_over: List<Int>, days: List<Day> }
 
+// The paper dropped the region while it had the puzzle.
+pub data Departure { paper: Int, number: Int, region: Text }
+
 pub data Model {
   papers: List<Territory>,
   puzzles: List<Puzzle> = [],
   runs: List<Run> = [],
+  departures: List<Departure> = [],
   today: Int = 0,
 }
 
@@ -51,6 +55,11 @@ pub fn Model.apply(edit self, change: Change) -> Bool {
     }
     :move(paper, territory) => {
       if @would_clash(paper, territory.regions) { return false }
+      dropped = @papers[paper].regions.filter(region => not territory.regions.has(region))
+      for number in @puzzles.map(it => it.number).filter(it => @holders(it).has(paper)) {
+        for region in dropped { @departures.push(Departure { paper, number, region }) }
+      }
+
       @papers[paper] = territory
     }
   }
@@ -128,15 +137,24 @@ fn Model.in_stock(self, kind: Int, difficulty: Difficulty) -> List<Int> {
 
 fn Model.may_have(self, paper: Int, number: Int) -> Bool {
   @holders(number)
-    .all(holder => holder != paper and not meet(@papers[paper].reach(), @papers[holder].reach()))
+    .all(holder => holder != paper and not meet(@papers[paper].reach(), @readers(holder, number)))
 }
 
-// Whether these regions would give a paper the readers of one that has had the same puzzle.
+fn Model.readers(self, paper: Int, number: Int) -> List<Text> {
+  @papers[paper].reach() + @dropped(paper, number)
+}
+
+fn Model.dropped(self, paper: Int, number: Int) -> List<Text> {
+  @departures.filter(it => (it.paper, it.number) == (paper, number)).map(it => it.region)
+}
+
+// Whether the paper has a puzzle that another paper has had in one of these regions.
 fn Model.would_clash(self, paper: Int, regions: [Text]) -> Bool {
   @puzzles.any(puzzle => {
     holders = @holders(puzzle.number)
-    holders.has(paper)
-      and holders.any(other => other != paper and meet(regions, @papers[other].regions))
+    holders.has(paper) and holders.any(other => {
+      other != paper and meet(regions, @papers[other].regions + @dropped(other, puzzle.number))
+    })
   })
 }
 

@@ -2,6 +2,7 @@
 import calls { Edit }
 import unicode
 import server/backend { Staff, Tx }
+import ./eligibility { has_had, is_new_to_readers }
 import ./readership
 import ./records { Name, Paper, Regions }
 import ./regions
@@ -52,6 +53,13 @@ export mutation update(
   id: Text,
   change: Edit<PaperDetails>,
 ) -> PaperDetails {
+  // No edit frees this paper's puzzles for a paper that shared a region with it.
+  claim every number: Int, other: Text {
+    if succeeds and has_had(old db, id, number) and readership.overlap(old db, id, other) {
+      not is_new_to_readers(db, number, other)
+    }
+  }
+
   save(edit db, id, change.over(PaperDetails(find(db, id))))
   PaperDetails(find(db, id))
 }

@@ -92,6 +92,38 @@ test "a confirmation is refused whole if a retirement or a move gets there first
   })
 }
 
+const leaving_chiba = Change.move(1, Territory { regions: ["Tokyo"] })
+
+test "a paper's puzzles stay out of a region that it's dropping at that moment" with scenarios {
+  play(() => {
+    var twins = contested_desk()
+    (for_leaver, for_chiba) = (confirming(twins, 1), confirming(twins, 2))
+    twins.apply(for_leaver)
+    entering_chiba = Change.move(3, Territory { regions: ["Osaka", "Chiba"] })
+    expect race(edit twins, [leaving_chiba, for_chiba, entering_chiba]) == [true, false, false]
+
+    again = confirming(twins, 2)
+    twins.apply(again)
+    expect numbers(twins, 2) == [8, 16]
+  })
+}
+
+test "a run that's confirmed as its paper drops a region counts there only if it came first" (
+  seed: u64,
+) with scenarios {
+  set_time_limit(5m)
+  play(() => {
+    var twins = contested_desk()
+    var changes: List<Change> = [confirming(twins, 1), leaving_chiba, confirming(twins, 2)]
+    var dice = random.new(seed)
+    dice.shuffle(edit changes)
+    _ = race(edit twins, changes)
+
+    // The next proposals show what the server remembers.
+    for run in 0..3 { _ = twins.propose(run, []) }
+  })
+}
+
 test "a run is confirmed or called off, and never both" with scenarios {
   calling_off = each(Change.cancel(0), Change.decline(0))
   play(() => {

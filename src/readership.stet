@@ -21,7 +21,7 @@ pub spec fn is_clear(db: State, key: PlacementKey) -> Bool {
   }
 }
 
-spec fn overlap(db: State, one: Text, other: Text) -> Bool {
+pub spec fn overlap(db: State, one: Text, other: Text) -> Bool {
   any region: Text {
     circulates_in(db, one, region) and circulates_in(db, other, region)
   }

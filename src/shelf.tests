@@ -19,6 +19,7 @@ type Step =
   | restore
   | move
   | move_into
+  | withdraw
   | sleep
 
 // The seed chooses each step's details, out of the runs and proposals that there are by then.
@@ -62,6 +63,14 @@ fn Shift.perform(edit self, step: Step) {
       (paper, place) = (@dice.below(4), @any_place())
       territory = Territory { ..@twins.model.papers[paper], moving_into: [place] }
       @twins.apply(:move(paper, territory))
+    }
+    :withdraw => {
+      // The paper keeps one region, and half the time is put down as moving back into the rest.
+      paper = @dice.below(4)
+      listed = copy @twins.model.papers[paper].regions
+      kept = copy listed[@dice.below(listed.size)]
+      moving_into = if @dice.below(2) == 0 { listed.filter(it => it != kept) } else { [] }
+      @twins.apply(:move(paper, Territory { regions: [kept], moving_into }))
     }
     :sleep => {
       wait(24h)
@@ -122,7 +131,7 @@ test "the desk agrees with the model through a busy week" (seed: u64) with scena
   day: List<Step> = [
     :supply, :order, :order, :review, :pass_over, :confirm, :review, :retire, :move_into, :supply,
     :confirm, :catalog, :catalog, :restore, :review, :confirm, :review, :cancel, :move, :confirm,
-    :decline, :review, :sleep, :confirm,
+    :decline, :withdraw, :review, :sleep, :confirm,
   ]
 
   check_against_model(List.filled_by(5 * day.size, i => day[i % day.size]), seed)
