@@ -2,13 +2,8 @@
 
 ## Open questions
 
-The first three let the same readers get a puzzle twice, so decide them before a release.
+The first two let the same readers get a puzzle twice, so decide them before a release.
 
-- **Should a region that a paper has left still count for the puzzles that it had there?** It
-  doesn't. If the Post has No. 1 and then drops Chiba, even by a slip on the map, a Chiba paper is
-  offered No. 1 ahead of any fresh puzzle, even for the same date. Once that's confirmed, the Post
-  can never list Chiba again. The alternative is to save each puzzle's regions when it goes out and
-  keep it out of those for good, so a region that was entered by mistake would use up puzzles too.
 - **What if a paper expands into the region of a paper that has had the same puzzles?** Saving that
   region would break the main rule after the fact, so it's refused, however long ago they ran. The
   same goes for a region that was left out by mistake. The editor lists it under "Moving into"
@@ -45,6 +40,8 @@ Puzzles:
 - No puzzle goes to the same paper twice.
 - No puzzle goes to two papers that share a region, even when two runs are confirmed together, or a
   paper's regions are edited later.
+- No puzzle goes out to a region where another paper has had it, even if that paper has left, and
+  even when a confirmation and a change of regions come together.
 - When a puzzle goes out, the regions that a paper is moving into count as its own.
 - No puzzle is proposed, or goes to a paper, while it's retired.
 - A date gets at most one puzzle, of the kind and the difficulty that were ordered for it.
@@ -67,8 +64,14 @@ Puzzles:
   while a paper lists it.
 - A new region is refused if it's Japan or a prefecture, in English or in kanji, or if it differs
   from a region only in case, width, accents, spaces or punctuation.
-- A paper has a name of its own and at least one region, and can't be deleted. Once it leaves a
-  region, its old puzzles may go to the other papers there.
+- A paper has a name of its own and at least one region, and can't be deleted.
+- When a paper drops a region, each puzzle that it has at that moment, on any date, counts as having
+  gone there for good, even if the region was entered by mistake. The proposals, the queue and the
+  stock all go by this. Puzzles that it gets afterwards don't count there.
+- Dropping a region from "Moving into" leaves no trace. Shifting a listed region to "Moving into"
+  drops it. Regions that were dropped before the desk kept this record stay forgotten.
+- Adding a region is refused if the paper has a puzzle that another paper had there, whether or not
+  that one has since left. The editor can list it under "Moving into" instead.
 - A client who has no paper yet can sign in, and sees no runs until an editor gives them one.
 - A run is for one kind, and has each date once. It lasts a year at most, and ends within two years.
 - An unsent order, or an unsaved paper, stays on the device for that account, through a sign-out.

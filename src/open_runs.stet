@@ -5,7 +5,7 @@ import ../share/ordering { Slot }
 import ./access
 import ./matching { Candidate }
 import ./proposals { open_slots }
-import ./shelf { Shelf, readership_of }
+import ./shelf { Readers, Shelf }
 import ./state { State }
 
 // `slots` has the dates still to fill, and `due` is the first of those. For a waiting run whose
@@ -29,8 +29,5 @@ pub fn all(db: State, editor: Staff, today: Date) -> List<OpenRun> {
 }
 
 pub fn OpenRun.choose_from(self, db: State, shelf: Shelf) -> List<Candidate?> {
-  matching.choose(
-    shelf.unseen_by(readership_of(db, @paper_id)),
-    @slots.map(slot => slot.difficulty),
-  )
+  matching.choose(shelf.unseen_by(Readers(db, @paper_id)), @slots.map(slot => slot.difficulty))
 }

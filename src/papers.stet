@@ -87,15 +87,26 @@ fn save(edit db: State, id: Text, details: PaperDetails) {
     moving_into: regions.checked(db, moving_into),
   }
 
+  if db.papers.get(id) is some(saved) {
+    remember_dropped(edit db, id, saved.regions.filter(region => not paper.regions.has(region)))
+  }
+
   db.papers.put(id, paper)
   if readership.first_clash(db, id) is some(number) { fail clash_refusal(db, id, number) }
 }
 
-fn clash_refusal(db: State, id: Text, number: Int) -> calls.CallError {
-  rivals = holders_of(db, number)
-    .filter(other => other != id and readership.share_a_region(db, id, other))
-    .map(other => name_of(db, other))
+// Each puzzle that the paper has now counts as having gone to these regions for good.
+fn remember_dropped(edit db: State, id: Text, dropped: [Text]) {
+  if dropped.is_empty() { return }
+  for key in db.placements.all_with_key(it => it.paper, id).keys() {
+    earlier = readership.left_by(db, key)
+    db.regions_left.put(key, earlier + dropped.filter(region => not earlier.has(region)))
+  }
+}
 
+fn clash_refusal(db: State, id: Text, number: Int) -> calls.CallError {
+  rival_ids = readership.rivals(db, (number, id))
+  rivals = holders_of(db, number).filter(it => rival_ids.has(it)).map(it => name_of(db, it))
   advice = "List the new region under “Moving into” instead, to keep them apart from now on."
   calls.invalid(
     "No. {number} has gone to both this paper and {rivals.join(" and ")}, so they can't share a region. {advice}"

@@ -1,24 +1,39 @@
-// The main rule: no puzzle goes to two papers that share a region.
+// The main rule: no puzzle goes to a region where another paper has had it, even if that paper has
+// since left.
 import ./state { PlacementKey, State }
 
-// The rule as the brief puts it. This calls nothing that the server runs, so a slip in the code
-// below can't weaken it. `State.invariants` proves that every change keeps it true.
+// This calls nothing that the server runs, so a slip in the code below can't weaken it.
+// `State.invariants` proves that every change keeps it true.
 pub spec fn holds(db: State) -> Bool {
   every number: Int, one: Text, other: Text { not is_breach(db, number, one, other) }
 }
 
 spec fn is_breach(db: State, number: Int, one: Text, other: Text) -> Bool {
-  one != other
-    and db.placements.row((number, one)) is not none
-    and db.placements.row((number, other)) is not none
-    and overlap(db, one, other)
+  db.placements.row((number, one)) is not none and is_rival(db, (number, one), other)
 }
 
-// Whether this paper shares a region with no other that has the puzzle.
+// Whether no other paper has had the puzzle in a region that this one lists.
 pub spec fn is_clear(db: State, key: PlacementKey) -> Bool {
-  every other: Text {
-    other == key.1 or db.placements.row((key.0, other)) is none or not overlap(db, key.1, other)
+  every other: Text { not is_rival(db, key, other) }
+}
+
+spec fn is_rival(db: State, key: PlacementKey, other: Text) -> Bool {
+  is_there = db.placements.row((key.0, other)) is not none and overlap(db, key.1, other)
+  was_there = any region: Text {
+    circulates_in(db, key.1, region) and has_left(db, (key.0, other), region)
   }
+
+  other != key.1 and (is_there or was_there)
+}
+
+// Whether the paper dropped the region while it had the puzzle.
+pub spec fn has_left(db: State, key: PlacementKey, region: Text) -> Bool {
+  db.regions_left.row(key) is some(regions) and regions.has(region)
+}
+
+// Whether any paper did.
+pub spec fn was_left_in(db: State, number: Int, region: Text) -> Bool {
+  any paper_id: Text { has_left(db, (number, paper_id), region) }
 }
 
 pub spec fn overlap(db: State, one: Text, other: Text) -> Bool {
@@ -34,10 +49,14 @@ spec fn circulates_in(db: State, paper_id: Text, region: Text) -> Bool {
 // These three are the same, but also count the regions that a paper is moving into. They apply when
 // a puzzle goes out, and not to those that papers already have.
 pub spec fn will_be_clear(db: State, key: PlacementKey) -> Bool {
-  every other: Text {
+  has_no_neighbor = every other: Text {
     other == key.1
       or db.placements.row((key.0, other)) is none
       or not will_overlap(db, key.1, other)
+  }
+
+  has_no_neighbor and every region: Text {
+    not (will_circulate_in(db, key.1, region) and was_left_in(db, key.0, region))
   }
 }
 
@@ -47,14 +66,14 @@ pub spec fn will_overlap(db: State, one: Text, other: Text) -> Bool {
   }
 }
 
-spec fn will_circulate_in(db: State, paper_id: Text, region: Text) -> Bool {
+pub spec fn will_circulate_in(db: State, paper_id: Text, region: Text) -> Bool {
   db.papers.row(paper_id) is some(paper)
     and (paper.regions.has(region) or paper.moving_into.has(region))
 }
 
 pub proof fn holds_on_a_new_server() { claim holds(State {}) }
 
-pub fn share_a_region(db: State, one_id: Text, other_id: Text) -> Bool {
+fn share_a_region(db: State, one_id: Text, other_id: Text) -> Bool {
   claim result == overlap(db, one_id, other_id)
 
   one = db.papers.get(one_id) else return false
@@ -62,11 +81,51 @@ pub fn share_a_region(db: State, one_id: Text, other_id: Text) -> Bool {
   one.regions.any(region => other.regions.has(region))
 }
 
+// The regions that the paper dropped while it had the puzzle.
+pub fn left_by(db: State, key: PlacementKey) -> List<Text> {
+  claim every region: Text { result.has(region) == has_left(db, key, region) }
+
+  db.regions_left.get(key) else []
+}
+
+// The regions that any paper dropped while it had the puzzle.
+pub fn left_with(db: State, number: Int) -> List<Text> {
+  claim every region: Text { result.has(region) == was_left_in(db, number, region) }
+
+  db.regions_left.all().under(number).keys().flat_map(key => left_by(db, key))
+}
+
+// The ids of the other papers that have had the puzzle in a region that this one lists. One that
+// has left such a region and is in another comes twice.
+pub fn rivals(db: State, key: PlacementKey) -> List<Text> {
+  claim every other: Text { result.has(other) == is_rival(db, key, other) }
+
+  holders = db.placements.all().under(key.0).keys()
+  leavers = db.regions_left.all().under(key.0).keys()
+  are_there = holders.filter(other => other.1 != key.1 and share_a_region(db, key.1, other.1))
+  were_there =
+    leavers.filter(other => other.1 != key.1 and lists_any(db, key.1, left_by(db, other)))
+  (are_there + were_there).map(other => other.1)
+}
+
+fn lists_any(db: State, paper_id: Text, regions: [Text]) -> Bool {
+  db.papers.get(paper_id) is some(paper) and regions.any(region => paper.regions.has(region))
+}
+
 pub fn is_kept_apart(db: State, key: PlacementKey) -> Bool {
   claim result == is_clear(db, key)
 
-  holders = db.placements.all().under(key.0).keys()
-  holders.all(other => other.1 == key.1 or not share_a_region(db, key.1, other.1))
+  rivals(db, key).is_empty()
+}
+
+// The regions that a paper lists or is moving into.
+pub fn reach_of(db: State, paper_id: Text) -> List<Text> {
+  claim every region: Text {
+    result.has(region) == will_circulate_in(db, paper_id, region)
+  }
+
+  paper = db.papers.get(paper_id) else return []
+  paper.regions + paper.moving_into
 }
 
 pub fn will_share_a_region(db: State, one_id: Text, other_id: Text) -> Bool {
@@ -82,10 +141,13 @@ pub fn will_be_kept_apart(db: State, key: PlacementKey) -> Bool {
   claim result == will_be_clear(db, key)
 
   holders = db.placements.all().under(key.0).keys()
+  reach = reach_of(db, key.1)
   holders.all(other => other.1 == key.1 or not will_share_a_region(db, key.1, other.1))
+    and not left_with(db, key.0).any(region => reach.has(region))
 }
 
-// Returns the number of a puzzle that this paper has in common with one that shares a region.
+// Returns the number of a puzzle that this paper has, and that another has had in one of its
+// regions.
 pub fn first_clash(db: State, paper_id: Text) -> Int? {
   claim if result is none {
     every number: Int, other: Text { not is_breach(db, number, paper_id, other) }

@@ -1,10 +1,12 @@
 // What becomes of a paper's puzzles when it drops a region.
 import test_tabs
-import server/scenarios { kill, start }
+import server/scenarios { kill, start, wait }
+import ../share/ordering { Difficulty }
+import ./desk
 import ./main { play }
 import ./office { StockedOffice, daily, stocked_office }
 import ./papers { set_regions }
-import ./runs { calendar_of }
+import ./runs { calendar_of, lines_of }
 
 test "a dropped region isn't sent the paper's puzzles, and can be listed again"
     with scenarios, test_tabs {
@@ -24,5 +26,78 @@ test "a dropped region isn't sent the paper's puzzles, and can be listed again"
     expect editor.send(Server.papers.profile(post.id)).details.regions == ["Chiba", "Tokyo"]
     tab.visit("/runs/{times.id}/{times.order(sudoku, daily(15, [:easy]))}")
     expect calendar_of(tab) == ["Mar 15 Easy No. 1 Reused"]
+  })
+}
+
+test "puzzles that a paper gets after dropping a region don't count there" with scenarios {
+  play(() => {
+    StockedOffice { editor, sudoku, post, news, .. } = stocked_office()
+    expect post.supply(editor, sudoku, daily(15, [:easy])) == [1]
+    set_regions(editor, post.id, ["Tokyo"])
+    expect post.supply(editor, sudoku, daily(16, [:easy])) == [2]
+    expect news.supply(editor, sudoku, daily(15, [:easy, :easy])) == [2, 3]
+    expect set_regions(editor, post.id, ["Tokyo", "Chiba"]) fails e
+      and e.message.starts_with("No. 2 has gone to both this paper and News,")
+  })
+}
+
+test "a paper can't list a region that another left with the same puzzle" with scenarios {
+  play(() => {
+    StockedOffice { editor, sudoku, post, times, .. } = stocked_office()
+    for room in [copy post, copy times] {
+      expect room.supply(editor, sudoku, daily(15, [:easy])) == [1]
+    }
+
+    set_regions(editor, post.id, ["Tokyo"])
+    refusal = "No. 1 has gone to both this paper and Post, so they can't share a region."
+    advice = "List the new region under “Moving into” instead, to keep them apart from now on."
+    expect set_regions(editor, times.id, ["Osaka", "Chiba"]) fails e
+      and e.message == "{refusal} {advice}"
+
+    // The Post is in one of these and has left the other, and is named once.
+    expect set_regions(editor, times.id, ["Tokyo", "Chiba"]) fails e
+      and e.message == "{refusal} {advice}"
+    set_regions(editor, times.id, ["Osaka"], moving_into: ["Chiba"])
+  })
+}
+
+test "the queue and the stock go by the regions that a paper has left" with scenarios, test_tabs {
+  play(() => {
+    StockedOffice { editor, sudoku, post, news, .. } = stocked_office()
+    expect post.supply(editor, sudoku, daily(15, [Difficulty.easy; 5])) == [1, 2, 3, 4, 5]
+    set_regions(editor, post.id, ["Tokyo"])
+    _ = news.order(sudoku, daily(15, [:easy]))
+    expect editor.send(Server.desk.queue()).map(run => (run.open_count, run.fillable_count))
+      == [(1, 0)]
+
+    tab = editor.open_tab("/")
+    expect lines_of(tab, ".queue li")
+      == ["Sudoku for News Mar 15, 2027 · Due in 2 weeks 1 unfilled To confirm"]
+    expect lines_of(tab, ".low-stock li")[0] == "Sudoku Easy 1 short"
+    tab.click("Sudoku for News")
+    expect calendar_of(tab) == ["Mar 15 Easy Unfilled None eligible"]
+  })
+}
+
+test "a puzzle whose date has passed counts too, and each drop adds to the last" with scenarios {
+  play(() => {
+    StockedOffice { editor, sudoku, post, news, times } = stocked_office()
+    expect post.supply(editor, sudoku, daily(1, [:easy])) == [1]
+    wait(6h)  // Tokyo's March 1 is now over.
+    set_regions(editor, post.id, ["Osaka", "Tokyo"])
+    set_regions(editor, post.id, ["Tokyo"])
+    for room in [copy news, copy times] {
+      expect room.supply(editor, sudoku, daily(15, [:easy])) == [2]
+    }
+  })
+}
+
+test "a region that a paper was only moving into leaves no trace" with scenarios {
+  play(() => {
+    StockedOffice { editor, sudoku, news, times, .. } = stocked_office()
+    set_regions(editor, times.id, ["Osaka"], moving_into: ["Chiba"])
+    expect times.supply(editor, sudoku, daily(15, [:easy])) == [1]
+    set_regions(editor, times.id, ["Osaka"])
+    expect news.supply(editor, sudoku, daily(15, [:easy])) == [1]
   })
 }

@@ -6,7 +6,16 @@ import ./matching { Candidate }
 import ./readership
 import ./state { State }
 
-data Shelved { difficulty: Difficulty, holders: List<Text> }
+// `left_in` has the regions that papers dropped while they had the puzzle.
+data Shelved { difficulty: Difficulty, holders: List<Text>, left_in: List<Text> }
+
+// The papers that one paper's readers may see, which include itself, and where those readers are.
+pub data Readers { paper_ids: List<Text>, regions: List<Text> }
+
+fn Shelved.has_reached(self, readers: Readers) -> Bool {
+  @holders.any(holder => readers.paper_ids.has(holder))
+    or @left_in.any(region => readers.regions.has(region))
+}
 
 pub type Shelf { puzzles: Map<Int, Shelved> = Map() }
 
@@ -16,13 +25,13 @@ pub fn Shelf.new(db: State, kind_id: Text) -> Shelf {
       == is_in_stock(db, number, kind_id, difficulty)
   }
 
-  claim every number, puzzle in result.puzzles { are_holders(db, number, puzzle.holders) }
+  claim every number, puzzle in result.puzzles { has_history_of(db, number, puzzle) }
 
   var shelf = Shelf {}
   catalog = db.puzzles.all().to_list()
   for done, (number, puzzle) in catalog {
     invariant every kept, shelved in shelf.puzzles {
-      is_in_stock(db, kept, kind_id, shelved.difficulty) and are_holders(db, kept, shelved.holders)
+      is_in_stock(db, kept, kind_id, shelved.difficulty) and has_history_of(db, kept, shelved)
     }
 
     invariant every (seen, row) in catalog[..done] {
@@ -33,29 +42,29 @@ pub fn Shelf.new(db: State, kind_id: Text) -> Shelf {
     shelf.puzzles[number] = Shelved {
       difficulty: puzzle.difficulty,
       holders: holders_of(db, number),
+      left_in: readership.left_with(db, number),
     }
   }
 
   shelf
 }
 
-// The puzzles that none of these papers has had, in order of their numbers.
-pub fn Shelf.unseen_by(self, paper_ids: [Text]) -> List<Candidate> {
+// The puzzles that haven't gone to these readers, in order of their numbers.
+pub fn Shelf.unseen_by(self, readers: Readers) -> List<Candidate> {
   claim every candidate in result {
     @puzzles.get(candidate.number) is some(puzzle)
-      and not puzzle.holders.any(holder => paper_ids.has(holder))
+      and not puzzle.has_reached(readers)
       and candidate.difficulty == puzzle.difficulty
       and candidate.paper_count == puzzle.holders.size
   }
 
   claim every number, puzzle in @puzzles {
-    puzzle.holders.any(holder => paper_ids.has(holder))
-      or result.any(candidate => candidate.number == number)
+    puzzle.has_reached(readers) or result.any(candidate => candidate.number == number)
   }
 
   var candidates = List<Candidate>()
   for number, puzzle in @puzzles {
-    if puzzle.holders.any(holder => paper_ids.has(holder)) { continue }
+    if puzzle.has_reached(readers) { continue }
     candidates.push(Candidate {
       number,
       difficulty: puzzle.difficulty,
@@ -81,7 +90,7 @@ pub fn eligible_for(db: State, paper_id: Text, kind_id: Text) -> List<Candidate>
     }
   }
 
-  Shelf(db, kind_id).unseen_by(readership_of(db, paper_id))
+  Shelf(db, kind_id).unseen_by(Readers(db, paper_id))
 }
 
 pub fn Shelf.hand_out(edit self, number: Int, paper_id: Str) {
@@ -108,14 +117,23 @@ spec fn are_holders(db: State, number: Int, paper_ids: [Text]) -> Bool {
   every id: Text { paper_ids.has(id) == has_had(db, id, number) }
 }
 
-// The ids of the papers that this one's readers may see, which include itself.
-pub fn readership_of(db: State, paper_id: Text) -> List<Text> {
+spec fn has_history_of(db: State, number: Int, puzzle: Shelved) -> Bool {
+  are_holders(db, number, puzzle.holders) and every region: Text {
+    puzzle.left_in.has(region) == readership.was_left_in(db, number, region)
+  }
+}
+
+pub fn Readers.new(db: State, paper_id: Text) -> Readers {
   claim every id: Text {
-    result.has(id) == (id == paper_id or readership.will_overlap(db, paper_id, id))
+    result.paper_ids.has(id) == (id == paper_id or readership.will_overlap(db, paper_id, id))
+  }
+
+  claim every region: Text {
+    result.regions.has(region) == readership.will_circulate_in(db, paper_id, region)
   }
 
   neighbors = db.papers.all()
     .keys()
     .filter(id => id != paper_id and readership.will_share_a_region(db, paper_id, id))
-  neighbors + [paper_id]
+  Readers { paper_ids: neighbors + [paper_id], regions: readership.reach_of(db, paper_id) }
 }

@@ -42,6 +42,9 @@ pub type State {
   pub runs: store.Table<RunKey, Private<Run>> = store.Table(),
   pub placements: store.Table<PlacementKey, Private<Placement>, store.InMemory, PlacementIndexes> =
     store.Table(),
+
+  // The regions that a paper dropped while it had a puzzle, which has gone to them for good.
+  pub regions_left: store.Table<PlacementKey, List<Text>> = store.Table(),
 }
 
 pub State is store.Tables
@@ -67,7 +70,18 @@ pub State is saved_state.Stored {
   // This runs after every change, whichever mutation, job or sign-up made it. If a rule is broken,
   // nothing is saved. Each `proved require` shows that no mutation can break the rule above it.
   fn rules(before: State, after: State, edit tx: saved_state.Tx) {
-    State { names, employers, kinds, puzzles, regions_abroad, papers, runs, placements } = after
+    State {
+      names,
+      employers,
+      kinds,
+      puzzles,
+      regions_abroad,
+      papers,
+      runs,
+      placements,
+      regions_left,
+    } = after
+
     is_editor = tx.role >= Role.editor.rank()
 
     only_own_name = names.all_changes(before.names, (user_id, _, _) => user_id == tx.user_id)
@@ -79,6 +93,7 @@ pub State is saved_state.Stored {
       and regions_abroad.all_changes(before.regions_abroad, (_, _, _) => false)
       and papers.all_changes(before.papers, (_, _, _) => false)
       and placements.all_changes(before.placements, (_, _, _) => false)
+      and regions_left.all_changes(before.regions_left, (_, _, _) => false)
     kept_desk =
       tx.keeps_rule("only an editor keeps the desk's records", is_editor or is_desk_untouched)
     proved require kept_desk
@@ -122,6 +137,43 @@ pub State is saved_state.Stored {
       and kinds.all_changes(before.kinds, (_, _, kind) => kind is not none)
     kept_rows = tx.keeps_rule("a paper or a kind is never deleted", are_none_deleted)
     proved require kept_rows
+
+    // The main rule reads `regions_left` too, and the next three say what's in it.
+    are_drops_saved = papers.all_changes(before.papers, (paper_id, _, _) => {
+      dropped = dropped_regions(before, after, paper_id)
+      dropped.is_empty()
+        or before.placements.all_with_key(it => it.paper, paper_id).keys().all(key => {
+          regions_left.get(key) is some(left) and dropped.all(region => left.has(region))
+        })
+    })
+
+    kept_drops =
+      tx.keeps_rule("a dropped region counts for each of the paper's puzzles", are_drops_saved)
+    proved require kept_drops
+
+    is_none_forgotten = regions_left.all_changes(before.regions_left, (_, old_row, new_row) => {
+      old_left = old_row else return true
+      new_row is some(left) and old_left.all(region => left.has(region))
+    })
+
+    kept_left =
+      tx.keeps_rule("a region that a puzzle went to is never forgotten", is_none_forgotten)
+    proved require kept_left
+
+    were_dropped = regions_left.all_changes(before.regions_left, (key, old_row, new_row) => {
+      left = new_row else return true
+      dropped = dropped_regions(before, after, key.1)
+      before.placements.has(key)
+        and left.all(
+          region => dropped.has(region) or (old_row is some(old_left) and old_left.has(region))
+        )
+    })
+
+    kept_only_drops = tx.keeps_rule(
+      "a region only counts if it's dropped while the paper has the puzzle",
+      were_dropped,
+    )
+    proved require kept_only_drops
 
     were_ordered = placements.all_changes(before.placements, (key, _, _) => after.was_ordered(key))
     kept_ordered =
@@ -170,7 +222,7 @@ pub State is saved_state.Stored {
     proved require kept_regions
 
     // A start has an empty `before`, and tests every row. From there on, each change that's saved
-    // is proved to keep the rule as the brief puts it.
+    // is proved to keep the rule.
     starts_apart = before.placements.size() > 0 or readership.are_all_kept_apart(after)
     checks.guard_rule("no saved puzzle is at two papers that share a region", starts_apart)
     proved require if readership.holds(before) and starts_apart and checks.have_passed() {
@@ -187,6 +239,13 @@ pub fn State.was_ordered(self, key: PlacementKey) -> Bool {
   run.status is :confirmed
     and run.order.kind_id == puzzle.kind_id
     and run.order.slots.has(Slot { date: placement.date, difficulty: puzzle.difficulty })
+}
+
+// The regions that a paper listed before a change, and doesn't after it.
+fn dropped_regions(before: State, after: State, paper_id: Text) -> List<Text> {
+  (some(was), some(is_now)) =
+    (before.papers.get(paper_id), after.papers.get(paper_id)) else return []
+  was.regions.filter(region => not is_now.regions.has(region))
 }
 
 // Looks inside any paper's row. A claim in main.stet says that only the rules get here.

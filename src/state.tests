@@ -41,6 +41,11 @@ fn place(edit db: State, number: Int, paper_id: Str, date: Date = monday, run_nu
   db.placements.put((number, paper_id), Private(paper_id, Placement { run_number, date }))
 }
 
+fn drop_chiba(edit db: State) {
+  set_regions(edit db, "post", ["Tokyo"])
+  db.regions_left.put((1, "post"), ["Chiba"])
+}
+
 // Returns the name of the rule that Ann would break by making this edit, or "" if there's none.
 fn broken_by(role: Role, before: State = sample_state(), make_edit: fn(edit State)) -> Text {
   var after = copy before, tx = saved_state.fake_tx("ann", Moment.epoch(), role.rank())
@@ -64,6 +69,7 @@ test "only an editor keeps the desk's records" {
   expect broken_by(:client, db => set_regions(edit db, "post", ["Mie"])).contains("only an editor")
   expect broken_by(:client, db => db.regions_abroad.put("guam", "Guam")).contains("only an editor")
   expect broken_by(:client, db => place(edit db, 2, "post", tuesday)).contains("only an editor")
+  expect broken_by(:client, db => db.regions_left.put((1, "post"), [])).contains("only an editor")
 }
 
 test "a client only orders and cancels for their own paper" {
@@ -100,7 +106,7 @@ test "a confirmed puzzle can be retired, but not relabeled or deleted" {
 // A paper that's gone shares no region, so its neighbors could be given its puzzles.
 test "a paper or a kind can be renamed, but not deleted" {
   expect broken_by(:editor, db => db.kinds.put("sudoku", Kind { name: "Su", reserve: 5 })) == ""
-  expect broken_by(:editor, db => set_regions(edit db, "post", ["Tokyo"])) == ""
+  expect broken_by(:editor, db => drop_chiba(edit db)) == ""
   expect broken_by(:editor, db => db.kinds.remove("sudoku")).contains("never deleted")
   expect broken_by(:editor, db => {
     db.papers.remove("post")
@@ -171,4 +177,42 @@ test "papers with a puzzle in common keep it when one begins moving into the oth
   })
 
   expect moving == ""
+}
+
+test "a dropped region counts for each puzzle that the paper has, and for no other" {
+  expect broken_by(:editor, db => set_regions(edit db, "bay", ["Ibaraki"])) == ""
+  expect broken_by(:editor, db => set_regions(edit db, "post", ["Tokyo"], moving_into: ["Chiba"]))
+    .contains("counts for each")
+  expect broken_by(:editor, db => db.regions_left.put((1, "post"), ["Nara"]))
+    .contains("only counts")
+  expect broken_by(:editor, db => {
+    drop_chiba(edit db)
+    db.regions_left.put((2, "post"), ["Chiba"])
+  }).contains("only counts")
+
+  var before = sample_state()
+  place(edit before, 2, "post", tuesday)
+  expect broken_by(:editor, before: before, db => drop_chiba(edit db)).contains("counts for each")
+}
+
+test "a puzzle stays out of a region that its paper has left, for good" {
+  var before = sample_state()
+  drop_chiba(edit before)
+  expect broken_by(:editor, before: before, db => place(edit db, 1, "bay"))
+    .contains("share a region")
+  expect broken_by(:editor, before: before, db => db.regions_left.remove((1, "post")))
+    .contains("never forgotten")
+  expect broken_by(:editor, before: before, db => db.regions_left.put((1, "post"), []))
+    .contains("never forgotten")
+
+  set_regions(edit before, "north", ["Hokkaido"], moving_into: ["Chiba"])
+  expect broken_by(:editor, before: before, db => place(edit db, 1, "north"))
+    .contains("are about to")
+
+  place(edit before, 1, "north")
+  expect broken_by(:editor, before: before, db => set_regions(edit db, "north", [
+    "Hokkaido", "Chiba",
+  ])).contains("share no region")
+  expect broken_by(:editor, before: before, db => set_regions(edit db, "post", ["Tokyo", "Chiba"]))
+    == ""
 }

@@ -41,7 +41,9 @@ view Neighbors(neighbors: List<Neighbor>) {
   <section>
     <h2>"Shares readers with"</h2>
     if neighbors.is_empty() {
-      <p class="muted">"No other paper, so it can reuse any of their puzzles."</p>
+      <p class="muted">
+        "No other paper, so it can reuse any puzzle that hasn't gone to its regions."
+      </p>
     }
     <ul class="list neighbors">
       for neighbor in neighbors {
