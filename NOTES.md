@@ -61,13 +61,13 @@ Puzzles:
 - A retired puzzle stays on the dates that already have it, and can be put back in use.
 - Two kinds can't have the same name. A kind can be renamed, but not deleted.
 - The regions are Japan's 47 prefectures, and any abroad that an editor adds. One can't be removed
-  while a paper lists it.
+  while a paper lists it, or while a puzzle counts as having gone there.
 - A new region is refused if it's Japan or a prefecture, in English or in kanji, or if it differs
   from a region only in case, width, accents, spaces or punctuation.
 - A paper has a name of its own and at least one region, and can't be deleted.
 - When a paper drops a region, each puzzle that it has at that moment, on any date, counts as having
-  gone there for good, even if the region was entered by mistake. The proposals, the queue and the
-  stock all go by this. Puzzles that it gets afterwards don't count there.
+  gone there for good, even if the region was entered by mistake. The proposals, the queue, the
+  stock and the puzzle's map all go by this. Puzzles that it gets afterwards don't count there.
 - Dropping a region from "Moving into" leaves no trace. Shifting a listed region to "Moving into"
   drops it. Regions that were dropped before the desk kept this record stay forgotten.
 - Adding a region is refused if the paper has a puzzle that another paper had there, whether or not

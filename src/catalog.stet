@@ -11,6 +11,7 @@ import ./access
 import ./kinds
 import ./number_ranges
 import ./papers
+import ./readership
 import ./records { Placement, Puzzle }
 import ./shelf { holders_of }
 import ./state { State }
@@ -87,7 +88,7 @@ export query entry(_editor: Staff, db: State, number: Int) -> Entry {
 pub data Printing {
   key paper_id: Text,
   paper: Text,
-  regions: List<Text>,
+  regions: List<Text>,  // with those that the paper dropped while it had the puzzle
   run_number: Int,
   date: Date,
 }
@@ -98,7 +99,9 @@ export query printings(editor: Staff, db: State, number: Int) -> List<Printing> 
     Placement { run_number, date } = access.editor_pass(db, editor, paper_id).placement(db, number)
       else panic("a placement is saved under its own paper")
     paper = papers.find(db, paper_id)
-    Printing { paper_id, paper: paper.name, regions: paper.regions, run_number, date }
+    left = readership.left_by(db, (number, paper_id))
+    regions = paper.regions + left.filter(region => not paper.regions.has(region))
+    Printing { paper_id, paper: paper.name, regions, run_number, date }
   })
 
   found.sorted_by(printing => printing.date)

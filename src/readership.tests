@@ -2,10 +2,12 @@
 import test_tabs
 import server/scenarios { kill, start, wait }
 import ../share/ordering { Difficulty }
+import ./catalog
 import ./desk
 import ./main { play }
 import ./office { StockedOffice, daily, stocked_office }
 import ./papers { set_regions }
+import ./regions
 import ./runs { calendar_of, lines_of }
 
 test "a dropped region isn't sent the paper's puzzles, and can be listed again"
@@ -99,5 +101,36 @@ test "a region that a paper was only moving into leaves no trace" with scenarios
     expect times.supply(editor, sudoku, daily(15, [:easy])) == [1]
     set_regions(editor, times.id, ["Osaka"])
     expect news.supply(editor, sudoku, daily(15, [:easy])) == [1]
+  })
+}
+
+test "a region abroad stays while a puzzle counts as having gone there" with scenarios {
+  play(() => {
+    StockedOffice { editor, sudoku, post, times, .. } = stocked_office()
+    for name in ["Hawaii", "Guam"] { editor.send(Server.regions.add(name)) }
+    set_regions(editor, post.id, ["Tokyo", "Chiba", "Hawaii"])
+    expect post.supply(editor, sudoku, daily(15, [:easy])) == [1]
+    set_regions(editor, post.id, ["Tokyo", "Chiba"])
+    set_regions(editor, times.id, ["Osaka", "Guam"])
+    set_regions(editor, times.id, ["Osaka"])
+
+    expect editor.send(Server.regions.remove("Hawaii")) fails e
+      and e.message == "Hawaii can't be removed, since No. 1 has gone there."
+    editor.send(Server.regions.remove("Guam"))
+    expect editor.send(Server.regions.list())[47..] == ["Hawaii"]
+  })
+}
+
+test "a puzzle's map has the regions that its papers have left" with scenarios, test_tabs {
+  play(() => {
+    StockedOffice { editor, sudoku, post, .. } = stocked_office()
+    expect post.supply(editor, sudoku, daily(15, [:easy])) == [1]
+    set_regions(editor, post.id, ["Tokyo"])
+    expect post.supply(editor, sudoku, daily(16, [:easy])) == [2]
+    expect lines_of(editor.open_tab("/catalog/1"), ".tile.covered") == ["Chiba", "Tokyo"]
+    expect lines_of(editor.open_tab("/catalog/2"), ".tile.covered") == ["Tokyo"]
+
+    set_regions(editor, post.id, ["Tokyo", "Chiba"])
+    expect editor.send(Server.catalog.printings(1))[0].regions == ["Chiba", "Tokyo"]
   })
 }

@@ -4,6 +4,7 @@ import calls
 import unicode
 import server/backend { Staff }
 import ../share/prefectures { Prefecture, all_of_japan }
+import ./readership
 import ./records { Name }
 import ./state { State }
 
@@ -35,10 +36,20 @@ export mutation add(_editor: Staff, edit db: State, name: Name) {
 }
 
 export mutation remove(_editor: Staff, edit db: State, name: Text) {
+  // It could otherwise come back under another spelling, and be sent the same puzzles.
+  claim if succeeds and (old db).regions_abroad.row(unicode.name_key(name)) is some(removed) {
+    every number: Int { not readership.was_left_in(db, number, removed) }
+  }
+
   key = unicode.name_key(name)
   region = db.regions_abroad.get(key) else return
   if db.papers.all().values().first_where(paper => paper.reaches(region)) is some(paper) {
     fail calls.invalid("{region} can't be removed while {paper.name} lists it.")
+  }
+
+  left = db.regions_left.all().keys().first_where(it => readership.left_by(db, it).has(region))
+  if left is some((number, _)) {
+    fail calls.invalid("{region} can't be removed, since No. {number} has gone there.")
   }
 
   db.regions_abroad.remove(key)
