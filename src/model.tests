@@ -13,6 +13,9 @@ pub data Proposal { run: Int, passed_over: List<Int>, days: List<Day> }
 // The paper dropped the region while it had the puzzle.
 pub data Departure { paper: Int, number: Int, region: Text }
 
+// A date to check. `others` are the papers with the same readers that have its puzzle too.
+pub data Trouble { date: Int, is_retired: Bool, others: List<Int> }
+
 pub data Model {
   papers: List<Territory>,
   puzzles: List<Puzzle> = [],
@@ -85,6 +88,32 @@ pub fn Model.queue(self) -> List<Int> {
     if next is not none or run.status is :waiting {
       found.push((next?.date else run.days[0].date, run.paper, i))
     }
+  }
+
+  found.sorted().map(entry => entry.2)
+}
+
+pub fn Model.troubles(self, run: Int) -> List<Trouble> {
+  paper = @runs[run].paper
+  var found = List<Trouble>()
+  for day in @runs[run].days {
+    number = day.puzzle else continue
+    is_retired = @puzzles.any(it => it.number == number and it.is_retired)
+    others = @holders(number)
+      .filter(other => other != paper and meet(@readers(paper, number), @readers(other, number)))
+    if day.date >= @today and (is_retired or not others.is_empty()) {
+      found.push(Trouble { date: day.date, is_retired, others })
+    }
+  }
+
+  found
+}
+
+// The runs that have a date to check, nearest first.
+pub fn Model.runs_to_check(self) -> List<Int> {
+  var found = List<(Int, Int, Int)>()
+  for i, run in @runs {
+    if @troubles(i).first() is some(nearest) { found.push((nearest.date, run.paper, i)) }
   }
 
   found.sorted().map(entry => entry.2)

@@ -1,5 +1,6 @@
 // Compares the whole server with the plain model, over generated days at the desk.
 import random
+import test_tabs
 import server/scenarios { wait }
 import ./account { signed_in }
 import ./main { play }
@@ -116,17 +117,19 @@ fn check_against_model(steps: [Step], seed: u64) {
       shift.perform(step)
       shift.twins.check_agreement()
     }
+
+    shift.twins.check_screens()
   })
 }
 
 test "clients get the puzzles that a plain model gives them" (steps: Steps, seed: u64)
-    with scenarios {
+    with scenarios, test_tabs {
   set_time_limit(5m)
   check_against_model(steps, seed)
 }
 
 // Generated lists are mostly short, and seldom use up the stock or come back to an unfilled date.
-test "the desk agrees with the model through a busy week" (seed: u64) with scenarios {
+test "the desk agrees with the model through a busy week" (seed: u64) with scenarios, test_tabs {
   set_time_limit(5m)
   day: List<Step> = [
     :supply, :order, :order, :review, :pass_over, :confirm, :review, :retire, :move_into, :supply,

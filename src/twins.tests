@@ -4,6 +4,7 @@ import server/scenarios { TestClient }
 import ../share/ordering { Difficulty, Slot, days_between }
 import ./account { signed_in }
 import ./catalog { add_puzzles }
+import ./dates_to_check { listed_on }
 import ./desk
 import ./kinds { add_kind }
 import ./model { Change, Day, Model, Proposal, Puzzle, Territory }
@@ -12,7 +13,7 @@ import ./orders { Request }
 import ./papers { add_paper, set_regions }
 import ./placing { Pick }
 import ./proposals { Plan, Reuse }
-import ./runs
+import ./runs { calendar_of }
 import ./stock
 
 pub data Twins { editor: TestClient, paper_ids: List<Text>, kind_ids: List<Text>, model: Model }
@@ -120,6 +121,34 @@ pub fn Twins.check_agreement(self) {
   for kind, reserve in reserves {
     expect outlook[kind].levels == Difficulty.all.map(it => @model.forecast(kind, it, reserve))
   }
+}
+
+// Reads the dates to check off the editor's desk, and off each run.
+pub fn Twins.check_screens(self) {
+  tab = @editor.open_tab("/")
+  expect listed_on(tab) == @model.runs_to_check().map(i => {
+    (run, troubles) = (copy @model.runs[i], @model.troubles(i))
+    count = troubles.size.with_noun("date", "dates")
+    "Kind {run.kind} for Paper {run.paper} {count}, from Mar {1 + troubles[0].date}, 2027"
+  })
+
+  for i, run in @model.runs {
+    if run.status is not :confirmed { continue }
+    tab.visit("/runs/{@paper_of(i)}/{@number_of(i)}")
+    for at, line in calendar_of(tab) {
+      number = run.days[at].puzzle else continue
+      var ending = "No. {number}"
+      if @model.troubles(i).first_where(it => it.date == run.days[at].date) is some(trouble) {
+        names = trouble.others.map(other => Text("Paper {other}"))
+        if trouble.is_retired { ending.add(" Retired") }
+        if not names.is_empty() { ending.add(" Also in {names.join(", ")}") }
+      }
+
+      expect line.ends_with(ending)
+    }
+  }
+
+  tab.close()
 }
 
 fn Twins.paper_of(self, run: Int) -> Text { @paper_ids[@model.runs[run].paper] }
