@@ -50,6 +50,7 @@ Puzzles:
   over.
 - A date with no eligible puzzle stays unfilled, and both the editor and the client can see that.
 - The editor confirms exactly the puzzles that were on their screen, or nothing.
+- "Dates to check" has every date that it should, and no others. Only editors see it or its reasons.
 - A proposal that hasn't changed can be confirmed, as long as it has a date still to come.
 - What a run asks for never changes once it's ordered.
 
@@ -86,6 +87,11 @@ Puzzles:
 - The editor can pass over a proposed puzzle for the next best, even if that's a fresh one. A reload
   or Back keeps that, but opening the run afresh doesn't.
 - A run can be confirmed with dates unfilled. The editor fills those later, until they've passed.
+- A confirmed date is in "Dates to check" if it's today or later, and its puzzle is retired or has
+  also gone, on any date, to another paper with the same readers. For this, a paper's readers are in
+  the regions that it lists, is moving into, or dropped while it had that puzzle.
+- That list has a line for each run, nearest date first, and is hidden when it's empty. The run
+  marks each such date with every reason. Its puzzle stays, and the editor calls the paper.
 - The stock is judged as it would be once every open run was confirmed, nearest date first. A
   difficulty is short if a date would go unfilled, and low if fewer fresh puzzles than the kind's
   reserve would be left.

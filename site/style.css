@@ -23,8 +23,8 @@ h2 { font-family: var(--font-heading); font-size: 1.35rem }
 .list li { align-items: center }
 .list a { color: inherit; font-weight: 600; text-decoration: none }
 .list a:hover { text-decoration: underline }
-.queue li { position: relative }
-.queue a::after { content: ""; position: absolute; inset: 0 }
+.queue li, .to-check li { position: relative }
+.queue a::after, .to-check a::after { content: ""; position: absolute; inset: 0 }
 
 /* Forms */
 .hint { display: block; margin-top: 0.35rem; color: var(--muted-foreground) }
@@ -74,6 +74,8 @@ h2 { font-family: var(--font-heading); font-size: 1.35rem }
 .scheduled { color: inherit; text-decoration: none }
 .month-bar h2 { margin: 0 }
 .ticket.filled { background: var(--tint) }
+.ticket.troubled { border-color: var(--warning); background: var(--warning-soft) }
+.ticket.troubled small { color: inherit; font-weight: 600; overflow-wrap: anywhere }
 .ticket.pending { border: 1px dashed var(--ink) }
 .ticket.unfilled {
   border-color: var(--destructive);

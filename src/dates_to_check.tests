@@ -1,8 +1,10 @@
 import test_tabs { BrowserTab }
-import server/scenarios
-import ./catalog
+import server/scenarios { becomes_true, wait }
+import ./account { signed_in }
+import ./catalog { add_puzzles }
+import ./kinds { add_kind }
 import ./main { play }
-import ./office { StockedOffice, daily, stocked_office }
+import ./office { Newsroom, StockedOffice, daily, march, newsroom, stocked_office }
 import ./papers { set_regions }
 import ./runs { calendar_of, lines_of }
 
@@ -44,8 +46,101 @@ test "the desk lists the dates whose puzzles are shared or retired, and the run 
       "17 Easy No. 3 Retired",
     ]
 
-    tab.click("Desk")
+    tab.visit("/")
     expect listed_on(tab)[0] == "Sudoku for Post 3 dates, from Mar 15, 2027"
     expect post.numbers(1) == [1, 2, 3]
   })
+}
+
+fn move_and_retire(office: StockedOffice) {
+  set_regions(office.editor, office.times.id, ["Osaka"], moving_into: ["Tokyo"])
+  for number in [2, 3] { office.editor.send(Server.catalog.set_retired(number, true)) }
+}
+
+test "a date leaves the list when it has passed in Tokyo, or its reasons have gone"
+    with scenarios, test_tabs {
+  play(() => {
+    office = supplied_office()
+    move_and_retire(office)
+    wait(24h * 16 + 5h)  // It's now just after 23:00 on March 17.
+    expect listed_on(signed_in("admin").open_tab("/")) == [
+      "Sudoku for Post 1 date, from Mar 17, 2027",
+      "Sudoku for Times 2 dates, from Mar 22, 2027",
+    ]
+
+    wait(1h)
+    editor = signed_in("admin")
+    tab = editor.open_tab("/")
+    expect listed_on(tab) == ["Sudoku for Times 2 dates, from Mar 22, 2027"]
+    set_regions(editor, office.times.id, ["Osaka"])
+    expect becomes_true(15s, () => listed_on(tab) == ["Sudoku for Times 1 date, from Mar 23, 2027"])
+    editor.send(Server.catalog.set_retired(2, false))
+    expect becomes_true(15s, () => not tab.is_visible("Dates to check"))
+  })
+}
+
+test "a paper's readers include a region that it dropped while it had the puzzle"
+    with scenarios, test_tabs {
+  play(() => {
+    StockedOffice { editor, sudoku, post, times, .. } = stocked_office()
+    expect times.supply(editor, sudoku, daily(15, [:easy, :easy])) == [1, 2]
+    expect post.supply(editor, sudoku, daily(15, [:easy])) == [1]
+    set_regions(editor, post.id, ["Tokyo"])
+    expect post.supply(editor, sudoku, daily(16, [:easy])) == [2]
+    set_regions(editor, times.id, ["Osaka"], moving_into: ["Chiba"])
+    expect listed_on(editor.open_tab("/"))
+      == ["Sudoku for Post 1 date, from Mar 15, 2027", "Sudoku for Times 1 date, from Mar 15, 2027"]
+  })
+}
+
+test "runs that tie go by paper and then by run, and a date names every other paper"
+    with scenarios, test_tabs {
+  play(() => {
+    StockedOffice { editor, sudoku, post, times, .. } = stocked_office()
+    (kakuro, echo) = (add_kind(editor, "Kakuro"), newsroom(editor, "Echo", ["Nara"], "di"))
+    add_puzzles(editor, "9", kakuro, :easy)
+    expect echo.supply(editor, sudoku, daily(15, [:easy])) == [1]
+    expect times.supply(editor, sudoku, daily(14, [:easy])) == [1]
+    expect post.supply(editor, sudoku, daily(15, [:easy])) == [1]
+    expect post.supply(editor, kakuro, daily(15, [:easy])) == [9]
+    editor.send(Server.catalog.set_retired(9, true))
+    set_regions(editor, post.id, ["Tokyo", "Chiba"], moving_into: ["Osaka", "Nara"])
+
+    expect listed_on(editor.open_tab("/")) == [
+      "Sudoku for Times 1 date, from Mar 14, 2027",
+      "Sudoku for Post 1 date, from Mar 15, 2027",
+      "Kakuro for Post 1 date, from Mar 15, 2027",
+      "Sudoku for Echo 1 date, from Mar 15, 2027",
+    ]
+    expect calendar_of(editor.open_tab("/runs/{post.id}/1"))
+      == ["Mar 15 Easy No. 1 Also in Times, Echo"]
+  })
+}
+
+test "a client sees nothing of the dates to check" with scenarios, test_tabs {
+  play(() => {
+    office = supplied_office()
+    rooms = [copy office.post, copy office.times]
+    before = rooms.map(seen_by)
+    move_and_retire(office)
+    expect rooms.map(seen_by) == before
+    for room in rooms {
+      expect room.client.send(Server.dates_to_check.list()) fails e and e.kind is :forbidden
+      expect room.client.send(Server.dates_to_check.on_run(room.id, 1)) fails e
+        and e.kind is :forbidden
+    }
+  })
+}
+
+// The replies about a paper's runs, and the screens that show them.
+fn seen_by(room: Newsroom) -> List<Text> {
+  client = copy room.client
+  [
+    client.post_call(Server.account.profile()).body,
+    client.post_call(Server.runs.list()).body,
+    client.post_call(Server.runs.sheet(room.id, 1)).body,
+    client.post_call(Server.runs.schedule(room.id, march(1))).body,
+    client.open_tab("/").screen(),
+    client.open_tab("/runs/{room.id}/1").screen(),
+  ]
 }

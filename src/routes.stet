@@ -4,6 +4,7 @@ import server/http
 import ./account
 import ./account_mail
 import ./catalog
+import ./dates_to_check
 import ./desk
 import ./kinds
 import ./orders
@@ -27,6 +28,7 @@ pub fn config() -> http.Config {
 pub fn add(edit router: backend.Router) {
   account.add_routes(edit router)
   catalog.add_routes(edit router)
+  dates_to_check.add_routes(edit router)
   desk.add_routes(edit router)
   kinds.add_routes(edit router)
   orders.add_routes(edit router)

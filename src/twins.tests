@@ -1,10 +1,11 @@
 // The real server beside the plain model, so that a test can make each change on both.
 import calls { Seen }
+import time { Date }
 import server/scenarios { TestClient }
 import ../share/ordering { Difficulty, Slot, days_between }
 import ./account { signed_in }
 import ./catalog { add_puzzles }
-import ./dates_to_check { listed_on }
+import ./dates_to_check { DateToCheck, listed_on }
 import ./desk
 import ./kinds { add_kind }
 import ./model { Change, Day, Model, Proposal, Puzzle, Territory }
@@ -117,9 +118,28 @@ pub fn Twins.check_agreement(self) {
     expect queue[i].fillable_count == days.count(day => day.puzzle is not none)
   }
 
+  @check_dates_to_check()
   outlook = @editor.send(Server.stock.outlook())
   for kind, reserve in reserves {
     expect outlook[kind].levels == Difficulty.all.map(it => @model.forecast(kind, it, reserve))
+  }
+}
+
+fn Twins.check_dates_to_check(self) {
+  listed = @editor.send(Server.dates_to_check.list())
+  expect listed.map(it => (it.paper_id, it.number, it.date_count, it.nearest))
+    == @model.runs_to_check().map(run => {
+      troubles = @model.troubles(run)
+      (@paper_of(run), @number_of(run), troubles.size, date_of(troubles[0].date))
+    })
+
+  for run in @model.runs_to_check() {
+    expect @editor.send(Server.dates_to_check.on_run(@paper_of(run), @number_of(run)))
+      == @model.troubles(run).map(it => DateToCheck {
+        date: date_of(it.date),
+        is_retired: it.is_retired,
+        also_in: it.others.map(i => "Paper {i}"),
+      })
   }
 }
 
@@ -166,7 +186,8 @@ fn Twins.plan_of(self, proposal: Proposal) -> Plan {
   }
 }
 
-fn slot_of(day: Day) -> Slot {
-  date = march(1).plus_days(day.date) else panic("that's off the calendar")
-  Slot { date, difficulty: day.difficulty }
+fn slot_of(day: Day) -> Slot { Slot { date: date_of(day.date), difficulty: day.difficulty } }
+
+fn date_of(day: Int) -> Date {
+  march(1).plus_days(day) else panic("that's off the calendar")
 }

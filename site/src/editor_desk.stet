@@ -1,6 +1,7 @@
 // The editor's first screen, which has what needs doing.
 import locale
 import time { Date }
+import ../../src/dates_to_check
 import ../../src/desk { QueuedRun }
 import ../../src/stock { KindStock }
 import ./badges { DifficultyMark }
@@ -24,7 +25,7 @@ pub view EditorDesk(today: Date) {
   }
   <Totals queue={queue} outlook={outlook}/>
   <div class="columns">
-    <section class="wide"><Queue queue={queue} today={today}/></section>
+    <section class="wide"><Queue queue={queue} today={today}/><DatesToCheck/></section>
     <section><LowStock outlook={outlook}/></section>
   </div>
 }
@@ -91,6 +92,30 @@ view Readiness(queued: QueuedRun) {
   } else if queued.fillable_count > 0 {
     <span class="badge success">"{queued.fillable_count} can now be filled"</span>
   }
+}
+
+view DatesToCheck() {
+  live loaded = Server.dates_to_check.list()
+
+  runs = @loaded else return
+
+  if runs.is_empty() { return }
+  <h2>"Dates to check"</h2>
+  <p class="muted">
+    "Their puzzles are retired, or have also gone to the same readers. They stay confirmed, so call the paper."
+  </p>
+  <ul class="list to-check">
+    for run in runs key (run.paper_id, run.number) {
+      <li>
+        <div>
+          <a href="/runs/{run.paper_id}/{run.number}">"{run.kind} for {run.paper}"</a>
+          <small>
+            " {run.date_count.with_noun("date", "dates")}, from {locale.date(run.nearest)}"
+          </small>
+        </div>
+      </li>
+    }
+  </ul>
 }
 
 view LowStock(outlook: List<KindStock>) {

@@ -4,6 +4,7 @@ import icons { Icon }
 import time { Date }
 import widgets/toasts
 import ../../share/ordering { Difficulty }
+import ../../src/dates_to_check { DateToCheck }
 import ../../src/kinds { KindChoice }
 import ../../src/proposals { Plan, Proposal }
 import ../../src/runs { Day, RunSheet }
@@ -15,6 +16,7 @@ pub view Review(sheet: RunSheet, today: Date, edit passed_over: List<Int>) {
   live run = sheet.summary
   live latest = Server.proposals.propose(@run.paper_id, @run.number, @passed_over)
   live kept = calls.keep_previous(@latest)
+  live to_check = Server.dates_to_check.on_run(@run.paper_id, @run.number)
 
   proposal = @kept.value else return
 
@@ -61,6 +63,7 @@ pub view Review(sheet: RunSheet, today: Date, edit passed_over: List<Int>) {
         <ReviewTicket
           day={found}
           proposal={proposal}
+          to_check={@to_check?.first_where(it => it.date == date)}
           today={today}
           on.pass_over={if not @passed_over.has(value) { @passed_over.push(value) }}
         />
@@ -105,12 +108,22 @@ view ConfirmButton(plan: Plan, is_first: Bool, ...button) {
   </button>
 }
 
-view ReviewTicket(day: Day, proposal: Proposal, today: Date, on.pass_over: Int) {
+view ReviewTicket(
+  day: Day,
+  proposal: Proposal,
+  to_check: DateToCheck?,
+  today: Date,
+  on.pass_over: Int,
+) {
   live pick = proposal.plan.picks.first_where(it => it.slot.date == day.date)
 
   if day.puzzle is some(number) {
-    <Ticket difficulty={day.difficulty} look={:filled}>
+    <Ticket difficulty={day.difficulty} look={if to_check is none { :filled } else { :troubled }}>
       <a href="/catalog/{number}"><PuzzleNumber number={number}/></a>
+      if to_check is some(reasons) {
+        if reasons.is_retired { <small>"Retired"</small> }
+        if not reasons.also_in.is_empty() { <small>"Also in {reasons.also_in.join(", ")}"</small> }
+      }
     </Ticket>
   } else if @pick?.puzzle is some(number) {
     <Ticket difficulty={day.difficulty} look={:pending}>

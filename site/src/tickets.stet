@@ -4,7 +4,7 @@ import ../../src/records { RunStatus }
 import ../../src/runs { Day }
 import ./badges { DifficultyMark }
 
-pub type Look = filled | pending | unfilled
+pub type Look = filled | troubled | pending | unfilled
 
 // `kind` is for a calendar that has several runs on it.
 pub view Ticket(difficulty: Difficulty, look: Look, kind: Str = "", children: view()) {
