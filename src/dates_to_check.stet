@@ -8,7 +8,7 @@ import ./kinds
 import ./papers
 import ./readership
 import ./records { Run }
-import ./shelf { holders_of }
+import ./shelf { Readers, holders_of }
 import ./state { State }
 
 // `also_in` names the other papers with the same readers that the date's puzzle has gone to.
@@ -60,12 +60,15 @@ fn runs_to_check(db: State, pass: Pass, today: Date) -> List<RunToCheck> {
 }
 
 fn dates_of(db: State, pass: Pass, run_number: Int, run: Run, today: Date) -> List<DateToCheck> {
-  if run.status is not :confirmed { return [] }
+  // Most runs are over, and needn't look up their paper's neighbors.
+  if run.status is not :confirmed or run.order.slots.all(slot => slot.date < today) { return [] }
+  neighbors = Readers(db, pass.paper_id()).paper_ids
   run.order.slots.filter_map(slot => {
     if slot.date < today { return none }
     number = try pass.puzzle_on(db, run_number, slot.date)
     is_retired = db.puzzles.get(number)?.is_retired == true
-    also_in = with_same_readers(db, number, pass.paper_id()).map(id => papers.name_of(db, id))
+    also_in =
+      with_same_readers(db, number, pass.paper_id(), neighbors).map(id => papers.name_of(db, id))
     if is_retired or not also_in.is_empty() {
       DateToCheck { date: slot.date, is_retired, also_in }
     } else {
@@ -75,11 +78,21 @@ fn dates_of(db: State, pass: Pass, run_number: Int, run: Run, today: Date) -> Li
 }
 
 // The ids of the other papers that have brought the puzzle to this one's readers.
-fn with_same_readers(db: State, number: Int, paper_id: Text) -> List<Text> {
-  own = readers_of(db, number, paper_id)
-  holders_of(db, number).filter(other => {
-    other != paper_id and readers_of(db, number, other).any(region => own.has(region))
-  })
+fn with_same_readers(db: State, number: Int, paper_id: Text, neighbors: [Text]) -> List<Text> {
+  // A puzzle may be in dozens of papers, and this runs for every date to come. Those that aren't
+  // neighbors only need a look if one of the two has dropped a region.
+  leavers = db.regions_left.all().under(number).keys().map(key => key.1)
+  suspects = if leavers.has(paper_id) { holders_of(db, number) } else { leavers }
+  strangers =
+    suspects.filter(other => not neighbors.has(other) and readers_meet(db, number, paper_id, other))
+  (neighbors + strangers)
+    .filter(other => other != paper_id and db.placements.has((number, other)))
+    .sorted()
+}
+
+fn readers_meet(db: State, number: Int, one: Text, other: Text) -> Bool {
+  regions = readers_of(db, number, one)
+  readers_of(db, number, other).any(region => regions.has(region))
 }
 
 fn readers_of(db: State, number: Int, paper_id: Text) -> List<Text> {
