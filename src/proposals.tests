@@ -5,7 +5,7 @@ import server/scenarios { becomes_true, kill, start, wait }
 import ./catalog { Labels, add_puzzles }
 import ./kinds { add_kind }
 import ./main { play }
-import ./office { Office, daily, open_office }
+import ./office { Office, StockedOffice, daily, open_office, stocked_office }
 import ./orders
 import ./papers { set_regions }
 import ./people { invited }
@@ -188,5 +188,15 @@ test "an editor whose puzzle was just taken is told, and shown the new proposal"
     expect calendar_of(slow) == ["Mar 8 Easy No. 2 Fresh"] and bay.numbers(1) == [none]
     slow.click("Confirm this run")
     expect post.numbers(1) == [1] and bay.numbers(1) == [2]
+  })
+}
+
+test "a date that could have had a puzzle which was passed over says so" with scenarios, test_tabs {
+  play(() => {
+    StockedOffice { editor, sudoku, times, .. } = stocked_office()
+    tab = editor.open_tab("/runs/{times.id}/{times.order(sudoku, daily(15, [:easy, :hard]))}")
+    for number in 1..=5 { tab.click("Pass over No. {number}") }
+    expect calendar_of(tab)
+      == ["Mar 15 Easy Unfilled Passed over", "16 Hard Unfilled None eligible"]
   })
 }
