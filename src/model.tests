@@ -75,6 +75,12 @@ pub fn Model.propose(self, run: Int, passed_over: [Int]) -> Proposal {
   Proposal { run, passed_over, days: trial.confirm(run, passed_over) }
 }
 
+// Whether one of these puzzles could go on a date of the run.
+pub fn Model.could_have(self, run: Int, day: Day, numbers: [Int]) -> Bool {
+  @in_stock(@runs[run].kind, day.difficulty)
+    .any(number => numbers.has(number) and @may_have(@runs[run].paper, number))
+}
+
 // The papers that have had a puzzle.
 pub fn Model.holders(self, number: Int) -> List<Int> {
   @runs.filter(run => run.days.any(day => day.puzzle == number)).map(run => run.paper).sorted()

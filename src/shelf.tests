@@ -118,7 +118,16 @@ fn check_against_model(steps: [Step], seed: u64) {
       shift.twins.check_agreement()
     }
 
-    shift.twins.check_screens()
+    shift.twins.check_desk_and_runs()
+    for run in shift.twins.model.queue() {
+      // Most of the catalog is passed over, whether or not it suits the run.
+      var unwanted = List<Int>()
+      for number in 1..=20 {
+        if shift.dice.below(4) > 0 { unwanted.push(number) }
+      }
+
+      shift.twins.check_unfilled(run, unwanted)
+    }
   })
 }
 

@@ -144,7 +144,7 @@ fn Twins.check_dates_to_check(self) {
 }
 
 // Reads the dates to check off the editor's desk, and off each run.
-pub fn Twins.check_screens(self) {
+pub fn Twins.check_desk_and_runs(self) {
   tab = @editor.open_tab("/")
   expect listed_on(tab) == @model.runs_to_check().map(i => {
     (run, troubles) = (copy @model.runs[i], @model.troubles(i))
@@ -166,6 +166,19 @@ pub fn Twins.check_screens(self) {
 
       expect line.ends_with(ending)
     }
+  }
+
+  tab.close()
+}
+
+// Reads why each date of a run is unfilled, once the editor has passed over these puzzles.
+pub fn Twins.check_unfilled(self, run: Int, passed_over: [Int]) {
+  query = passed_over.map(number => Text("passed_over={number}")).join("&")
+  tab = @editor.open_tab("/runs/{@paper_of(run)}/{@number_of(run)}?{query}")
+  for day in @model.propose(run, passed_over).days {
+    if day.puzzle is not none { continue }
+    reason = if @model.could_have(run, day, passed_over) { "Passed over" } else { "None eligible" }
+    expect calendar_of(tab)[day.date - @model.runs[run].days[0].date].ends_with(reason)
   }
 
   tab.close()
