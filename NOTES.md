@@ -86,6 +86,8 @@ Puzzles:
 - A proposal reserves nothing. If it has changed by the time it's confirmed, nothing is saved.
 - The editor can pass over a proposed puzzle for the next best, even if that's a fresh one. A reload
   or Back keeps that, but opening the run afresh doesn't.
+- An unfilled date says "Passed over" if a puzzle that was passed over is eligible for it, and
+  otherwise "None eligible". So one such puzzle marks every unfilled date of its difficulty.
 - A run can be confirmed with dates unfilled. The editor fills those later, until they've passed.
 - A confirmed date is in "Dates to check" if it's today or later, and its puzzle is retired or has
   also gone, on any date, to another paper with the same readers. For this, a paper's readers are in

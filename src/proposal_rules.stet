@@ -2,7 +2,7 @@
 // these rules, which call none of the code that those run.
 import time { Date }
 import server/private_rows { Private }
-import ../share/ordering { Slot }
+import ../share/ordering { Difficulty, Slot }
 import ./eligibility { has_had, is_fresh, is_in_stock, is_new_to_readers }
 import ./proposals { Plan, Proposal }
 import ./records { Placement, Run }
@@ -49,6 +49,18 @@ pub spec fn marks_reuses(db: State, proposal: Proposal) -> Bool {
   every pick in proposal.plan.picks {
     if pick.puzzle is some(number) {
       proposal.reuses.any(reuse => reuse.puzzle == number) != is_fresh(db, number)
+    }
+  }
+}
+
+// The page says "Passed over" of an unfilled date whose difficulty is in `passed_over_at`, and "None
+// eligible" of any other.
+pub spec fn marks_passing_over(db: State, proposal: Proposal) -> Bool {
+  plan = proposal.plan
+  saved_run(db, plan.paper_id, plan.run_number) is some(run) and every difficulty: Difficulty {
+    proposal.passed_over_at.has(difficulty) == any number in plan.passed_over {
+      is_in_stock(db, number, run.order.kind_id, difficulty)
+        and is_new_to_readers(db, number, plan.paper_id)
     }
   }
 }

@@ -5,7 +5,7 @@ import calls { Seen }
 import time { Date }
 import server/backend { Now, Staff }
 import server/private_rows { Private }
-import ../share/ordering { Slot, tokyo_date }
+import ../share/ordering { Difficulty, Slot, tokyo_date }
 import ./access { Pass }
 import ./matching
 import ./papers
@@ -22,8 +22,9 @@ pub data Plan { paper_id: Text, run_number: Int, passed_over: List<Int>, picks: 
 
 pub data Reuse { puzzle: Int, paper_names: List<Text> }
 
-// A pick that isn't in `reuses` is fresh.
-pub data Proposal { plan: Plan, reuses: List<Reuse> }
+// A pick that isn't in `reuses` is fresh. An unfilled date whose difficulty is in `passed_over_at`
+// could have had a puzzle that was passed over.
+pub data Proposal { plan: Plan, reuses: List<Reuse>, passed_over_at: List<Difficulty> }
 
 // The dates that still need a puzzle, which leaves out those that have passed.
 pub fn open_slots(db: State, pass: Pass, number: Int, today: Date) -> List<Slot> {
@@ -80,10 +81,25 @@ export query propose(
 
   claim if succeeds { proposal_rules.hold_for(db, result.plan, tokyo_date(now)) }
   claim if succeeds { proposal_rules.marks_reuses(db, result) }
+  claim if succeeds { proposal_rules.marks_passing_over(db, result) }
 
-  plan = Plan(db, access.editor_pass(db, editor, paper_id), number, passed_over, tokyo_date(now))
+  pass = access.editor_pass(db, editor, paper_id)
+  plan = Plan(db, pass, number, passed_over, tokyo_date(now))
   reuses = plan.picks.filter_map(pick => reuse_of(db, try pick.puzzle))
-  Proposal { plan, reuses }
+  kind_id = pass.run(db, number).order.kind_id
+  Proposal { plan, reuses, passed_over_at: difficulties_among(db, paper_id, kind_id, passed_over) }
+}
+
+// The difficulties of those of these puzzles that the paper may have.
+fn difficulties_among(
+  db: State,
+  paper_id: Text,
+  kind_id: Text,
+  numbers: [Int],
+) -> List<Difficulty> {
+  if numbers.is_empty() { return [] }
+  eligible = shelf.eligible_for(db, paper_id, kind_id)
+  eligible.filter(it => numbers.has(it.number)).map(it => it.difficulty)
 }
 
 fn reuse_of(db: State, puzzle: Int) -> Reuse? {

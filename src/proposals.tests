@@ -200,3 +200,19 @@ test "a date that could have had a puzzle which was passed over says so" with sc
       == ["Mar 15 Easy Unfilled Passed over", "16 Hard Unfilled None eligible"]
   })
 }
+
+test "a puzzle that was passed over only counts while it's eligible" with scenarios, test_tabs {
+  play(() => {
+    StockedOffice { editor, sudoku, post, news, .. } = stocked_office()
+    add_puzzles(editor, "9", sudoku, :hard)
+    tab = editor.open_tab("/runs/{news.id}/{news.order(sudoku, daily(15, [:hard, :hard]))}")
+    expect calendar_of(tab) == ["Mar 15 Hard No. 9 Fresh", "16 Hard Unfilled None eligible"]
+    tab.click("Pass over No. 9")
+    expect calendar_of(tab) == ["Mar 15 Hard Unfilled Passed over", "16 Hard Unfilled Passed over"]
+
+    expect post.supply(editor, sudoku, daily(15, [:hard])) == [9]
+    tab.reload()
+    expect calendar_of(tab)
+      == ["Mar 15 Hard Unfilled None eligible", "16 Hard Unfilled None eligible"]
+  })
+}

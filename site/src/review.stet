@@ -148,7 +148,13 @@ view ReviewTicket(
     <Ticket difficulty={day.difficulty} look={:unfilled}>
       <strong>"Unfilled"</strong>
       <small>
-        if day.date < today { "Date has passed" } else { "None eligible" }
+        if day.date < today {
+          "Date has passed"
+        } else if proposal.passed_over_at.has(day.difficulty) {
+          "Passed over"
+        } else {
+          "None eligible"
+        }
       </small>
     </Ticket>
   }
