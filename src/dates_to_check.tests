@@ -46,7 +46,7 @@ test "the desk lists the dates whose puzzles are shared or retired, and the run 
       "17 Easy No. 3 Retired",
     ]
 
-    tab.visit("/")
+    tab.click("Desk")
     expect listed_on(tab)[0] == "Sudoku for Post 3 dates, from Mar 15, 2027"
     expect post.numbers(1) == [1, 2, 3]
   })
