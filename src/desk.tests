@@ -1,9 +1,9 @@
-import test_tabs
+import test_tabs { css }
 import server/scenarios { wait }
 import ./account { signed_in }
 import ./catalog { add_puzzles }
 import ./main { play }
-import ./office { Office }
+import ./office { Office, open_office }
 import ./runs { lines_of }
 import ./stock { busy_office }
 
@@ -37,5 +37,19 @@ test "the desk lists what needs doing, soonest first" with scenarios, test_tabs 
 test "a new desk says how to begin" with scenarios, test_tabs {
   play(() => {
     expect signed_in("admin").open_tab("/").is_visible("Add the kinds of puzzle")
+  })
+}
+
+test "each link in the menu leads to its own screen, for an editor and for a client"
+    with scenarios, test_tabs {
+  play(() => {
+    Office { editor, post, .. } = open_office()
+    for person in [copy editor, copy post.client] {
+      tab = person.open_tab("/account")
+      for link in tab.texts(css("nav a")) {
+        tab.click(css("nav a", text: link))
+        expect tab.texts(css("nav [aria-current=page]")) == [link]
+      }
+    }
   })
 }
