@@ -48,7 +48,7 @@ test "each link in the menu leads to its own screen, for an editor and for a cli
       tab = person.open_tab("/account")
       for link in tab.texts(css("nav a")) {
         tab.click(css("nav a", text: link))
-        expect tab.texts(css("nav [aria-current=page]")) == [link]
+        expect tab.texts(css(".shell > header [aria-current=page]")) == [link]
       }
     }
   })
