@@ -2,25 +2,7 @@
 
 ## Open questions
 
-The first two let the same readers get a puzzle twice, so decide them before a release.
-
-- **What if a paper expands into the region of a paper that has had the same puzzles?** Saving that
-  region would break the main rule after the fact, so it's refused, however long ago they ran. The
-  same goes for a region that was left out by mistake. The editor lists it under "Moving into"
-  instead, which keeps the two papers apart from then on. The puzzles that both already have stay
-  where they are, even for dates still to come, and no screen lists those dates. The alternative is
-  to list them, and let the editor replace their puzzles, which depends on the fourth question.
-- **Should editors be able to add any region?** They can, and the desk can't tell that Yokohama or
-  Kanto overlaps a prefecture, or that Hawaii is in the United States. Papers that list such regions
-  count as apart. The alternative is a fixed list, or having the editor say what each overlaps.
-- **Can a confirmed puzzle be taken back?** We assume not, since the paper has seen its number and
-  may have set the page. So one that's retired as faulty still runs on the dates that have it, and
-  those papers aren't told.
-- **May a client guess from its own numbers that another paper has had a puzzle?** It can. A Chiba
-  paper that's sent No. 2 and never No. 1 can guess that a neighbor has No. 1, though not which or
-  when. Choosing at random among equals would blur that, but puzzles wouldn't go out in order.
-- **When is a puzzle "printed elsewhere"?** We count it from when it's confirmed for another paper,
-  even if that date hasn't come yet.
+There are none.
 
 ## Rules that must always hold
 
@@ -63,6 +45,7 @@ Puzzles:
 - Two kinds can't have the same name. A kind can be renamed, but not deleted.
 - The regions are Japan's 47 prefectures, and any abroad that an editor adds. One can't be removed
   while a paper lists it, or while a puzzle counts as having gone there.
+- An editor may add any region. Two names are two places, even if they overlap.
 - A new region is refused if it's Japan or a prefecture, in English or in kanji, or if it differs
   from a region only in case, width, accents, spaces or punctuation.
 - A paper has a name of its own and at least one region, and can't be deleted.
@@ -83,6 +66,8 @@ Puzzles:
   order for it.
 - Dates are filled in order. Each gets the eligible puzzle that the most papers have had, and of
   those the lowest number.
+- A puzzle is "printed elsewhere" from when it's confirmed, even if that date hasn't come yet.
+- A client may guess what it can from gaps in its own numbers.
 - A proposal reserves nothing. If it has changed by the time it's confirmed, nothing is saved.
 - The editor can pass over a proposed puzzle for the next best, even if that's a fresh one. A reload
   or Back keeps that, but opening the run afresh doesn't.
