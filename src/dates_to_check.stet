@@ -81,7 +81,7 @@ fn dates_of(db: State, pass: Pass, run_number: Int, run: Run, today: Date) -> Li
 fn with_same_readers(db: State, number: Int, paper_id: Text, neighbors: [Text]) -> List<Text> {
   // A puzzle may be in dozens of papers, and this runs for every date to come. Those that aren't
   // neighbors only need a look if one of the two has dropped a region.
-  leavers = db.regions_left.all().under(number).keys().map(key => key.1)
+  leavers = readership.leavers_of(db, number)
   suspects = if leavers.has(paper_id) { holders_of(db, number) } else { leavers }
   strangers =
     suspects.filter(other => not neighbors.has(other) and readers_meet(db, number, paper_id, other))

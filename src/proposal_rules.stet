@@ -53,8 +53,8 @@ pub spec fn marks_reuses(db: State, proposal: Proposal) -> Bool {
   }
 }
 
-// The page says "Passed over" of an unfilled date whose difficulty is in `passed_over_at`, and "None
-// eligible" of any other.
+// The page says "Passed over" of an unfilled date whose difficulty is in `passed_over_at`, and
+// "None eligible" of any other.
 pub spec fn marks_passing_over(db: State, proposal: Proposal) -> Bool {
   plan = proposal.plan
   saved_run(db, plan.paper_id, plan.run_number) is some(run) and every difficulty: Difficulty {

@@ -1,5 +1,6 @@
 // The main rule: no puzzle goes to a region where another paper has had it, even if that paper has
 // since left.
+import ./shelf { holders_of }
 import ./state { PlacementKey, State }
 
 // This calls nothing that the server runs, so a slip in the code below can't weaken it.
@@ -19,11 +20,13 @@ pub spec fn is_clear(db: State, key: PlacementKey) -> Bool {
 
 spec fn is_rival(db: State, key: PlacementKey, other: Text) -> Bool {
   is_there = db.placements.row((key.0, other)) is not none and overlap(db, key.1, other)
-  was_there = any region: Text {
+  other != key.1 and (is_there or lists_region_left_by(db, key, other))
+}
+
+spec fn lists_region_left_by(db: State, key: PlacementKey, other: Text) -> Bool {
+  any region: Text {
     circulates_in(db, key.1, region) and has_left(db, (key.0, other), region)
   }
-
-  other != key.1 and (is_there or was_there)
 }
 
 // Whether the paper dropped the region while it had the puzzle.
@@ -36,13 +39,23 @@ pub spec fn was_left_in(db: State, number: Int, region: Text) -> Bool {
   any paper_id: Text { has_left(db, (number, paper_id), region) }
 }
 
+// Whether each region that the paper's puzzles had gone to before a change still counts after it.
+pub spec fn remembers(before: State, after: State, paper_id: Text) -> Bool {
+  every number: Int, region: Text {
+    if before.placements.row((number, paper_id)) is not none
+        and circulates_in(before, paper_id, region) {
+      circulates_in(after, paper_id, region) or has_left(after, (number, paper_id), region)
+    }
+  }
+}
+
 pub spec fn overlap(db: State, one: Text, other: Text) -> Bool {
   any region: Text {
     circulates_in(db, one, region) and circulates_in(db, other, region)
   }
 }
 
-spec fn circulates_in(db: State, paper_id: Text, region: Text) -> Bool {
+pub spec fn circulates_in(db: State, paper_id: Text, region: Text) -> Bool {
   db.papers.row(paper_id) is some(paper) and paper.regions.has(region)
 }
 
@@ -81,6 +94,15 @@ fn share_a_region(db: State, one_id: Text, other_id: Text) -> Bool {
   one.regions.any(region => other.regions.has(region))
 }
 
+// The numbers of the puzzles that have gone to a paper.
+pub fn puzzles_of(db: State, paper_id: Text) -> List<Int> {
+  claim every number: Int {
+    result.has(number) == (db.placements.row((number, paper_id)) is not none)
+  }
+
+  db.placements.all_with_key(it => it.paper, paper_id).keys().map(key => key.0)
+}
+
 // The regions that the paper dropped while it had the puzzle.
 pub fn left_by(db: State, key: PlacementKey) -> List<Text> {
   claim every region: Text { result.has(region) == has_left(db, key, region) }
@@ -92,7 +114,16 @@ pub fn left_by(db: State, key: PlacementKey) -> List<Text> {
 pub fn left_with(db: State, number: Int) -> List<Text> {
   claim every region: Text { result.has(region) == was_left_in(db, number, region) }
 
-  db.regions_left.all().under(number).keys().flat_map(key => left_by(db, key))
+  leavers_of(db, number).flat_map(paper_id => left_by(db, (number, paper_id)))
+}
+
+// The ids of the papers that dropped a region while they had the puzzle.
+pub fn leavers_of(db: State, number: Int) -> List<Text> {
+  claim every id: Text {
+    result.has(id) == (db.regions_left.row((number, id)) is not none)
+  }
+
+  db.regions_left.all().under(number).keys().map(key => key.1)
 }
 
 // The ids of the other papers that have had the puzzle in a region that this one lists. One that
@@ -100,16 +131,18 @@ pub fn left_with(db: State, number: Int) -> List<Text> {
 pub fn rivals(db: State, key: PlacementKey) -> List<Text> {
   claim every other: Text { result.has(other) == is_rival(db, key, other) }
 
-  holders = db.placements.all().under(key.0).keys()
-  leavers = db.regions_left.all().under(key.0).keys()
-  are_there = holders.filter(other => other.1 != key.1 and share_a_region(db, key.1, other.1))
-  were_there =
-    leavers.filter(other => other.1 != key.1 and lists_any(db, key.1, left_by(db, other)))
-  (are_there + were_there).map(other => other.1)
+  (number, paper_id) = key
+  are_there = holders_of(db, number)
+    .filter(other => other != paper_id and share_a_region(db, paper_id, other))
+  were_there = leavers_of(db, number).filter(other => other != paper_id and follows(db, key, other))
+  are_there + were_there
 }
 
-fn lists_any(db: State, paper_id: Text, regions: [Text]) -> Bool {
-  db.papers.get(paper_id) is some(paper) and regions.any(region => paper.regions.has(region))
+fn follows(db: State, key: PlacementKey, other: Text) -> Bool {
+  claim result == lists_region_left_by(db, key, other)
+
+  paper = db.papers.get(key.1) else return false
+  left_by(db, (key.0, other)).any(region => paper.regions.has(region))
 }
 
 pub fn is_kept_apart(db: State, key: PlacementKey) -> Bool {

@@ -6,7 +6,7 @@ import server/private_rows { Private }
 import server/saved_state
 import server/store
 import ../share/ordering { Slot }
-import ./readership
+import ./readership { circulates_in }
 import ./records { Kind, Paper, Placement, Puzzle, Run }
 import ./roles { Role }
 
@@ -140,11 +140,7 @@ pub State is saved_state.Stored {
 
     // The main rule reads `regions_left` too, and the next three say what's in it.
     are_drops_saved = papers.all_changes(before.papers, (paper_id, _, _) => {
-      dropped = dropped_regions(before, after, paper_id)
-      dropped.is_empty()
-        or before.placements.all_with_key(it => it.paper, paper_id).keys().all(key => {
-          regions_left.get(key) is some(left) and dropped.all(region => left.has(region))
-        })
+      has_saved_drops(before, after, paper_id)
     })
 
     kept_drops =
@@ -241,8 +237,28 @@ pub fn State.was_ordered(self, key: PlacementKey) -> Bool {
     and run.order.slots.has(Slot { date: placement.date, difficulty: puzzle.difficulty })
 }
 
+fn has_saved_drops(before: State, after: State, paper_id: Text) -> Bool {
+  claim if after.papers.row(paper_id) is not none {
+    result == readership.remembers(before, after, paper_id)
+  }
+
+  dropped = dropped_regions(before, after, paper_id)
+  if dropped.is_empty() { return true }
+  readership.puzzles_of(before, paper_id).all(number => {
+    left = readership.left_by(after, (number, paper_id))
+    dropped.all(region => left.has(region))
+  })
+}
+
 // The regions that a paper listed before a change, and doesn't after it.
 fn dropped_regions(before: State, after: State, paper_id: Text) -> List<Text> {
+  claim if after.papers.row(paper_id) is not none {
+    every region: Text {
+      result.has(region)
+        == (circulates_in(before, paper_id, region) and not circulates_in(after, paper_id, region))
+    }
+  }
+
   (some(was), some(is_now)) =
     (before.papers.get(paper_id), after.papers.get(paper_id)) else return []
   was.regions.filter(region => not is_now.regions.has(region))

@@ -85,7 +85,10 @@ pub view Shell(children: view()) in Layout {
 }
 
 view NavLink(section: Str, children: view()) {
-  <a href={if section.is_empty() { "/" } else { "/{section}" }} aria-current={if is_in(section) { "page" }}>
+  <a
+    href={if section.is_empty() { "/" } else { "/{section}" }}
+    aria-current={if is_in(section) { "page" }}
+  >
     children()
   </a>
 }
