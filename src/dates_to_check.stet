@@ -65,6 +65,9 @@ export query on_run(
   paper_id: Text,
   number: Int,
 ) -> List<DateToCheck> {
+  spec is_saved =
+    db.papers.row(paper_id) is not none and db.runs.row((paper_id, number)) is not none
+  claim if editor.role >= Role.editor.rank() and is_saved { succeeds }
   claim if succeeds {
     checking_rules.hold_for_run(db, paper_id, number, tokyo_date(now), result)
   }
@@ -84,7 +87,6 @@ fn runs_to_check(db: State, pass: Pass, today: Date) -> List<RunToCheck> {
   }
 
   for done, (number, run) in runs {
-    invariant every line in lines { checking_rules.hold_for_line(db, today, line) }
     invariant every (seen, _) in runs[..done] {
       checking_rules.lists_if_needed(db, pass.paper_id(), seen, today, lines)
     }
