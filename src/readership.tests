@@ -23,6 +23,10 @@ test "a dropped region isn't sent the paper's puzzles, and can be listed again"
     expect calendar_of(tab) == ["Mar 15 Easy No. 2 Fresh"]
     tab.click("Confirm this run")
     expect news.numbers(1) == [2]
+    tab.visit("/papers/{news.id}")
+    expect tab.is_visible(
+      "No other paper, so it can reuse any puzzle that hasn't gone to its regions."
+    )
 
     set_regions(editor, post.id, ["Tokyo", "Chiba"])
     expect editor.send(Server.papers.profile(post.id)).details.regions == ["Chiba", "Tokyo"]

@@ -1,6 +1,7 @@
 #!/usr/bin/env python3
 """Runs the built server at its largest sizes. Batches of 1,000 puzzles go to 40 papers, which each
-order a whole year, and four threads confirm those runs at once."""
+order a whole year, and four threads confirm those runs at once. Then every paper leaves its
+regions, and one is put down as moving into all of Japan."""
 import datetime
 import itertools
 import json
@@ -24,7 +25,7 @@ def post(name, arguments):
     return urllib.request.urlopen(request, timeout=60)
 
 
-def call(name, **arguments):
+def call(name, /, **arguments):
     return json.load(post(name, arguments))
 
 
@@ -70,6 +71,7 @@ def confirm(paper):
 
 
 def check(papers):
+    """Returns each paper's puzzles, by its id."""
     puzzles = {}
     for paper in papers:
         days = call("runs/sheet", paper_id=paper, number=1)["days"]
@@ -81,6 +83,37 @@ def check(papers):
     fresh = sum(level["fresh"] for level in call("stock/outlook")[0]["levels"])
     assert fresh == 9000 - len(set.union(*puzzles.values()))
     assert call("desk/queue") == []
+    return puzzles
+
+
+def set_regions(paper, regions, moving_into):
+    was = call("papers/profile", id=paper)["details"]
+    now = {**was, "regions": regions, "moving_into": moving_into}
+    call("papers/update", id=paper, change={"was": was, "now": now})
+
+
+def check_after_leaving(papers, puzzles):
+    japan = call("regions/list")
+    for i, paper in enumerate(papers):
+        call("regions/add", name=f"Abroad {i}")
+        set_regions(paper, [f"Abroad {i}"], [])
+    assert call("dates_to_check/list") == []
+
+    mover, *others = papers
+    set_regions(mover, ["Abroad 0"], japan)
+    counts = {paper: len(puzzles[paper] & puzzles[mover]) for paper in others}
+    counts[mover] = len(puzzles[mover] & set().union(*(puzzles[paper] for paper in others)))
+    listed = {run["paper_id"]: run["date_count"] for run in call("dates_to_check/list")}
+    assert listed and listed == {paper: count for paper, count in counts.items() if count > 0}
+    assert len(call("dates_to_check/on_run", paper_id=mover, number=1)) == counts[mover]
+
+    # No paper is in Japan now, but every puzzle that has gone out has been there.
+    sheet = call("runs/sheet", paper_id=mover, number=1)
+    slots = [{"date": day["date"], "difficulty": day["difficulty"]} for day in sheet["days"]]
+    national = call("papers/add", details={"name": "Nation", "regions": japan})
+    call("orders/place", paper_id=national, request={"kind_id": sheet["kind_id"], "slots": slots})
+    proposal = call("proposals/propose", paper_id=national, number=1, passed_over=[])
+    assert proposal["reuses"] == [] and all(pick["puzzle"] for pick in proposal["plan"]["picks"])
 
 
 settings = {"ADMIN_EMAIL": ADMIN["email"], "ADMIN_PASSWORD": ADMIN["password"]}
@@ -92,7 +125,7 @@ try:
     assert all(level["shortfall"] == 0 for level in call("stock/outlook")[0]["levels"])
     with ThreadPoolExecutor(4) as threads:
         list(threads.map(confirm, all_papers))
-    check(all_papers)
+    check_after_leaving(all_papers, check(all_papers))
 finally:
     server.terminate()
     server.wait()
