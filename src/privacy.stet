@@ -11,7 +11,8 @@ import ./roles { Role }
 import ./runs
 import ./state { State }
 
-// The two may have different catalogs, and any other paper may have different runs and puzzles.
+// The two may have different catalogs and records of dropped regions, and any other paper may have
+// different runs and puzzles.
 spec fn look_alike(one: State, other: State, client: User) -> Bool {
   has_same_rows = every paper_id: Text {
     if one.employers.row(client.id) == paper_id { agree_on(one, other, paper_id) }
