@@ -16,17 +16,17 @@ pub spec fn hold_for(db: State, plan: Plan, today: Date) -> Bool {
 }
 
 // It has each of a live run's dates that's still to come and has no puzzle, in order.
-spec fn covers_open_dates(db: State, plan: Plan, today: Date) -> Bool {
+pub spec fn covers_open_dates(db: State, plan: Plan, today: Date) -> Bool {
   are_open_slots(db, plan.paper_id, plan.run_number, today, plan.picks.map(pick => pick.slot))
 }
 
-spec fn picks_only_eligible(db: State, plan: Plan) -> Bool {
+pub spec fn picks_only_eligible(db: State, plan: Plan) -> Bool {
   every i in 0..plan.picks.size {
     if plan.picks[i].puzzle is some(number) { is_available(db, plan, i, number) }
   }
 }
 
-spec fn fills_all_it_can(db: State, plan: Plan) -> Bool {
+pub spec fn fills_all_it_can(db: State, plan: Plan) -> Bool {
   every i in 0..plan.picks.size {
     if plan.picks[i].puzzle is none {
       every other: Int { not is_available(db, plan, i, other) }
@@ -34,7 +34,7 @@ spec fn fills_all_it_can(db: State, plan: Plan) -> Bool {
   }
 }
 
-spec fn reuses_before_fresh(db: State, plan: Plan) -> Bool {
+pub spec fn reuses_before_fresh(db: State, plan: Plan) -> Bool {
   every i in 0..plan.picks.size {
     if plan.picks[i].puzzle is some(number) and is_fresh(db, number) {
       every other: Int {

@@ -56,7 +56,14 @@ fn Plan.new(db: State, pass: Pass, run_number: Int, passed_over: [Int], today: D
     slots.map(slot => slot.difficulty),
   )
   picks = List.filled_by(slots.size, i => Pick { slot: slots[i], puzzle: chosen[i]?.number })
-  Plan { paper_id: pass.paper_id(), run_number, passed_over, picks }
+  plan = Plan { paper_id: pass.paper_id(), run_number, passed_over, picks }
+
+  // These are quicker to prove one at a time.
+  prove proposal_rules.covers_open_dates(db, plan, today)
+  prove proposal_rules.picks_only_eligible(db, plan)
+  prove proposal_rules.fills_all_it_can(db, plan)
+  prove proposal_rules.reuses_before_fresh(db, plan)
+  plan
 }
 
 export query propose(
