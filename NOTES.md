@@ -9,16 +9,19 @@ There are none.
 Who may see and do what:
 
 - A visitor can only sign in or reset a password. Accounts come by invitation.
-- A client works for one paper. They order runs for it, cancel one that's still waiting, and see its
-  runs and their confirmed puzzle numbers.
-- A client never sees another paper's orders, nor the other papers, the catalog or a proposal.
+- A client works for one paper. They order runs for it, cancel one that's still waiting, drop
+  dates of one that's confirmed, and see its runs, their confirmed puzzle numbers and its notices.
+- A client never sees another paper's orders or notices, nor the other papers, the catalog or a
+  proposal.
 - An editor keeps the kinds, the catalog, the regions and the papers, and says which paper each
   client works for. They see every run, and may order one on a paper's behalf.
-- Only an editor confirms or declines a run.
+- Only an editor confirms or declines a run, or replaces a puzzle.
 - An admin is an editor who also gives out roles.
 
 Puzzles:
 
+- A puzzle that's replaced or dropped is withdrawn, and still counts as having gone to its paper,
+  for good. The rules below count it, even when replacements and confirmations come together.
 - No puzzle goes to the same paper twice.
 - No puzzle goes to two papers that share a region, even when two runs are confirmed together, or a
   paper's regions are edited later.
@@ -26,8 +29,12 @@ Puzzles:
   even when a confirmation and a change of regions come together.
 - When a puzzle goes out, the regions that a paper is moving into count as its own.
 - No puzzle is proposed, or goes to a paper, while it's retired.
-- A date gets at most one puzzle, of the kind and the difficulty that were ordered for it.
-- A puzzle that has gone to a paper is never taken back, relabeled or deleted.
+- A date has at most one puzzle, of the kind and the difficulty that were ordered for it.
+- A puzzle that has gone to a paper is never relabeled or deleted.
+- A puzzle on today's date, or an earlier one, never changes.
+- An editor never replaces or drops a date without leaving the paper a notice, which stays until
+  it's ticked off.
+- A dropped date stays dropped, and has no puzzle.
 - A fresh puzzle is only proposed when every eligible one that has gone elsewhere is taken or passed
   over.
 - A date with no eligible puzzle stays unfilled, and both the editor and the client can see that.
@@ -41,7 +48,7 @@ Puzzles:
 - A puzzle's number is from 1 to 9,999,999, and is unique across all kinds. It's easy, medium or hard.
 - A batch of up to 1,000 puzzles is added whole or not at all. It's refused if a comma could be a
   thousands separator, as in 4,200 or 101,102.
-- A retired puzzle stays on the dates that already have it, and can be put back in use.
+- A retired puzzle stays on its dates until it's replaced, and can be put back in use.
 - Two kinds can't have the same name. A kind can be renamed, but not deleted.
 - The regions are Japan's 47 prefectures, and any abroad that an editor adds. One can't be removed
   while a paper lists it, or while a puzzle counts as having gone there.
@@ -60,7 +67,8 @@ Puzzles:
 - A run is for one kind, and has each date once. It lasts a year at most, and ends within two years.
 - An unsent order, or an unsaved paper, stays on the device for that account, through a sign-out.
 - Dates go by Tokyo's calendar. Today can be ordered, and a date that has passed can't.
-- A paper can't order a kind and difficulty for a date that a waiting or confirmed run has it on.
+- A paper can't order a kind and difficulty for a date that a waiting or confirmed run has it on,
+  unless that run has dropped the date.
 - Only a waiting run can be canceled, or declined. A decline needs a reason, which the paper sees.
 - While 500 of the runs that a paper ordered in the past year stand canceled, only an editor can
   order for it.
@@ -77,10 +85,44 @@ Puzzles:
 - A confirmed date is in "Dates to check" if it's today or later, and its puzzle is retired or has
   also gone, on any date, to another paper with the same readers. For this, a paper's readers are in
   the regions that it lists, is moving into, or dropped while it had that puzzle.
+- A withdrawn puzzle stops being a reason for other papers' dates to check if its paper knew in
+  time: a client dropped the date, or its notice was ticked off before that date came. A client's
+  drop counts for every puzzle that the run has had on that date.
 - That list has a line for each run, nearest date first, and is hidden when it's empty. The run
-  marks each such date with every reason. Its puzzle stays, and the editor calls the paper.
+  marks each such date with every reason. Its puzzle stays until it's replaced or dropped.
 - The stock is judged as it would be once every open run was confirmed, nearest date first. A
   difficulty is short if a date would go unfilled, and low if fewer fresh puzzles than the kind's
   reserve would be left.
 - Of runs that are due on the same date, the desk and the forecast take the paper that was added
   first, and then its earlier run.
+
+Changing a confirmed run:
+
+- Only its dates after today can be replaced or dropped, and only one with a puzzle can be replaced.
+- A replacement is proposed, passed over and confirmed by the rules above. A date that has none is
+  marked first, and then becomes unfilled. A picked date that can no longer be replaced is left out
+  of the proposal, so one that still has it is refused.
+- A retired puzzle's page replaces it on all its dates after today, in every paper, with one
+  confirmation. They're filled nearest first, with ties as in the queue, and each counts those
+  before it as confirmed. A puzzle that's passed over there is passed over for all of them.
+- A drop is asked about first, and if any of its dates can't be dropped, none is. "All from" a date
+  leaves out those that are already dropped, and is refused if it takes in today or an earlier date.
+- A dropped date stays on its run and the schedule, marked "Dropped". It isn't unfilled, and isn't
+  in the queue, the forecast or "Dates to check".
+- A reload or Back keeps the dates that are picked, but opening the run afresh doesn't.
+- A puzzle's page marks the date that it was withdrawn from.
+
+Notices:
+
+- Each date that an editor replaces or drops leaves one. It gives the kind, the date, any old
+  number, and the new number, "Unfilled" or "Dropped", and no reason. A client's own drop leaves
+  none, and neither does later filling.
+- Open notices head the client's front page, earliest date first and then oldest, even once their
+  dates have passed. "Got it" ticks off just those on the screen, for the whole paper. If another
+  has appeared while the screen was open, the first press only points that out.
+- "Changes not yet seen" has a line for each paper with open notices, earliest date first and then
+  the paper that was added first. It's hidden when it's empty. An editor can tick them off too.
+- Each of the paper's clients gets one mail for each such confirmation or drop, with their own
+  paper's changes. That includes one who is only invited so far, but not one who is disabled, or has
+  left the paper by the time it's sent. A mail that can't be sent is tried again for three days,
+  and holds nothing up.
