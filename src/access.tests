@@ -58,6 +58,11 @@ test "a client can't tell that another paper's run has been declined" with scena
   check_is_hidden((editor, post) => editor.post_call(Server.orders.decline(post.id, 2, "Unpaid")))
 }
 
+test "a client can't tell that another paper has dropped a date" with scenarios {
+  set_time_limit(5m)
+  check_is_hidden((_, post) => post.client.post_call(post.dropping(1, [8])))
+}
+
 // `decide` is given the editor and the Post, whose first run is unfilled and whose second is
 // waiting. Either would take the puzzle that the North has had, which is also next in line for the
 // Bay.
@@ -101,7 +106,7 @@ const only_for_admins = """
 const only_for_editors = """
   /_calls/* except /_calls/account/join /_calls/account/sign_in /_calls/account/change_password
   /_calls/reset/* /_calls/session /_calls/sign_out /_calls/account/profile /_calls/kinds/list
-  /_calls/orders/blank /_calls/orders/place /_calls/orders/cancel
+  /_calls/orders/blank /_calls/orders/place /_calls/orders/cancel /_calls/drops/drop
   /_calls/runs/list /_calls/runs/sheet /_calls/runs/schedule
   """
 
@@ -121,6 +126,8 @@ fn set_up_paper(name: Str) -> Customer {
     (invited("clerk-{name}", :editor), invited("left-{name}", :editor))
   (mover, mover_id) = invited("moved-{name}", paper_id: paper.id)
   add_puzzles(admin, if name == access_test.names[0] { "1-3" } else { "4-6" }, kind_id, :easy)
+  _ = paper.supply(admin, kind_id, daily(10, [:easy, :easy, :easy]))
+  paper.client.send(paper.dropping(3, [12]))
   Customer {
     people: [paper.client],
     staff: [copy admin, copy clerk],  // They may see every paper's data.

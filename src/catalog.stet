@@ -91,17 +91,18 @@ pub data Printing {
   regions: List<Text>,  // with those that the paper dropped while it had the puzzle
   run_number: Int,
   date: Date,
+  is_withdrawn: Bool,
 }
 
 // Each paper that a puzzle has gone to, earliest date first.
 export query printings(editor: Staff, db: State, number: Int) -> List<Printing> {
   found = holders_of(db, number).map(paper_id => {
-    Placement { run_number, date } = access.editor_pass(db, editor, paper_id).placement(db, number)
+    Placement { run_number, date, is_withdrawn } = access.editor_pass(db, editor, paper_id).placement(db, number)
       else panic("a placement is saved under its own paper")
     paper = papers.find(db, paper_id)
     left = readership.left_by(db, (number, paper_id))
     regions = paper.regions + left.filter(region => not paper.regions.has(region))
-    Printing { paper_id, paper: paper.name, regions, run_number, date }
+    Printing { paper_id, paper: paper.name, regions, run_number, date, is_withdrawn }
   })
 
   found.sorted_by(printing => printing.date)

@@ -5,6 +5,7 @@ import server/scenarios { TestClient }
 import ../share/ordering { Difficulty, Slot }
 import ./account { signed_in }
 import ./catalog { add_puzzles }
+import ./drops
 import ./kinds { add_kind }
 import ./orders { Request }
 import ./papers { add_paper }
@@ -87,4 +88,9 @@ pub fn Newsroom.supply(self, editor: TestClient, kind_id: Str, slots: List<Slot>
   number = @order(kind_id, slots)
   editor.send(@confirming(editor, number))
   @numbers(number)
+}
+
+// The call that would drop these days of March from a run.
+pub fn Newsroom.dropping(self, number: Int, days: [Int]) -> ExportCall<()> {
+  Server.drops.drop(@id, number, days.map(march))
 }

@@ -1,7 +1,9 @@
-// The one place where a puzzle is given to a paper. Its caller has to prove that each pick is
+// The one place where a puzzle is given to a paper, or withdrawn. Its caller has to prove that each pick is
 // eligible, so a run is never given up halfway. `State.rules` checks what's saved as well.
+import time { Date }
 import server/private_rows { Private }
 import ../share/ordering { Slot }
+import ./access { Pass }
 import ./eligibility { is_in_stock, is_new_to_readers }
 import ./proposal_rules { is_placed, saved_run }
 import ./readership
@@ -35,6 +37,7 @@ pub fn place_all(edit db: State, paper_id: Text, run_number: Int, picks: [Pick])
     and every pick in picks {
       if pick.puzzle is some(number) {
         run.order.slots.has(pick.slot)
+          and not run.dropped.has(pick.slot.date)
           and is_in_stock(db, number, run.order.kind_id, pick.slot.difficulty)
       }
     }
@@ -83,4 +86,12 @@ pub fn place_all(edit db: State, paper_id: Text, run_number: Int, picks: [Pick])
     prove db.placements.row((number, paper_id)) is none
     db.placements.insert((number, paper_id), Private(paper_id, placement))
   }
+}
+
+// Takes any puzzle off the date, and returns its number.
+pub fn withdraw(edit db: State, pass: Pass, run_number: Int, date: Date) -> Int? {
+  number = try pass.puzzle_on(db, run_number, date)
+  withdrawn = Placement { run_number, date, is_withdrawn: true }
+  db.placements.put((number, pass.paper_id()), Private(pass.paper_id(), withdrawn))
+  number
 }

@@ -15,7 +15,8 @@ pub spec fn hold_for(db: State, plan: Plan, today: Date) -> Bool {
     and reuses_before_fresh(db, plan)
 }
 
-// It has each of a live run's dates that's still to come and has no puzzle, in order.
+// It has each of a live run's dates that's still to come, isn't dropped and has no puzzle, in
+// order.
 pub spec fn covers_open_dates(db: State, plan: Plan, today: Date) -> Bool {
   are_open_slots(db, plan.paper_id, plan.run_number, today, plan.picks.map(pick => pick.slot))
 }
@@ -127,11 +128,13 @@ spec fn is_open(db: State, paper_id: Text, run_number: Int, today: Date, slot: S
     and run.status is :waiting | :confirmed
     and run.order.slots.has(slot)
     and slot.date >= today
+    and not run.dropped.has(slot.date)
     and every number: Int { not is_placed(db, number, paper_id, run_number, slot.date) }
 }
 
+// Whether the puzzle is on the date now, and so hasn't been withdrawn.
 pub spec fn is_placed(db: State, number: Int, paper_id: Text, run_number: Int, date: Date) -> Bool {
-  inside(db.placements.row((number, paper_id))) == Placement { run_number, date }
+  inside(db.placements.row((number, paper_id))) == Placement { run_number, date, is_withdrawn: false }
 }
 
 pub spec fn saved_run(db: State, paper_id: Text, run_number: Int) -> Run? {

@@ -26,7 +26,7 @@ pub data Reuse { puzzle: Int, paper_names: List<Text> }
 // could have had a puzzle that was passed over.
 pub data Proposal { plan: Plan, reuses: List<Reuse>, passed_over_at: List<Difficulty> }
 
-// The dates that still need a puzzle, which leaves out those that have passed.
+// The dates that still need a puzzle, which leaves out those that have passed or been dropped.
 pub fn open_slots(db: State, pass: Pass, number: Int, today: Date) -> List<Slot> {
   claim if succeeds {
     proposal_rules.are_open_slots(db, pass.paper_id(), number, today, result)
@@ -35,7 +35,7 @@ pub fn open_slots(db: State, pass: Pass, number: Int, today: Date) -> List<Slot>
   run = pass.run(db, number)
   if not run.status.is_live() { return [] }
   run.order.slots.filter(
-    slot => slot.date >= today and pass.puzzle_on(db, number, slot.date) is none
+    slot => slot.date >= today and not run.dropped.has(slot.date) and pass.puzzle_on(db, number, slot.date) is none
   )
 }
 

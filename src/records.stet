@@ -42,8 +42,15 @@ pub type Slots = List<Slot>
 // What a paper asked for, which never changes.
 pub data Order { kind_id: Text, slots: Slots, note: Note, placed_by: Text, placed_at: Moment }
 
-// `reason` is why the editor declined it.
-pub data Run { order: Order, status: RunStatus = :waiting, reason: Note = "" }
+// `reason` is why the editor declined it, and `dropped` has the dates that were called off after it
+// was confirmed.
+pub data Run {
+  order: Order,
+  status: RunStatus = :waiting,
+  reason: Note = "",
+  dropped: List<Date> = [],
+}
 
-// Says which of a paper's dates a puzzle was confirmed for.
-pub data Placement { run_number: Int, date: Date }
+// Says which of a paper's dates a puzzle was confirmed for. One that's withdrawn has left that
+// date, but the paper has seen it, so it still counts as having gone there.
+pub data Placement { run_number: Int, date: Date, is_withdrawn: Bool = false }

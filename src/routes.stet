@@ -6,6 +6,7 @@ import ./account_mail
 import ./catalog
 import ./dates_to_check
 import ./desk
+import ./drops
 import ./kinds
 import ./orders
 import ./papers
@@ -30,6 +31,7 @@ pub fn add(edit router: backend.Router) {
   catalog.add_routes(edit router)
   dates_to_check.add_routes(edit router)
   desk.add_routes(edit router)
+  drops.add_routes(edit router)
   kinds.add_routes(edit router)
   orders.add_routes(edit router)
   papers.add_routes(edit router)

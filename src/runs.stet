@@ -11,7 +11,7 @@ import ./proposal_rules { is_placed, saved_run }
 import ./records { Run, RunStatus }
 import ./state { State }
 
-pub data Day { key date: Date, difficulty: Difficulty, puzzle: Int? }
+pub data Day { key date: Date, difficulty: Difficulty, puzzle: Int?, is_dropped: Bool }
 
 pub data RunSummary {
   paper_id: Text,
@@ -46,6 +46,7 @@ pub fn FilledRun.new(db: State, pass: Pass, number: Int, run: Run) -> FilledRun 
     date: slot.date,
     difficulty: slot.difficulty,
     puzzle: pass.puzzle_on(db, number, slot.date),
+    is_dropped: run.dropped.has(slot.date),
   })
 
   FilledRun { paper_id: pass.paper_id(), number, run, days }
@@ -67,7 +68,7 @@ pub fn RunSummary.new(db: State, filled: FilledRun) -> RunSummary {
     last: days[days.size - 1].date,
     date_count: days.size,
     unfilled_count: if run.status is :confirmed {
-      days.count(day => day.puzzle is none)
+      days.count(day => day.puzzle is none and not day.is_dropped)
     } else {
       0
     },

@@ -5,7 +5,7 @@ import server/members
 import server/private_rows { Private }
 import server/saved_state
 import server/store
-import ../share/ordering { Slot }
+import ../share/ordering { Slot, tokyo_date }
 import ./readership { circulates_in }
 import ./records { Kind, Paper, Placement, Puzzle, Run }
 import ./roles { Role }
@@ -25,9 +25,10 @@ pub data PlacementIndexes { paper: store.Index<Text>, slot: store.Index<(Text, I
 
 pub PlacementIndexes is store.Indexes<PlacementKey, Private<Placement>> {
   fn add_keys(edit self, key: PlacementKey, stored: Private<Placement>) {
-    Placement { run_number, date } = stored.read_for_index(@slot)
+    Placement { run_number, date, is_withdrawn } = stored.read_for_index(@slot)
     @paper.add(key.1)
-    @slot.add_unique((key.1, run_number, date))  // A date gets at most one puzzle.
+    if is_withdrawn { return }
+    @slot.add_unique((key.1, run_number, date))  // A date has at most one puzzle.
   }
 }
 
@@ -83,6 +84,8 @@ pub State is saved_state.Stored {
     } = after
 
     is_editor = tx.role >= Role.editor.rank()
+    own_paper = before.employers.get(tx.user_id)
+    today = tokyo_date(tx.now)
 
     only_own_name = names.all_changes(before.names, (user_id, _, _) => user_id == tx.user_id)
     tx.guard_rule("only an editor sets someone else's name", is_editor or only_own_name)
@@ -92,35 +95,81 @@ pub State is saved_state.Stored {
       and puzzles.all_changes(before.puzzles, (_, _, _) => false)
       and regions_abroad.all_changes(before.regions_abroad, (_, _, _) => false)
       and papers.all_changes(before.papers, (_, _, _) => false)
-      and placements.all_changes(before.placements, (_, _, _) => false)
+      and placements.all_changes(before.placements, (_, old_row, _) => old_row is not none)
       and regions_left.all_changes(before.regions_left, (_, _, _) => false)
     kept_desk =
       tx.keeps_rule("only an editor keeps the desk's records", is_editor or is_desk_untouched)
     proved require kept_desk
 
-    only_own_orders = runs.all_changes(before.runs, (key, _, stored) => {
-      before.employers.get(tx.user_id) == key.0
-        and opened(stored)?.status is some(:waiting | :canceled)
+    only_own_orders = runs.all_changes(before.runs, (key, old_row, new_row) => {
+      own_paper == key.0
+        and (opened(new_row)?.status is some(:waiting | :canceled)
+          or opened(old_row)?.status is some(:confirmed))
     })
 
     kept_orders = tx.keeps_rule(
-      "a client only orders and cancels for their own paper",
+      "a client only orders, cancels and drops for their own paper",
       is_editor or only_own_orders,
     )
     proved require kept_orders
 
     is_decided_once = runs.all_changes(before.runs, (_, old_row, new_row) => {
       old_run = opened(old_row) else return true
-      old_run.status is :waiting and opened(new_row)?.order == old_run.order
+      run = opened(new_row) else return false
+      if old_run.status is :waiting { return run.order == old_run.order }
+      old_run.status is :confirmed and run == Run { ..old_run, dropped: run.dropped }
     })
 
     kept_decisions = tx.keeps_rule("a run is decided once, as it was ordered", is_decided_once)
     proved require kept_decisions
 
-    is_history_fixed = placements.all_old_rows(before.placements, _ => false)
-    kept_history =
-      tx.keeps_rule("a confirmed puzzle is never taken back or moved", is_history_fixed)
+    are_drops_final = runs.all_changes(before.runs, (_, old_row, new_row) => {
+      dropped = dropped_from(new_row)
+      dropped_from(old_row).all(date => dropped.has(date))
+    })
+
+    kept_dropped = tx.keeps_rule("a dropped date stays dropped", are_drops_final)
+    proved require kept_dropped
+
+    are_drops_clean = runs.all_changes(before.runs, (key, old_row, new_row) => {
+      newly_dropped(old_row, new_row).all(date => {
+        date > today and placements.find(it => it.slot, (key.0, key.1, date)) is none
+      })
+    })
+
+    kept_clean = tx.keeps_rule("a date is dropped in advance, with its puzzle", are_drops_clean)
+    proved require kept_clean
+
+    is_history_fixed = placements.all_changes(before.placements, (_, old_row, new_row) => {
+      if old_row is none { return true }
+      placement = opened(old_row) else return false
+      opened(new_row) == Placement { ..placement, is_withdrawn: true }
+    })
+
+    kept_history = tx.keeps_rule(
+      "a confirmed puzzle can be withdrawn, but not forgotten or moved",
+      is_history_fixed,
+    )
     proved require kept_history
+
+    is_press_respected = placements.all_old_rows(before.placements, row => {
+      opened(some(row)) is some(placement) and placement.date > today
+    })
+
+    kept_press = tx.keeps_rule("a puzzle that has gone to press never changes", is_press_respected)
+    proved require kept_press
+
+    only_own_drops = placements.all_changes(before.placements, (key, _, new_row) => {
+      own_paper == key.1
+        and opened(new_row) is some(placement)
+        and dropped_from(runs.get((key.1, placement.run_number))).has(placement.date)
+    })
+
+    kept_own_drops = tx.keeps_rule(
+      "a client only withdraws a puzzle by dropping their own date",
+      is_editor or only_own_drops,
+    )
+    proved require kept_own_drops
 
     are_labels_fixed = puzzles.all_changes(before.puzzles, (number, old_row, new_row) => {
       placements.count_under(number) == 0
@@ -171,21 +220,20 @@ pub State is saved_state.Stored {
     )
     proved require kept_only_drops
 
-    were_ordered = placements.all_changes(before.placements, (key, _, _) => after.was_ordered(key))
+    were_ordered = all_new_placements(before, after, key => after.was_ordered(key))
     kept_ordered =
       tx.keeps_rule("a date gets the kind and difficulty that were ordered", were_ordered)
     proved require kept_ordered
 
     // The next two aren't invariants, since a puzzle stays where it is when it's retired, or when a
     // paper begins moving into a region.
-    none_is_retired = placements.all_changes(before.placements, (key, _, _) => {
-      puzzles.get(key.0)?.is_retired != true
-    })
+    none_is_retired =
+      all_new_placements(before, after, key => { puzzles.get(key.0)?.is_retired != true })
 
     kept_retired = tx.keeps_rule("a retired puzzle goes to no more papers", none_is_retired)
     proved require kept_retired
 
-    are_moves_heeded = placements.all_changes(before.placements, (key, _, _) => {
+    are_moves_heeded = all_new_placements(before, after, key => {
       // A region that they already share is left to `invariants`.
       readership.will_be_kept_apart(after, key) or not readership.is_kept_apart(after, key)
     })
@@ -200,17 +248,14 @@ pub State is saved_state.Stored {
   // These hold of all the rows, so a new release also tests them on the data that it starts with.
   // The main rule takes two, since either a new placement or a paper's new region could break it.
   fn invariants(before: State, after: State, edit checks: saved_state.Checks) {
-    State { papers, placements, .. } = after
-
-    is_placed_apart = placements.all_changes(before.placements, (key, _, _) => {
-      readership.is_kept_apart(after, key)
-    })
+    is_placed_apart =
+      all_new_placements(before, after, key => { readership.is_kept_apart(after, key) })
 
     kept_placed =
       checks.keeps_rule("no puzzle goes to two papers that share a region", is_placed_apart)
     proved require kept_placed
 
-    stays_apart = papers.all_changes(before.papers, (paper_id, _, _) => {
+    stays_apart = after.papers.all_changes(before.papers, (paper_id, _, _) => {
       readership.first_clash(after, paper_id) is none
     })
 
@@ -227,7 +272,15 @@ pub State is saved_state.Stored {
   }
 }
 
-// Whether a confirmed run asked for this puzzle's kind and difficulty on its date.
+// Tests each puzzle that goes out in a change, and not those that it withdraws.
+fn all_new_placements(before: State, after: State, rule: fn(PlacementKey) -> Bool) -> Bool {
+  after.placements.all_changes(
+    before.placements,
+    (key, old_row, _) => old_row is not none or rule(key),
+  )
+}
+
+// Whether a confirmed run asked for this puzzle's kind and difficulty on its date, and still does.
 pub fn State.was_ordered(self, key: PlacementKey) -> Bool {
   puzzle = @puzzles.get(key.0) else return false
   placement = opened(@placements.get(key)) else return false
@@ -235,6 +288,14 @@ pub fn State.was_ordered(self, key: PlacementKey) -> Bool {
   run.status is :confirmed
     and run.order.kind_id == puzzle.kind_id
     and run.order.slots.has(Slot { date: placement.date, difficulty: puzzle.difficulty })
+    and not run.dropped.has(placement.date)
+}
+
+fn dropped_from(stored: Private<Run>?) -> List<Date> { opened(stored)?.dropped else [] }
+
+fn newly_dropped(old_row: Private<Run>?, new_row: Private<Run>?) -> List<Date> {
+  earlier = dropped_from(old_row)
+  dropped_from(new_row).filter(date => not earlier.has(date))
 }
 
 fn has_saved_drops(before: State, after: State, paper_id: Text) -> Bool {

@@ -41,14 +41,34 @@ fn place(edit db: State, number: Int, paper_id: Str, date: Date = monday, run_nu
   db.placements.put((number, paper_id), Private(paper_id, Placement { run_number, date }))
 }
 
+fn withdraw(edit db: State, number: Int, paper_id: Str) {
+  withdrawn = Placement { run_number: 1, date: monday, is_withdrawn: true }
+  db.placements.put((number, paper_id), Private(paper_id, withdrawn))
+}
+
+fn set_dropped(edit db: State, paper_id: Str, dropped: List<Date>) {
+  run = opened(db.runs.get((paper_id, 1))) else panic("each paper has that run")
+  db.runs.put((paper_id, 1), Private(paper_id, Run { ..run, dropped }))
+}
+
+fn drop_monday(edit db: State) {
+  set_dropped(edit db, "post", [monday])
+  withdraw(edit db, 1, "post")
+}
+
 fn drop_chiba(edit db: State) {
   set_regions(edit db, "post", ["Tokyo"])
   db.regions_left.put((1, "post"), ["Chiba"])
 }
 
 // Returns the name of the rule that Ann would break by making this edit, or "" if there's none.
-fn broken_by(role: Role, before: State = sample_state(), make_edit: fn(edit State)) -> Text {
-  var after = copy before, tx = saved_state.fake_tx("ann", Moment.epoch(), role.rank())
+fn broken_by(
+  role: Role,
+  before: State = sample_state(),
+  now: Moment = Moment.epoch(),
+  make_edit: fn(edit State),
+) -> Text {
+  var after = copy before, tx = saved_state.fake_tx("ann", now, role.rank())
   make_edit(edit after)
   saved_state.run_rules(before, after, edit tx)
   if tx.broken_rule is some(rule) { "{rule.text()}" } else { "" }
@@ -88,9 +108,49 @@ test "a run is decided once, as it was ordered" {
   expect broken_by(:editor, db => db.runs.remove(("post", 2))).contains("decided once")
 }
 
-test "a confirmed puzzle can't be taken back, or sent to the same paper for another date" {
-  expect broken_by(:editor, db => db.placements.remove((1, "post"))).contains("taken back")
-  expect broken_by(:editor, db => place(edit db, 1, "post", tuesday)).contains("taken back")
+test "a confirmed puzzle can't be forgotten, or sent to the same paper for another date" {
+  expect broken_by(:editor, db => db.placements.remove((1, "post"))).contains("forgotten or moved")
+  expect broken_by(:editor, db => place(edit db, 1, "post", tuesday)).contains("forgotten or moved")
+}
+
+test "a withdrawn puzzle still counts as having gone to its paper" {
+  var before = sample_state()
+  withdraw(edit before, 1, "post")
+  expect broken_by(:editor, before: before, db => place(edit db, 2, "post")) == ""
+  expect broken_by(:editor, before: before, db => place(edit db, 1, "post")).contains("forgotten")
+  expect broken_by(:editor, before: before, db => place(edit db, 1, "bay"))
+    .contains("share a region")
+  expect broken_by(:editor, before: before, db => db.puzzles.remove(1)).contains("relabeled")
+}
+
+test "a client only withdraws a puzzle by dropping their own date" {
+  expect broken_by(:client, db => drop_monday(edit db)) == ""
+  expect broken_by(:client, db => withdraw(edit db, 1, "post")).contains("by dropping")
+  expect broken_by(:client, db => set_dropped(edit db, "bay", [monday])).contains("own paper")
+}
+
+test "a dropped date stays dropped, and has no puzzle" {
+  expect broken_by(:client, db => set_dropped(edit db, "post", [monday]))
+    .contains("with its puzzle")
+
+  var before = sample_state()
+  drop_monday(edit before)
+  expect broken_by(:client, before: before, db => set_dropped(edit db, "post", [tuesday]))
+    .contains("stays dropped")
+  expect broken_by(:editor, before: before, db => place(edit db, 2, "post"))
+    .contains("were ordered")
+}
+
+// When Monday begins in Tokyo.
+fn midnight() -> Moment {
+  time.parse("2027-03-07T15:00:00Z") else panic("that's a time")
+}
+
+test "nothing on a date changes once it has come in Tokyo" {
+  expect broken_by(:client, now: midnight() - 1s, db => drop_monday(edit db)) == ""
+  now = each(midnight(), midnight() + 24h)
+  expect broken_by(:client, now: now, db => drop_monday(edit db)).contains("in advance")
+  expect broken_by(:editor, now: now, db => withdraw(edit db, 1, "post")).contains("gone to press")
 }
 
 test "a confirmed puzzle can be retired, but not relabeled or deleted" {

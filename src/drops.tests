@@ -1,0 +1,57 @@
+import server/scenarios { wait }
+import ./main { play }
+import ./office { StockedOffice, daily, stocked_office }
+import ./stock
+import ./runs
+import ./desk
+import ./catalog
+import ./dates_to_check
+
+test "a dropped date leaves the queue and the forecast, and its puzzle is used up" with scenarios {
+  play(() => {
+    StockedOffice { editor, sudoku, post, news, times } = stocked_office()
+    expect post.supply(editor, sudoku, daily(15, [:easy, :easy, :hard])) == [1, 2, none]
+    expect editor.send(Server.stock.outlook())[0].levels[2].shortfall == 1
+    expect news.client.send(post.dropping(1, [16])) fails e and e.kind is :not_found
+
+    post.client.send(post.dropping(1, [17, 16, 17]))
+    sheet = post.client.send(Server.runs.sheet(post.id, 1))
+    expect sheet.days.map(day => (day.puzzle, day.is_dropped))
+      == [(1, false), (none, true), (none, true)]
+    expect sheet.summary.unfilled_count == 0 and editor.send(Server.desk.queue()).is_empty()
+    levels = copy editor.send(Server.stock.outlook())[0].levels
+    expect (levels[0].fresh, levels[0].reusable, levels[2].shortfall) == (3, 2, 0)
+
+    expect post.order(sudoku, daily(15, [:easy])) fails e and e.message.starts_with("Run 1 already")
+    expect post.supply(editor, sudoku, daily(16, [:easy])) == [3]
+    expect news.supply(editor, sudoku, daily(16, [:easy])) == [4]
+    editor.send(Server.catalog.set_retired(2, true))
+    expect editor.send(Server.dates_to_check.list()).is_empty()
+    editor.send(Server.catalog.set_retired(2, false))
+    expect times.supply(editor, sudoku, daily(16, [:easy, :easy])) == [1, 2]
+  })
+}
+
+test "if any date can't be dropped, none is" with scenarios {
+  play(() => {
+    StockedOffice { editor, sudoku, post, .. } = stocked_office()
+    _ = post.supply(editor, sudoku, daily(1, [:easy, :easy, :easy, :easy, :easy]))
+    post.client.send(post.dropping(1, [5]))
+    wait(6h)  // It's now March 2 in Tokyo, and still March 1 in UTC.
+    for (day, reason) in [
+      (1, "has gone to press"),
+      (2, "has gone to press"),
+      (5, "has already been dropped"),
+      (6, "isn't in this run"),
+    ] {
+      expect post.client.send(post.dropping(1, [3, day])) fails e
+        and e.message == "2027-03-0{day} {reason}, so nothing was dropped."
+    }
+
+    expect post.client.send(post.dropping(1, [])) fails e and e.kind is :invalid
+    expect post.client.send(post.dropping(post.order(sudoku, daily(9, [:easy])), [9])) fails e
+      and e.message == "Only a confirmed run can drop dates."
+    post.client.send(post.dropping(1, [4]))
+    expect post.numbers(1) == [1, 2, 3, none, none]
+  })
+}
