@@ -50,6 +50,7 @@ h2 { font-family: var(--font-heading); font-size: 1.35rem }
 .calendar .weekdays span { padding: 0.5rem }
 .calendar ol { margin: 0; padding: 1px; list-style: none }
 .calendar li {
+  position: relative;
   grid-column: var(--weekday);
   display: flex;
   flex-direction: column;
@@ -77,11 +78,14 @@ h2 { font-family: var(--font-heading); font-size: 1.35rem }
 .ticket.troubled { border-color: var(--warning); background: var(--warning-soft) }
 .ticket.troubled small { color: inherit; font-weight: 600; overflow-wrap: anywhere }
 .ticket.pending { border: 1px dashed var(--ink) }
+.ticket.dropped { --ink: var(--muted-foreground); background: var(--secondary); color: var(--muted-foreground) }
 .ticket.unfilled {
   border-color: var(--destructive);
   background: repeating-linear-gradient(135deg, var(--destructive-soft) 0 6px, transparent 6px 12px);
 }
 .ticket.unfilled strong { color: var(--destructive) }
+.pick { position: absolute; inset: 0.45rem 0.45rem auto auto; margin: 0 }
+.calendar li:has(.pick:checked) { background: var(--selected); box-shadow: 0 0 0 1px var(--ring); z-index: 1 }
 .usual-week { display: grid; grid-template-columns: repeat(auto-fit, minmax(6rem, 1fr)); gap: 0.75rem }
 .level { background-color: var(--tint); color: var(--ink); border-color: color-mix(in oklab, var(--ink) 45%, transparent); font-weight: 500 }
 .level.skipped { --tint: var(--background); --ink: var(--muted-foreground); border-style: dashed }
@@ -96,6 +100,7 @@ h2 { font-family: var(--font-heading); font-size: 1.35rem }
 
 @container (width < 42rem) {
   .calendar li { padding: 2px }
+  .pick { position: static; align-self: center; order: 1 }
   .calendar .level { font-size: 0.62rem }
   .calendar .weekdays span { padding-inline: 2px }
   .ticket { justify-items: center; gap: 2px; padding: 0.3rem 0; font-size: 0.62rem }

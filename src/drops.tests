@@ -1,8 +1,9 @@
+import test_tabs { css }
 import server/scenarios { wait }
 import ./main { play }
 import ./office { StockedOffice, daily, stocked_office }
 import ./stock
-import ./runs
+import ./runs { calendar_of, lines_of }
 import ./desk
 import ./catalog
 import ./dates_to_check
@@ -53,5 +54,67 @@ test "if any date can't be dropped, none is" with scenarios {
       and e.message == "Only a confirmed run can drop dates."
     post.client.send(post.dropping(1, [4]))
     expect post.numbers(1) == [1, 2, 3, none, none]
+  })
+}
+
+// ## Through the page
+
+test "a client drops all from a date, which stays on the run and the schedule"
+    with scenarios, test_tabs {
+  play(() => {
+    StockedOffice { editor, sudoku, post, .. } = stocked_office()
+    _ = post.supply(editor, sudoku, daily(15, [:easy, :easy, :hard, :hard]))
+    post.client.send(post.dropping(1, [18]))
+    tab = post.client.open_tab("/runs/{post.id}/1")
+    tab.click("Drop all from…")
+    tab.type("First date to drop", "2027-03-19")
+    tab.click("Continue")
+    expect tab.is_visible("This run has no dates left from then on.")
+    tab.type("First date to drop", "2027-03-16")
+    tab.click("Continue")
+    expect tab.is_visible("Mar 16, 2027 · Mar 17, 2027. This can't be undone.")
+    tab.click("Drop 2 dates")
+
+    dates: List<Text> = [
+      "Mar 15 Easy No. 1", "16 Easy Dropped", "17 Hard Dropped", "18 Hard Dropped",
+    ]
+    expect calendar_of(tab) == dates and not tab.has_text(css("main"), "no puzzle")
+    expect calendar_of(editor.open_tab("/runs/{post.id}/1")) == dates
+    expect tab.count(css(".pick")) == 1 and not tab.is_visible("End this run early")
+
+    tab.click("Schedule")
+    expect calendar_of(tab)[14..17]
+      == ["15 Sudoku Easy No. 1", "16 Sudoku Easy Dropped", "17 Sudoku Hard Dropped"]
+    expect lines_of(tab, ".tally") == ["Confirmed 1 Waiting 0 Unfilled 0"]
+    expect lines_of(editor.open_tab("/catalog/2"), ".printings li")
+      == ["Post Withdrawn Mar 16, 2027"]
+  })
+}
+
+test "a client picks dates after today, and is asked before they're dropped"
+    with scenarios, test_tabs {
+  play(() => {
+    StockedOffice { editor, sudoku, post, .. } = stocked_office()
+    _ = post.order(sudoku, daily(1, [:easy, :easy, :easy, :easy]))
+    tab = post.client.open_tab("/runs/{post.id}/1")
+    expect tab.count(css(".pick")) == 0 and not tab.is_visible("Drop")
+
+    editor.send(post.confirming(editor, 1))
+    tab.reload()
+    expect not tab.is_visible("Pick Mar 1, 2027") and tab.is_disabled("Drop")
+    for day in [4, 3, 2, 3] { tab.click("Pick Mar {day}, 2027") }
+    tab.click("Drop")
+    tab.click("Cancel")
+    expect post.numbers(1) == [1, 2, 3, 4] and tab.is_visible("2 dates picked")
+    tab.click("Drop")
+    tab.click("Drop 2 dates")
+    expect post.numbers(1) == [1, none, 3, none] and tab.is_disabled("Drop")
+
+    tab.click("Drop all from…")
+    tab.type("First date to drop", "2027-03-01")
+    tab.click("Continue")
+    tab.click("Drop 2 dates")
+    expect tab.is_visible("2027-03-01 has gone to press, so nothing was dropped.")
+    expect post.numbers(1) == [1, none, 3, none]
   })
 }

@@ -112,3 +112,19 @@ test "a puzzle that the editor has passed over isn't confirmed" with scenarios, 
     expect post.numbers(number) == [2, 4]
   })
 }
+
+test "the dates that are picked are kept until they're dropped" with scenarios, test_tabs {
+  interruption = each(Interruption.all)
+  play(() => {
+    Office { editor, sudoku, post, .. } = open_office()
+    add_puzzles(editor, "1-4", sudoku, :easy)
+    _ = post.supply(editor, sudoku, daily(8, [:easy, :easy, :easy, :easy]))
+    worker = Worker { tab: post.client.open_tab("/runs/{post.id}/1"), interruption }
+    worker.click("Pick Mar 8, 2027")
+    worker.click("Clear")
+    for day in [9, 10, 11, 10] { worker.click("Pick Mar {day}, 2027") }
+    worker.tab.click("Drop")
+    worker.tab.click("Drop 2 dates")
+    expect post.numbers(1) == [1, none, 3, none]
+  })
+}

@@ -60,6 +60,7 @@ view Travels(printings: List<Printing>) {
             <div>
               <a href="/runs/{printing.paper_id}/{printing.run_number}">{printing.paper}</a>
             </div>
+            if printing.is_withdrawn { <span class="badge">"Withdrawn "</span> }
             <span class="muted">{locale.date(printing.date)}</span>
           </li>
         }

@@ -10,7 +10,7 @@ import ../../src/proposals { Plan, Proposal }
 import ../../src/runs { Day, RunSheet }
 import ./calendar { Calendar }
 import ./puzzle_forms { NewPuzzlesDialog }
-import ./tickets { PuzzleNumber, Ticket }
+import ./tickets { DayTicket, PuzzleNumber, Ticket }
 
 pub view Review(sheet: RunSheet, today: Date, edit passed_over: List<Int>) {
   live run = sheet.summary
@@ -27,7 +27,7 @@ pub view Review(sheet: RunSheet, today: Date, edit passed_over: List<Int>) {
         @run.status is :waiting or proposal.plan.picks.any(pick => pick.puzzle is not none)
       <p class="muted">
         if can_confirm {
-          "A confirmed puzzle can't be taken back."
+          "A confirmed puzzle counts as having gone to this paper for good."
         } else {
           "These dates need new puzzles."
         }
@@ -117,7 +117,9 @@ view ReviewTicket(
 ) {
   live pick = proposal.plan.picks.first_where(it => it.slot.date == day.date)
 
-  if day.puzzle is some(number) {
+  if day.is_dropped {
+    <DayTicket day={day} status={:confirmed}/>
+  } else if day.puzzle is some(number) {
     <Ticket difficulty={day.difficulty} look={if to_check is none { :filled } else { :troubled }}>
       <a href="/catalog/{number}"><PuzzleNumber number={number}/></a>
       if to_check is some(reasons) {

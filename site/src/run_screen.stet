@@ -9,14 +9,17 @@ import ./badges { StatusBadge }
 import ./calendar { Calendar, date_span }
 import ./forms { FormButtons, FormDialog }
 import ./layout { Shell }
+import ./picking { PickBar, PickBox }
 import ./review { Review }
 import ./tickets { DayTicket }
 
-// The puzzles that the editor has passed over are in the address, so a reload or Back keeps them.
+// The dates that are picked, and the puzzles that the editor has passed over, are in the address, so
+// a reload or Back keeps them.
 view RunScreen(
   paper_id: Text,
   number: Int,
   edit passed_over: List<Int> = [],
+  edit picked: List<Date> = [],
 ) at "/runs/{paper_id}/{number}" in Shell {
   live sheet = await Server.runs.sheet(paper_id, number)
   live profile = await Server.account.profile()
@@ -40,7 +43,7 @@ view RunScreen(
   if @profile.is_editor and @run.status is :waiting | :confirmed {
     <Review sheet={@sheet} today={@profile.today} passed_over={edit @passed_over}/>
   } else {
-    <RunCalendar sheet={@sheet} today={@profile.today}/>
+    <RunCalendar sheet={@sheet} today={@profile.today} picked={edit @picked}/>
   }
 }
 
@@ -51,7 +54,7 @@ view Messages(sheet: RunSheet) {
   }
 }
 
-view RunCalendar(sheet: RunSheet, today: Date) {
+view RunCalendar(sheet: RunSheet, today: Date, edit picked: List<Date>) {
   live run = sheet.summary
 
   if @run.status is :waiting {
@@ -62,9 +65,11 @@ view RunCalendar(sheet: RunSheet, today: Date) {
       "{@run.unfilled_count.with_noun("date has", "dates have")} no puzzle. The editor can still fill a date until it has passed."
     </p>
   }
+  <PickBar sheet={sheet} today={today} picked={edit @picked}/>
   <Calendar label="Dates" first={@run.first} last={@run.last} today={today}>
     view day(date) {
       if sheet.days.first_where(it => it.date == date) is some(found) {
+        <PickBox run={@run} day={found} today={today} picked={edit @picked}/>
         <DayTicket day={found} status={@run.status}/>
       }
     }

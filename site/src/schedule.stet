@@ -52,7 +52,7 @@ pub view Schedule(paper: Employer, month: YearMonth, today: Date) {
 view Totals(scheduled: List<ScheduledDay>) {
   live filled = scheduled.count(it => it.day.puzzle is not none)
   live waiting = scheduled.count(it => it.status is :waiting)
-  live unfilled = scheduled.size - @filled - @waiting
+  live unfilled = scheduled.count(it => not it.day.is_dropped) - @filled - @waiting
 
   <dl class="tally">
     <div><dt>"Confirmed"</dt><dd>"{@filled}"</dd></div>

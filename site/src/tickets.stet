@@ -4,7 +4,7 @@ import ../../src/records { RunStatus }
 import ../../src/runs { Day }
 import ./badges { DifficultyMark }
 
-pub type Look = filled | troubled | pending | unfilled
+pub type Look = filled | troubled | pending | unfilled | dropped
 
 // `kind` is for a calendar that has several runs on it.
 pub view Ticket(difficulty: Difficulty, look: Look, kind: Str = "", children: view()) {
@@ -20,6 +20,8 @@ pub view DayTicket(day: Day, status: RunStatus, kind: Str = "") {
     <Ticket difficulty={day.difficulty} look={:filled} kind={kind}>
       <PuzzleNumber number={number}/>
     </Ticket>
+  } else if day.is_dropped {
+    <Ticket difficulty={day.difficulty} look={:dropped} kind={kind}><small>"Dropped"</small></Ticket>
   } else if status is :confirmed {
     <Ticket difficulty={day.difficulty} look={:unfilled} kind={kind}>
       <strong>"Unfilled"</strong>

@@ -1,0 +1,87 @@
+// Picking dates of a confirmed run, and what can be done with them.
+import calls
+import locale
+import time { Date }
+import widgets/dialog
+import widgets/toasts
+import ../../src/drops
+import ../../src/runs { Day, RunSheet, RunSummary }
+import ./calendar { date_span }
+import ./forms { Field, FormButtons, FormDialog }
+
+fn can_change(run: RunSummary, day: Day, today: Date) -> Bool {
+  run.status is :confirmed and day.date > today and not day.is_dropped
+}
+
+pub view PickBox(run: RunSummary, day: Day, today: Date, edit picked: List<Date>) {
+  if can_change(run, day, today) {
+    <input
+      class="pick"
+      type="checkbox"
+      aria-label="Pick {locale.date(day.date)}"
+      checked={@picked.has(day.date)}
+      on.change={if checked { @picked.push(day.date) } else { @picked.retain(it => it != day.date) }}
+    />
+  }
+}
+
+pub view PickBar(sheet: RunSheet, today: Date, edit picked: List<Date>) {
+  live changeable = sheet.days.filter(day => can_change(sheet.summary, day, today))
+  live chosen = @changeable.filter(day => @picked.has(day.date))
+  var is_ending = false
+
+  fn drop(dates: List<Date>) {
+    (some(first), some(last)) = (dates.first(), dates.last())
+      else fail calls.invalid("This run has no dates left from then on.")
+    count = dates.size.with_noun("date", "dates")
+    which = if dates.size <= 5 {
+      dates.map(date => locale.date(date)).join(" · ")
+    } else {
+      date_span(first, last)
+    }
+
+    is_sure = await dialog.confirm(
+      "Drop {count}?",
+      detail: "{which}. This can't be undone.",
+      accept: "Drop {count}",
+      is_destructive: true,
+    )
+
+    if not is_sure { return }
+    await Server.drops.drop(sheet.summary.paper_id, sheet.summary.number, dates)
+    @picked.retain(date => not dates.has(date))
+    @is_ending = false
+    toasts.show("Dropped {count}.", kind: :success)
+  }
+
+  fn drop_from(first: Date) {
+    await drop(sheet.days.filter(day => day.date >= first and not day.is_dropped).map(day => day.date))
+  }
+
+  next = @changeable.first() else return
+
+  <div class="row pick-bar">
+    <span class="muted" role="status">
+      if @chosen.is_empty() {
+        "Tick any dates that you want to change."
+      } else {
+        "{@chosen.size.with_noun("date", "dates")} picked"
+      }
+    </span>
+    if not @chosen.is_empty() { <button class="link" on.click={@picked = []}>"Clear"</button> }
+    <div class="row end">
+      <button disabled={@chosen.is_empty()} on.click={await drop(@chosen.map(day => day.date))}>
+        "Drop"
+      </button>
+      <button class="ghost" on.click={@is_ending = true}>"Drop all from…"</button>
+    </div>
+  </div>
+  if @is_ending {
+    <FormDialog title="End this run early" on.close={@is_ending = false}>
+      <form on.submit={await drop_from(form)}>
+        <Field label="First date to drop" name="first" type="date" value="{next.date}" required/>
+        <FormButtons submit="Continue" on.cancel={@is_ending = false}/>
+      </form>
+    </FormDialog>
+  }
+}
