@@ -1,13 +1,13 @@
-// Who may see and do what. An export that's only for editors takes `Staff`. Runs and their puzzles
-// are private to a paper, and it takes a Pass to look inside one. Their keys aren't private, and
-// say which paper has which puzzle on which date, so each export for clients has a proof in
-// privacy.stet.
+// Who may see and do what. An export that's only for editors takes `Staff`. Runs, their puzzles
+// and notices are private to a paper, and it takes a Pass to look inside one. Their keys aren't
+// private, and say which paper has which puzzle on which date, so each export for clients has a
+// proof in privacy.stet.
 import calls
 import time { Date }
 import server/backend { Staff, User }
 import server/private_rows { Private, Reader }
 import ./proposal_rules { is_placed }
-import ./records { Placement, Run }
+import ./records { Notice, Placement, Run }
 import ./roles { Role }
 import ./state { RunKey, State }
 
@@ -80,4 +80,9 @@ pub fn Pass.puzzle_on(self, db: State, run_number: Int, date: Date) -> Int? {
 pub fn Pass.placement(self, db: State, puzzle_number: Int) -> Placement? {
   stored = try db.placements.get((puzzle_number, @paper_id()))
   stored.read(@reader)
+}
+
+pub fn Pass.notice(self, db: State, date: Date, number: Int) -> Notice {
+  stored = db.notices.get((@paper_id(), date, number)) else fail calls.not_found()
+  stored.read(@reader) else panic("a notice is saved under its own paper")
 }

@@ -35,6 +35,7 @@ test "a client can't tell that another paper has ordered" with scenarios {
     )
 
     _ = bay.order(sudoku, daily(8, [:easy]))
+    _ = [bay.client, anonymous()].map(outsider => outsider.post_call(post.dropping(1, [8])))
   })
 }
 
@@ -63,6 +64,11 @@ test "a client can't tell that another paper has dropped a date" with scenarios 
   check_is_hidden((_, post) => post.client.post_call(post.dropping(1, [8])))
 }
 
+test "a client can't tell that another paper has been left a notice" with scenarios {
+  set_time_limit(5m)
+  check_is_hidden((editor, post) => editor.post_call(post.dropping(1, [8])))
+}
+
 // `decide` is given the editor and the Post, whose first run is unfilled and whose second is
 // waiting. Either would take the puzzle that the North has had, which is also next in line for the
 // Bay.
@@ -80,6 +86,8 @@ fn check_is_hidden(decide: concurrent fn(TestClient, Newsroom) -> Reply) {
     )
 
     bay.client.send(Server.orders.cancel(bay.id, bay.order(sudoku, daily(8, [:easy]))))
+    _ = [bay.client, north.client].map(outsider => outsider.post_call(post.dropping(1, [8])))
+    north.client.send(north.dropping(1, [8]))
   })
 }
 
@@ -107,6 +115,7 @@ const only_for_editors = """
   /_calls/* except /_calls/account/join /_calls/account/sign_in /_calls/account/change_password
   /_calls/reset/* /_calls/session /_calls/sign_out /_calls/account/profile /_calls/kinds/list
   /_calls/orders/blank /_calls/orders/place /_calls/orders/cancel /_calls/drops/drop
+  /_calls/notices/list /_calls/notices/tick_off
   /_calls/runs/list /_calls/runs/sheet /_calls/runs/schedule
   """
 
@@ -127,14 +136,17 @@ fn set_up_paper(name: Str) -> Customer {
   (mover, mover_id) = invited("moved-{name}", paper_id: paper.id)
   add_puzzles(admin, if name == access_test.names[0] { "1-3" } else { "4-6" }, kind_id, :easy)
   _ = paper.supply(admin, kind_id, daily(10, [:easy, :easy, :easy]))
-  paper.client.send(paper.dropping(3, [12]))
+  admin.send(paper.dropping(3, [12]))
+  paper.client.send(paper.ticking_off())
+  admin.send(paper.dropping(3, [11]))
   Customer {
     people: [paper.client],
     staff: [copy admin, copy clerk],  // They may see every paper's data.
     staff_only: [
       "/_calls/catalog/*", "/_calls/dates_to_check/*", "/_calls/desk/*", "/_calls/kinds/add",
-      "/_calls/kinds/update", "/_calls/orders/decline", "/_calls/papers/*", "/_calls/people/*",
-      "/_calls/proposals/*", "/_calls/regions/*", "/_calls/stock/*",
+      "/_calls/kinds/update", "/_calls/notices/unseen", "/_calls/orders/decline",
+      "/_calls/papers/*", "/_calls/people/*", "/_calls/proposals/*", "/_calls/regions/*",
+      "/_calls/stock/*",
     ],
     refused: [
       (signed_out, "/_calls/account/profile"),

@@ -5,8 +5,9 @@ import server/backend { Now, User }
 import server/private_rows { Private }
 import ../share/ordering { tokyo_date }
 import ./access
+import ./notices { Change }
 import ./placing
-import ./records { Run }
+import ./records { Notice, Run }
 import ./state { State }
 
 // Drops all of the dates or none.
@@ -19,12 +20,18 @@ export mutation drop(
   dates: List<Date>,
 ) {
   pass = access.pass(db, user, paper_id)
-  if access.is_editor(user) { fail calls.forbidden("Only the paper can drop its dates.") }
   run = pass.run(db, number)
   check_can_drop(run, dates, tokyo_date(now))
   dropping = run.order.slots.map(slot => slot.date).filter(date => dates.has(date))
   db.runs.put((paper_id, number), Private(paper_id, Run { ..run, dropped: run.dropped + dropping }))
-  for date in dropping { _ = placing.withdraw(edit db, pass, number, date) }
+  var changes = List<Change>()
+  for date in dropping {
+    old_puzzle = placing.withdraw(edit db, pass, number, date)
+    notice = Notice { run_number: number, kind_id: run.order.kind_id, old_puzzle, outcome: :dropped }
+    changes.push(Change { paper_id, date, notice })
+  }
+
+  if access.is_editor(user) { notices.leave(edit db, changes) }
 }
 
 fn check_can_drop(run: Run, dates: [Date], today: Date) {

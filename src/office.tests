@@ -7,6 +7,7 @@ import ./account { signed_in }
 import ./catalog { add_puzzles }
 import ./drops
 import ./kinds { add_kind }
+import ./notices { OpenNotice }
 import ./orders { Request }
 import ./papers { add_paper }
 import ./people { invited }
@@ -93,4 +94,11 @@ pub fn Newsroom.supply(self, editor: TestClient, kind_id: Str, slots: List<Slot>
 // The call that would drop these days of March from a run.
 pub fn Newsroom.dropping(self, number: Int, days: [Int]) -> ExportCall<()> {
   Server.drops.drop(@id, number, days.map(march))
+}
+
+pub fn Newsroom.notices(self) -> List<OpenNotice> { @client.send(Server.notices.list(@id)) }
+
+// The call that would tick off the notices that are open just now.
+pub fn Newsroom.ticking_off(self) -> ExportCall<()> {
+  Server.notices.tick_off(@id, Seen.of(@notices()))
 }

@@ -1,6 +1,7 @@
 // The rows that the server saves. A form shows the message that follows each `where`.
 import time { Date }
 import ../share/ordering { Difficulty, Slot }
+import ../share/outcomes { Outcome }
 
 pub type Name = Text
   where not it.is_blank() and it.char_count() <= 60, "Enter a name of up to 60 characters."
@@ -54,3 +55,12 @@ pub data Run {
 // Says which of a paper's dates a puzzle was confirmed for. One that's withdrawn has left that
 // date, but the paper has seen it, so it still counts as having gone there.
 pub data Placement { run_number: Int, date: Date, is_withdrawn: Bool = false }
+
+// Tells a paper that an editor has changed one of its dates. It's open until it's ticked off.
+pub data Notice {
+  run_number: Int,
+  kind_id: Text,
+  old_puzzle: Int?,
+  outcome: Outcome,
+  is_open: Bool = true,
+}

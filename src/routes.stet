@@ -8,6 +8,7 @@ import ./dates_to_check
 import ./desk
 import ./drops
 import ./kinds
+import ./notices
 import ./orders
 import ./papers
 import ./people
@@ -33,6 +34,7 @@ pub fn add(edit router: backend.Router) {
   desk.add_routes(edit router)
   drops.add_routes(edit router)
   kinds.add_routes(edit router)
+  notices.add_routes(edit router)
   orders.add_routes(edit router)
   papers.add_routes(edit router)
   people.add_routes(edit router)

@@ -7,7 +7,7 @@ import server/saved_state
 import server/store
 import ../share/ordering { Slot, tokyo_date }
 import ./readership { circulates_in }
-import ./records { Kind, Paper, Placement, Puzzle, Run }
+import ./records { Kind, Notice, Paper, Placement, Puzzle, Run }
 import ./roles { Role }
 
 // A form shows the message that follows each `where`.
@@ -32,6 +32,17 @@ pub PlacementIndexes is store.Indexes<PlacementKey, Private<Placement>> {
   }
 }
 
+// The paper's id, the date that was changed, and a number that counts that date's notices from 1.
+pub type NoticeKey = (Text, Date, Int)
+
+pub data NoticeIndexes { open: store.Index<Text> }
+
+pub NoticeIndexes is store.Indexes<NoticeKey, Private<Notice>> {
+  fn add_keys(edit self, key: NoticeKey, stored: Private<Notice>) {
+    if stored.read_for_index(@open).is_open { @open.add(key.0) }
+  }
+}
+
 // The owner of a private row is its paper.
 pub type State {
   pub names: store.Table<Text, UserName> = store.Table(),       // by user id
@@ -46,6 +57,9 @@ pub type State {
 
   // The regions that a paper dropped while it had a puzzle, which has gone to them for good.
   pub regions_left: store.Table<PlacementKey, List<Text>> = store.Table(),
+
+  pub notices: store.Table<NoticeKey, Private<Notice>, store.InMemory, NoticeIndexes> =
+    store.Table(),
 }
 
 pub State is store.Tables
@@ -81,6 +95,7 @@ pub State is saved_state.Stored {
       runs,
       placements,
       regions_left,
+      notices,
     } = after
 
     is_editor = tx.role >= Role.editor.rank()
@@ -97,6 +112,10 @@ pub State is saved_state.Stored {
       and papers.all_changes(before.papers, (_, _, _) => false)
       and placements.all_changes(before.placements, (_, old_row, _) => old_row is not none)
       and regions_left.all_changes(before.regions_left, (_, _, _) => false)
+      and notices.all_changes(
+        before.notices,
+        (key, old_row, _) => old_row is not none and own_paper == key.0,
+      )
     kept_desk =
       tx.keeps_rule("only an editor keeps the desk's records", is_editor or is_desk_untouched)
     proved require kept_desk
@@ -170,6 +189,34 @@ pub State is saved_state.Stored {
       is_editor or only_own_drops,
     )
     proved require kept_own_drops
+
+    are_withdrawals_told = placements.all_changes(before.placements, (key, old_row, _) => {
+      Placement { run_number, date, .. } = opened(old_row) else return true
+      new_notices(before, after, key.1, date)
+        .any(notice => notice.run_number == run_number and notice.old_puzzle == key.0)
+    })
+
+    are_drops_told = runs.all_changes(before.runs, (key, old_row, new_row) => {
+      newly_dropped(old_row, new_row).all(date => {
+        new_notices(before, after, key.0, date)
+          .any(notice => notice.run_number == key.1 and notice.outcome is :dropped)
+      })
+    })
+
+    kept_told = tx.keeps_rule(
+      "an editor who replaces or drops a date leaves a notice",
+      not is_editor or (are_withdrawals_told and are_drops_told),
+    )
+    proved require kept_told
+
+    are_notices_kept = notices.all_changes(before.notices, (_, old_row, new_row) => {
+      if old_row is none { return opened(new_row)?.is_open == true }
+      notice = opened(old_row) else return false
+      opened(new_row) == Notice { ..notice, is_open: false }
+    })
+
+    kept_notices = tx.keeps_rule("a notice begins open, and is only ticked off", are_notices_kept)
+    proved require kept_notices
 
     are_labels_fixed = puzzles.all_changes(before.puzzles, (number, old_row, new_row) => {
       placements.count_under(number) == 0
@@ -296,6 +343,12 @@ fn dropped_from(stored: Private<Run>?) -> List<Date> { opened(stored)?.dropped e
 fn newly_dropped(old_row: Private<Run>?, new_row: Private<Run>?) -> List<Date> {
   earlier = dropped_from(old_row)
   dropped_from(new_row).filter(date => not earlier.has(date))
+}
+
+// The notices that a change leaves a paper about one date.
+fn new_notices(before: State, after: State, paper_id: Text, date: Date) -> List<Notice> {
+  keys = after.notices.all().under((paper_id, date)).keys()
+  keys.filter(key => not before.notices.has(key)).filter_map(key => opened(after.notices.get(key)))
 }
 
 fn has_saved_drops(before: State, after: State, paper_id: Text) -> Bool {

@@ -56,6 +56,12 @@ fn drop_monday(edit db: State) {
   withdraw(edit db, 1, "post")
 }
 
+const monday_dropped = Notice { run_number: 1, kind_id: "sudoku", old_puzzle: 1, outcome: :dropped }
+
+fn set_notice(edit db: State, notice: Notice, paper_id: Str = "post", date: Date = monday) {
+  db.notices.put((paper_id, date, 1), Private(paper_id, notice))
+}
+
 fn drop_chiba(edit db: State) {
   set_regions(edit db, "post", ["Tokyo"])
   db.regions_left.put((1, "post"), ["Chiba"])
@@ -275,4 +281,45 @@ test "a puzzle stays out of a region that its paper has left, for good" {
   ])).contains("share no region")
   expect broken_by(:editor, before: before, db => set_regions(edit db, "post", ["Tokyo", "Chiba"]))
     == ""
+}
+
+test "an editor who replaces or drops a date leaves a notice of it" {
+  expect broken_by(:editor, db => withdraw(edit db, 1, "post")).contains("leaves a notice")
+  expect broken_by(:editor, db => set_dropped(edit db, "bay", [monday])).contains("leaves a notice")
+
+  (notice, paper_id, date, is_right) = each(
+    (monday_dropped, "post", monday, true),
+    (monday_dropped, "bay", monday, false),
+    (monday_dropped, "post", tuesday, false),
+    (Notice { ..monday_dropped, run_number: 2 }, "post", monday, false),
+    (Notice { ..monday_dropped, old_puzzle: 2 }, "post", monday, false),
+    (Notice { ..monday_dropped, outcome: :unfilled }, "post", monday, false),
+  )
+
+  broken = broken_by(:editor, db => {
+    drop_monday(edit db)
+    set_notice(edit db, notice, paper_id: paper_id, date: date)
+  })
+
+  expect if is_right { broken == "" } else { broken.contains("leaves a notice") }
+}
+
+test "a notice stays until its paper or an editor ticks it off" {
+  ticked = Notice { ..monday_dropped, is_open: false }
+  expect broken_by(:client, db => set_notice(edit db, monday_dropped)).contains("only an editor")
+  expect broken_by(:editor, db => set_notice(edit db, ticked)).contains("begins open")
+
+  var before = sample_state()
+  for paper_id in ["post", "bay"] { set_notice(edit before, monday_dropped, paper_id: paper_id) }
+  expect broken_by(:client, before: before, db => set_notice(edit db, ticked)) == ""
+  expect broken_by(:client, before: before, db => set_notice(edit db, ticked, paper_id: "bay"))
+    .contains("only an editor")
+  expect broken_by(:editor, before: before, db => db.notices.remove(("post", monday, 1)))
+    .contains("only ticked off")
+  expect broken_by(:editor, before: before, db => set_notice(edit db, Notice {
+    ..ticked,
+    old_puzzle: 2,
+  })).contains("only ticked off")
+
+  expect broken_by(:editor, before: before, db => drop_monday(edit db)).contains("leaves a notice")
 }

@@ -1,0 +1,3 @@
+// What an editor has done to a date.
+
+pub type Outcome = replaced(Int) | unfilled | dropped

@@ -1,0 +1,69 @@
+// The notices that tell a paper what an editor has replaced or dropped.
+import calls { Seen }
+import time { Date }
+import server/backend { Staff, User }
+import server/private_rows { Private }
+import ../share/outcomes { Outcome }
+import ./access
+import ./kinds
+import ./papers
+import ./records { Notice }
+import ./state { NoticeKey, State }
+
+// A notice that's about to be left.
+pub data Change { paper_id: Text, date: Date, notice: Notice }
+
+pub fn leave(edit db: State, changes: [Change]) {
+  for Change { paper_id, date, notice } in changes {
+    number = db.notices.count_under((paper_id, date)) + 1
+    db.notices.insert((paper_id, date, number), Private(paper_id, notice))
+  }
+}
+
+// `number` tells it from the paper's other notices about that date.
+pub data OpenNotice {
+  date: Date,
+  number: Int,
+  run_number: Int,
+  kind: Text,
+  old_puzzle: Int?,
+  outcome: Outcome,
+}
+
+// The earliest date comes first, and then the oldest notice.
+export query list(user: User, db: State, paper_id: Text) -> List<OpenNotice> {
+  pass = access.pass(db, user, paper_id)
+  open_keys(db, paper_id).map(((_, date, number)) => {
+    Notice { run_number, kind_id, old_puzzle, outcome, .. } = pass.notice(db, date, number)
+    OpenNotice { date, number, run_number, kind: kinds.name_of(db, kind_id), old_puzzle, outcome }
+  })
+}
+
+fn open_keys(db: State, paper_id: Text) -> List<NoticeKey> {
+  db.notices.all_with_key(it => it.open, paper_id).keys()
+}
+
+// Ticks off just the notices that were on the screen. What one says never changes, so there's
+// nothing to compare, and it's no matter if a colleague got there first.
+export mutation tick_off(user: User, edit db: State, paper_id: Text, seen: Seen<List<OpenNotice>>) {
+  pass = access.pass(db, user, paper_id)
+  for OpenNotice { date, number, .. } in seen.value {
+    notice = pass.notice(db, date, number)
+    if not notice.is_open { continue }
+    db.notices.put((paper_id, date, number), Private(paper_id, Notice { ..notice, is_open: false }))
+  }
+}
+
+pub data UnseenChanges { key paper_id: Text, paper: Text, count: Int, earliest: Date }
+
+// A line for each paper that has open notices. The earliest comes first, and then the paper that
+// was added first.
+export query unseen(_editor: Staff, db: State) -> List<UnseenChanges> {
+  lines = db.papers.all().keys().filter_map(paper_id => {
+    keys = open_keys(db, paper_id)
+    (_, earliest, _) = try keys.first()
+    UnseenChanges { paper_id, paper: papers.name_of(db, paper_id), count: keys.size, earliest }
+  })
+
+  lines.sorted_by(line => line.earliest)
+}
