@@ -23,8 +23,10 @@ h2 { font-family: var(--font-heading); font-size: 1.35rem }
 .list li { align-items: center }
 .list a { color: inherit; font-weight: 600; text-decoration: none }
 .list a:hover { text-decoration: underline }
-.queue li, .to-check li { position: relative }
-.queue a::after, .to-check a::after { content: ""; position: absolute; inset: 0 }
+.queue li, .to-check li, .unseen li { position: relative }
+.queue a::after, .to-check a::after, .unseen a::after { content: ""; position: absolute; inset: 0 }
+.notices { max-width: 40rem; border-color: var(--warning); background: var(--warning-soft) }
+.notices h2 { margin: 0 }
 
 /* Forms */
 .hint { display: block; margin-top: 0.35rem; color: var(--muted-foreground) }

@@ -27,7 +27,13 @@ export mutation drop(
   var changes = List<Change>()
   for date in dropping {
     old_puzzle = placing.withdraw(edit db, pass, number, date)
-    notice = Notice { run_number: number, kind_id: run.order.kind_id, old_puzzle, outcome: :dropped }
+    notice = Notice {
+      run_number: number,
+      kind_id: run.order.kind_id,
+      old_puzzle,
+      outcome: :dropped,
+    }
+
     changes.push(Change { paper_id, date, notice })
   }
 

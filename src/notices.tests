@@ -1,7 +1,12 @@
-import server/scenarios { TestClient, kill, start, wait }
+import test_tabs { BrowserTab }
+import server/scenarios { TestClient, becomes_true, kill, start, wait }
 import ./main { play }
 import ./office { StockedOffice, daily, march, stocked_office }
 import ./people { invited }
+import ./runs { lines_of }
+
+pub fn notices_on(tab: BrowserTab) -> List<Text> { lines_of(tab, ".notices li") }
+pub fn unseen_on(desk: BrowserTab) -> List<Text> { lines_of(desk, ".unseen li") }
 
 fn unseen_by_paper(editor: TestClient) -> List<(Text, Int, Int)> {
   editor.send(Server.notices.unseen()).map(it => (it.paper, it.count, Int(it.earliest.day)))
@@ -72,5 +77,59 @@ test "the paper or an editor ticks off just the notices that they saw, for the w
     expect editor.send(Server.notices.list(post.id)) == post.notices()
     editor.send(post.ticking_off())
     expect post.notices().is_empty() and unseen_by_paper(editor).is_empty()
+  })
+}
+
+// ## Through the page
+
+test "the editor drops dates, and they head the front page until the client has got them"
+    with scenarios, test_tabs {
+  play(() => {
+    StockedOffice { editor, sudoku, post, news, .. } = stocked_office()
+    _ = post.supply(editor, sudoku, daily(15, [:easy, :easy, :hard]))
+    desk = editor.open_tab("/runs/{post.id}/1")
+    for day in [15, 17] { desk.click("Pick Mar {day}, 2027") }
+    desk.click("Drop")
+    desk.click("Drop 2 dates")
+    desk.click("Desk")
+    expect unseen_on(desk) == ["Post 2 notices, from Mar 15, 2027"]
+    expect not news.client.open_tab("/").is_visible("Got it")
+
+    tab = post.client.open_tab("/?month=2027-06")
+    expect notices_on(tab)
+      == ["Sudoku, Mar 15, 2027 No. 1 → Dropped", "Sudoku, Mar 17, 2027 Dropped"]
+    tab.click("Got it")
+    expect notices_on(tab).is_empty() and not tab.is_visible("Got it")
+    expect becomes_true(15s, () => not desk.is_visible("Changes not yet seen"))
+  })
+}
+
+test "the editor opens a paper's notices from the desk, and ticks them off"
+    with scenarios, test_tabs {
+  play(() => {
+    StockedOffice { editor, sudoku, post, .. } = stocked_office()
+    _ = post.supply(editor, sudoku, daily(15, [:easy]))
+    editor.send(post.dropping(1, [15]))
+    desk = editor.open_tab("/")
+    desk.click("Post")
+    expect notices_on(desk) == ["Sudoku, Mar 15, 2027 No. 1 → Dropped"]
+    desk.click("Tick them off")
+    expect desk.is_visible("This paper has seen every change.") and post.notices().is_empty()
+  })
+}
+
+test "a notice that appears while the screen is open isn't ticked off unread"
+    with scenarios, test_tabs {
+  play(() => {
+    StockedOffice { editor, sudoku, post, .. } = stocked_office()
+    _ = post.supply(editor, sudoku, daily(15, [:easy, :easy]))
+    editor.send(post.dropping(1, [15]))
+    tab = post.client.open_tab("/")
+    editor.send(post.dropping(1, [16]))
+    expect becomes_true(15s, () => notices_on(tab).size == 2)
+    tab.click("Got it")
+    expect post.notices().size == 2
+    tab.click("Got it")
+    expect post.notices().is_empty()
   })
 }

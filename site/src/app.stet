@@ -4,6 +4,7 @@ import ./account_screen
 import ./catalog_screen
 import ./home_screen
 import ./layout { Doorstep, Layout }
+import ./notices_screen
 import ./order_screen
 import ./paper_form_screens
 import ./paper_screen

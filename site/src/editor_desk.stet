@@ -3,6 +3,7 @@ import locale
 import time { Date }
 import ../../src/dates_to_check
 import ../../src/desk { QueuedRun }
+import ../../src/notices
 import ../../src/stock { KindStock }
 import ./badges { DifficultyMark }
 import ./calendar { date_span }
@@ -25,7 +26,7 @@ pub view EditorDesk(today: Date) {
   }
   <Totals queue={queue} outlook={outlook}/>
   <div class="columns">
-    <section class="wide"><Queue queue={queue} today={today}/><DatesToCheck/></section>
+    <section class="wide"><Queue queue={queue} today={today}/><DatesToCheck/><UnseenChanges/></section>
     <section><LowStock outlook={outlook}/></section>
   </div>
 }
@@ -112,6 +113,25 @@ view DatesToCheck() {
           <small>
             " {run.date_count.with_noun("date", "dates")}, from {locale.date(run.nearest)}"
           </small>
+        </div>
+      </li>
+    }
+  </ul>
+}
+
+view UnseenChanges() {
+  live loaded = Server.notices.unseen()
+
+  lines = @loaded else return
+
+  if lines.is_empty() { return }
+  <h2>"Changes not yet seen"</h2>
+  <ul class="list unseen">
+    for line in lines {
+      <li>
+        <div>
+          <a href="/papers/{line.paper_id}/notices">{line.paper}</a>
+          <small>" {line.count.with_noun("notice", "notices")}, from {locale.date(line.earliest)}"</small>
         </div>
       </li>
     }

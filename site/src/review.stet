@@ -9,10 +9,11 @@ import ../../src/kinds { KindChoice }
 import ../../src/proposals { Plan, Proposal }
 import ../../src/runs { Day, RunSheet }
 import ./calendar { Calendar }
+import ./picking { PickBar, PickBox }
 import ./puzzle_forms { NewPuzzlesDialog }
 import ./tickets { DayTicket, PuzzleNumber, Ticket }
 
-pub view Review(sheet: RunSheet, today: Date, edit passed_over: List<Int>) {
+pub view Review(sheet: RunSheet, today: Date, edit passed_over: List<Int>, edit picked: List<Date>) {
   live run = sheet.summary
   live latest = Server.proposals.propose(@run.paper_id, @run.number, @passed_over)
   live kept = calls.keep_previous(@latest)
@@ -57,9 +58,11 @@ pub view Review(sheet: RunSheet, today: Date, edit passed_over: List<Int>) {
       </p>
     }
   }
+  <PickBar sheet={sheet} today={today} picked={edit @picked}/>
   <Calendar label="Dates" first={@run.first} last={@run.last} today={today}>
     view day(date) {
       if sheet.days.first_where(it => it.date == date) is some(found) {
+        <PickBox run={@run} day={found} today={today} picked={edit @picked}/>
         <ReviewTicket
           day={found}
           proposal={proposal}

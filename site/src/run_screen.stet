@@ -41,7 +41,7 @@ view RunScreen(
   </header>
   <Messages sheet={@sheet}/>
   if @profile.is_editor and @run.status is :waiting | :confirmed {
-    <Review sheet={@sheet} today={@profile.today} passed_over={edit @passed_over}/>
+    <Review sheet={@sheet} today={@profile.today} passed_over={edit @passed_over} picked={edit @picked}/>
   } else {
     <RunCalendar sheet={@sheet} today={@profile.today} picked={edit @picked}/>
   }

@@ -1,20 +1,26 @@
-// A client's first screen, which has a month of their paper's puzzles.
+// A client's first screen, which has their open notices and a month of their paper's puzzles.
 import icons { Icon }
 import locale
 import time { Date, YearMonth }
 import ../../src/account { Employer }
+import ../../src/notices
 import ../../src/runs { ScheduledDay }
 import ./calendar { Calendar }
+import ./notices_screen { Notices }
 import ./tickets { DayTicket }
 
 pub view Schedule(paper: Employer, month: YearMonth, today: Date) {
   live loaded = Server.runs.schedule(paper.id, month.first_day())
+  live unseen = Server.notices.list(paper.id)
 
   <title>{paper.name}</title>
   <header class="nameplate">
     <h1>{paper.name}</h1>
     <a class="button primary" href="/order/{paper.id}"><Icon name={icons.plus}/>"Order a run"</a>
   </header>
+  if @unseen is some(shown) and not shown.is_empty() {
+    <Notices paper_id={paper.id} shown={shown} title="The editor has changed these dates" accept="Got it"/>
+  }
   <div class="row month-bar">
     <h2>{locale.date(month.first_day(), :month_and_year)}</h2>
     <a
