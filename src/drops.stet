@@ -1,7 +1,7 @@
 // Dropping dates of a confirmed run, such as a press holiday, or all that are left.
 import calls
 import time { Date }
-import server/backend { Now, User }
+import server/backend { Now, Tx, User }
 import server/private_rows { Private }
 import ../share/ordering { tokyo_date }
 import ./access
@@ -14,6 +14,7 @@ import ./state { State }
 export mutation drop(
   user: User,
   edit db: State,
+  edit tx: Tx,
   now: Now,
   paper_id: Text,
   number: Int,
@@ -37,7 +38,7 @@ export mutation drop(
     changes.push(Change { paper_id, date, notice })
   }
 
-  if access.is_editor(user) { notices.leave(edit db, changes) }
+  if access.is_editor(user) { notices.leave(edit db, edit tx, changes) }
 }
 
 fn check_can_drop(run: Run, dates: [Date], today: Date) {

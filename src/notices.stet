@@ -1,11 +1,12 @@
 // The notices that tell a paper what an editor has replaced or dropped.
 import calls { Seen }
 import time { Date }
-import server/backend { Staff, User }
+import server/backend { Staff, Tx, User }
 import server/private_rows { Private }
 import ../share/outcomes { Outcome }
 import ./access
 import ./kinds
+import ./notice_mail
 import ./papers
 import ./records { Notice }
 import ./state { NoticeKey, State }
@@ -13,11 +14,14 @@ import ./state { NoticeKey, State }
 // A notice that's about to be left.
 pub data Change { paper_id: Text, date: Date, notice: Notice }
 
-pub fn leave(edit db: State, changes: [Change]) {
+// Saves the notices, and mails them to their papers' clients.
+pub fn leave(edit db: State, edit tx: Tx, changes: [Change]) {
   for Change { paper_id, date, notice } in changes {
     number = db.notices.count_under((paper_id, date)) + 1
     db.notices.insert((paper_id, date, number), Private(paper_id, notice))
   }
+
+  notice_mail.queue(db, edit tx, changes)
 }
 
 // `number` tells it from the paper's other notices about that date.

@@ -8,6 +8,7 @@ import ./dates_to_check
 import ./desk
 import ./drops
 import ./kinds
+import ./notice_mail
 import ./notices
 import ./orders
 import ./papers
@@ -46,6 +47,7 @@ pub fn add(edit router: backend.Router) {
   backend.add_sign_out(edit router, database)
   router.background(() => account_mail.send_codes(database))
   router.background(() => account_mail.send_links(database))
+  router.background(() => notice_mail.send_queued())
 }
 
 // Says who sent each request.
