@@ -146,7 +146,7 @@ fn set_up_paper(name: Str) -> Customer {
       "/_calls/catalog/*", "/_calls/dates_to_check/*", "/_calls/desk/*", "/_calls/kinds/add",
       "/_calls/kinds/update", "/_calls/notices/unseen", "/_calls/orders/decline",
       "/_calls/papers/*", "/_calls/people/*", "/_calls/proposals/*", "/_calls/regions/*",
-      "/_calls/stock/*",
+      "/_calls/replacements/*", "/_calls/stock/*",
     ],
     refused: [
       (signed_out, "/_calls/account/profile"),

@@ -12,6 +12,7 @@ import ./orders { Request }
 import ./papers { add_paper }
 import ./people { invited }
 import ./proposals
+import ./replacements
 import ./runs
 
 // A paper, and someone who works for it.
@@ -101,4 +102,10 @@ pub fn Newsroom.notices(self) -> List<OpenNotice> { @client.send(Server.notices.
 // The call that would tick off the notices that are open just now.
 pub fn Newsroom.ticking_off(self) -> ExportCall<()> {
   Server.notices.tick_off(@id, Seen.of(@notices()))
+}
+
+// The call that would confirm what's proposed just now to replace these days of March.
+pub fn Newsroom.replacing(self, editor: TestClient, number: Int, days: [Int]) -> ExportCall<()> {
+  proposal = editor.send(Server.replacements.propose(:picked(@id, number, days.map(march)), []))
+  Server.replacements.confirm(Seen.of(proposal.plan))
 }

@@ -114,7 +114,7 @@ fn reuse_of(db: State, puzzle: Int) -> Reuse? {
   if paper_names.is_empty() { none } else { Reuse { puzzle, paper_names } }
 }
 
-const changed_message =
+pub const changed_message =
   "The proposal has changed, so nothing was confirmed. Check it and confirm again."
 
 // Confirms a waiting run, or fills more dates of one that was confirmed with some unfilled.

@@ -15,6 +15,7 @@ import ./papers
 import ./people
 import ./proposals
 import ./regions
+import ./replacements
 import ./reset
 import ./runs
 import ./state { database }
@@ -41,6 +42,7 @@ pub fn add(edit router: backend.Router) {
   people.add_routes(edit router)
   proposals.add_routes(edit router)
   regions.add_routes(edit router)
+  replacements.add_routes(edit router)
   reset.add_routes(edit router)
   runs.add_routes(edit router)
   stock.add_routes(edit router)

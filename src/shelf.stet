@@ -93,10 +93,26 @@ pub fn eligible_for(db: State, paper_id: Text, kind_id: Text) -> List<Candidate>
   Shelf(db, kind_id).unseen_by(Readers(db, paper_id))
 }
 
+// What `matching.choose` would give one date. It makes no list, so it can be asked again for each
+// of many dates, with the shelf changing in between.
+pub fn Shelf.best_for(self, readers: Readers, difficulty: Difficulty, passed_over: [Int]) -> Candidate? {
+  var best: Candidate? = none
+  for number, puzzle in @puzzles {
+    if puzzle.difficulty != difficulty { continue }
+    if best is some(leader) and leader.paper_count >= puzzle.holders.size { continue }
+    if passed_over.has(number) or puzzle.has_reached(readers) { continue }
+    best = Candidate { number, difficulty, paper_count: puzzle.holders.size }
+  }
+
+  best
+}
+
 pub fn Shelf.hand_out(edit self, number: Int, paper_id: Str) {
   edit puzzle = @puzzles.get(number) else panic("that puzzle isn't on this shelf")
   puzzle.holders.push(paper_id)
 }
+
+pub fn Shelf.holders(self, number: Int) -> List<Text> { @puzzles[number].holders }
 
 pub fn Shelf.fresh_count(self, difficulty: Difficulty) -> Int {
   @puzzles.count((_, puzzle) => puzzle.difficulty == difficulty and puzzle.holders.is_empty())
