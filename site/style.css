@@ -70,8 +70,8 @@ h2 { font-family: var(--font-heading); font-size: 1.35rem }
 .ticket strong { font-size: 1.05rem; font-variant-numeric: tabular-nums }
 .ticket a { color: inherit; text-decoration: none }
 .ticket a:hover { text-decoration: underline }
-.ticket small { display: flex; align-items: center; gap: 0.3em; color: var(--muted-foreground); font-size: inherit }
-.ticket small svg { width: 1em; height: 1em }
+.ticket small, .swaps small { display: flex; align-items: center; gap: 0.3em; color: var(--muted-foreground); font-size: inherit }
+.ticket small svg, .swaps small svg { width: 1em; height: 1em }
 .ticket button { position: absolute; inset: 0 0 auto auto; color: var(--muted-foreground) }
 .ticket-kind { max-width: 100%; overflow: hidden; font-weight: 600; text-overflow: ellipsis; white-space: nowrap }
 .scheduled { color: inherit; text-decoration: none }

@@ -97,7 +97,8 @@ pub data Printing {
 // Each paper that a puzzle has gone to, earliest date first.
 export query printings(editor: Staff, db: State, number: Int) -> List<Printing> {
   found = holders_of(db, number).map(paper_id => {
-    Placement { run_number, date, is_withdrawn } = access.editor_pass(db, editor, paper_id).placement(db, number)
+    Placement { run_number, date, is_withdrawn } = access.editor_pass(db, editor, paper_id)
+        .placement(db, number)
       else panic("a placement is saved under its own paper")
     paper = papers.find(db, paper_id)
     left = readership.left_by(db, (number, paper_id))

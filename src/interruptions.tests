@@ -128,3 +128,23 @@ test "the dates that are picked are kept until they're dropped" with scenarios, 
     expect post.numbers(1) == [1, none, 3, none]
   })
 }
+
+test "a replacement keeps its dates, and the puzzles that were passed over"
+    with scenarios, test_tabs {
+  interruption = each(Interruption.all)
+  play(() => {
+    Office { editor, sudoku, post, .. } = open_office()
+    add_puzzles(editor, "1-6", sudoku, :easy)
+    _ = post.supply(editor, sudoku, daily(8, [:easy, :easy, :easy]))
+    worker = Worker { tab: editor.open_tab("/runs/{post.id}/1"), interruption }
+    for target in [
+      "Pick Mar 10, 2027", "Replace", "Back to the run", "Pick Mar 8, 2027", "Replace",
+      "Pass over No. 4",
+    ] {
+      worker.click(target)
+    }
+
+    worker.tab.click("Confirm the replacements")
+    expect post.numbers(1) == [5, 2, 6]
+  })
+}

@@ -17,7 +17,8 @@ import ./routes
 import ./state { database }
 import ./access
 
-// Only the rules, and whoever holds a paper's Pass, can look inside its runs, placements and notices.
+// Only the rules, and whoever holds a paper's Pass, can look inside its runs, placements and
+// notices.
 claim never uses private_rows.read_as except [access.pass, state.State.rules]
 
 fn main() {

@@ -103,7 +103,8 @@ fn check_is_not_a_repeat(earlier: [(Int, Run)], order: Order) {
   wanted = Set.of(order.slots)
   for (number, run) in earlier {
     if not run.status.is_live() or run.order.kind_id != order.kind_id { continue }
-    if run.order.slots.first_where(slot => wanted.has(slot) and not run.dropped.has(slot.date)) is some(repeat) {
+    if run.order.slots.first_where(slot => wanted.has(slot) and not run.dropped.has(slot.date))
+        is some(repeat) {
       fail calls.invalid("Run {number} already has that kind and difficulty on {repeat.date}.")
     }
   }

@@ -1,5 +1,5 @@
-// The one place where a puzzle is given to a paper, or withdrawn. Its caller has to prove that each pick is
-// eligible, so a run is never given up halfway. `State.rules` checks what's saved as well.
+// The one place where a puzzle is given to a paper, or withdrawn. Its caller has to prove that each
+// pick is eligible, so a run is never given up halfway. `State.rules` checks what's saved as well.
 import time { Date }
 import server/private_rows { Private }
 import ../share/ordering { Slot }

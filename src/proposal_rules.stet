@@ -134,7 +134,8 @@ spec fn is_open(db: State, paper_id: Text, run_number: Int, today: Date, slot: S
 
 // Whether the puzzle is on the date now, and so hasn't been withdrawn.
 pub spec fn is_placed(db: State, number: Int, paper_id: Text, run_number: Int, date: Date) -> Bool {
-  inside(db.placements.row((number, paper_id))) == Placement { run_number, date, is_withdrawn: false }
+  inside(db.placements.row((number, paper_id)))
+    == Placement { run_number, date, is_withdrawn: false }
 }
 
 pub spec fn saved_run(db: State, paper_id: Text, run_number: Int) -> Run? {

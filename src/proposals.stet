@@ -35,7 +35,9 @@ pub fn open_slots(db: State, pass: Pass, number: Int, today: Date) -> List<Slot>
   run = pass.run(db, number)
   if not run.status.is_live() { return [] }
   run.order.slots.filter(
-    slot => slot.date >= today and not run.dropped.has(slot.date) and pass.puzzle_on(db, number, slot.date) is none
+    slot => slot.date >= today
+      and not run.dropped.has(slot.date)
+      and pass.puzzle_on(db, number, slot.date) is none
   )
 }
 

@@ -1,8 +1,14 @@
 import tasks
-import server/scenarios { checkpoint, kill, start, wait }
+import test_tabs { BrowserTab }
+import server/scenarios { becomes_true, checkpoint, kill, set_peer, start, wait }
+import ./catalog { add_puzzles }
 import ./main { play }
 import ./notice_mail { mailed_to }
+import ./notices { notices_on, unseen_on }
 import ./office { StockedOffice, daily, march, stocked_office }
+import ./runs { calendar_of, lines_of }
+import ./desk
+import ./stock
 
 test "a replacement is refused whole if one of its dates has been dropped" with scenarios {
   play(() => {
@@ -85,5 +91,137 @@ test "a replacement, its notices and its mail are saved together, through a cras
     expect not mails.is_empty() and mails.all(lines => {
       lines == ["Sudoku, 2027-03-15: No. 1 → No. 3", "Sudoku, 2027-03-16: No. 2 → No. 4"]
     })
+  })
+}
+
+// ## Through the page
+
+pub fn swaps_on(desk: BrowserTab) -> List<Text> {
+  cells = lines_of(desk, ".swaps tbody td").filter(cell => not cell.is_empty())
+  cells.chunks(5).map(row => row.join(" | "))
+}
+
+test "the editor replaces a date, the paper is told, and the old puzzle stays used"
+    with scenarios, test_tabs {
+  play(() => {
+    StockedOffice { editor, sudoku, post, news, times } = stocked_office()
+    _ = post.supply(editor, sudoku, daily(15, [:easy, :easy]))
+    (desk, since) = (editor.open_tab("/runs/{post.id}/1"), checkpoint())
+    expect desk.is_disabled("Replace") and not desk.is_visible("Pick the dates to check")
+    desk.click("Pick Mar 15, 2027")
+    desk.click("Replace")
+    expect swaps_on(desk) == ["Mar 15, 2027 | Post | Easy | No. 1 | No. 3 Fresh"]
+    desk.click("Confirm the replacements")
+    expect calendar_of(desk) == ["Mar 15 Easy No. 3", "16 Easy No. 2"]
+    expect mailed_to("ann", since) == [["Sudoku, 2027-03-15: No. 1 → No. 3"]]
+
+    kill()
+    start([])
+    desk.visit("/")
+    tab = post.client.open_tab("/runs/{post.id}/1")
+    expect calendar_of(tab) == ["Mar 15 Easy No. 3", "16 Easy No. 2"]
+      and not tab.is_visible("Replace")
+    tab.click("Schedule")
+    expect notices_on(tab) == ["Sudoku, Mar 15, 2027 No. 1 → No. 3"]
+    expect unseen_on(desk) == ["Post 1 notice, from Mar 15, 2027"]
+    tab.click("Got it")
+    expect notices_on(tab).is_empty() and becomes_true(15s, () => unseen_on(desk).is_empty())
+
+    desk.visit("/runs/{news.id}/{news.order(sudoku, daily(15, [:easy]))}")
+    expect calendar_of(desk) == ["Mar 15 Easy No. 4 Fresh"]
+    desk.visit("/runs/{times.id}/{times.order(sudoku, daily(15, [:easy]))}")
+    expect calendar_of(desk) == ["Mar 15 Easy No. 1 Reused"]
+    desk.click("No. 1")
+    expect lines_of(desk, ".printings li") == ["Post Withdrawn Mar 15, 2027"]
+    deleting = Server.catalog.delete(Seen.of(editor.send(Server.catalog.entry(1))))
+    expect editor.send(deleting) fails e and e.message.contains("can only be retired")
+    expect since.outgoing_calls("MAIL").size == 1
+  })
+}
+
+test "a date with no replacement is marked, becomes unfilled, and is filled later"
+    with scenarios, test_tabs {
+  play(() => {
+    StockedOffice { editor, sudoku, post, .. } = stocked_office()
+    _ = post.supply(editor, sudoku, daily(15, List.filled(5, :easy)))
+    editor.send(Server.catalog.set_retired(1, true))
+    (desk, since) = (editor.open_tab("/runs/{post.id}/1"), checkpoint())
+    desk.click("Pick the dates to check")
+    desk.click("Replace")
+    expect swaps_on(desk) == ["Mar 15, 2027 | Post | Easy | No. 1 | Unfilled None eligible"]
+    desk.click("Confirm the replacements")
+    expect calendar_of(desk)[0] == "Mar 15 Easy Unfilled None eligible"
+    expect calendar_of(post.client.open_tab("/runs/{post.id}/1"))[0] == "Mar 15 Easy Unfilled"
+    expect notices_on(post.client.open_tab("/")) == ["Sudoku, Mar 15, 2027 No. 1 → Unfilled"]
+    expect editor.send(Server.desk.queue()).map(it => (it.summary.paper, it.due))
+      == [("Post", march(15))]
+    expect editor.send(Server.stock.outlook())[0].levels[0].shortfall == 1
+
+    editor.send(Server.catalog.set_retired(1, false))
+    desk.reload()
+    expect calendar_of(desk)[0] == "Mar 15 Easy Unfilled None eligible"
+    add_puzzles(editor, "6", sudoku, :easy)
+    desk.reload()
+    expect calendar_of(desk)[0] == "Mar 15 Easy No. 6 Fresh"
+    desk.click("Confirm the new puzzles")
+    expect post.numbers(1) == [6, 2, 3, 4, 5] and post.notices().size == 1
+    expect mailed_to("ann", since) == [["Sudoku, 2027-03-15: No. 1 → Unfilled"]]
+  })
+}
+
+test "one button picks the dates to check after today, and the editor can pass over"
+    with scenarios, test_tabs {
+  play(() => {
+    StockedOffice { editor, sudoku, post, times, .. } = stocked_office()
+    add_puzzles(editor, "6", sudoku, :easy)
+    _ = post.supply(editor, sudoku, daily(1, List.filled(4, :easy)))
+    _ = times.supply(editor, sudoku, daily(1, List.filled(5, :easy)))
+    for number in [1, 2, 4] { editor.send(Server.catalog.set_retired(number, true)) }
+    desk = editor.open_tab("/runs/{post.id}/1")
+    desk.click("Pick the dates to check")
+    expect desk.is_visible("2 dates picked")
+    desk.click("Replace")
+    expect swaps_on(desk) == [
+      "Mar 2, 2027 | Post | Easy | No. 2 | No. 5 Reused",
+      "Mar 4, 2027 | Post | Easy | No. 4 | No. 6 Fresh",
+    ]
+    expect lines_of(desk, ".tally") == ["Reused 1 Fresh 1 Unfilled 0"]
+
+    desk.set_network(:late_request(2s), only: "replacements/propose")
+    desk.click("Pass over No. 5")
+    expect desk.is_disabled("Confirm the replacements")
+    desk.set_network(:ok)
+    wait(3s)
+    expect swaps_on(desk) == [
+      "Mar 2, 2027 | Post | Easy | No. 2 | No. 6 Fresh",
+      "Mar 4, 2027 | Post | Easy | No. 4 | Unfilled Passed over",
+    ]
+    desk.click("Confirm the replacements")
+    expect post.numbers(1) == [1, 6, 3, none]
+  })
+}
+
+test "“Got it” on an old screen leaves a newer notice open, whether or not mail can be sent"
+    with scenarios, test_tabs {
+  play(() => {
+    StockedOffice { editor, sudoku, post, news, .. } = stocked_office()
+    _ = post.supply(editor, sudoku, daily(15, [:easy]))
+    set_peer("smtp", :down)
+    editor.send(post.replacing(editor, 1, [15]))
+    tab = post.client.open_tab("/")
+    tab.set_network(:offline)  // so that the screen falls behind
+    editor.send(post.replacing(editor, 1, [15]))
+    wait(10s)
+    expect notices_on(tab) == ["Sudoku, Mar 15, 2027 No. 1 → No. 2"]
+    tab.click("Got it")
+    tab.set_network(:ok)
+    expect becomes_true(1m, () => notices_on(tab) == ["Sudoku, Mar 15, 2027 No. 2 → No. 3"])
+
+    expect news.client.send(Server.notices.list(post.id)) fails e and e.kind is :not_found
+    expect news.client.send(post.ticking_off()) fails e and e.kind is :not_found
+    desk = editor.open_tab("/papers/{post.id}/notices")
+    expect notices_on(desk) == ["Sudoku, Mar 15, 2027 No. 2 → No. 3"]
+    desk.click("Tick them off")
+    expect post.notices().is_empty()
   })
 }

@@ -95,7 +95,12 @@ pub fn eligible_for(db: State, paper_id: Text, kind_id: Text) -> List<Candidate>
 
 // What `matching.choose` would give one date. It makes no list, so it can be asked again for each
 // of many dates, with the shelf changing in between.
-pub fn Shelf.best_for(self, readers: Readers, difficulty: Difficulty, passed_over: [Int]) -> Candidate? {
+pub fn Shelf.best_for(
+  self,
+  readers: Readers,
+  difficulty: Difficulty,
+  passed_over: [Int],
+) -> Candidate? {
   var best: Candidate? = none
   for number, puzzle in @puzzles {
     if puzzle.difficulty != difficulty { continue }

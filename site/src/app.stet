@@ -11,6 +11,7 @@ import ./paper_screen
 import ./papers_screen
 import ./people_screen
 import ./puzzle_screen
+import ./replace_screen
 import ./reset_screens
 import ./run_screen
 import ./runs_screen

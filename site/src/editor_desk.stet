@@ -26,7 +26,9 @@ pub view EditorDesk(today: Date) {
   }
   <Totals queue={queue} outlook={outlook}/>
   <div class="columns">
-    <section class="wide"><Queue queue={queue} today={today}/><DatesToCheck/><UnseenChanges/></section>
+    <section class="wide">
+      <Queue queue={queue} today={today}/><DatesToCheck/><UnseenChanges/>
+    </section>
     <section><LowStock outlook={outlook}/></section>
   </div>
 }
@@ -103,7 +105,7 @@ view DatesToCheck() {
   if runs.is_empty() { return }
   <h2>"Dates to check"</h2>
   <p class="muted">
-    "Their puzzles are retired, or have also gone to the same readers. They stay confirmed, so call the paper."
+    "Their puzzles are retired, or have also gone to the same readers. Open a run to replace or drop any that are after today."
   </p>
   <ul class="list to-check">
     for run in runs key (run.paper_id, run.number) {
@@ -131,7 +133,9 @@ view UnseenChanges() {
       <li>
         <div>
           <a href="/papers/{line.paper_id}/notices">{line.paper}</a>
-          <small>" {line.count.with_noun("notice", "notices")}, from {locale.date(line.earliest)}"</small>
+          <small>
+            " {line.count.with_noun("notice", "notices")}, from {locale.date(line.earliest)}"
+          </small>
         </div>
       </li>
     }

@@ -32,7 +32,9 @@ pub view Notices(paper_id: Str, shown: List<OpenNotice>, title: Str, accept: Str
       for notice in shown key (notice.date, notice.number) {
         <li>
           <div>
-            <a href="/runs/{paper_id}/{notice.run_number}">"{notice.kind}, {locale.date(notice.date)}"</a>
+            <a href="/runs/{paper_id}/{notice.run_number}">
+              "{notice.kind}, {locale.date(notice.date)}"
+            </a>
           </div>
           <strong>" {change_text(notice.old_puzzle, notice.outcome)}"</strong>
         </li>

@@ -1,9 +1,11 @@
 // Picking dates of a confirmed run, and what can be done with them.
 import calls
 import locale
+import router
 import time { Date }
 import widgets/dialog
 import widgets/toasts
+import ../../src/dates_to_check { DateToCheck }
 import ../../src/drops
 import ../../src/runs { Day, RunSheet, RunSummary }
 import ./calendar { date_span }
@@ -20,12 +22,20 @@ pub view PickBox(run: RunSummary, day: Day, today: Date, edit picked: List<Date>
       type="checkbox"
       aria-label="Pick {locale.date(day.date)}"
       checked={@picked.has(day.date)}
-      on.change={if checked { @picked.push(day.date) } else { @picked.retain(it => it != day.date) }}
+      on.change={
+        if checked { @picked.push(day.date) } else { @picked.retain(it => it != day.date) }
+      }
     />
   }
 }
 
-pub view PickBar(sheet: RunSheet, today: Date, edit picked: List<Date>) {
+// `children` are any more buttons.
+pub view PickBar(
+  sheet: RunSheet,
+  today: Date,
+  edit picked: List<Date>,
+  children: view() = view() {},
+) {
   live changeable = sheet.days.filter(day => can_change(sheet.summary, day, today))
   live chosen = @changeable.filter(day => @picked.has(day.date))
   var is_ending = false
@@ -55,7 +65,9 @@ pub view PickBar(sheet: RunSheet, today: Date, edit picked: List<Date>) {
   }
 
   fn drop_from(first: Date) {
-    await drop(sheet.days.filter(day => day.date >= first and not day.is_dropped).map(day => day.date))
+    await drop(
+      sheet.days.filter(day => day.date >= first and not day.is_dropped).map(day => day.date)
+    )
   }
 
   next = @changeable.first() else return
@@ -68,8 +80,11 @@ pub view PickBar(sheet: RunSheet, today: Date, edit picked: List<Date>) {
         "{@chosen.size.with_noun("date", "dates")} picked"
       }
     </span>
-    if not @chosen.is_empty() { <button class="link" on.click={@picked = []}>"Clear"</button> }
+    if not @chosen.is_empty() {
+      <button class="link" on.click={@picked = []}>"Clear"</button>
+    }
     <div class="row end">
+      children()
       <button disabled={@chosen.is_empty()} on.click={await drop(@chosen.map(day => day.date))}>
         "Drop"
       </button>
@@ -84,4 +99,27 @@ pub view PickBar(sheet: RunSheet, today: Date, edit picked: List<Date>) {
       </form>
     </FormDialog>
   }
+}
+
+pub view ReplaceButtons(
+  sheet: RunSheet,
+  today: Date,
+  to_check: List<DateToCheck>,
+  edit picked: List<Date>,
+) {
+  live run = sheet.summary
+  live troubled = to_check.map(it => it.date).filter(date => date > today)
+  live can_replace = sheet.days.any(day => can_change(@run, day, today) and day.puzzle is not none and @picked.has(day.date))
+
+  if not @troubled.is_empty() {
+    <button on.click={@picked += @troubled.filter(date => not @picked.has(date))}>
+      "Pick the dates to check"
+    </button>
+  }
+  <button
+    disabled={not @can_replace}
+    on.click={router.push(router.with_current_query("/runs/{@run.paper_id}/{@run.number}/replace"))}
+  >
+    "Replace"
+  </button>
 }

@@ -9,11 +9,16 @@ import ../../src/kinds { KindChoice }
 import ../../src/proposals { Plan, Proposal }
 import ../../src/runs { Day, RunSheet }
 import ./calendar { Calendar }
-import ./picking { PickBar, PickBox }
+import ./picking { PickBar, PickBox, ReplaceButtons }
 import ./puzzle_forms { NewPuzzlesDialog }
 import ./tickets { DayTicket, PuzzleNumber, Ticket }
 
-pub view Review(sheet: RunSheet, today: Date, edit passed_over: List<Int>, edit picked: List<Date>) {
+pub view Review(
+  sheet: RunSheet,
+  today: Date,
+  edit passed_over: List<Int>,
+  edit picked: List<Date>,
+) {
   live run = sheet.summary
   live latest = Server.proposals.propose(@run.paper_id, @run.number, @passed_over)
   live kept = calls.keep_previous(@latest)
@@ -23,7 +28,7 @@ pub view Review(sheet: RunSheet, today: Date, edit passed_over: List<Int>, edit 
 
   if not proposal.plan.picks.is_empty() {
     <div class="card verdict">
-      <Tally proposal={proposal}/>
+      <Tally puzzles={proposal.plan.picks.map(pick => pick.puzzle)} reused={proposal.reuses.size}/>
       can_confirm =
         @run.status is :waiting or proposal.plan.picks.any(pick => pick.puzzle is not none)
       <p class="muted">
@@ -51,14 +56,11 @@ pub view Review(sheet: RunSheet, today: Date, edit passed_over: List<Int>, edit 
         }
       </div>
     </div>
-    if not @passed_over.is_empty() {
-      <p class="muted">
-        "You've passed over {@passed_over.map(number => Text("No. {number}")).join(", ")}. "
-        <button class="link" on.click={@passed_over = []}>"Start over"</button>
-      </p>
-    }
+    <PassedOver numbers={edit @passed_over}/>
   }
-  <PickBar sheet={sheet} today={today} picked={edit @picked}/>
+  <PickBar sheet={sheet} today={today} picked={edit @picked}>
+    <ReplaceButtons sheet={sheet} today={today} to_check={@to_check else []} picked={edit @picked}/>
+  </PickBar>
   <Calendar label="Dates" first={@run.first} last={@run.last} today={today}>
     view day(date) {
       if sheet.days.first_where(it => it.date == date) is some(found) {
@@ -75,15 +77,24 @@ pub view Review(sheet: RunSheet, today: Date, edit passed_over: List<Int>, edit 
   </Calendar>
 }
 
-view Tally(proposal: Proposal) {
-  live unfilled = proposal.plan.picks.count(pick => pick.puzzle is none)
-  live fresh = proposal.plan.picks.size - @unfilled - proposal.reuses.size
+pub view Tally(puzzles: List<Int?>, reused: Int) {
+  live unfilled = puzzles.count(puzzle => puzzle is none)
+  live fresh = puzzles.size - @unfilled - reused
 
   <dl class="tally">
-    <div><dt>"Reused"</dt><dd>"{proposal.reuses.size}"</dd></div>
+    <div><dt>"Reused"</dt><dd>"{reused}"</dd></div>
     <div><dt>"Fresh"</dt><dd>"{@fresh}"</dd></div>
     <div class.danger={@unfilled > 0}><dt>"Unfilled"</dt><dd>"{@unfilled}"</dd></div>
   </dl>
+}
+
+pub view PassedOver(edit numbers: List<Int>) {
+  if not @numbers.is_empty() {
+    <p class="muted">
+      "You've passed over {@numbers.map(number => Text("No. {number}")).join(", ")}. "
+      <button class="link" on.click={@numbers = []}>"Start over"</button>
+    </p>
+  }
 }
 
 view RestockButton(kind: KindChoice, difficulty: Difficulty) {
@@ -133,21 +144,10 @@ view ReviewTicket(
   } else if @pick?.puzzle is some(number) {
     <Ticket difficulty={day.difficulty} look={:pending}>
       <a href="/catalog/{number}"><PuzzleNumber number={number}/></a>
-      if proposal.reuses.first_where(it => it.puzzle == number) is some(reuse) {
-        <small tabindex="0" data-tip="Also in {reuse.paper_names.join(", ")}">
-          <Icon name={icons.repeat}/>"Reused"
-        </small>
-      } else {
-        <small><Icon name={icons.sparkle}/>"Fresh"</small>
-      }
-      <button
-        class="ghost icon small"
-        aria-label="Pass over No. {number}"
-        data-tip="Pass over this puzzle"
-        on.click={on.pass_over(number)}
-      >
-        <Icon name={icons.x}/>
-      </button>
+      <Freshness
+        also_in={proposal.reuses.first_where(it => it.puzzle == number)?.paper_names else []}
+      />
+      <PassOverButton number={number} on.click={on.pass_over(number)}/>
     </Ticket>
   } else {
     <Ticket difficulty={day.difficulty} look={:unfilled}>
@@ -163,4 +163,26 @@ view ReviewTicket(
       </small>
     </Ticket>
   }
+}
+
+// `also_in` names the papers that have had a proposed puzzle.
+pub view Freshness(also_in: List<Text>) {
+  if also_in.is_empty() {
+    <small><Icon name={icons.sparkle}/>"Fresh"</small>
+  } else {
+    <small tabindex="0" data-tip="Also in {also_in.join(", ")}">
+      <Icon name={icons.repeat}/>"Reused"
+    </small>
+  }
+}
+
+pub view PassOverButton(number: Int, ...button) {
+  <button
+    class="ghost icon small"
+    aria-label="Pass over No. {number}"
+    data-tip="Pass over this puzzle"
+    ...
+  >
+    <Icon name={icons.x}/>
+  </button>
 }

@@ -13,8 +13,8 @@ import ./picking { PickBar, PickBox }
 import ./review { Review }
 import ./tickets { DayTicket }
 
-// The dates that are picked, and the puzzles that the editor has passed over, are in the address, so
-// a reload or Back keeps them.
+// The dates that are picked, and the puzzles that the editor has passed over, are in the address,
+// so a reload or Back keeps them.
 view RunScreen(
   paper_id: Text,
   number: Int,
@@ -41,7 +41,12 @@ view RunScreen(
   </header>
   <Messages sheet={@sheet}/>
   if @profile.is_editor and @run.status is :waiting | :confirmed {
-    <Review sheet={@sheet} today={@profile.today} passed_over={edit @passed_over} picked={edit @picked}/>
+    <Review
+      sheet={@sheet}
+      today={@profile.today}
+      passed_over={edit @passed_over}
+      picked={edit @picked}
+    />
   } else {
     <RunCalendar sheet={@sheet} today={@profile.today} picked={edit @picked}/>
   }

@@ -19,7 +19,12 @@ pub view Schedule(paper: Employer, month: YearMonth, today: Date) {
     <a class="button primary" href="/order/{paper.id}"><Icon name={icons.plus}/>"Order a run"</a>
   </header>
   if @unseen is some(shown) and not shown.is_empty() {
-    <Notices paper_id={paper.id} shown={shown} title="The editor has changed these dates" accept="Got it"/>
+    <Notices
+      paper_id={paper.id}
+      shown={shown}
+      title="The editor has changed these dates"
+      accept="Got it"
+    />
   }
   <div class="row month-bar">
     <h2>{locale.date(month.first_day(), :month_and_year)}</h2>

@@ -21,7 +21,9 @@ pub view DayTicket(day: Day, status: RunStatus, kind: Str = "") {
       <PuzzleNumber number={number}/>
     </Ticket>
   } else if day.is_dropped {
-    <Ticket difficulty={day.difficulty} look={:dropped} kind={kind}><small>"Dropped"</small></Ticket>
+    <Ticket difficulty={day.difficulty} look={:dropped} kind={kind}>
+      <small>"Dropped"</small>
+    </Ticket>
   } else if status is :confirmed {
     <Ticket difficulty={day.difficulty} look={:unfilled} kind={kind}>
       <strong>"Unfilled"</strong>
