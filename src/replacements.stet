@@ -10,12 +10,12 @@ import ./notices { Change }
 import ./papers
 import ./placing { Pick }
 import ./proposals { changed_message }
-import ./records { Notice }
-import ./shelf { Readers, Shelf }
+import ./records { Notice, Placement }
+import ./shelf { Readers, Shelf, holders_of }
 import ./state { State }
 
-// The dates that the editor wants replaced.
-pub type Scope = | picked(paper_id: Text, run_number: Int, dates: List<Date>)
+// The editor replaces some of a run's dates, or all that a retired puzzle has in any paper.
+pub type Scope = picked(paper_id: Text, run_number: Int, dates: List<Date>) | retired(puzzle: Int)
 
 // A date that can be replaced, and the puzzle that it has now.
 pub data Target { paper_id: Text, run_number: Int, kind_id: Text, slot: Slot, puzzle: Int }
@@ -49,7 +49,24 @@ fn targets_in(db: State, editor: Staff, scope: Scope, today: Date) -> List<Targe
   match scope {
     :picked(paper_id, run_number, dates) =>
       targets_on(db, access.editor_pass(db, editor, paper_id), run_number, dates, today)
+    :retired(puzzle) => targets_with(db, editor, puzzle, today)
   }
+}
+
+// The nearest comes first, and then the paper that was added first, as in the queue.
+fn targets_with(db: State, editor: Staff, puzzle: Int, today: Date) -> List<Target> {
+  if db.puzzles.get(puzzle)?.is_retired != true { return [] }
+  var targets = List<Target>()
+  for paper_id in holders_of(db, puzzle) {
+    pass = access.editor_pass(db, editor, paper_id)
+    Placement { run_number, date, is_withdrawn } =
+      pass.placement(db, puzzle) else panic("a placement is saved under its own paper")
+    if not is_withdrawn {
+      targets.append(targets_on(db, pass, run_number, [date], today))
+    }
+  }
+
+  targets.sorted_by(target => target.slot.date)
 }
 
 // Those of these dates that are after today and have a puzzle.

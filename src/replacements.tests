@@ -5,7 +5,8 @@ import ./catalog { add_puzzles }
 import ./main { play }
 import ./notice_mail { mailed_to }
 import ./notices { notices_on, unseen_on }
-import ./office { StockedOffice, daily, march, stocked_office }
+import ./office { StockedOffice, daily, march, newsroom, stocked_office }
+import ./papers { set_regions }
 import ./runs { calendar_of, lines_of }
 import ./desk
 import ./stock
@@ -223,5 +224,83 @@ test "“Got it” on an old screen leaves a newer notice open, whether or not m
     expect notices_on(desk) == ["Sudoku, Mar 15, 2027 No. 2 → No. 3"]
     desk.click("Tick them off")
     expect post.notices().is_empty()
+  })
+}
+
+// ## A retired puzzle
+
+// The Post has No. 1 on March 15, and the Times has it on March 12.
+fn office_with_a_faulty_puzzle() -> StockedOffice {
+  office = stocked_office()
+  expect office.post.supply(office.editor, office.sudoku, daily(15, [:easy])) == [1]
+  expect office.times.supply(office.editor, office.sudoku, daily(12, [:easy])) == [1]
+  office.editor.send(Server.catalog.set_retired(1, true))
+  office
+}
+
+test "a retired puzzle's page replaces it in every paper, and tells each of its own date"
+    with scenarios, test_tabs {
+  play(() => {
+    StockedOffice { editor, post, times, .. } = office_with_a_faulty_puzzle()
+    (desk, since) = (editor.open_tab("/catalog/1"), checkpoint())
+    expect swaps_on(desk) == [
+      "Mar 12, 2027 | Times | Easy | No. 1 | No. 2 Fresh",
+      "Mar 15, 2027 | Post | Easy | No. 1 | No. 2 Reused",
+    ]
+    desk.click("Confirm the replacements")
+    expect post.numbers(1) == [2] and times.numbers(1) == [2] and swaps_on(desk).is_empty()
+    expect lines_of(desk, ".printings li")
+      == ["Times Withdrawn Mar 12, 2027", "Post Withdrawn Mar 15, 2027"]
+    desk.click("Desk")
+    expect not desk.is_visible("Dates to check")
+    expect unseen_on(desk)
+      == ["Times 1 notice, from Mar 12, 2027", "Post 1 notice, from Mar 15, 2027"]
+
+    expect notices_on(post.client.open_tab("/")) == ["Sudoku, Mar 15, 2027 No. 1 → No. 2"]
+    expect notices_on(times.client.open_tab("/")) == ["Sudoku, Mar 12, 2027 No. 1 → No. 2"]
+    expect mailed_to("ann", since) == [["Sudoku, 2027-03-15: No. 1 → No. 2"]]
+    expect mailed_to("cy", since) == [["Sudoku, 2027-03-12: No. 1 → No. 2"]]
+    expect not since.outgoing_calls("MAIL ann")[0].contains("Times")
+    expect not since.outgoing_calls("MAIL cy")[0].contains("Post")
+    expect since.outgoing_calls("MAIL").size == 2
+  })
+}
+
+test "each of a retired puzzle's dates counts those before it as confirmed"
+    with scenarios, test_tabs {
+  play(() => {
+    StockedOffice { editor, post, times, .. } = office_with_a_faulty_puzzle()
+    set_regions(editor, times.id, ["Osaka"], moving_into: ["Tokyo"])
+    desk = editor.open_tab("/catalog/1")
+    expect swaps_on(desk) == [
+      "Mar 12, 2027 | Times | Easy | No. 1 | No. 2 Fresh",
+      "Mar 15, 2027 | Post | Easy | No. 1 | No. 3 Fresh",
+    ]
+    desk.click("Pass over No. 2")
+    desk.reload()
+    desk.click("Confirm the replacements")
+    expect times.numbers(1) == [3] and post.numbers(1) == [4]
+  })
+}
+
+test "a retired puzzle's dates tie by paper, and leave out today and those that it has left"
+    with scenarios {
+  play(() => {
+    StockedOffice { editor, sudoku, post, times, .. } = stocked_office()
+    (echo, star) =
+      (newsroom(editor, "Echo", ["Nara"], "di"), newsroom(editor, "Star", ["Mie"], "ed"))
+    for (room, day) in [(copy times, 15), (copy post, 15), (copy echo, 1), (copy star, 9)] {
+      expect room.supply(editor, sudoku, daily(day, [:easy])) == [1]
+    }
+
+    editor.send(star.replacing(editor, 1, [9]))
+    editor.send(Server.catalog.set_retired(1, true))
+    proposal = editor.send(Server.replacements.propose(:retired(1), []))
+    expect proposal.remarks.map(it => (it.paper, it.also_in))
+      == [("Post", ["Star"]), ("Times", ["Star", "Post"])]
+
+    editor.send(Server.catalog.set_retired(1, false))
+    expect editor.send(Server.replacements.confirm(Seen.of(proposal.plan))) fails e
+      and e.message == changed_message
   })
 }

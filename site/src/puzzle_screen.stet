@@ -3,17 +3,21 @@ import calls
 import locale
 import router
 import widgets/dialog
+import ../../src/account
 import ../../src/catalog { Entry, Printing }
 import ../../src/kinds
 import ./badges { DifficultyMark, StandingBadge }
 import ./layout { Shell }
 import ./puzzle_forms { RelabelDialog }
 import ./region_map { RegionMap }
+import ./replace_screen { Replacements }
 
-view PuzzleScreen(number: Int) at "/catalog/{number}" in Shell {
+// The replacements that the editor has passed over are in the address, so a reload or Back keeps them.
+view PuzzleScreen(number: Int, edit passed_over: List<Int> = []) at "/catalog/{number}" in Shell {
   live entry = await Server.catalog.entry(number)
   live printings = await Server.catalog.printings(number)
   live all_kinds = await Server.kinds.list()
+  live profile = await Server.account.profile()
   live is_retired = @entry.standing is :retired
   var is_relabeling = false
 
@@ -35,6 +39,10 @@ view PuzzleScreen(number: Int) at "/catalog/{number}" in Shell {
   </header>
   if @is_retired {
     <p class="alert">"This puzzle is retired, so it goes to no more papers."</p>
+    if @printings.any(it => it.date > @profile.today and not it.is_withdrawn) {
+      <h2>"Replace it on its dates after today"</h2>
+      <Replacements scope={:retired(number)} passed_over={edit @passed_over} on.confirm={@passed_over = []}/>
+    }
   }
   <Travels printings={@printings}/>
   if @is_relabeling {
