@@ -36,6 +36,7 @@ spec fn is_retired(db: State, number: Int) -> Bool {
 pub spec fn is_repeated_by(db: State, number: Int, paper_id: Text, other: Text) -> Bool {
   other != paper_id
     and has_had(db, other, number)
+    and db.known_in_time.row((number, other)) is none
     and have_same_readers(db, number, paper_id, other)
 }
 

@@ -1,4 +1,4 @@
-// The confirmed dates that are in trouble, which the editor has to call a paper about. Nothing is
+// The confirmed dates that are in trouble, which the editor may have to replace. Nothing is
 // saved for them, so a date leaves the list as soon as it has passed or its reasons have gone.
 import time { Date }
 import server/backend { Now, Staff }
@@ -184,6 +184,7 @@ fn with_same_readers(db: State, number: Int, paper_id: Text, neighbors: [Text]) 
     suspects.filter(other => not neighbors.has(other) and readers_meet(db, number, paper_id, other))
   (neighbors + strangers)
     .filter(other => other != paper_id and db.placements.has((number, other)))
+    .filter(other => not db.known_in_time.has((number, other)))
     .sorted()
 }
 

@@ -144,3 +144,83 @@ fn seen_by(room: Newsroom) -> List<Text> {
     client.open_tab("/runs/{room.id}/1").screen(),
   ]
 }
+
+// ## Withdrawn puzzles
+
+test "a replaced puzzle is a reason to check another paper's dates until its own has got the notice"
+    with scenarios, test_tabs {
+  play(() => {
+    StockedOffice { editor, sudoku, post, times, .. } = stocked_office()
+    _ = post.supply(editor, sudoku, daily(15, [:easy, :easy]))
+    expect times.supply(editor, sudoku, daily(22, [:easy, :easy])) == [1, 2]
+    set_regions(editor, times.id, ["Osaka"], moving_into: ["Tokyo"])
+    desk = editor.open_tab("/")
+    for target in [
+      "Sudoku for Times",
+      "Pick the dates to check",
+      "Replace",
+      "Confirm the replacements",
+      "Desk",
+    ] {
+      desk.click(target)
+    }
+
+    expect times.numbers(1) == [3, 4]
+    expect listed_on(desk) == ["Sudoku for Post 2 dates, from Mar 15, 2027"]
+    times.client.open_tab("/").click("Got it")
+    expect becomes_true(15s, () => not desk.is_visible("Dates to check"))
+    expect set_regions(editor, times.id, ["Osaka", "Tokyo"]) fails e
+      and e.message.starts_with("No. 1 has gone to both this paper and Post,")
+  })
+}
+
+// The Times had No. 1 on March 10, and has a notice that it's now No. 2. The Post has No. 1 on
+// March 15.
+fn office_with_a_notice() -> StockedOffice {
+  office = stocked_office()
+  StockedOffice { editor, sudoku, post, times, .. } = office
+  _ = times.supply(editor, sudoku, daily(10, [:easy]))
+  expect post.supply(editor, sudoku, daily(15, [:easy])) == [1]
+  set_regions(editor, times.id, ["Osaka"], moving_into: ["Tokyo"])
+  editor.send(times.replacing(editor, 1, [10]))
+  expect times.numbers(1) == [2]
+  office
+}
+
+test "a notice that's only ticked off once its date has come is too late"
+    with scenarios, test_tabs {
+  has_come = each(false, true)
+  play(() => {
+    office = office_with_a_notice()
+
+    // That's just after midnight in Tokyo, or 23:00.
+    wait(24h * 8 + if has_come { 6h } else { 5h })
+    (editor, times) = (signed_in("admin"), Newsroom { ..office.times, client: signed_in("cy") })
+    times.client.send(times.ticking_off())
+    on_the_post = calendar_of(editor.open_tab("/runs/{office.post.id}/1"))
+    if not has_come {
+      expect on_the_post == ["Mar 15 Easy No. 1"]
+      return
+    }
+
+    expect on_the_post == ["Mar 15 Easy No. 1 Also in Times"]
+    expect editor.send(times.replacing(editor, 1, [10])) fails e and e.kind is :invalid
+    for person in [copy editor, copy times.client] {
+      expect person.send(times.dropping(1, [10])) fails e and e.kind is :invalid
+    }
+
+    expect times.numbers(1) == [2]
+  })
+}
+
+test "a paper that drops a date knows about every puzzle that it had, but an editor's drop has to be seen"
+    with scenarios {
+  is_by_client = each(false, true)
+  play(() => {
+    StockedOffice { editor, times, .. } = office_with_a_notice()
+    (if is_by_client { times.client } else { editor }).send(times.dropping(1, [10]))
+    expect editor.send(Server.dates_to_check.list()).is_empty() == is_by_client
+    editor.send(times.ticking_off())
+    expect editor.send(Server.dates_to_check.list()).is_empty()
+  })
+}

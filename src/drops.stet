@@ -38,7 +38,20 @@ export mutation drop(
     changes.push(Change { paper_id, date, notice })
   }
 
-  if access.is_editor(user) { notices.leave(edit db, edit tx, changes) }
+  if access.is_editor(user) {
+    notices.leave(edit db, edit tx, changes)
+  } else {
+    mark_as_known(edit db, paper_id, number, dropping)
+  }
+}
+
+// The paper won't print any puzzle that it has had on these dates, even one that was replaced.
+fn mark_as_known(edit db: State, paper_id: Text, run_number: Int, dates: [Date]) {
+  keys = dates.flat_map(date => {
+    db.placements.all_with_key(it => it.withdrawn_from, (paper_id, run_number, date)).keys()
+  })
+
+  for key in keys { db.known_in_time.put(key, ()) }
 }
 
 fn check_can_drop(run: Run, dates: [Date], today: Date) {

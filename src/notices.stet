@@ -1,14 +1,15 @@
 // The notices that tell a paper what an editor has replaced or dropped.
 import calls { Seen }
 import time { Date }
-import server/backend { Staff, Tx, User }
+import server/backend { Now, Staff, Tx, User }
 import server/private_rows { Private }
+import ../share/ordering { tokyo_date }
 import ../share/outcomes { Outcome }
 import ./access
 import ./kinds
 import ./notice_mail
 import ./papers
-import ./records { Notice }
+import ./records { Notice, Placement }
 import ./state { NoticeKey, State }
 
 // A notice that's about to be left.
@@ -49,12 +50,23 @@ fn open_keys(db: State, paper_id: Text) -> List<NoticeKey> {
 
 // Ticks off just the notices that were on the screen. What one says never changes, so there's
 // nothing to compare, and it's no matter if a colleague got there first.
-export mutation tick_off(user: User, edit db: State, paper_id: Text, seen: Seen<List<OpenNotice>>) {
+export mutation tick_off(
+  user: User,
+  edit db: State,
+  now: Now,
+  paper_id: Text,
+  seen: Seen<List<OpenNotice>>,
+) {
   pass = access.pass(db, user, paper_id)
   for OpenNotice { date, number, .. } in seen.value {
     notice = pass.notice(db, date, number)
     if not notice.is_open { continue }
     db.notices.put((paper_id, date, number), Private(paper_id, Notice { ..notice, is_open: false }))
+    if notice.old_puzzle is some(puzzle) and date > tokyo_date(now) {
+      withdrawn = Placement { run_number: notice.run_number, date, is_withdrawn: true }
+      if pass.placement(db, puzzle) != withdrawn { panic("a notice's old puzzle was withdrawn") }
+      db.known_in_time.put((puzzle, paper_id), ())
+    }
   }
 }
 

@@ -21,14 +21,21 @@ pub type RunKey = (Text, Int)
 // The puzzle's number and the paper's id, so a paper has no room for the same puzzle twice.
 pub type PlacementKey = (Int, Text)
 
-pub data PlacementIndexes { paper: store.Index<Text>, slot: store.Index<(Text, Int, Date)> }
+pub data PlacementIndexes {
+  paper: store.Index<Text>,
+  slot: store.Index<(Text, Int, Date)>,
+  withdrawn_from: store.Index<(Text, Int, Date)>,
+}
 
 pub PlacementIndexes is store.Indexes<PlacementKey, Private<Placement>> {
   fn add_keys(edit self, key: PlacementKey, stored: Private<Placement>) {
     Placement { run_number, date, is_withdrawn } = stored.read_for_index(@slot)
     @paper.add(key.1)
-    if is_withdrawn { return }
-    @slot.add_unique((key.1, run_number, date))  // A date has at most one puzzle.
+    if is_withdrawn {
+      @withdrawn_from.add((key.1, run_number, date))
+    } else {
+      @slot.add_unique((key.1, run_number, date))  // A date has at most one puzzle.
+    }
   }
 }
 
@@ -60,6 +67,10 @@ pub type State {
 
   pub notices: store.Table<NoticeKey, Private<Notice>, store.InMemory, NoticeIndexes> =
     store.Table(),
+
+  // The withdrawn puzzles that their papers knew not to print. They're no reason to check another
+  // paper's date, but still count for everything else.
+  pub known_in_time: store.Table<PlacementKey, ()> = store.Table(),
 }
 
 pub State is store.Tables
@@ -96,6 +107,7 @@ pub State is saved_state.Stored {
       placements,
       regions_left,
       notices,
+      known_in_time,
     } = after
 
     is_editor = tx.role >= Role.editor.rank()
@@ -112,6 +124,7 @@ pub State is saved_state.Stored {
       and papers.all_changes(before.papers, (_, _, _) => false)
       and placements.all_changes(before.placements, (_, old_row, _) => old_row is not none)
       and regions_left.all_changes(before.regions_left, (_, _, _) => false)
+      and known_in_time.all_changes(before.known_in_time, (key, _, _) => own_paper == key.1)
       and notices.all_changes(
         before.notices,
         (key, old_row, _) => old_row is not none and own_paper == key.0,
@@ -217,6 +230,22 @@ pub State is saved_state.Stored {
 
     kept_notices = tx.keeps_rule("a notice begins open, and is only ticked off", are_notices_kept)
     proved require kept_notices
+
+    were_known = known_in_time.all_changes(before.known_in_time, (key, old_row, _) => {
+      Placement { run_number, date, is_withdrawn } = opened(placements.get(key)) else return false
+      run_key = (key.1, run_number)
+      is_own_drop = not is_editor
+        and dropped_from(runs.get(run_key)).has(date)
+        and not dropped_from(before.runs.get(run_key)).has(date)
+      old_row is none
+        and is_withdrawn
+        and date > today
+        and (is_own_drop or is_ticked_off(after, key, date))
+    })
+
+    kept_known =
+      tx.keeps_rule("a withdrawn puzzle is only let off if its paper knew in time", were_known)
+    proved require kept_known
 
     are_labels_fixed = puzzles.all_changes(before.puzzles, (number, old_row, new_row) => {
       placements.count_under(number) == 0
@@ -349,6 +378,13 @@ fn newly_dropped(old_row: Private<Run>?, new_row: Private<Run>?) -> List<Date> {
 fn new_notices(before: State, after: State, paper_id: Text, date: Date) -> List<Notice> {
   keys = after.notices.all().under((paper_id, date)).keys()
   keys.filter(key => not before.notices.has(key)).filter_map(key => opened(after.notices.get(key)))
+}
+
+// Whether the notice that withdrew this puzzle from the date has been ticked off.
+fn is_ticked_off(db: State, key: PlacementKey, date: Date) -> Bool {
+  db.notices.all().under((key.1, date)).keys().any(it => {
+    opened(db.notices.get(it)) is some(notice) and notice.old_puzzle == key.0 and not notice.is_open
+  })
 }
 
 fn has_saved_drops(before: State, after: State, paper_id: Text) -> Bool {

@@ -323,3 +323,28 @@ test "a notice stays until its paper or an editor ticks it off" {
 
   expect broken_by(:editor, before: before, db => drop_monday(edit db)).contains("leaves a notice")
 }
+
+test "a withdrawn puzzle is only let off if its paper knew in time" {
+  let_off = "only let off"
+  expect broken_by(:client, db => {
+    drop_monday(edit db)
+    db.known_in_time.put((1, "post"), ())
+  }) == ""
+
+  expect broken_by(:editor, db => db.known_in_time.put((1, "post"), ())).contains(let_off)
+
+  var before = sample_state()
+  drop_monday(edit before)
+  set_notice(edit before, monday_dropped)
+  role = each(Role.client, Role.editor)
+  expect broken_by(role, before: before, db => db.known_in_time.put((1, "post"), ()))
+    .contains(let_off)
+
+  now = each(midnight() - 1s, midnight())
+  broken = broken_by(role, before: before, now: now, db => {
+    set_notice(edit db, Notice { ..monday_dropped, is_open: false })
+    db.known_in_time.put((1, "post"), ())
+  })
+
+  expect if now < midnight() { broken == "" } else { broken.contains(let_off) }
+}
