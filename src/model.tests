@@ -6,12 +6,21 @@ import ./stock { Level }
 
 pub data Territory { regions: List<Text>, moving_into: List<Text> = [] }
 pub data Puzzle { number: Int, kind: Int, difficulty: Difficulty, is_retired: Bool = false }
-pub data Day { date: Int, difficulty: Difficulty, puzzle: Int? = none }
+pub data Day { date: Int, difficulty: Difficulty, puzzle: Int? = none, is_dropped: Bool = false }
 pub data Run { paper: Int, kind: Int, days: List<Day>, status: RunStatus = :waiting }
 pub data Proposal { run: Int, passed_over: List<Int>, days: List<Day> }
 
 // The paper dropped the region while it had the puzzle.
 pub data Departure { paper: Int, number: Int, region: Text }
+
+pub type Scope = picked(run: Int, dates: List<Int>) | retired(number: Int)
+
+// `day` is as it was before. `holders` are the papers that had the new puzzle by then.
+pub data Swap { run: Int, day: Day, new_puzzle: Int?, holders: List<Int>, is_passed_over: Bool }
+pub data Replacement { scope: Scope, passed_over: List<Int>, swaps: List<Swap> }
+
+// Someone has replaced or dropped a date. One that an editor made is also a notice.
+pub data Revision { run: Int, was: Day, now: Day, is_by_client: Bool, ticked_off_on: Int? = none }
 
 // A date to check. `others` are the papers with the same readers that have its puzzle too.
 pub data Trouble { date: Int, is_retired: Bool, others: List<Int> }
@@ -21,6 +30,7 @@ pub data Model {
   puzzles: List<Puzzle> = [],
   runs: List<Run> = [],
   departures: List<Departure> = [],
+  revisions: List<Revision> = [],
   today: Int = 0,
 }
 
@@ -32,6 +42,9 @@ pub type Change =
   | catalog(Puzzle)
   | set_retired(number: Int, is_retired: Bool)
   | move(paper: Int, territory: Territory)
+  | replace(Replacement)
+  | drop(run: Int, dates: List<Int>, is_by_client: Bool)
+  | tick_off(paper: Int, revisions: List<Int>)
 
 // Returns false, and changes nothing, if the desk should refuse.
 pub fn Model.apply(edit self, change: Change) -> Bool {
@@ -65,6 +78,22 @@ pub fn Model.apply(edit self, change: Change) -> Bool {
 
       @papers[paper] = territory
     }
+    :replace(shown) => {
+      current = @propose_replacing(shown.scope, shown.passed_over)
+      if shown.swaps.is_empty() or shown.decided() != current.decided() { return false }
+      _ = @replace(shown.scope, shown.passed_over)
+    }
+    :drop(run, dates, is_by_client) => {
+      days = @runs[run].days.filter(day => dates.has(day.date) and day.date > @today and not day.is_dropped)
+      if @runs[run].status is not :confirmed or days.is_empty() or days.size != Set.of(dates).size {
+        return false
+      }
+
+      for day in days { @revise(run, day, Day { ..day, puzzle: none, is_dropped: true }, is_by_client) }
+    }
+    :tick_off(_, revisions) => for at in revisions {
+      if @revisions[at].ticked_off_on is none { @revisions[at].ticked_off_on = @today }
+    }
   }
 
   true
@@ -75,6 +104,23 @@ pub fn Model.propose(self, run: Int, passed_over: [Int]) -> Proposal {
   Proposal { run, passed_over, days: trial.confirm(run, passed_over) }
 }
 
+pub fn Model.propose_replacing(self, scope: Scope, passed_over: [Int]) -> Replacement {
+  var trial = copy self
+  Replacement { scope, passed_over, swaps: trial.replace(scope, passed_over) }
+}
+
+// The positions of the paper's open notices, earliest date first and then oldest.
+pub fn Model.notices(self, paper: Int) -> List<Int> {
+  var found = List<(Int, Int)>()
+  for i, it in @revisions {
+    if @runs[it.run].paper == paper and not it.is_by_client and it.ticked_off_on is none {
+      found.push((it.was.date, i))
+    }
+  }
+
+  found.sorted().map(entry => entry.1)
+}
+
 // Whether one of these puzzles could go on a date of the run.
 pub fn Model.could_have(self, run: Int, day: Day, numbers: [Int]) -> Bool {
   @in_stock(@runs[run].kind, day.difficulty)
@@ -83,7 +129,9 @@ pub fn Model.could_have(self, run: Int, day: Day, numbers: [Int]) -> Bool {
 
 // The papers that have had a puzzle.
 pub fn Model.holders(self, number: Int) -> List<Int> {
-  @runs.filter(run => run.days.any(day => day.puzzle == number)).map(run => run.paper).sorted()
+  have_it = @runs.filter(run => run.days.any(day => day.puzzle == number)).map(run => run.paper)
+  had_it = @revisions.filter(it => it.was.puzzle == number).map(it => @runs[it.run].paper)
+  (have_it + had_it).sorted()
 }
 
 // The runs that need the editor, nearest date first.
@@ -107,6 +155,7 @@ pub fn Model.troubles(self, run: Int) -> List<Trouble> {
     is_retired = @puzzles.any(it => it.number == number and it.is_retired)
     others = @holders(number)
       .filter(other => other != paper and meet(@readers(paper, number), @readers(other, number)))
+      .filter(other => not @knew_in_time(other, number))
     if day.date >= @today and (is_retired or not others.is_empty()) {
       found.push(Trouble { date: day.date, is_retired, others })
     }
@@ -153,15 +202,65 @@ fn Model.confirm(edit self, at: Int, passed_over: [Int]) -> List<Day> {
   var filled = List<Day>()
   for i, day in run.days {
     if not run.is_live() or not day.is_open(@today) { continue }
-    allowed = @in_stock(run.kind, day.difficulty)
-      .filter(number => not passed_over.has(number) and @may_have(run.paper, number))
-    best = copy allowed.min_by(number => (-@holders(number).size, number))
-    @runs[at].days[i].puzzle = best
+    @runs[at].days[i].puzzle = @best_for(run, day, passed_over)
     @runs[at].status = :confirmed
     filled.push(@runs[at].days[i])
   }
 
   filled
+}
+
+// Replaces the dates one after another, nearest first and with ties as in the queue.
+fn Model.replace(edit self, scope: Scope, passed_over: [Int]) -> List<Swap> {
+  var wanted = List<(Int, Day)>(), swaps = List<Swap>()
+  for i, run in @runs {
+    for day in run.days {
+      is_wanted = match scope {
+        :picked(at, dates) => at == i and dates.has(day.date) and day.puzzle is not none
+        :retired(number) => day.puzzle == number and @puzzles.any(it => it.number == number and it.is_retired)
+      }
+
+      if is_wanted and day.date > @today { wanted.push((i, day)) }
+    }
+  }
+
+  for (run, day) in wanted.sorted_by(((run, day)) => (day.date, @runs[run].paper, run)) {
+    new_puzzle = @best_for(@runs[run], day, passed_over)
+    swaps.push(Swap {
+      run,
+      day,
+      new_puzzle,
+      holders: new_puzzle.map(number => @holders(number)) else [],
+      is_passed_over: new_puzzle is none and @could_have(run, day, passed_over),
+    })
+    @revise(run, day, Day { ..day, puzzle: new_puzzle }, false)
+  }
+
+  swaps
+}
+
+fn Replacement.decided(self) -> List<(Int, Day, Int?)> { @swaps.map(it => (it.run, it.day, it.new_puzzle)) }
+
+fn Model.revise(edit self, run: Int, was: Day, now: Day, is_by_client: Bool) {
+  for edit day in @runs[run].days {
+    if day.date == was.date { day = now }
+  }
+
+  @revisions.push(Revision { run, was, now, is_by_client })
+}
+
+// Whether the puzzle was withdrawn from the paper, and a client dropped its date, or its notice was
+// ticked off before that came.
+fn Model.knew_in_time(self, paper: Int, number: Int) -> Bool {
+  gone = @revisions.first_where(it => it.was.puzzle == number and @runs[it.run].paper == paper) else return false
+  @revisions.any(it => it.is_by_client and (it.run, it.was.date) == (gone.run, gone.was.date))
+    or (gone.ticked_off_on is some(date) and date < gone.was.date)
+}
+
+fn Model.best_for(self, run: Run, day: Day, passed_over: [Int]) -> Int? {
+  allowed = @in_stock(run.kind, day.difficulty)
+    .filter(number => not passed_over.has(number) and @may_have(run.paper, number))
+  copy allowed.min_by(number => (-@holders(number).size, number))
 }
 
 fn Model.in_stock(self, kind: Int, difficulty: Difficulty) -> List<Int> {
@@ -195,13 +294,13 @@ fn Model.would_clash(self, paper: Int, regions: [Text]) -> Bool {
 
 fn Territory.reach(self) -> List<Text> { @regions + @moving_into }
 fn meet(these: [Text], those: [Text]) -> Bool { these.any(region => those.has(region)) }
-fn Day.is_open(self, today: Int) -> Bool { @date >= today and @puzzle is none }
+fn Day.is_open(self, today: Int) -> Bool { @date >= today and @puzzle is none and not @is_dropped }
 fn Run.is_live(self) -> Bool { @status is :waiting | :confirmed }
 
 fn Run.repeats(self, earlier: Run) -> Bool {
   earlier.is_live()
     and (earlier.paper, earlier.kind) == (@paper, @kind)
     and @days.any(
-      day => earlier.days.any(it => (it.date, it.difficulty) == (day.date, day.difficulty))
+      day => earlier.days.any(it => not it.is_dropped and (it.date, it.difficulty) == (day.date, day.difficulty))
     )
 }

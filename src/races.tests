@@ -162,3 +162,54 @@ test "three confirmations, a new region, a retirement and a cancellation can all
     expect holders == [1] or not holders.has(1)
   })
 }
+
+// Papers 0 and 2 have Nos. 2 and 6, and paper 1, which shares a region with each, is waiting. No. 2
+// is retired. Its replacement, and the first puzzle for paper 1, would both be No. 8.
+fn desk_with_a_faulty_puzzle() -> Twins {
+  var twins = contested_desk()
+  for run in [0, 2] {
+    confirmation = confirming(twins, run)
+    twins.apply(confirmation)
+  }
+
+  twins.apply(:set_retired(2, true))
+  twins
+}
+
+test "two replacements, a confirmation, two drops and a new region can all come at once" (seed: u64)
+    with scenarios {
+  set_time_limit(5m)
+  play(() => {
+    var twins = desk_with_a_faulty_puzzle()
+    var changes: List<Change> = [
+      :replace(twins.propose_replacing(:retired(2), [])),
+      :replace(twins.propose_replacing(:picked(0, [7, 8]), [])),
+      confirming(twins, 1),
+      :drop(0, [8], true),
+      :drop(2, [7, 8], false),
+      :move(3, Territory { regions: ["Osaka"], moving_into: ["Tokyo"] }),
+    ]
+
+    var dice = random.new(seed)
+    dice.shuffle(edit changes)
+    _ = race(edit twins, changes)
+
+    for number in [8, 16] {
+      holders = twins.model.holders(number)
+      expect holders == [1] or not holders.has(1)
+    }
+  })
+}
+
+test "a notice that's left as another is ticked off stays open" with scenarios {
+  play(() => {
+    var twins = desk_with_a_faulty_puzzle()
+    first = Change.replace(twins.propose_replacing(:picked(0, [7]), []))
+    twins.apply(first)
+    changes: List<Change> = [
+      :tick_off(0, twins.model.notices(0)),
+      :replace(twins.propose_replacing(:picked(0, [7]), [])),
+    ]
+    expect race(edit twins, changes) == [true, true] and twins.model.notices(0) == [1]
+  })
+}

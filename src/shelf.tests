@@ -4,7 +4,7 @@ import test_tabs
 import server/scenarios { wait }
 import ./account { signed_in }
 import ./main { play }
-import ./model { Day, Proposal, Puzzle, Run, Territory }
+import ./model { Day, Proposal, Puzzle, Replacement, Run, Territory }
 import ./twins { Twins }
 
 type Step =
@@ -21,6 +21,12 @@ type Step =
   | move
   | move_into
   | withdraw
+  | pick
+  | recall
+  | pass_over_replacement
+  | replace
+  | drop
+  | tick_off
   | sleep
 
 // The seed chooses each step's details, out of the runs and proposals that there are by then.
@@ -28,8 +34,13 @@ type Steps = List<Step> where it.size <= 20
 
 const places: List<Text> = ["Tokyo", "Chiba", "Osaka", "Nara"]
 
-// `screens` has the proposals that the editor has open, which may be out of date.
-data Shift { twins: Twins, dice: random.Rng, screens: List<Proposal> = [] }
+// `screens` and `replacing` have the proposals that the editor has open, which may be out of date.
+data Shift {
+  twins: Twins,
+  dice: random.Rng,
+  screens: List<Proposal> = [],
+  replacing: List<Replacement> = [],
+}
 
 fn Shift.perform(edit self, step: Step) {
   match step {
@@ -73,9 +84,36 @@ fn Shift.perform(edit self, step: Step) {
       moving_into = if @dice.below(2) == 0 { listed.filter(it => it != kept) } else { [] }
       @twins.apply(:move(paper, Territory { regions: [kept], moving_into }))
     }
+    :pick => if @some_dates() is some((run, dates)) {
+      @replacing.push(@twins.propose_replacing(:picked(run, dates), []))
+    }
+    :recall => {
+      // It's usually a puzzle that's on a date, and it's usually retired first.
+      in_use = @twins.model.runs.flat_map(run => run.days.filter_map(day => day.puzzle))
+      number = copy in_use.get(@dice.below(in_use.size + 1)) else @any_number()
+      if @dice.below(4) > 0 { @twins.apply(:set_retired(number, true)) }
+      @replacing.push(@twins.propose_replacing(:retired(number), []))
+    }
+    :pass_over_replacement => if @replacing.pop() is some(shown) and not shown.swaps.is_empty() {
+      unwanted = shown.swaps[@dice.below(shown.swaps.size)].new_puzzle else @any_number()
+      @replacing.push(@twins.propose_replacing(shown.scope, shown.passed_over + [unwanted]))
+    }
+    :replace => if @replacing.pop() is some(shown) { @twins.apply(:replace(shown)) }
+    :drop => if @some_dates() is some((run, dates)) {
+      is_by_client = @dice.below(2) == 0
+      @twins.apply(:drop(run, dates, is_by_client))
+    }
+    :tick_off => {
+      papers = [0, 1, 2, 3].filter(paper => not @twins.model.notices(paper).is_empty())
+      if papers.is_empty() { return }
+      paper = papers[@dice.below(papers.size)]
+      seen = @most_of(@twins.model.notices(paper))
+      @twins.apply(:tick_off(paper, seen))
+    }
     :sleep => {
       wait(24h)
       @twins.editor = signed_in("admin")
+      @twins.clients = List.filled_by(4, i => signed_in("client{i}"))
       @twins.model.today += 1
     }
   }
@@ -98,6 +136,24 @@ fn Shift.any_run(edit self) -> Int? {
   (queue, count) = (@twins.model.queue(), @twins.model.runs.size)
   if not queue.is_empty() and @dice.below(4) > 0 { return queue[@dice.below(queue.size)] }
   if count > 0 { @dice.below(count) } else { none }
+}
+
+// Dates of one of the last four runs, which may be unfilled, dropped, or no longer to come.
+fn Shift.some_dates(edit self) -> (Int, List<Int>)? {
+  count = @twins.model.runs.size
+  if count == 0 { return none }
+  run = count - 1 - @dice.below(min(count, 4))
+  dates = @twins.model.runs[run].days.map(day => day.date)
+  (run, @most_of(dates))
+}
+
+fn Shift.most_of(edit self, take items: List<Int>) -> List<Int> {
+  var kept = List<Int>()
+  for item in items {
+    if @dice.below(4) > 0 { kept.push(item) }
+  }
+
+  kept
 }
 
 // These two lean one way, so that runs often want the same puzzles.
@@ -147,4 +203,16 @@ test "the desk agrees with the model through a busy week" (seed: u64) with scena
   ]
 
   check_against_model(List.filled_by(5 * day.size, i => day[i % day.size]), seed)
+}
+
+test "the desk agrees with the model through days of replacing and dropping" (seed: u64)
+    with scenarios, test_tabs {
+  set_time_limit(5m)
+  day: List<Step> = [
+    :catalog, :supply, :supply, :move_into, :pick, :pass_over_replacement, :replace, :drop, :recall,
+    :replace, :tick_off, :review, :pick, :confirm, :drop, :replace, :move, :recall, :sleep,
+    :replace, :tick_off,
+  ]
+
+  check_against_model(List.filled_by(4 * day.size, i => day[i % day.size]), seed)
 }

@@ -7,17 +7,21 @@ import ./account { signed_in }
 import ./catalog { add_puzzles }
 import ./dates_to_check { DateToCheck, listed_on }
 import ./desk
+import ./drops
 import ./kinds { add_kind }
-import ./model { Change, Day, Model, Proposal, Puzzle, Territory }
+import ./model { Change, Day, Model, Proposal, Puzzle, Replacement, Scope, Territory }
+import ./notices { OpenNotice }
 import ./office { march }
 import ./orders { Request }
 import ./papers { add_paper, set_regions }
+import ./people { invited }
 import ./placing { Pick }
 import ./proposals { Plan, Reuse }
+import ./replacements { Swap, Target }
 import ./runs { calendar_of }
 import ./stock
 
-pub data Twins { editor: TestClient, paper_ids: List<Text>, kind_ids: List<Text>, model: Model }
+pub data Twins { editor: TestClient, clients: List<TestClient> = [], paper_ids: List<Text>, kind_ids: List<Text>, model: Model }
 
 const reserves = [2, 1]
 
@@ -31,6 +35,8 @@ pub fn Twins.new() -> Twins {
     kind_ids: List.filled_by(2, i => add_kind(editor, "Kind {i}", reserve: reserves[i])),
     model: Model { papers: circulations.map(regions => Territory { regions }) },
   }
+
+  twins.clients = List.filled_by(4, i => invited("client{i}", paper_id: twins.paper_ids[i]).0)
 
   // The numbers are even, so that puzzles which are cataloged later can fall between them.
   labels: List<(Int, Difficulty)> = [
@@ -73,7 +79,30 @@ fn Twins.call(self, change: Change) {
     :catalog(it) => add_puzzles(@editor, "{it.number}", @kind_ids[it.kind], it.difficulty)
     :set_retired(number, is_retired) => @editor.send(Server.catalog.set_retired(number, is_retired))
     :move(paper, to) => set_regions(@editor, @paper_ids[paper], to.regions, to.moving_into)
+    :replace(shown) => @editor.send(Server.replacements.confirm(Seen.of(@replacing_plan_of(shown))))
+    :drop(run, dates, is_by_client) => {
+      person = if is_by_client { @clients[@model.runs[run].paper] } else { @editor }
+      person.send(Server.drops.drop(@paper_of(run), @number_of(run), dates.map(date_of)))
+    }
+    :tick_off(paper, revisions) => {
+      seen = Seen.of(revisions.map(at => @notice_of(at)))
+      @clients[paper].send(Server.notices.tick_off(@paper_ids[paper], seen))
+    }
   }
+}
+
+// Returns the proposed replacements, once both have been found to make the same ones.
+pub fn Twins.propose_replacing(self, scope: Scope, passed_over: [Int]) -> Replacement {
+  expected = @model.propose_replacing(scope, passed_over)
+  plan = @replacing_plan_of(expected)
+  sent = @editor.send(Server.replacements.propose(plan.scope, passed_over))
+  expect sent.plan == plan
+  expect sent.remarks.map(it => (it.paper, it.also_in.sorted(), it.is_passed_over))
+    == expected.swaps.map(it => {
+      (Text("Paper {@model.runs[it.run].paper}"), it.holders.map(i => Text("Paper {i}")), it.is_passed_over)
+    })
+
+  expected
 }
 
 // Returns the proposal for a run, once both have been found to make the same one.
@@ -103,10 +132,11 @@ pub fn Twins.check_agreement(self) {
       date: days_between(march(1), it.date),
       difficulty: it.difficulty,
       puzzle: it.puzzle,
+      is_dropped: it.is_dropped,
     }) == run.days
 
     expect sheet.summary.unfilled_count
-      == run.days.count(day => run.status is :confirmed and day.puzzle is none)
+      == run.days.count(day => run.status is :confirmed and day.puzzle is none and not day.is_dropped)
   }
 
   queue = @editor.send(Server.desk.queue())
@@ -119,6 +149,7 @@ pub fn Twins.check_agreement(self) {
   }
 
   @check_dates_to_check()
+  @check_notices()
   outlook = @editor.send(Server.stock.outlook())
   for kind, reserve in reserves {
     expect outlook[kind].levels == Difficulty.all.map(it => @model.forecast(kind, it, reserve))
@@ -143,6 +174,20 @@ fn Twins.check_dates_to_check(self) {
   }
 }
 
+fn Twins.check_notices(self) {
+  var unseen = List<(Date, Int, Int)>()
+  for paper, id in @paper_ids {
+    expected = @model.notices(paper).map(at => @notice_of(at))
+    if expected.first() is some(first) {
+      expect @clients[paper].send(Server.notices.list(id)) == expected
+      unseen.push((first.date, paper, expected.size))
+    }
+  }
+
+  expect @editor.send(Server.notices.unseen()).map(it => (it.earliest, it.paper_id, it.count))
+    == unseen.sorted().map(((earliest, paper, count)) => (earliest, @paper_ids[paper], count))
+}
+
 // Reads the dates to check off the editor's desk, and off each run.
 pub fn Twins.check_desk_and_runs(self) {
   tab = @editor.open_tab("/")
@@ -156,6 +201,7 @@ pub fn Twins.check_desk_and_runs(self) {
     if run.status is not :confirmed { continue }
     tab.visit("/runs/{@paper_of(i)}/{@number_of(i)}")
     for at, line in calendar_of(tab) {
+      expect line.ends_with("Dropped") == run.days[at].is_dropped
       number = run.days[at].puzzle else continue
       var ending = "No. {number}"
       if @model.troubles(i).first_where(it => it.date == run.days[at].date) is some(trouble) {
@@ -196,6 +242,40 @@ fn Twins.plan_of(self, proposal: Proposal) -> Plan {
     run_number: @number_of(proposal.run),
     passed_over: proposal.passed_over,
     picks: proposal.days.map(day => Pick { slot: slot_of(day), puzzle: day.puzzle }),
+  }
+}
+
+fn Twins.replacing_plan_of(self, shown: Replacement) -> replacements.Plan {
+  replacements.Plan {
+    scope: match shown.scope {
+      :picked(run, dates) => :picked(@paper_of(run), @number_of(run), dates.map(date_of))
+      :retired(number) => :retired(number)
+    },
+    passed_over: shown.passed_over,
+    swaps: shown.swaps.map(it => Swap {
+      target: Target {
+        paper_id: @paper_of(it.run),
+        run_number: @number_of(it.run),
+        kind_id: @kind_ids[@model.runs[it.run].kind],
+        slot: slot_of(it.day),
+        puzzle: it.day.puzzle else panic("only a date that has a puzzle is replaced"),
+      },
+      new_puzzle: it.new_puzzle,
+    }),
+  }
+}
+
+fn Twins.notice_of(self, at: Int) -> OpenNotice {
+  model.Revision { run, was, now, .. } = @model.revisions[at]
+  OpenNotice {
+    date: date_of(was.date),
+    number: @model.revisions[..at + 1].count(it => {
+      not it.is_by_client and it.was.date == was.date and @paper_of(it.run) == @paper_of(run)
+    }),
+    run_number: @number_of(run),
+    kind: "Kind {@model.runs[run].kind}",
+    old_puzzle: was.puzzle,
+    outcome: if now.puzzle is some(number) { :replaced(number) } else if now.is_dropped { :dropped } else { :unfilled },
   }
 }
 
