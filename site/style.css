@@ -94,6 +94,11 @@ h2 { font-family: var(--font-heading); font-size: 1.35rem }
 .calendar .level { width: 100%; min-width: 0 }
 .note { white-space: pre-wrap; overflow-wrap: anywhere }
 
+/* A year's calendar is many screens long. */
+@media (width >= 60rem) {
+  .pick-bar { position: sticky; top: 0; z-index: 2; padding-block: 0.5rem; background: var(--background) }
+}
+
 /* The pips stand in for the word, which screen readers still get. */
 @container (width < 58rem) {
   .ticket .word, .ticket .prefix { font-size: 0 }

@@ -27,7 +27,7 @@ pub view EditorDesk(today: Date) {
   <Totals queue={queue} outlook={outlook}/>
   <div class="columns">
     <section class="wide">
-      <Queue queue={queue} today={today}/><DatesToCheck/><UnseenChanges/>
+      <Queue queue={queue} today={today}/><UnseenChanges/><DatesToCheck/>
     </section>
     <section><LowStock outlook={outlook}/></section>
   </div>

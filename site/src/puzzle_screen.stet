@@ -67,8 +67,8 @@ view Travels(printings: List<Printing>) {
           <li>
             <div>
               <a href="/runs/{printing.paper_id}/{printing.run_number}">{printing.paper}</a>
+              if printing.is_withdrawn { <small>" Withdrawn"</small> }
             </div>
-            if printing.is_withdrawn { <span class="badge">"Withdrawn "</span> }
             <span class="muted">{locale.date(printing.date)}</span>
           </li>
         }

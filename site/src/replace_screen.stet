@@ -116,7 +116,7 @@ view SwapTable(proposal: Proposal, on.pass_over: Int) {
     column("paper", "Paper", sortable: false),
     column("difficulty", "Difficulty", sortable: false),
     column("old_puzzle", "Old puzzle", sortable: false),
-    column("new_puzzle", "Proposed", sortable: false),
+    column("proposed", "Proposed", sortable: false, has_data: false),
     data_table.actions_column("Pass over"),
   ]
   live table =
@@ -132,7 +132,7 @@ view SwapTable(proposal: Proposal, on.pass_over: Int) {
               "paper" => "{swap.paper}"
               "difficulty" => <DifficultyMark difficulty={swap.difficulty}/>
               "old_puzzle" => "No. {swap.old_puzzle}"
-              "new_puzzle" => <Proposed swap={swap}/>
+              "proposed" => <Proposed swap={swap}/>
               else => if swap.new_puzzle is some(number) {
                 <PassOverButton number={number} on.click={on.pass_over(number)}/>
               }
