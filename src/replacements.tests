@@ -227,6 +227,31 @@ test "“Got it” on an old screen leaves a newer notice open, whether or not m
   })
 }
 
+test "a whole year's replacements are on the screen together" with scenarios, test_tabs {
+  set_time_limit(5m)
+  play(() => {
+    StockedOffice { editor, sudoku, post, times, .. } = stocked_office()
+    add_puzzles(editor, "6-731", sudoku, :easy)
+    year = List.filled_by(366, i => Slot {
+      date: march(2).plus_days(i) else panic("that's on the calendar"),
+      difficulty: :easy,
+    })
+
+    expect post.supply(editor, sudoku, year) == times.supply(editor, sudoku, year)
+    set_regions(editor, times.id, ["Osaka"], moving_into: ["Tokyo"])
+    desk = editor.open_tab("/runs/{times.id}/1")
+    desk.click("Pick the dates to check")
+    desk.click("Replace")
+    desk.reload()
+    swaps = swaps_on(desk)
+    expect swaps.size == 366
+      and swaps[365] == "Mar 1, 2028 | Times | Easy | No. 366 | Unfilled None eligible"
+    desk.click("Confirm the replacements")
+    expect times.numbers(1)[364..] == [731, none]
+      and notices_on(times.client.open_tab("/")).size == 366
+  })
+}
+
 // ## A retired puzzle
 
 // The Post has No. 1 on March 15, and the Times has it on March 12.

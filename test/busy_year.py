@@ -1,7 +1,9 @@
 #!/usr/bin/env python3
 """Runs the built server at its largest sizes. Batches of 1,000 puzzles go to 40 papers, which each
-order a whole year, and four threads confirm those runs at once. Then every paper leaves its
-regions, and one is put down as moving into all of Japan."""
+order a whole year, and four threads confirm those runs at once. The most used puzzle is then replaced
+in every paper, and one paper has its whole year replaced. Then every paper leaves its regions, and
+one is put down as moving into all of Japan. At the end, every date is dropped."""
+import collections
 import datetime
 import itertools
 import json
@@ -70,12 +72,15 @@ def confirm(paper):
     raise AssertionError("a run was never confirmed")
 
 
+def numbers_of(paper):
+    return {day["puzzle"] for day in call("runs/sheet", paper_id=paper, number=1)["days"]} - {None}
+
+
 def check(papers):
     """Returns each paper's puzzles, by its id."""
     puzzles = {}
     for paper in papers:
-        days = call("runs/sheet", paper_id=paper, number=1)["days"]
-        puzzles[paper] = {day["puzzle"] for day in days} - {None}
+        puzzles[paper] = numbers_of(paper)
         assert len(puzzles[paper]) == 366
     for one, other in itertools.combinations(papers, 2):
         assert not (papers[one] & papers[other] and puzzles[one] & puzzles[other])
@@ -86,6 +91,45 @@ def check(papers):
     return puzzles
 
 
+def replace(scope):
+    """Returns the swaps that were saved."""
+    plan = call("replacements/propose", scope=scope, passed_over=[])["plan"]
+    call("replacements/confirm", seen=plan)
+    return plan["swaps"]
+
+
+def dates_of(paper):
+    return [day["date"] for day in call("runs/sheet", paper_id=paper, number=1)["days"]]
+
+
+def check_replacing(papers, puzzles):
+    """Adds the new puzzles to `puzzles`, which keeps those that are withdrawn."""
+    counts = collections.Counter(number for had in puzzles.values() for number in had)
+    [(faulty, paper_count)] = counts.most_common(1)
+    call("catalog/set_retired", number=faulty, is_retired=True)
+    swaps = replace({"retired": faulty})
+    assert len(swaps) == paper_count == len(call("notices/unseen"))
+
+    last = list(papers)[-1]
+    swaps += replace({"picked": [last, 1, dates_of(last)]})
+    assert len(swaps) == paper_count + 366
+    for swap in swaps:
+        paper, number = swap["target"]["paper_id"], swap["new_puzzle"]
+        assert not any(papers[paper] & papers[it] and number in puzzles[it] for it in papers)
+        puzzles[paper].add(number)
+    assert sum(line["count"] for line in call("notices/unseen")) == len(swaps)
+
+
+def check_dropping(papers):
+    for paper in papers:
+        call("drops/drop", paper_id=paper, number=1, dates=dates_of(paper))
+        notices = call("notices/list", paper_id=paper)
+        assert sum(notice["outcome"] == "dropped" for notice in notices) == 366
+        call("notices/tick_off", paper_id=paper, seen=notices)
+    assert call("notices/unseen") == [] and call("dates_to_check/list") == []
+    assert all(run["unfilled_count"] == 0 for run in call("runs/list"))
+
+
 def set_regions(paper, regions, moving_into):
     was = call("papers/profile", id=paper)["details"]
     now = {**was, "regions": regions, "moving_into": moving_into}
@@ -93,6 +137,7 @@ def set_regions(paper, regions, moving_into):
 
 
 def check_after_leaving(papers, puzzles):
+    current = {paper: numbers_of(paper) for paper in papers}
     japan = call("regions/list")
     for i, paper in enumerate(papers):
         call("regions/add", name=f"Abroad {i}")
@@ -101,8 +146,8 @@ def check_after_leaving(papers, puzzles):
 
     mover, *others = papers
     set_regions(mover, ["Abroad 0"], japan)
-    counts = {paper: len(puzzles[paper] & puzzles[mover]) for paper in others}
-    counts[mover] = len(puzzles[mover] & set().union(*(puzzles[paper] for paper in others)))
+    counts = {paper: len(current[paper] & puzzles[mover]) for paper in others}
+    counts[mover] = len(current[mover] & set().union(*(puzzles[paper] for paper in others)))
     listed = {run["paper_id"]: run["date_count"] for run in call("dates_to_check/list")}
     assert listed and listed == {paper: count for paper, count in counts.items() if count > 0}
     assert len(call("dates_to_check/on_run", paper_id=mover, number=1)) == counts[mover]
@@ -125,7 +170,10 @@ try:
     assert all(level["shortfall"] == 0 for level in call("stock/outlook")[0]["levels"])
     with ThreadPoolExecutor(4) as threads:
         list(threads.map(confirm, all_papers))
-    check_after_leaving(all_papers, check(all_papers))
+    all_puzzles = check(all_papers)
+    check_replacing(all_papers, all_puzzles)
+    check_after_leaving(all_papers, all_puzzles)
+    check_dropping(all_papers)
 finally:
     server.terminate()
     server.wait()
