@@ -83,6 +83,6 @@ pub fn Pass.placement(self, db: State, puzzle_number: Int) -> Placement? {
 }
 
 pub fn Pass.notice(self, db: State, date: Date, number: Int) -> Notice {
-  stored = db.notices.get((@paper_id(), date, number)) else fail calls.not_found()
+  stored = db.notices.get((@paper_id(), date, number)) else panic("there's no such notice")
   stored.read(@reader) else panic("a notice is saved under its own paper")
 }

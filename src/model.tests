@@ -84,12 +84,16 @@ pub fn Model.apply(edit self, change: Change) -> Bool {
       _ = @replace(shown.scope, shown.passed_over)
     }
     :drop(run, dates, is_by_client) => {
-      days = @runs[run].days.filter(day => dates.has(day.date) and day.date > @today and not day.is_dropped)
+      days = @runs[run].days.filter(
+        day => dates.has(day.date) and day.date > @today and not day.is_dropped
+      )
       if @runs[run].status is not :confirmed or days.is_empty() or days.size != Set.of(dates).size {
         return false
       }
 
-      for day in days { @revise(run, day, Day { ..day, puzzle: none, is_dropped: true }, is_by_client) }
+      for day in days {
+        @revise(run, day, Day { ..day, puzzle: none, is_dropped: true }, is_by_client)
+      }
     }
     :tick_off(_, revisions) => for at in revisions {
       if @revisions[at].ticked_off_on is none { @revisions[at].ticked_off_on = @today }
@@ -217,7 +221,8 @@ fn Model.replace(edit self, scope: Scope, passed_over: [Int]) -> List<Swap> {
     for day in run.days {
       is_wanted = match scope {
         :picked(at, dates) => at == i and dates.has(day.date) and day.puzzle is not none
-        :retired(number) => day.puzzle == number and @puzzles.any(it => it.number == number and it.is_retired)
+        :retired(number) =>
+          day.puzzle == number and @puzzles.any(it => it.number == number and it.is_retired)
       }
 
       if is_wanted and day.date > @today { wanted.push((i, day)) }
@@ -233,13 +238,16 @@ fn Model.replace(edit self, scope: Scope, passed_over: [Int]) -> List<Swap> {
       holders: new_puzzle.map(number => @holders(number)) else [],
       is_passed_over: new_puzzle is none and @could_have(run, day, passed_over),
     })
+
     @revise(run, day, Day { ..day, puzzle: new_puzzle }, false)
   }
 
   swaps
 }
 
-fn Replacement.decided(self) -> List<(Int, Day, Int?)> { @swaps.map(it => (it.run, it.day, it.new_puzzle)) }
+fn Replacement.decided(self) -> List<(Int, Day, Int?)> {
+  @swaps.map(it => (it.run, it.day, it.new_puzzle))
+}
 
 fn Model.revise(edit self, run: Int, was: Day, now: Day, is_by_client: Bool) {
   for edit day in @runs[run].days {
@@ -252,7 +260,8 @@ fn Model.revise(edit self, run: Int, was: Day, now: Day, is_by_client: Bool) {
 // Whether the puzzle was withdrawn from the paper, and a client dropped its date, or its notice was
 // ticked off before that came.
 fn Model.knew_in_time(self, paper: Int, number: Int) -> Bool {
-  gone = @revisions.first_where(it => it.was.puzzle == number and @runs[it.run].paper == paper) else return false
+  gone = @revisions.first_where(it => it.was.puzzle == number and @runs[it.run].paper == paper)
+    else return false
   @revisions.any(it => it.is_by_client and (it.run, it.was.date) == (gone.run, gone.was.date))
     or (gone.ticked_off_on is some(date) and date < gone.was.date)
 }
@@ -301,6 +310,8 @@ fn Run.repeats(self, earlier: Run) -> Bool {
   earlier.is_live()
     and (earlier.paper, earlier.kind) == (@paper, @kind)
     and @days.any(
-      day => earlier.days.any(it => not it.is_dropped and (it.date, it.difficulty) == (day.date, day.difficulty))
+      day => earlier.days.any(
+        it => not it.is_dropped and (it.date, it.difficulty) == (day.date, day.difficulty)
+      )
     )
 }

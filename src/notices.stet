@@ -5,11 +5,14 @@ import server/backend { Now, Staff, Tx, User }
 import server/private_rows { Private }
 import ../share/ordering { tokyo_date }
 import ../share/outcomes { Outcome }
-import ./access
+import ./access { Pass }
 import ./kinds
 import ./notice_mail
+import ./notice_rules { leaves_exactly, leaves_the_first, ticks_off_exactly }
 import ./papers
 import ./records { Notice, Placement }
+import ./revision_rules
+import ./roles { Role }
 import ./state { NoticeKey, State }
 
 // A notice that's about to be left.
@@ -17,9 +20,15 @@ pub data Change { paper_id: Text, date: Date, notice: Notice }
 
 // Saves the notices, and mails them to their papers' clients.
 pub fn leave(edit db: State, edit tx: Tx, changes: [Change]) {
-  for Change { paper_id, date, notice } in changes {
-    number = db.notices.count_under((paper_id, date)) + 1
+  claim leaves_exactly(old db, db, changes)
+
+  spec start = db
+  for done, Change { paper_id, date, notice } in changes {
+    invariant leaves_the_first(start, db, changes, done)
+
+    number = db.notices.count_by(it => it.about, (paper_id, date)) + 1
     db.notices.insert((paper_id, date, number), Private(paper_id, notice))
+    prove notice_rules.saved_notice(db, (paper_id, date, number)) == changes[done].notice
   }
 
   notice_mail.queue(db, edit tx, changes)
@@ -57,12 +66,40 @@ export mutation tick_off(
   paper_id: Text,
   seen: Seen<List<OpenNotice>>,
 ) {
+  spec is_entitled = user.role >= Role.editor.rank() or (old db).employers.row(user.id) == paper_id
+  spec are_saved = every it in seen.value {
+    (old db).notices.row((paper_id, it.date, it.number)) is not none
+  }
+
+  claim succeeds == (is_entitled and (old db).papers.row(paper_id) is not none and are_saved)
+  claim if succeeds {
+    ticks_off_exactly(old db, db, paper_id, seen.value, seen.value.size, tokyo_date(now))
+  }
+
+  claim if succeeds {
+    revision_rules.hold_for(old db, db, user.role >= Role.editor.rank(), paper_id, tokyo_date(now))
+  }
+
   pass = access.pass(db, user, paper_id)
-  for OpenNotice { date, number, .. } in seen.value {
+  if not seen.value.all(it => db.notices.has((paper_id, it.date, it.number))) {
+    fail calls.not_found()
+  }
+
+  close_all(edit db, pass, seen.value, tokyo_date(now))
+}
+
+fn close_all(edit db: State, pass: Pass, seen: [OpenNotice], today: Date) {
+  claim ticks_off_exactly(old db, db, pass.paper_id(), seen, seen.size, today)
+
+  paper_id = pass.paper_id()
+  spec start = db
+  for done, OpenNotice { date, number, .. } in seen {
+    invariant ticks_off_exactly(start, db, paper_id, seen, done, today)
+
     notice = pass.notice(db, date, number)
     if not notice.is_open { continue }
     db.notices.put((paper_id, date, number), Private(paper_id, Notice { ..notice, is_open: false }))
-    if notice.old_puzzle is some(puzzle) and date > tokyo_date(now) {
+    if notice.old_puzzle is some(puzzle) and date > today {
       withdrawn = Placement { run_number: notice.run_number, date, is_withdrawn: true }
       if pass.placement(db, puzzle) != withdrawn { panic("a notice's old puzzle was withdrawn") }
       db.known_in_time.put((puzzle, paper_id), ())

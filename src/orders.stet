@@ -10,6 +10,7 @@ import ./papers
 import ./privacy
 import ./proposal_rules { saved_run }
 import ./records { Note, Order, Run, Slots }
+import ./revision_rules
 import ./state { State }
 
 // Runs are never deleted, and the editor's screens read them all. The dates on offer limit a
@@ -43,6 +44,7 @@ export mutation place(
       and is_permutation(run.order.slots, request.slots)
   }
 
+  claim revision_rules.drops_nothing(old db, db)
   claim privacy.changes_only(old db, db, paper_id)
 
   pass = access.pass(db, user, paper_id)
@@ -65,6 +67,7 @@ export mutation place(
 
 export mutation cancel(user: User, edit db: State, paper_id: Text, number: Int) {
   claim if succeeds { saved_run(db, paper_id, number)?.status == some(:canceled) }
+  claim revision_rules.drops_nothing(old db, db)
   claim privacy.changes_only(old db, db, paper_id)
 
   run = waiting_run(db, access.pass(db, user, paper_id), number)
@@ -73,6 +76,7 @@ export mutation cancel(user: User, edit db: State, paper_id: Text, number: Int) 
 
 export mutation decline(editor: Staff, edit db: State, paper_id: Text, number: Int, reason: Note) {
   claim if succeeds { saved_run(db, paper_id, number)?.status == some(:declined) }
+  claim revision_rules.drops_nothing(old db, db)
   claim privacy.changes_only(old db, db, paper_id)
 
   run = waiting_run(db, access.editor_pass(db, editor, paper_id), number)

@@ -3,9 +3,9 @@
 import time { Date }
 import server/private_rows { Private }
 import ../share/ordering { Slot }
-import ./access { Pass }
 import ./eligibility { is_in_stock, is_new_to_readers }
-import ./proposal_rules { is_placed, saved_run }
+import ./notices { Change }
+import ./proposal_rules { inside, is_placed, saved_run }
 import ./readership
 import ./records { Placement }
 import ./state { PlacementKey, State }
@@ -17,11 +17,34 @@ pub data Pick { slot: Slot, puzzle: Int? }
 pub spec fn adds_only_allowed(before: State, after: State) -> Bool {
   every key: PlacementKey {
     identical(after.placements.row(key), before.placements.row(key))
-      or (before.placements.row(key) is none
-        and after.puzzles.row(key.0)?.is_retired != true
-        and readership.will_be_clear(after, key)
-        and after.was_ordered(key))
+      or is_allowed(before, after, key)
   }
+}
+
+// The same, for a change that also withdraws puzzles from dates after today.
+pub spec fn adds_or_withdraws(before: State, after: State, today: Date) -> Bool {
+  every key: PlacementKey {
+    identical(after.placements.row(key), before.placements.row(key))
+      or is_allowed(before, after, key)
+      or (inside(before.placements.row(key)) is some(placement)
+        and placement.date > today
+        and was_withdrawn(before, after, key))
+  }
+}
+
+spec fn is_allowed(before: State, after: State, key: PlacementKey) -> Bool {
+  before.placements.row(key) is none
+    and after.puzzles.row(key.0)?.is_retired != true
+    and readership.will_be_clear(after, key)
+    and after.was_ordered(key)
+}
+
+spec fn was_withdrawn(before: State, after: State, key: PlacementKey) -> Bool {
+  inside(before.placements.row(key)) is some(placement)
+    and identical(
+      after.placements.row(key),
+      some(Private(key.1, Placement { ..placement, is_withdrawn: true })),
+    )
 }
 
 pub fn place_all(edit db: State, paper_id: Text, run_number: Int, picks: [Pick]) {
@@ -88,10 +111,32 @@ pub fn place_all(edit db: State, paper_id: Text, run_number: Int, picks: [Pick])
   }
 }
 
-// Takes any puzzle off the date, and returns its number.
-pub fn withdraw(edit db: State, pass: Pass, run_number: Int, date: Date) -> Int? {
-  number = try pass.puzzle_on(db, run_number, date)
-  withdrawn = Placement { run_number, date, is_withdrawn: true }
-  db.placements.put((number, pass.paper_id()), Private(pass.paper_id(), withdrawn))
-  number
+pub spec fn withdraws_exactly(before: State, after: State, changes: [Change]) -> Bool {
+  every key: PlacementKey {
+    if changes.any(it => it.paper_id == key.1 and it.notice.old_puzzle == key.0) {
+      was_withdrawn(before, after, key)
+    } else {
+      identical(after.placements.row(key), before.placements.row(key))
+    }
+  }
+}
+
+// Takes each change's old puzzle off its date.
+pub fn withdraw_all(edit db: State, changes: [Change]) {
+  proved require every it in changes {
+    if it.notice.old_puzzle is some(number) {
+      is_placed(db, number, it.paper_id, it.notice.run_number, it.date)
+    }
+  }
+
+  claim withdraws_exactly(old db, db, changes)
+
+  spec start = db
+  for done, Change { paper_id, date, notice } in changes {
+    invariant withdraws_exactly(start, db, changes[..done])
+
+    number = notice.old_puzzle else continue
+    withdrawn = Placement { run_number: notice.run_number, date, is_withdrawn: true }
+    db.placements.put((number, paper_id), Private(paper_id, withdrawn))
+  }
 }

@@ -142,7 +142,11 @@ pub spec fn saved_run(db: State, paper_id: Text, run_number: Int) -> Run? {
   inside(db.runs.row((paper_id, run_number)))
 }
 
-spec fn inside<T: Copy + Owned>(stored: Private<T>?) -> T? {
+pub spec fn is_dropped(db: State, paper_id: Text, run_number: Int, date: Date) -> Bool {
+  saved_run(db, paper_id, run_number) is some(run) and run.dropped.has(date)
+}
+
+pub spec fn inside<T: Copy + Owned>(stored: Private<T>?) -> T? {
   row = try stored
   row.read(private_rows.read_as(row.owner))
 }

@@ -12,7 +12,9 @@ import ./papers
 import ./placing { Pick }
 import ./privacy
 import ./proposal_rules
+import ./readership
 import ./records { Run }
+import ./revision_rules
 import ./roles { Role }
 import ./shelf { holders_of }
 import ./state { State }
@@ -139,8 +141,11 @@ export mutation confirm(editor: Staff, edit db: State, now: Now, seen: Seen<Plan
   claim if succeeds { proposal_rules.saves_exactly(old db, db, shown) }
   claim if succeeds { proposal_rules.fills_no_date_twice(db, shown) }
   claim if succeeds { placing.adds_only_allowed(old db, db) }
+  claim if succeeds and readership.holds(old db) { readership.holds(db) }
+  claim revision_rules.drops_nothing(old db, db)
   claim privacy.changes_only(old db, db, shown.paper_id)
 
+  spec start = db
   Plan { paper_id, run_number, passed_over, .. } = seen.value
   pass = access.editor_pass(db, editor, paper_id)
   run = pass.run(db, run_number)
@@ -173,4 +178,5 @@ export mutation confirm(editor: Staff, edit db: State, now: Now, seen: Seen<Plan
 
   prove identical(plan.picks, shown.picks)
   placing.place_all(edit db, paper_id, run_number, plan.picks)
+  proof readership.stays_true(start, db)
 }

@@ -86,6 +86,20 @@ pub spec fn will_circulate_in(db: State, paper_id: Text, region: Text) -> Bool {
 
 pub proof fn holds_on_a_new_server() { claim holds(State {}) }
 
+// A change keeps the rule if it leaves the regions alone, and each puzzle that it gives out is
+// clear.
+pub proof fn stays_true(before: State, after: State) {
+  require identical(before.papers, after.papers)
+    and identical(before.regions_left, after.regions_left)
+  require every key: PlacementKey {
+    after.placements.row(key) is none
+      or before.placements.row(key) is not none
+      or will_be_clear(after, key)
+  }
+
+  claim if holds(before) { holds(after) }
+}
+
 fn share_a_region(db: State, one_id: Text, other_id: Text) -> Bool {
   claim result == overlap(db, one_id, other_id)
 
@@ -147,6 +161,7 @@ fn follows(db: State, key: PlacementKey, other: Text) -> Bool {
 
 pub fn is_kept_apart(db: State, key: PlacementKey) -> Bool {
   claim result == is_clear(db, key)
+  claim if will_be_clear(db, key) { result }
 
   rivals(db, key).is_empty()
 }

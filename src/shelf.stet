@@ -4,6 +4,8 @@ import ../share/ordering { Difficulty }
 import ./eligibility { has_had, is_fresh, is_in_stock, is_new_to_readers }
 import ./matching { Candidate }
 import ./readership
+import ./replacement_rules { is_given }
+import ./replacements { Swap }
 import ./state { State }
 
 // `left_in` has the regions that papers dropped while they had the puzzle.
@@ -101,8 +103,30 @@ pub fn Shelf.best_for(
   difficulty: Difficulty,
   passed_over: [Int],
 ) -> Candidate? {
+  claim if result is some(chosen) {
+    @offers(chosen.number, readers, difficulty, passed_over)
+      and chosen.paper_count == @held_by(chosen.number).size
+  }
+
+  claim every other: Int {
+    if @offers(other, readers, difficulty, passed_over) {
+      result is some(chosen) and chosen.paper_count >= @held_by(other).size
+    }
+  }
+
   var best: Candidate? = none
   for number, puzzle in @puzzles {
+    invariant if best is some(chosen) {
+      @offers(chosen.number, readers, difficulty, passed_over)
+        and chosen.paper_count == @held_by(chosen.number).size
+    }
+
+    invariant every other: Int {
+      if @offers(other, readers, difficulty, passed_over) and not _rest.has(other) {
+        best is some(chosen) and chosen.paper_count >= @held_by(other).size
+      }
+    }
+
     if puzzle.difficulty != difficulty { continue }
     if best is some(leader) and leader.paper_count >= puzzle.holders.size { continue }
     if passed_over.has(number) or puzzle.has_reached(readers) { continue }
@@ -110,6 +134,40 @@ pub fn Shelf.best_for(
   }
 
   best
+}
+
+spec fn Shelf.offers(
+  self,
+  number: Int,
+  readers: Readers,
+  difficulty: Difficulty,
+  passed_over: [Int],
+) -> Bool {
+  @puzzles.get(number) is some(puzzle)
+    and puzzle.difficulty == difficulty
+    and not passed_over.has(number)
+    and not puzzle.has_reached(readers)
+}
+
+spec fn Shelf.held_by(self, number: Int) -> [Text] {
+  if @puzzles.get(number) is some(puzzle) { puzzle.holders } else { [] }
+}
+
+// Whether this is the kind's shelf, once these swaps have had their new puzzles from it.
+pub spec fn Shelf.is_after(self, db: State, kind_id: Text, swaps: [Swap]) -> Bool {
+  has_the_stock = every number: Int, difficulty: Difficulty {
+    (@puzzles.get(number)?.difficulty == difficulty) == is_in_stock(db, number, kind_id, difficulty)
+  }
+
+  has_the_stock and every number, puzzle in @puzzles {
+    has_the_holders = every id: Text {
+      puzzle.holders.has(id) == (has_had(db, id, number) or is_given(swaps, swaps.size, number, id))
+    }
+
+    has_the_holders and every region: Text {
+      puzzle.left_in.has(region) == readership.was_left_in(db, number, region)
+    }
+  }
 }
 
 pub fn Shelf.hand_out(edit self, number: Int, paper_id: Str) {

@@ -8,6 +8,7 @@ import server/store
 import ../share/ordering { Slot, tokyo_date }
 import ./readership { circulates_in }
 import ./records { Kind, Notice, Paper, Placement, Puzzle, Run }
+import ./revisions
 import ./roles { Role }
 
 // A form shows the message that follows each `where`.
@@ -42,10 +43,11 @@ pub PlacementIndexes is store.Indexes<PlacementKey, Private<Placement>> {
 // The paper's id, the date that was changed, and a number that counts that date's notices from 1.
 pub type NoticeKey = (Text, Date, Int)
 
-pub data NoticeIndexes { open: store.Index<Text> }
+pub data NoticeIndexes { open: store.Index<Text>, about: store.Index<(Text, Date)> }
 
 pub NoticeIndexes is store.Indexes<NoticeKey, Private<Notice>> {
   fn add_keys(edit self, key: NoticeKey, stored: Private<Notice>) {
+    @about.add((key.0, key.1))
     if stored.read_for_index(@open).is_open { @open.add(key.0) }
   }
 }
@@ -149,102 +151,59 @@ pub State is saved_state.Stored {
       old_run = opened(old_row) else return true
       run = opened(new_row) else return false
       if old_run.status is :waiting { return run.order == old_run.order }
-      old_run.status is :confirmed and run == Run { ..old_run, dropped: run.dropped }
+      old_run.status is :confirmed
+        and (run.order, run.status, run.reason) == (old_run.order, old_run.status, old_run.reason)
     })
 
     kept_decisions = tx.keeps_rule("a run is decided once, as it was ordered", is_decided_once)
     proved require kept_decisions
 
-    are_drops_final = runs.all_changes(before.runs, (_, old_row, new_row) => {
-      dropped = dropped_from(new_row)
-      dropped_from(old_row).all(date => dropped.has(date))
-    })
-
-    kept_dropped = tx.keeps_rule("a dropped date stays dropped", are_drops_final)
+    kept_dropped =
+      tx.keeps_rule("a dropped date stays dropped", revisions.keeps_drops(before, after))
     proved require kept_dropped
 
-    are_drops_clean = runs.all_changes(before.runs, (key, old_row, new_row) => {
-      newly_dropped(old_row, new_row).all(date => {
-        date > today and placements.find(it => it.slot, (key.0, key.1, date)) is none
-      })
-    })
-
-    kept_clean = tx.keeps_rule("a date is dropped in advance, with its puzzle", are_drops_clean)
+    kept_clean = tx.keeps_rule(
+      "a date is dropped in advance, with its puzzle",
+      revisions.drops_cleanly(before, after, today),
+    )
     proved require kept_clean
-
-    is_history_fixed = placements.all_changes(before.placements, (_, old_row, new_row) => {
-      if old_row is none { return true }
-      placement = opened(old_row) else return false
-      opened(new_row) == Placement { ..placement, is_withdrawn: true }
-    })
 
     kept_history = tx.keeps_rule(
       "a confirmed puzzle can be withdrawn, but not forgotten or moved",
-      is_history_fixed,
+      revisions.only_withdraws(before, after),
     )
     proved require kept_history
 
-    is_press_respected = placements.all_old_rows(before.placements, row => {
-      opened(some(row)) is some(placement) and placement.date > today
-    })
-
-    kept_press = tx.keeps_rule("a puzzle that has gone to press never changes", is_press_respected)
+    kept_press = tx.keeps_rule(
+      "a puzzle that has gone to press never changes",
+      revisions.only_withdraws_after(before, after, today),
+    )
     proved require kept_press
-
-    only_own_drops = placements.all_changes(before.placements, (key, _, new_row) => {
-      own_paper == key.1
-        and opened(new_row) is some(placement)
-        and dropped_from(runs.get((key.1, placement.run_number))).has(placement.date)
-    })
 
     kept_own_drops = tx.keeps_rule(
       "a client only withdraws a puzzle by dropping their own date",
-      is_editor or only_own_drops,
+      is_editor or revisions.only_withdraws_by_dropping(before, after, own_paper),
     )
     proved require kept_own_drops
 
-    are_withdrawals_told = placements.all_changes(before.placements, (key, old_row, _) => {
-      Placement { run_number, date, .. } = opened(old_row) else return true
-      new_notices(before, after, key.1, date)
-        .any(notice => notice.run_number == run_number and notice.old_puzzle == key.0)
-    })
-
-    are_drops_told = runs.all_changes(before.runs, (key, old_row, new_row) => {
-      newly_dropped(old_row, new_row).all(date => {
-        new_notices(before, after, key.0, date)
-          .any(notice => notice.run_number == key.1 and notice.outcome is :dropped)
-      })
-    })
-
     kept_told = tx.keeps_rule(
       "an editor who replaces or drops a date leaves a notice",
-      not is_editor or (are_withdrawals_told and are_drops_told),
+      not is_editor
+        or (revisions.tells_of_withdrawals(before, after)
+          and revisions.tells_of_drops(before, after)),
     )
     proved require kept_told
 
-    are_notices_kept = notices.all_changes(before.notices, (_, old_row, new_row) => {
-      if old_row is none { return opened(new_row)?.is_open == true }
-      notice = opened(old_row) else return false
-      opened(new_row) == Notice { ..notice, is_open: false }
-    })
-
-    kept_notices = tx.keeps_rule("a notice begins open, and is only ticked off", are_notices_kept)
+    kept_notices = tx.keeps_rule(
+      "a notice begins open, and is only ticked off",
+      revisions.keeps_notices(before, after),
+    )
     proved require kept_notices
 
-    were_known = known_in_time.all_changes(before.known_in_time, (key, old_row, _) => {
-      Placement { run_number, date, is_withdrawn } = opened(placements.get(key)) else return false
-      run_key = (key.1, run_number)
-      is_own_drop = not is_editor
-        and dropped_from(runs.get(run_key)).has(date)
-        and not dropped_from(before.runs.get(run_key)).has(date)
-      old_row is none
-        and is_withdrawn
-        and date > today
-        and (is_own_drop or is_ticked_off(after, key, date))
-    })
-
-    kept_known =
-      tx.keeps_rule("a withdrawn puzzle is only let off if its paper knew in time", were_known)
+    kept_known = tx.keeps_rule(
+      "a withdrawn puzzle is only let off if its paper knew in time",
+      revisions.lets_off_rightly(before, after, is_editor, today),
+    )
     proved require kept_known
 
     are_labels_fixed = puzzles.all_changes(before.puzzles, (number, old_row, new_row) => {
@@ -367,26 +326,6 @@ pub fn State.was_ordered(self, key: PlacementKey) -> Bool {
     and not run.dropped.has(placement.date)
 }
 
-fn dropped_from(stored: Private<Run>?) -> List<Date> { opened(stored)?.dropped else [] }
-
-fn newly_dropped(old_row: Private<Run>?, new_row: Private<Run>?) -> List<Date> {
-  earlier = dropped_from(old_row)
-  dropped_from(new_row).filter(date => not earlier.has(date))
-}
-
-// The notices that a change leaves a paper about one date.
-fn new_notices(before: State, after: State, paper_id: Text, date: Date) -> List<Notice> {
-  keys = after.notices.all().under((paper_id, date)).keys()
-  keys.filter(key => not before.notices.has(key)).filter_map(key => opened(after.notices.get(key)))
-}
-
-// Whether the notice that withdrew this puzzle from the date has been ticked off.
-fn is_ticked_off(db: State, key: PlacementKey, date: Date) -> Bool {
-  db.notices.all().under((key.1, date)).keys().any(it => {
-    opened(db.notices.get(it)) is some(notice) and notice.old_puzzle == key.0 and not notice.is_open
-  })
-}
-
 fn has_saved_drops(before: State, after: State, paper_id: Text) -> Bool {
   claim if after.papers.row(paper_id) is not none {
     result == readership.remembers(before, after, paper_id)
@@ -415,7 +354,7 @@ fn dropped_regions(before: State, after: State, paper_id: Text) -> List<Text> {
 }
 
 // Looks inside any paper's row. A claim in main.stet says that only the rules get here.
-fn opened<T: Copy + Owned>(stored: Private<T>?) -> T? {
+pub fn opened<T: Copy + Owned>(stored: Private<T>?) -> T? {
   row = try stored
   copy try row.read(private_rows.read_as(row.owner))
 }

@@ -21,7 +21,13 @@ import ./replacements { Swap, Target }
 import ./runs { calendar_of }
 import ./stock
 
-pub data Twins { editor: TestClient, clients: List<TestClient> = [], paper_ids: List<Text>, kind_ids: List<Text>, model: Model }
+pub data Twins {
+  editor: TestClient,
+  clients: List<TestClient> = [],
+  paper_ids: List<Text>,
+  kind_ids: List<Text>,
+  model: Model,
+}
 
 const reserves = [2, 1]
 
@@ -99,7 +105,11 @@ pub fn Twins.propose_replacing(self, scope: Scope, passed_over: [Int]) -> Replac
   expect sent.plan == plan
   expect sent.remarks.map(it => (it.paper, it.also_in.sorted(), it.is_passed_over))
     == expected.swaps.map(it => {
-      (Text("Paper {@model.runs[it.run].paper}"), it.holders.map(i => Text("Paper {i}")), it.is_passed_over)
+      (
+        Text("Paper {@model.runs[it.run].paper}"),
+        it.holders.map(i => Text("Paper {i}")),
+        it.is_passed_over,
+      )
     })
 
   expected
@@ -135,8 +145,9 @@ pub fn Twins.check_agreement(self) {
       is_dropped: it.is_dropped,
     }) == run.days
 
-    expect sheet.summary.unfilled_count
-      == run.days.count(day => run.status is :confirmed and day.puzzle is none and not day.is_dropped)
+    expect sheet.summary.unfilled_count == run.days.count(
+      day => run.status is :confirmed and day.puzzle is none and not day.is_dropped
+    )
   }
 
   queue = @editor.send(Server.desk.queue())
@@ -275,7 +286,13 @@ fn Twins.notice_of(self, at: Int) -> OpenNotice {
     run_number: @number_of(run),
     kind: "Kind {@model.runs[run].kind}",
     old_puzzle: was.puzzle,
-    outcome: if now.puzzle is some(number) { :replaced(number) } else if now.is_dropped { :dropped } else { :unfilled },
+    outcome: if now.puzzle is some(number) {
+      :replaced(number)
+    } else if now.is_dropped {
+      :dropped
+    } else {
+      :unfilled
+    },
   }
 }
 

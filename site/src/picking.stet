@@ -93,6 +93,7 @@ pub view PickBar(
   </div>
   if @is_ending {
     <FormDialog title="End this run early" on.close={@is_ending = false}>
+      // allow(unchecked-edit): the date is only a suggestion, and replaces nothing.
       <form on.submit={await drop_from(form)}>
         <Field label="First date to drop" name="first" type="date" value="{next.date}" required/>
         <FormButtons submit="Continue" on.cancel={@is_ending = false}/>
@@ -109,7 +110,9 @@ pub view ReplaceButtons(
 ) {
   live run = sheet.summary
   live troubled = to_check.map(it => it.date).filter(date => date > today)
-  live can_replace = sheet.days.any(day => can_change(@run, day, today) and day.puzzle is not none and @picked.has(day.date))
+  live can_replace = sheet.days.any(
+    day => can_change(@run, day, today) and day.puzzle is not none and @picked.has(day.date)
+  )
 
   if not @troubled.is_empty() {
     <button on.click={@picked += @troubled.filter(date => not @picked.has(date))}>

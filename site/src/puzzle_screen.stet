@@ -12,7 +12,8 @@ import ./puzzle_forms { RelabelDialog }
 import ./region_map { RegionMap }
 import ./replace_screen { Replacements }
 
-// The replacements that the editor has passed over are in the address, so a reload or Back keeps them.
+// The replacements that the editor has passed over are in the address, so a reload or Back keeps
+// them.
 view PuzzleScreen(number: Int, edit passed_over: List<Int> = []) at "/catalog/{number}" in Shell {
   live entry = await Server.catalog.entry(number)
   live printings = await Server.catalog.printings(number)
@@ -41,7 +42,11 @@ view PuzzleScreen(number: Int, edit passed_over: List<Int> = []) at "/catalog/{n
     <p class="alert">"This puzzle is retired, so it goes to no more papers."</p>
     if @printings.any(it => it.date > @profile.today and not it.is_withdrawn) {
       <h2>"Replace it on its dates after today"</h2>
-      <Replacements scope={:retired(number)} passed_over={edit @passed_over} on.confirm={@passed_over = []}/>
+      <Replacements
+        scope={:retired(number)}
+        passed_over={edit @passed_over}
+        on.confirm={@passed_over = []}
+      />
     }
   }
   <Travels printings={@printings}/>

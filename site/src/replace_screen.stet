@@ -28,7 +28,9 @@ view ReplaceScreen(
   <title>"Replace puzzles"</title>
   <header>
     <hgroup><h1>"Replace puzzles"</h1><p>"{@run.kind} for {@run.paper}, run {number}"</p></hgroup>
-    <a class="button" href={router.with_current_query("/runs/{paper_id}/{number}")}>"Back to the run"</a>
+    <a class="button" href={router.with_current_query("/runs/{paper_id}/{number}")}>
+      "Back to the run"
+    </a>
   </header>
   <Replacements
     scope={:picked(paper_id, number, picked)}
