@@ -9,6 +9,7 @@ import ./drop_rules { is_on_one_of }
 import ./notices { Change }
 import ./notice_rules { is_known }
 import ./placing
+import ./privacy
 import ./proposal_rules { inside, is_placed, saved_run }
 import ./readership
 import ./records { Notice, Placement, Run }
@@ -52,10 +53,12 @@ export mutation drop(
 
   claim if succeeds { placing.adds_or_withdraws(old db, db, tokyo_date(now)) }
   claim if succeeds and readership.holds(old db) { readership.holds(db) }
+  claim if fails { identical(db, old db) }
+  claim privacy.changes_only(old db, db, paper_id)
 
   pass = access.pass(db, user, paper_id)
   run = pass.run(db, number)
-  check_can_drop(run, dates, tokyo_date(now))
+  if refusal(run, dates, tokyo_date(now)) is some(reason) { fail calls.invalid(reason) }
   dropping = run.order.slots.map(slot => slot.date).filter(date => dates.has(date))
   prove every date: Date { dropping.has(date) == dates.has(date) }
   changes = changes_on(db, pass, number, run.order.kind_id, dropping)
@@ -146,21 +149,19 @@ fn withdrawn_from(db: State, paper_id: Text, run_number: Int, date: Date) -> Lis
   db.placements.all_with_key(it => it.withdrawn_from, (paper_id, run_number, date)).keys()
 }
 
-fn check_can_drop(run: Run, dates: [Date], today: Date) {
-  claim succeeds == drop_rules.can_drop(run, dates, today)
+// Says why these dates can't all be dropped, or returns none if they can.
+fn refusal(run: Run, dates: [Date], today: Date) -> Text? {
+  claim (result is none) == drop_rules.can_drop(run, dates, today)
 
-  if run.status is not :confirmed { fail calls.invalid("Only a confirmed run can drop dates.") }
-  if dates.is_empty() { fail calls.invalid("Choose at least one date.") }
-  for date in dates {
-    if not run.order.slots.any(slot => slot.date == date) {
-      fail refusal(date, "isn't in this run")
-    }
-
-    if run.dropped.has(date) { fail refusal(date, "has already been dropped") }
-    if date <= today { fail refusal(date, "has gone to press") }
-  }
+  if run.status is not :confirmed { return "Only a confirmed run can drop dates." }
+  if dates.is_empty() { return "Choose at least one date." }
+  date = try dates.first_where(it => obstacle(run, it, today) is not none)
+  "{date} {try obstacle(run, date, today)}, so nothing was dropped."
 }
 
-fn refusal(date: Date, reason: Str) -> calls.CallError {
-  calls.invalid("{date} {reason}, so nothing was dropped.")
+fn obstacle(run: Run, date: Date, today: Date) -> Text? {
+  if not run.order.slots.any(slot => slot.date == date) { return "isn't in this run" }
+  if run.dropped.has(date) { return "has already been dropped" }
+  if date <= today { return "has gone to press" }
+  none
 }

@@ -93,3 +93,18 @@ spec fn is_ticked_in_time(before: State, after: State, key: PlacementKey, today:
 }
 
 pub spec fn is_known(db: State, key: PlacementKey) -> Bool { db.known_in_time.row(key) is not none }
+
+// These are all of the paper's open notices and no others, each as it was saved.
+pub spec fn are_the_open_notices(db: State, paper_id: Text, shown: [OpenNotice]) -> Bool {
+  misses_none = every key: NoticeKey {
+    if key.0 == paper_id and is_open(db, key) {
+      shown.any(it => it.date == key.1 and it.number == key.2)
+    }
+  }
+
+  misses_none and every it in shown {
+    saved_notice(db, (paper_id, it.date, it.number)) is some(notice)
+      and notice.is_open
+      and (notice.old_puzzle, notice.outcome) == (it.old_puzzle, it.outcome)
+  }
+}

@@ -10,6 +10,7 @@ import ./kinds
 import ./notice_mail
 import ./notice_rules { leaves_exactly, leaves_the_first, ticks_off_exactly }
 import ./papers
+import ./privacy
 import ./records { Notice, Placement }
 import ./revision_rules
 import ./roles { Role }
@@ -46,6 +47,10 @@ pub data OpenNotice {
 
 // The earliest date comes first, and then the oldest notice.
 export query list(user: User, db: State, paper_id: Text) -> List<OpenNotice> {
+  spec is_own_paper = db.employers.row(user.id) == paper_id and db.papers.row(paper_id) is not none
+  claim if is_own_paper { succeeds }
+  claim if succeeds { notice_rules.are_the_open_notices(db, paper_id, result) }
+
   pass = access.pass(db, user, paper_id)
   open_keys(db, paper_id).map(((_, date, number)) => {
     Notice { run_number, kind_id, old_puzzle, outcome, .. } = pass.notice(db, date, number)
@@ -53,7 +58,18 @@ export query list(user: User, db: State, paper_id: Text) -> List<OpenNotice> {
   })
 }
 
-fn open_keys(db: State, paper_id: Text) -> List<NoticeKey> {
+pub spec fn comes_before(one: NoticeKey, other: NoticeKey) -> Bool {
+  one.1 < other.1 or (one.1 == other.1 and one.2 < other.2)
+}
+
+// These claims fix the result, so privacy.stet can show that other papers' rows don't affect it.
+pub fn open_keys(db: State, paper_id: Text) -> List<NoticeKey> {
+  claim every key: NoticeKey {
+    result.has(key) == (key.0 == paper_id and notice_rules.is_open(db, key))
+  }
+
+  claim result.strictly_sorted((a, b) => comes_before(a, b))
+
   db.notices.all_with_key(it => it.open, paper_id).keys()
 }
 
@@ -79,6 +95,8 @@ export mutation tick_off(
   claim if succeeds {
     revision_rules.hold_for(old db, db, user.role >= Role.editor.rank(), paper_id, tokyo_date(now))
   }
+
+  claim privacy.changes_only(old db, db, paper_id)
 
   pass = access.pass(db, user, paper_id)
   if not seen.value.all(it => db.notices.has((paper_id, it.date, it.number))) {

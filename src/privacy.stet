@@ -1,18 +1,22 @@
 // Proves that clients never see one another's orders. Each function here makes one call as a client
 // on two desks that differ only in what they mustn't see, and gets the same reply or refusal.
 // Nothing runs this code. Add a function for each new export that a client may call.
+import calls { Seen }
 import time { Date }
-import server/backend { Now, User }
+import server/backend { Now, Tx, User }
 import ./access { Pass }
 import ./account
+import ./drops
 import ./kinds
+import ./notices { OpenNotice }
 import ./orders { Request }
+import ./replacements { Swap }
 import ./roles { Role }
 import ./runs
 import ./state { State }
 
 // The two may have different catalogs and records of dropped regions, and any other paper may have
-// different runs and puzzles.
+// different runs, puzzles and notices.
 spec fn look_alike(one: State, other: State, client: User) -> Bool {
   has_same_rows = every paper_id: Text {
     if one.employers.row(client.id) == paper_id { agree_on(one, other, paper_id) }
@@ -27,6 +31,13 @@ pub spec fn changes_only(before: State, after: State, paper_id: Text) -> Bool {
     and every other: Text { other == paper_id or agree_on(before, after, other) }
 }
 
+// The same, for replacements, which may be in several papers.
+pub spec fn changes_only_theirs(before: State, after: State, swaps: [Swap]) -> Bool {
+  have_same_directory(before, after) and every other: Text {
+    swaps.any(it => it.target.paper_id == other) or agree_on(before, after, other)
+  }
+}
+
 spec fn have_same_directory(one: State, other: State) -> Bool {
   identical(one.names, other.names)
     and identical(one.employers, other.employers)
@@ -35,7 +46,14 @@ spec fn have_same_directory(one: State, other: State) -> Bool {
 }
 
 spec fn agree_on(one: State, other: State, paper_id: Text) -> Bool {
-  every number: Int {
+  has_same_notices = every date: Date, number: Int {
+    identical(
+      one.notices.row((paper_id, date, number)),
+      other.notices.row((paper_id, date, number)),
+    )
+  }
+
+  has_same_notices and every number: Int {
     identical(one.runs.row((paper_id, number)), other.runs.row((paper_id, number)))
       and identical(
         one.placements.row((number, paper_id)),
@@ -172,6 +190,69 @@ pub fn same_canceling(
 
   first = outcome(() => orders.cancel(client, edit one, paper_id, number))
   second = outcome(() => orders.cancel(client, edit other, paper_id, number))
+  proof_only(identical(first, second) and look_alike(one, other, client))
+}
+
+pub fn same_dropping(
+  edit one: State,
+  edit other: State,
+  edit tx: Tx,
+  client: User,
+  now: Now,
+  paper_id: Text,
+  number: Int,
+  dates: List<Date>,
+) -> ProofOnly<Bool> fails nothing {
+  proved require look_alike(one, other, client)
+  claim result
+
+  first = outcome(() => drops.drop(client, edit one, edit tx, now, paper_id, number, dates))
+  second = outcome(() => drops.drop(client, edit other, edit tx, now, paper_id, number, dates))
+
+  // A drop that's accepted makes the same edits on both desks.
+  prove every n: Int {
+    identical(one.runs.row((paper_id, n)), other.runs.row((paper_id, n))) or first is :refused(_)
+  }
+
+  prove every n: Int {
+    identical(one.placements.row((n, paper_id)), other.placements.row((n, paper_id)))
+      or first is :refused(_)
+  }
+
+  proof_only(identical(first, second) and look_alike(one, other, client))
+}
+
+pub fn same_notices(one: State, other: State, client: User, paper_id: Text) -> ProofOnly<Bool>
+    fails nothing {
+  proved require look_alike(one, other, client)
+  claim result
+
+  if outcome(() => access.pass(one, client, paper_id)) is :replied(_) {
+    (keys, other_keys) = (notices.open_keys(one, paper_id), notices.open_keys(other, paper_id))
+    prove every key in keys { other_keys.has(key) }
+    prove every key in other_keys { keys.has(key) }
+    proof same_members_sorted(keys, other_keys, (a, b) => notices.comes_before(a, b))
+    prove identical(keys, other_keys)
+  }
+
+  first = outcome(() => notices.list(client, one, paper_id))
+  second = outcome(() => notices.list(client, other, paper_id))
+  proof_only(identical(first, second))
+}
+
+pub fn same_ticking_off(
+  edit one: State,
+  edit other: State,
+  client: User,
+  now: Now,
+  paper_id: Text,
+  seen: Seen<List<OpenNotice>>,
+) -> ProofOnly<Bool> fails nothing {
+  proved require look_alike(one, other, client)
+  claim result
+
+  first = outcome(() => notices.tick_off(client, edit one, now, paper_id, seen))
+  second = outcome(() => notices.tick_off(client, edit other, now, paper_id, seen))
   proof_only(identical(first, second) and look_alike(one, other, client))
 }
 

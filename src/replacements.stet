@@ -10,6 +10,7 @@ import ./notices { Change }
 import ./papers
 import ./placing { Pick }
 import ./proposals { changed_message }
+import ./privacy
 import ./proposal_rules { is_placed, saved_run }
 import ./readership
 import ./replacement_rules {
@@ -178,6 +179,7 @@ export mutation confirm(editor: Staff, edit db: State, edit tx: Tx, now: Now, se
   }
 
   claim if succeeds and readership.holds(old db) { readership.holds(db) }
+  claim privacy.changes_only_theirs(old db, db, shown.swaps)
 
   plan = propose(editor, db, now, seen.value.scope, seen.value.passed_over).plan
   seen.check_unchanged(plan, message: changed_message)
