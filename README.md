@@ -1,6 +1,6 @@
 # Puzzles for the Papers
 
-A puzzle publisher's order desk, written in Stet. Newspapers order runs of dates, with a difficulty for each. The desk proposes a puzzle for each date, reusing ones that have gone elsewhere before fresh ones, and keeps each puzzle away from papers that share readers. The editor confirms the run, and the paper sees its numbers. If a confirmed puzzle is later retired, or turns out to reach another paper's readers, its dates are listed for the editor to check. [NOTES.md](NOTES.md) has the rules.
+A puzzle publisher's order desk, written in Stet. Newspapers order runs of dates, with a difficulty for each. The desk proposes a puzzle for each date, reusing ones that have gone elsewhere before fresh ones, and keeps each puzzle away from papers that share readers. The editor confirms the run, and the paper sees its numbers. If a confirmed puzzle is later retired, or turns out to reach another paper's readers, its dates are listed for the editor to check. Dates after today can then be replaced or dropped, and the paper gets a notice and a mail. [NOTES.md](NOTES.md) has the rules.
 
 ## Starting it
 These need Node 22.15 or later.
@@ -8,20 +8,23 @@ These need Node 22.15 or later.
     ADMIN_EMAIL=you@example.com ADMIN_PASSWORD=… stet run --watch   # http://127.0.0.1:8081
     stet prove && stet test --scripts                                # The scripts need Python 3.
 
-Sign in as that admin, and the desk lists the first steps: add kinds, catalog puzzles, add papers, and invite their people. Invitations and forgotten passwords go by mail, which `stet run` prints. An admin gives out roles, and can demote or disable another admin.
+Sign in as that admin, and the desk lists the first steps: add kinds, catalog puzzles, add papers, and invite their people. Invitations, forgotten passwords and changed dates go by mail, which `stet run` prints. An admin gives out roles, and can demote or disable another admin.
 
 ## What's proved
 Every proof takes the store's word for what it does, and covers the calls that return or are refused. It says nothing of one that panics, or runs out of time or disk.
 
-**For every change that the server saves,** whichever mutation makes it (src/state.stet):
+**For every change that the server saves,** whichever mutation makes it (src/state.stet and src/revisions.stet). A withdrawn puzzle counts here as one that its paper has:
 - Two papers that share a region never have the same puzzle.
 - When a paper drops a region, that's recorded for each puzzle that it has, and for no other. The record is never removed.
 - A paper never has a puzzle while it lists a region that another paper dropped with that puzzle.
 - A puzzle doesn't go out while it's retired, or to a paper that would share a region with one that has had it, counting the regions that either is moving into. Nor does it go to a paper that's moving into a region which was dropped with it.
-- A paper has a puzzle on just one date, and it's never taken back, moved, relabeled or deleted.
-- A puzzle only goes to a date of a confirmed run that ordered its kind and difficulty.
-- Only an editor changes the kinds, the catalog, the regions, the papers or who works for them, or confirms or declines a run. A client only orders and cancels for their own paper.
-- A run is decided once, and what it asks for never changes.
+- A paper gets a puzzle for just one date. It can be withdrawn from that date, but is never forgotten, moved, put back, relabeled or deleted.
+- A puzzle only goes to a date of a confirmed run that ordered its kind and difficulty, and hasn't dropped it.
+- A puzzle is only withdrawn, and a date only dropped, while that date is after today. A dropped date loses its puzzle, and stays dropped.
+- An editor who withdraws a puzzle or drops a date leaves that paper an open notice of it. A notice is never removed or reworded, and only its paper or an editor ticks it off.
+- A withdrawn puzzle only stops being a reason to check other papers' dates before its own date has come, and only if a client drops that date or its notice has been ticked off.
+- Only an editor changes the kinds, the catalog, the regions, the papers or who works for them, gives out a puzzle, or confirms or declines a run. A client only orders, cancels and drops for their own paper.
+- A run is decided once, and what it ordered never changes.
 - A paper or a kind is never deleted.
 
 These take two names for two places, so choose regions abroad that don't overlap. They know nothing of a region that was dropped before the desk kept that record. Papers keep the puzzles that they already have when one begins moving into the other's region, and those dates are listed to check.
@@ -31,7 +34,7 @@ These take two names for two places, so choose regions abroad that don't overlap
 **For an order** (src/orders.stet): one that's accepted is saved with just the kind, dates, difficulties and note that were sent, and a cancellation or a decline that's accepted takes effect. Which are accepted is only tested.
 
 **For the proposal that the editor is sent,** judged against all the saved rows (src/proposal_rules.stet):
-- An editor gets one for any run. If the run is waiting or confirmed, it has each date that's still to come and has no puzzle.
+- An editor gets one for any run. If the run is waiting or confirmed, it has each date that's still to come, isn't dropped and has no puzzle.
 - Each puzzle in it is eligible, hasn't been passed over, comes once, and is rightly marked as reused or fresh.
 - A date gets a fresh puzzle only if every eligible used one is passed over or on an earlier date. It's unfilled only if that's true of every eligible puzzle.
 - It says at just which difficulties an eligible puzzle has been passed over.
@@ -40,35 +43,46 @@ These take two names for two places, so choose regions abroad that don't overlap
 
 These stop at the server's reply, so what the page draws and sends back is only tested. So are the numbers on a client's monthly schedule, the counts in the list of runs, working out today's date in Tokyo, and choosing the most used puzzle and then the lowest number.
 
+**For the replacements that the editor is sent** (src/replacement_rules.stet):
+- They're for just the picked dates, or the retired puzzle's, that are after today and have a puzzle.
+- Each new puzzle is eligible and hasn't been passed over, counting those before it as confirmed. It's fresh only if no used one is left, and a date gets none only if none is left.
+- Confirming succeeds just when they're unchanged and there's at least one. That withdraws those old puzzles, saves those new ones and moves no others. Each date leaves a notice with its kind and its numbers.
+
+That an editor gets a proposal at all is only tested. So are the order of its dates, that none comes twice, choosing the most used puzzle and then the lowest number, and the words "Fresh", "Reused" and "Passed over".
+
+**For a drop** (src/drop_rules.stet): it's accepted just when it's from an editor or that paper's client, the run is confirmed, and it has at least one date, each of which is in the run, after today and not yet dropped. It drops just those dates and withdraws just their puzzles. An editor's leaves a notice for each, with the kind and any old number. A client's leaves none, and counts as knowing in time of every puzzle that those dates have had. Turning "all from" a date into a list of dates is only tested, and so is ordering a dropped date again.
+
+**For notices** (src/notice_rules.stet): a client is sent each of their paper's open notices and no others, with its saved numbers. Ticking off closes just the ones that were sent back, and counts as knowing in time just for those whose dates are after today. Their order, "Changes not yet seen" and all of the mail are only tested.
+
 **For the dates to check,** judged against all the saved rows (src/checking_rules.stet):
 - An editor gets the list, and any run's dates.
 - The list has each run that has a date to check, and no other. Each line gives its run's nearest such date, and the nearest comes first.
-- A run's reply has each such date and no other, and says rightly whether its puzzle is retired, and which papers with the same readers have had it.
+- A run's reply has each such date and no other, and says rightly whether its puzzle is retired, and which papers with the same readers have had it, apart from those that knew in time of its withdrawal.
 
 These stop at the reply too. A line's count and names, that no run or date comes twice, and the order of ties are only tested.
 
-**Clients never see one another's orders** (src/privacy.stet). What a client is sent, including a refusal, doesn't depend on the catalog, on the record of dropped regions, or on any other paper's runs or puzzles. Ordering, canceling, declining or confirming one paper's run changes nothing that another's clients are sent.
-- That covers the eight calls that a client makes at the desk: their profile, the kinds, the order form, ordering, canceling, and their list, sheet and schedule of runs. A new call needs its own proof.
-- It doesn't cover signing in, how long a reply takes, or other papers' names, regions and people.
+**Clients never see one another's orders** (src/privacy.stet). What a client is sent, including a refusal, doesn't depend on the catalog, on the record of dropped regions, or on any other paper's runs, puzzles or notices. Ordering, canceling, declining, confirming, replacing, dropping or ticking off for one paper changes nothing that another's clients are sent.
+- That covers the eleven calls that a client makes at the desk: their profile, the kinds, the order form, ordering, canceling, dropping, their list, sheet and schedule of runs, and reading and ticking off notices. A new call needs its own proof.
+- It doesn't cover mail, signing in, how long a reply takes, or other papers' names, regions and people.
 - It takes the client's own puzzles as given. Papers draw on one stock, so a gap in their numbers can hint that some other paper has had a puzzle.
 
 ## What's checked as it runs
-A change is refused if it gives a date two puzzles, or if a client sets someone else's name. The first is proved of confirming, but not of a mutation that's added later. On rows that another release saved, a start checks that no paper has a puzzle which another has had in one of its regions, and none of the other proved rules.
+A change is refused if it gives a date two puzzles, or if a client sets someone else's name. The first is proved of confirming a run, but not of replacing, or of a mutation that's added later. On rows that another release saved, a start checks that no paper has a puzzle which another has had in one of its regions, and none of the other proved rules.
 
 ## What's only tested
 Everything else, including the whole page, the stock forecast, the editor's queue, the limits on an order, which changes to a paper are accepted, recognizing a region's other names, and that the editors' routes refuse a client.
-- src/shelf.tests compares the server with a plain model after each generated step. It has two kinds, stale proposals, passing over, retiring, moving into, dropping regions, later filling, the queue, the forecast and the dates to check. At the end it reads those dates off the page, and why each unfilled date has no puzzle.
-- src/races.tests races a confirmation against others, a new or dropped region, a retirement, a cancellation and a decline. It tries some of the orders that they can run in, and not all.
-- src/access.tests calls every route as another paper. It also checks that no reply gives away another paper's order, confirmation, later filling, cancellation or decline.
+- src/shelf.tests compares the server with a plain model after each generated step. It has two kinds, stale proposals, passing over, retiring, moving into, dropping regions, later filling, replacing, dropping dates, notices, the queue, the forecast and the dates to check. At the end it reads those dates off the page, and why each unfilled date has no puzzle.
+- src/races.tests races a confirmation against others, a new or dropped region, a retirement, a cancellation and a decline. It races replacements against those confirmations, drops and ticking off too. It tries some of the orders that they can run in, and not all.
+- src/access.tests calls every route as another paper. It also checks that no reply gives away another paper's order, confirmation, later filling, cancellation, decline, drop or notice.
 - src/interruptions.tests reloads or leaves each screen that holds unsaved work, after every step. src/flood.tests has a paper order and cancel until it's stopped.
-- Other tests lose replies and crash the server. test/busy_year.py gives the built server 9,000 puzzles and 40 year-long runs, and then has every paper leave its regions.
+- Other tests lose replies, crash the server and take the mail relay down. test/busy_year.py gives the built server 9,000 puzzles and 40 year-long runs. It replaces a puzzle everywhere and one run's whole year, has every paper leave its regions, and drops every date.
 
 ## Where things are
-- src/ is the server. Start with records.stet and state.stet for the data and its rules, readership.stet for the main rule, and access.stet for who may see what. A proposal goes through shelf, matching, proposals and placing.stet, and is proved against eligibility.stet and proposal_rules.stet. dates_to_check.stet is proved against checking_rules.stet.
+- src/ is the server. Start with records.stet and state.stet for the data and its rules, readership.stet for the main rule, and access.stet for who may see what. A proposal goes through shelf, matching, proposals and placing.stet, and is proved against eligibility.stet and proposal_rules.stet. dates_to_check.stet is proved against checking_rules.stet. A confirmed date is changed in replacements.stet or drops.stet, and the paper is told by notices.stet and notice_mail.stet.
 - site/ is the page, which starts in site/src/app.stet. share/ has what both sides use.
 - Run `stet accept` after changing a saved type.
 
-The page uses Stet's look, drafts, data table, dialogs, menus, toasts, tooltips, icons and MultiSelect. Stet has no calendar, map or gauge, so those are drawn here. A calendar isn't a data table, since its weeks aren't rows to sort or filter. Nor are the desk's queue and its dates to check, which are links in one fixed order. The short lists of kinds and papers are plain selects, and not comboboxes.
+The page uses Stet's look, drafts, data table, dialogs, menus, toasts, tooltips, icons and MultiSelect. Stet has no calendar, map or gauge, so those are drawn here. A calendar isn't a data table, since its weeks aren't rows to sort or filter. Nor are the desk's queue, its unseen changes, its dates to check and a paper's notices, which are links in one fixed order. The short lists of kinds and papers are plain selects, and not comboboxes.
 
 ## Putting it online
 Stet's pages are experimental, and `stet doc KNOWN.pages` lists their known bugs.
@@ -77,6 +91,6 @@ For a hosting service, run `stet release --verify --target x86_64-linux-gnu` and
 - HOST=0.0.0.0 serves other machines, and PORT is 8080 by default. HOSTS lists the names that people call it by, separated by commas, such as notes.example.com or a router's nas.lan or nas.fritz.box. The server refuses any other, apart from an address or a local name such as localhost.
 - STET_BEHIND_PROXY=https says that a proxy in front of it handles TLS. With no proxy, as on a local network, set it to `none`. Passwords and cookies then travel unencrypted.
 - DATA is the folder that it saves in, which has to be on a disk that lasts. After the first start, set DATA_THERE=1, so that it won't start empty if that disk is missing. Back it up with `out/backup --from FOLDER --to NEW_FOLDER`, and never with cp.
-- A release from before the record of dropped regions refuses data that has it, so back up before you upgrade one.
+- A release from before replacing and dropping refuses data that this one has saved, so back up before you upgrade.
 - ADMIN_EMAIL and ADMIN_PASSWORD add an admin. Use an address that's yours, since its mail can reset the password. If no admin can sign in, a new address adds another.
-- SMTP is the mail relay's HOST:PORT, and SMTP_LOGIN is user:password@HOST if it needs a login. MAIL_FROM is the sender's address, and SITE_URL is where a mail's links lead.
+- SMTP is the mail relay's HOST:PORT, and SMTP_LOGIN is user:password@HOST if it needs a login. MAIL_FROM is the sender's address, and SITE_URL is where a mail's links lead. A mail about changed dates can arrive twice, if the server stops just as the relay takes it.
