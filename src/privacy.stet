@@ -208,6 +208,7 @@ pub fn same_dropping(
 
   first = outcome(() => drops.drop(client, edit one, edit tx, now, paper_id, number, dates))
   second = outcome(() => drops.drop(client, edit other, edit tx, now, paper_id, number, dates))
+  prove identical(first, second)
 
   // A drop that's accepted makes the same edits on both desks.
   prove every n: Int {
@@ -219,6 +220,7 @@ pub fn same_dropping(
       or first is :refused(_)
   }
 
+  prove look_alike(one, other, client)
   proof_only(identical(first, second) and look_alike(one, other, client))
 }
 
