@@ -15,7 +15,10 @@ test "each of a paper's clients gets one mail for an editor's drop, and none for
     with scenarios {
   play(() => {
     StockedOffice { editor, sudoku, post, .. } = stocked_office()
-    _ = invited("di", paper_id: post.id)
+
+    // She hasn't accepted.
+    editor.send(Server.people.invite("Di", "di@example.com", :client, post.id))
+    wait(20s)
     _ = post.supply(editor, sudoku, daily(15, [:easy, :easy, :hard]))
     since = checkpoint()
     post.client.send(post.dropping(1, [16]))
