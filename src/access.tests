@@ -139,6 +139,7 @@ fn set_up_paper(name: Str) -> Customer {
   admin.send(paper.dropping(3, [12]))
   paper.client.send(paper.ticking_off())
   admin.send(paper.dropping(3, [11]))
+  _ = paper.order(kind_id, daily(13, [:medium]))
   Customer {
     people: [paper.client],
     staff: [copy admin, copy clerk],  // They may see every paper's data.
