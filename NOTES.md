@@ -15,7 +15,7 @@ Who may see and do what:
   proposal.
 - An editor keeps the kinds, the catalog, the regions and the papers, and says which paper each
   client works for. They see every run, and may order one on a paper's behalf.
-- Only an editor confirms or declines a run, or replaces a puzzle.
+- Only an editor confirms or declines a run, or chooses or replaces a puzzle.
 - An admin is an editor who also gives out roles.
 
 Puzzles:
@@ -35,10 +35,12 @@ Puzzles:
 - An editor never replaces or drops a date without leaving the paper a notice, which stays until
   it's ticked off.
 - A dropped date stays dropped, and has no puzzle.
-- A fresh puzzle is only proposed when every eligible one that has gone elsewhere is taken or passed
-  over.
+- Unless the editor chose it, a fresh puzzle is only proposed when every eligible one that has gone
+  elsewhere is taken or passed over.
 - A date with no eligible puzzle stays unfilled, and both the editor and the client can see that.
 - The editor confirms exactly the puzzles that were on their screen, or nothing.
+- A date that's confirmed as "Chosen" gets that very puzzle, and a choice is never swapped without a
+  word.
 - "Dates to check" has every date that it should, and no others. Only editors see it or its reasons.
 - A proposal that hasn't changed can be confirmed, as long as it has a date still to come.
 - What a run asks for never changes once it's ordered.
@@ -72,15 +74,16 @@ Puzzles:
 - Only a waiting run can be canceled, or declined. A decline needs a reason, which the paper sees.
 - While 500 of the runs that a paper ordered in the past year stand canceled, only an editor can
   order for it.
-- Dates are filled in order. Each gets the eligible puzzle that the most papers have had, and of
-  those the lowest number.
+- Dates that aren't chosen for are filled in order. Each gets the eligible puzzle that the most
+  papers have had, and of those the lowest number.
 - A puzzle is "printed elsewhere" from when it's confirmed, even if that date hasn't come yet.
 - A client may guess what it can from gaps in its own numbers.
 - A proposal reserves nothing. If it has changed by the time it's confirmed, nothing is saved.
 - The editor can pass over a proposed puzzle for the next best, even if that's a fresh one. A reload
   or Back keeps that, but opening the run afresh doesn't.
 - An unfilled date says "Passed over" if a puzzle that was passed over is eligible for it, and
-  otherwise "None eligible". So one such puzzle marks every unfilled date of its difficulty.
+  otherwise "None eligible". So one such puzzle marks every unfilled date of its difficulty, unless
+  it's chosen for another date.
 - A run can be confirmed with dates unfilled. The editor fills those later, until they've passed.
 - A confirmed date is in "Dates to check" if it's today or later, and its puzzle is retired or has
   also gone, on any date, to another paper with the same readers. For this, a paper's readers are in
@@ -95,6 +98,26 @@ Puzzles:
   reserve would be left.
 - Of runs that are due on the same date, the desk and the forecast take the paper that was added
   first, and then its earlier run.
+
+Choosing a puzzle:
+
+- On a run's page, an editor can type a number for any date that the desk is proposing for, even one
+  that would be unfilled. A replacement can't be chosen.
+- Any puzzle that's eligible for the date can be chosen, even a fresh one while used ones are left,
+  one that's passed over, or one that's proposed for another date. It's marked "Chosen", as well as
+  fresh or reused, and is counted in the totals. No other date of the run is proposed it.
+- Anything else is refused with a reason, and the date keeps what it had. So is a puzzle that's
+  chosen for another date of the run, until that choice is changed or cleared.
+- A chosen puzzle can't be passed over. One that was passed over before it was chosen still is, once
+  the choice is cleared.
+- If a choice stops being possible, its date says that it can't be had, and is proposed for as
+  usual. So does a date that has since passed, been dropped or been given another puzzle. That stays
+  until the editor changes or clears the choice, or confirms. If it becomes possible again before
+  then, it's "Chosen" again.
+- "Start over" on the run's page clears every choice, along with what's passed over. A reload or Back
+  keeps the choices, and so does replacing other dates of the run, but opening it afresh doesn't.
+- A choice reserves nothing, so the queue, the stock, replacements, other runs and other editors take
+  no account of it. Once it's confirmed, it's a date like any other, and leaves no notice or mail.
 
 Changing a confirmed run:
 
