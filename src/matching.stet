@@ -5,8 +5,8 @@ import ../share/ordering { Difficulty }
 pub data Candidate { number: Int, difficulty: Difficulty, paper_count: Size }
 
 // Gives each difficulty in turn the most used puzzle that's left, since that one is open to the
-// fewest other papers. Of those that tie, it takes the first.
-pub fn choose(candidates: [Candidate], wanted: [Difficulty]) -> List<Candidate?> {
+// fewest other papers. Of those that tie, it takes the first. A date that wants none gets none.
+pub fn choose(candidates: [Candidate], wanted: [Difficulty?]) -> List<Candidate?> {
   claim result.size == wanted.size
 
   // Each pick is a candidate of the right difficulty, and no number comes twice.
@@ -30,10 +30,15 @@ pub fn choose(candidates: [Candidate], wanted: [Difficulty]) -> List<Candidate?>
 
   ranked = candidates.sorted_by(candidate => -candidate.paper_count)
   var picks = List<Candidate?>(), taken = Set<Int>()
-  for difficulty in wanted {
+  for wish in wanted {
     invariant every number: Int { taken.has(number) == is_picked(picks, picks.size, number) }
 
-    best = ranked.first_where(it => it.difficulty == difficulty and not taken.has(it.number))
+    best = if wish is some(difficulty) {
+      ranked.first_where(it => it.difficulty == difficulty and not taken.has(it.number))
+    } else {
+      none
+    }
+
     if best is some(candidate) { _ = taken.add(candidate.number) }
     picks.push(best)
   }

@@ -1,4 +1,4 @@
-fn numbers_for(candidates: [Candidate], wanted: [Difficulty]) -> List<Int?> {
+fn numbers_for(candidates: [Candidate], wanted: [Difficulty?]) -> List<Int?> {
   choose(candidates, wanted).map(pick => pick?.number)
 }
 
@@ -13,6 +13,7 @@ test "the most used puzzles go first, then fresh ones in order, and then there a
 
   expect numbers_for(shelf, [:easy, :easy, :easy, :easy, :easy]) == [5, 2, 1, 4, none]
   expect numbers_for(shelf, [:medium, :hard, :hard, :easy]) == [none, 3, none, 5]
+  expect numbers_for(shelf, [:easy, none, :easy]) == [5, none, 2]
   expect numbers_for([], [:easy]) == [none]
   expect numbers_for(shelf, []).is_empty()
 }

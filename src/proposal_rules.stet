@@ -11,6 +11,7 @@ import ./state { State }
 pub spec fn hold_for(db: State, plan: Plan, today: Date) -> Bool {
   covers_open_dates(db, plan, today)
     and picks_only_eligible(db, plan)
+    and keeps_choices(db, plan)
     and fills_all_it_can(db, plan)
     and reuses_before_fresh(db, plan)
 }
@@ -21,9 +22,23 @@ pub spec fn covers_open_dates(db: State, plan: Plan, today: Date) -> Bool {
   are_open_slots(db, plan.paper_id, plan.run_number, today, plan.picks.map(pick => pick.slot))
 }
 
+// Each puzzle is eligible and comes once. One that's passed over is only there if it was chosen.
 pub spec fn picks_only_eligible(db: State, plan: Plan) -> Bool {
   every i in 0..plan.picks.size {
-    if plan.picks[i].puzzle is some(number) { is_available(db, plan, i, number) }
+    if plan.picks[i].puzzle is some(number) {
+      is_eligible(db, plan, i, number)
+        and (is_chosen(plan, i, number) or not plan.passed_over.has(number))
+        and every earlier in 0..i { plan.picks[earlier].puzzle != number }
+    }
+  }
+}
+
+// A date has its choice if that's eligible, unless an earlier date has the same one.
+pub spec fn keeps_choices(db: State, plan: Plan) -> Bool {
+  every i in 0..plan.picks.size {
+    if plan.choices.get(plan.picks[i].slot.date) is some(number) and is_eligible(db, plan, i, number) {
+      any at in 0..=i { is_chosen(plan, at, number) }
+    }
   }
 }
 
@@ -37,7 +52,7 @@ pub spec fn fills_all_it_can(db: State, plan: Plan) -> Bool {
 
 pub spec fn reuses_before_fresh(db: State, plan: Plan) -> Bool {
   every i in 0..plan.picks.size {
-    if plan.picks[i].puzzle is some(number) and is_fresh(db, number) {
+    if plan.picks[i].puzzle is some(number) and is_fresh(db, number) and not is_chosen(plan, i, number) {
       every other: Int {
         if is_available(db, plan, i, other) { is_fresh(db, other) }
       }
@@ -62,6 +77,7 @@ pub spec fn marks_passing_over(db: State, proposal: Proposal) -> Bool {
     proposal.passed_over_at.has(difficulty) == any number in plan.passed_over {
       is_in_stock(db, number, run.order.kind_id, difficulty)
         and is_new_to_readers(db, number, plan.paper_id)
+        and every i in 0..plan.picks.size { not is_chosen(plan, i, number) }
     }
   }
 }
@@ -96,15 +112,28 @@ pub spec fn fills_no_date_twice(after: State, plan: Plan) -> Bool {
   }
 }
 
-// Whether the puzzle is eligible for the plan's date at position `at`, and hasn't been passed over
-// or taken by an earlier date.
+// Whether the plan's date at position `at` has this puzzle, and the page marks it "Chosen".
+spec fn is_chosen(plan: Plan, at: Int, number: Int) -> Bool {
+  plan.picks.get(at) is some(pick)
+    and pick.puzzle == number
+    and plan.choices.get(pick.slot.date) == number
+}
+
+// Whether the puzzle is eligible for that date, and hasn't been passed over, taken by an earlier
+// date or chosen for a later one.
 spec fn is_available(db: State, plan: Plan, at: Int, number: Int) -> Bool {
+  is_untaken = every earlier in 0..at { plan.picks[earlier].puzzle != number }
+  is_eligible(db, plan, at, number)
+    and not plan.passed_over.has(number)
+    and is_untaken
+    and every later in at + 1..plan.picks.size { not is_chosen(plan, later, number) }
+}
+
+spec fn is_eligible(db: State, plan: Plan, at: Int, number: Int) -> Bool {
   saved_run(db, plan.paper_id, plan.run_number) is some(run)
     and plan.picks.get(at) is some(pick)
     and is_in_stock(db, number, run.order.kind_id, pick.slot.difficulty)
     and is_new_to_readers(db, number, plan.paper_id)
-    and not plan.passed_over.has(number)
-    and every earlier in 0..at { plan.picks[earlier].puzzle != number }
 }
 
 pub spec fn are_open_slots(

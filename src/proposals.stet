@@ -7,6 +7,7 @@ import server/backend { Now, Staff }
 import server/private_rows { Private }
 import ../share/ordering { Difficulty, Slot, tokyo_date }
 import ./access { Pass }
+import ./choices { Choices, grant }
 import ./matching
 import ./papers
 import ./placing { Pick }
@@ -19,8 +20,16 @@ import ./roles { Role }
 import ./shelf { holders_of }
 import ./state { State }
 
-// All that the editor's decision rests on. `passed_over` has the puzzles that they've turned down.
-pub data Plan { paper_id: Text, run_number: Int, passed_over: List<Int>, picks: List<Pick> }
+// All that the editor's decision rests on. `passed_over` has the puzzles that they've turned down,
+// and `choices` has all that they've asked for, even any that can't be had. A pick is chosen if
+// it's its date's choice.
+pub data Plan {
+  paper_id: Text,
+  run_number: Int,
+  passed_over: List<Int>,
+  choices: Choices = Map(),
+  picks: List<Pick>,
+}
 
 pub data Reuse { puzzle: Int, paper_names: List<Text> }
 
@@ -43,28 +52,47 @@ pub fn open_slots(db: State, pass: Pass, number: Int, today: Date) -> List<Slot>
   )
 }
 
-fn Plan.new(db: State, pass: Pass, run_number: Int, passed_over: [Int], today: Date) -> Plan {
+fn Plan.new(
+  db: State,
+  pass: Pass,
+  run_number: Int,
+  passed_over: [Int],
+  choices: Choices,
+  today: Date,
+) -> Plan {
   claim succeeds == (db.runs.row((pass.paper_id(), run_number)) is not none)
   claim if succeeds {
     result.paper_id == pass.paper_id()
       and result.run_number == run_number
       and result.passed_over == passed_over
+      and identical(result.choices, choices)
   }
 
   claim if succeeds { proposal_rules.hold_for(db, result, today) }
 
   eligible = shelf.eligible_for(db, pass.paper_id(), pass.run(db, run_number).order.kind_id)
   slots = open_slots(db, pass, run_number, today)
-  chosen = matching.choose(
-    eligible.filter(it => not passed_over.has(it.number)),
-    slots.map(slot => slot.difficulty),
+  chosen = grant(choices, eligible, slots)
+  taken = chosen.filter_map(number => number)
+  proposed = matching.choose(
+    eligible.filter(it => not passed_over.has(it.number) and not taken.has(it.number)),
+    List.filled_by(slots.size, i => if chosen[i] is none {
+      some(slots[i].difficulty)
+    } else {
+      none
+    }),
   )
-  picks = List.filled_by(slots.size, i => Pick { slot: slots[i], puzzle: chosen[i]?.number })
-  plan = Plan { paper_id: pass.paper_id(), run_number, passed_over, picks }
+  picks = List.filled_by(slots.size, i => Pick {
+    slot: slots[i],
+    puzzle: if chosen[i] is none { proposed[i]?.number } else { chosen[i] },
+  })
+
+  plan = Plan { paper_id: pass.paper_id(), run_number, passed_over, choices, picks }
 
   // These are quicker to prove one at a time.
   prove proposal_rules.covers_open_dates(db, plan, today)
   prove proposal_rules.picks_only_eligible(db, plan)
+  prove proposal_rules.keeps_choices(db, plan)
   prove proposal_rules.fills_all_it_can(db, plan)
   prove proposal_rules.reuses_before_fresh(db, plan)
   plan
@@ -77,6 +105,7 @@ export query propose(
   paper_id: Text,
   number: Int,
   passed_over: List<Int>,
+  choices: Choices = Map(),
 ) -> Proposal {
   claim if editor.role >= Role.editor.rank()
       and db.papers.row(paper_id) is not none
@@ -88,6 +117,7 @@ export query propose(
     result.plan.paper_id == paper_id
       and result.plan.run_number == number
       and result.plan.passed_over == passed_over
+      and identical(result.plan.choices, choices)
   }
 
   claim if succeeds { proposal_rules.hold_for(db, result.plan, tokyo_date(now)) }
@@ -95,10 +125,11 @@ export query propose(
   claim if succeeds { proposal_rules.marks_passing_over(db, result) }
 
   pass = access.editor_pass(db, editor, paper_id)
-  plan = Plan(db, pass, number, passed_over, tokyo_date(now))
+  plan = Plan(db, pass, number, passed_over, choices, tokyo_date(now))
   reuses = plan.picks.filter_map(pick => reuse_of(db, try pick.puzzle))
   kind_id = pass.run(db, number).order.kind_id
-  Proposal { plan, reuses, passed_over_at: difficulties_among(db, paper_id, kind_id, passed_over) }
+  unused = passed_over.filter(puzzle => not plan.picks.any(pick => pick.puzzle == puzzle))
+  Proposal { plan, reuses, passed_over_at: difficulties_among(db, paper_id, kind_id, unused) }
 }
 
 // The difficulties of those of these puzzles that the paper may have.
@@ -133,6 +164,7 @@ export mutation confirm(editor: Staff, edit db: State, now: Now, seen: Seen<Plan
     shown.paper_id,
     shown.run_number,
     shown.passed_over,
+    choices: shown.choices,
   ) returns current {
     succeeds == (current.plan == shown and not shown.picks.is_empty())
   }
@@ -146,10 +178,10 @@ export mutation confirm(editor: Staff, edit db: State, now: Now, seen: Seen<Plan
   claim privacy.changes_only(old db, db, shown.paper_id)
 
   spec start = db
-  Plan { paper_id, run_number, passed_over, .. } = seen.value
+  Plan { paper_id, run_number, passed_over, choices, .. } = seen.value
   pass = access.editor_pass(db, editor, paper_id)
   run = pass.run(db, run_number)
-  plan = Plan(db, pass, run_number, passed_over, tokyo_date(now))
+  plan = Plan(db, pass, run_number, passed_over, choices, tokyo_date(now))
   if not run.status.is_live() or (run.status is :confirmed and plan.picks.is_empty()) {
     fail calls.invalid("This run has already been {run.status.name}.")
   }
