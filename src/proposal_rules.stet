@@ -3,6 +3,7 @@
 import time { Date }
 import server/private_rows { Private }
 import ../share/ordering { Difficulty, Slot }
+import ./choices { Choices }
 import ./eligibility { has_had, is_fresh, is_in_stock, is_new_to_readers }
 import ./proposals { Plan, Proposal }
 import ./records { Placement, Run }
@@ -58,6 +59,29 @@ pub spec fn reuses_before_fresh(db: State, plan: Plan) -> Bool {
       }
     }
   }
+}
+
+// The date is open, the puzzle is eligible for it, and it isn't chosen for another that could have
+// it.
+pub spec fn may_choose(
+  db: State,
+  paper_id: Text,
+  run_number: Int,
+  today: Date,
+  choices: Choices,
+  date: Date,
+  number: Int,
+) -> Bool {
+  saved_run(db, paper_id, run_number) is some(run)
+    and db.puzzles.row(number) is some(puzzle)
+    and is_open(db, paper_id, run_number, today, Slot { date, difficulty: puzzle.difficulty })
+    and is_in_stock(db, number, run.order.kind_id, puzzle.difficulty)
+    and is_new_to_readers(db, number, paper_id)
+    and every other: Slot {
+      if is_open(db, paper_id, run_number, today, other) and other.difficulty == puzzle.difficulty {
+        other.date == date or choices.get(other.date) != number
+      }
+    }
 }
 
 // The page calls a pick reused if it's in `reuses`, and fresh if it isn't.

@@ -4,6 +4,7 @@ import server/http
 import ./account
 import ./account_mail
 import ./catalog
+import ./choices
 import ./dates_to_check
 import ./desk
 import ./drops
@@ -32,6 +33,7 @@ pub fn config() -> http.Config {
 pub fn add(edit router: backend.Router) {
   account.add_routes(edit router)
   catalog.add_routes(edit router)
+  choices.add_routes(edit router)
   dates_to_check.add_routes(edit router)
   desk.add_routes(edit router)
   drops.add_routes(edit router)
