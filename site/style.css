@@ -86,6 +86,9 @@ h2 { font-family: var(--font-heading); font-size: 1.35rem }
   background: repeating-linear-gradient(135deg, var(--destructive-soft) 0 6px, transparent 6px 12px);
 }
 .ticket.unfilled strong { color: var(--destructive) }
+.ticket .chosen { color: var(--foreground); font-weight: 600 }
+.calendar .choose { position: absolute; inset: 0 0.45rem auto auto; color: var(--muted-foreground) }
+.calendar .pick + .choose { right: 1.6rem }
 .pick { position: absolute; inset: 0.45rem 0.45rem auto auto; margin: 0 }
 .calendar li:has(.pick:checked) { background: var(--selected); box-shadow: 0 0 0 1px var(--ring); z-index: 1 }
 .usual-week { display: grid; grid-template-columns: repeat(auto-fit, minmax(6rem, 1fr)); gap: 0.75rem }
@@ -107,7 +110,7 @@ h2 { font-family: var(--font-heading); font-size: 1.35rem }
 
 @container (width < 42rem) {
   .calendar li { padding: 2px }
-  .pick { position: static; align-self: center; order: 1 }
+  .pick, .calendar .choose { position: static; align-self: center; order: 1 }
   .calendar .level { font-size: 0.62rem }
   .calendar .weekdays span { padding-inline: 2px }
   .ticket { justify-items: center; gap: 2px; padding: 0.3rem 0; font-size: 0.62rem }

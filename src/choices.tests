@@ -1,11 +1,15 @@
 import calls { Seen }
-import server/scenarios { TestClient, wait }
+import test_tabs { BrowserTab, css }
+import server/scenarios { TestClient, checkpoint, kill, start, wait }
+import ../share/ordering { Difficulty }
 import ./catalog { add_puzzles }
 import ./kinds { add_kind }
 import ./main { play }
+import ./notice_mail { mailed_to }
 import ./office { Newsroom, StockedOffice, daily, march, stocked_office }
 import ./papers { set_regions }
 import ./proposals { Plan, changed_message }
+import ./runs { calendar_of, lines_of }
 import ./desk
 import ./stock
 
@@ -123,5 +127,169 @@ test "a puzzle isn't chosen for two dates, or for one that isn't open" with scen
     expect reason_against(office, 2, 5, pairs: [(1, 5)]) == ""
     editor.send(post.confirming(editor, 2))
     expect reason_against(office, 2, 5) == closed
+  })
+}
+
+// ## Through the page
+
+fn choose_on(tab: BrowserTab, day: Int, typed: Str) {
+  tab.click("Choose for Mar {day}, 2027")
+  tab.type("Puzzle number", typed)
+  tab.click("Choose it")
+}
+
+// The editor's view of a new run of easy dates.
+fn StockedOffice.review(self, paper: Newsroom, from: Int, count: Int) -> BrowserTab {
+  number = paper.order(@sudoku, daily(from, List.filled(count, Difficulty.easy)))
+  @editor.open_tab("/runs/{paper.id}/{number}")
+}
+
+test "the editor chooses one date's puzzle, and the client sees just its number"
+    with scenarios, test_tabs {
+  play(() => {
+    office = stocked_office()
+    desk = office.review(office.post, 15, 3)
+    expect calendar_of(desk)
+      == ["Mar 15 Easy No. 1 Fresh", "16 Easy No. 2 Fresh", "17 Easy No. 3 Fresh"]
+    choose_on(desk, 16, "5")
+    expect calendar_of(desk)
+      == ["Mar 15 Easy No. 1 Fresh", "16 Easy No. 5 Fresh Chosen", "17 Easy No. 2 Fresh"]
+    expect lines_of(desk, ".tally") == ["Reused 0 Fresh 3 Unfilled 0"]
+    expect not desk.is_visible("Pass over No. 5")
+    since = checkpoint()
+    desk.click("Confirm this run")
+    expect not desk.has_text(css("main"), "Chosen")
+      and not desk.is_visible("Choose for Mar 16, 2027")
+
+    kill()
+    start([])
+    tab = office.post.client.open_tab("/runs/{office.post.id}/1")
+    expect calendar_of(tab) == ["Mar 15 Easy No. 1", "16 Easy No. 5", "17 Easy No. 2"]
+    expect office.post.notices().is_empty() and mailed_to("ann", since).is_empty()
+  })
+}
+
+test "a fresh puzzle can be chosen while used ones are left, and a choice can be changed"
+    with scenarios, test_tabs {
+  play(() => {
+    office = stocked_office()
+    expect office.post.supply(office.editor, office.sudoku, daily(15, [:easy, :easy])) == [1, 2]
+    desk = office.review(office.times, 22, 2)
+    expect calendar_of(desk) == ["Mar 22 Easy No. 1 Reused", "23 Easy No. 2 Reused"]
+    choose_on(desk, 22, "4")
+    expect calendar_of(desk) == ["Mar 22 Easy No. 4 Fresh Chosen", "23 Easy No. 1 Reused"]
+    expect lines_of(desk, ".tally") == ["Reused 1 Fresh 1 Unfilled 0"]
+    choose_on(desk, 22, "2")
+    expect calendar_of(desk) == ["Mar 22 Easy No. 2 Reused Chosen", "23 Easy No. 1 Reused"]
+    expect lines_of(desk, ".tally") == ["Reused 2 Fresh 0 Unfilled 0"]
+    desk.click("Confirm this run")
+    expect office.times.numbers(1) == [2, 1]
+  })
+}
+
+test "choices last through a reload and Back, until they're cleared or the run is opened afresh"
+    with scenarios, test_tabs {
+  play(() => {
+    office = stocked_office()
+    desk = office.review(office.post, 15, 2)
+    both: List<Text> = ["Mar 15 Easy No. 5 Fresh Chosen", "16 Easy No. 4 Fresh Chosen"]
+    neither: List<Text> = ["Mar 15 Easy No. 1 Fresh", "16 Easy No. 2 Fresh"]
+    choose_on(desk, 15, "5")
+    choose_on(desk, 16, "4")
+    desk.reload()
+    expect calendar_of(desk) == both
+    desk.click("No. 5")
+    desk.back()
+    expect calendar_of(desk) == both
+
+    desk.click("Clear the choice for Mar 15, 2027")
+    expect calendar_of(desk) == ["Mar 15 Easy No. 1 Fresh", "16 Easy No. 4 Fresh Chosen"]
+    desk.click("Start over")
+    expect calendar_of(desk) == neither
+
+    choose_on(desk, 15, "5")
+    choose_on(desk, 16, "4")
+    expect calendar_of(desk) == both
+    desk.click("Desk")
+    desk.click(css(".queue a"))
+    expect calendar_of(desk) == neither
+  })
+}
+
+test "what the desk can't take is refused with a reason, and the date keeps its choice"
+    with scenarios, test_tabs {
+  (typed, reason) = each(
+    ("99", "No. 99 isn't in the catalog."),
+    ("0", "No. 0 isn't in the catalog."),
+    ("five", "Enter a whole number."),
+    ("1.5", "Enter a whole number."),
+    ("4", "No. 4 is already chosen for 2027-03-16."),
+  )
+
+  play(() => {
+    office = stocked_office()
+    desk = office.review(office.post, 15, 2)
+    choose_on(desk, 15, "5")
+    choose_on(desk, 16, "4")
+    choose_on(desk, 15, typed)
+    expect desk.has_text(css("dialog"), reason)
+    desk.click("Cancel")
+    expect calendar_of(desk) == ["Mar 15 Easy No. 5 Fresh Chosen", "16 Easy No. 4 Fresh Chosen"]
+  })
+}
+
+test "a client has no way to choose" with scenarios, test_tabs {
+  play(() => {
+    StockedOffice { editor, sudoku, post, .. } = stocked_office()
+    _ = post.order(sudoku, daily(15, [:easy]))
+    tab = post.client.open_tab("/runs/{post.id}/1?chosen=2027-03-15_5")
+    expect calendar_of(tab) == ["Mar 15 Easy Waiting"] and tab.count(css(".calendar button")) == 0
+
+    confirming = Server.proposals.confirm(Seen.of(plan_for(editor, post, [(15, 5)])))
+    expect post.client.send(confirming) fails e and e.kind is :forbidden
+    expect post.client.send(Server.choices.vet(post.id, 1, Map(), march(15), 5)) fails e
+      and e.kind is :forbidden
+    expect post.numbers(1) == [none]
+  })
+}
+
+test "a puzzle that was passed over can be chosen" with scenarios, test_tabs {
+  play(() => {
+    office = stocked_office()
+    desk = office.review(office.post, 15, 2)
+    desk.click("Pass over No. 1")
+    expect calendar_of(desk) == ["Mar 15 Easy No. 2 Fresh", "16 Easy No. 3 Fresh"]
+    choose_on(desk, 16, "1")
+    expect calendar_of(desk) == ["Mar 15 Easy No. 2 Fresh", "16 Easy No. 1 Fresh Chosen"]
+    desk.click("Confirm this run")
+    expect office.post.numbers(1) == [2, 1]
+  })
+}
+
+test "a date that's filled later can be chosen for" with scenarios, test_tabs {
+  play(() => {
+    StockedOffice { editor, sudoku, post, .. } = stocked_office()
+    expect post.supply(editor, sudoku, daily(17, [:hard])) == [none]
+    add_puzzles(editor, "6-7", sudoku, :hard)
+    desk = editor.open_tab("/runs/{post.id}/1")
+    expect calendar_of(desk) == ["Mar 17 Hard No. 6 Fresh"]
+    choose_on(desk, 17, "7")
+    desk.click("Confirm the new puzzles")
+    expect calendar_of(post.client.open_tab("/runs/{post.id}/1")) == ["Mar 17 Hard No. 7"]
+    expect editor.send(Server.desk.queue()).is_empty()
+    expect editor.send(Server.catalog.entry(6)).standing is :fresh
+  })
+}
+
+test "a choice isn't made if its dialog is closed before the desk answers"
+    with scenarios, test_tabs {
+  play(() => {
+    office = stocked_office()
+    desk = office.review(office.post, 15, 1)
+    desk.set_network(:late_request(2s), only: "choices/vet")
+    choose_on(desk, 15, "5")
+    desk.press("escape")
+    wait(3s)
+    expect calendar_of(desk) == ["Mar 15 Easy No. 1 Fresh"]
   })
 }

@@ -24,6 +24,12 @@ fn Worker.click(self, target: Str) {
   @be_interrupted()
 }
 
+fn Worker.choose(self, day: Int, puzzle: Int) {
+  @tab.click("Choose for Mar {day}, 2027")
+  @tab.type("Puzzle number", "{puzzle}")
+  @click("Choose it")
+}
+
 fn Worker.be_interrupted(self) {
   match @interruption {
     :nothing => {}
@@ -110,6 +116,23 @@ test "a puzzle that the editor has passed over isn't confirmed" with scenarios, 
     worker.click("Pass over No. 3")
     worker.tab.click("Confirm this run")
     expect post.numbers(number) == [2, 4]
+  })
+}
+
+test "the editor's choices are kept until they're cleared or confirmed" with scenarios, test_tabs {
+  interruption = each(Interruption.all)
+  play(() => {
+    Office { editor, sudoku, post, .. } = open_office()
+    add_puzzles(editor, "1-6", sudoku, :easy)
+    number = post.order(sudoku, daily(8, [:easy, :easy, :easy]))
+    worker = Worker { tab: editor.open_tab("/runs/{post.id}/{number}"), interruption }
+    worker.click("Pass over No. 1")
+    worker.choose(8, 3)
+    worker.click("Start over")
+    for (day, puzzle) in [(9, 6), (10, 5), (9, 4)] { worker.choose(day, puzzle) }
+    worker.click("Clear the choice for Mar 10, 2027")
+    worker.tab.click("Confirm this run")
+    expect post.numbers(number) == [1, 4, 2]
   })
 }
 

@@ -12,7 +12,7 @@ import ../../src/replacements { Plan, Proposal, Scope }
 import ../../src/runs
 import ./badges { DifficultyMark }
 import ./layout { Shell }
-import ./review { Freshness, PassOverButton, PassedOver, Tally }
+import ./review { Freshness, PassOverButton, StartOver, Tally }
 
 // The dates and the puzzles that are passed over are in the address, so a reload or Back keeps
 // them.
@@ -70,7 +70,7 @@ pub view Replacements(scope: Scope, edit passed_over: List<Int>, on.confirm) {
       on.accept={await confirm(value)}
     />
   </div>
-  <PassedOver numbers={edit @passed_over}/>
+  <StartOver passed_over={@passed_over} on.click={@passed_over = []}/>
   <SwapTable
     proposal={proposal}
     on.pass_over={if not @passed_over.has(value) { @passed_over.push(value) }}

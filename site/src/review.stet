@@ -9,6 +9,7 @@ import ../../src/kinds { KindChoice }
 import ../../src/proposals { Plan, Proposal }
 import ../../src/runs { Day, RunSheet }
 import ./calendar { Calendar }
+import ./choosing { ChoiceDialog, ChooseButton, ClearChoiceButton, choices_in, clear_choice, set_choice }
 import ./picking { PickBar, PickBox, ReplaceButtons }
 import ./puzzle_forms { NewPuzzlesDialog }
 import ./tickets { DayTicket, PuzzleNumber, Ticket }
@@ -17,10 +18,13 @@ pub view Review(
   sheet: RunSheet,
   today: Date,
   edit passed_over: List<Int>,
+  edit chosen: List<Text>,
   edit picked: List<Date>,
 ) {
+  var choosing_for: Day? = none
   live run = sheet.summary
-  live latest = Server.proposals.propose(@run.paper_id, @run.number, @passed_over)
+  live choices = choices_in(@chosen)
+  live latest = Server.proposals.propose(@run.paper_id, @run.number, @passed_over, choices: @choices)
   live kept = calls.keep_previous(@latest)
   live to_check = Server.dates_to_check.on_run(@run.paper_id, @run.number)
 
@@ -46,9 +50,10 @@ pub view Review(
           />
         }
         if can_confirm {
-          // The key keeps the editor's own passing over from counting as someone else's change.
+          // The key keeps the editor's own passing over and choosing from counting as someone
+          // else's change.
           <ConfirmButton
-            key={proposal.plan.passed_over.size}
+            key={(proposal.plan.passed_over.size, proposal.plan.choices.keys(), proposal.plan.choices.values())}
             plan={proposal.plan}
             is_first={@run.status is :waiting}
             disabled={@kept.is_stale}
@@ -56,7 +61,14 @@ pub view Review(
         }
       </div>
     </div>
-    <PassedOver numbers={edit @passed_over}/>
+    <StartOver
+      passed_over={@passed_over}
+      choice_count={@choices.size}
+      on.click={
+        @passed_over = []
+        @chosen = []
+      }
+    />
   }
   <PickBar sheet={sheet} today={today} picked={edit @picked}>
     <ReplaceButtons sheet={sheet} today={today} to_check={@to_check else []} picked={edit @picked}/>
@@ -65,16 +77,32 @@ pub view Review(
     view day(date) {
       if sheet.days.first_where(it => it.date == date) is some(found) {
         <PickBox run={@run} day={found} today={today} picked={edit @picked}/>
+        if proposal.plan.picks.any(pick => pick.slot.date == date) {
+          <ChooseButton date={date} on.click={@choosing_for = found}/>
+        }
         <ReviewTicket
           day={found}
           proposal={proposal}
           to_check={@to_check?.first_where(it => it.date == date)}
           today={today}
           on.pass_over={if not @passed_over.has(value) { @passed_over.push(value) }}
+          on.clear={clear_choice(edit @chosen, date)}
         />
       }
     }
   </Calendar>
+  if @choosing_for is some(day) {
+    <ChoiceDialog
+      run={@run}
+      day={day}
+      choices={@choices}
+      on.choose={
+        set_choice(edit @chosen, day.date, value)
+        @choosing_for = none
+      }
+      on.close={@choosing_for = none}
+    />
+  }
 }
 
 pub view Tally(puzzles: List<Int?>, reused: Int) {
@@ -88,11 +116,14 @@ pub view Tally(puzzles: List<Int?>, reused: Int) {
   </dl>
 }
 
-pub view PassedOver(edit numbers: List<Int>) {
-  if not @numbers.is_empty() {
+pub view StartOver(passed_over: List<Int>, choice_count: Int = 0, ...button) {
+  if not passed_over.is_empty() or choice_count > 0 {
     <p class="muted">
-      "You've passed over {@numbers.map(number => Text("No. {number}")).join(", ")}. "
-      <button class="link" on.click={@numbers = []}>"Start over"</button>
+      if not passed_over.is_empty() {
+        "You've passed over {passed_over.map(number => Text("No. {number}")).join(", ")}. "
+      }
+      if choice_count > 0 { "You've chosen for {choice_count.with_noun("date", "dates")}. " }
+      <button class="link" ...>"Start over"</button>
     </p>
   }
 }
@@ -128,6 +159,7 @@ view ReviewTicket(
   to_check: DateToCheck?,
   today: Date,
   on.pass_over: Int,
+  on.clear,
 ) {
   live pick = proposal.plan.picks.first_where(it => it.slot.date == day.date)
 
@@ -147,7 +179,12 @@ view ReviewTicket(
       <Freshness
         also_in={proposal.reuses.first_where(it => it.puzzle == number)?.paper_names else []}
       />
-      <PassOverButton number={number} on.click={on.pass_over(number)}/>
+      if proposal.plan.choices.get(day.date) == number {
+        <small class="chosen"><Icon name={icons.pin}/>"Chosen"</small>
+        <ClearChoiceButton date={day.date} on.click={on.clear()}/>
+      } else {
+        <PassOverButton number={number} on.click={on.pass_over(number)}/>
+      }
     </Ticket>
   } else {
     <Ticket difficulty={day.difficulty} look={:unfilled}>

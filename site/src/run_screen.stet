@@ -13,12 +13,13 @@ import ./picking { PickBar, PickBox }
 import ./review { Review }
 import ./tickets { DayTicket }
 
-// The dates that are picked, and the puzzles that the editor has passed over, are in the address,
-// so a reload or Back keeps them.
+// The dates that are picked, and the puzzles that the editor has passed over or chosen, are in the
+// address, so a reload or Back keeps them.
 view RunScreen(
   paper_id: Text,
   number: Int,
   edit passed_over: List<Int> = [],
+  edit chosen: List<Text> = [],
   edit picked: List<Date> = [],
 ) at "/runs/{paper_id}/{number}" in Shell {
   live sheet = await Server.runs.sheet(paper_id, number)
@@ -45,6 +46,7 @@ view RunScreen(
       sheet={@sheet}
       today={@profile.today}
       passed_over={edit @passed_over}
+      chosen={edit @chosen}
       picked={edit @picked}
     />
   } else {
