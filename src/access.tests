@@ -144,10 +144,10 @@ fn set_up_paper(name: Str) -> Customer {
     people: [paper.client],
     staff: [copy admin, copy clerk],  // They may see every paper's data.
     staff_only: [
-      "/_calls/catalog/*", "/_calls/choices/*", "/_calls/dates_to_check/*", "/_calls/desk/*", "/_calls/kinds/add",
-      "/_calls/kinds/update", "/_calls/notices/unseen", "/_calls/orders/decline",
-      "/_calls/papers/*", "/_calls/people/*", "/_calls/proposals/*", "/_calls/regions/*",
-      "/_calls/replacements/*", "/_calls/stock/*",
+      "/_calls/catalog/*", "/_calls/choices/*", "/_calls/dates_to_check/*", "/_calls/desk/*",
+      "/_calls/kinds/add", "/_calls/kinds/update", "/_calls/notices/unseen",
+      "/_calls/orders/decline", "/_calls/papers/*", "/_calls/people/*", "/_calls/proposals/*",
+      "/_calls/regions/*", "/_calls/replacements/*", "/_calls/stock/*",
     ],
     refused: [
       (signed_out, "/_calls/account/profile"),

@@ -1,6 +1,6 @@
 import calls { Seen }
 import test_tabs { BrowserTab, css }
-import server/scenarios { TestClient, checkpoint, kill, start, wait }
+import server/scenarios { TestClient, becomes_true, checkpoint, kill, start, wait }
 import ../share/ordering { Difficulty }
 import ./catalog { add_puzzles }
 import ./kinds { add_kind }
@@ -8,6 +8,7 @@ import ./main { play }
 import ./notice_mail { mailed_to }
 import ./office { Newsroom, StockedOffice, daily, march, stocked_office }
 import ./papers { set_regions }
+import ./people { invited }
 import ./proposals { Plan, changed_message }
 import ./runs { calendar_of, lines_of }
 import ./desk
@@ -291,5 +292,117 @@ test "a choice isn't made if its dialog is closed before the desk answers"
     desk.press("escape")
     wait(3s)
     expect calendar_of(desk) == ["Mar 15 Easy No. 1 Fresh"]
+  })
+}
+
+// ## A choice that stops being possible
+
+test "a choice whose puzzle is deleted isn't confirmed, and its date says so"
+    with scenarios, test_tabs {
+  // The deletion has either reached the editor's screen, or only the server.
+  is_drawn = each(true, false)
+  play(() => {
+    office = stocked_office()
+    desk = office.review(office.post, 15, 1)
+    choose_on(desk, 15, "5")
+    other = invited("emi", :editor).0
+    expect calendar_of(other.open_tab("/runs/{office.post.id}/1")) == ["Mar 15 Easy No. 1 Fresh"]
+
+    deleting = Server.catalog.delete(Seen.of(other.send(Server.catalog.entry(5))))
+    if is_drawn {
+      other.send(deleting)
+      wait(15s)
+      expect desk.is_visible("No. 5 can't be had")
+      desk.click("Confirm this run")
+    } else {
+      desk.set_network(:late_request(2s))
+      desk.click("Confirm this run")
+      other.send(deleting)
+      desk.set_network(:ok)
+      expect becomes_true(15s, () => desk.has_text(css("body"), changed_message))
+    }
+
+    expect other.send(Server.runs.sheet(office.post.id, 1)).summary.status is :waiting
+    expect calendar_of(desk) == ["Mar 15 Easy No. 1 Fresh No. 5 can't be had"]
+    expect desk.is_visible("What you chose can't be had for Mar 15.")
+
+    desk.click("Confirm this run")
+    expect calendar_of(desk) == ["Mar 15 Easy No. 1"] and office.post.numbers(1) == [1]
+  })
+}
+
+test "a choice that can't be had stays until it's cleared, and comes back if it can be"
+    with scenarios, test_tabs {
+  play(() => {
+    office = stocked_office()
+    desk = office.review(office.post, 15, 2)
+    choose_on(desk, 15, "5")
+    choose_on(desk, 16, "4")
+    for number in [4, 5] { office.editor.send(Server.catalog.set_retired(number, true)) }
+    desk.reload()
+    expect desk.is_visible("What you chose can't be had for Mar 15, Mar 16.")
+    desk.click("Clear the choice for Mar 15, 2027")
+    expect calendar_of(desk)
+      == ["Mar 15 Easy No. 1 Fresh", "16 Easy No. 2 Fresh No. 4 can't be had"]
+
+    for number in [4, 5] {
+      office.editor.send(Server.catalog.set_retired(number, false))
+    }
+
+    desk.reload()
+    expect calendar_of(desk) == ["Mar 15 Easy No. 1 Fresh", "16 Easy No. 4 Fresh Chosen"]
+    expect not desk.has_text(css("main"), "can't be had")
+  })
+}
+
+test "a date that has passed, been dropped or been filled says that its choice can't be had"
+    with scenarios, test_tabs {
+  play(() => {
+    office = stocked_office()
+    desk = office.review(office.post, 1, 4)
+    for (day, puzzle) in [(1, "3"), (2, "4"), (3, "5"), (4, "1")] { choose_on(desk, day, puzzle) }
+    wait(6h)  // Tokyo's March 1 is now over.
+    other = invited("emi", :editor).0
+    other.send(Server.proposals.confirm(Seen.of(plan_for(other, office.post, [(4, 1)]))))
+    office.post.client.send(office.post.dropping(1, [3]))
+    desk.reload()
+    expect calendar_of(desk) == [
+      "Mar 1 Easy Unfilled Date has passed No. 3 can't be had",
+      "2 Easy No. 2 No. 4 can't be had",
+      "3 Easy Dropped No. 5 can't be had",
+      "4 Easy No. 1",
+    ]
+  })
+}
+
+test "a replacement takes no account of the choices, and doesn't clear them"
+    with scenarios, test_tabs {
+  play(() => {
+    StockedOffice { editor, sudoku, post, .. } = stocked_office()
+    add_puzzles(editor, "11", sudoku, :medium)
+    expect post.supply(editor, sudoku, daily(20, [:medium, :medium, :medium])) == [11, none, none]
+    add_puzzles(editor, "12-15", sudoku, :medium)
+
+    desk = editor.open_tab("/runs/{post.id}/1")
+    choose_on(desk, 21, "13")
+    choose_on(desk, 22, "15")
+    for target in [
+      "Pick Mar 20, 2027",
+      "Replace",
+      "Pass over No. 12",
+      "Start over",
+      "Back to the run",
+      "Replace",
+      "Pass over No. 12",
+      "Confirm the replacements",
+    ] {
+      desk.click(target)
+    }
+
+    expect calendar_of(desk) == [
+      "Mar 20 Medium No. 13",
+      "21 Medium No. 12 Fresh No. 13 can't be had",
+      "22 Medium No. 15 Fresh Chosen",
+    ]
   })
 }

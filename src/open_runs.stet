@@ -29,5 +29,8 @@ pub fn all(db: State, editor: Staff, today: Date) -> List<OpenRun> {
 }
 
 pub fn OpenRun.choose_from(self, db: State, shelf: Shelf) -> List<Candidate?> {
-  matching.choose(shelf.unseen_by(Readers(db, @paper_id)), @slots.map(slot => some(slot.difficulty)))
+  matching.choose(
+    shelf.unseen_by(Readers(db, @paper_id)),
+    @slots.map(slot => some(slot.difficulty)),
+  )
 }

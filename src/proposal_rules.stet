@@ -37,7 +37,8 @@ pub spec fn picks_only_eligible(db: State, plan: Plan) -> Bool {
 // A date has its choice if that's eligible, unless an earlier date has the same one.
 pub spec fn keeps_choices(db: State, plan: Plan) -> Bool {
   every i in 0..plan.picks.size {
-    if plan.choices.get(plan.picks[i].slot.date) is some(number) and is_eligible(db, plan, i, number) {
+    if plan.choices.get(plan.picks[i].slot.date) is some(number)
+        and is_eligible(db, plan, i, number) {
       any at in 0..=i { is_chosen(plan, at, number) }
     }
   }
@@ -53,7 +54,9 @@ pub spec fn fills_all_it_can(db: State, plan: Plan) -> Bool {
 
 pub spec fn reuses_before_fresh(db: State, plan: Plan) -> Bool {
   every i in 0..plan.picks.size {
-    if plan.picks[i].puzzle is some(number) and is_fresh(db, number) and not is_chosen(plan, i, number) {
+    if plan.picks[i].puzzle is some(number)
+        and is_fresh(db, number)
+        and not is_chosen(plan, i, number) {
       every other: Int {
         if is_available(db, plan, i, other) { is_fresh(db, other) }
       }

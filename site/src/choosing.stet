@@ -3,26 +3,60 @@ import icons { Icon }
 import locale
 import time { Date }
 import ../../src/choices { Choices }
+import ../../src/proposals { Plan }
 import ../../src/runs { Day, RunSummary }
+import ./calendar { short_date }
 import ./forms { Field, FormButtons, FormDialog }
 
-// The address has an entry for each choice, such as "2027-03-15_5".
-pub fn set_choice(edit entries: List<Text>, date: Date, puzzle: Int) {
-  clear_choice(edit entries, date)
-  entries.push("{date}_{puzzle}")
+// The address has the choices as one parameter, such as "2027-03-15_5.2027-03-16_4".
+pub fn text_of(choices: Choices) -> Text {
+  choices.keys().map(date => Text("{date}_{choices[date]}")).join(".")
 }
 
-pub fn choices_in(entries: [Text]) -> Choices {
-  Map.of(entries.filter_map(read_entry), choice => choice)
+pub fn choices_in(chosen: Str) -> Choices {
+  Map.of(chosen.split('.').list().filter_map(read_entry), choice => choice)
 }
 
 fn read_entry(entry: Str) -> (Date, Int)? {
-  (date, puzzle) = entry.cut('_')
-  (try Date.parse(date), try (try puzzle).to_int())
+  (date, some(puzzle)) = entry.cut('_') else return none
+  (try Date.parse(date), try puzzle.to_int())
 }
 
-pub fn clear_choice(edit entries: List<Text>, date: Date) {
-  entries.retain(entry => read_entry(entry)?.0 != date)
+pub fn with_choice(chosen: Str, date: Date, puzzle: Int) -> Text {
+  var choices = choices_in(chosen)
+  choices[date] = puzzle
+  text_of(choices)
+}
+
+pub fn without_choice(chosen: Str, date: Date) -> Text {
+  var choices = choices_in(chosen)
+  _ = choices.swap_remove(date)
+  text_of(choices)
+}
+
+// Keeps any choice that has been made since the plan was sent to be confirmed.
+pub fn without_confirmed(chosen: Str, plan: Plan) -> Text {
+  var choices = choices_in(chosen)
+  choices.retain((date, puzzle) => plan.choices.get(date) != puzzle)
+  text_of(choices)
+}
+
+// The day's choice, if it neither has that puzzle nor is proposed it.
+pub fn lost_choice(day: Day, plan: Plan) -> Int? {
+  choice = try plan.choices.get(day.date)
+  proposed = plan.picks.first_where(pick => pick.slot.date == day.date)?.puzzle
+  if day.puzzle == choice or proposed == choice { none } else { choice }
+}
+
+// A year's calendar is too long for the editor to notice one date's note.
+pub view LostChoices(days: List<Day>, plan: Plan) {
+  live lost = days.filter(day => lost_choice(day, plan) is not none)
+
+  if not @lost.is_empty() {
+    <p class="alert warning" role="status">
+      "What you chose can't be had for {@lost.map(day => short_date(day.date)).join(", ")}."
+    </p>
+  }
 }
 
 pub view ChoiceDialog(run: RunSummary, day: Day, choices: Choices, on.choose: Int, on.close) {

@@ -15,11 +15,12 @@ import ./layout { Shell }
 import ./review { Freshness, PassOverButton, StartOver, Tally }
 
 // The dates and the puzzles that are passed over are in the address, so a reload or Back keeps
-// them.
+// them. `chosen` is only passed back to the run's page.
 view ReplaceScreen(
   paper_id: Text,
   number: Int,
   picked: List<Date> = [],
+  chosen: Text = "",
   edit passed_over: List<Int> = [],
 ) at "/runs/{paper_id}/{number}/replace" in Shell {
   live sheet = await Server.runs.sheet(paper_id, number)
@@ -35,7 +36,13 @@ view ReplaceScreen(
   <Replacements
     scope={:picked(paper_id, number, picked)}
     passed_over={edit @passed_over}
-    on.confirm={router.replace("/runs/{paper_id}/{number}")}
+    on.confirm={
+      if chosen.is_empty() {
+        router.replace("/runs/{paper_id}/{number}")
+      } else {
+        router.replace("/runs/{paper_id}/{number}?chosen={chosen}")
+      }
+    }
   />
 }
 

@@ -9,7 +9,7 @@ import ../../src/kinds { KindChoice }
 import ../../src/proposals { Plan, Proposal }
 import ../../src/runs { Day, RunSheet }
 import ./calendar { Calendar }
-import ./choosing { ChoiceDialog, ChooseButton, ClearChoiceButton, choices_in, clear_choice, set_choice }
+import ./choosing { ChoiceDialog, ChooseButton, ClearChoiceButton, LostChoices }
 import ./picking { PickBar, PickBox, ReplaceButtons }
 import ./puzzle_forms { NewPuzzlesDialog }
 import ./tickets { DayTicket, PuzzleNumber, Ticket }
@@ -18,18 +18,20 @@ pub view Review(
   sheet: RunSheet,
   today: Date,
   edit passed_over: List<Int>,
-  edit chosen: List<Text>,
+  edit chosen: Text,
   edit picked: List<Date>,
 ) {
   var choosing_for: Day? = none
   live run = sheet.summary
-  live choices = choices_in(@chosen)
-  live latest = Server.proposals.propose(@run.paper_id, @run.number, @passed_over, choices: @choices)
+  live choices = choosing.choices_in(@chosen)
+  live latest =
+    Server.proposals.propose(@run.paper_id, @run.number, @passed_over, choices: @choices)
   live kept = calls.keep_previous(@latest)
   live to_check = Server.dates_to_check.on_run(@run.paper_id, @run.number)
 
   proposal = @kept.value else return
 
+  <LostChoices days={sheet.days} plan={proposal.plan}/>
   if not proposal.plan.picks.is_empty() {
     <div class="card verdict">
       <Tally puzzles={proposal.plan.picks.map(pick => pick.puzzle)} reused={proposal.reuses.size}/>
@@ -53,10 +55,11 @@ pub view Review(
           // The key keeps the editor's own passing over and choosing from counting as someone
           // else's change.
           <ConfirmButton
-            key={(proposal.plan.passed_over.size, proposal.plan.choices.keys(), proposal.plan.choices.values())}
+            key={(proposal.plan.passed_over.size, choosing.text_of(proposal.plan.choices))}
             plan={proposal.plan}
             is_first={@run.status is :waiting}
             disabled={@kept.is_stale}
+            on.confirm={@chosen = choosing.without_confirmed(@chosen, value)}
           />
         }
       </div>
@@ -66,7 +69,7 @@ pub view Review(
       choice_count={@choices.size}
       on.click={
         @passed_over = []
-        @chosen = []
+        @chosen = ""
       }
     />
   }
@@ -86,8 +89,17 @@ pub view Review(
           to_check={@to_check?.first_where(it => it.date == date)}
           today={today}
           on.pass_over={if not @passed_over.has(value) { @passed_over.push(value) }}
-          on.clear={clear_choice(edit @chosen, date)}
+          on.clear={@chosen = choosing.without_choice(@chosen, date)}
         />
+        if choosing.lost_choice(found, proposal.plan) is some(number) {
+          <div class="ticket troubled">
+            <small>"No. {number} can't be had"</small>
+            <ClearChoiceButton
+              date={date}
+              on.click={@chosen = choosing.without_choice(@chosen, date)}
+            />
+          </div>
+        }
       }
     }
   </Calendar>
@@ -97,7 +109,7 @@ pub view Review(
       day={day}
       choices={@choices}
       on.choose={
-        set_choice(edit @chosen, day.date, value)
+        @chosen = choosing.with_choice(@chosen, day.date, value)
         @choosing_for = none
       }
       on.close={@choosing_for = none}
@@ -122,7 +134,9 @@ pub view StartOver(passed_over: List<Int>, choice_count: Int = 0, ...button) {
       if not passed_over.is_empty() {
         "You've passed over {passed_over.map(number => Text("No. {number}")).join(", ")}. "
       }
-      if choice_count > 0 { "You've chosen for {choice_count.with_noun("date", "dates")}. " }
+      if choice_count > 0 {
+        "You've chosen for {choice_count.with_noun("date", "dates")}. "
+      }
       <button class="link" ...>"Start over"</button>
     </p>
   }
@@ -137,14 +151,16 @@ view RestockButton(kind: KindChoice, difficulty: Difficulty) {
   }
 }
 
-view ConfirmButton(plan: Plan, is_first: Bool, ...button) {
+view ConfirmButton(plan: Plan, is_first: Bool, on.confirm: Plan, ...button) {
   live decision = calls.deciding_on(plan)
 
   <button
     class="primary"
     on.click={
-      await Server.proposals.confirm(@decision.seen)
+      seen = @decision.seen
+      await Server.proposals.confirm(seen)
       toasts.show("Confirmed. The paper can now see its numbers.", kind: :success)
+      await on.confirm(seen.value)
     }
     ...
   >

@@ -19,7 +19,7 @@ view RunScreen(
   paper_id: Text,
   number: Int,
   edit passed_over: List<Int> = [],
-  edit chosen: List<Text> = [],
+  edit chosen: Text = "",
   edit picked: List<Date> = [],
 ) at "/runs/{paper_id}/{number}" in Shell {
   live sheet = await Server.runs.sheet(paper_id, number)
