@@ -79,6 +79,7 @@ h2 { font-family: var(--font-heading); font-size: 1.35rem }
 .ticket.filled { background: var(--tint) }
 .ticket.troubled { border-color: var(--warning); background: var(--warning-soft) }
 .ticket.troubled small { color: inherit; font-weight: 600; overflow-wrap: anywhere }
+.ticket.troubled button { position: static }
 .ticket.pending { border: 1px dashed var(--ink) }
 .ticket.dropped { --ink: var(--muted-foreground); background: var(--secondary); color: var(--muted-foreground) }
 .ticket.unfilled {
