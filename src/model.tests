@@ -8,7 +8,9 @@ pub data Territory { regions: List<Text>, moving_into: List<Text> = [] }
 pub data Puzzle { number: Int, kind: Int, difficulty: Difficulty, is_retired: Bool = false }
 pub data Day { date: Int, difficulty: Difficulty, puzzle: Int? = none, is_dropped: Bool = false }
 pub data Run { paper: Int, kind: Int, days: List<Day>, status: RunStatus = :waiting }
-pub data Proposal { run: Int, passed_over: List<Int>, days: List<Day> }
+
+// `choices` has the editor's own puzzles, by date.
+pub data Proposal { run: Int, passed_over: List<Int>, choices: Map<Int, Int>, days: List<Day> }
 
 // The paper dropped the region while it had the puzzle.
 pub data Departure { paper: Int, number: Int, region: Text }
@@ -54,8 +56,9 @@ pub fn Model.apply(edit self, change: Change) -> Bool {
       @runs.push(run)
     }
     :confirm(shown) => {
-      if shown.days.is_empty() or shown != @propose(shown.run, shown.passed_over) { return false }
-      _ = @confirm(shown.run, shown.passed_over)
+      current = @propose(shown.run, shown.passed_over, choices: shown.choices)
+      if shown.days.is_empty() or shown != current { return false }
+      _ = @confirm(shown.run, shown.passed_over, shown.choices)
     }
     :cancel(run) | :decline(run) => {
       if @runs[run].status is not :waiting { return false }
@@ -103,9 +106,29 @@ pub fn Model.apply(edit self, change: Change) -> Bool {
   true
 }
 
-pub fn Model.propose(self, run: Int, passed_over: [Int]) -> Proposal {
+pub fn Model.propose(
+  self,
+  run: Int,
+  passed_over: [Int],
+  choices: Map<Int, Int> = Map(),
+) -> Proposal {
   var trial = copy self
-  Proposal { run, passed_over, days: trial.confirm(run, passed_over) }
+  Proposal { run, passed_over, choices, days: trial.confirm(run, passed_over, choices) }
+}
+
+// Whether the date would have the puzzle if that were chosen too, and no other would lose its own.
+pub fn Model.may_choose(self, shown: Proposal, date: Int, number: Int) -> Bool {
+  var choices = copy shown.choices
+  choices[date] = number
+  before = @propose(shown.run, shown.passed_over, choices: shown.choices)
+  after = @propose(shown.run, shown.passed_over, choices: choices)
+  after.chosen_dates().has(date) and before.chosen_dates().all(it => after.chosen_dates().has(it))
+}
+
+pub fn Proposal.chosen_dates(self) -> List<Int> {
+  @days
+    .filter(day => day.puzzle is not none and day.puzzle == @choices.get(day.date))
+    .map(day => day.date)
 }
 
 pub fn Model.propose_replacing(self, scope: Scope, passed_over: [Int]) -> Replacement {
@@ -183,7 +206,7 @@ pub fn Model.forecast(self, kind: Int, difficulty: Difficulty, reserve: Int) -> 
   var later = copy self, shortfall = 0
   for run in @queue() {
     if @runs[run].kind != kind { continue }
-    shortfall += later.confirm(run, [])
+    shortfall += later.confirm(run, [], Map())
       .count(day => day.difficulty == difficulty and day.puzzle is none)
   }
 
@@ -200,13 +223,24 @@ pub fn Model.forecast(self, kind: Int, difficulty: Difficulty, reserve: Int) -> 
   }
 }
 
-// Fills a run's open dates in order, and returns them.
-fn Model.confirm(edit self, at: Int, passed_over: [Int]) -> List<Day> {
+// Gives a run's open dates the choices that they can have, fills the rest in order, and returns
+// all.
+fn Model.confirm(edit self, at: Int, passed_over: [Int], choices: Map<Int, Int>) -> List<Day> {
   run = copy @runs[at]
+  for i, day in run.days {
+    if not run.is_live() or not day.is_open(@today) { continue }
+    if choices.get(day.date) is some(number) and @could_have(at, day, [number]) {
+      @runs[at].days[i].puzzle = number
+    }
+  }
+
   var filled = List<Day>()
   for i, day in run.days {
     if not run.is_live() or not day.is_open(@today) { continue }
-    @runs[at].days[i].puzzle = @best_for(run, day, passed_over)
+    if @runs[at].days[i].puzzle is none {
+      @runs[at].days[i].puzzle = @best_for(run, day, passed_over)
+    }
+
     @runs[at].status = :confirmed
     filled.push(@runs[at].days[i])
   }

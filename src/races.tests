@@ -92,6 +92,39 @@ test "a confirmation is refused whole if a retirement or a move gets there first
   })
 }
 
+test "of two neighbors that confirm the same choice at once, one has it and the other has nothing"
+    with scenarios {
+  play(() => {
+    var twins = contested_desk()
+    changes =
+      [0, 1].map(run => Change.confirm(twins.choose(twins.propose(run, [2, 6]), 8 - run, 16)))
+    accepted = race(edit twins, changes)
+    if accepted[0] {
+      expect not accepted[1] and numbers(twins, 0) == [8, 16] and numbers(twins, 1) == [none, none]
+    } else {
+      expect accepted[1] and numbers(twins, 1) == [16, 8] and numbers(twins, 0) == [none, none]
+    }
+  })
+}
+
+test "a choice that's retired as it's confirmed is saved as it was shown, or not at all"
+    with scenarios {
+  play(() => {
+    var twins = contested_desk()
+    changes: List<Change> = [
+      :confirm(twins.choose(twins.propose(0, []), 7, 16)),
+      :set_retired(16, true),
+    ]
+    accepted = race(edit twins, changes)
+    expect accepted[1]
+    if accepted[0] {
+      expect numbers(twins, 0) == [16, 2]
+    } else {
+      expect numbers(twins, 0) == [none, none]
+    }
+  })
+}
+
 const leaving_chiba = Change.move(1, Territory { regions: ["Tokyo"] })
 
 test "a paper's puzzles stay out of a region that it's dropping at that moment" with scenarios {

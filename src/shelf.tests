@@ -12,6 +12,8 @@ type Step =
   | supply
   | review
   | pass_over
+  | choose
+  | clear_choice
   | confirm
   | cancel
   | decline
@@ -54,7 +56,24 @@ fn Shift.perform(edit self, step: Step) {
     :review => if @any_run() is some(run) { @screens.push(@twins.propose(run, [])) }
     :pass_over => if @screens.pop() is some(shown) and not shown.days.is_empty() {
       unwanted = shown.days[@dice.below(shown.days.size)].puzzle else @any_number()
-      @screens.push(@twins.propose(shown.run, shown.passed_over + [unwanted]))
+      @screens.push(
+        @twins.propose(shown.run, shown.passed_over + [unwanted], choices: shown.choices)
+      )
+    }
+    :choose => if @screens.pop() is some(shown) {
+      // It's usually a puzzle that's labeled for the date, whether or not it's eligible.
+      run = copy @twins.model.runs[shown.run]
+      day = copy run.days[@dice.below(run.days.size)]
+      suited = @twins.model.puzzles
+        .filter(it => (it.kind, it.difficulty) == (run.kind, day.difficulty))
+        .map(it => it.number)
+      number = copy suited.get(@dice.below(suited.size + 1)) else @any_number()
+      @screens.push(@twins.choose(shown, day.date, number))
+    }
+    :clear_choice => if @screens.pop() is some(shown) {
+      var choices = copy shown.choices
+      if choices.keys().first() is some(date) { _ = choices.swap_remove(date) }
+      @screens.push(@twins.propose(shown.run, shown.passed_over, choices: choices))
     }
     :confirm => if @screens.pop() is some(shown) { @twins.apply(:confirm(shown)) }
     :cancel => if @any_run() is some(run) { @twins.apply(:cancel(run)) }
@@ -175,6 +194,10 @@ fn check_against_model(steps: [Step], seed: u64) {
     }
 
     shift.twins.check_desk_and_runs()
+    for shown in shift.screens {
+      if not shown.choices.is_empty() { shift.twins.check_choices(shown) }
+    }
+
     for run in shift.twins.model.queue() {
       // Most of the catalog is passed over, whether or not it suits the run.
       var unwanted = List<Int>()
@@ -215,4 +238,17 @@ test "the desk agrees with the model through days of replacing and dropping" (se
   ]
 
   check_against_model(List.filled_by(4 * day.size, i => day[i % day.size]), seed)
+}
+
+// Each day leaves one screen open, so its choices are out of date by the end.
+test "the desk agrees with the model through days of choosing" (seed: u64)
+    with scenarios, test_tabs {
+  set_time_limit(5m)
+  day: List<Step> = [
+    :catalog, :order, :order, :review, :choose, :pass_over, :choose, :choose, :confirm, :order,
+    :review, :choose, :choose, :supply, :retire, :choose, :clear_choice, :move_into, :confirm,
+    :order, :review, :choose, :choose, :drop, :sleep, :choose,
+  ]
+
+  check_against_model(List.filled_by(3 * day.size, i => day[i % day.size]), seed)
 }

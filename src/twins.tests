@@ -5,6 +5,7 @@ import server/scenarios { TestClient }
 import ../share/ordering { Difficulty, Slot, days_between }
 import ./account { signed_in }
 import ./catalog { add_puzzles }
+import ./choices { Choices }
 import ./dates_to_check { DateToCheck, listed_on }
 import ./desk
 import ./drops
@@ -116,9 +117,16 @@ pub fn Twins.propose_replacing(self, scope: Scope, passed_over: [Int]) -> Replac
 }
 
 // Returns the proposal for a run, once both have been found to make the same one.
-pub fn Twins.propose(self, run: Int, passed_over: [Int]) -> Proposal {
-  expected = @model.propose(run, passed_over)
-  sent = @editor.send(Server.proposals.propose(@paper_of(run), @number_of(run), passed_over))
+pub fn Twins.propose(
+  self,
+  run: Int,
+  passed_over: [Int],
+  choices: Map<Int, Int> = Map(),
+) -> Proposal {
+  expected = @model.propose(run, passed_over, choices: choices)
+  sent = @editor.send(
+    Server.proposals.propose(@paper_of(run), @number_of(run), passed_over, choices: dated(choices))
+  )
   expect sent.plan == @plan_of(expected)
 
   histories = expected.days
@@ -126,6 +134,21 @@ pub fn Twins.propose(self, run: Int, passed_over: [Int]) -> Proposal {
     .map(puzzle => Reuse { puzzle, paper_names: @model.holders(puzzle).map(i => "Paper {i}") })
   expect sent.reuses == histories.filter(it => not it.paper_names.is_empty())
   expected
+}
+
+// Returns the proposal once the editor has typed this number, which both take or both refuse.
+pub fn Twins.choose(self, shown: Proposal, date: Int, number: Int) -> Proposal {
+  (paper_id, run_number) = (@paper_of(shown.run), @number_of(shown.run))
+  vetting = Server.choices.vet(paper_id, run_number, dated(shown.choices), date_of(date), number)
+  var choices = copy shown.choices
+  if @model.may_choose(shown, date, number) {
+    @editor.send(vetting)
+    choices[date] = number
+  } else {
+    expect @editor.send(vetting) fails e and e.kind is :invalid
+  }
+
+  @propose(shown.run, shown.passed_over, choices: choices)
 }
 
 pub fn Twins.check_agreement(self) {
@@ -241,6 +264,29 @@ pub fn Twins.check_unfilled(self, run: Int, passed_over: [Int]) {
   tab.close()
 }
 
+// Reads which dates of a run are chosen, and which say that their choice can't be had.
+pub fn Twins.check_choices(self, shown: Proposal) {
+  Proposal { run, choices, .. } = shown
+  if @model.runs[run].status is not :waiting | :confirmed { return }
+  query = choices.keys().map(date => Text("{date_of(date)}_{choices[date]}")).join(".")
+  tab = @editor.open_tab("/runs/{@paper_of(run)}/{@number_of(run)}?chosen={query}")
+  chosen_dates = @model.propose(run, [], choices: choices).chosen_dates()
+  for at, line in calendar_of(tab) {
+    day = copy @model.runs[run].days[at]
+    if choices.get(day.date) is some(number) and day.puzzle != number {
+      if chosen_dates.has(day.date) {
+        expect line.contains("No. {number} ") and line.ends_with("Chosen")
+      } else {
+        expect line.ends_with("No. {number} can't be had") and not line.contains("Chosen")
+      }
+    } else {
+      expect not line.contains("Chosen") and not line.contains("can't be had")
+    }
+  }
+
+  tab.close()
+}
+
 fn Twins.paper_of(self, run: Int) -> Text { @paper_ids[@model.runs[run].paper] }
 
 fn Twins.number_of(self, run: Int) -> Int {
@@ -252,6 +298,7 @@ fn Twins.plan_of(self, proposal: Proposal) -> Plan {
     paper_id: @paper_of(proposal.run),
     run_number: @number_of(proposal.run),
     passed_over: proposal.passed_over,
+    choices: dated(proposal.choices),
     picks: proposal.days.map(day => Pick { slot: slot_of(day), puzzle: day.puzzle }),
   }
 }
@@ -297,6 +344,10 @@ fn Twins.notice_of(self, at: Int) -> OpenNotice {
 }
 
 fn slot_of(day: Day) -> Slot { Slot { date: date_of(day.date), difficulty: day.difficulty } }
+
+fn dated(choices: Map<Int, Int>) -> Choices {
+  Map.of(choices.keys(), day => (date_of(day), choices[day]))
+}
 
 fn date_of(day: Int) -> Date {
   march(1).plus_days(day) else panic("that's off the calendar")
