@@ -1,7 +1,7 @@
 import calls { Seen }
 import test_tabs { BrowserTab, css }
 import server/scenarios { TestClient, becomes_true, checkpoint, kill, start, wait }
-import ../share/ordering { Difficulty }
+import ../share/ordering { Difficulty, Slot }
 import ./catalog { add_puzzles }
 import ./kinds { add_kind }
 import ./main { play }
@@ -292,6 +292,26 @@ test "a choice isn't made if its dialog is closed before the desk answers"
     desk.press("escape")
     wait(3s)
     expect calendar_of(desk) == ["Mar 15 Easy No. 1 Fresh"]
+  })
+}
+
+test "a whole year's choices last through a reload" with scenarios, test_tabs {
+  set_time_limit(5m)
+  play(() => {
+    StockedOffice { editor, sudoku, post, .. } = stocked_office()
+    add_puzzles(editor, "9999634-9999999", sudoku, :easy)
+    year = List.filled_by(366, i => Slot {
+      date: march(2).plus_days(i) else panic("that's on the calendar"),
+      difficulty: :easy,
+    })
+
+    chosen = List.filled_by(365, i => Text("{year[i + 1].date}_{9_999_998 - i}")).join(".")
+    desk = editor.open_tab("/runs/{post.id}/{post.order(sudoku, year)}?chosen={chosen}")
+    choose_on(desk, 2, "9999999")
+    desk.reload()
+    expect calendar_of(desk).count(line => line.ends_with("Chosen")) == 366
+    desk.click("Confirm this run")
+    expect post.numbers(1) == List.filled_by(366, i => some(9_999_999 - i))
   })
 }
 

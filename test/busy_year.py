@@ -2,7 +2,8 @@
 """Runs the built server at its largest sizes. Batches of 1,000 puzzles go to 40 papers, which each
 order a whole year, and four threads confirm those runs at once. The most used puzzle is then replaced
 in every paper, and one paper has its whole year replaced. Then every paper leaves its regions, and
-one is put down as moving into all of Japan. At the end, every date is dropped."""
+one is put down as moving into all of Japan. Every date is dropped, and at the end a new paper has
+a puzzle chosen for each date of a year."""
 import collections
 import datetime
 import itertools
@@ -161,6 +162,29 @@ def check_after_leaving(papers, puzzles):
     assert proposal["reuses"] == [] and all(pick["puzzle"] for pick in proposal["plan"]["picks"])
 
 
+def check_choosing(like):
+    """Chooses the longest numbers there are, for a run with the same dates as this paper's."""
+    sheet = call("runs/sheet", paper_id=like, number=1)
+    call("catalog/add", numbers="9999000-9999999", labels={"kind_id": sheet["kind_id"], "difficulty": "easy"})
+    slots = [{"date": day["date"], "difficulty": "easy"} for day in sheet["days"]]
+    paper = call("papers/add", details={"name": "Chooser", "regions": ["Abroad 1"]})
+    call("orders/place", paper_id=paper, request={"kind_id": sheet["kind_id"], "slots": slots})
+    run, choices = {"paper_id": paper, "number": 1}, {}
+    for i, slot in enumerate(slots):
+        call("choices/vet", **run, choices=choices, date=slot["date"], puzzle=9999999 - i)
+        choices[slot["date"]] = 9999999 - i
+
+    # A reload asks for the address that has them all, and every date may be picked too.
+    chosen = ".".join(f"{date}_{puzzle}" for date, puzzle in choices.items())
+    picked = "".join(f"&picked={date}" for date in choices)
+    address = f"{URL}/runs/{paper}/1?chosen={chosen}{picked}"
+    urllib.request.urlopen(urllib.request.Request(address, headers={"accept": "text/html", "referer": address}))
+
+    plan = call("proposals/propose", **run, passed_over=[], choices=choices)["plan"]
+    call("proposals/confirm", seen=plan)
+    assert {day["date"]: day["puzzle"] for day in call("runs/sheet", **run)["days"]} == choices
+
+
 settings = {"ADMIN_EMAIL": ADMIN["email"], "ADMIN_PASSWORD": ADMIN["password"]}
 server = subprocess.Popen([os.environ["PROGRAM"]], env={**os.environ, **settings})
 try:
@@ -174,6 +198,7 @@ try:
     check_replacing(all_papers, all_puzzles)
     check_after_leaving(all_papers, all_puzzles)
     check_dropping(all_papers)
+    check_choosing(next(iter(all_papers)))
 finally:
     server.terminate()
     server.wait()
