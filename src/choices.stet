@@ -16,19 +16,99 @@ import ./state { State }
 // The puzzle's number, by its date.
 pub type Choices = Map<Date, Int>
 
+// Gives each date its choice if it can have that, and fills the others from the puzzles that are
+// left.
+pub fn fill_around(
+  choices: Choices,
+  eligible: [Candidate],
+  passed_over: [Int],
+  slots: [Slot],
+) -> List<Candidate?> {
+  claim result.size == slots.size
+  claim every i in 0..result.size {
+    if result[i] is some(pick) {
+      eligible.has(pick)
+        and pick.difficulty == slots[i].difficulty
+        and (choices.get(slots[i].date) == pick.number or not passed_over.has(pick.number))
+        and every earlier in 0..i { result[earlier]?.number != pick.number }
+    }
+  }
+
+  claim grants_all_it_can(choices, eligible, slots, result)
+
+  // A date that hasn't got its choice has the most used puzzle that's left for it.
+  claim every i in 0..result.size {
+    every other in eligible {
+      if other.difficulty == slots[i].difficulty and not passed_over.has(other.number) {
+        (result[i] is some(pick)
+            and (choices.get(slots[i].date) == pick.number
+              or pick.paper_count >= other.paper_count))
+          or any at in 0..result.size {
+            result[at]?.number == other.number
+              and (at < i or choices.get(slots[at].date) == other.number)
+          }
+      }
+    }
+  }
+
+  chosen = grant(choices, eligible, slots)
+  taken = chosen.filter_map(pick => pick?.number)
+  left = eligible.filter(it => not passed_over.has(it.number) and not taken.has(it.number))
+  wanted = List.filled_by(slots.size, i => if chosen[i] is none {
+    some(slots[i].difficulty)
+  } else {
+    none
+  })
+
+  proposed = matching.choose(left, wanted)
+  List.filled_by(slots.size, i => if chosen[i] is none { proposed[i] } else { chosen[i] })
+}
+
 // Each date's choice, or none if it has none or can't have it. A puzzle that's chosen for two dates
 // goes to the first that it suits.
-pub fn grant(choices: Choices, eligible: [Candidate], slots: [Slot]) -> List<Int?> {
-  var granted = List<Int?>()
+fn grant(choices: Choices, eligible: [Candidate], slots: [Slot]) -> List<Candidate?> {
+  claim result.size == slots.size
+  claim every i in 0..result.size {
+    if result[i] is some(pick) {
+      eligible.has(pick)
+        and pick.difficulty == slots[i].difficulty
+        and choices.get(slots[i].date) == pick.number
+        and every earlier in 0..i { result[earlier]?.number != pick.number }
+    }
+  }
+
+  claim grants_all_it_can(choices, eligible, slots, result)
+
+  var granted = List<Candidate?>()
   for slot in slots {
-    wanted = choices.get(slot.date)
-    is_possible = wanted is some(number)
-      and eligible.any(it => it.number == number and it.difficulty == slot.difficulty)
-      and not granted.has(number)
-    granted.push(if is_possible { wanted } else { none })
+    if choices.get(slot.date) is some(number) and not granted.any(pick => pick?.number == number) {
+      granted.push(
+        eligible.first_where(it => it.number == number and it.difficulty == slot.difficulty)
+      )
+    } else {
+      granted.push(none)
+    }
   }
 
   granted
+}
+
+// A date has the choice that suits it, unless an earlier date has the same one.
+spec fn grants_all_it_can(
+  choices: Choices,
+  eligible: [Candidate],
+  slots: [Slot],
+  picks: [Candidate?],
+) -> Bool {
+  every i in 0..picks.size {
+    every wish in eligible {
+      if choices.get(slots[i].date) == wish.number and wish.difficulty == slots[i].difficulty {
+        any at in 0..=i {
+          picks[at]?.number == wish.number and choices.get(slots[at].date) == wish.number
+        }
+      }
+    }
+  }
 }
 
 // Refuses a new choice, with the reason, unless a proposal would grant it and keep the others.

@@ -7,8 +7,7 @@ import server/backend { Now, Staff }
 import server/private_rows { Private }
 import ../share/ordering { Difficulty, Slot, tokyo_date }
 import ./access { Pass }
-import ./choices { Choices, grant }
-import ./matching
+import ./choices { Choices, fill_around }
 import ./papers
 import ./placing { Pick }
 import ./privacy
@@ -72,21 +71,8 @@ fn Plan.new(
 
   eligible = shelf.eligible_for(db, pass.paper_id(), pass.run(db, run_number).order.kind_id)
   slots = open_slots(db, pass, run_number, today)
-  chosen = grant(choices, eligible, slots)
-  taken = chosen.filter_map(number => number)
-  proposed = matching.choose(
-    eligible.filter(it => not passed_over.has(it.number) and not taken.has(it.number)),
-    List.filled_by(slots.size, i => if chosen[i] is none {
-      some(slots[i].difficulty)
-    } else {
-      none
-    }),
-  )
-  picks = List.filled_by(slots.size, i => Pick {
-    slot: slots[i],
-    puzzle: if chosen[i] is none { proposed[i]?.number } else { chosen[i] },
-  })
-
+  puzzles = fill_around(choices, eligible, passed_over, slots)
+  picks = List.filled_by(slots.size, i => Pick { slot: slots[i], puzzle: puzzles[i]?.number })
   plan = Plan { paper_id: pass.paper_id(), run_number, passed_over, choices, picks }
 
   // These are quicker to prove one at a time.
