@@ -128,6 +128,30 @@ pub spec fn saves_exactly(before: State, after: State, plan: Plan) -> Bool {
     and has_no_others
 }
 
+// The harm to rule out is that the desk would take a choice, and yet its date is saved without it.
+// `confirm` claims both `hold_for` and `saves_exactly`.
+pub proof fn swaps_no_choice(
+  before: State,
+  after: State,
+  plan: Plan,
+  today: Date,
+  date: Date,
+  number: Int,
+) {
+  require hold_for(before, plan, today) and saves_exactly(before, after, plan)
+  require plan.choices.get(date) == number
+    and may_choose(before, plan.paper_id, plan.run_number, today, plan.choices, date, number)
+  claim is_placed(after, number, plan.paper_id, plan.run_number, date)
+
+  prove any i in 0..plan.picks.size {
+    plan.picks[i].slot.date == date and is_eligible(before, plan, i, number)
+  }
+
+  prove every at in 0..plan.picks.size {
+    if is_chosen(plan, at, number) { plan.picks[at].slot.date == date }
+  }
+}
+
 // The store would refuse the change otherwise, since its index of dates is unique.
 pub spec fn fills_no_date_twice(after: State, plan: Plan) -> Bool {
   every pick in plan.picks {
