@@ -1,6 +1,6 @@
 # Puzzles for the Papers
 
-A puzzle publisher's order desk, written in Stet. Newspapers order runs of dates, with a difficulty for each. The desk proposes a puzzle for each date, reusing ones that have gone elsewhere before fresh ones, and keeps each puzzle away from papers that share readers. The editor confirms the run, and the paper sees its numbers. If a confirmed puzzle is later retired, or turns out to reach another paper's readers, its dates are listed for the editor to check. Dates after today can then be replaced or dropped, and the paper gets a notice and a mail. [NOTES.md](NOTES.md) has the rules.
+A puzzle publisher's order desk, written in Stet. Newspapers order runs of dates, with a difficulty for each. The desk proposes a puzzle for each date, reusing ones that have gone elsewhere before fresh ones, and keeps each puzzle away from papers that share readers. The editor can choose any date's puzzle instead, by typing its number. They confirm the run, and the paper sees its numbers. If a confirmed puzzle is later retired, or turns out to reach another paper's readers, its dates are listed for the editor to check. Dates after today can then be replaced or dropped, and the paper gets a notice and a mail. [NOTES.md](NOTES.md) has the rules.
 
 ## Starting it
 These need Node 22.15 or later.
@@ -35,13 +35,15 @@ These take two names for two places, so choose regions abroad that don't overlap
 
 **For the proposal that the editor is sent,** judged against all the saved rows (src/proposal_rules.stet):
 - An editor gets one for any run. If the run is waiting or confirmed, it has each date that's still to come, isn't dropped and has no puzzle.
-- Each puzzle in it is eligible, hasn't been passed over, comes once, and is rightly marked as reused or fresh.
-- A date gets a fresh puzzle only if every eligible used one is passed over or on an earlier date. It's unfilled only if that's true of every eligible puzzle.
-- It says at just which difficulties an eligible puzzle has been passed over.
-- Confirming it succeeds just when it's unchanged and has at least one date. That saves those puzzles on those dates, and no others.
+- Each puzzle in it is eligible, comes once, and is rightly marked as reused or fresh. It hasn't been passed over, unless it's that date's choice.
+- A date has the puzzle that's chosen for it if that's eligible, unless an earlier date has the same choice.
+- Any other date gets a fresh puzzle only if every eligible used one is passed over, on an earlier date or chosen for a later one. It's unfilled only if that's true of every eligible puzzle.
+- It says at just which difficulties an eligible puzzle has been passed over, and isn't on a date by choice.
+- Confirming it succeeds just when it's unchanged and has at least one date. That saves those puzzles on those dates, and no others. So a chosen date gets that very puzzle, or nothing is saved.
+- A new choice is taken just when the proposal has its date, the puzzle is eligible for that date, and it isn't chosen for another that could have it (src/choices.stet). If that's still true when the run is confirmed, the date gets it.
 - A client can open any of their paper's runs, and is sent each date with its saved puzzle, or with none.
 
-These stop at the server's reply, so what the page draws and sends back is only tested. So are the numbers on a client's monthly schedule, the counts in the list of runs, working out today's date in Tokyo, and choosing the most used puzzle and then the lowest number.
+These stop at the server's reply, so what the page draws and sends back is only tested. So are keeping the choices, marking them "Chosen", saying that one can't be had, the reasons for refusing a choice, the numbers on a client's monthly schedule, the counts in the list of runs, working out today's date in Tokyo, and choosing the most used puzzle and then the lowest number.
 
 **For the replacements that the editor is sent** (src/replacement_rules.stet):
 - They're for just the picked dates, or the retired puzzle's, that are after today and have a puzzle.
@@ -71,14 +73,14 @@ A change is refused if it gives a date two puzzles, or if a client sets someone 
 
 ## What's only tested
 Everything else, including the whole page, the stock forecast, the editor's queue, the limits on an order, which changes to a paper are accepted, recognizing a region's other names, and that the editors' routes refuse a client.
-- src/shelf.tests compares the server with a plain model after each generated step. It has two kinds, stale proposals, passing over, retiring, moving into, dropping regions, later filling, replacing, dropping dates, notices, the queue, the forecast and the dates to check. At the end it reads those dates off the page, and why each unfilled date has no puzzle.
-- src/races.tests races a confirmation against others, a new or dropped region, a retirement, a cancellation and a decline. It races replacements against those confirmations, drops and ticking off too. It tries some of the orders that they can run in, and not all.
+- src/shelf.tests compares the server with a plain model after each generated step. It has two kinds, stale proposals, passing over, choosing, retiring, moving into, dropping regions, later filling, replacing, dropping dates, notices, the queue, the forecast and the dates to check. At the end it reads those dates off the page, why each unfilled date has no puzzle, and what became of each choice.
+- src/races.tests races a confirmation against others, a new or dropped region, a retirement, a cancellation and a decline. It races a choice against a neighbor's and a retirement, and replacements against those confirmations, drops and ticking off. It tries some of the orders that they can run in, and not all.
 - src/access.tests calls every route as another paper. It also checks that no reply gives away another paper's order, confirmation, later filling, cancellation, decline, drop or notice.
 - src/interruptions.tests reloads or leaves each screen that holds unsaved work, after every step. src/flood.tests has a paper order and cancel until it's stopped.
-- Other tests lose replies, crash the server and take the mail relay down. test/busy_year.py gives the built server 9,000 puzzles and 40 year-long runs. It replaces a puzzle everywhere and one run's whole year, has every paper leave its regions, and drops every date.
+- Other tests lose replies, crash the server and take the mail relay down. test/busy_year.py gives the built server 9,000 puzzles and 40 year-long runs. It replaces a puzzle everywhere and one run's whole year, has every paper leave its regions, drops every date, and chooses a year's puzzles.
 
 ## Where things are
-- src/ is the server. Start with records.stet and state.stet for the data and its rules, readership.stet for the main rule, and access.stet for who may see what. A proposal goes through shelf, matching, proposals and placing.stet, and is proved against eligibility.stet and proposal_rules.stet. dates_to_check.stet is proved against checking_rules.stet. A confirmed date is changed in replacements.stet or drops.stet, and the paper is told by notices.stet and notice_mail.stet.
+- src/ is the server. Start with records.stet and state.stet for the data and its rules, readership.stet for the main rule, and access.stet for who may see what. A proposal goes through shelf, choices, matching, proposals and placing.stet, and is proved against eligibility.stet and proposal_rules.stet. dates_to_check.stet is proved against checking_rules.stet. A confirmed date is changed in replacements.stet or drops.stet, and the paper is told by notices.stet and notice_mail.stet.
 - site/ is the page, which starts in site/src/app.stet. share/ has what both sides use.
 - Run `stet accept` after changing a saved type.
 
