@@ -143,6 +143,7 @@ pub proof fn swaps_no_choice(
     and may_choose(before, plan.paper_id, plan.run_number, today, plan.choices, date, number)
   claim is_placed(after, number, plan.paper_id, plan.run_number, date)
 
+  // The plan has the date, so some date is given the choice, and no other date can be.
   prove any i in 0..plan.picks.size {
     plan.picks[i].slot.date == date and is_eligible(before, plan, i, number)
   }
