@@ -84,7 +84,7 @@ Everything else, including the whole page, the stock forecast, the editor's queu
 - site/ is the page, which starts in site/src/app.stet. share/ has what both sides use.
 - Run `stet accept` after changing a saved type.
 
-The page uses Stet's look, drafts, data table, dialogs, menus, toasts, tooltips, icons and MultiSelect. Stet has no calendar, map or gauge, so those are drawn here. A calendar isn't a data table, since its weeks aren't rows to sort or filter. Nor are the desk's queue, its unseen changes, its dates to check and a paper's notices, which are links in one fixed order. The short lists of kinds and papers are plain selects, and not comboboxes.
+The page uses Stet's look, drafts, data table, dialogs, menus, toasts, tooltips, icons and MultiSelect. Stet has no calendar, map or gauge, so those are drawn here. A calendar isn't a data table, since its weeks aren't rows to sort or filter. Nor are the desk's queue, its unseen changes, its dates to check and a paper's notices, which are links in one fixed order. The short lists of kinds and papers are plain selects, and not comboboxes. A chosen puzzle's number is a plain field, since the editor already knows it.
 
 ## Putting it online
 Stet's pages are experimental, and `stet doc KNOWN.pages` lists their known bugs.
