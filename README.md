@@ -11,62 +11,79 @@ These need Node 22.15 or later.
 Sign in as that admin, and the desk lists the first steps: add kinds, catalog puzzles, add papers, and invite their people. Invitations, forgotten passwords and changed dates go by mail, which `stet run` prints. An admin gives out roles, and can demote or disable another admin.
 
 ## What's proved
-Every proof takes the store's word for what it does, and covers the calls that return or are refused. It says nothing of one that panics, or runs out of time or disk.
+A puzzle is *withdrawn* when it's replaced or its date is dropped, and it still counts as one that its paper has. It's *eligible* for a date if it has the kind and difficulty that were ordered, isn't retired, and hasn't gone to that paper or its readers. It's *fresh* if no paper has had it.
 
-**For every change that the server saves,** whichever mutation makes it (src/state.stet and src/revisions.stet). A withdrawn puzzle counts here as one that its paper has:
+All of the proofs have these limits:
+- They stop at the server's reply. What the page shows and sends back is only tested, and so is all of the mail.
+- They go by what's saved. That papers' regions, the catalog and people's roles and papers are saved as they were entered is only tested.
+- Working out today's date in Tokyo is only tested.
+- They trust Stet's store and its signing in, and say nothing of a call that panics, or runs out of time or disk.
+
+**For every change that the server saves** (src/state.stet and src/revisions.stet):
 - Two papers that share a region never have the same puzzle.
-- When a paper drops a region, that's recorded for each puzzle that it has, and for no other. The record is never removed.
-- A paper never has a puzzle while it lists a region that another paper dropped with that puzzle.
-- A puzzle doesn't go out while it's retired, or to a paper that would share a region with one that has had it, counting the regions that either is moving into. Nor does it go to a paper that's moving into a region which was dropped with it.
+- When a paper drops a region, the puzzles that it has just then, and no others, count as having gone there for good. No other paper that lists the region ever has one of them.
+- A puzzle only goes out if it's eligible, and only to a confirmed run's date that isn't dropped. For this, a paper's readers include those in the regions that it's moving into.
 - A paper gets a puzzle for just one date. It can be withdrawn from that date, but is never forgotten, moved, put back, relabeled or deleted.
-- A puzzle only goes to a date of a confirmed run that ordered its kind and difficulty, and hasn't dropped it.
 - A puzzle is only withdrawn, and a date only dropped, while that date is after today. A dropped date loses its puzzle, and stays dropped.
 - An editor who withdraws a puzzle or drops a date leaves that paper an open notice of it. A notice is never removed or reworded, and only its paper or an editor ticks it off.
-- A withdrawn puzzle only stops being a reason to check other papers' dates before its own date has come, and only if a client drops that date or its notice has been ticked off.
+- A paper only counts as *knowing in time* of a withdrawn puzzle if, before its date, a client drops that date or the notice is ticked off.
 - Only an editor changes the kinds, the catalog, the regions, the papers or who works for them, gives out a puzzle, or confirms or declines a run. A client only orders, cancels and drops for their own paper.
-- A run is decided once, and what it ordered never changes.
+- A run is confirmed, declined or canceled just once, and what it ordered never changes.
 - A paper or a kind is never deleted.
 
-These take two names for two places, so choose regions abroad that don't overlap. They know nothing of a region that was dropped before the desk kept that record. Papers keep the puzzles that they already have when one begins moving into the other's region, and those dates are listed to check.
+The same readers can still get a puzzle twice, in these ways:
+- Two regions overlap, as Hawaii and the United States do. The desk takes two names for two places.
+- A paper begins moving into the region of another that has some of the same puzzles. Both keep them, and those dates are listed to check.
+- The desk has no record that a paper was in a region, since it was only ever under "Moving into", or was dropped before the desk kept that record.
 
-**For a region abroad** (src/regions.stet): it isn't removed if a paper has dropped it with a puzzle. That it stays while a paper lists it is only tested.
+**For a region abroad** (src/regions.stet): it can't be removed once a paper that had puzzles has dropped it. That it can't while a paper lists it is only tested.
 
 **For an order** (src/orders.stet): one that's accepted is saved with just the kind, dates, difficulties and note that were sent, and a cancellation or a decline that's accepted takes effect. Which are accepted is only tested.
 
-**For the proposal that the editor is sent,** judged against all the saved rows (src/proposal_rules.stet):
-- An editor gets one for any run. If the run is waiting or confirmed, it has each date that's still to come, isn't dropped and has no puzzle.
+**For a run's proposal** (src/proposal_rules.stet):
+- An editor gets one for any run. If the run is waiting or confirmed, it has each date from today on that isn't dropped and has no puzzle.
 - Each puzzle in it is eligible, comes once, and is rightly marked as reused or fresh. It hasn't been passed over, unless it's that date's choice.
 - A date has the puzzle that's chosen for it if that's eligible, unless an earlier date has the same choice.
-- Any other date gets a fresh puzzle only if every eligible used one is passed over, on an earlier date or chosen for a later one. It's unfilled only if that's true of every eligible puzzle.
-- It says at just which difficulties an eligible puzzle has been passed over, and isn't on a date by choice.
+- Any other date gets a fresh puzzle only if no eligible used one is left, and is unfilled only if no eligible one is left at all. A puzzle isn't left if it's passed over, on an earlier date or chosen for a later one.
+- It says rightly whether an unfilled date could have had a puzzle that was passed over.
 - Confirming it succeeds just when it's unchanged and has at least one date. That saves those puzzles on those dates, and no others. So a chosen date gets that very puzzle, or nothing is saved.
-- A new choice is taken just when the proposal has its date, the puzzle is eligible for that date, and it isn't chosen for another that could have it (src/choices.stet). If that's still true when the run is confirmed, the date gets it.
-- A client can open any of their paper's runs, and is sent each date with its saved puzzle, or with none.
+- The desk takes a new choice just when it's proposing for that date, the puzzle is eligible, and it isn't chosen for another date that could have it (src/choices.stet). If that's still true when the run is confirmed, the date gets it.
 
-These stop at the server's reply, so what the page draws and sends back is only tested. So are keeping the choices, marking them "Chosen", saying that one can't be had, the reasons for refusing a choice, the numbers on a client's monthly schedule, the counts in the list of runs, working out today's date in Tokyo, and choosing the most used puzzle and then the lowest number.
+Taking the most used puzzle and then the lowest number is only tested, here and for replacements. So are the reasons for refusing a choice, and all that the page does with one: keeping it, marking it "Chosen" and saying that it can't be had.
 
-**For the replacements that the editor is sent** (src/replacement_rules.stet):
-- They're for just the picked dates, or the retired puzzle's, that are after today and have a puzzle.
-- Each new puzzle is eligible and hasn't been passed over, counting those before it as confirmed. It's fresh only if no used one is left, and a date gets none only if none is left.
+**For a client's run** (src/runs.stet): they can open any of their paper's runs, and are sent each date with its saved puzzle, or with none. A date's difficulty, and whether it says "Unfilled" or "Dropped", are only tested. So are the monthly schedule and the counts in the list of runs.
+
+**For replacements** (src/replacement_rules.stet):
+- They're proposed for just those of the picked dates, or of a retired puzzle's dates, that are after today and have a puzzle.
+- Each new puzzle is eligible and hasn't been passed over, counting those before it in the list as confirmed. It's fresh only if no used one is left, and a date gets none only if none is left.
 - Confirming succeeds just when they're unchanged and there's at least one. That withdraws those old puzzles, saves those new ones and moves no others. Each date leaves a notice with its kind and its numbers.
 
-That an editor gets a proposal at all is only tested. So are the order of its dates, that none comes twice, choosing the most used puzzle and then the lowest number, and the words "Fresh", "Reused" and "Passed over".
+That an editor gets such a proposal at all is only tested. So are the order of its dates, that none comes twice, and the words "Fresh", "Reused" and "Passed over".
 
-**For a drop** (src/drop_rules.stet): it's accepted just when it's from an editor or that paper's client, the run is confirmed, and it has at least one date, each of which is in the run, after today and not yet dropped. It drops just those dates and withdraws just their puzzles. An editor's leaves a notice for each, with the kind and any old number. A client's leaves none, and counts as knowing in time of every puzzle that those dates have had. Turning "all from" a date into a list of dates is only tested, and so is ordering a dropped date again.
+**For dropping dates** (src/drop_rules.stet):
+- An editor, or the paper's client, can drop a confirmed run's dates that are after today and not yet dropped. Any other drop is refused whole.
+- It drops just those dates, and withdraws just their puzzles.
+- An editor's drop leaves a notice for each date, with the kind and any old number. A client's leaves none, and counts as knowing in time of every puzzle that those dates have had.
 
-**For notices** (src/notice_rules.stet): a client is sent each of their paper's open notices and no others, with its saved numbers. Ticking off closes just the ones that were sent back, and counts as knowing in time just for those whose dates are after today. Their order, "Changes not yet seen" and all of the mail are only tested.
+Turning "all from" a date into a list of dates is only tested, and so is ordering a dropped date again.
 
-**For the dates to check,** judged against all the saved rows (src/checking_rules.stet):
-- An editor gets the list, and any run's dates.
-- The list has each run that has a date to check, and no other. Each line gives its run's nearest such date, and the nearest comes first.
-- A run's reply has each such date and no other, and says rightly whether its puzzle is retired, and which papers with the same readers have had it, apart from those that knew in time of its withdrawal.
+**For notices** (src/notice_rules.stet):
+- A client is sent each of their paper's open notices and no others, with its date and its numbers.
+- Ticking off closes just the ones that the page names. It counts as knowing in time just for those whose dates are after today.
 
-These stop at the reply too. A line's count and names, that no run or date comes twice, and the order of ties are only tested.
+Their order, the kind and the run that each is shown with, and "Changes not yet seen" are only tested.
 
-**Clients never see one another's orders** (src/privacy.stet). What a client is sent, including a refusal, doesn't depend on the catalog, on the record of dropped regions, or on any other paper's runs, puzzles or notices. Ordering, canceling, declining, confirming, replacing, dropping or ticking off for one paper changes nothing that another's clients are sent.
+**For the dates to check** (src/checking_rules.stet). These are the confirmed dates from today on whose puzzle is retired, or has also gone to a paper with the same readers that didn't know in time of its withdrawal.
+- An editor's list has each run that has such a date, and no other. Each line gives its run's nearest one, and the nearest comes first.
+- For any run, an editor is sent each such date and no other, with whether its puzzle is retired, and just which of those papers have had it.
+
+A line's count and names, that no run or date comes twice, and the order of ties are only tested.
+
+**A client's own calls show nothing of other papers' orders** (src/privacy.stet). No reply or refusal depends on the catalog, on the record of dropped regions, or on any other paper's runs, puzzles or notices. Ordering, canceling, declining, confirming, replacing, dropping or ticking off for one paper changes nothing that another's clients are sent.
 - That covers the eleven calls that a client makes at the desk: their profile, the kinds, the order form, ordering, canceling, dropping, their list, sheet and schedule of runs, and reading and ticking off notices. A new call needs its own proof.
-- It doesn't cover mail, signing in, how long a reply takes, or other papers' names, regions and people.
-- It takes the client's own puzzles as given. Papers draw on one stock, so a gap in their numbers can hint that some other paper has had a puzzle.
+- The editors' calls, such as the queue and the proposals, do show other papers' orders. That a client is refused those is only tested.
+- It doesn't cover how long a reply takes, or other papers' names, regions and people.
+- Papers draw on one stock, so a gap in a client's own numbers can hint that some other paper has had a puzzle.
 
 ## What's checked as it runs
 A change is refused if it gives a date two puzzles, or if a client sets someone else's name. The first is proved of confirming a run, but not of replacing, or of a mutation that's added later. On rows that another release saved, a start checks that no paper has a puzzle which another has had in one of its regions, and none of the other proved rules.
