@@ -24,3 +24,32 @@ You've already chosen the next four. Each does what NOTES.md says, but could hur
 5. **A paper isn't told when "Unfilled" stops being true.** The Post's hard No. 11 is replaced with nothing, and the date is later filled with No. 12. Its only mail and its open notice still say "No. 11 → Unfilled", though its schedule has No. 12. In the same way, "No. 1 → No. 2" stays open after a client drops that date.
 6. **Regions that overlap count as apart.** Kanto, Nippon, 日本国, とうきょう and Gumma are all accepted as regions abroad. A paper in Kanto was given the Post's Nos. 1 and 2, for the same dates. The other way round, listing Osaka for the Post by mistake and taking it off again kept those two from the Times.
 7. **A client can count a neighbor's dates.** The Post gets No. 1, the News orders two dates, and the Post's next puzzle is No. 4.
+
+## 2027-01-08, a second review, at 7123cdf
+
+**One bug was found.** There are three more things for the owner to decide.
+
+### The bug
+**A run's "Add puzzles" dialog changes its difficulty while it's being filled in, so a batch is cataloged wrongly.** Start with easy Sudoku Nos. 1 to 5, the Post (Tokyo, Chiba) and the News (Chiba).
+
+- **Input:** The Post orders an easy March 15 and a hard March 16, and the News orders five easy dates. An editor opens the Post's run and presses "Add puzzles". "How hard" says Hard, which is what they want, so they leave it and type `101-110`. Meanwhile the News's run is confirmed, as by another editor. The first editor then presses Enter.
+- **The right answer:** Nos. 101 to 110 are hard. The form said so when it was filled in, and the editor never changed it.
+- **What it did:** "How hard" turned to Easy by itself, with no message, and all ten were saved as easy. The toast says only "Cataloged 10 puzzles." No. 101 was then proposed for the easy March 15, and March 16 stayed unfilled. Confirming that, which took a second press, gave the Post a hard puzzle for an easy date. No. 101 can then never be corrected.
+- **Also seen:** Medium turned to Hard when someone else cataloged a medium puzzle. If their puzzle fills the run's last unfilled date, the dialog closes, and what was typed is lost. A difficulty that the editor has picked by hand stays.
+
+This was seen in Chromium on the built server, and in a scene.
+
+### What was tried
+- **In Chromium, on the built server:** the order form by keyboard, and its draft through a reload, Back, another paper and another account. A paper's old draft after a colleague's edit. The catalog's, the invitation's and the drop's dialogs while their data changed. Double clicks, 366 dates picked and replaced through reloads, far time zones, and seven-digit numbers at widths from 320 to 1,280 pixels.
+- **Replacing, in a scene:** a lost or late reply and a second press replaced the date just once.
+- **Accounts:** demoting and disabling someone whose tab is open, inviting twice, odd addresses, and restarting with ADMIN_EMAIL set to a client's.
+- **Saved data:** four earlier releases' data opened in this one, with their sessions and invitations, and each then refused what this one had saved. A second server on the same folder was refused, and a link to the folder worked. With its files cut short, the server either refused to start or still had the runs and notices that were counted.
+- **Mail:** Japanese and other unusual addresses got theirs. One address that kept putting off 36 mails didn't delay another's.
+- **Size:** 95 papers with 86,000 confirmed dates, where a national paper with 17,000 of them left 46 regions and came back. No list on the desk, change of regions or restart took a second.
+
+### For the owner to decide
+These go on from the seven above.
+
+8. **Should inviting someone again keep their paper?** Invite di@example.com for the Post. To send a new link, as when the first has expired, the editor fills in "Invite someone" again, where "Their paper" starts at "No paper yet". If it's left so, Di is taken off the Post, and the toast says only "The invitation is on its way." Di then got no mail when a date of the Post's was dropped.
+9. **Should a paper's mails arrive in order?** The relay puts off "No. 1 → No. 81" once, and the editor then replaces that date again. "No. 81 → No. 82" arrives at once, and "No. 1 → No. 81" five minutes later, dated when it was sent. So the newest mail names a withdrawn puzzle. It does say that the schedule has the latest numbers.
+10. **Should the catalog find "No. 3"?** That's how its rows, the notices and the mails write a puzzle, but searching for it gives "No results". Searching for `3` finds it.
