@@ -1,0 +1,53 @@
+// Adding puzzles from a run's page, while other people's work changes the run.
+import test_tabs { BrowserTab }
+import server/scenarios { TestClient, wait }
+import ../share/ordering { Difficulty }
+import ./catalog { add_puzzles }
+import ./main { play }
+import ./office { StockedOffice, daily, stocked_office }
+import ./runs { calendar_of }
+
+// An editor has pressed "Add puzzles" on the Post's first run, and typed 101-110.
+fn begin_adding(office: StockedOffice) -> BrowserTab {
+  desk = office.editor.open_tab("/runs/{office.post.id}/1")
+  desk.click("Add puzzles")
+  desk.type("Numbers", "101-110")
+  desk
+}
+
+fn expect_to_add(desk: BrowserTab, editor: TestClient, difficulty: Difficulty) {
+  expect desk.value("Numbers") == "101-110" and desk.value("How hard") == difficulty.name
+  desk.click("Add to catalog")
+  expect not desk.is_visible("Add finished puzzles")
+  for number in 101..=110 {
+    expect editor.send(Server.catalog.entry(number)).difficulty == difficulty
+  }
+}
+
+test "“How hard” stays as it was when a neighbor's run leaves an earlier date unfilled"
+    with scenarios, test_tabs {
+  play(() => {
+    office = stocked_office()
+    StockedOffice { editor, sudoku, post, news, .. } = office
+    _ = post.order(sudoku, daily(15, [:easy, :hard]))
+    _ = news.order(sudoku, daily(15, [Difficulty.easy; 5]))
+    desk = begin_adding(office)
+    editor.send(news.confirming(editor, 1))
+    wait(15s)
+    expect_to_add(desk, editor, :hard)
+    expect calendar_of(desk) == ["Mar 15 Easy Unfilled None eligible", "16 Hard No. 101 Fresh"]
+  })
+}
+
+test "“Add puzzles” stays open when someone else fills the last gap" with scenarios, test_tabs {
+  play(() => {
+    office = stocked_office()
+    StockedOffice { editor, sudoku, post, .. } = office
+    _ = post.order(sudoku, daily(15, [:easy, :hard]))
+    desk = begin_adding(office)
+    add_puzzles(editor, "11", sudoku, :hard)
+    wait(15s)
+    expect_to_add(desk, editor, :hard)
+    expect calendar_of(desk) == ["Mar 15 Easy No. 1 Fresh", "16 Hard No. 11 Fresh"]
+  })
+}
