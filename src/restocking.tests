@@ -3,8 +3,10 @@ import test_tabs { BrowserTab }
 import server/scenarios { TestClient, wait }
 import ../share/ordering { Difficulty }
 import ./catalog { add_puzzles }
+import ./kinds { add_kind }
 import ./main { play }
 import ./office { StockedOffice, daily, stocked_office }
+import ./orders
 import ./runs { calendar_of }
 
 // An editor has pressed "Add puzzles" on the Post's first run, and typed 101-110.
@@ -49,5 +51,60 @@ test "“Add puzzles” stays open when someone else fills the last gap" with sc
     wait(15s)
     expect_to_add(desk, editor, :hard)
     expect calendar_of(desk) == ["Mar 15 Easy No. 1 Fresh", "16 Hard No. 11 Fresh"]
+  })
+}
+
+// What other people may do while the dialog is open. `pick` is the editor's own doing.
+type Event =
+  | catalog(Difficulty)
+  | serve_neighbor
+  | retire
+  | confirm
+  | drop
+  | cancel
+  | decline
+  | add_kind
+  | midnight
+  | pick(Difficulty)
+
+type Events = List<Event> where it.size <= 6
+
+// Some of these are refused, as when a run that's been canceled is confirmed.
+fn happen(office: StockedOffice, event: Event, step: Int) {
+  StockedOffice { editor, sudoku, post, news, .. } = office
+  match event {
+    :catalog(difficulty) => add_puzzles(editor, "{11 + step}", sudoku, difficulty)
+    :serve_neighbor => _ = news.supply(editor, sudoku, daily(15, [Difficulty.easy; 5]))
+    :retire => for number in 1..=5 { editor.send(Server.catalog.set_retired(number, true)) }
+    :confirm => editor.send(post.confirming(editor, 1))
+    :drop => post.client.send(post.dropping(1, [2, 3]))
+    :cancel => post.client.send(Server.orders.cancel(post.id, 1))
+    :decline => editor.send(Server.orders.decline(post.id, 1, "Sorry."))
+    :add_kind => _ = add_kind(editor, "Kind {step}")
+    :midnight => wait(6h)
+    :pick(_) => {}
+  }
+}
+
+test "whatever happens meanwhile, a batch has the difficulty that was first shown, or picked since" (
+  events: Events,
+) with scenarios, test_tabs {
+  set_time_limit(2m)
+  play(() => {
+    office = stocked_office()
+    _ = office.post.order(office.sudoku, daily(1, [:medium, :easy, :hard]))
+    desk = begin_adding(office)
+    var meant = Difficulty.medium
+    for step, event in events {
+      if event is :pick(difficulty) {
+        desk.type("How hard", difficulty.label)
+        meant = difficulty
+      }
+
+      happen(office, event, step) catch refusal { expect refusal.kind is :invalid }
+      wait(15s)
+    }
+
+    expect_to_add(desk, office.editor, meant)
   })
 }
