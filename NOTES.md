@@ -30,6 +30,8 @@ Puzzles:
 - When a puzzle goes out, the regions that a paper is moving into count as its own.
 - No puzzle is proposed, or goes to a paper, while it's retired.
 - A date has at most one puzzle, of the kind and the difficulty that were ordered for it.
+- A batch is cataloged with the difficulty that the editor saw when the dialog opened, or picked
+  since.
 - A puzzle that has gone to a paper is never relabeled or deleted.
 - A puzzle on today's date, or an earlier one, never changes.
 - An editor never replaces or drops a date without leaving the paper a notice, which stays until
@@ -50,6 +52,8 @@ Puzzles:
 - A puzzle's number is from 1 to 9,999,999, and is unique across all kinds. It's easy, medium or hard.
 - A batch of up to 1,000 puzzles is added whole or not at all. It's refused if a comma could be a
   thousands separator, as in 4,200 or 101,102.
+- On a run's page, "Add puzzles" starts at the difficulty of the first unfilled date. Whatever
+  happens to the run meanwhile, it stays as it was filled in until the editor adds or cancels.
 - A retired puzzle stays on its dates until it's replaced, and can be put back in use.
 - Two kinds can't have the same name. A kind can be renamed, but not deleted.
 - The regions are Japan's 47 prefectures, and any abroad that an editor adds. One can't be removed

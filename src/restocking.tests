@@ -1,6 +1,6 @@
 // Adding puzzles from a run's page, while other people's work changes the run.
 import test_tabs { BrowserTab }
-import server/scenarios { TestClient, wait }
+import server/scenarios { TestClient, move_clock, wait }
 import ../share/ordering { Difficulty }
 import ./catalog { add_puzzles }
 import ./kinds { add_kind }
@@ -81,7 +81,7 @@ fn happen(office: StockedOffice, event: Event, step: Int) {
     :cancel => post.client.send(Server.orders.cancel(post.id, 1))
     :decline => editor.send(Server.orders.decline(post.id, 1, "Sorry."))
     :add_kind => _ = add_kind(editor, "Kind {step}")
-    :midnight => wait(6h)
+    :midnight => move_clock(6h)
     :pick(_) => {}
   }
 }

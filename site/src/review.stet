@@ -5,21 +5,21 @@ import time { Date }
 import widgets/toasts
 import ../../share/ordering { Difficulty }
 import ../../src/dates_to_check { DateToCheck }
-import ../../src/kinds { KindChoice }
 import ../../src/proposals { Plan, Proposal }
 import ../../src/runs { Day, RunSheet }
 import ./calendar { Calendar }
 import ./choosing { ChoiceDialog, ChooseButton, ClearChoiceButton, LostChoices }
 import ./picking { PickBar, PickBox, ReplaceButtons }
-import ./puzzle_forms { NewPuzzlesDialog }
 import ./tickets { DayTicket, PuzzleNumber, Ticket }
 
+// `on.restock` asks for more puzzles, and gives the difficulty of the first unfilled date.
 pub view Review(
   sheet: RunSheet,
   today: Date,
   edit passed_over: List<Int>,
   edit chosen: Text,
   edit picked: List<Date>,
+  on.restock: Difficulty,
 ) {
   var choosing_for: Day? = none
   live run = sheet.summary
@@ -46,10 +46,9 @@ pub view Review(
       </p>
       <div class="row">
         if proposal.plan.picks.first_where(pick => pick.puzzle is none) is some(gap) {
-          <RestockButton
-            kind={KindChoice { id: sheet.kind_id, name: @run.kind }}
-            difficulty={gap.slot.difficulty}
-          />
+          <button on.click={on.restock(gap.slot.difficulty)}>
+            <Icon name={icons.plus}/>"Add puzzles"
+          </button>
         }
         if can_confirm {
           // The key keeps the editor's own passing over and choosing from counting as someone
@@ -139,15 +138,6 @@ pub view StartOver(passed_over: List<Int>, choice_count: Int = 0, ...button) {
       }
       <button class="link" ...>"Start over"</button>
     </p>
-  }
-}
-
-view RestockButton(kind: KindChoice, difficulty: Difficulty) {
-  var is_adding = false
-
-  <button on.click={@is_adding = true}><Icon name={icons.plus}/>"Add puzzles"</button>
-  if @is_adding {
-    <NewPuzzlesDialog choices={[kind]} difficulty={difficulty} on.close={@is_adding = false}/>
   }
 }
 

@@ -2,7 +2,9 @@
 import locale
 import time { Date }
 import widgets/dialog
+import ../../share/ordering { Difficulty }
 import ../../src/account
+import ../../src/kinds { KindChoice }
 import ../../src/orders
 import ../../src/runs { RunSheet, RunSummary }
 import ./badges { StatusBadge }
@@ -10,6 +12,7 @@ import ./calendar { Calendar, date_span }
 import ./forms { FormButtons, FormDialog }
 import ./layout { Shell }
 import ./picking { PickBar, PickBox }
+import ./puzzle_forms { NewPuzzlesDialog }
 import ./review { Review }
 import ./tickets { DayTicket }
 
@@ -25,6 +28,7 @@ view RunScreen(
   live sheet = await Server.runs.sheet(paper_id, number)
   live profile = await Server.account.profile()
   live run = @sheet.summary
+  var restocking: Difficulty? = none
 
   <title>"{@run.paper}, run {number}"</title>
   <header>
@@ -48,9 +52,19 @@ view RunScreen(
       passed_over={edit @passed_over}
       chosen={edit @chosen}
       picked={edit @picked}
+      on.restock={@restocking = value}
     />
   } else {
     <RunCalendar sheet={@sheet} today={@profile.today} picked={edit @picked}/>
+  }
+
+  // This is outside the review, so that no change to the run can close it or alter its difficulty.
+  if @restocking is some(difficulty) {
+    <NewPuzzlesDialog
+      choices={[KindChoice { id: @sheet.kind_id, name: @run.kind }]}
+      difficulty={difficulty}
+      on.close={@restocking = none}
+    />
   }
 }
 
