@@ -1,11 +1,13 @@
-// What becomes of a paper's puzzles when it drops a region.
+// What becomes of a paper's puzzles when it drops a region, or gets them while moving into one.
 import test_tabs
 import server/scenarios { kill, start, wait }
 import ../share/ordering { Difficulty }
 import ./catalog
+import ./choices
+import ./dates_to_check { listed_on }
 import ./desk
 import ./main { play }
-import ./office { StockedOffice, daily, stocked_office }
+import ./office { StockedOffice, daily, march, newsroom, stocked_office }
 import ./papers { set_regions }
 import ./regions
 import ./runs { calendar_of, lines_of }
@@ -98,16 +100,6 @@ test "a puzzle whose date has passed counts too, and each drop adds to the last"
   })
 }
 
-test "a region that a paper was only moving into leaves no trace" with scenarios {
-  play(() => {
-    StockedOffice { editor, sudoku, news, times, .. } = stocked_office()
-    set_regions(editor, times.id, ["Osaka"], moving_into: ["Chiba"])
-    expect times.supply(editor, sudoku, daily(15, [:easy])) == [1]
-    set_regions(editor, times.id, ["Osaka"])
-    expect news.supply(editor, sudoku, daily(15, [:easy])) == [1]
-  })
-}
-
 test "a region abroad stays while a puzzle counts as having gone there" with scenarios {
   play(() => {
     StockedOffice { editor, sudoku, post, times, .. } = stocked_office()
@@ -136,5 +128,110 @@ test "a puzzle's map has the regions that its papers have left" with scenarios, 
 
     set_regions(editor, post.id, ["Tokyo", "Chiba"])
     expect editor.send(Server.catalog.printings(1))[0].regions == ["Chiba", "Tokyo"]
+  })
+}
+
+// ## Moving into a region
+
+test "a puzzle that a paper got while moving into a region stays out of it"
+    with scenarios, test_tabs {
+  play(() => {
+    StockedOffice { editor, sudoku, post, times, .. } = stocked_office()
+    for room in [copy post, copy times] {
+      expect room.supply(editor, sudoku, daily(2, [:easy])) == [1]
+    }
+
+    set_regions(editor, post.id, ["Tokyo", "Chiba"], moving_into: ["Osaka"])
+    expect post.supply(editor, sudoku, daily(9, [:easy])) == [2]
+    set_regions(editor, post.id, ["Tokyo", "Chiba"])
+    kill()
+    start([])
+
+    number = times.order(sudoku, daily(20, [:easy]))
+    expect calendar_of(editor.open_tab("/runs/{times.id}/{number}")) == ["Mar 20 Easy No. 3 Fresh"]
+    expect editor.send(Server.choices.vet(times.id, number, Map(), march(20), 2)) fails e
+      and e.message == "No. 2 has gone to another paper with the same readers."
+    expect lines_of(editor.open_tab("/catalog/2"), ".tile.covered").sorted()
+      == ["Chiba", "Osaka", "Tokyo"]
+  })
+}
+
+test "puzzles from before a move, or after it, don't count in its region" with scenarios {
+  play(() => {
+    StockedOffice { editor, sudoku, post, times, .. } = stocked_office()
+    expect post.supply(editor, sudoku, daily(2, [:easy])) == [1]
+    set_regions(editor, post.id, ["Tokyo", "Chiba"], moving_into: ["Osaka"])
+    expect post.supply(editor, sudoku, daily(9, [:easy])) == [2]
+    set_regions(editor, post.id, ["Tokyo", "Chiba"])
+    expect post.supply(editor, sudoku, daily(16, [:easy])) == [3]
+    expect times.supply(editor, sudoku, daily(20, [:easy, :easy, :easy])) == [1, 3, 4]
+  })
+}
+
+test "a paper can't list a region where another got the same puzzle while moving in"
+    with scenarios, test_tabs {
+  play(() => {
+    StockedOffice { editor, sudoku, post, .. } = stocked_office()
+    set_regions(editor, post.id, ["Tokyo", "Chiba"], moving_into: ["Osaka"])
+    expect post.supply(editor, sudoku, daily(9, [:easy])) == [1]
+    herald = newsroom(editor, "Herald", ["Fukuoka"], "di")
+    expect herald.supply(editor, sudoku, daily(10, [:easy])) == [1]
+
+    refusal = "No. 1 has gone to both this paper and Post,"
+    expect set_regions(editor, herald.id, ["Fukuoka", "Osaka"]) fails e
+      and e.message.starts_with(refusal)
+    set_regions(editor, post.id, ["Tokyo", "Chiba"])
+    expect set_regions(editor, herald.id, ["Fukuoka", "Osaka"]) fails e
+      and e.message.starts_with(refusal)
+
+    set_regions(editor, herald.id, ["Fukuoka"], moving_into: ["Osaka"])
+    expect listed_on(editor.open_tab("/"))
+      == ["Sudoku for Post 1 date, from Mar 9, 2027", "Sudoku for Herald 1 date, from Mar 10, 2027"]
+  })
+}
+
+test "a replacement counts where its paper is moving, and so does a puzzle that's withdrawn"
+    with scenarios {
+  play(() => {
+    StockedOffice { editor, sudoku, post, times, .. } = stocked_office()
+    expect post.supply(editor, sudoku, daily(15, [:easy])) == [1]
+    set_regions(editor, post.id, ["Tokyo", "Chiba"], moving_into: ["Osaka"])
+    for _ in 0..2 { editor.send(post.replacing(editor, 1, [15])) }
+    post.client.send(post.dropping(1, [15]))
+    set_regions(editor, post.id, ["Tokyo", "Chiba"])
+    expect times.supply(editor, sudoku, daily(20, [:easy])) == [1]
+    editor.send(times.replacing(editor, 1, [20]))
+    expect times.numbers(1) == [4]
+  })
+}
+
+test "a region abroad stays once a puzzle has gone to a paper that was moving into it"
+    with scenarios {
+  play(() => {
+    StockedOffice { editor, sudoku, post, .. } = stocked_office()
+    for name in ["Hawaii", "Guam"] { editor.send(Server.regions.add(name)) }
+    set_regions(editor, post.id, ["Tokyo"], moving_into: ["Hawaii"])
+    expect post.supply(editor, sudoku, daily(15, [:easy])) == [1]
+
+    // This move is called off before anything is confirmed.
+    set_regions(editor, post.id, ["Tokyo"], moving_into: ["Guam"])
+    _ = post.order(sudoku, daily(16, [:easy]))
+    set_regions(editor, post.id, ["Tokyo"])
+
+    editor.send(Server.regions.remove("Guam"))
+    expect editor.send(Server.regions.remove("Hawaii")) fails e
+      and e.message == "Hawaii can't be removed, since No. 1 has gone there."
+  })
+}
+
+test "a paper can list the region that it was moving into, and keep its puzzles" with scenarios {
+  play(() => {
+    StockedOffice { editor, sudoku, post, .. } = stocked_office()
+    set_regions(editor, post.id, ["Tokyo"], moving_into: ["Osaka"])
+    expect post.supply(editor, sudoku, daily(15, [:easy])) == [1]
+    set_regions(editor, post.id, ["Tokyo", "Osaka"])
+    expect editor.send(Server.dates_to_check.list()).is_empty()
+    set_regions(editor, post.id, ["Tokyo"])
+    expect editor.send(Server.catalog.printings(1))[0].regions == ["Tokyo", "Osaka"]
   })
 }
