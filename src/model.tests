@@ -12,8 +12,8 @@ pub data Run { paper: Int, kind: Int, days: List<Day>, status: RunStatus = :wait
 // `choices` has the editor's own puzzles, by date.
 pub data Proposal { run: Int, passed_over: List<Int>, choices: Map<Int, Int>, days: List<Day> }
 
-// The paper dropped the region while it had the puzzle.
-pub data Departure { paper: Int, number: Int, region: Text }
+// The paper dropped the region while it had the puzzle, or was moving into it when it got that.
+pub data Trace { paper: Int, number: Int, region: Text }
 
 pub type Scope = picked(run: Int, dates: List<Int>) | retired(number: Int)
 
@@ -31,7 +31,7 @@ pub data Model {
   papers: List<Territory>,
   puzzles: List<Puzzle> = [],
   runs: List<Run> = [],
-  departures: List<Departure> = [],
+  traces: List<Trace> = [],
   revisions: List<Revision> = [],
   today: Int = 0,
 }
@@ -76,7 +76,7 @@ pub fn Model.apply(edit self, change: Change) -> Bool {
       if @would_clash(paper, territory.regions) { return false }
       dropped = @papers[paper].regions.filter(region => not territory.regions.has(region))
       for number in @puzzles.map(it => it.number).filter(it => @holders(it).has(paper)) {
-        for region in dropped { @departures.push(Departure { paper, number, region }) }
+        for region in dropped { @traces.push(Trace { paper, number, region }) }
       }
 
       @papers[paper] = territory
@@ -241,6 +241,7 @@ fn Model.confirm(edit self, at: Int, passed_over: [Int], choices: Map<Int, Int>)
       @runs[at].days[i].puzzle = @best_for(run, day, passed_over)
     }
 
+    @trace_move(run.paper, @runs[at].days[i].puzzle)
     @runs[at].status = :confirmed
     filled.push(@runs[at].days[i])
   }
@@ -274,9 +275,18 @@ fn Model.replace(edit self, scope: Scope, passed_over: [Int]) -> List<Swap> {
     })
 
     @revise(run, day, Day { ..day, puzzle: new_puzzle }, false)
+    @trace_move(@runs[run].paper, new_puzzle)
   }
 
   swaps
+}
+
+fn Model.trace_move(edit self, paper: Int, puzzle: Int?) {
+  number = puzzle else return
+  Territory { regions, moving_into } = copy @papers[paper]
+  for region in moving_into {
+    if not regions.has(region) { @traces.push(Trace { paper, number, region }) }
+  }
 }
 
 fn Replacement.decided(self) -> List<(Int, Day, Int?)> {
@@ -317,12 +327,17 @@ fn Model.may_have(self, paper: Int, number: Int) -> Bool {
     .all(holder => holder != paper and not meet(@papers[paper].reach(), @readers(holder, number)))
 }
 
-fn Model.readers(self, paper: Int, number: Int) -> List<Text> {
-  @papers[paper].reach() + @dropped(paper, number)
+// The regions on a puzzle's map.
+pub fn Model.map_of(self, number: Int) -> List<Text> {
+  @holders(number).flat_map(paper => @papers[paper].regions + @traced(paper, number))
 }
 
-fn Model.dropped(self, paper: Int, number: Int) -> List<Text> {
-  @departures.filter(it => (it.paper, it.number) == (paper, number)).map(it => it.region)
+fn Model.readers(self, paper: Int, number: Int) -> List<Text> {
+  @papers[paper].reach() + @traced(paper, number)
+}
+
+fn Model.traced(self, paper: Int, number: Int) -> List<Text> {
+  @traces.filter(it => (it.paper, it.number) == (paper, number)).map(it => it.region)
 }
 
 // Whether the paper has a puzzle that another paper has had in one of these regions.
@@ -330,7 +345,7 @@ fn Model.would_clash(self, paper: Int, regions: [Text]) -> Bool {
   @puzzles.any(puzzle => {
     holders = @holders(puzzle.number)
     holders.has(paper) and holders.any(other => {
-      other != paper and meet(regions, @papers[other].regions + @dropped(other, puzzle.number))
+      other != paper and meet(regions, @papers[other].regions + @traced(other, puzzle.number))
     })
   })
 }

@@ -49,6 +49,17 @@ pub spec fn remembers(before: State, after: State, paper_id: Text) -> Bool {
   }
 }
 
+// Whether the puzzle counts for good in each region that its paper is moving into.
+pub spec fn remembers_move(db: State, key: PlacementKey) -> Bool {
+  every region: Text {
+    if is_moving_into(db, key.1, region) { has_left(db, key, region) }
+  }
+}
+
+pub spec fn is_moving_into(db: State, paper_id: Text, region: Text) -> Bool {
+  db.papers.row(paper_id) is some(paper) and paper.moving_into.has(region)
+}
+
 pub spec fn overlap(db: State, one: Text, other: Text) -> Bool {
   any region: Text {
     circulates_in(db, one, region) and circulates_in(db, other, region)
@@ -68,8 +79,10 @@ pub spec fn will_be_clear(db: State, key: PlacementKey) -> Bool {
       or not will_overlap(db, key.1, other)
   }
 
-  has_no_neighbor and every region: Text {
-    not (will_circulate_in(db, key.1, region) and was_left_in(db, key.0, region))
+  has_no_neighbor and every other: Text, region: Text {
+    // Once a puzzle has gone out, it counts where its own paper is moving.
+    (other == key.1 and db.placements.row(key) is not none)
+      or not (will_circulate_in(db, key.1, region) and has_left(db, (key.0, other), region))
   }
 }
 
@@ -166,6 +179,13 @@ pub fn is_kept_apart(db: State, key: PlacementKey) -> Bool {
   rivals(db, key).is_empty()
 }
 
+// The regions that a paper is moving into.
+pub fn moves_of(db: State, paper_id: Text) -> List<Text> {
+  claim every region: Text { result.has(region) == is_moving_into(db, paper_id, region) }
+
+  db.papers.get(paper_id)?.moving_into else []
+}
+
 // The regions that a paper lists or is moving into.
 pub fn reach_of(db: State, paper_id: Text) -> List<Text> {
   claim every region: Text {
@@ -189,9 +209,10 @@ pub fn will_be_kept_apart(db: State, key: PlacementKey) -> Bool {
   claim result == will_be_clear(db, key)
 
   holders = db.placements.all().under(key.0).keys()
+  leavers = leavers_of(db, key.0).filter(other => other != key.1 or not db.placements.has(key))
   reach = reach_of(db, key.1)
   holders.all(other => other.1 == key.1 or not will_share_a_region(db, key.1, other.1))
-    and not left_with(db, key.0).any(region => reach.has(region))
+    and leavers.all(other => not left_by(db, (key.0, other)).any(region => reach.has(region)))
 }
 
 // Returns the number of a puzzle that this paper has, and that another has had in one of its

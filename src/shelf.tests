@@ -22,6 +22,7 @@ type Step =
   | restore
   | move
   | move_into
+  | end_moves
   | withdraw
   | pick
   | recall
@@ -36,12 +37,31 @@ type Steps = List<Step> where it.size <= 20
 
 const places: List<Text> = ["Tokyo", "Chiba", "Osaka", "Nara"]
 
+// `regions` are those that the paper listed or was moving into when it got the puzzle.
+data Delivery { number: Int, paper: Int, regions: List<Text> }
+
 // `screens` and `replacing` have the proposals that the editor has open, which may be out of date.
 data Shift {
   twins: Twins,
   dice: random.Rng,
   screens: List<Proposal> = [],
   replacing: List<Replacement> = [],
+  deliveries: List<Delivery> = [],
+}
+
+// No region's readers are sent a puzzle twice. This goes by where each paper was at the time, and
+// not by the model's rules, which could share a mistake with the server's.
+fn Shift.check_deliveries(edit self) {
+  for run in @twins.model.runs {
+    territory = copy @twins.model.papers[run.paper]
+    regions = territory.regions + territory.moving_into
+    for number in run.days.filter_map(day => day.puzzle) {
+      earlier = @deliveries.filter(it => it.number == number)
+      if earlier.any(it => it.paper == run.paper) { continue }
+      expect not earlier.any(it => it.regions.any(region => regions.has(region)))
+      @deliveries.push(Delivery { number, paper: run.paper, regions })
+    }
+  }
 }
 
 fn Shift.perform(edit self, step: Step) {
@@ -93,6 +113,10 @@ fn Shift.perform(edit self, step: Step) {
     :move_into => {
       (paper, place) = (@dice.below(4), @any_place())
       territory = Territory { ..@twins.model.papers[paper], moving_into: [place] }
+      @twins.apply(:move(paper, territory))
+    }
+    :end_moves => for paper in 0..4 {
+      territory = Territory { regions: @twins.model.papers[paper].regions }
       @twins.apply(:move(paper, territory))
     }
     :withdraw => {
@@ -191,8 +215,10 @@ fn check_against_model(steps: [Step], seed: u64) {
     for step in steps {
       shift.perform(step)
       shift.twins.check_agreement()
+      shift.check_deliveries()
     }
 
+    shift.twins.check_maps()
     shift.twins.check_desk_and_runs()
     for shown in shift.screens {
       if not shown.choices.is_empty() { shift.twins.check_choices(shown) }
@@ -238,6 +264,17 @@ test "the desk agrees with the model through days of replacing and dropping" (se
   ]
 
   check_against_model(List.filled_by(4 * day.size, i => day[i % day.size]), seed)
+}
+
+test "the desk agrees with the model through days of moving in and leaving again" (seed: u64)
+    with scenarios, test_tabs {
+  set_time_limit(5m)
+  day: List<Step> = [
+    :move_into, :move_into, :supply, :supply, :pick, :replace, :order, :end_moves, :supply, :review,
+    :choose, :confirm, :move, :catalog, :sleep,
+  ]
+
+  check_against_model(List.filled_by(3 * day.size, i => day[i % day.size]), seed)
 }
 
 // Each day leaves one screen open, so its choices are out of date by the end.

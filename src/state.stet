@@ -222,7 +222,7 @@ pub State is saved_state.Stored {
     kept_rows = tx.keeps_rule("a paper or a kind is never deleted", are_none_deleted)
     proved require kept_rows
 
-    // The main rule reads `regions_left` too, and the next three say what's in it.
+    // The main rule reads `regions_left` too, and the next four say what's in it.
     are_drops_saved = papers.all_changes(before.papers, (paper_id, _, _) => {
       has_saved_drops(before, after, paper_id)
     })
@@ -230,6 +230,13 @@ pub State is saved_state.Stored {
     kept_drops =
       tx.keeps_rule("a dropped region counts for each of the paper's puzzles", are_drops_saved)
     proved require kept_drops
+
+    are_moves_saved = all_new_placements(before, after, key => has_saved_move(after, key))
+    kept_arrivals = tx.keeps_rule(
+      "a puzzle counts in the regions that its paper is moving into as it goes out",
+      are_moves_saved,
+    )
+    proved require kept_arrivals
 
     is_none_forgotten = regions_left.all_changes(before.regions_left, (_, old_row, new_row) => {
       old_left = old_row else return true
@@ -240,20 +247,25 @@ pub State is saved_state.Stored {
       tx.keeps_rule("a region that a puzzle went to is never forgotten", is_none_forgotten)
     proved require kept_left
 
-    were_dropped = regions_left.all_changes(before.regions_left, (key, old_row, new_row) => {
+    were_reached = regions_left.all_changes(before.regions_left, (key, old_row, new_row) => {
       left = new_row else return true
-      dropped = dropped_regions(before, after, key.1)
-      before.placements.has(key)
+      gained = if before.placements.has(key) {
+        dropped_regions(before, after, key.1)
+      } else {
+        readership.moves_of(after, key.1)
+      }
+
+      placements.has(key)
         and left.all(
-          region => dropped.has(region) or (old_row is some(old_left) and old_left.has(region))
+          region => gained.has(region) or (old_row is some(old_left) and old_left.has(region))
         )
     })
 
-    kept_only_drops = tx.keeps_rule(
-      "a region only counts if it's dropped while the paper has the puzzle",
-      were_dropped,
+    kept_only_reached = tx.keeps_rule(
+      "a region only counts if it's dropped with the puzzle, or moved into as that goes out",
+      were_reached,
     )
-    proved require kept_only_drops
+    proved require kept_only_reached
 
     were_ordered = all_new_placements(before, after, key => after.was_ordered(key))
     kept_ordered =
@@ -337,6 +349,13 @@ fn has_saved_drops(before: State, after: State, paper_id: Text) -> Bool {
     left = readership.left_by(after, (number, paper_id))
     dropped.all(region => left.has(region))
   })
+}
+
+fn has_saved_move(db: State, key: PlacementKey) -> Bool {
+  claim result == readership.remembers_move(db, key)
+
+  left = readership.left_by(db, key)
+  readership.moves_of(db, key.1).all(region => left.has(region))
 }
 
 // The regions that a paper listed before a change, and doesn't after it.

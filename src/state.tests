@@ -41,6 +41,11 @@ fn place(edit db: State, number: Int, paper_id: Str, date: Date = monday, run_nu
   db.placements.put((number, paper_id), Private(paper_id, Placement { run_number, date }))
 }
 
+fn place_moving(edit db: State, number: Int, paper_id: Str, moving_into: List<Text>) {
+  place(edit db, number, paper_id)
+  db.regions_left.put((number, paper_id), moving_into)
+}
+
 fn withdraw(edit db: State, number: Int, paper_id: Str) {
   withdrawn = Placement { run_number: 1, date: monday, is_withdrawn: true }
   db.placements.put((number, paper_id), Private(paper_id, withdrawn))
@@ -231,7 +236,8 @@ test "no puzzle goes to two papers that are about to share a region, whichever i
   var before = sample_state()
   set_regions(edit before, "post", ["Tokyo"], moving_into: [post_target])
   set_regions(edit before, "north", ["Hokkaido"], moving_into: [north_target])
-  broken = broken_by(:editor, before: before, db => place(edit db, 1, "north"))
+  broken =
+    broken_by(:editor, before: before, db => place_moving(edit db, 1, "north", [north_target]))
   expect if will_meet { broken.contains("are about to") } else { broken == "" }
 }
 
@@ -272,7 +278,7 @@ test "a puzzle stays out of a region that its paper has left, for good" {
     .contains("never forgotten")
 
   set_regions(edit before, "north", ["Hokkaido"], moving_into: ["Chiba"])
-  expect broken_by(:editor, before: before, db => place(edit db, 1, "north"))
+  expect broken_by(:editor, before: before, db => place_moving(edit db, 1, "north", ["Chiba"]))
     .contains("are about to")
 
   place(edit before, 1, "north")
@@ -281,6 +287,30 @@ test "a puzzle stays out of a region that its paper has left, for good" {
   ])).contains("share no region")
   expect broken_by(:editor, before: before, db => set_regions(edit db, "post", ["Tokyo", "Chiba"]))
     == ""
+}
+
+test "a puzzle counts in just the regions that its paper is moving into as it goes out" {
+  var before = sample_state()
+  set_regions(edit before, "north", ["Hokkaido"], moving_into: ["Nara", "Mie"])
+  (saved, rule) = each(
+    (List<Text>(), "as it goes out"),
+    (["Nara"], "as it goes out"),
+    (["Nara", "Mie"], ""),
+    (["Nara", "Mie", "Hokkaido"], "only counts"),
+  )
+
+  broken = broken_by(:editor, before: before, db => place_moving(edit db, 2, "north", saved))
+  expect if rule == "" { broken == "" } else { broken.contains(rule) }
+  expect broken_by(:editor, before: before, db => place(edit db, 2, "north"))
+    .contains("as it goes out")
+}
+
+test "a move doesn't count for a puzzle that the paper already had, or hasn't got" {
+  var before = sample_state()
+  set_regions(edit before, "post", ["Tokyo", "Chiba"], moving_into: ["Nara"])
+  number = each(1, 2)
+  expect broken_by(:editor, before: before, db => db.regions_left.put((number, "post"), ["Nara"]))
+    .contains("only counts")
 }
 
 test "an editor who replaces or drops a date leaves a notice of it" {

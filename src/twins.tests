@@ -222,6 +222,13 @@ fn Twins.check_notices(self) {
     == unseen.sorted().map(((earliest, paper, count)) => (earliest, @paper_ids[paper], count))
 }
 
+pub fn Twins.check_maps(self) {
+  for Puzzle { number, .. } in @model.puzzles {
+    printings = @editor.send(Server.catalog.printings(number))
+    expect Set.of(printings.flat_map(it => it.regions)) == Set.of(@model.map_of(number))
+  }
+}
+
 // Reads the dates to check off the editor's desk, and off each run.
 pub fn Twins.check_desk_and_runs(self) {
   tab = @editor.open_tab("/")
