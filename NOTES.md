@@ -28,6 +28,8 @@ Puzzles:
 - No puzzle goes out to a region where another paper has had it, even if that paper has left, and
   even when a confirmation and a change of regions come together.
 - When a puzzle goes out, the regions that a paper is moving into count as its own.
+- A puzzle that went to a paper while it was moving into a region never goes out to another paper
+  there.
 - No puzzle is proposed, or goes to a paper, while it's retired.
 - A date has at most one puzzle, of the kind and the difficulty that were ordered for it.
 - A batch is cataloged with the difficulty that the editor saw when the dialog opened, or picked
@@ -65,8 +67,12 @@ Puzzles:
 - When a paper drops a region, each puzzle that it has at that moment, on any date, counts as having
   gone there for good, even if the region was entered by mistake. The proposals, the queue, the
   stock and the puzzle's map all go by this. Puzzles that it gets afterwards don't count there.
-- Dropping a region from "Moving into" leaves no trace. Shifting a listed region to "Moving into"
-  drops it. Regions that were dropped before the desk kept this record stay forgotten.
+- A puzzle that's confirmed for a paper, or replaces one of its puzzles, while it's moving into a
+  region counts as having gone there in the same way, from then on, even if it's withdrawn. Those
+  that it had before the move don't, so a move with nothing confirmed leaves no trace.
+- Shifting a listed region to "Moving into" drops it.
+- Nothing is guessed about drops, or about puzzles that went out during a move, from before the desk
+  kept each of those records.
 - Adding a region is refused if the paper has a puzzle that another paper had there, whether or not
   that one has since left. The editor can list it under "Moving into" instead.
 - A client who has no paper yet can sign in, and sees no runs until an editor gives them one.
@@ -91,7 +97,8 @@ Puzzles:
 - A run can be confirmed with dates unfilled. The editor fills those later, until they've passed.
 - A confirmed date is in "Dates to check" if it's today or later, and its puzzle is retired or has
   also gone, on any date, to another paper with the same readers. For this, a paper's readers are in
-  the regions that it lists, is moving into, or dropped while it had that puzzle.
+  the regions that it lists, is moving into, dropped while it had that puzzle, or was moving into
+  when it got it.
 - A withdrawn puzzle stops being a reason for other papers' dates to check if its paper knew in
   time: a client dropped the date, or its notice was ticked off before that date came. A client's
   drop counts for every puzzle that the run has had on that date.

@@ -22,6 +22,7 @@ All of the proofs have these limits:
 **For every change that the server saves** (src/state.stet and src/revisions.stet):
 - Two papers that share a region never have the same puzzle.
 - When a paper drops a region, the puzzles that it has just then, and no others, count as having gone there for good. No other paper that lists the region ever has one of them.
+- A puzzle that goes to a paper while it's moving into a region counts as having gone there for good too, even once it's withdrawn. It never goes out to another paper that lists the region or is moving into it. No region is recorded for any other reason.
 - A puzzle only goes out if it's eligible, and only to a confirmed run's date that isn't dropped. For this, a paper's readers include those in the regions that it's moving into.
 - A paper gets a puzzle for just one date. It can be withdrawn from that date, but is never forgotten, moved, put back, relabeled or deleted.
 - A puzzle is only withdrawn, and a date only dropped, while that date is after today. A dropped date loses its puzzle, and stays dropped.
@@ -34,9 +35,10 @@ All of the proofs have these limits:
 The same readers can still get a puzzle twice, in these ways:
 - Two regions overlap, as Hawaii and the United States do. The desk takes two names for two places.
 - A paper begins moving into the region of another that has some of the same puzzles. Both keep them, and those dates are listed to check.
-- The desk has no record that a paper was in a region, since it was only ever under "Moving into", or was dropped before the desk kept that record.
+- "Moving into" only leaves a trace for the puzzles that are confirmed during the move. One that the paper already had leaves none, even if its date falls during the move, and nor does one that it gets after leaving. So a move that's called off before anything is confirmed leaves no trace.
+- The desk's records don't go back that far. Earlier releases' data opens, but nothing is guessed about puzzles that went out during a move before the desk kept that record, even if the paper is still moving, or about regions that were dropped before it kept that one.
 
-**For a region abroad** (src/regions.stet): it can't be removed once a paper that had puzzles has dropped it. That it can't while a paper lists it is only tested.
+**For a region abroad** (src/regions.stet): it can't be removed once a puzzle counts as having gone there for good, in either of those ways. That it can't while a paper lists it is only tested.
 
 **For an order** (src/orders.stet): one that's accepted is saved with just the kind, dates, difficulties and note that were sent, and a cancellation or a decline that's accepted takes effect. Which are accepted is only tested.
 
@@ -79,7 +81,7 @@ Their order, the kind and the run that each is shown with, and "Changes not yet 
 
 A line's count and names, that no run or date comes twice, and the order of ties are only tested.
 
-**A client's own calls show nothing of other papers' orders** (src/privacy.stet). No reply or refusal depends on the catalog, on the record of dropped regions, or on any other paper's runs, puzzles or notices. Ordering, canceling, declining, confirming, replacing, dropping or ticking off for one paper changes nothing that another's clients are sent.
+**A client's own calls show nothing of other papers' orders** (src/privacy.stet). No reply or refusal depends on the catalog, on the record of where puzzles have gone, or on any other paper's runs, puzzles or notices. Ordering, canceling, declining, confirming, replacing, dropping or ticking off for one paper changes nothing that another's clients are sent.
 - That covers the eleven calls that a client makes at the desk: their profile, the kinds, the order form, ordering, canceling, dropping, their list, sheet and schedule of runs, and reading and ticking off notices. A new call needs its own proof.
 - The editors' calls, such as the queue and the proposals, do show other papers' orders. That a client is refused those is only tested.
 - It doesn't cover how long a reply takes, or other papers' names, regions and people.
@@ -90,7 +92,7 @@ A change is refused if it gives a date two puzzles, or if a client sets someone 
 
 ## What's only tested
 Everything else, including the whole page, the stock forecast, the editor's queue, the limits on an order, which changes to a paper are accepted, recognizing a region's other names, and that the editors' routes refuse a client.
-- src/shelf.tests compares the server with a plain model after each generated step. It has two kinds, stale proposals, passing over, choosing, retiring, moving into, dropping regions, later filling, replacing, dropping dates, notices, the queue, the forecast and the dates to check. At the end it reads those dates off the page, why each unfilled date has no puzzle, and what became of each choice.
+- src/shelf.tests compares the server with a plain model after each generated step. It has two kinds, stale proposals, passing over, choosing, retiring, moving into and leaving again, dropping regions, later filling, replacing, dropping dates, notices, the queue, the forecast, the puzzles' maps and the dates to check. It also checks that no puzzle goes out twice to a region that its papers were in or moving into at the time. At the end it reads those dates off the page, why each unfilled date has no puzzle, and what became of each choice.
 - src/races.tests races a confirmation against others, a new or dropped region, a retirement, a cancellation and a decline. It races a choice against a neighbor's and a retirement, and replacements against those confirmations, drops and ticking off. It tries some of the orders that they can run in, and not all.
 - src/access.tests calls every route as another paper. It also checks that no reply gives away another paper's order, confirmation, later filling, cancellation, decline, drop or notice.
 - src/interruptions.tests reloads or leaves each screen that holds unsaved work, after every step. src/flood.tests has a paper order and cancel until it's stopped.

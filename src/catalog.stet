@@ -88,7 +88,7 @@ export query entry(_editor: Staff, db: State, number: Int) -> Entry {
 pub data Printing {
   key paper_id: Text,
   paper: Text,
-  regions: List<Text>,  // with those that the paper dropped while it had the puzzle
+  regions: List<Text>,  // with those where the puzzle has left a trace
   run_number: Int,
   date: Date,
   is_withdrawn: Bool,

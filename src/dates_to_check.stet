@@ -177,7 +177,7 @@ fn with_same_readers(db: State, number: Int, paper_id: Text, neighbors: [Text]) 
   }
 
   // A puzzle may be in dozens of papers, and this runs for every date to come. Those that aren't
-  // neighbors only need a look if one of the two has dropped a region.
+  // neighbors only need a look if it has left a trace with one of the two.
   leavers = readership.leavers_of(db, number)
   suspects = if leavers.has(paper_id) { holders_of(db, number) } else { leavers }
   strangers =

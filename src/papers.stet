@@ -3,11 +3,11 @@ import calls { Edit }
 import unicode
 import server/backend { Staff, Tx }
 import ./eligibility { has_had, is_new_to_readers }
-import ./readership { has_left }
+import ./readership
 import ./records { Name, Paper, Regions }
 import ./regions
 import ./shelf { holders_of }
-import ./state { PlacementKey, State }
+import ./state { State }
 
 pub data PaperDetails { name: Name, regions: List<Text>, moving_into: List<Text> = [] }
 
@@ -91,45 +91,13 @@ fn save(edit db: State, id: Text, details: PaperDetails) {
   }
 
   if db.papers.get(id) is some(saved) {
-    remember_dropped(edit db, id, saved.regions.filter(region => not paper.regions.has(region)))
+    // Each puzzle that the paper has now counts for good in the regions that it drops.
+    keys = db.placements.all_with_key(it => it.paper, id).keys()
+    readership.leave_traces(edit db, keys, saved.regions.filter(it => not paper.regions.has(it)))
   }
 
   db.papers.put(id, paper)
   if readership.first_clash(db, id) is some(number) { fail clash_refusal(db, id, number) }
-}
-
-// Each puzzle that the paper has now counts as having gone to these regions for good.
-fn remember_dropped(edit db: State, id: Text, dropped: [Text]) {
-  claim every key: PlacementKey {
-    if key.1 == id and has_had(db, id, key.0) {
-      has_gained(old db, db, key, dropped)
-    } else {
-      identical(db.regions_left.row(key), (old db).regions_left.row(key))
-    }
-  }
-
-  if dropped.is_empty() { return }
-  spec start = db
-  keys = db.placements.all_with_key(it => it.paper, id).keys()
-  for done, key in keys {
-    invariant every seen: PlacementKey {
-      if keys[..done].has(seen) {
-        has_gained(start, db, seen, dropped)
-      } else {
-        identical(db.regions_left.row(seen), start.regions_left.row(seen))
-      }
-    }
-
-    earlier = readership.left_by(db, key)
-    db.regions_left.put(key, earlier + dropped.filter(region => not earlier.has(region)))
-  }
-}
-
-spec fn has_gained(before: State, after: State, key: PlacementKey, regions: [Text]) -> Bool {
-  (before.regions_left.row(key) is none or after.regions_left.row(key) is not none)
-    and every region: Text {
-      has_left(after, key, region) == (has_left(before, key, region) or regions.has(region))
-    }
 }
 
 fn clash_refusal(db: State, id: Text, number: Int) -> calls.CallError {

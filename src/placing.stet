@@ -75,6 +75,7 @@ pub fn place_all(edit db: State, paper_id: Text, run_number: Int, picks: [Pick])
   }
 
   claim adds_only_allowed(old db, db)
+  claim readership.traces_just_moves(old db, db)
 
   spec start = db
   for done, pick in picks {
@@ -109,6 +110,9 @@ pub fn place_all(edit db: State, paper_id: Text, run_number: Int, picks: [Pick])
     prove db.placements.row((number, paper_id)) is none
     db.placements.insert((number, paper_id), Private(paper_id, placement))
   }
+
+  keys: List<PlacementKey> = picks.filter_map(pick => (try pick.puzzle, copy paper_id))
+  readership.leave_traces(edit db, keys, readership.moves_of(db, paper_id))
 }
 
 pub spec fn withdraws_exactly(before: State, after: State, changes: [Change]) -> Bool {

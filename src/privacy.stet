@@ -15,7 +15,7 @@ import ./roles { Role }
 import ./runs
 import ./state { State }
 
-// The two may have different catalogs and records of dropped regions, and any other paper may have
+// The two may have different catalogs and records of traces, and any other paper may have
 // different runs, puzzles and notices.
 spec fn look_alike(one: State, other: State, client: User) -> Bool {
   has_same_rows = every paper_id: Text {

@@ -1,5 +1,6 @@
 // The main rule: no puzzle goes to a region where another paper has had it, even if that paper has
-// since left.
+// since left. For that, a puzzle leaves a *trace* in each region that its paper drops while it has
+// the puzzle, or is moving into when it gets it.
 import ./shelf { holders_of }
 import ./state { PlacementKey, State }
 
@@ -29,12 +30,12 @@ spec fn lists_region_left_by(db: State, key: PlacementKey, other: Text) -> Bool 
   }
 }
 
-// Whether the paper dropped the region while it had the puzzle.
+// Whether the puzzle has left a trace in the region with this paper.
 pub spec fn has_left(db: State, key: PlacementKey, region: Text) -> Bool {
   db.regions_left.row(key) is some(regions) and regions.has(region)
 }
 
-// Whether any paper did.
+// Whether it has with any paper.
 pub spec fn was_left_in(db: State, number: Int, region: Text) -> Bool {
   any paper_id: Text { has_left(db, (number, paper_id), region) }
 }
@@ -53,6 +54,21 @@ pub spec fn remembers(before: State, after: State, paper_id: Text) -> Bool {
 pub spec fn remembers_move(db: State, key: PlacementKey) -> Bool {
   every region: Text {
     if is_moving_into(db, key.1, region) { has_left(db, key, region) }
+  }
+}
+
+// Each puzzle that goes out in a change gains just those regions, and no other gains or loses any.
+pub spec fn traces_just_moves(before: State, after: State) -> Bool {
+  every key: PlacementKey {
+    if before.placements.row(key) is none and after.placements.row(key) is not none {
+      (before.regions_left.row(key) is none or after.regions_left.row(key) is not none)
+        and every region: Text {
+          has_left(after, key, region)
+            == (has_left(before, key, region) or is_moving_into(after, key.1, region))
+        }
+    } else {
+      identical(after.regions_left.row(key), before.regions_left.row(key))
+    }
   }
 }
 
@@ -99,11 +115,10 @@ pub spec fn will_circulate_in(db: State, paper_id: Text, region: Text) -> Bool {
 
 pub proof fn holds_on_a_new_server() { claim holds(State {}) }
 
-// A change keeps the rule if it leaves the regions alone, and each puzzle that it gives out is
+// A change keeps the rule if it leaves the papers alone, and each puzzle that it gives out is
 // clear.
 pub proof fn stays_true(before: State, after: State) {
-  require identical(before.papers, after.papers)
-    and identical(before.regions_left, after.regions_left)
+  require identical(before.papers, after.papers) and traces_just_moves(before, after)
   require every key: PlacementKey {
     after.placements.row(key) is none
       or before.placements.row(key) is not none
@@ -130,21 +145,48 @@ pub fn puzzles_of(db: State, paper_id: Text) -> List<Int> {
   db.placements.all_with_key(it => it.paper, paper_id).keys().map(key => key.0)
 }
 
-// The regions that the paper dropped while it had the puzzle.
+// Each of these puzzles counts as having gone to these regions with its paper, for good.
+pub fn leave_traces(edit db: State, keys: [PlacementKey], regions: [Text]) {
+  claim have_gained(old db, db, keys, regions)
+
+  if regions.is_empty() { return }
+  spec start = db
+  for done, key in keys {
+    invariant have_gained(start, db, keys[..done], regions)
+
+    earlier = left_by(db, key)
+    db.regions_left.put(key, earlier + regions.filter(region => not earlier.has(region)))
+  }
+}
+
+spec fn have_gained(before: State, after: State, keys: [PlacementKey], regions: [Text]) -> Bool {
+  every key: PlacementKey {
+    if keys.has(key) {
+      (before.regions_left.row(key) is none or after.regions_left.row(key) is not none)
+        and every region: Text {
+          has_left(after, key, region) == (has_left(before, key, region) or regions.has(region))
+        }
+    } else {
+      identical(after.regions_left.row(key), before.regions_left.row(key))
+    }
+  }
+}
+
+// The regions where the puzzle has left a trace with this paper.
 pub fn left_by(db: State, key: PlacementKey) -> List<Text> {
   claim every region: Text { result.has(region) == has_left(db, key, region) }
 
   db.regions_left.get(key) else []
 }
 
-// The regions that any paper dropped while it had the puzzle.
+// The regions where it has with any paper.
 pub fn left_with(db: State, number: Int) -> List<Text> {
   claim every region: Text { result.has(region) == was_left_in(db, number, region) }
 
   leavers_of(db, number).flat_map(paper_id => left_by(db, (number, paper_id)))
 }
 
-// The ids of the papers that dropped a region while they had the puzzle.
+// The ids of the papers with which the puzzle has left a trace.
 pub fn leavers_of(db: State, number: Int) -> List<Text> {
   claim every id: Text {
     result.has(id) == (db.regions_left.row((number, id)) is not none)

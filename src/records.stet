@@ -16,8 +16,8 @@ pub data Kind { name: Name, reserve: Reserve }
 // A retired puzzle goes to no more papers.
 pub data Puzzle { kind_id: Text, difficulty: Difficulty, is_retired: Bool = false }
 
-// The regions that a paper is `moving_into` count as its own for every puzzle from now on, but not
-// for those that it has already had.
+// The regions that a paper is `moving_into` count as its own, for good, for each puzzle that it
+// gets meanwhile, but not for those that it has already had.
 pub data Paper { name: Name, regions: Regions, moving_into: List<Text> = [] }
 
 pub fn Paper.reaches(self, region: Text) -> Bool {

@@ -174,6 +174,7 @@ export mutation confirm(editor: Staff, edit db: State, edit tx: Tx, now: Now, se
   claim if succeeds { replacement_rules.saves_exactly(old db, db, shown.swaps) }
   claim if succeeds { replacement_rules.tells_of_each(old db, db, shown.swaps) }
   claim if succeeds { placing.adds_or_withdraws(old db, db, tokyo_date(now)) }
+  claim if succeeds { readership.traces_just_moves(old db, db) }
   claim if succeeds {
     revision_rules.hold_for(old db, db, true, none, tokyo_date(now))
   }
@@ -203,6 +204,7 @@ fn swap_puzzles(edit db: State, swaps: [Swap], changes: [Change], today: Date) {
 
   claim replacement_rules.saves_exactly(old db, db, swaps)
   claim placing.adds_or_withdraws(old db, db, today)
+  claim readership.traces_just_moves(old db, db)
 
   spec start = db
   placing.withdraw_all(edit db, changes)
@@ -221,11 +223,13 @@ fn swap_puzzles(edit db: State, swaps: [Swap], changes: [Change], today: Date) {
 fn place_new_puzzles(edit db: State, swaps: [Swap]) {
   proved require every at in 0..swaps.size { can_place(db, swaps, at) }
   claim placing.adds_only_allowed(old db, db)
+  claim readership.traces_just_moves(old db, db)
   claim has_added(old db, db, swaps, swaps.size)
 
   spec start = db
   for done, Swap { target, new_puzzle } in swaps {
     invariant placing.adds_only_allowed(start, db)
+    invariant readership.traces_just_moves(start, db)
     invariant has_added(start, db, swaps, done)
 
     placing.place_all(edit db, target.paper_id, target.run_number, [

@@ -8,7 +8,7 @@ import ./replacement_rules { is_given }
 import ./replacements { Swap }
 import ./state { State }
 
-// `left_in` has the regions that papers dropped while they had the puzzle.
+// `left_in` has the regions where the puzzle has left a trace.
 data Shelved { difficulty: Difficulty, holders: List<Text>, left_in: List<Text> }
 
 // The papers that one paper's readers may see, which include itself, and where those readers are.

@@ -64,7 +64,8 @@ pub type State {
   pub placements: store.Table<PlacementKey, Private<Placement>, store.InMemory, PlacementIndexes> =
     store.Table(),
 
-  // The regions that a paper dropped while it had a puzzle, which has gone to them for good.
+  // A puzzle's traces, which are the regions that it has gone to for good with a paper. The paper
+  // dropped them while it had the puzzle, or was moving into them when it got it.
   pub regions_left: store.Table<PlacementKey, List<Text>> = store.Table(),
 
   pub notices: store.Table<NoticeKey, Private<Notice>, store.InMemory, NoticeIndexes> =

@@ -51,7 +51,7 @@ view EditPaperScreen(id: Text) at "/papers/{id}/edit" in Shell {
     <drafts.Autosave name="paper"/>
     <PaperFields paper={edit @draft} all_regions={@all_regions}/>
     <RegionsField label="Moving into" chosen={edit @draft.moving_into} all_regions={@all_regions}>
-      "For a new region where another paper has already had some of the same puzzles. It counts for every puzzle from now on."
+      "For a new region where another paper has already had some of the same puzzles. Each puzzle that's confirmed from now on counts as having gone there, even if the paper later leaves."
     </RegionsField>
     <FormButtons submit="Save" on.cancel={router.push("/papers/{id}")}/>
   </form>
