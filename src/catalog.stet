@@ -101,8 +101,8 @@ export query printings(editor: Staff, db: State, number: Int) -> List<Printing> 
         .placement(db, number)
       else panic("a placement is saved under its own paper")
     paper = papers.find(db, paper_id)
-    left = readership.left_by(db, (number, paper_id))
-    regions = paper.regions + left.filter(region => not paper.regions.has(region))
+    traces = readership.traces_of(db, (number, paper_id))
+    regions = paper.regions + traces.filter(region => not paper.regions.has(region))
     Printing { paper_id, paper: paper.name, regions, run_number, date, is_withdrawn }
   })
 

@@ -4,7 +4,7 @@ import time { Date }
 import ./dates_to_check { DateToCheck, RunToCheck }
 import ./eligibility { has_had }
 import ./proposal_rules { is_placed, saved_run }
-import ./readership { has_left, will_circulate_in }
+import ./readership { has_trace, will_circulate_in }
 import ./state { State }
 
 pub spec fn needs_checking(
@@ -47,7 +47,7 @@ pub spec fn have_same_readers(db: State, number: Int, one: Text, other: Text) ->
 }
 
 pub spec fn has_readers_in(db: State, number: Int, paper_id: Text, region: Text) -> Bool {
-  will_circulate_in(db, paper_id, region) or has_left(db, (number, paper_id), region)
+  will_circulate_in(db, paper_id, region) or has_trace(db, (number, paper_id), region)
 }
 
 // These are all of a run's dates to check and no others, and each has just its own reasons.

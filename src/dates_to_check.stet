@@ -178,8 +178,8 @@ fn with_same_readers(db: State, number: Int, paper_id: Text, neighbors: [Text]) 
 
   // A puzzle may be in dozens of papers, and this runs for every date to come. Those that aren't
   // neighbors only need a look if it has left a trace with one of the two.
-  leavers = readership.leavers_of(db, number)
-  suspects = if leavers.has(paper_id) { holders_of(db, number) } else { leavers }
+  tracers = readership.tracers_of(db, number)
+  suspects = if tracers.has(paper_id) { holders_of(db, number) } else { tracers }
   strangers =
     suspects.filter(other => not neighbors.has(other) and readers_meet(db, number, paper_id, other))
   (neighbors + strangers)
@@ -206,5 +206,5 @@ fn readers_of(db: State, number: Int, paper_id: Text) -> List<Text> {
     result.has(region) == checking_rules.has_readers_in(db, number, paper_id, region)
   }
 
-  readership.reach_of(db, paper_id) + readership.left_by(db, (number, paper_id))
+  readership.reach_of(db, paper_id) + readership.traces_of(db, (number, paper_id))
 }

@@ -21,23 +21,23 @@ pub spec fn is_clear(db: State, key: PlacementKey) -> Bool {
 
 spec fn is_rival(db: State, key: PlacementKey, other: Text) -> Bool {
   is_there = db.placements.row((key.0, other)) is not none and overlap(db, key.1, other)
-  other != key.1 and (is_there or lists_region_left_by(db, key, other))
+  other != key.1 and (is_there or lists_a_trace_of(db, key, other))
 }
 
-spec fn lists_region_left_by(db: State, key: PlacementKey, other: Text) -> Bool {
+spec fn lists_a_trace_of(db: State, key: PlacementKey, other: Text) -> Bool {
   any region: Text {
-    circulates_in(db, key.1, region) and has_left(db, (key.0, other), region)
+    circulates_in(db, key.1, region) and has_trace(db, (key.0, other), region)
   }
 }
 
 // Whether the puzzle has left a trace in the region with this paper.
-pub spec fn has_left(db: State, key: PlacementKey, region: Text) -> Bool {
+pub spec fn has_trace(db: State, key: PlacementKey, region: Text) -> Bool {
   db.regions_left.row(key) is some(regions) and regions.has(region)
 }
 
 // Whether it has with any paper.
-pub spec fn was_left_in(db: State, number: Int, region: Text) -> Bool {
-  any paper_id: Text { has_left(db, (number, paper_id), region) }
+pub spec fn is_traced_in(db: State, number: Int, region: Text) -> Bool {
+  any paper_id: Text { has_trace(db, (number, paper_id), region) }
 }
 
 // Whether each region that the paper's puzzles had gone to before a change still counts after it.
@@ -45,7 +45,7 @@ pub spec fn remembers(before: State, after: State, paper_id: Text) -> Bool {
   every number: Int, region: Text {
     if before.placements.row((number, paper_id)) is not none
         and circulates_in(before, paper_id, region) {
-      circulates_in(after, paper_id, region) or has_left(after, (number, paper_id), region)
+      circulates_in(after, paper_id, region) or has_trace(after, (number, paper_id), region)
     }
   }
 }
@@ -53,7 +53,7 @@ pub spec fn remembers(before: State, after: State, paper_id: Text) -> Bool {
 // Whether the puzzle counts for good in each region that its paper is moving into.
 pub spec fn remembers_move(db: State, key: PlacementKey) -> Bool {
   every region: Text {
-    if is_moving_into(db, key.1, region) { has_left(db, key, region) }
+    if is_moving_into(db, key.1, region) { has_trace(db, key, region) }
   }
 }
 
@@ -63,8 +63,8 @@ pub spec fn traces_just_moves(before: State, after: State) -> Bool {
     if before.placements.row(key) is none and after.placements.row(key) is not none {
       (before.regions_left.row(key) is none or after.regions_left.row(key) is not none)
         and every region: Text {
-          has_left(after, key, region)
-            == (has_left(before, key, region) or is_moving_into(after, key.1, region))
+          has_trace(after, key, region)
+            == (has_trace(before, key, region) or is_moving_into(after, key.1, region))
         }
     } else {
       identical(after.regions_left.row(key), before.regions_left.row(key))
@@ -98,7 +98,7 @@ pub spec fn will_be_clear(db: State, key: PlacementKey) -> Bool {
   has_no_neighbor and every other: Text, region: Text {
     // Once a puzzle has gone out, it counts where its own paper is moving.
     (other == key.1 and db.placements.row(key) is not none)
-      or not (will_circulate_in(db, key.1, region) and has_left(db, (key.0, other), region))
+      or not (will_circulate_in(db, key.1, region) and has_trace(db, (key.0, other), region))
   }
 }
 
@@ -154,7 +154,7 @@ pub fn leave_traces(edit db: State, keys: [PlacementKey], regions: [Text]) {
   for done, key in keys {
     invariant have_gained(start, db, keys[..done], regions)
 
-    earlier = left_by(db, key)
+    earlier = traces_of(db, key)
     db.regions_left.put(key, earlier + regions.filter(region => not earlier.has(region)))
   }
 }
@@ -164,7 +164,7 @@ spec fn have_gained(before: State, after: State, keys: [PlacementKey], regions: 
     if keys.has(key) {
       (before.regions_left.row(key) is none or after.regions_left.row(key) is not none)
         and every region: Text {
-          has_left(after, key, region) == (has_left(before, key, region) or regions.has(region))
+          has_trace(after, key, region) == (has_trace(before, key, region) or regions.has(region))
         }
     } else {
       identical(after.regions_left.row(key), before.regions_left.row(key))
@@ -173,21 +173,21 @@ spec fn have_gained(before: State, after: State, keys: [PlacementKey], regions: 
 }
 
 // The regions where the puzzle has left a trace with this paper.
-pub fn left_by(db: State, key: PlacementKey) -> List<Text> {
-  claim every region: Text { result.has(region) == has_left(db, key, region) }
+pub fn traces_of(db: State, key: PlacementKey) -> List<Text> {
+  claim every region: Text { result.has(region) == has_trace(db, key, region) }
 
   db.regions_left.get(key) else []
 }
 
 // The regions where it has with any paper.
-pub fn left_with(db: State, number: Int) -> List<Text> {
-  claim every region: Text { result.has(region) == was_left_in(db, number, region) }
+pub fn all_traces_of(db: State, number: Int) -> List<Text> {
+  claim every region: Text { result.has(region) == is_traced_in(db, number, region) }
 
-  leavers_of(db, number).flat_map(paper_id => left_by(db, (number, paper_id)))
+  tracers_of(db, number).flat_map(paper_id => traces_of(db, (number, paper_id)))
 }
 
 // The ids of the papers with which the puzzle has left a trace.
-pub fn leavers_of(db: State, number: Int) -> List<Text> {
+pub fn tracers_of(db: State, number: Int) -> List<Text> {
   claim every id: Text {
     result.has(id) == (db.regions_left.row((number, id)) is not none)
   }
@@ -203,15 +203,15 @@ pub fn rivals(db: State, key: PlacementKey) -> List<Text> {
   (number, paper_id) = key
   are_there = holders_of(db, number)
     .filter(other => other != paper_id and share_a_region(db, paper_id, other))
-  were_there = leavers_of(db, number).filter(other => other != paper_id and follows(db, key, other))
+  were_there = tracers_of(db, number).filter(other => other != paper_id and follows(db, key, other))
   are_there + were_there
 }
 
 fn follows(db: State, key: PlacementKey, other: Text) -> Bool {
-  claim result == lists_region_left_by(db, key, other)
+  claim result == lists_a_trace_of(db, key, other)
 
   paper = db.papers.get(key.1) else return false
-  left_by(db, (key.0, other)).any(region => paper.regions.has(region))
+  traces_of(db, (key.0, other)).any(region => paper.regions.has(region))
 }
 
 pub fn is_kept_apart(db: State, key: PlacementKey) -> Bool {
@@ -251,10 +251,10 @@ pub fn will_be_kept_apart(db: State, key: PlacementKey) -> Bool {
   claim result == will_be_clear(db, key)
 
   holders = db.placements.all().under(key.0).keys()
-  leavers = leavers_of(db, key.0).filter(other => other != key.1 or not db.placements.has(key))
+  tracers = tracers_of(db, key.0).filter(other => other != key.1 or not db.placements.has(key))
   reach = reach_of(db, key.1)
   holders.all(other => other.1 == key.1 or not will_share_a_region(db, key.1, other.1))
-    and leavers.all(other => not left_by(db, (key.0, other)).any(region => reach.has(region)))
+    and tracers.all(other => not traces_of(db, (key.0, other)).any(region => reach.has(region)))
 }
 
 // Returns the number of a puzzle that this paper has, and that another has had in one of its

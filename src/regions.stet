@@ -38,7 +38,7 @@ export mutation add(_editor: Staff, edit db: State, name: Name) {
 export mutation remove(_editor: Staff, edit db: State, name: Text) {
   // It could otherwise come back under another spelling, and be sent the same puzzles.
   claim if succeeds and (old db).regions_abroad.row(unicode.name_key(name)) is some(removed) {
-    every number: Int { not readership.was_left_in(db, number, removed) }
+    every number: Int { not readership.is_traced_in(db, number, removed) }
   }
 
   key = unicode.name_key(name)
@@ -47,8 +47,8 @@ export mutation remove(_editor: Staff, edit db: State, name: Text) {
     fail calls.invalid("{region} can't be removed while {paper.name} lists it.")
   }
 
-  left = db.regions_left.all().keys().first_where(it => readership.left_by(db, it).has(region))
-  if left is some((number, _)) {
+  traced = db.regions_left.all().keys().first_where(it => readership.traces_of(db, it).has(region))
+  if traced is some((number, _)) {
     fail calls.invalid("{region} can't be removed, since No. {number} has gone there.")
   }
 

@@ -8,15 +8,15 @@ import ./replacement_rules { is_given }
 import ./replacements { Swap }
 import ./state { State }
 
-// `left_in` has the regions where the puzzle has left a trace.
-data Shelved { difficulty: Difficulty, holders: List<Text>, left_in: List<Text> }
+// `traces` has the regions where the puzzle has left a trace.
+data Shelved { difficulty: Difficulty, holders: List<Text>, traces: List<Text> }
 
 // The papers that one paper's readers may see, which include itself, and where those readers are.
 pub data Readers { paper_ids: List<Text>, regions: List<Text> }
 
 fn Shelved.has_reached(self, readers: Readers) -> Bool {
   @holders.any(holder => readers.paper_ids.has(holder))
-    or @left_in.any(region => readers.regions.has(region))
+    or @traces.any(region => readers.regions.has(region))
 }
 
 pub type Shelf { puzzles: Map<Int, Shelved> = Map() }
@@ -44,7 +44,7 @@ pub fn Shelf.new(db: State, kind_id: Text) -> Shelf {
     shelf.puzzles[number] = Shelved {
       difficulty: puzzle.difficulty,
       holders: holders_of(db, number),
-      left_in: readership.left_with(db, number),
+      traces: readership.all_traces_of(db, number),
     }
   }
 
@@ -165,7 +165,7 @@ pub spec fn Shelf.is_after(self, db: State, kind_id: Text, swaps: [Swap]) -> Boo
     }
 
     has_the_holders and every region: Text {
-      puzzle.left_in.has(region) == readership.was_left_in(db, number, region)
+      puzzle.traces.has(region) == readership.is_traced_in(db, number, region)
     }
   }
 }
@@ -198,7 +198,7 @@ spec fn are_holders(db: State, number: Int, paper_ids: [Text]) -> Bool {
 
 spec fn has_history_of(db: State, number: Int, puzzle: Shelved) -> Bool {
   are_holders(db, number, puzzle.holders) and every region: Text {
-    puzzle.left_in.has(region) == readership.was_left_in(db, number, region)
+    puzzle.traces.has(region) == readership.is_traced_in(db, number, region)
   }
 }
 

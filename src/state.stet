@@ -347,16 +347,16 @@ fn has_saved_drops(before: State, after: State, paper_id: Text) -> Bool {
   dropped = dropped_regions(before, after, paper_id)
   if dropped.is_empty() { return true }
   readership.puzzles_of(before, paper_id).all(number => {
-    left = readership.left_by(after, (number, paper_id))
-    dropped.all(region => left.has(region))
+    traces = readership.traces_of(after, (number, paper_id))
+    dropped.all(region => traces.has(region))
   })
 }
 
 fn has_saved_move(db: State, key: PlacementKey) -> Bool {
   claim result == readership.remembers_move(db, key)
 
-  left = readership.left_by(db, key)
-  readership.moves_of(db, key.1).all(region => left.has(region))
+  traces = readership.traces_of(db, key)
+  readership.moves_of(db, key.1).all(region => traces.has(region))
 }
 
 // The regions that a paper listed before a change, and doesn't after it.
