@@ -74,6 +74,7 @@ pub fn name_of(db: State, id: Str) -> Text {
 
 fn save(edit db: State, id: Text, details: PaperDetails) {
   claim if succeeds { readership.remembers(old db, db, id) }
+  claim if succeeds { readership.traces_just_drops(old db, db, id) }
   claim if succeeds and readership.holds(old db) { readership.holds(db) }
 
   for (other_id, other) in db.papers.all().to_list() {

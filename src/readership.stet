@@ -50,6 +50,22 @@ pub spec fn remembers(before: State, after: State, paper_id: Text) -> Bool {
   }
 }
 
+// A change adds traces only to the paper's own puzzles, and only in regions that it drops.
+pub spec fn traces_just_drops(before: State, after: State, paper_id: Text) -> Bool {
+  after.papers.row(paper_id) is not none and every key: PlacementKey {
+    identical(after.regions_left.row(key), before.regions_left.row(key))
+      or (key.1 == paper_id
+        and before.placements.row(key) is not none
+        and after.placements.row(key) is not none
+        and every region: Text {
+          has_trace(after, key, region)
+            == (has_trace(before, key, region)
+              or (circulates_in(before, paper_id, region)
+                and not circulates_in(after, paper_id, region)))
+        })
+  }
+}
+
 // Whether the puzzle counts for good in each region that its paper is moving into.
 pub spec fn remembers_move(db: State, key: PlacementKey) -> Bool {
   every region: Text {
@@ -126,6 +142,16 @@ pub proof fn stays_true(before: State, after: State) {
   }
 
   claim if holds(before) { holds(after) }
+}
+
+// The harm to rule out is that a region's readers get a puzzle from a paper that's moving in, and
+// again from another, wherever the first is by then. `State.rules` has each premise, and lets no
+// puzzle go out unless it `will_be_clear`.
+pub proof fn stays_out(went: State, later: State, key: PlacementKey, region: Text, other: Text) {
+  require is_moving_into(went, key.1, region) and remembers_move(went, key)
+  require every it: Text { not has_trace(went, key, it) or has_trace(later, key, it) }
+  require other != key.1 and will_circulate_in(later, other, region)
+  claim not will_be_clear(later, (key.0, other))
 }
 
 fn share_a_region(db: State, one_id: Text, other_id: Text) -> Bool {

@@ -6,6 +6,7 @@ import server/private_rows { Private }
 import server/saved_state
 import server/store
 import ../share/ordering { Slot, tokyo_date }
+import ./placing
 import ./readership { circulates_in }
 import ./records { Kind, Notice, Paper, Placement, Puzzle, Run }
 import ./revisions
@@ -248,29 +249,16 @@ pub State is saved_state.Stored {
       tx.keeps_rule("a region that a puzzle went to is never forgotten", is_none_forgotten)
     proved require kept_left
 
-    were_reached = regions_left.all_changes(before.regions_left, (key, old_row, new_row) => {
-      left = new_row else return true
-      gained = if before.placements.has(key) {
-        dropped_regions(before, after, key.1)
-      } else {
-        readership.moves_of(after, key.1)
-      }
-
-      placements.has(key)
-        and left.all(
-          region => gained.has(region) or (old_row is some(old_left) and old_left.has(region))
-        )
-    })
-
     kept_only_reached = tx.keeps_rule(
       "a region only counts if it's dropped with the puzzle, or moved into as that goes out",
-      were_reached,
+      only_traces_reached(before, after),
     )
     proved require kept_only_reached
 
-    were_ordered = all_new_placements(before, after, key => after.was_ordered(key))
-    kept_ordered =
-      tx.keeps_rule("a date gets the kind and difficulty that were ordered", were_ordered)
+    kept_ordered = tx.keeps_rule(
+      "a date gets the kind and difficulty that were ordered",
+      were_all_ordered(before, after),
+    )
     proved require kept_ordered
 
     // The next two aren't invariants, since a puzzle stays where it is when it's retired, or when a
@@ -328,6 +316,12 @@ fn all_new_placements(before: State, after: State, rule: fn(PlacementKey) -> Boo
   )
 }
 
+fn were_all_ordered(before: State, after: State) -> Bool {
+  claim if placing.adds_only_allowed(before, after) { result }
+
+  all_new_placements(before, after, key => after.was_ordered(key))
+}
+
 // Whether a confirmed run asked for this puzzle's kind and difficulty on its date, and still does.
 pub fn State.was_ordered(self, key: PlacementKey) -> Bool {
   puzzle = @puzzles.get(key.0) else return false
@@ -357,6 +351,25 @@ fn has_saved_move(db: State, key: PlacementKey) -> Bool {
 
   traces = readership.traces_of(db, key)
   readership.moves_of(db, key.1).all(region => traces.has(region))
+}
+
+fn only_traces_reached(before: State, after: State) -> Bool {
+  claim if readership.traces_just_moves(before, after) { result }
+  claim every paper_id: Text {
+    if readership.traces_just_drops(before, after, paper_id) { result }
+  }
+
+  after.regions_left.all_changes(before.regions_left, (key, old_row, new_row) => {
+    traces = new_row else return true
+    gained = if before.placements.has(key) {
+      dropped_regions(before, after, key.1)
+    } else {
+      readership.moves_of(after, key.1)
+    }
+
+    after.placements.has(key)
+      and traces.all(region => gained.has(region) or (old_row is some(had) and had.has(region)))
+  })
 }
 
 // The regions that a paper listed before a change, and doesn't after it.
