@@ -2,6 +2,7 @@ import server/scenarios { Checkpoint, checkpoint, kill, set_peer, start, wait }
 import ./main { play }
 import ./office { StockedOffice, daily, stocked_office }
 import ./people { invited }
+import ./relay { Mailroom, Relay }
 
 // The changes that each mail to this person has listed, once any that's due has had time to go.
 pub fn mailed_to(name: Str, since: Checkpoint) -> List<List<Text>> {
@@ -54,5 +55,39 @@ test "a mail waits for the relay through a restart, and skips whoever has left b
     wait(15m)
     expect mailed_to("ann", since) == [["Sudoku, 2027-03-15: No. 1 → Dropped"]]
     expect since.outgoing_calls("MAIL").size == 1
+  })
+}
+
+// ## The order of a client's mails
+
+// Ann and Di work for the Post, which has No. 1 on March 15. Mail now goes through `Relay`.
+fn office_with_two_clients() -> StockedOffice {
+  office = stocked_office()
+  _ = invited("di", paper_id: office.post.id)
+  expect office.post.supply(office.editor, office.sudoku, daily(15, [:easy])) == [1]
+  relay.switch_over()
+  office
+}
+
+fn replace_the_date(office: StockedOffice) {
+  office.editor.send(office.post.replacing(office.editor, 1, [15]))
+}
+
+test "a later mail waits for one that's put off, through a restart, and holds up nobody else's"
+    with scenarios, Relay = Mailroom() {
+  play(beside: relay.serve, () => {
+    office = office_with_two_clients()
+    Relay.plan("ann", :puts_off)
+    for _ in 0..2 {
+      replace_the_date(office)
+      wait(1s)
+    }
+
+    both: List<Text> = ["No. 1 → No. 2", "No. 2 → No. 3"]
+    expect Relay.inbox("di") == both and Relay.inbox("ann").is_empty()
+    kill()
+    start([])
+    wait(10m)
+    expect Relay.inbox("di") == both and Relay.inbox("ann") == both
   })
 }
