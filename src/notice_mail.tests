@@ -1,8 +1,9 @@
 import server/scenarios { Checkpoint, checkpoint, kill, set_peer, start, wait }
+import ./catalog { add_puzzles }
 import ./main { play }
 import ./office { StockedOffice, daily, stocked_office }
 import ./people { invited }
-import ./relay { Mailroom, Relay }
+import ./relay { Answer, Mailroom, Relay }
 
 // The changes that each mail to this person has listed, once any that's due has had time to go.
 pub fn mailed_to(name: Str, since: Checkpoint) -> List<List<Text>> {
@@ -89,5 +90,74 @@ test "a later mail waits for one that's put off, through a restart, and holds up
     start([])
     wait(10m)
     expect Relay.inbox("di") == both and Relay.inbox("ann") == both
+  })
+}
+
+type Step = replace | plan(Answer) | crash | restart | pause
+type Steps = List<Step> where it.size <= 12
+
+test "whatever the relay does with a client's mails, they come in order and delay nobody else's" (
+  steps: Steps,
+) with scenarios, Relay = Mailroom() {
+  set_time_limit(2m)
+  play(beside: relay.serve, () => {
+    office = office_with_two_clients()
+    add_puzzles(office.editor, "6-30", office.sudoku, :easy)
+    var changes = List<Text>()
+    for step in steps + [:replace, :replace] {
+      match step {
+        :replace => {
+          replace_the_date(office)
+          changes.push("No. {changes.size + 1} → No. {changes.size + 2}")
+        }
+        :plan(answer) => Relay.plan("ann", answer)
+        :crash | :restart => {
+          if step is :crash { kill() }
+          start([])
+        }
+        :pause => wait(4m)
+      }
+
+      wait(1s)
+      expect Relay.inbox("di") == changes
+    }
+
+    // A mail may come twice if the relay went quiet, and only one that's refused may be missing.
+    wait(2h)
+    positions = Relay.inbox("ann").map(it => changes.find(it) else panic("that was no change"))
+    expect positions == positions.sorted()
+    expect changes.size - Set.of(positions).size <= steps.count(step => step is :plan(:refuses))
+    expect positions.size - Set.of(positions).size
+      <= steps.count(step => step is :plan(:goes_quiet))
+  })
+}
+
+test "a mail that's refused is given up at once, and the next one goes"
+    with scenarios, Relay = Mailroom() {
+  play(beside: relay.serve, () => {
+    office = office_with_two_clients()
+    for answer in [Answer.puts_off, :refuses] { Relay.plan("ann", answer) }
+    for _ in 0..2 { replace_the_date(office) }
+    wait(6m)
+    expect Relay.inbox("ann") == ["No. 2 → No. 3"]
+    wait(1h)
+    expect Relay.inbox("ann") == ["No. 2 → No. 3"]
+  })
+}
+
+test "a mail is given up after three days, and the next one then has its own tries"
+    with scenarios, Relay = Mailroom() {
+  set_time_limit(2m)
+  answer = each(Answer.puts_off, Answer.hangs)
+  (waited, arrived): (Duration, List<Text>) =
+    each((71h, ["No. 1 → No. 2", "No. 2 → No. 3"]), (74h, ["No. 2 → No. 3"]))
+  play(beside: relay.serve, () => {
+    office = office_with_two_clients()
+    for _ in 0..2_000 { Relay.plan("ann", answer) }
+    for _ in 0..2 { replace_the_date(office) }
+    wait(waited)
+    Relay.mend("ann")
+    wait(30m)
+    expect Relay.inbox("ann") == arrived
   })
 }

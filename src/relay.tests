@@ -13,13 +13,15 @@ pub type Mailroom {
   inboxes: Map<Text, List<Text>> = Map(),
 }
 
-pub shared port Relay = Mailroom { plan, next_answer, deliver, inbox }
+pub shared port Relay = Mailroom { plan, mend, next_answer, deliver, inbox }
 
 pub fn Mailroom.new() -> Mailroom { Mailroom {} }
 
 pub fn Mailroom.plan(edit self, name: Str, answer: Answer) {
   @answers.get_or_insert(name, Deque()).push_back(answer)
 }
+
+pub fn Mailroom.mend(edit self, name: Str) { @answers[name] = Deque() }
 
 pub fn Mailroom.next_answer(edit self, name: Str) -> Answer {
   @answers.get_or_insert(name, Deque()).pop_front() else :takes
