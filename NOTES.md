@@ -38,6 +38,7 @@ Puzzles:
 - A puzzle on today's date, or an earlier one, never changes.
 - An editor never replaces or drops a date without leaving the paper a notice, which stays until
   it's ticked off.
+- A client never gets a mail about an older change after one about a newer change.
 - A dropped date stays dropped, and has no puzzle.
 - Unless the editor chose it, a fresh puzzle is only proposed when every eligible one that has gone
   elsewhere is taken or passed over.
@@ -159,4 +160,7 @@ Notices:
 - Each of the paper's clients gets one mail for each such confirmation or drop, with their own
   paper's changes. That includes one who is only invited so far, but not one who is disabled, or has
   left the paper by the time it's sent. A mail that can't be sent is tried again for three days,
-  and holds nothing up.
+  but one that the relay refuses outright is given up at once. Only the log says so.
+- A client's mails go out in the order of the changes. A later one waits until the earlier is sent
+  or given up, also through a restart, and its own three days begin then. It holds up nothing else,
+  such as another client's mail, or an invitation or a password reset.

@@ -97,6 +97,7 @@ Everything else, including the whole page, the stock forecast, the editor's queu
 - src/access.tests calls every route as another paper. It also checks that no reply gives away another paper's order, confirmation, later filling, cancellation, decline, drop or notice.
 - src/interruptions.tests reloads or leaves each screen that holds unsaved work, after every step. src/flood.tests has a paper order and cancel until it's stopped.
 - src/restocking.tests changes the stock and the run in generated ways while "Add puzzles" is open.
+- src/notice_mail.tests has a relay put off, refuse and hang on a client's mails while the server restarts, and checks that they come in order and delay nobody else's.
 - Other tests lose replies, crash the server and take the mail relay down. test/busy_year.py gives the built server 9,000 puzzles and 40 year-long runs. It replaces a puzzle everywhere and one run's whole year, has every paper leave its regions, drops every date, and chooses a year's puzzles.
 
 ## Where things are
@@ -113,6 +114,6 @@ For a hosting service, run `stet release --verify --target x86_64-linux-gnu` and
 - HOST=0.0.0.0 serves other machines, and PORT is 8080 by default. HOSTS lists the names that people call it by, separated by commas, such as notes.example.com or a router's nas.lan or nas.fritz.box. The server refuses any other, apart from an address or a local name such as localhost.
 - STET_BEHIND_PROXY=https says that a proxy in front of it handles TLS. With no proxy, as on a local network, set it to `none`. Passwords and cookies then travel unencrypted.
 - DATA is the folder that it saves in, which has to be on a disk that lasts. After the first start, set DATA_THERE=1, so that it won't start empty if that disk is missing. Back it up with `out/backup --from FOLDER --to NEW_FOLDER`, and never with cp.
-- A release from before replacing and dropping refuses data that this one has saved, so back up before you upgrade.
+- An earlier release refuses data that this one has saved, so back up before you upgrade. Mails that an earlier release has left unsent go out before any new ones, but in no set order among themselves.
 - ADMIN_EMAIL and ADMIN_PASSWORD add an admin. Use an address that's yours, since its mail can reset the password. If no admin can sign in, a new address adds another.
-- SMTP is the mail relay's HOST:PORT, and SMTP_LOGIN is user:password@HOST if it needs a login. MAIL_FROM is the sender's address, and SITE_URL is where a mail's links lead. A mail about changed dates can arrive twice, if the server stops just as the relay takes it.
+- SMTP is the mail relay's HOST:PORT, and SMTP_LOGIN is user:password@HOST if it needs a login. MAIL_FROM is the sender's address, and SITE_URL is where a mail's links lead. Each client's mail about changed dates has a connection of its own, so the relay may get many at once. One can arrive twice, if the server stops just as the relay takes it.

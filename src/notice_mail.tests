@@ -1,4 +1,4 @@
-import server/scenarios { Checkpoint, checkpoint, kill, set_peer, start, wait }
+import server/scenarios { Checkpoint, checkpoint, kill, move_clock, set_peer, start, wait }
 import ./catalog { add_puzzles }
 import ./main { play }
 import ./office { StockedOffice, daily, stocked_office }
@@ -158,6 +158,52 @@ test "a mail is given up after three days, and the next one then has its own tri
     wait(waited)
     Relay.mend("ann")
     wait(30m)
+    expect Relay.inbox("ann") == arrived
+  })
+}
+
+test "clients whose mails keep failing don't hold up a colleague's"
+    with scenarios, Relay = Mailroom() {
+  set_time_limit(2m)
+  (answer, count) = (each(Answer.puts_off, Answer.hangs, Answer.goes_quiet), each(1, 12))
+  play(beside: relay.serve, () => {
+    office = stocked_office()
+    for i in 0..count {
+      _ = invited("stuck{i}", paper_id: office.post.id)
+      for _ in 0..100 { Relay.plan("stuck{i}", answer) }
+    }
+
+    _ = office.post.supply(office.editor, office.sudoku, daily(15, [:easy]))
+    relay.switch_over()
+    for sent in 1..=4 {
+      replace_the_date(office)
+      wait(1s)
+      expect Relay.inbox("ann").size == sent
+      wait(200s)
+    }
+  })
+}
+
+test "the next mail goes when one's three days end during a try, or while the server is down"
+    with scenarios, Relay = Mailroom() {
+  set_time_limit(2m)
+
+  // A try hangs for a minute, and the last is the first that begins after the three days.
+  (downtime, arrived): (Duration, List<Text>) = each(
+    (72h - 100s, ["No. 1 → No. 2", "No. 2 → No. 3"]),
+    (72h - 40s, ["No. 2 → No. 3"]),
+    (100h, ["No. 2 → No. 3"]),
+  )
+
+  play(beside: relay.serve, () => {
+    office = office_with_two_clients()
+    for answer in [Answer.puts_off, :hangs, :hangs] { Relay.plan("ann", answer) }
+    for _ in 0..2 { replace_the_date(office) }
+    wait(1s)
+    kill()
+    move_clock(downtime)
+    start([])
+    wait(1h)
     expect Relay.inbox("ann") == arrived
   })
 }

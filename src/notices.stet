@@ -32,7 +32,7 @@ pub fn leave(edit db: State, edit tx: Tx, changes: [Change]) {
     prove notice_rules.saved_notice(db, (paper_id, date, number)) == changes[done].notice
   }
 
-  notice_mail.queue(db, edit tx, changes)
+  notice_mail.queue(edit db, edit tx, changes)
 }
 
 // `number` tells it from the paper's other notices about that date.

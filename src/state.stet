@@ -6,6 +6,7 @@ import server/private_rows { Private }
 import server/saved_state
 import server/store
 import ../share/ordering { Slot, tokyo_date }
+import ./notice_mail { Letter }
 import ./placing
 import ./readership { circulates_in }
 import ./records { Kind, Notice, Paper, Placement, Puzzle, Run }
@@ -75,6 +76,9 @@ pub type State {
   // The withdrawn puzzles that their papers knew not to print. They're no reason to check another
   // paper's date, but still count for everything else.
   pub known_in_time: store.Table<PlacementKey, ()> = store.Table(),
+
+  // The mails that are waiting for an earlier one, by the client's id and then oldest first.
+  pub waiting_letters: store.Table<(Text, Int), Letter> = store.Table(),
 }
 
 pub State is store.Tables
@@ -112,6 +116,7 @@ pub State is saved_state.Stored {
       regions_left,
       notices,
       known_in_time,
+      waiting_letters,
     } = after
 
     is_editor = tx.role >= Role.editor.rank()
@@ -129,6 +134,7 @@ pub State is saved_state.Stored {
       and placements.all_changes(before.placements, (_, old_row, _) => old_row is not none)
       and regions_left.all_changes(before.regions_left, (_, _, _) => false)
       and known_in_time.all_changes(before.known_in_time, (key, _, _) => own_paper == key.1)
+      and waiting_letters.all_changes(before.waiting_letters, (_, _, letter) => letter is none)
       and notices.all_changes(
         before.notices,
         (key, old_row, _) => old_row is not none and own_paper == key.0,

@@ -101,6 +101,10 @@ test "only an editor keeps the desk's records" {
   expect broken_by(:client, db => db.regions_abroad.put("guam", "Guam")).contains("only an editor")
   expect broken_by(:client, db => place(edit db, 2, "post", tuesday)).contains("only an editor")
   expect broken_by(:client, db => db.regions_left.put((1, "post"), [])).contains("only an editor")
+
+  letter = Letter { user_id: "ann", paper_id: "post", lines: [] }
+  expect broken_by(:client, db => db.waiting_letters.put(("ann", 1), letter))
+    .contains("only an editor")
 }
 
 test "a client only orders and cancels for their own paper" {
