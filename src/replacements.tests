@@ -1,5 +1,5 @@
 import tasks
-import test_tabs { BrowserTab }
+import test_tabs { BrowserTab, css }
 import server/scenarios { becomes_true, checkpoint, kill, set_peer, start, wait }
 import ./catalog { add_puzzles }
 import ./main { play }
@@ -327,5 +327,41 @@ test "a retired puzzle's dates tie by paper, and leave out today and those that 
     editor.send(Server.catalog.set_retired(1, false))
     expect editor.send(Server.replacements.confirm(Seen.of(proposal.plan))) fails e
       and e.message == changed_message
+  })
+}
+
+// ## What's passed over
+
+// The Post has No. 1 on March 20 and No. 11 on March 21. March 22 is proposed No. 12, out of the
+// medium Nos. 12 to 15.
+fn office_with_a_gap() -> StockedOffice {
+  office = stocked_office()
+  StockedOffice { editor, sudoku, post, .. } = office
+  add_puzzles(editor, "11", sudoku, :medium)
+  expect post.supply(editor, sudoku, daily(20, [:easy, :medium, :medium])) == [1, 11, none]
+  add_puzzles(editor, "12-15", sudoku, :medium)
+  office
+}
+
+test "what's passed over on a run, or while replacing its dates, stays so after the replacement"
+    with scenarios, test_tabs {
+  play(() => {
+    StockedOffice { editor, post, .. } = office_with_a_gap()
+    desk = editor.open_tab("/runs/{post.id}/1")
+    for target in [
+      "Pass over No. 12",
+      "Pick Mar 21, 2027",
+      "Replace",
+      "Pass over No. 13",
+      "Confirm the replacements",
+    ] {
+      desk.click(target)
+    }
+
+    expect calendar_of(desk) == ["Mar 20 Easy No. 1", "21 Medium No. 14", "22 Medium No. 15 Fresh"]
+    expect desk.has_text(css("main"), "You've passed over No. 12, No. 13.")
+    expect desk.is_visible("Tick any dates that you want to change.")
+    desk.click("Start over")
+    expect calendar_of(desk)[2] == "22 Medium No. 12 Fresh"
   })
 }
