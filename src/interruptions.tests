@@ -2,12 +2,13 @@
 // step, and then checks what's saved. Add one for each new screen that holds unsaved work.
 import test_tabs { BrowserTab, css }
 import server/scenarios { wait }
+import ../share/ordering { Difficulty }
 import ./catalog { add_puzzles }
 import ./kinds { add_kind }
 import ./main { play }
 import ./office { Office, daily, open_office }
 import ./papers
-import ./runs
+import ./runs { lines_of }
 
 type Interruption = nothing | reload | look_elsewhere
 
@@ -169,5 +170,92 @@ test "a replacement keeps its dates, and the puzzles that were passed over"
 
     worker.tab.click("Confirm the replacements")
     expect post.numbers(1) == [5, 2, 6]
+  })
+}
+
+// ## Going between a run and its replacements
+
+// The two that begin `confirm_and` do the second thing before the reply has come.
+type Move =
+  | pass_over
+  | start_over
+  | switch_screens
+  | confirm
+  | confirm_and_pass_over
+  | confirm_and_go_back
+  | drop_a_date
+  | open_afresh
+  | interrupt(Interruption)
+
+type Moves = List<Move> where it.size <= 12
+
+// Each of the two screens proposes one puzzle. `passed_over` is what the editor has turned down.
+data Reviewer { tab: BrowserTab, passed_over: List<Text> = [], next_to_drop: Int = 10 }
+
+fn Reviewer.is_replacing(self) -> Bool { @tab.is_visible("Back to the run") }
+
+fn Reviewer.make(edit self, move: Move) {
+  match move {
+    :pass_over => {
+      button = css("[aria-label^='Pass over No.']")
+      label = @tab.attribute(button, "aria-label") else panic("it was found by its label")
+      @passed_over.push(label.replace("Pass over ", ""))
+      @tab.click(button)
+    }
+    :start_over => if not @passed_over.is_empty() {
+      @tab.click("Start over")
+      @passed_over = []
+    }
+    :switch_screens => if @is_replacing() { @tab.click("Back to the run") } else { @replace() }
+    :confirm => {
+      @replace()
+      @tab.click("Confirm the replacements")
+    }
+    :confirm_and_pass_over | :confirm_and_go_back => {
+      @replace()
+      @tab.set_network(:late_request(5s), only: "replacements/confirm")
+      @tab.click("Confirm the replacements")
+      @make(if move is :confirm_and_pass_over { :pass_over } else { :switch_screens })
+      @tab.set_network(:ok)
+      wait(6s)
+    }
+    :drop_a_date => if not @is_replacing() {
+      if @tab.is_visible("Clear") { @tab.click("Clear") }
+      for target in ["Pick Mar {@next_to_drop}, 2027", "Drop", "Drop 1 date"] { @tab.click(target) }
+      @next_to_drop += 1
+    }
+    :open_afresh => {
+      for target in ["Runs", "Sudoku run 1"] { @tab.click(target) }
+      @passed_over = []
+    }
+    :interrupt(interruption) => Worker { tab: @tab, interruption }.be_interrupted()
+  }
+}
+
+fn Reviewer.replace(self) {
+  if @is_replacing() { return }
+  if not @tab.is_checked("Pick Mar 8, 2027") { @tab.click("Pick Mar 8, 2027") }
+  @tab.click("Replace")
+}
+
+test "whatever the editor does, a puzzle stays passed over until they start over or afresh" (
+  moves: Moves,
+) with scenarios, test_tabs {
+  set_time_limit(2m)
+  play(() => {
+    Office { editor, sudoku, post, .. } = open_office()
+    add_puzzles(editor, "1-50", sudoku, :easy)
+    _ = post.supply(editor, sudoku, daily(8, [:easy, :hard] + List.filled(12, Difficulty.easy)))
+    add_puzzles(editor, "51-80", sudoku, :hard)
+    var reviewer = Reviewer { tab: editor.open_tab("/runs/{post.id}/1") }
+    for move in [Move.pass_over] + moves + [Move.confirm] {
+      reviewer.make(move)
+      said = lines_of(reviewer.tab, "p").first_where(it => it.starts_with("You've passed over"))
+      if reviewer.passed_over.is_empty() {
+        expect said is none
+      } else {
+        expect said == "You've passed over {reviewer.passed_over.join(", ")}. Start over"
+      }
+    }
   })
 }
