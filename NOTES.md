@@ -91,7 +91,8 @@ Puzzles:
 - A client may guess what it can from gaps in its own numbers.
 - A proposal reserves nothing. If it has changed by the time it's confirmed, nothing is saved.
 - The editor can pass over a proposed puzzle for the next best, even if that's a fresh one. A reload
-  or Back keeps that, but opening the run afresh doesn't.
+  or Back keeps that, but "Start over" or opening the run afresh doesn't. A run's page and its
+  replacements share what's passed over, which stays so once a replacement is confirmed.
 - An unfilled date says "Passed over" if a puzzle that was passed over is eligible for it, and
   otherwise "None eligible". So one such puzzle marks every unfilled date of its difficulty, unless
   it's chosen for another date.

@@ -95,7 +95,7 @@ Everything else, including the whole page, the stock forecast, the editor's queu
 - src/shelf.tests compares the server with a plain model after each generated step. It has two kinds, stale proposals, passing over, choosing, retiring, moving into and leaving again, dropping regions, later filling, replacing, dropping dates, notices, the queue, the forecast, the puzzles' maps and the dates to check. It also checks that no puzzle goes out twice to a region that its papers were in or moving into at the time. At the end it reads those dates off the page, why each unfilled date has no puzzle, and what became of each choice.
 - src/races.tests races a confirmation against others, a new or dropped region, a retirement, a cancellation and a decline. It races a choice against a neighbor's and a retirement, and replacements against those confirmations, drops and ticking off. It tries some of the orders that they can run in, and not all.
 - src/access.tests calls every route as another paper. It also checks that no reply gives away another paper's order, confirmation, later filling, cancellation, decline, drop or notice.
-- src/interruptions.tests reloads or leaves each screen that holds unsaved work, after every step. src/flood.tests has a paper order and cancel until it's stopped.
+- src/interruptions.tests reloads or leaves each screen that holds unsaved work, after every step, and follows what's passed over through generated moves between a run and its replacements. src/flood.tests has a paper order and cancel until it's stopped.
 - src/restocking.tests changes the stock and the run in generated ways while "Add puzzles" is open.
 - src/notice_mail.tests has a relay put off, refuse and hang on a client's mails while the server restarts, and checks that they come in order and delay nobody else's.
 - Other tests lose replies, crash the server and take the mail relay down. test/busy_year.py gives the built server 9,000 puzzles and 40 year-long runs. It replaces a puzzle everywhere and one run's whole year, has every paper leave its regions, drops every date, and chooses a year's puzzles.

@@ -421,7 +421,7 @@ test "a replacement takes no account of the choices, and doesn't clear them"
 
     expect calendar_of(desk) == [
       "Mar 20 Medium No. 13",
-      "21 Medium No. 12 Fresh No. 13 can't be had",
+      "21 Medium No. 14 Fresh No. 13 can't be had",
       "22 Medium No. 15 Fresh Chosen",
     ]
   })

@@ -15,12 +15,11 @@ import ./layout { Shell }
 import ./review { Freshness, PassOverButton, StartOver, Tally }
 
 // The dates and the puzzles that are passed over are in the address, so a reload or Back keeps
-// them. `chosen` is only passed back to the run's page.
+// them. Both ways back to the run take the whole query with them, which has its choices too.
 view ReplaceScreen(
   paper_id: Text,
   number: Int,
-  picked: List<Date> = [],
-  chosen: Text = "",
+  edit picked: List<Date> = [],
   edit passed_over: List<Int> = [],
 ) at "/runs/{paper_id}/{number}/replace" in Shell {
   live sheet = await Server.runs.sheet(paper_id, number)
@@ -34,14 +33,11 @@ view ReplaceScreen(
     </a>
   </header>
   <Replacements
-    scope={:picked(paper_id, number, picked)}
+    scope={:picked(paper_id, number, @picked)}
     passed_over={edit @passed_over}
     on.confirm={
-      if chosen.is_empty() {
-        router.replace("/runs/{paper_id}/{number}")
-      } else {
-        router.replace("/runs/{paper_id}/{number}?chosen={chosen}")
-      }
+      @picked = []
+      router.replace(router.with_current_query("/runs/{paper_id}/{number}"))
     }
   />
 }
