@@ -1,7 +1,9 @@
-import test_tabs { open_tab }
+import test_tabs { BrowserTab, open_tab }
 import server/scenarios { TestClient, anonymous, checkpoint }
 import ./account { mailed_code, signed_in }
 import ./main { play }
+import ./notice_mail { mailed_to }
+import ./office { StockedOffice, daily, stocked_office }
 import ./papers { add_paper }
 import ./people
 import ./reset
@@ -84,5 +86,43 @@ test "an editor invites a client for one paper, and moves them to another"
     expect ann.send(Server.account.profile()).paper?.name == "Bay"
     moving_back = Server.people.set_paper(id_of(editor, "ann"), post)
     expect ann.send(moving_back) fails e and e.kind is :forbidden
+  })
+}
+
+// Returns the code in their link.
+fn invite_by_form(tab: BrowserTab, name: Str, paper: Str? = none) -> Text {
+  since = checkpoint()
+  tab.click("Invite someone")
+  tab.type("Their name", name)
+  tab.type("Their email", "{name}@example.com")
+  if paper is some(picked) { tab.type("Their paper", picked) }
+  tab.click("Invite")
+  mailed_code(name, since)
+}
+
+fn paper_of(staff: TestClient, name: Str) -> Text? {
+  staff.send(Server.people.list()).first_where(it => it.email == "{name}@example.com")?.paper
+}
+
+test "a client who's invited again keeps their paper, unless another is picked"
+    with scenarios, test_tabs {
+  play(() => {
+    StockedOffice { editor, sudoku, post, .. } = stocked_office()
+    _ = post.supply(editor, sudoku, daily(15, [:easy]))
+    tab = editor.open_tab("/people")
+    first_code = invite_by_form(tab, "di", paper: "Post")
+    expect invite_by_form(tab, "di") != first_code
+    expect paper_of(editor, "di") == "Post"
+
+    since = checkpoint()
+    editor.send(post.dropping(1, [15]))
+    expect mailed_to("di", since) == [["Sudoku, 2027-03-15: No. 1 → Dropped"]]
+
+    _ = (invite_by_form(tab, "di", paper: "News"), invite_by_form(tab, "ed"))
+    expect paper_of(editor, "di") == "News" and paper_of(editor, "ed") == ""
+    tab.click("Invite someone")
+    expect tab.is_visible(
+      "A client who's invited again keeps their paper, unless you pick another."
+    )
   })
 }
