@@ -76,6 +76,14 @@ data Invitation { name: UserName, email: Text, role: Role, paper_id: Text? }
 
 Invitation is backend.Change {
   fn save(self, staff: Staff, edit db: State, edit tx: Tx) {
+    // Inviting a client leaves nobody without their paper, and only moves them to one that's
+    // picked.
+    claim every id: Text {
+      if succeeds and @role is :client and db.employers.row(id) != (old db).employers.row(id) {
+        @paper_id is not none and db.employers.row(id) == @paper_id
+      }
+    }
+
     if @role is not :client { roles.check_at_least(staff.role, :admin) }
     member = password_reset.invite(edit tx, @email, members.as_staff(staff), database)
     members.set_role(edit tx, member.id, @role.rank(), members.as_staff(staff), database)

@@ -126,3 +126,58 @@ test "a client who's invited again keeps their paper, unless another is picked"
     )
   })
 }
+
+type Masthead = post | news
+
+// What an admin may do to someone who hasn't accepted their invitation.
+type Step =
+  | invite(role: Role, paper: Masthead?)
+  | works_for(Masthead?)
+  | set_role(Role)
+  | disable_and_enable
+  | withdraw
+
+type Steps = List<Step> where it.size <= 10
+
+test "a client has the paper that was last picked, until they're taken off it or aren't a client" (
+  steps: Steps,
+) with scenarios {
+  play(() => {
+    admin = signed_in("admin")
+    ids = Masthead.all.map(it => add_paper(admin, it.name, ["Tokyo"]))
+    var role: Role? = none, paper: Masthead? = none
+    for i, step in [Step.invite(:client, :post)] + steps + [Step.invite(:client, none)] {
+      match step {
+        :invite(given, picked) => {
+          paper_id = picked.map(it => copy ids[Int(it)])
+          admin.send(Server.people.invite("Di {i}", "di@example.com", given, paper_id))
+          expect admin.send(Server.people.list()).any(it => it.name == "Di {i}")
+          role = given
+          if picked is not none { paper = picked }
+        }
+        :works_for(picked) if role is some(:client) => {
+          admin.send(
+            Server.people.set_paper(id_of(admin, "di"), picked.map(it => copy ids[Int(it)]))
+          )
+          paper = picked
+        }
+        :set_role(given) if role is not none => {
+          admin.send(Server.people.set_role(id_of(admin, "di"), given))
+          role = given
+        }
+        :disable_and_enable if role is not none => for is_disabled in [true, false] {
+          admin.send(Server.people.set_disabled(id_of(admin, "di"), is_disabled))
+        }
+        :withdraw if role is not none => {
+          admin.send(Server.people.withdraw(id_of(admin, "di")))
+          role = none
+        }
+        else => continue
+      }
+
+      if role is not some(:client) { paper = none }
+      di = admin.send(Server.people.list()).first_where(it => it.email == "di@example.com")
+      expect di?.role == role and (di?.paper else "") == (paper?.name else "")
+    }
+  })
+}
