@@ -76,6 +76,8 @@ Puzzles:
   kept each of those records.
 - Adding a region is refused if the paper has a puzzle that another paper had there, whether or not
   that one has since left. The editor can list it under "Moving into" instead.
+- Inviting a client again, before they've accepted, keeps their paper unless another is picked. The
+  name and the role come from the form. "Works for" takes someone off a paper, as another role does.
 - A client who has no paper yet can sign in, and sees no runs until an editor gives them one.
 - A run is for one kind, and has each date once. It lasts a year at most, and ends within two years.
 - An unsent order, or an unsaved paper, stays on the device for that account, through a sign-out.

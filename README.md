@@ -40,6 +40,8 @@ The same readers can still get a puzzle twice, in these ways:
 
 **For a region abroad** (src/regions.stet): it can't be removed once a puzzle counts as having gone there for good, in either of those ways. That it can't while a paper lists it is only tested.
 
+**For an invitation** (src/people.stet): inviting a client takes nobody off their paper, except to move them to the one that was picked. That it moves just the person who's invited, and does move them, is only tested.
+
 **For an order** (src/orders.stet): one that's accepted is saved with just the kind, dates, difficulties and note that were sent, and a cancellation or a decline that's accepted takes effect. Which are accepted is only tested.
 
 **For a run's proposal** (src/proposal_rules.stet):

@@ -88,7 +88,11 @@ Invitation is backend.Change {
     member = password_reset.invite(edit tx, @email, members.as_staff(staff), database)
     members.set_role(edit tx, member.id, @role.rank(), members.as_staff(staff), database)
     db.names.put(member.id, @name)
-    employ(edit db, member.id, if @role is :client { @paper_id } else { none })
+    if @role is not :client {
+      db.employers.remove(member.id)
+    } else if @paper_id is not none {
+      employ(edit db, member.id, @paper_id)
+    }
   }
 }
 

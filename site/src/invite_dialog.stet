@@ -41,11 +41,16 @@ pub view InviteDialog(all_papers: List<PaperProfile>, is_admin: Bool, on.close) 
 
 // It starts on no paper, so that nobody sees a paper's runs because it was first in the list.
 view PaperField(all_papers: List<PaperProfile>) {
-  <label>
-    "Their paper"
-    <select name="paper_id">
-      <option value="">"No paper yet"</option>
-      for paper in all_papers { <option value={paper.id}>{paper.details.name}</option> }
-    </select>
-  </label>
+  <div>
+    <label>
+      "Their paper"
+      <select name="paper_id">
+        <option value="">"No paper yet"</option>
+        for paper in all_papers { <option value={paper.id}>{paper.details.name}</option> }
+      </select>
+    </label>
+    <small class="hint">
+      "A client who's invited again keeps their paper, unless you pick another."
+    </small>
+  </div>
 }
