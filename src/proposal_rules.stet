@@ -7,7 +7,7 @@ import ./choices { Choices }
 import ./eligibility { has_had, is_fresh, is_in_stock, is_new_to_readers }
 import ./proposals { Plan, Proposal }
 import ./records { Placement, Run }
-import ./state { State }
+import ./state { RunKey, State }
 
 pub spec fn hold_for(db: State, plan: Plan, today: Date) -> Bool {
   covers_open_dates(db, plan, today)
@@ -126,6 +126,16 @@ pub spec fn saves_exactly(before: State, after: State, plan: Plan) -> Bool {
   saved_run(after, plan.paper_id, plan.run_number)?.status == some(:confirmed)
     and has_each_pick
     and has_no_others
+}
+
+// No run changes, but for a waiting one's being confirmed.
+pub spec fn only_confirms(before: State, after: State) -> Bool {
+  every key: RunKey {
+    identical(after.runs.row(key), before.runs.row(key))
+      or (saved_run(before, key.0, key.1) is some(run)
+        and run.status is :waiting
+        and saved_run(after, key.0, key.1) == Run { ..run, status: :confirmed })
+  }
 }
 
 // The harm to rule out is that the desk would take a choice, and yet its date is saved without it.

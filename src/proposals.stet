@@ -161,6 +161,7 @@ export mutation confirm(editor: Staff, edit db: State, now: Now, seen: Seen<Plan
   claim if succeeds { placing.adds_only_allowed(old db, db) }
   claim if succeeds { readership.traces_just_moves(old db, db) }
   claim if succeeds and readership.holds(old db) { readership.holds(db) }
+  claim proposal_rules.only_confirms(old db, db)
   claim revision_rules.drops_nothing(old db, db)
   claim privacy.changes_only(old db, db, shown.paper_id)
 
