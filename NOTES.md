@@ -54,7 +54,7 @@ Puzzles:
 
 - A puzzle's number is from 1 to 9,999,999, and is unique across all kinds. It's easy, medium or hard.
 - A batch of up to 1,000 puzzles is added whole or not at all. It's refused if a comma could be a
-  thousands separator, as in 4,200 or 101,102.
+  thousands separator, as in 4,200 or 101,102. "、" always separates numbers, so 8、200 is two.
 - On a run's page, "Add puzzles" starts at the difficulty of the first unfilled date. Whatever
   happens to the run meanwhile, it stays as it was filled in until the editor adds or cancels.
 - A retired puzzle stays on its dates until it's replaced, and can be put back in use.
