@@ -118,4 +118,4 @@ For a hosting service, run `stet release --verify --target x86_64-linux-gnu` and
 - DATA is the folder that it saves in, which has to be on a disk that lasts. After the first start, set DATA_THERE=1, so that it won't start empty if that disk is missing. Back it up with `out/backup --from FOLDER --to NEW_FOLDER`, and never with cp.
 - An earlier release refuses data that this one has saved, so back up before you upgrade. Mails that an earlier release has left unsent go out before any new ones, but in no set order among themselves.
 - ADMIN_EMAIL and ADMIN_PASSWORD add an admin. Use an address that's yours, since its mail can reset the password. If no admin can sign in, a new address adds another.
-- SMTP is the mail relay's HOST:PORT, and SMTP_LOGIN is user:password@HOST if it needs a login. MAIL_FROM is the sender's address, and SITE_URL is where a mail's links lead. Each client's mail about changed dates has a connection of its own, so the relay may get many at once. One can arrive twice, if the server stops just as the relay takes it.
+- SMTP is the mail relay's HOST:PORT, and SMTP_LOGIN is user:password@HOST if it needs a login. MAIL_FROM is the sender's address, and SITE_URL is where a mail's links lead. Up to 64 mails about changed dates are tried at once, one for each client, and fewer while the relay is busy. So a client's mail only waits for others' if the relay is busy, or hangs on that many. One can arrive twice, if the server stops just as the relay takes it.

@@ -60,13 +60,15 @@ fn line_for(db: State, change: Change) -> Text {
 pub fn send_queued() {
   (mailer, site_url) = account_mail.read_settings() catch _ { return }
 
-  // With `:one_peer`, a few clients whose mails hang would use up all of the queue's tries.
+  // At the usual eight tries at a time, a few clients whose mails hang would hold up the rest. The
+  // queue makes fewer while the relay says that it's busy.
   // allow(mass-assignment): A job's text is the server's own.
   Letters {}.run(
     database,
-    :peer_per_owner,
+    :one_peer,
     job => send_or_give_up(mailer, site_url, job),
     (db, tx, letter, _) => start_next(edit db, edit tx, letter.user_id),
+    options: jobs.Options { max_concurrent: 64 },
   )
 }
 

@@ -207,3 +207,20 @@ test "the next mail goes when one's three days end during a try, or while the se
     expect Relay.inbox("ann") == arrived
   })
 }
+
+test "a relay that takes few connections gets everyone's mail within a minute"
+    with scenarios, Relay = Mailroom() {
+  play(beside: relay.serve, () => {
+    office = office_with_two_clients()
+    names = List.filled_by(20, i => Text("client{i}"))
+    for name in names {
+      office.editor.send(Server.people.invite(name, "{name}@example.com", :client, office.post.id))
+    }
+
+    wait(1m)
+    Relay.limit(2)
+    replace_the_date(office)
+    wait(1m)
+    for name in names { expect Relay.inbox(name).last() == "No. 1 → No. 2" }
+  })
+}

@@ -11,9 +11,10 @@ pub type Answer = takes | puts_off | refuses | hangs | goes_quiet
 pub type Mailroom {
   answers: Map<Text, Deque<Answer>> = Map(),
   inboxes: Map<Text, List<Text>> = Map(),
+  free_connections: Int = 1_000,
 }
 
-pub shared port Relay = Mailroom { plan, mend, next_answer, deliver, inbox }
+pub shared port Relay = Mailroom { plan, mend, next_answer, deliver, inbox, limit, connect, disconnect }
 
 pub fn Mailroom.new() -> Mailroom { Mailroom {} }
 
@@ -34,6 +35,15 @@ pub fn Mailroom.deliver(edit self, name: Str, change: Str) {
 // The changes that they've been mailed, as in "No. 1 → No. 2", in the order that those came.
 pub fn Mailroom.inbox(self, name: Str) -> List<Text> { @inboxes.get(name) else [] }
 
+pub fn Mailroom.limit(edit self, connections: Int) { @free_connections = connections }
+pub fn Mailroom.disconnect(edit self) { @free_connections += 1 }
+
+pub fn Mailroom.connect(edit self) -> Bool {
+  if @free_connections == 0 { return false }
+  @free_connections -= 1
+  true
+}
+
 // Restarts the server, which then sends its mail here. `serve` has to be running beside the scene.
 pub fn switch_over() { start(["SMTP=127.0.0.1:2525"]) }
 
@@ -41,7 +51,13 @@ pub fn serve() {
   listener = net.listen("127.0.0.1", 2525) catch e { panic("the relay can't listen: {e}") }
 
   // A server that's killed breaks its connections.
-  tasks.workers(() => listener.next_client(), server => converse(server) catch _ {})
+  tasks.workers(() => listener.next_client(), server => admit(server) catch _ {})
+}
+
+fn admit(server: net.Conn) {
+  if not Relay.connect() { return server.add("421 4.7.0 Too many connections\r\n") }
+  converse(server) catch _ {}
+  Relay.disconnect()
 }
 
 fn converse(server: net.Conn) {
