@@ -100,7 +100,7 @@ Everything else, including the whole page, the stock forecast, the editor's queu
 - src/interruptions.tests reloads or leaves each screen that holds unsaved work, after every step, and follows what's passed over through generated moves between a run and its replacements. src/flood.tests has a paper order and cancel until it's stopped.
 - src/restocking.tests changes the stock and the run in generated ways while "Add puzzles" is open.
 - src/notice_mail.tests has a relay put off, refuse and hang on a client's mails while the server restarts, and checks that they come in order and delay nobody else's.
-- Other tests lose replies, crash the server and take the mail relay down. test/busy_year.py gives the built server 9,000 puzzles and 40 year-long runs. It replaces a puzzle everywhere and one run's whole year, has every paper leave its regions, drops every date, and chooses a year's puzzles.
+- Other tests lose replies, crash the server and take the mail relay down. test/busy_year.py gives the built server 9,000 puzzles and 40 year-long runs. It replaces a puzzle everywhere and one run's whole year, has every paper leave its regions, drops every date, chooses a year's puzzles, and gives a year's to a paper that's moving into all of Japan.
 
 ## Where things are
 - src/ is the server. Start with records.stet and state.stet for the data and its rules, readership.stet for the main rule, and access.stet for who may see what. A proposal goes through shelf, choices, matching, proposals and placing.stet, and is proved against eligibility.stet and proposal_rules.stet. dates_to_check.stet is proved against checking_rules.stet. A confirmed date is changed in replacements.stet or drops.stet, and the paper is told by notices.stet and notice_mail.stet.

@@ -2,8 +2,8 @@
 """Runs the built server at its largest sizes. Batches of 1,000 puzzles go to 40 papers, which each
 order a whole year, and four threads confirm those runs at once. The most used puzzle is then replaced
 in every paper, and one paper has its whole year replaced. Then every paper leaves its regions, and
-one is put down as moving into all of Japan. Every date is dropped, and at the end a new paper has
-a puzzle chosen for each date of a year."""
+one is put down as moving into all of Japan. Every date is dropped, and a new paper has a puzzle
+chosen for each date of a year. At the end, another gets a year's puzzles while moving into Japan."""
 import collections
 import datetime
 import itertools
@@ -185,6 +185,25 @@ def check_choosing(like):
     assert {day["date"]: day["puzzle"] for day in call("runs/sheet", **run)["days"]} == choices
 
 
+def check_moving(like):
+    """A paper gets a year's puzzles, and their replacements, while it's moving into all of Japan."""
+    sheet = call("runs/sheet", paper_id=like, number=1)
+    slots = [{"date": day["date"], "difficulty": day["difficulty"]} for day in sheet["days"]]
+    request, japan = {"kind_id": sheet["kind_id"], "slots": slots}, call("regions/list")[:47]
+    mover = call("papers/add", details={"name": "Mover", "regions": ["Abroad 2"], "moving_into": japan})
+    call("orders/place", paper_id=mover, request=request)
+    confirm(mover)
+    had = numbers_of(mover)
+    replace({"picked": [mover, 1, dates_of(mover)]})
+    had |= numbers_of(mover)
+    set_regions(mover, ["Abroad 2"], [])
+
+    local = call("papers/add", details={"name": "Local", "regions": japan[-1:]})
+    call("orders/place", paper_id=local, request=request)
+    confirm(local)
+    assert len(had) == 2 * 366 and len(numbers_of(local) - had) == 366
+
+
 settings = {"ADMIN_EMAIL": ADMIN["email"], "ADMIN_PASSWORD": ADMIN["password"]}
 server = subprocess.Popen([os.environ["PROGRAM"]], env={**os.environ, **settings})
 try:
@@ -199,6 +218,7 @@ try:
     check_after_leaving(all_papers, all_puzzles)
     check_dropping(all_papers)
     check_choosing(next(iter(all_papers)))
+    check_moving(next(iter(all_papers)))
 finally:
     server.terminate()
     server.wait()
