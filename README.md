@@ -22,7 +22,7 @@ All of the proofs have these limits:
 **For every change that the server saves** (src/state.stet and src/revisions.stet):
 - Two papers that share a region never have the same puzzle.
 - When a paper drops a region, the puzzles that it has just then, and no others, count as having gone there for good. No other paper that lists the region ever has one of them.
-- A puzzle that goes to a paper while it's moving into a region counts as having gone there for good too, even once it's withdrawn. It never goes out to another paper that lists the region or is moving into it. No region is recorded for any other reason.
+- A puzzle that goes to a paper while it's moving into a region counts as having gone there for good too, even once it's withdrawn. It never goes out to another paper that lists the region or is moving into it. A region is only recorded for this, or for a drop.
 - A puzzle only goes out if it's eligible, and only to a confirmed run's date that isn't dropped. For this, a paper's readers include those in the regions that it's moving into.
 - A paper gets a puzzle for just one date. It can be withdrawn from that date, but is never forgotten, moved, put back, relabeled or deleted.
 - A puzzle is only withdrawn, and a date only dropped, while that date is after today. A dropped date loses its puzzle, and stays dropped.
@@ -38,7 +38,7 @@ The same readers can still get a puzzle twice, in these ways:
 - "Moving into" only leaves a trace for the puzzles that are confirmed during the move. One that the paper already had leaves none, even if its date falls during the move, and nor does one that it gets after leaving. So a move that's called off before anything is confirmed leaves no trace.
 - The desk's records don't go back that far. Earlier releases' data opens, but nothing is guessed about puzzles that went out during a move before the desk kept that record, even if the paper is still moving, or about regions that were dropped before it kept that one.
 
-**For a region abroad** (src/regions.stet): it can't be removed once a puzzle counts as having gone there for good, in either of those ways. That it can't while a paper lists it is only tested.
+**For a region abroad** (src/regions.stet): it can't be removed once a puzzle counts as having gone there for good, since a paper dropped it or got the puzzle while moving in. That it can't while a paper lists it is only tested.
 
 **For an invitation** (src/people.stet): inviting a client takes nobody off their paper, except to move them to the one that was picked. That it moves just the person who's invited, and does move them, is only tested.
 
