@@ -14,7 +14,16 @@ pub type Mailroom {
   free_connections: Int = 1_000,
 }
 
-pub shared port Relay = Mailroom { plan, mend, next_answer, deliver, inbox, limit, connect, disconnect }
+pub shared port Relay = Mailroom {
+  plan,
+  mend,
+  next_answer,
+  deliver,
+  inbox,
+  limit,
+  connect,
+  disconnect,
+}
 
 pub fn Mailroom.new() -> Mailroom { Mailroom {} }
 
