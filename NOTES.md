@@ -1,8 +1,6 @@
 # Notes
 
-## Open questions
-
-There are none.
+README.md explains the words *eligible*, *fresh* and *withdrawn*.
 
 ## Rules that must always hold
 
@@ -18,96 +16,100 @@ Who may see and do what:
 - Only an editor confirms or declines a run, or chooses or replaces a puzzle.
 - An admin is an editor who also gives out roles.
 
-Puzzles:
+Keeping readers apart. These count withdrawn puzzles too, and hold even when confirmations,
+replacements and changes of regions come together:
 
-- A puzzle that's replaced or dropped is withdrawn, and still counts as having gone to its paper,
-  for good. The rules below count it, even when replacements and confirmations come together.
 - No puzzle goes to the same paper twice.
-- No puzzle goes to two papers that share a region, even when two runs are confirmed together, or a
-  paper's regions are edited later.
-- No puzzle goes out to a region where another paper has had it, even if that paper has left, and
-  even when a confirmation and a change of regions come together.
-- When a puzzle goes out, the regions that a paper is moving into count as its own.
-- A puzzle that went to a paper while it was moving into a region never goes out to another paper
-  there.
-- No puzzle is proposed, or goes to a paper, while it's retired.
+- No puzzle goes to two papers that share a region, even if a paper's regions are edited later.
+- No puzzle goes out to a region where another paper has had it, even if that paper has left. When
+  a puzzle goes out, the regions that any paper is moving into count as its own, and they go on
+  counting for each puzzle that it got meanwhile.
+
+Runs and puzzles:
+
+- What a run asks for never changes once it's ordered.
 - A date has at most one puzzle, of the kind and the difficulty that were ordered for it.
-- A batch is cataloged with the difficulty that the editor saw when the dialog opened, or picked
-  since.
-- A puzzle that has gone to a paper is never relabeled or deleted.
-- A puzzle on today's date, or an earlier one, never changes.
-- An editor never replaces or drops a date without leaving the paper a notice, which stays until
-  it's ticked off.
-- A client never gets a mail about an older change after one about a newer change.
-- A dropped date stays dropped, and has no puzzle.
+- No puzzle is proposed, or goes to a paper, while it's retired.
 - Unless the editor chose it, a fresh puzzle is only proposed when every eligible one that has gone
   elsewhere is taken or passed over.
 - A date with no eligible puzzle stays unfilled, and both the editor and the client can see that.
-- The editor confirms exactly the puzzles that were on their screen, or nothing.
-- A date that's confirmed as "Chosen" gets that very puzzle, and a choice is never swapped without a
-  word.
-- "Dates to check" has every date that it should, and no others. Only editors see it or its reasons.
+- The editor confirms exactly the puzzles that were on their screen, or nothing. So a date that's
+  confirmed as "Chosen" gets that very puzzle, and a choice is never swapped without a word.
 - A proposal that hasn't changed can be confirmed, as long as it has a date still to come.
-- What a run asks for never changes once it's ordered.
+- A batch is cataloged with the difficulty that the editor saw when the dialog opened, or picked
+  since.
+- A puzzle that has gone to a paper is never relabeled or deleted.
+
+Confirmed dates:
+
+- A puzzle on today's date, or an earlier one, never changes.
+- A dropped date stays dropped, and has no puzzle.
+- An editor never replaces or drops a date without leaving the paper a notice, which stays until
+  it's ticked off.
+- A client never gets a mail about an older change after one about a newer change.
+- "Dates to check" has every date that it should, and no others. Only editors see it or its reasons.
 
 ## Other rules
+
+The catalog:
 
 - A puzzle's number is from 1 to 9,999,999, and is unique across all kinds. It's easy, medium or hard.
 - A batch of up to 1,000 puzzles is added whole or not at all. It's refused if a comma could be a
   thousands separator, as in 4,200 or 101,102. "、" always separates numbers, so 8、200 is two.
 - On a run's page, "Add puzzles" starts at the difficulty of the first unfilled date. Whatever
   happens to the run meanwhile, it stays as it was filled in until the editor adds or cancels.
-- A retired puzzle stays on its dates until it's replaced, and can be put back in use.
+- A retired puzzle can be put back in use.
 - Two kinds can't have the same name. A kind can be renamed, but not deleted.
-- The regions are Japan's 47 prefectures, and any abroad that an editor adds. One can't be removed
-  while a paper lists it, or while a puzzle counts as having gone there.
-- An editor may add any region. Two names are two places, even if they overlap.
-- A new region is refused if it's Japan or a prefecture, in English or in kanji, or if it differs
-  from a region only in case, width, accents, spaces or punctuation.
+
+Papers and regions:
+
 - A paper has a name of its own and at least one region, and can't be deleted.
-- When a paper drops a region, each puzzle that it has at that moment, on any date, counts as having
-  gone there for good, even if the region was entered by mistake. The proposals, the queue, the
-  stock and the puzzle's map all go by this. Puzzles that it gets afterwards don't count there.
-- A puzzle that's confirmed for a paper, or replaces one of its puzzles, while it's moving into a
-  region counts as having gone there in the same way, from then on, even if it's withdrawn. Those
-  that it had before the move don't, so a move with nothing confirmed leaves no trace.
-- Shifting a listed region to "Moving into" drops it.
-- Nothing is guessed about drops, or about puzzles that went out during a move, from before the desk
-  kept each of those records.
-- Adding a region is refused if the paper has a puzzle that another paper had there, whether or not
-  that one has since left. The editor can list it under "Moving into" instead.
+- The regions are Japan's 47 prefectures, and any abroad that an editor adds. A new one is refused
+  if it's Japan or a prefecture, in English or in kanji, or if it differs from a region only in
+  case, width, accents, spaces or punctuation.
+- A puzzle leaves a *trace* in each region that its paper leaves while it has the puzzle, on any
+  date, and in each that its paper is moving into when the puzzle is confirmed for it, even as a
+  replacement. Shifting a listed region to "Moving into" is leaving it. The puzzle then counts as
+  having gone there for good, even if it's withdrawn or the region was entered by mistake. The
+  proposals, the queue, the stock and the puzzle's map all go by this.
+- A paper can't add a region if it has a puzzle that another paper has there, or left a trace of
+  there. The editor can list it under "Moving into" instead.
+- A region can't be removed while a paper lists it or is moving into it, or a puzzle has left a
+  trace there.
+
+People:
+
 - Inviting a client again, before they've accepted, keeps their paper unless another is picked. The
   name and the role come from the form. "Works for" takes someone off a paper, as another role does.
 - A client who has no paper yet can sign in, and sees no runs until an editor gives them one.
-- A run is for one kind, and has each date once. It lasts a year at most, and ends within two years.
 - An unsent order, or an unsaved paper, stays on the device for that account, through a sign-out.
+
+Ordering:
+
 - Dates go by Tokyo's calendar. Today can be ordered, and a date that has passed can't.
+- A run is for one kind, and has each date once. It lasts a year at most, and ends within two years.
 - A paper can't order a kind and difficulty for a date that a waiting or confirmed run has it on,
   unless that run has dropped the date.
 - Only a waiting run can be canceled, or declined. A decline needs a reason, which the paper sees.
 - While 500 of the runs that a paper ordered in the past year stand canceled, only an editor can
   order for it.
+
+Proposals:
+
 - Dates that aren't chosen for are filled in order. Each gets the eligible puzzle that the most
-  papers have had, and of those the lowest number.
-- A puzzle is "printed elsewhere" from when it's confirmed, even if that date hasn't come yet.
-- A client may guess what it can from gaps in its own numbers.
-- A proposal reserves nothing. If it has changed by the time it's confirmed, nothing is saved.
-- The editor can pass over a proposed puzzle for the next best, even if that's a fresh one. A reload
-  or Back keeps that, but "Start over" or opening the run afresh doesn't. A run's page and its
-  replacements share what's passed over, which stays so once a replacement is confirmed.
+  papers have had, and of those the lowest number. A paper has had a puzzle from when it's
+  confirmed, even if that date hasn't come yet.
+- Neither a proposal nor a choice reserves anything. So the queue, the stock, replacements, other
+  runs and other editors take no account of one.
+- The editor can pass over a proposed puzzle for the next best, even if that's a fresh one. A run's
+  page and its replacements share what's passed over.
 - An unfilled date says "Passed over" if a puzzle that was passed over is eligible for it, and
   otherwise "None eligible". So one such puzzle marks every unfilled date of its difficulty, unless
   it's chosen for another date.
+- A reload or Back keeps what's passed over, what's chosen and the dates that are picked, but
+  opening the run afresh doesn't. The first two also last through replacing the run's dates, and
+  "Start over" on the run's page clears them.
 - A run can be confirmed with dates unfilled. The editor fills those later, until they've passed.
-- A confirmed date is in "Dates to check" if it's today or later, and its puzzle is retired or has
-  also gone, on any date, to another paper with the same readers. For this, a paper's readers are in
-  the regions that it lists, is moving into, dropped while it had that puzzle, or was moving into
-  when it got it.
-- A withdrawn puzzle stops being a reason for other papers' dates to check if its paper knew in
-  time: a client dropped the date, or its notice was ticked off before that date came. A client's
-  drop counts for every puzzle that the run has had on that date.
-- That list has a line for each run, nearest date first, and is hidden when it's empty. The run
-  marks each such date with every reason. Its puzzle stays until it's replaced or dropped.
 - The stock is judged as it would be once every open run was confirmed, nearest date first. A
   difficulty is short if a date would go unfilled, and low if fewer fresh puzzles than the kind's
   reserve would be left.
@@ -129,10 +131,18 @@ Choosing a puzzle:
   usual. So does a date that has since passed, been dropped or been given another puzzle. That stays
   until the editor changes or clears the choice, or confirms. If it becomes possible again before
   then, it's "Chosen" again.
-- "Start over" on the run's page clears every choice, along with what's passed over. A reload or Back
-  keeps the choices, and so does replacing other dates of the run, but opening it afresh doesn't.
-- A choice reserves nothing, so the queue, the stock, replacements, other runs and other editors take
-  no account of it. Once it's confirmed, it's a date like any other, and leaves no notice or mail.
+- Once it's confirmed, a chosen date is like any other, and leaves no notice or mail.
+
+Dates to check:
+
+- A confirmed date is listed if it's today or later, and its puzzle is retired or has also gone, on
+  any date, to another paper with the same readers. For this, a paper's readers are in the regions
+  that it lists, is moving into, or left that puzzle's trace in.
+- A withdrawn puzzle stops being a reason to check other papers' dates if its paper knew in time: a
+  client dropped the date, or its notice was ticked off before that date came. A client's drop
+  counts for every puzzle that the run has had on that date.
+- The list has a line for each run, nearest date first, and is hidden when it's empty. The run marks
+  each such date with every reason. Its puzzle stays until it's replaced or dropped.
 
 Changing a confirmed run:
 
@@ -147,7 +157,6 @@ Changing a confirmed run:
   leaves out those that are already dropped, and is refused if it takes in today or an earlier date.
 - A dropped date stays on its run and the schedule, marked "Dropped". It isn't unfilled, and isn't
   in the queue, the forecast or "Dates to check".
-- A reload or Back keeps the dates that are picked, but opening the run afresh doesn't.
 - A puzzle's page marks the date that it was withdrawn from.
 
 Notices:
@@ -164,6 +173,6 @@ Notices:
   paper's changes. That includes one who is only invited so far, but not one who is disabled, or has
   left the paper by the time it's sent. A mail that can't be sent is tried again for three days,
   but one that the relay refuses outright is given up at once. Only the log says so.
-- A client's mails go out in the order of the changes. A later one waits until the earlier is sent
-  or given up, also through a restart, and its own three days begin then. It holds up nothing else,
-  such as another client's mail, or an invitation or a password reset.
+- A client's later mail waits until the earlier is sent or given up, also through a restart, and its
+  own three days begin then. It holds up nothing else, such as another client's mail, or an
+  invitation or a password reset.
