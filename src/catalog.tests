@@ -3,6 +3,7 @@ import server/scenarios { TestClient }
 import ./account { signed_in }
 import ./kinds { add_kind }
 import ./main { play }
+import ./office { StockedOffice, daily, stocked_office }
 import ./stock { busy_office }
 
 pub fn add_puzzles(editor: TestClient, numbers: Str, kind_id: Str, difficulty: Difficulty) {
@@ -49,6 +50,21 @@ test "the catalog is searched, filtered, sorted and paged" with scenarios {
 
 fn numbers_for(editor: TestClient, query: Query) -> List<Int> {
   editor.send(Server.catalog.list(query)).rows.map(row => row.number)
+}
+
+test "the catalog is sorted by how many papers have had a puzzle, or by its standing"
+    with scenarios, test_tabs {
+  play(() => {
+    StockedOffice { editor, sudoku, post, times, .. } = stocked_office()
+    expect post.supply(editor, sudoku, daily(15, [:easy, :easy])) == [1, 2]
+    expect times.supply(editor, sudoku, daily(15, [:easy])) == [1]
+    editor.send(Server.catalog.set_retired(3, true))
+    tab = editor.open_tab("/catalog")
+    tab.click(css("th button", text: "Papers"))
+    expect tab.texts(css("td a")) == ["No. 3", "No. 4", "No. 5", "No. 2", "No. 1"]
+    tab.click(css("th button", text: "Standing"))
+    expect tab.texts(css("td a")) == ["No. 4", "No. 5", "No. 1", "No. 2", "No. 3"]
+  })
 }
 
 test "an editor corrects a fresh puzzle, retires it and deletes it" with scenarios, test_tabs {

@@ -217,6 +217,23 @@ test "choices last through a reload and Back, until they're cleared or the run i
   })
 }
 
+test "an address's entries that can't be read are left out, and the others count"
+    with scenarios, test_tabs {
+  play(() => {
+    StockedOffice { editor, sudoku, post, .. } = stocked_office()
+    _ = post.order(sudoku, daily(15, [:easy, :easy, :easy]))
+    desk = editor.open_tab("/runs/{post.id}/1?chosen=oops.2027-03-15_x.2027-03-16_5&passed_over=1")
+    expect calendar_of(desk)
+      == ["Mar 15 Easy No. 2 Fresh", "16 Easy No. 5 Fresh Chosen", "17 Easy No. 3 Fresh"]
+    expect lines_of(desk, "p").has("You've passed over No. 1. You've chosen for 1 date. Start over")
+
+    choose_on(desk, 15, "4")
+    expect desk.address() == "/runs/{post.id}/1?chosen=2027-03-16_5.2027-03-15_4&passed_over=1"
+    desk.click("Start over")
+    expect desk.address() == "/runs/{post.id}/1"
+  })
+}
+
 test "what the desk can't take is refused with a reason, and the date keeps its choice"
     with scenarios, test_tabs {
   (typed, reason) = each(

@@ -91,6 +91,19 @@ test "a client drops all from a date, which stays on the run and the schedule"
   })
 }
 
+test "the question gives more than five dates as a span, and counts one that's unfilled"
+    with scenarios, test_tabs {
+  play(() => {
+    StockedOffice { editor, sudoku, post, .. } = stocked_office()
+    expect post.supply(editor, sudoku, daily(15, List.filled(6, :easy))) == [1, 2, 3, 4, 5, none]
+    tab = post.client.open_tab("/runs/{post.id}/1")
+    tab.click("Drop all from…")
+    tab.click("Continue")
+    expect tab.is_visible("Drop 6 dates?")
+    expect tab.is_visible("Mar 15 – Mar 20, 2027. This can't be undone.")
+  })
+}
+
 test "a client picks dates after today, and is asked before they're dropped"
     with scenarios, test_tabs {
   play(() => {

@@ -3,9 +3,9 @@ import test_tabs { css }
 import server/scenarios { anonymous, wait }
 import ./kinds { add_kind }
 import ./main { play }
-import ./office { Office, daily, march, open_office }
+import ./office { Office, StockedOffice, daily, march, open_office, stocked_office }
 import ./people { invited }
-import ./runs { calendar_of }
+import ./runs { calendar_of, lines_of }
 
 test "each paper's runs are numbered from 1, and only an editor sees them all" with scenarios {
   play(() => {
@@ -120,6 +120,24 @@ test "a client orders a usual week with an exception, once, whatever the network
     expect calendar_of(tab) == ["Mar 8 Easy Waiting", "9", "10 Hard Waiting", "11 Medium Waiting"]
     expect tab.is_visible("For the spring issue")
     expect post.client.send(Server.runs.list()).size == 1
+  })
+}
+
+test "an editor orders for a paper, whose client sees who did and can cancel it"
+    with scenarios, test_tabs {
+  play(() => {
+    StockedOffice { editor, post, .. } = stocked_office()
+    desk = editor.open_tab("/papers/{post.id}")
+    desk.click("Order for them")
+    desk.type("Last date", "2027-03-09")
+    desk.click("Place the order")
+
+    tab = post.client.open_tab("/runs")
+    tab.click("Sudoku run 1")
+    expect calendar_of(tab) == ["Mar 8 Easy Waiting", "9 Easy Waiting"]
+    expect lines_of(tab, ".byline")
+      == ["Waiting Run 1 · Mar 8 – Mar 9, 2027 · 2 dates · Ordered by Admin on Mar 1, 2027"]
+    expect tab.is_visible("Cancel this run")
   })
 }
 

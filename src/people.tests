@@ -1,4 +1,4 @@
-import test_tabs { BrowserTab, open_tab }
+import test_tabs { BrowserTab, css, open_tab }
 import server/scenarios { TestClient, anonymous, checkpoint }
 import ./account { mailed_code, signed_in }
 import ./main { play }
@@ -124,6 +124,23 @@ test "a client who's invited again keeps their paper, unless another is picked"
     expect tab.is_visible(
       "A client who's invited again keeps their paper, unless you pick another."
     )
+  })
+}
+
+test "withdrawing an invitation ends its link, and forgets its paper" with scenarios, test_tabs {
+  play(() => {
+    editor = stocked_office().editor
+    tab = editor.open_tab("/people")
+    code = invite_by_form(tab, "di", paper: "Post")
+    tab.click("Change di@example.com")
+    tab.click("Withdraw the invitation")
+
+    link = open_tab("/reset#{code}", browser: "di")
+    link.type("Password", "a-password")
+    link.click("Set password")
+    expect link.has_text(css("form"), "This link has been used or has expired.")
+    _ = invite_by_form(tab, "di")
+    expect paper_of(editor, "di") == ""
   })
 }
 

@@ -3,6 +3,8 @@ import server/scenarios
 import ../share/prefectures { all_of_japan }
 import ./account { signed_in }
 import ./main { play }
+import ./office { StockedOffice, stocked_office }
+import ./papers { set_regions }
 
 // In the order of their official codes, as the list of regions is.
 const in_japanese = """
@@ -73,5 +75,18 @@ test "different places abroad can each be added, but only once" with scenarios {
     expect editor.send(Server.regions.add("ﾊﾟﾘ")) fails e
       and e.message == "パリ is already a region."
     expect Set.of(editor.send(Server.regions.list())[47..]) == Set.of(places)
+  })
+}
+
+test "a region abroad stays while a paper is moving into it" with scenarios {
+  play(() => {
+    StockedOffice { editor, times, .. } = stocked_office()
+    editor.send(Server.regions.add("Hawaii"))
+    set_regions(editor, times.id, ["Osaka"], moving_into: ["Hawaii"])
+    expect editor.send(Server.regions.remove("Hawaii")) fails e
+      and e.message == "Hawaii can't be removed while Times lists it."
+    set_regions(editor, times.id, ["Osaka"])
+    editor.send(Server.regions.remove("Hawaii"))
+    expect editor.send(Server.regions.list()) == all_of_japan()
   })
 }

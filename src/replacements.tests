@@ -170,6 +170,21 @@ test "a date with no replacement is marked, becomes unfilled, and is filled late
   })
 }
 
+test "there's nothing to confirm once the client has dropped the only date that's picked"
+    with scenarios, test_tabs {
+  play(() => {
+    StockedOffice { editor, sudoku, post, .. } = stocked_office()
+    expect post.supply(editor, sudoku, daily(15, [:easy, :easy])) == [1, 2]
+    desk = editor.open_tab("/runs/{post.id}/1")
+    desk.click("Pick Mar 15, 2027")
+    desk.click("Replace")
+    expect desk.is_visible("Confirm the replacements")
+    post.client.send(post.dropping(1, [15]))
+    expect becomes_true(15s, () => desk.is_visible("There's nothing to replace after today."))
+    expect not desk.is_visible("Confirm the replacements")
+  })
+}
+
 test "one button picks the dates to check after today, and the editor can pass over"
     with scenarios, test_tabs {
   play(() => {
