@@ -12,7 +12,7 @@ pub data Run { paper: Int, kind: Int, days: List<Day>, status: RunStatus = :wait
 // `choices` has the editor's own puzzles, by date.
 pub data Proposal { run: Int, passed_over: List<Int>, choices: Map<Int, Int>, days: List<Day> }
 
-// The paper dropped the region while it had the puzzle, or was moving into it when it got that.
+// The paper left the region while it had the puzzle, or was moving into it when it got that.
 pub data Trace { paper: Int, number: Int, region: Text }
 
 pub type Scope = picked(run: Int, dates: List<Int>) | retired(number: Int)
@@ -74,9 +74,9 @@ pub fn Model.apply(edit self, change: Change) -> Bool {
     }
     :move(paper, territory) => {
       if @would_clash(paper, territory.regions) { return false }
-      dropped = @papers[paper].regions.filter(region => not territory.regions.has(region))
+      left = @papers[paper].regions.filter(region => not territory.regions.has(region))
       for number in @puzzles.map(it => it.number).filter(it => @holders(it).has(paper)) {
-        for region in dropped { @traces.push(Trace { paper, number, region }) }
+        for region in left { @traces.push(Trace { paper, number, region }) }
       }
 
       @papers[paper] = territory

@@ -73,8 +73,8 @@ pub fn name_of(db: State, id: Str) -> Text {
 }
 
 fn save(edit db: State, id: Text, details: PaperDetails) {
-  claim if succeeds { readership.remembers(old db, db, id) }
-  claim if succeeds { readership.traces_just_drops(old db, db, id) }
+  claim if succeeds { readership.remembers_departures(old db, db, id) }
+  claim if succeeds { readership.traces_just_departures(old db, db, id) }
   claim if succeeds and readership.holds(old db) { readership.holds(db) }
 
   for (other_id, other) in db.papers.all().to_list() {
@@ -92,7 +92,7 @@ fn save(edit db: State, id: Text, details: PaperDetails) {
   }
 
   if db.papers.get(id) is some(saved) {
-    // Each puzzle that the paper has now counts for good in the regions that it drops.
+    // Each puzzle that the paper has now counts for good in the regions that it leaves.
     keys = db.placements.all_with_key(it => it.paper, id).keys()
     readership.leave_traces(edit db, keys, saved.regions.filter(it => not paper.regions.has(it)))
   }

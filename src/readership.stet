@@ -1,5 +1,5 @@
 // The main rule: no puzzle goes to a region where another paper has had it, even if that paper has
-// since left. For that, a puzzle leaves a *trace* in each region that its paper drops while it has
+// since left. For that, a puzzle leaves a *trace* in each region that its paper leaves while it has
 // the puzzle, or is moving into when it gets it.
 import ./shelf { holders_of }
 import ./state { PlacementKey, State }
@@ -32,7 +32,7 @@ spec fn lists_a_trace_of(db: State, key: PlacementKey, other: Text) -> Bool {
 
 // Whether the puzzle has left a trace in the region with this paper.
 pub spec fn has_trace(db: State, key: PlacementKey, region: Text) -> Bool {
-  db.regions_left.row(key) is some(regions) and regions.has(region)
+  db.traces.row(key) is some(regions) and regions.has(region)
 }
 
 // Whether it has with any paper.
@@ -41,7 +41,7 @@ pub spec fn is_traced_in(db: State, number: Int, region: Text) -> Bool {
 }
 
 // Whether each region that the paper's puzzles had gone to before a change still counts after it.
-pub spec fn remembers(before: State, after: State, paper_id: Text) -> Bool {
+pub spec fn remembers_departures(before: State, after: State, paper_id: Text) -> Bool {
   every number: Int, region: Text {
     if before.placements.row((number, paper_id)) is not none
         and circulates_in(before, paper_id, region) {
@@ -50,10 +50,10 @@ pub spec fn remembers(before: State, after: State, paper_id: Text) -> Bool {
   }
 }
 
-// A change adds traces only to the paper's own puzzles, and only in regions that it drops.
-pub spec fn traces_just_drops(before: State, after: State, paper_id: Text) -> Bool {
+// A change adds traces only to the paper's own puzzles, and only in regions that it leaves.
+pub spec fn traces_just_departures(before: State, after: State, paper_id: Text) -> Bool {
   after.papers.row(paper_id) is not none and every key: PlacementKey {
-    identical(after.regions_left.row(key), before.regions_left.row(key))
+    identical(after.traces.row(key), before.traces.row(key))
       or (key.1 == paper_id
         and before.placements.row(key) is not none
         and after.placements.row(key) is not none
@@ -77,13 +77,12 @@ pub spec fn remembers_move(db: State, key: PlacementKey) -> Bool {
 pub spec fn traces_just_moves(before: State, after: State) -> Bool {
   every key: PlacementKey {
     if before.placements.row(key) is none and after.placements.row(key) is not none {
-      (before.regions_left.row(key) is none or after.regions_left.row(key) is not none)
-        and every region: Text {
-          has_trace(after, key, region)
-            == (has_trace(before, key, region) or is_moving_into(after, key.1, region))
-        }
+      (before.traces.row(key) is none or after.traces.row(key) is not none) and every region: Text {
+        has_trace(after, key, region)
+          == (has_trace(before, key, region) or is_moving_into(after, key.1, region))
+      }
     } else {
-      identical(after.regions_left.row(key), before.regions_left.row(key))
+      identical(after.traces.row(key), before.traces.row(key))
     }
   }
 }
@@ -181,19 +180,18 @@ pub fn leave_traces(edit db: State, keys: [PlacementKey], regions: [Text]) {
     invariant have_gained(start, db, keys[..done], regions)
 
     earlier = traces_of(db, key)
-    db.regions_left.put(key, earlier + regions.filter(region => not earlier.has(region)))
+    db.traces.put(key, earlier + regions.filter(region => not earlier.has(region)))
   }
 }
 
 spec fn have_gained(before: State, after: State, keys: [PlacementKey], regions: [Text]) -> Bool {
   every key: PlacementKey {
     if keys.has(key) {
-      (before.regions_left.row(key) is none or after.regions_left.row(key) is not none)
-        and every region: Text {
-          has_trace(after, key, region) == (has_trace(before, key, region) or regions.has(region))
-        }
+      (before.traces.row(key) is none or after.traces.row(key) is not none) and every region: Text {
+        has_trace(after, key, region) == (has_trace(before, key, region) or regions.has(region))
+      }
     } else {
-      identical(after.regions_left.row(key), before.regions_left.row(key))
+      identical(after.traces.row(key), before.traces.row(key))
     }
   }
 }
@@ -202,7 +200,7 @@ spec fn have_gained(before: State, after: State, keys: [PlacementKey], regions: 
 pub fn traces_of(db: State, key: PlacementKey) -> List<Text> {
   claim every region: Text { result.has(region) == has_trace(db, key, region) }
 
-  db.regions_left.get(key) else []
+  db.traces.get(key) else []
 }
 
 // The regions where it has with any paper.
@@ -214,11 +212,9 @@ pub fn all_traces_of(db: State, number: Int) -> List<Text> {
 
 // The ids of the papers with which the puzzle has left a trace.
 pub fn tracers_of(db: State, number: Int) -> List<Text> {
-  claim every id: Text {
-    result.has(id) == (db.regions_left.row((number, id)) is not none)
-  }
+  claim every id: Text { result.has(id) == (db.traces.row((number, id)) is not none) }
 
-  db.regions_left.all().under(number).keys().map(key => key.1)
+  db.traces.all().under(number).keys().map(key => key.1)
 }
 
 // The ids of the other papers that have had the puzzle in a region that this one lists. One that

@@ -47,7 +47,7 @@ export mutation remove(_editor: Staff, edit db: State, name: Text) {
     fail calls.invalid("{region} can't be removed while {paper.name} lists it.")
   }
 
-  traced = db.regions_left.all().keys().first_where(it => readership.traces_of(db, it).has(region))
+  traced = db.traces.all().keys().first_where(it => readership.traces_of(db, it).has(region))
   if traced is some((number, _)) {
     fail calls.invalid("{region} can't be removed, since No. {number} has gone there.")
   }

@@ -66,9 +66,9 @@ pub type State {
   pub placements: store.Table<PlacementKey, Private<Placement>, store.InMemory, PlacementIndexes> =
     store.Table(),
 
-  // A puzzle's traces, which are the regions that it has gone to for good with a paper. The paper
-  // dropped them while it had the puzzle, or was moving into them when it got it.
-  pub regions_left: store.Table<PlacementKey, List<Text>> = store.Table(),
+  // The regions that a puzzle has gone to for good with a paper. The paper left them while it had
+  // the puzzle, or was moving into them when it got it.
+  pub traces: store.Table<PlacementKey, List<Text>> = store.Table(),
 
   pub notices: store.Table<NoticeKey, Private<Notice>, store.InMemory, NoticeIndexes> =
     store.Table(),
@@ -81,7 +81,8 @@ pub type State {
   pub waiting_letters: store.Table<(Text, Int), Letter> = store.Table(),
 }
 
-pub State is store.Tables
+// `traces` is stored under its first name, so that earlier data still opens.
+pub State is store.Tables { traces as "regions_left" }
 
 pub const database = saved_state.Database<State>.new()
 
@@ -113,7 +114,7 @@ pub State is saved_state.Stored {
       papers,
       runs,
       placements,
-      regions_left,
+      traces,
       notices,
       known_in_time,
       waiting_letters,
@@ -132,7 +133,7 @@ pub State is saved_state.Stored {
       and regions_abroad.all_changes(before.regions_abroad, (_, _, _) => false)
       and papers.all_changes(before.papers, (_, _, _) => false)
       and placements.all_changes(before.placements, (_, old_row, _) => old_row is not none)
-      and regions_left.all_changes(before.regions_left, (_, _, _) => false)
+      and traces.all_changes(before.traces, (_, _, _) => false)
       and known_in_time.all_changes(before.known_in_time, (key, _, _) => own_paper == key.1)
       and waiting_letters.all_changes(before.waiting_letters, (_, _, letter) => letter is none)
       and notices.all_changes(
@@ -230,14 +231,16 @@ pub State is saved_state.Stored {
     kept_rows = tx.keeps_rule("a paper or a kind is never deleted", are_none_deleted)
     proved require kept_rows
 
-    // The main rule reads `regions_left` too, and the next four say what's in it.
-    are_drops_saved = papers.all_changes(before.papers, (paper_id, _, _) => {
-      has_saved_drops(before, after, paper_id)
+    // The main rule reads `traces` too, and the next four say what's in it.
+    are_departures_traced = papers.all_changes(before.papers, (paper_id, _, _) => {
+      has_traced_departures(before, after, paper_id)
     })
 
-    kept_drops =
-      tx.keeps_rule("a dropped region counts for each of the paper's puzzles", are_drops_saved)
-    proved require kept_drops
+    kept_departures = tx.keeps_rule(
+      "a region that a paper leaves counts for each of its puzzles",
+      are_departures_traced,
+    )
+    proved require kept_departures
 
     are_moves_saved = all_new_placements(before, after, key => has_saved_move(after, key))
     kept_arrivals = tx.keeps_rule(
@@ -246,7 +249,7 @@ pub State is saved_state.Stored {
     )
     proved require kept_arrivals
 
-    is_none_forgotten = regions_left.all_changes(before.regions_left, (_, old_row, new_row) => {
+    is_none_forgotten = traces.all_changes(before.traces, (_, old_row, new_row) => {
       old_left = old_row else return true
       new_row is some(left) and old_left.all(region => left.has(region))
     })
@@ -256,7 +259,7 @@ pub State is saved_state.Stored {
     proved require kept_left
 
     kept_only_reached = tx.keeps_rule(
-      "a region only counts if it's dropped with the puzzle, or moved into as that goes out",
+      "a region only counts if it's left with the puzzle, or moved into as that goes out",
       only_traces_reached(before, after),
     )
     proved require kept_only_reached
@@ -339,16 +342,16 @@ pub fn State.was_ordered(self, key: PlacementKey) -> Bool {
     and not run.dropped.has(placement.date)
 }
 
-fn has_saved_drops(before: State, after: State, paper_id: Text) -> Bool {
+fn has_traced_departures(before: State, after: State, paper_id: Text) -> Bool {
   claim if after.papers.row(paper_id) is not none {
-    result == readership.remembers(before, after, paper_id)
+    result == readership.remembers_departures(before, after, paper_id)
   }
 
-  dropped = dropped_regions(before, after, paper_id)
-  if dropped.is_empty() { return true }
+  left = regions_left_by(before, after, paper_id)
+  if left.is_empty() { return true }
   readership.puzzles_of(before, paper_id).all(number => {
     traces = readership.traces_of(after, (number, paper_id))
-    dropped.all(region => traces.has(region))
+    left.all(region => traces.has(region))
   })
 }
 
@@ -362,13 +365,13 @@ fn has_saved_move(db: State, key: PlacementKey) -> Bool {
 fn only_traces_reached(before: State, after: State) -> Bool {
   claim if readership.traces_just_moves(before, after) { result }
   claim every paper_id: Text {
-    if readership.traces_just_drops(before, after, paper_id) { result }
+    if readership.traces_just_departures(before, after, paper_id) { result }
   }
 
-  after.regions_left.all_changes(before.regions_left, (key, old_row, new_row) => {
+  after.traces.all_changes(before.traces, (key, old_row, new_row) => {
     traces = new_row else return true
     gained = if before.placements.has(key) {
-      dropped_regions(before, after, key.1)
+      regions_left_by(before, after, key.1)
     } else {
       readership.moves_of(after, key.1)
     }
@@ -379,7 +382,7 @@ fn only_traces_reached(before: State, after: State) -> Bool {
 }
 
 // The regions that a paper listed before a change, and doesn't after it.
-fn dropped_regions(before: State, after: State, paper_id: Text) -> List<Text> {
+fn regions_left_by(before: State, after: State, paper_id: Text) -> List<Text> {
   claim if after.papers.row(paper_id) is not none {
     every region: Text {
       result.has(region)

@@ -43,7 +43,7 @@ fn place(edit db: State, number: Int, paper_id: Str, date: Date = monday, run_nu
 
 fn place_moving(edit db: State, number: Int, paper_id: Str, moving_into: List<Text>) {
   place(edit db, number, paper_id)
-  db.regions_left.put((number, paper_id), moving_into)
+  db.traces.put((number, paper_id), moving_into)
 }
 
 fn withdraw(edit db: State, number: Int, paper_id: Str) {
@@ -67,9 +67,9 @@ fn set_notice(edit db: State, notice: Notice, paper_id: Str = "post", date: Date
   db.notices.put((paper_id, date, 1), Private(paper_id, notice))
 }
 
-fn drop_chiba(edit db: State) {
+fn leave_chiba(edit db: State) {
   set_regions(edit db, "post", ["Tokyo"])
-  db.regions_left.put((1, "post"), ["Chiba"])
+  db.traces.put((1, "post"), ["Chiba"])
 }
 
 // Returns the name of the rule that Ann would break by making this edit, or "" if there's none.
@@ -100,7 +100,7 @@ test "only an editor keeps the desk's records" {
   expect broken_by(:client, db => set_regions(edit db, "post", ["Mie"])).contains("only an editor")
   expect broken_by(:client, db => db.regions_abroad.put("guam", "Guam")).contains("only an editor")
   expect broken_by(:client, db => place(edit db, 2, "post", tuesday)).contains("only an editor")
-  expect broken_by(:client, db => db.regions_left.put((1, "post"), [])).contains("only an editor")
+  expect broken_by(:client, db => db.traces.put((1, "post"), [])).contains("only an editor")
 
   letter = Letter { user_id: "ann", paper_id: "post", lines: [] }
   expect broken_by(:client, db => db.waiting_letters.put(("ann", 1), letter))
@@ -181,7 +181,7 @@ test "a confirmed puzzle can be retired, but not relabeled or deleted" {
 // A paper that's gone shares no region, so its neighbors could be given its puzzles.
 test "a paper or a kind can be renamed, but not deleted" {
   expect broken_by(:editor, db => db.kinds.put("sudoku", Kind { name: "Su", reserve: 5 })) == ""
-  expect broken_by(:editor, db => drop_chiba(edit db)) == ""
+  expect broken_by(:editor, db => leave_chiba(edit db)) == ""
   expect broken_by(:editor, db => db.kinds.remove("sudoku")).contains("never deleted")
   expect broken_by(:editor, db => {
     db.papers.remove("post")
@@ -259,26 +259,25 @@ test "a dropped region counts for each puzzle that the paper has, and for no oth
   expect broken_by(:editor, db => set_regions(edit db, "bay", ["Ibaraki"])) == ""
   expect broken_by(:editor, db => set_regions(edit db, "post", ["Tokyo"], moving_into: ["Chiba"]))
     .contains("counts for each")
-  expect broken_by(:editor, db => db.regions_left.put((1, "post"), ["Nara"]))
-    .contains("only counts")
+  expect broken_by(:editor, db => db.traces.put((1, "post"), ["Nara"])).contains("only counts")
   expect broken_by(:editor, db => {
-    drop_chiba(edit db)
-    db.regions_left.put((2, "post"), ["Chiba"])
+    leave_chiba(edit db)
+    db.traces.put((2, "post"), ["Chiba"])
   }).contains("only counts")
 
   var before = sample_state()
   place(edit before, 2, "post", tuesday)
-  expect broken_by(:editor, before: before, db => drop_chiba(edit db)).contains("counts for each")
+  expect broken_by(:editor, before: before, db => leave_chiba(edit db)).contains("counts for each")
 }
 
 test "a puzzle stays out of a region that its paper has left, for good" {
   var before = sample_state()
-  drop_chiba(edit before)
+  leave_chiba(edit before)
   expect broken_by(:editor, before: before, db => place(edit db, 1, "bay"))
     .contains("share a region")
-  expect broken_by(:editor, before: before, db => db.regions_left.remove((1, "post")))
+  expect broken_by(:editor, before: before, db => db.traces.remove((1, "post")))
     .contains("never forgotten")
-  expect broken_by(:editor, before: before, db => db.regions_left.put((1, "post"), []))
+  expect broken_by(:editor, before: before, db => db.traces.put((1, "post"), []))
     .contains("never forgotten")
 
   set_regions(edit before, "north", ["Hokkaido"], moving_into: ["Chiba"])
@@ -313,7 +312,7 @@ test "a move doesn't count for a puzzle that the paper already had, or hasn't go
   var before = sample_state()
   set_regions(edit before, "post", ["Tokyo", "Chiba"], moving_into: ["Nara"])
   number = each(1, 2)
-  expect broken_by(:editor, before: before, db => db.regions_left.put((number, "post"), ["Nara"]))
+  expect broken_by(:editor, before: before, db => db.traces.put((number, "post"), ["Nara"]))
     .contains("only counts")
 }
 
