@@ -1,6 +1,6 @@
-// What the tests in revisions.stet ask of a change, in terms of the saved rows. A mutation that
-// edits runs, placements or notices claims these, which is all that the proofs of `State.rules`
-// then need. They're opaque so that those proofs needn't look inside.
+// What a change may do to confirmed dates and their notices, in terms of the saved rows. A mutation
+// that edits runs, placements or notices claims these, and the code in guards/ claims to pass any
+// change that keeps them. They're opaque so that the proofs of `State.rules` needn't look inside.
 import time { Date }
 import ./notice_rules { is_known, is_open, saved_notice, was_left }
 import ./proposal_rules { inside, is_dropped, is_placed }
