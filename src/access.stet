@@ -6,9 +6,9 @@ import calls
 import time { Date }
 import server/backend { Staff, User }
 import server/private_rows { Private, Reader }
-import ./proposal_rules { is_placed }
 import ./records { Notice, Placement, Run }
 import ./roles { Role }
+import ./saved_rows { is_placed }
 import ./state { RunKey, State }
 
 pub fn is_editor(user: User) -> Bool { user.role >= Role.editor.rank() }

@@ -11,9 +11,8 @@ import ./access
 import ./kinds
 import ./number_ranges
 import ./papers
-import ./readership
+import ./readership { holders_of }
 import ./records { Placement, Puzzle }
-import ./shelf { holders_of }
 import ./state { State }
 
 pub table Standing | label: Str {

@@ -2,9 +2,8 @@
 // dates_to_check.stet are proved to keep these rules, which call none of the code that those run.
 import time { Date }
 import ./dates_to_check { DateToCheck, RunToCheck }
-import ./eligibility { has_had }
-import ./proposal_rules { is_placed, saved_run }
 import ./readership { has_trace, will_circulate_in }
+import ./saved_rows { has_had, is_placed, saved_run }
 import ./state { State }
 
 pub spec fn needs_checking(

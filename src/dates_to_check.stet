@@ -7,11 +7,10 @@ import ./access { Pass }
 import ./checking_rules
 import ./kinds
 import ./papers
-import ./proposal_rules { saved_run }
-import ./readership
+import ./readership { Readers, holders_of }
 import ./records { Run }
 import ./roles { Role }
-import ./shelf { Readers, holders_of }
+import ./saved_rows { saved_run }
 import ./state { State }
 
 // `also_in` names the other papers with the same readers that the date's puzzle has gone to.

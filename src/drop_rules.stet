@@ -3,9 +3,9 @@
 import time { Date }
 import server/private_rows { Private }
 import ./notice_rules { is_known, was_left }
-import ./proposal_rules { inside, is_dropped, is_placed, saved_run }
 import ./records { Notice, Placement, Run }
 import ./revision_rules
+import ./saved_rows { inside, is_dropped, is_placed, saved_run }
 import ./state { PlacementKey, RunKey, State }
 
 pub spec fn can_drop(run: Run, dates: [Date], today: Date) -> Bool {

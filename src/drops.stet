@@ -6,15 +6,15 @@ import server/private_rows { Private }
 import ../share/ordering { tokyo_date }
 import ./access { Pass }
 import ./drop_rules { is_on_one_of }
-import ./notices { Change }
 import ./notice_rules { is_known }
+import ./notices { Change }
 import ./placing
 import ./privacy
-import ./proposal_rules { inside, is_placed, saved_run }
 import ./readership
 import ./records { Notice, Placement, Run }
 import ./revision_rules
 import ./roles { Role }
+import ./saved_rows { inside, is_placed, saved_run }
 import ./state { PlacementKey, State }
 
 // Drops all of the dates or none.

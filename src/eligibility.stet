@@ -2,11 +2,8 @@
 // none of the code that makes a proposal.
 import ../share/ordering { Difficulty }
 import ./readership
+import ./saved_rows { has_had }
 import ./state { State }
-
-pub spec fn has_had(db: State, paper_id: Text, number: Int) -> Bool {
-  db.placements.row((number, paper_id)) is not none
-}
 
 pub spec fn is_fresh(db: State, number: Int) -> Bool {
   every paper_id: Text { not has_had(db, paper_id, number) }

@@ -3,8 +3,8 @@
 import time { Date }
 import server/private_rows { Private }
 import ./notices { Change, OpenNotice }
-import ./proposal_rules { inside }
 import ./records { Notice }
+import ./saved_rows { inside }
 import ./state { NoticeKey, PlacementKey, State }
 
 pub spec fn saved_notice(db: State, key: NoticeKey) -> Notice? { inside(db.notices.row(key)) }

@@ -5,7 +5,8 @@ import ../share/ordering { Slot }
 import ./access
 import ./matching { Candidate }
 import ./proposals { open_slots }
-import ./shelf { Readers, Shelf }
+import ./readership { Readers }
+import ./shelf { Shelf }
 import ./state { State }
 
 // `slots` has the dates still to fill, and `due` is the first of those. For a waiting run whose

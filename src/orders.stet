@@ -8,9 +8,9 @@ import ./access { Pass }
 import ./kinds
 import ./papers
 import ./privacy
-import ./proposal_rules { saved_run }
 import ./records { Note, Order, Run, Slots }
 import ./revision_rules
+import ./saved_rows { saved_run }
 import ./state { State }
 
 // Runs are never deleted, and the editor's screens read them all. The dates on offer limit a

@@ -2,11 +2,11 @@
 import calls { Edit }
 import unicode
 import server/backend { Staff, Tx }
-import ./eligibility { has_had, is_new_to_readers }
-import ./readership
+import ./eligibility { is_new_to_readers }
+import ./readership { holders_of }
 import ./records { Name, Paper, Regions }
 import ./regions
-import ./shelf { holders_of }
+import ./saved_rows { has_had }
 import ./state { State }
 
 pub data PaperDetails { name: Name, regions: List<Text>, moving_into: List<Text> = [] }

@@ -5,9 +5,9 @@ import server/private_rows { Private }
 import ../share/ordering { Slot }
 import ./eligibility { is_in_stock, is_new_to_readers }
 import ./notices { Change }
-import ./proposal_rules { inside, is_placed, saved_run }
 import ./readership
 import ./records { Placement }
+import ./saved_rows { inside, is_placed, saved_run }
 import ./state { PlacementKey, State }
 
 // `puzzle` is none if no puzzle is eligible.

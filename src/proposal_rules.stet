@@ -1,12 +1,12 @@
 // What a proposal has to do, in terms of the saved rows. `propose` and `confirm` are proved to keep
 // these rules, which call none of the code that those run.
 import time { Date }
-import server/private_rows { Private }
 import ../share/ordering { Difficulty, Slot }
 import ./choices { Choices }
-import ./eligibility { has_had, is_fresh, is_in_stock, is_new_to_readers }
+import ./eligibility { is_fresh, is_in_stock, is_new_to_readers }
 import ./proposals { Plan, Proposal }
-import ./records { Placement, Run }
+import ./records { Run }
+import ./saved_rows { has_had, is_placed, saved_run }
 import ./state { RunKey, State }
 
 pub spec fn hold_for(db: State, plan: Plan, today: Date) -> Bool {
@@ -221,23 +221,4 @@ spec fn is_open(db: State, paper_id: Text, run_number: Int, today: Date, slot: S
     and slot.date >= today
     and not run.dropped.has(slot.date)
     and every number: Int { not is_placed(db, number, paper_id, run_number, slot.date) }
-}
-
-// Whether the puzzle is on the date now, and so hasn't been withdrawn.
-pub spec fn is_placed(db: State, number: Int, paper_id: Text, run_number: Int, date: Date) -> Bool {
-  inside(db.placements.row((number, paper_id)))
-    == Placement { run_number, date, is_withdrawn: false }
-}
-
-pub spec fn saved_run(db: State, paper_id: Text, run_number: Int) -> Run? {
-  inside(db.runs.row((paper_id, run_number)))
-}
-
-pub spec fn is_dropped(db: State, paper_id: Text, run_number: Int, date: Date) -> Bool {
-  saved_run(db, paper_id, run_number) is some(run) and run.dropped.has(date)
-}
-
-pub spec fn inside<T: Copy + Owned>(stored: Private<T>?) -> T? {
-  row = try stored
-  row.read(private_rows.read_as(row.owner))
 }

@@ -12,11 +12,12 @@ import ./papers
 import ./placing { Pick }
 import ./privacy
 import ./proposal_rules
-import ./readership
+import ./readership { holders_of }
 import ./records { Run }
 import ./revision_rules
 import ./roles { Role }
-import ./shelf { holders_of }
+import ./saved_rows
+import ./shelf
 import ./state { State }
 
 // All that the editor's decision rests on. `passed_over` has the puzzles that they've turned down,
@@ -186,7 +187,7 @@ export mutation confirm(editor: Staff, edit db: State, now: Now, seen: Seen<Plan
   // No date gets a second puzzle, since each is empty so far, and is in the plan once.
   prove every pick in plan.picks {
     every number: Int {
-      not proposal_rules.is_placed(db, number, paper_id, run_number, pick.slot.date)
+      not saved_rows.is_placed(db, number, paper_id, run_number, pick.slot.date)
     }
   }
 

@@ -1,7 +1,7 @@
 // The main rule: no puzzle goes to a region where another paper has had it, even if that paper has
 // since left. For that, a puzzle leaves a *trace* in each region that its paper leaves while it has
 // the puzzle, or is moving into when it gets it.
-import ./shelf { holders_of }
+import ./saved_rows { has_had }
 import ./state { PlacementKey, State }
 
 // This calls nothing that the server runs, so a slip in the code below can't weaken it.
@@ -161,6 +161,17 @@ fn share_a_region(db: State, one_id: Text, other_id: Text) -> Bool {
   one.regions.any(region => other.regions.has(region))
 }
 
+// The ids of the papers that a puzzle has gone to.
+pub fn holders_of(db: State, number: Int) -> List<Text> {
+  claim are_holders(db, number, result)
+
+  db.placements.all().under(number).keys().map(key => key.1)
+}
+
+pub spec fn are_holders(db: State, number: Int, paper_ids: [Text]) -> Bool {
+  every id: Text { paper_ids.has(id) == has_had(db, id, number) }
+}
+
 // The numbers of the puzzles that have gone to a paper.
 pub fn puzzles_of(db: State, paper_id: Text) -> List<Int> {
   claim every number: Int {
@@ -298,4 +309,21 @@ pub fn are_all_kept_apart(db: State) -> Bool {
   claim if result { holds(db) }
 
   db.placements.all().keys().all(key => is_kept_apart(db, key))
+}
+
+// The papers that one paper's readers may see, which include itself, and where those readers are.
+pub data Readers { paper_ids: List<Text>, regions: List<Text> }
+
+pub fn Readers.new(db: State, paper_id: Text) -> Readers {
+  claim every id: Text {
+    result.paper_ids.has(id) == (id == paper_id or will_overlap(db, paper_id, id))
+  }
+
+  claim every region: Text {
+    result.regions.has(region) == will_circulate_in(db, paper_id, region)
+  }
+
+  neighbors =
+    db.papers.all().keys().filter(id => id != paper_id and will_share_a_region(db, paper_id, id))
+  Readers { paper_ids: neighbors + [paper_id], regions: reach_of(db, paper_id) }
 }

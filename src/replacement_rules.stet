@@ -4,10 +4,10 @@ import time { Date }
 import ../share/outcomes { Outcome }
 import ./eligibility { is_fresh, is_in_stock, is_new_to_readers }
 import ./notice_rules { was_left }
-import ./proposal_rules { inside, is_placed, saved_run }
 import ./readership { will_overlap }
 import ./records { Notice, Placement }
 import ./replacements { Scope, Swap, Target }
+import ./saved_rows { inside, is_placed, saved_run }
 import ./state { PlacementKey, State }
 
 // These are just the dates that were asked for, which are after today and have a puzzle.

@@ -9,16 +9,16 @@ import ./access { Pass }
 import ./notices { Change }
 import ./papers
 import ./placing { Pick }
-import ./proposals { changed_message }
 import ./privacy
-import ./proposal_rules { is_placed, saved_run }
-import ./readership
+import ./proposals { changed_message }
+import ./readership { Readers, holders_of }
+import ./records { Notice, Placement }
 import ./replacement_rules {
   are_targets, are_well_chosen, can_replace, is_available, is_given, is_well_chosen,
 }
-import ./records { Notice, Placement }
 import ./revision_rules
-import ./shelf { Readers, Shelf, holders_of }
+import ./saved_rows { is_placed, saved_run }
+import ./shelf { Shelf }
 import ./state { PlacementKey, State }
 
 // The editor replaces some of a run's dates, or all that a retired puzzle has in any paper.

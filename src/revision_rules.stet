@@ -3,8 +3,8 @@
 // change that keeps them. They're opaque so that the proofs of `State.rules` needn't look inside.
 import time { Date }
 import ./notice_rules { is_known, is_open, saved_notice, was_left }
-import ./proposal_rules { inside, is_dropped, is_placed }
 import ./records { Notice, Placement }
+import ./saved_rows { inside, is_dropped, is_placed }
 import ./state { NoticeKey, PlacementKey, RunKey, State }
 
 pub spec fn hold_for(

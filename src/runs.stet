@@ -7,8 +7,8 @@ import ./access { Pass }
 import ./account
 import ./kinds
 import ./papers
-import ./proposal_rules { is_placed, saved_run }
 import ./records { Run, RunStatus }
+import ./saved_rows { is_placed, saved_run }
 import ./state { State }
 
 pub data Day { key date: Date, difficulty: Difficulty, puzzle: Int?, is_dropped: Bool }

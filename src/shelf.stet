@@ -1,18 +1,16 @@
 // One kind's puzzles, and the papers that have had each. It's a copy, so a forecast can hand out
 // its puzzles without saving anything.
 import ../share/ordering { Difficulty }
-import ./eligibility { has_had, is_fresh, is_in_stock, is_new_to_readers }
+import ./eligibility { is_fresh, is_in_stock, is_new_to_readers }
 import ./matching { Candidate }
-import ./readership
+import ./readership { Readers, are_holders, holders_of }
 import ./replacement_rules { is_given }
 import ./replacements { Swap }
+import ./saved_rows { has_had }
 import ./state { State }
 
 // `traces` has the regions where the puzzle has left a trace.
 data Shelved { difficulty: Difficulty, holders: List<Text>, traces: List<Text> }
-
-// The papers that one paper's readers may see, which include itself, and where those readers are.
-pub data Readers { paper_ids: List<Text>, regions: List<Text> }
 
 fn Shelved.has_reached(self, readers: Readers) -> Bool {
   @holders.any(holder => readers.paper_ids.has(holder))
@@ -185,34 +183,8 @@ pub fn Shelf.used_count(self, difficulty: Difficulty) -> Int {
   @puzzles.count((_, puzzle) => puzzle.difficulty == difficulty and not puzzle.holders.is_empty())
 }
 
-// The ids of the papers that a puzzle has gone to.
-pub fn holders_of(db: State, number: Int) -> List<Text> {
-  claim are_holders(db, number, result)
-
-  db.placements.all().under(number).keys().map(key => key.1)
-}
-
-spec fn are_holders(db: State, number: Int, paper_ids: [Text]) -> Bool {
-  every id: Text { paper_ids.has(id) == has_had(db, id, number) }
-}
-
 spec fn has_history_of(db: State, number: Int, puzzle: Shelved) -> Bool {
   are_holders(db, number, puzzle.holders) and every region: Text {
     puzzle.traces.has(region) == readership.is_traced_in(db, number, region)
   }
-}
-
-pub fn Readers.new(db: State, paper_id: Text) -> Readers {
-  claim every id: Text {
-    result.paper_ids.has(id) == (id == paper_id or readership.will_overlap(db, paper_id, id))
-  }
-
-  claim every region: Text {
-    result.regions.has(region) == readership.will_circulate_in(db, paper_id, region)
-  }
-
-  neighbors = db.papers.all()
-    .keys()
-    .filter(id => id != paper_id and readership.will_share_a_region(db, paper_id, id))
-  Readers { paper_ids: neighbors + [paper_id], regions: readership.reach_of(db, paper_id) }
 }

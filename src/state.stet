@@ -11,11 +11,11 @@ import ../share/ordering { Slot, tokyo_date }
 import ./notice_mail { Letter }
 import ./notice_rules { was_left }
 import ./placing
-import ./proposal_rules { is_dropped, is_placed }
 import ./readership { circulates_in }
 import ./records { Kind, Notice, Paper, Placement, Puzzle, Run }
 import ./revision_rules
 import ./roles { Role }
+import ./saved_rows { is_dropped, is_placed }
 
 // A form shows the message that follows each `where`.
 pub type UserName = Text
