@@ -14,6 +14,7 @@ import ./papers
 import ./readership { holders_of }
 import ./records { Placement, Puzzle }
 import ./state { State }
+import ./traces { traces_of }
 
 pub table Standing | label: Str {
   fresh            | "Fresh"
@@ -100,7 +101,7 @@ export query printings(editor: Staff, db: State, number: Int) -> List<Printing> 
         .placement(db, number)
       else panic("a placement is saved under its own paper")
     paper = papers.find(db, paper_id)
-    traces = readership.traces_of(db, (number, paper_id))
+    traces = traces_of(db, (number, paper_id))
     regions = paper.regions + traces.filter(region => not paper.regions.has(region))
     Printing { paper_id, paper: paper.name, regions, run_number, date, is_withdrawn }
   })

@@ -2,8 +2,7 @@
 // dates_to_check.stet are proved to keep these rules, which call none of the code that those run.
 import time { Date }
 import ./dates_to_check { DateToCheck, RunToCheck }
-import ./readership { has_trace, will_circulate_in }
-import ./saved_rows { has_had, is_placed, saved_run }
+import ./saved_rows { has_had, has_trace, is_placed, saved_run, will_circulate_in }
 import ./state { State }
 
 pub spec fn needs_checking(

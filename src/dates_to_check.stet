@@ -8,10 +8,12 @@ import ./checking_rules
 import ./kinds
 import ./papers
 import ./readership { Readers, holders_of }
+import ./readership_rules
 import ./records { Run }
 import ./roles { Role }
 import ./saved_rows { saved_run }
 import ./state { State }
+import ./traces { tracers_of, traces_of }
 
 // `also_in` names the other papers with the same readers that the date's puzzle has gone to.
 pub data DateToCheck { key date: Date, is_retired: Bool, also_in: List<Text> }
@@ -177,7 +179,7 @@ fn with_same_readers(db: State, number: Int, paper_id: Text, neighbors: [Text]) 
 
   // A puzzle may be in dozens of papers, and this runs for every date to come. Those that aren't
   // neighbors only need a look if it has left a trace with one of the two.
-  tracers = readership.tracers_of(db, number)
+  tracers = tracers_of(db, number)
   suspects = if tracers.has(paper_id) { holders_of(db, number) } else { tracers }
   strangers =
     suspects.filter(other => not neighbors.has(other) and readers_meet(db, number, paper_id, other))
@@ -189,7 +191,7 @@ fn with_same_readers(db: State, number: Int, paper_id: Text, neighbors: [Text]) 
 
 spec fn are_neighbors(db: State, paper_id: Text, ids: [Text]) -> Bool {
   every id: Text {
-    ids.has(id) == (id == paper_id or readership.will_overlap(db, paper_id, id))
+    ids.has(id) == (id == paper_id or readership_rules.will_overlap(db, paper_id, id))
   }
 }
 
@@ -205,5 +207,5 @@ fn readers_of(db: State, number: Int, paper_id: Text) -> List<Text> {
     result.has(region) == checking_rules.has_readers_in(db, number, paper_id, region)
   }
 
-  readership.reach_of(db, paper_id) + readership.traces_of(db, (number, paper_id))
+  readership.reach_of(db, paper_id) + traces_of(db, (number, paper_id))
 }

@@ -10,7 +10,8 @@ import ./notice_rules { is_known }
 import ./notices { Change }
 import ./placing
 import ./privacy
-import ./readership
+import ./readership_lemmas
+import ./readership_rules
 import ./records { Notice, Placement, Run }
 import ./revision_rules
 import ./roles { Role }
@@ -52,7 +53,7 @@ export mutation drop(
   }
 
   claim if succeeds { placing.adds_or_withdraws(old db, db, tokyo_date(now)) }
-  claim if succeeds and readership.holds(old db) { readership.holds(db) }
+  claim if succeeds and readership_rules.holds(old db) { readership_rules.holds(db) }
   claim if fails { identical(db, old db) }
   claim privacy.changes_only(old db, db, paper_id)
 
@@ -87,7 +88,7 @@ export mutation drop(
     access.is_editor(user),
     tokyo_date(now),
   )
-  proof readership.stays_true(start, db)
+  proof readership_lemmas.stays_true(start, db)
 }
 
 fn changes_on(

@@ -1,7 +1,7 @@
 // Which puzzles a paper may have, as the brief puts it. This reads only the saved rows, and calls
 // none of the code that makes a proposal.
 import ../share/ordering { Difficulty }
-import ./readership
+import ./readership_rules
 import ./saved_rows { has_had }
 import ./state { State }
 
@@ -17,5 +17,5 @@ pub spec fn is_in_stock(db: State, number: Int, kind_id: Text, difficulty: Diffi
 }
 
 pub spec fn is_new_to_readers(db: State, number: Int, paper_id: Text) -> Bool {
-  not has_had(db, paper_id, number) and readership.will_be_clear(db, (number, paper_id))
+  not has_had(db, paper_id, number) and readership_rules.will_be_clear(db, (number, paper_id))
 }

@@ -4,10 +4,13 @@ import unicode
 import server/backend { Staff, Tx }
 import ./eligibility { is_new_to_readers }
 import ./readership { holders_of }
+import ./readership_rules
 import ./records { Name, Paper, Regions }
 import ./regions
 import ./saved_rows { has_had }
 import ./state { State }
+import ./trace_rules
+import ./traces { leave_traces }
 
 pub data PaperDetails { name: Name, regions: List<Text>, moving_into: List<Text> = [] }
 
@@ -55,7 +58,7 @@ export mutation update(
 ) -> PaperDetails {
   // No edit frees this paper's puzzles for a paper that shared a region with it.
   claim every number: Int, other: Text {
-    if succeeds and has_had(old db, id, number) and readership.overlap(old db, id, other) {
+    if succeeds and has_had(old db, id, number) and readership_rules.overlap(old db, id, other) {
       not is_new_to_readers(db, number, other)
     }
   }
@@ -73,9 +76,9 @@ pub fn name_of(db: State, id: Str) -> Text {
 }
 
 fn save(edit db: State, id: Text, details: PaperDetails) {
-  claim if succeeds { readership.remembers_departures(old db, db, id) }
-  claim if succeeds { readership.traces_just_departures(old db, db, id) }
-  claim if succeeds and readership.holds(old db) { readership.holds(db) }
+  claim if succeeds { trace_rules.remembers_departures(old db, db, id) }
+  claim if succeeds { trace_rules.traces_just_departures(old db, db, id) }
+  claim if succeeds and readership_rules.holds(old db) { readership_rules.holds(db) }
 
   for (other_id, other) in db.papers.all().to_list() {
     if other_id != id and unicode.name_key(other.name) == unicode.name_key(details.name) {
@@ -94,7 +97,7 @@ fn save(edit db: State, id: Text, details: PaperDetails) {
   if db.papers.get(id) is some(saved) {
     // Each puzzle that the paper has now counts for good in the regions that it leaves.
     keys = db.placements.all_with_key(it => it.paper, id).keys()
-    readership.leave_traces(edit db, keys, saved.regions.filter(it => not paper.regions.has(it)))
+    leave_traces(edit db, keys, saved.regions.filter(it => not paper.regions.has(it)))
   }
 
   db.papers.put(id, paper)

@@ -6,9 +6,12 @@ import ../share/ordering { Slot }
 import ./eligibility { is_in_stock, is_new_to_readers }
 import ./notices { Change }
 import ./readership
+import ./readership_rules
 import ./records { Placement }
 import ./saved_rows { inside, is_placed, saved_run }
 import ./state { PlacementKey, State }
+import ./trace_rules
+import ./traces { leave_traces }
 
 // `puzzle` is none if no puzzle is eligible.
 pub data Pick { slot: Slot, puzzle: Int? }
@@ -35,7 +38,7 @@ pub spec fn adds_or_withdraws(before: State, after: State, today: Date) -> Bool 
 spec fn is_allowed(before: State, after: State, key: PlacementKey) -> Bool {
   before.placements.row(key) is none
     and after.puzzles.row(key.0)?.is_retired != true
-    and readership.will_be_clear(after, key)
+    and readership_rules.will_be_clear(after, key)
     and after.was_ordered(key)
 }
 
@@ -75,7 +78,7 @@ pub fn place_all(edit db: State, paper_id: Text, run_number: Int, picks: [Pick])
   }
 
   claim adds_only_allowed(old db, db)
-  claim readership.traces_just_moves(old db, db)
+  claim trace_rules.traces_just_moves(old db, db)
 
   spec start = db
   for done, pick in picks {
@@ -112,7 +115,7 @@ pub fn place_all(edit db: State, paper_id: Text, run_number: Int, picks: [Pick])
   }
 
   keys: List<PlacementKey> = picks.filter_map(pick => (try pick.puzzle, copy paper_id))
-  readership.leave_traces(edit db, keys, readership.moves_of(db, paper_id))
+  leave_traces(edit db, keys, readership.moves_of(db, paper_id))
 }
 
 pub spec fn withdraws_exactly(before: State, after: State, changes: [Change]) -> Bool {

@@ -13,12 +13,15 @@ import ./placing { Pick }
 import ./privacy
 import ./proposal_rules
 import ./readership { holders_of }
+import ./readership_lemmas
+import ./readership_rules
 import ./records { Run }
 import ./revision_rules
 import ./roles { Role }
-import ./saved_rows
+import ./saved_rows { is_placed }
 import ./shelf
 import ./state { State }
+import ./trace_rules
 
 // All that the editor's decision rests on. `passed_over` has the puzzles that they've turned down,
 // and `choices` has all that they've asked for, even any that can't be had. A pick is chosen if
@@ -160,8 +163,8 @@ export mutation confirm(editor: Staff, edit db: State, now: Now, seen: Seen<Plan
   claim if succeeds { proposal_rules.saves_exactly(old db, db, shown) }
   claim if succeeds { proposal_rules.fills_no_date_twice(db, shown) }
   claim if succeeds { placing.adds_only_allowed(old db, db) }
-  claim if succeeds { readership.traces_just_moves(old db, db) }
-  claim if succeeds and readership.holds(old db) { readership.holds(db) }
+  claim if succeeds { trace_rules.traces_just_moves(old db, db) }
+  claim if succeeds and readership_rules.holds(old db) { readership_rules.holds(db) }
   claim proposal_rules.only_confirms(old db, db)
   claim revision_rules.drops_nothing(old db, db)
   claim privacy.changes_only(old db, db, shown.paper_id)
@@ -187,7 +190,7 @@ export mutation confirm(editor: Staff, edit db: State, now: Now, seen: Seen<Plan
   // No date gets a second puzzle, since each is empty so far, and is in the plan once.
   prove every pick in plan.picks {
     every number: Int {
-      not saved_rows.is_placed(db, number, paper_id, run_number, pick.slot.date)
+      not is_placed(db, number, paper_id, run_number, pick.slot.date)
     }
   }
 
@@ -199,5 +202,5 @@ export mutation confirm(editor: Staff, edit db: State, now: Now, seen: Seen<Plan
 
   prove identical(plan.picks, shown.picks)
   placing.place_all(edit db, paper_id, run_number, plan.picks)
-  proof readership.stays_true(start, db)
+  proof readership_lemmas.stays_true(start, db)
 }

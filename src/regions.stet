@@ -4,9 +4,10 @@ import calls
 import unicode
 import server/backend { Staff }
 import ../share/prefectures { Prefecture, all_of_japan }
-import ./readership
 import ./records { Name }
+import ./saved_rows { is_traced_in }
 import ./state { State }
+import ./traces { traces_of }
 
 // The prefectures from north to south, and then the regions abroad.
 fn all(db: State) -> List<Text> { all_of_japan() + db.regions_abroad.all().values() }
@@ -38,7 +39,7 @@ export mutation add(_editor: Staff, edit db: State, name: Name) {
 export mutation remove(_editor: Staff, edit db: State, name: Text) {
   // It could otherwise come back under another spelling, and be sent the same puzzles.
   claim if succeeds and (old db).regions_abroad.row(unicode.name_key(name)) is some(removed) {
-    every number: Int { not readership.is_traced_in(db, number, removed) }
+    every number: Int { not is_traced_in(db, number, removed) }
   }
 
   key = unicode.name_key(name)
@@ -47,7 +48,7 @@ export mutation remove(_editor: Staff, edit db: State, name: Text) {
     fail calls.invalid("{region} can't be removed while {paper.name} lists it.")
   }
 
-  traced = db.traces.all().keys().first_where(it => readership.traces_of(db, it).has(region))
+  traced = db.traces.all().keys().first_where(it => traces_of(db, it).has(region))
   if traced is some((number, _)) {
     fail calls.invalid("{region} can't be removed, since No. {number} has gone there.")
   }

@@ -4,7 +4,7 @@ import time { Date }
 import ../share/outcomes { Outcome }
 import ./eligibility { is_fresh, is_in_stock, is_new_to_readers }
 import ./notice_rules { was_left }
-import ./readership { will_overlap }
+import ./readership_rules { will_overlap }
 import ./records { Notice, Placement }
 import ./replacements { Scope, Swap, Target }
 import ./saved_rows { inside, is_placed, saved_run }

@@ -12,6 +12,8 @@ import ./placing { Pick }
 import ./privacy
 import ./proposals { changed_message }
 import ./readership { Readers, holders_of }
+import ./readership_lemmas
+import ./readership_rules
 import ./records { Notice, Placement }
 import ./replacement_rules {
   are_targets, are_well_chosen, can_replace, is_available, is_given, is_well_chosen,
@@ -20,6 +22,7 @@ import ./revision_rules
 import ./saved_rows { is_placed, saved_run }
 import ./shelf { Shelf }
 import ./state { PlacementKey, State }
+import ./trace_rules
 
 // The editor replaces some of a run's dates, or all that a retired puzzle has in any paper.
 pub type Scope = picked(paper_id: Text, run_number: Int, dates: List<Date>) | retired(puzzle: Int)
@@ -174,12 +177,12 @@ export mutation confirm(editor: Staff, edit db: State, edit tx: Tx, now: Now, se
   claim if succeeds { replacement_rules.saves_exactly(old db, db, shown.swaps) }
   claim if succeeds { replacement_rules.tells_of_each(old db, db, shown.swaps) }
   claim if succeeds { placing.adds_or_withdraws(old db, db, tokyo_date(now)) }
-  claim if succeeds { readership.traces_just_moves(old db, db) }
+  claim if succeeds { trace_rules.traces_just_moves(old db, db) }
   claim if succeeds {
     revision_rules.hold_for(old db, db, true, none, tokyo_date(now))
   }
 
-  claim if succeeds and readership.holds(old db) { readership.holds(db) }
+  claim if succeeds and readership_rules.holds(old db) { readership_rules.holds(db) }
   claim privacy.changes_only_theirs(old db, db, shown.swaps)
 
   plan = propose(editor, db, now, seen.value.scope, seen.value.passed_over).plan
@@ -192,7 +195,7 @@ export mutation confirm(editor: Staff, edit db: State, edit tx: Tx, now: Now, se
   swap_puzzles(edit db, plan.swaps, changes, tokyo_date(now))
   notices.leave(edit db, edit tx, changes)
   prove identical(plan.swaps, shown.swaps)
-  proof readership.stays_true(start, db)
+  proof readership_lemmas.stays_true(start, db)
 }
 
 fn swap_puzzles(edit db: State, swaps: [Swap], changes: [Change], today: Date) {
@@ -204,7 +207,7 @@ fn swap_puzzles(edit db: State, swaps: [Swap], changes: [Change], today: Date) {
 
   claim replacement_rules.saves_exactly(old db, db, swaps)
   claim placing.adds_or_withdraws(old db, db, today)
-  claim readership.traces_just_moves(old db, db)
+  claim trace_rules.traces_just_moves(old db, db)
 
   spec start = db
   placing.withdraw_all(edit db, changes)
@@ -223,13 +226,13 @@ fn swap_puzzles(edit db: State, swaps: [Swap], changes: [Change], today: Date) {
 fn place_new_puzzles(edit db: State, swaps: [Swap]) {
   proved require every at in 0..swaps.size { can_place(db, swaps, at) }
   claim placing.adds_only_allowed(old db, db)
-  claim readership.traces_just_moves(old db, db)
+  claim trace_rules.traces_just_moves(old db, db)
   claim has_added(old db, db, swaps, swaps.size)
 
   spec start = db
   for done, Swap { target, new_puzzle } in swaps {
     invariant placing.adds_only_allowed(start, db)
-    invariant readership.traces_just_moves(start, db)
+    invariant trace_rules.traces_just_moves(start, db)
     invariant has_added(start, db, swaps, done)
 
     placing.place_all(edit db, target.paper_id, target.run_number, [

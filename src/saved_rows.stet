@@ -2,7 +2,7 @@
 import time { Date }
 import server/private_rows { Private }
 import ./records { Placement, Run }
-import ./state { State }
+import ./state { PlacementKey, State }
 
 pub spec fn saved_run(db: State, paper_id: Text, run_number: Int) -> Run? {
   inside(db.runs.row((paper_id, run_number)))
@@ -21,6 +21,33 @@ pub spec fn is_placed(db: State, number: Int, paper_id: Text, run_number: Int, d
 // Whether the puzzle has gone to the paper, even if it's since been withdrawn.
 pub spec fn has_had(db: State, paper_id: Text, number: Int) -> Bool {
   db.placements.row((number, paper_id)) is not none
+}
+
+pub spec fn are_holders(db: State, number: Int, paper_ids: [Text]) -> Bool {
+  every id: Text { paper_ids.has(id) == has_had(db, id, number) }
+}
+
+pub spec fn circulates_in(db: State, paper_id: Text, region: Text) -> Bool {
+  db.papers.row(paper_id) is some(paper) and paper.regions.has(region)
+}
+
+pub spec fn is_moving_into(db: State, paper_id: Text, region: Text) -> Bool {
+  db.papers.row(paper_id) is some(paper) and paper.moving_into.has(region)
+}
+
+pub spec fn will_circulate_in(db: State, paper_id: Text, region: Text) -> Bool {
+  db.papers.row(paper_id) is some(paper)
+    and (paper.regions.has(region) or paper.moving_into.has(region))
+}
+
+// Whether the puzzle has left a trace in the region with this paper.
+pub spec fn has_trace(db: State, key: PlacementKey, region: Text) -> Bool {
+  db.traces.row(key) is some(regions) and regions.has(region)
+}
+
+// Whether it has with any paper.
+pub spec fn is_traced_in(db: State, number: Int, region: Text) -> Bool {
+  any paper_id: Text { has_trace(db, (number, paper_id), region) }
 }
 
 // Looks inside a private row, whichever paper it belongs to.

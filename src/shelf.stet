@@ -3,11 +3,12 @@
 import ../share/ordering { Difficulty }
 import ./eligibility { is_fresh, is_in_stock, is_new_to_readers }
 import ./matching { Candidate }
-import ./readership { Readers, are_holders, holders_of }
+import ./readership { Readers, holders_of }
 import ./replacement_rules { is_given }
 import ./replacements { Swap }
-import ./saved_rows { has_had }
+import ./saved_rows { are_holders, has_had, is_traced_in }
 import ./state { State }
+import ./traces { all_traces_of }
 
 // `traces` has the regions where the puzzle has left a trace.
 data Shelved { difficulty: Difficulty, holders: List<Text>, traces: List<Text> }
@@ -42,7 +43,7 @@ pub fn Shelf.new(db: State, kind_id: Text) -> Shelf {
     shelf.puzzles[number] = Shelved {
       difficulty: puzzle.difficulty,
       holders: holders_of(db, number),
-      traces: readership.all_traces_of(db, number),
+      traces: all_traces_of(db, number),
     }
   }
 
@@ -163,7 +164,7 @@ pub spec fn Shelf.is_after(self, db: State, kind_id: Text, swaps: [Swap]) -> Boo
     }
 
     has_the_holders and every region: Text {
-      puzzle.traces.has(region) == readership.is_traced_in(db, number, region)
+      puzzle.traces.has(region) == is_traced_in(db, number, region)
     }
   }
 }
@@ -185,6 +186,6 @@ pub fn Shelf.used_count(self, difficulty: Difficulty) -> Int {
 
 spec fn has_history_of(db: State, number: Int, puzzle: Shelved) -> Bool {
   are_holders(db, number, puzzle.holders) and every region: Text {
-    puzzle.traces.has(region) == readership.is_traced_in(db, number, region)
+    puzzle.traces.has(region) == is_traced_in(db, number, region)
   }
 }

@@ -11,11 +11,14 @@ import ../share/ordering { Slot, tokyo_date }
 import ./notice_mail { Letter }
 import ./notice_rules { was_left }
 import ./placing
-import ./readership { circulates_in }
+import ./readership
+import ./readership_rules
 import ./records { Kind, Notice, Paper, Placement, Puzzle, Run }
 import ./revision_rules
 import ./roles { Role }
-import ./saved_rows { is_dropped, is_placed }
+import ./saved_rows { circulates_in, is_dropped, is_placed }
+import ./trace_rules
+import ./traces { traces_of }
 
 // A form shows the message that follows each `where`.
 pub type UserName = Text
@@ -133,8 +136,8 @@ pub State is saved_state.Stored {
     // is proved to keep the rule.
     starts_apart = before.placements.size() > 0 or readership.are_all_kept_apart(after)
     checks.guard_rule("no saved puzzle is at two papers that share a region", starts_apart)
-    proved require if readership.holds(before) and starts_apart and checks.have_passed() {
-      readership.holds(after)
+    proved require if readership_rules.holds(before) and starts_apart and checks.have_passed() {
+      readership_rules.holds(after)
     }
   }
 }

@@ -35,13 +35,13 @@ fn traces_each_departure(before: State, after: State) -> Bool {
 
 fn has_traced_departures(before: State, after: State, paper_id: Text) -> Bool {
   claim if after.papers.row(paper_id) is not none {
-    result == readership.remembers_departures(before, after, paper_id)
+    result == trace_rules.remembers_departures(before, after, paper_id)
   }
 
   left = regions_left_by(before, after, paper_id)
   if left.is_empty() { return true }
   readership.puzzles_of(before, paper_id).all(number => {
-    traces = readership.traces_of(after, (number, paper_id))
+    traces = traces_of(after, (number, paper_id))
     left.all(region => traces.has(region))
   })
 }
@@ -51,9 +51,9 @@ fn traces_each_move(before: State, after: State) -> Bool {
 }
 
 fn has_traced_move(db: State, key: PlacementKey) -> Bool {
-  claim result == readership.remembers_move(db, key)
+  claim result == trace_rules.remembers_move(db, key)
 
-  traces = readership.traces_of(db, key)
+  traces = traces_of(db, key)
   readership.moves_of(db, key.1).all(region => traces.has(region))
 }
 
@@ -65,9 +65,9 @@ fn forgets_no_trace(before: State, after: State) -> Bool {
 }
 
 fn only_traces_reached(before: State, after: State) -> Bool {
-  claim if readership.traces_just_moves(before, after) { result }
+  claim if trace_rules.traces_just_moves(before, after) { result }
   claim every paper_id: Text {
-    if readership.traces_just_departures(before, after, paper_id) { result }
+    if trace_rules.traces_just_departures(before, after, paper_id) { result }
   }
 
   after.traces.all_changes(before.traces, (key, old_row, new_row) => {
