@@ -2,7 +2,7 @@
 // dates_to_check.stet are proved to keep these rules, which call none of the code that those run.
 import time { Date }
 import ./dates_to_check { DateToCheck, RunToCheck }
-import ./saved_rows { has_had, has_trace, is_placed, saved_run, will_circulate_in }
+import ./saved_rows { has_had, has_trace, is_placed, reaches, saved_run }
 import ./state { State }
 
 pub spec fn needs_checking(
@@ -45,7 +45,7 @@ pub spec fn have_same_readers(db: State, number: Int, one: Text, other: Text) ->
 }
 
 pub spec fn has_readers_in(db: State, number: Int, paper_id: Text, region: Text) -> Bool {
-  will_circulate_in(db, paper_id, region) or has_trace(db, (number, paper_id), region)
+  reaches(db, paper_id, region) or has_trace(db, (number, paper_id), region)
 }
 
 // These are all of a run's dates to check and no others, and each has just its own reasons.

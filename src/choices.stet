@@ -12,6 +12,7 @@ import ./proposals { open_slots }
 import ./readership
 import ./roles { Role }
 import ./state { State }
+import ./traces { has_trace_among }
 
 // The puzzle's number, by its date.
 pub type Choices = Map<Date, Int>
@@ -145,11 +146,10 @@ export query vet(
   }
 
   if found.is_retired { fail refusal("No. {puzzle} is retired.") }
-  if db.placements.has((puzzle, paper_id)) {
-    fail refusal("No. {puzzle} has already gone to this paper.")
-  }
-
-  if not readership.will_be_kept_apart(db, (puzzle, paper_id)) {
+  key = (puzzle, copy paper_id)
+  if db.placements.has(key) { fail refusal("No. {puzzle} has already gone to this paper.") }
+  if has_trace_among(db, key, readership.reach_of(db, paper_id))
+      or not readership.is_kept_apart_counting_moves(db, key) {
     fail refusal("No. {puzzle} has gone to another paper with the same readers.")
   }
 

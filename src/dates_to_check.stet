@@ -191,7 +191,7 @@ fn with_same_readers(db: State, number: Int, paper_id: Text, neighbors: [Text]) 
 
 spec fn are_neighbors(db: State, paper_id: Text, ids: [Text]) -> Bool {
   every id: Text {
-    ids.has(id) == (id == paper_id or readership_rules.will_overlap(db, paper_id, id))
+    ids.has(id) == (id == paper_id or readership_rules.overlap_counting_moves(db, paper_id, id))
   }
 }
 

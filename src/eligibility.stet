@@ -17,5 +17,10 @@ pub spec fn is_in_stock(db: State, number: Int, kind_id: Text, difficulty: Diffi
 }
 
 pub spec fn is_new_to_readers(db: State, number: Int, paper_id: Text) -> Bool {
-  not has_had(db, paper_id, number) and readership_rules.will_be_clear(db, (number, paper_id))
+  key = (number, paper_id)
+
+  // A paper only has traces of puzzles that it has had, but a proof starts from any rows at all.
+  not has_had(db, paper_id, number)
+    and not readership_rules.reaches_a_trace_of(db, key, paper_id)
+    and readership_rules.is_clear_counting_moves(db, key)
 }

@@ -38,7 +38,7 @@ pub spec fn adds_or_withdraws(before: State, after: State, today: Date) -> Bool 
 spec fn is_allowed(before: State, after: State, key: PlacementKey) -> Bool {
   before.placements.row(key) is none
     and after.puzzles.row(key.0)?.is_retired != true
-    and readership_rules.will_be_clear(after, key)
+    and readership_rules.is_clear_counting_moves(after, key)
     and after.was_ordered(key)
 }
 

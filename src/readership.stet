@@ -1,11 +1,12 @@
 // Looks up who has had a puzzle and who shares readers. Each lookup is proved against
 // readership_rules.stet or saved_rows.stet.
 import ./readership_rules {
-  holds, is_breach, is_clear, is_rival, lists_a_trace_of, overlap, will_be_clear, will_overlap,
+  holds, is_breach, is_clear, is_clear_counting_moves, is_rival, lists_a_trace_of, overlap,
+  overlap_counting_moves,
 }
-import ./saved_rows { are_holders, is_moving_into, will_circulate_in }
+import ./saved_rows { are_holders, is_moving_into, reaches }
 import ./state { PlacementKey, State }
-import ./traces { tracers_of, traces_of }
+import ./traces { has_trace_among, tracers_of }
 
 // The ids of the papers that a puzzle has gone to.
 pub fn holders_of(db: State, number: Int) -> List<Text> {
@@ -32,9 +33,7 @@ pub fn moves_of(db: State, paper_id: Text) -> List<Text> {
 
 // The regions that a paper lists or is moving into.
 pub fn reach_of(db: State, paper_id: Text) -> List<Text> {
-  claim every region: Text {
-    result.has(region) == will_circulate_in(db, paper_id, region)
-  }
+  claim every region: Text { result.has(region) == reaches(db, paper_id, region) }
 
   paper = db.papers.get(paper_id) else return []
   paper.regions + paper.moving_into
@@ -44,7 +43,7 @@ pub fn reach_of(db: State, paper_id: Text) -> List<Text> {
 
 pub fn is_kept_apart(db: State, key: PlacementKey) -> Bool {
   claim result == is_clear(db, key)
-  claim if will_be_clear(db, key) { result }
+  claim if is_clear_counting_moves(db, key) { result }
 
   rivals(db, key).is_empty()
 }
@@ -78,7 +77,8 @@ pub fn rivals(db: State, key: PlacementKey) -> List<Text> {
   (number, paper_id) = key
   are_there = holders_of(db, number)
     .filter(other => other != paper_id and share_a_region(db, paper_id, other))
-  were_there = tracers_of(db, number).filter(other => other != paper_id and follows(db, key, other))
+  were_there = tracers_of(db, number)
+    .filter(other => other != paper_id and lists_a_region_traced_by(db, key, other))
   are_there + were_there
 }
 
@@ -90,27 +90,29 @@ fn share_a_region(db: State, one_id: Text, other_id: Text) -> Bool {
   one.regions.any(region => other.regions.has(region))
 }
 
-fn follows(db: State, key: PlacementKey, other: Text) -> Bool {
+// Whether this paper lists a region where the puzzle has left a trace with the other.
+fn lists_a_region_traced_by(db: State, key: PlacementKey, other: Text) -> Bool {
   claim result == lists_a_trace_of(db, key, other)
 
   paper = db.papers.get(key.1) else return false
-  traces_of(db, (key.0, other)).any(region => paper.regions.has(region))
+  has_trace_among(db, (key.0, other), paper.regions)
 }
 
 // ## Counting moves
 
-pub fn will_be_kept_apart(db: State, key: PlacementKey) -> Bool {
-  claim result == will_be_clear(db, key)
+pub fn is_kept_apart_counting_moves(db: State, key: PlacementKey) -> Bool {
+  claim result == is_clear_counting_moves(db, key)
 
-  holders = db.placements.all().under(key.0).keys()
-  tracers = tracers_of(db, key.0).filter(other => other != key.1 or not db.placements.has(key))
-  reach = reach_of(db, key.1)
-  holders.all(other => other.1 == key.1 or not will_share_a_region(db, key.1, other.1))
-    and tracers.all(other => not traces_of(db, (key.0, other)).any(region => reach.has(region)))
+  (number, paper_id) = key
+  reach = reach_of(db, paper_id)
+  holders_of(db, number)
+      .all(other => other == paper_id or not share_a_region_counting_moves(db, paper_id, other))
+    and tracers_of(db, number)
+      .all(other => other == paper_id or not has_trace_among(db, (number, other), reach))
 }
 
-pub fn will_share_a_region(db: State, one_id: Text, other_id: Text) -> Bool {
-  claim result == will_overlap(db, one_id, other_id)
+pub fn share_a_region_counting_moves(db: State, one_id: Text, other_id: Text) -> Bool {
+  claim result == overlap_counting_moves(db, one_id, other_id)
 
   one = db.papers.get(one_id) else return false
   other = db.papers.get(other_id) else return false
@@ -123,14 +125,13 @@ pub data Readers { paper_ids: List<Text>, regions: List<Text> }
 
 pub fn Readers.new(db: State, paper_id: Text) -> Readers {
   claim every id: Text {
-    result.paper_ids.has(id) == (id == paper_id or will_overlap(db, paper_id, id))
+    result.paper_ids.has(id) == (id == paper_id or overlap_counting_moves(db, paper_id, id))
   }
 
-  claim every region: Text {
-    result.regions.has(region) == will_circulate_in(db, paper_id, region)
-  }
+  claim every region: Text { result.regions.has(region) == reaches(db, paper_id, region) }
 
-  neighbors =
-    db.papers.all().keys().filter(id => id != paper_id and will_share_a_region(db, paper_id, id))
+  neighbors = db.papers.all()
+    .keys()
+    .filter(id => id != paper_id and share_a_region_counting_moves(db, paper_id, id))
   Readers { paper_ids: neighbors + [paper_id], regions: reach_of(db, paper_id) }
 }

@@ -1,6 +1,6 @@
 // What follows from the main rule and its traces.
-import ./readership_rules { holds, will_be_clear }
-import ./saved_rows { has_trace, is_moving_into, will_circulate_in }
+import ./readership_rules { holds, is_clear_counting_moves }
+import ./saved_rows { has_trace, is_moving_into, reaches }
 import ./state { PlacementKey, State }
 import ./trace_rules { remembers_move, traces_just_moves }
 
@@ -13,7 +13,7 @@ pub proof fn stays_true(before: State, after: State) {
   require every key: PlacementKey {
     after.placements.row(key) is none
       or before.placements.row(key) is not none
-      or will_be_clear(after, key)
+      or is_clear_counting_moves(after, key)
   }
 
   claim if holds(before) { holds(after) }
@@ -21,10 +21,10 @@ pub proof fn stays_true(before: State, after: State) {
 
 // The harm to rule out is that a region's readers get a puzzle from a paper that's moving in, and
 // again from another, wherever the first is by then. `State.rules` has each premise, and lets no
-// puzzle go out unless it `will_be_clear`.
+// puzzle go out unless it `is_clear_counting_moves`.
 pub proof fn stays_out(went: State, later: State, key: PlacementKey, region: Text, other: Text) {
   require is_moving_into(went, key.1, region) and remembers_move(went, key)
   require every it: Text { not has_trace(went, key, it) or has_trace(later, key, it) }
-  require other != key.1 and will_circulate_in(later, other, region)
-  claim not will_be_clear(later, (key.0, other))
+  require other != key.1 and reaches(later, other, region)
+  claim not is_clear_counting_moves(later, (key.0, other))
 }

@@ -1,6 +1,6 @@
 // The main rule: no puzzle goes to a region where another paper has had it, even if that paper has
 // since left. These specs call nothing that the server runs, so a slip in that can't weaken them.
-import ./saved_rows { circulates_in, has_trace, will_circulate_in }
+import ./saved_rows { circulates_in, has_trace, reaches }
 import ./state { PlacementKey, State }
 
 // `State.invariants` proves that every change keeps this true.
@@ -34,24 +34,26 @@ pub spec fn overlap(db: State, one: Text, other: Text) -> Bool {
   }
 }
 
-// These three are the same, but also count the regions that a paper is moving into. They apply when
-// a puzzle goes out, and not to those that papers already have.
-pub spec fn will_be_clear(db: State, key: PlacementKey) -> Bool {
-  has_no_neighbor = every other: Text {
-    other == key.1
-      or db.placements.row((key.0, other)) is none
-      or not will_overlap(db, key.1, other)
-  }
+// ## Counting moves
 
-  has_no_neighbor and every other: Text, region: Text {
-    // Once a puzzle has gone out, it counts where its own paper is moving.
-    (other == key.1 and db.placements.row(key) is not none)
-      or not (will_circulate_in(db, key.1, region) and has_trace(db, (key.0, other), region))
+// These four are like the four above, but count the regions that a paper is moving into as its own.
+// They apply when a puzzle goes out, and not to those that papers already have.
+pub spec fn is_clear_counting_moves(db: State, key: PlacementKey) -> Bool {
+  every other: Text { not is_rival_counting_moves(db, key, other) }
+}
+
+spec fn is_rival_counting_moves(db: State, key: PlacementKey, other: Text) -> Bool {
+  is_there =
+    db.placements.row((key.0, other)) is not none and overlap_counting_moves(db, key.1, other)
+  other != key.1 and (is_there or reaches_a_trace_of(db, key, other))
+}
+
+pub spec fn reaches_a_trace_of(db: State, key: PlacementKey, other: Text) -> Bool {
+  any region: Text {
+    reaches(db, key.1, region) and has_trace(db, (key.0, other), region)
   }
 }
 
-pub spec fn will_overlap(db: State, one: Text, other: Text) -> Bool {
-  any region: Text {
-    will_circulate_in(db, one, region) and will_circulate_in(db, other, region)
-  }
+pub spec fn overlap_counting_moves(db: State, one: Text, other: Text) -> Bool {
+  any region: Text { reaches(db, one, region) and reaches(db, other, region) }
 }

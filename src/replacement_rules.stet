@@ -4,7 +4,7 @@ import time { Date }
 import ../share/outcomes { Outcome }
 import ./eligibility { is_fresh, is_in_stock, is_new_to_readers }
 import ./notice_rules { was_left }
-import ./readership_rules { will_overlap }
+import ./readership_rules { overlap_counting_moves }
 import ./records { Notice, Placement }
 import ./replacements { Scope, Swap, Target }
 import ./saved_rows { inside, is_placed, saved_run }
@@ -76,7 +76,7 @@ pub spec fn is_available(
     and not passed_over.has(number)
     and every id: Text {
       if is_given(swaps, count, number, id) {
-        id != target.paper_id and not will_overlap(db, target.paper_id, id)
+        id != target.paper_id and not overlap_counting_moves(db, target.paper_id, id)
       }
     }
 }

@@ -35,7 +35,8 @@ pub spec fn is_moving_into(db: State, paper_id: Text, region: Text) -> Bool {
   db.papers.row(paper_id) is some(paper) and paper.moving_into.has(region)
 }
 
-pub spec fn will_circulate_in(db: State, paper_id: Text, region: Text) -> Bool {
+// Whether the paper lists the region or is moving into it.
+pub spec fn reaches(db: State, paper_id: Text, region: Text) -> Bool {
   db.papers.row(paper_id) is some(paper)
     and (paper.regions.has(region) or paper.moving_into.has(region))
 }

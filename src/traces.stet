@@ -32,6 +32,12 @@ pub fn all_traces_of(db: State, number: Int) -> List<Text> {
   tracers_of(db, number).flat_map(paper_id => traces_of(db, (number, paper_id)))
 }
 
+pub fn has_trace_among(db: State, key: PlacementKey, regions: [Text]) -> Bool {
+  claim result == any region: Text { regions.has(region) and has_trace(db, key, region) }
+
+  traces_of(db, key).any(region => regions.has(region))
+}
+
 // The ids of the papers with which the puzzle has left a trace.
 pub fn tracers_of(db: State, number: Int) -> List<Text> {
   claim every id: Text { result.has(id) == (db.traces.row((number, id)) is not none) }

@@ -40,6 +40,6 @@ fn lists_regions_apart(before: State, after: State) -> Bool {
 fn places_apart_counting_moves(before: State, after: State) -> Bool {
   all_new_placements(before, after, key => {
     // A region that they already share is left to `places_apart`.
-    readership.will_be_kept_apart(after, key) or not readership.is_kept_apart(after, key)
+    readership.is_kept_apart_counting_moves(after, key) or not readership.is_kept_apart(after, key)
   })
 }
