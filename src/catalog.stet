@@ -113,7 +113,13 @@ export query printings(editor: Staff, db: State, number: Int) -> List<Printing> 
 export mutation add(_editor: Staff, edit db: State, numbers: Text, labels: Labels) -> Int {
   _ = kinds.find(db, labels.kind_id)
   batch = number_ranges.parse(numbers)
+  spec start = db
   for number in batch {
+    // So no puzzle that has gone out is relabeled.
+    invariant every had: Int {
+      start.puzzles.row(had) is none or identical(db.puzzles.row(had), start.puzzles.row(had))
+    }
+
     if db.puzzles.has(number) {
       fail calls.invalid("No. {number} is already in the catalog.", field: "numbers")
     }

@@ -53,6 +53,17 @@ pub spec fn drops_just(
   }
 }
 
+// No run changes, but for a confirmed one's list of dropped dates.
+pub spec fn keeps_orders(before: State, after: State) -> Bool {
+  every key: RunKey {
+    identical(after.runs.row(key), before.runs.row(key))
+      or (saved_run(before, key.0, key.1) is some(was)
+        and was.status is :confirmed
+        and saved_run(after, key.0, key.1) is some(run)
+        and (run.order, run.status, run.reason) == (was.order, was.status, was.reason))
+  }
+}
+
 // Every puzzle that these dates have had counts as known in time, and no other comes to.
 pub spec fn lets_off_theirs(
   before: State,

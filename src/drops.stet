@@ -35,6 +35,7 @@ export mutation drop(
       and saved_run(old db, paper_id, number) is some(saved)
       and drop_rules.can_drop(saved, dates, tokyo_date(now)))
   claim if succeeds { drop_rules.drops_just(old db, db, paper_id, number, dates) }
+  claim drop_rules.keeps_orders(old db, db)
   claim if succeeds {
     drop_rules.withdraws_just_theirs(old db, db, paper_id, number, dates)
   }
