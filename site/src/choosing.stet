@@ -8,37 +8,25 @@ import ../../src/runs { Day, RunSummary }
 import ./calendar { short_date }
 import ./forms { Field, FormButtons, FormDialog }
 
-// The address has the choices as one parameter, such as "2027-03-15_5.2027-03-16_4".
-pub fn text_of(choices: Choices) -> Text {
-  choices.keys().map(date => Text("{date}_{choices[date]}")).join(".")
+// The choices as the address has them, in one parameter such as "2027-03-15_5.2027-03-16_4". An
+// entry that can't be read is left out.
+pub data ChoicesParameter { choices: Choices = Map() }
+
+pub ChoicesParameter is Shown {
+  fn text(self) -> Text {
+    @choices.keys().map(date => Text("{date}_{@choices[date]}")).join(".")
+  }
 }
 
-pub fn choices_in(chosen: Str) -> Choices {
-  Map.of(chosen.split('.').list().filter_map(read_entry), choice => choice)
+pub ChoicesParameter is FromText {
+  fn read(text: Str) -> ChoicesParameter? {
+    ChoicesParameter { choices: Map.of(text.split('.').list().filter_map(read_entry), it => it) }
+  }
 }
 
 fn read_entry(entry: Str) -> (Date, Int)? {
   (date, some(puzzle)) = entry.cut('_') else return none
   (try Date.parse(date), try puzzle.to_int())
-}
-
-pub fn with_choice(chosen: Str, date: Date, puzzle: Int) -> Text {
-  var choices = choices_in(chosen)
-  choices[date] = puzzle
-  text_of(choices)
-}
-
-pub fn without_choice(chosen: Str, date: Date) -> Text {
-  var choices = choices_in(chosen)
-  _ = choices.swap_remove(date)
-  text_of(choices)
-}
-
-// Keeps any choice that has been made since the plan was sent to be confirmed.
-pub fn without_confirmed(chosen: Str, plan: Plan) -> Text {
-  var choices = choices_in(chosen)
-  choices.retain((date, puzzle) => plan.choices.get(date) != puzzle)
-  text_of(choices)
 }
 
 // The day's choice, if it neither has that puzzle nor is proposed it.

@@ -4,11 +4,12 @@ import icons { Icon }
 import time { Date }
 import widgets/toasts
 import ../../share/ordering { Difficulty }
+import ../../src/choices { Choices }
 import ../../src/dates_to_check { DateToCheck }
 import ../../src/proposals { Plan, Proposal }
 import ../../src/runs { Day, RunSheet }
 import ./calendar { Calendar }
-import ./choosing { ChoiceDialog, ChooseButton, ClearChoiceButton, LostChoices }
+import ./choosing { ChoiceDialog, ChoicesParameter, ChooseButton, ClearChoiceButton, LostChoices }
 import ./picking { PickBar, PickBox, ReplaceButtons }
 import ./tickets { DayTicket, PuzzleNumber, Ticket }
 
@@ -17,13 +18,12 @@ pub view Review(
   sheet: RunSheet,
   today: Date,
   edit passed_over: List<Int>,
-  edit chosen: Text,
+  edit choices: Choices,
   edit picked: List<Date>,
   on.restock: Difficulty,
 ) {
   var choosing_for: Day? = none
   live run = sheet.summary
-  live choices = choosing.choices_in(@chosen)
   live latest =
     Server.proposals.propose(@run.paper_id, @run.number, @passed_over, choices: @choices)
   live kept = calls.keep_previous(@latest)
@@ -54,11 +54,11 @@ pub view Review(
           // The key keeps the editor's own passing over and choosing from counting as someone
           // else's change.
           <ConfirmButton
-            key={(proposal.plan.passed_over.size, choosing.text_of(proposal.plan.choices))}
+            key={(proposal.plan.passed_over.size, ChoicesParameter { choices: proposal.plan.choices }.text())}
             plan={proposal.plan}
             is_first={@run.status is :waiting}
             disabled={@kept.is_stale}
-            on.confirm={@chosen = choosing.without_confirmed(@chosen, value)}
+            on.confirm={@choices.retain((date, puzzle) => value.choices.get(date) != puzzle)}
           />
         }
       </div>
@@ -68,7 +68,7 @@ pub view Review(
       choice_count={@choices.size}
       on.click={
         @passed_over = []
-        @chosen = ""
+        @choices = Map()
       }
     />
   }
@@ -88,14 +88,14 @@ pub view Review(
           to_check={@to_check?.first_where(it => it.date == date)}
           today={today}
           on.pass_over={if not @passed_over.has(value) { @passed_over.push(value) }}
-          on.clear={@chosen = choosing.without_choice(@chosen, date)}
+          on.clear={_ = @choices.swap_remove(date)}
         />
         if choosing.lost_choice(found, proposal.plan) is some(number) {
           <div class="ticket troubled">
             <small>"No. {number} can't be had"</small>
             <ClearChoiceButton
               date={date}
-              on.click={@chosen = choosing.without_choice(@chosen, date)}
+              on.click={_ = @choices.swap_remove(date)}
             />
           </div>
         }
@@ -108,7 +108,7 @@ pub view Review(
       day={day}
       choices={@choices}
       on.choose={
-        @chosen = choosing.with_choice(@chosen, day.date, value)
+        @choices[day.date] = value
         @choosing_for = none
       }
       on.close={@choosing_for = none}

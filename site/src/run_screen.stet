@@ -9,6 +9,7 @@ import ../../src/orders
 import ../../src/runs { RunSheet, RunSummary }
 import ./badges { StatusBadge }
 import ./calendar { Calendar, date_span }
+import ./choosing { ChoicesParameter }
 import ./forms { FormButtons, FormDialog }
 import ./layout { Shell }
 import ./picking { PickBar, PickBox }
@@ -22,7 +23,7 @@ view RunScreen(
   paper_id: Text,
   number: Int,
   edit passed_over: List<Int> = [],
-  edit chosen: Text = "",
+  edit chosen: ChoicesParameter = ChoicesParameter {},
   edit picked: List<Date> = [],
 ) at "/runs/{paper_id}/{number}" in Shell {
   live sheet = await Server.runs.sheet(paper_id, number)
@@ -50,7 +51,7 @@ view RunScreen(
       sheet={@sheet}
       today={@profile.today}
       passed_over={edit @passed_over}
-      chosen={edit @chosen}
+      choices={edit @chosen.choices}
       picked={edit @picked}
       on.restock={@restocking = value}
     />
