@@ -1,7 +1,6 @@
 // The editor's view of the puzzles that are proposed in place of confirmed ones.
 import calls
 import fields
-import icons { Icon }
 import locale
 import router
 import time { Date }
@@ -12,7 +11,7 @@ import ../../src/replacements { Plan, Proposal, Scope }
 import ../../src/runs
 import ./badges { DifficultyMark }
 import ./layout { Shell }
-import ./review { Freshness, PassOverButton, StartOver, Tally }
+import ./proposal_parts { ConfirmButton, Freshness, PassOverButton, StartOver, Tally, WhyUnfilled }
 
 // The dates and the puzzles that are passed over are in the address, so a reload or Back keeps
 // them. Both ways back to the run take the whole query with them, which has its choices too.
@@ -64,28 +63,20 @@ pub view Replacements(scope: Scope, edit passed_over: List<Int>, on.confirm) {
       reused={proposal.remarks.count(remark => not remark.also_in.is_empty())}
     />
     <p class="muted">"A paper is told of each change, and can never have the old puzzle again."</p>
-
-    // The key keeps the editor's own passing over from counting as someone else's change.
     <ConfirmButton
       key={proposal.plan.passed_over.size}
       plan={proposal.plan}
       disabled={@kept.is_stale}
       on.accept={await confirm(value)}
-    />
+    >
+      "Confirm the replacements"
+    </ConfirmButton>
   </div>
   <StartOver passed_over={@passed_over} on.click={@passed_over = []}/>
   <SwapTable
     proposal={proposal}
     on.pass_over={if not @passed_over.has(value) { @passed_over.push(value) }}
   />
-}
-
-view ConfirmButton(plan: Plan, on.accept: calls.Seen<Plan>, ...button) {
-  live decision = calls.deciding_on(plan)
-
-  <button class="primary" on.click={await on.accept(@decision.seen)} ...>
-    <Icon name={icons.stamp}/>"Confirm the replacements"
-  </button>
 }
 
 pub data SwapRow {
@@ -156,9 +147,7 @@ view Proposed(swap: SwapRow) {
       <Freshness also_in={swap.also_in}/>
     } else {
       <strong class="danger">"Unfilled "</strong>
-      <small>
-        if swap.is_passed_over { "Passed over" } else { "None eligible" }
-      </small>
+      <WhyUnfilled is_passed_over={swap.is_passed_over}/>
     }
   </span>
 }

@@ -11,6 +11,7 @@ import ../../src/runs { Day, RunSheet }
 import ./calendar { Calendar }
 import ./choosing { ChoiceDialog, ChoicesParameter, ChooseButton, ClearChoiceButton, LostChoices }
 import ./picking { PickBar, PickBox, ReplaceButtons }
+import ./proposal_parts { ConfirmButton, Freshness, PassOverButton, StartOver, Tally, WhyUnfilled }
 import ./tickets { DayTicket, PuzzleNumber, Ticket }
 
 // `on.restock` asks for more puzzles, and gives the difficulty of the first unfilled date.
@@ -28,6 +29,14 @@ pub view Review(
     Server.proposals.propose(@run.paper_id, @run.number, @passed_over, choices: @choices)
   live kept = calls.keep_previous(@latest)
   live to_check = Server.dates_to_check.on_run(@run.paper_id, @run.number)
+
+  fn confirm(seen: calls.Seen<Plan>) {
+    await Server.proposals.confirm(seen)
+    toasts.show("Confirmed. The paper can now see its numbers.", kind: :success)
+
+    // This keeps any choice that has been made since the plan was sent.
+    @choices.retain((date, puzzle) => seen.value.choices.get(date) != puzzle)
+  }
 
   proposal = @kept.value else return
 
@@ -51,15 +60,14 @@ pub view Review(
           </button>
         }
         if can_confirm {
-          // The key keeps the editor's own passing over and choosing from counting as someone
-          // else's change.
           <ConfirmButton
-            key={(proposal.plan.passed_over.size, ChoicesParameter { choices: proposal.plan.choices }.text())}
+            key={own_changes(proposal.plan)}
             plan={proposal.plan}
-            is_first={@run.status is :waiting}
             disabled={@kept.is_stale}
-            on.confirm={@choices.retain((date, puzzle) => value.choices.get(date) != puzzle)}
-          />
+            on.accept={await confirm(value)}
+          >
+            if @run.status is :waiting { "Confirm this run" } else { "Confirm the new puzzles" }
+          </ConfirmButton>
         }
       </div>
     </div>
@@ -93,10 +101,7 @@ pub view Review(
         if choosing.lost_choice(found, proposal.plan) is some(number) {
           <div class="ticket troubled">
             <small>"No. {number} can't be had"</small>
-            <ClearChoiceButton
-              date={date}
-              on.click={_ = @choices.swap_remove(date)}
-            />
+            <ClearChoiceButton date={date} on.click={_ = @choices.swap_remove(date)}/>
           </div>
         }
       }
@@ -116,47 +121,9 @@ pub view Review(
   }
 }
 
-pub view Tally(puzzles: List<Int?>, reused: Int) {
-  live unfilled = puzzles.count(puzzle => puzzle is none)
-  live fresh = puzzles.size - @unfilled - reused
-
-  <dl class="tally">
-    <div><dt>"Reused"</dt><dd>"{reused}"</dd></div>
-    <div><dt>"Fresh"</dt><dd>"{@fresh}"</dd></div>
-    <div class.danger={@unfilled > 0}><dt>"Unfilled"</dt><dd>"{@unfilled}"</dd></div>
-  </dl>
-}
-
-pub view StartOver(passed_over: List<Int>, choice_count: Int = 0, ...button) {
-  if not passed_over.is_empty() or choice_count > 0 {
-    <p class="muted">
-      if not passed_over.is_empty() {
-        "You've passed over {passed_over.map(number => Text("No. {number}")).join(", ")}. "
-      }
-      if choice_count > 0 {
-        "You've chosen for {choice_count.with_noun("date", "dates")}. "
-      }
-      <button class="link" ...>"Start over"</button>
-    </p>
-  }
-}
-
-view ConfirmButton(plan: Plan, is_first: Bool, on.confirm: Plan, ...button) {
-  live decision = calls.deciding_on(plan)
-
-  <button
-    class="primary"
-    on.click={
-      seen = @decision.seen
-      await Server.proposals.confirm(seen)
-      toasts.show("Confirmed. The paper can now see its numbers.", kind: :success)
-      await on.confirm(seen.value)
-    }
-    ...
-  >
-    <Icon name={icons.stamp}/>
-    if is_first { "Confirm this run" } else { "Confirm the new puzzles" }
-  </button>
+// This changes when the editor passes over or chooses, and not with what anyone else does.
+fn own_changes(plan: Plan) -> (Int, Text) {
+  (plan.passed_over.size, ChoicesParameter { choices: plan.choices }.text())
 }
 
 view ReviewTicket(
@@ -195,37 +162,11 @@ view ReviewTicket(
   } else {
     <Ticket difficulty={day.difficulty} look={:unfilled}>
       <strong>"Unfilled"</strong>
-      <small>
-        if day.date < today {
-          "Date has passed"
-        } else if proposal.passed_over_at.has(day.difficulty) {
-          "Passed over"
-        } else {
-          "None eligible"
-        }
-      </small>
+      if day.date < today {
+        <small>"Date has passed"</small>
+      } else {
+        <WhyUnfilled is_passed_over={proposal.passed_over_at.has(day.difficulty)}/>
+      }
     </Ticket>
   }
-}
-
-// `also_in` names the papers that have had a proposed puzzle.
-pub view Freshness(also_in: List<Text>) {
-  if also_in.is_empty() {
-    <small><Icon name={icons.sparkle}/>"Fresh"</small>
-  } else {
-    <small tabindex="0" data-tip="Also in {also_in.join(", ")}">
-      <Icon name={icons.repeat}/>"Reused"
-    </small>
-  }
-}
-
-pub view PassOverButton(number: Int, ...button) {
-  <button
-    class="ghost icon small"
-    aria-label="Pass over No. {number}"
-    data-tip="Pass over this puzzle"
-    ...
-  >
-    <Icon name={icons.x}/>
-  </button>
 }
