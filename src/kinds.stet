@@ -6,12 +6,12 @@ import ./records { Kind, Name, Reserve }
 import ./state { State }
 
 pub data KindDetails { name: Name, reserve: Reserve }
-pub data KindChoice { key id: Text, name: Text }
+pub data KindOption { key id: Text, name: Text }
 
 // Clients need the names to order by. How the stock stands is only for editors.
-export query list(_user: User, db: State) -> List<KindChoice> {
-  choices = db.kinds.all().map(row => KindChoice { id: row.key(), name: row.value().name })
-  choices.sorted_by(kind => unicode.name_key(kind.name))
+export query list(_user: User, db: State) -> List<KindOption> {
+  offered = db.kinds.all().map(row => KindOption { id: row.key(), name: row.value().name })
+  offered.sorted_by(kind => unicode.name_key(kind.name))
 }
 
 export mutation add(_editor: Staff, edit db: State, edit tx: Tx, details: KindDetails) -> Text {

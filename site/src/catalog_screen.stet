@@ -3,7 +3,7 @@ import icons { Icon }
 import extra/data_table { Column, DataTable, FilterOption, Query, column }
 import ../../share/ordering { Difficulty }
 import ../../src/catalog { Standing }
-import ../../src/kinds { KindChoice }
+import ../../src/kinds { KindOption }
 import ./badges { DifficultyMark, StandingBadge }
 import ./layout { Shell }
 import ./puzzle_forms { NewPuzzlesDialog }
@@ -73,12 +73,12 @@ view CatalogScreen(
     </DataTable>
   }
   if @is_adding {
-    <NewPuzzlesDialog choices={@all_kinds} on.close={@is_adding = false}/>
+    <NewPuzzlesDialog offered={@all_kinds} on.close={@is_adding = false}/>
   }
 }
 
-fn columns(choices: [KindChoice]) -> List<Column> {
-  kind_options = choices.map(it => FilterOption { value: it.id, label: it.name })
+fn columns(offered: [KindOption]) -> List<Column> {
+  kind_options = offered.map(it => FilterOption { value: it.id, label: it.name })
   difficulties = Difficulty.all.map(it => FilterOption { value: it.name, label: it.label })
   standings = Standing.all.map(it => FilterOption { value: it.name, label: it.label })
   [

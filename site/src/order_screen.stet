@@ -7,7 +7,7 @@ import router
 import time { Date }
 import widgets/toasts
 import ../../share/ordering { Difficulty, Slot, span_refusal }
-import ../../src/kinds { KindChoice }
+import ../../src/kinds { KindOption }
 import ../../src/orders { Request }
 import ../../src/records { Note }
 import ./calendar { Calendar }
@@ -36,9 +36,9 @@ fn Pattern.slots(self, first: Date, last: Date) -> List<Slot> {
 data OrderForm { kind_id: Text, first: Date, last: Date, pattern: Pattern, note: Note }
 
 // The two weeks from next Monday.
-fn OrderForm.new(choices: [KindChoice], today: Date) -> OrderForm {
+fn OrderForm.new(offered: [KindOption], today: Date) -> OrderForm {
   OrderForm {
-    kind_id: if choices is [only] { only.id } else { "" },
+    kind_id: if offered is [only] { only.id } else { "" },
     first: today.monday().plus_days(7) else today,
     last: today.monday().plus_days(20) else today,
     pattern: Pattern {},
@@ -84,7 +84,7 @@ view OrderScreen(paper_id: Text) at "/order/{paper_id}" in Shell {
       <div>
         <label>
           "Kind of puzzle"
-          <select value={edit @draft.kind_id} required><KindOptions choices={@all_kinds}/></select>
+          <select value={edit @draft.kind_id} required><KindOptions offered={@all_kinds}/></select>
         </label>
       </div>
       <Field label="First date" type="date" value={edit @draft.first} required/>
@@ -112,7 +112,7 @@ view UsualWeek(edit pattern: Draft<Pattern>) {
       <label>
         {locale.weekday_name(weekday)}
         <DifficultySelect
-          chosen={@pattern.week[weekday - 1].value()}
+          difficulty={@pattern.week[weekday - 1].value()}
           on.pick={@pattern.week[weekday - 1].set(value)}
         />
       </label>
@@ -138,7 +138,7 @@ view EachDate(edit pattern: Draft<Pattern>, first: Date, last: Date, today: Date
     view day(date) {
       <DifficultySelect
         aria-label={locale.date(date)}
-        chosen={@current.difficulty_on(date)}
+        difficulty={@current.difficulty_on(date)}
         on.pick={make_exception(date, value)}
       />
     }
@@ -146,10 +146,10 @@ view EachDate(edit pattern: Draft<Pattern>, first: Date, last: Date, today: Date
   <output>{tally(@current.slots(first, last))}</output>
 }
 
-view DifficultySelect(chosen: Difficulty?, on.pick: Difficulty?, ...select) {
+view DifficultySelect(difficulty: Difficulty?, on.pick: Difficulty?, ...select) {
   <select
-    class="level {chosen?.name else "skipped"}"
-    value={Text(chosen?.name else "")}
+    class="level {difficulty?.name else "skipped"}"
+    value={Text(difficulty?.name else "")}
     on.change={on.pick(Difficulty.from_name(value))}
     ...
   >

@@ -50,7 +50,7 @@ view EditPaperScreen(id: Text) at "/papers/{id}/edit" in Shell {
   >
     <drafts.Autosave name="paper"/>
     <PaperFields paper={edit @draft} all_regions={@all_regions}/>
-    <RegionsField label="Moving into" chosen={edit @draft.moving_into} all_regions={@all_regions}>
+    <RegionsField label="Moving into" selected={edit @draft.moving_into} all_regions={@all_regions}>
       "For a new region where another paper has already had some of the same puzzles. Each puzzle that's confirmed from now on counts as having gone there, even if the paper later leaves."
     </RegionsField>
     <FormButtons submit="Save" on.cancel={router.push("/papers/{id}")}/>
@@ -58,20 +58,24 @@ view EditPaperScreen(id: Text) at "/papers/{id}/edit" in Shell {
 }
 
 view PaperFields(edit paper: Draft<PaperDetails>, all_regions: List<Text>) {
-  live chosen = @paper.regions.value() else []
+  live selected = @paper.regions.value() else []
 
   fn toggle(region: Text) {
     @paper.regions.set(
-      if @chosen.has(region) { @chosen.filter(it => it != region) } else { @chosen + [region] }
+      if @selected.has(region) {
+        @selected.filter(it => it != region)
+      } else {
+        @selected + [region]
+      }
     )
   }
 
   fn go_national() {
-    @paper.regions.set(all_of_japan() + @chosen.filter(region => not is_prefecture(region)))
+    @paper.regions.set(all_of_japan() + @selected.filter(region => not is_prefecture(region)))
   }
 
   <Field label="Name" value={edit @paper.name} required/>
-  <RegionsField label="Circulates in" chosen={edit @paper.regions} all_regions={all_regions}>
+  <RegionsField label="Circulates in" selected={edit @paper.regions} all_regions={all_regions}>
     "Type a region, or press it on the map. "
     <button type="button" class="link" on.click={go_national()}>"Choose all of Japan"</button>
   </RegionsField>
@@ -81,9 +85,9 @@ view PaperFields(edit paper: Draft<PaperDetails>, all_regions: List<Text>) {
       <button
         type="button"
         class="plain tile"
-        class.covered={@chosen.has(region)}
+        class.covered={@selected.has(region)}
         tabindex="-1"
-        aria-pressed={@chosen.has(region)}
+        aria-pressed={@selected.has(region)}
         on.click={toggle(region)}
       >
         {region}
@@ -94,20 +98,20 @@ view PaperFields(edit paper: Draft<PaperDetails>, all_regions: List<Text>) {
 
 view RegionsField(
   label: Str,
-  edit chosen: Draft<List<Text>>,
+  edit selected: Draft<List<Text>>,
   all_regions: List<Text>,
   children: view(),
 ) {
   var typed = ""
 
-  <div form-part={edit @chosen}>
+  <div form-part={edit @selected}>
     <span class="field-name">{label}</span>
     <MultiSelect
       aria-label={label}
-      chosen={options(@chosen.value() else [])}
+      chosen={options(@selected.value() else [])}
       options={options(all_regions.filter(region => text_search.contains(region, @typed)))}
       on.search={@typed = value}
-      on.change={@chosen.set(value.map(option => option.value))}
+      on.change={@selected.set(value.map(option => option.value))}
     />
     <small class="hint">children()</small>
   </div>

@@ -37,7 +37,7 @@ pub view PickBar(
   children: view() = view() {},
 ) {
   live changeable = sheet.days.filter(day => can_change(sheet.summary, day, today))
-  live chosen = @changeable.filter(day => @picked.has(day.date))
+  live picked_days = @changeable.filter(day => @picked.has(day.date))
   var is_ending = false
 
   fn drop(dates: List<Date>) {
@@ -74,18 +74,21 @@ pub view PickBar(
 
   <div class="row pick-bar">
     <span class="muted" role="status">
-      if @chosen.is_empty() {
+      if @picked_days.is_empty() {
         "Tick any dates that you want to change."
       } else {
-        "{@chosen.size.with_noun("date", "dates")} picked"
+        "{@picked_days.size.with_noun("date", "dates")} picked"
       }
     </span>
-    if not @chosen.is_empty() {
+    if not @picked_days.is_empty() {
       <button class="link" on.click={@picked = []}>"Clear"</button>
     }
     <div class="row end">
       children()
-      <button disabled={@chosen.is_empty()} on.click={await drop(@chosen.map(day => day.date))}>
+      <button
+        disabled={@picked_days.is_empty()}
+        on.click={await drop(@picked_days.map(day => day.date))}
+      >
         "Drop"
       </button>
       <button class="ghost" on.click={@is_ending = true}>"Drop all from…"</button>

@@ -13,9 +13,14 @@ pub view Tally(puzzles: List<Int?>, reused: Int) {
   </dl>
 }
 
-// `on.accept` is given the plan as the editor saw it. Give this a key that follows their own changes
-// to the plan, so that those don't count as someone else's.
-pub view ConfirmButton<Plan: Copy + Equal + Owned>(plan: Plan, on.accept: Seen<Plan>, children: view(), ...button) {
+// `on.accept` is given the plan as the editor saw it. Give this a key that follows their own
+// changes to the plan, so that those don't count as someone else's.
+pub view ConfirmButton<Plan: Copy + Equal + Owned>(
+  plan: Plan,
+  on.accept: Seen<Plan>,
+  children: view(),
+  ...button,
+) {
   live decision = calls.deciding_on(plan)
 
   <button class="primary" on.click={await on.accept(@decision.seen)} ...>

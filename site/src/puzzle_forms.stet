@@ -3,10 +3,10 @@ import editing { Draft }
 import widgets/toasts
 import ../../share/ordering { Difficulty }
 import ../../src/catalog { Entry, Labels }
-import ../../src/kinds { KindChoice }
+import ../../src/kinds { KindOption }
 import ./forms { Field, FormButtons, FormDialog }
 
-pub view NewPuzzlesDialog(choices: List<KindChoice>, difficulty: Difficulty = :easy, on.close) {
+pub view NewPuzzlesDialog(offered: List<KindOption>, difficulty: Difficulty = :easy, on.close) {
   <FormDialog title="Add finished puzzles" on.close={on.close()}>
     <form
       on.submit={
@@ -25,7 +25,7 @@ pub view NewPuzzlesDialog(choices: List<KindChoice>, difficulty: Difficulty = :e
         autofocus
       />
       <label>
-        "Kind of puzzle" <select name="kind_id" required><KindOptions choices={choices}/></select>
+        "Kind of puzzle" <select name="kind_id" required><KindOptions offered={offered}/></select>
       </label>
       <label>
         "How hard" <select name="difficulty" value={difficulty.name}><DifficultyOptions/></select>
@@ -35,7 +35,7 @@ pub view NewPuzzlesDialog(choices: List<KindChoice>, difficulty: Difficulty = :e
   </FormDialog>
 }
 
-pub view RelabelDialog(entry: Entry, choices: List<KindChoice>, on.close) {
+pub view RelabelDialog(entry: Entry, offered: List<KindOption>, on.close) {
   var draft = Draft.of(Labels { kind_id: entry.kind_id, difficulty: entry.difficulty })
 
   <FormDialog title="Correct No. {entry.number}" on.close={on.close()}>
@@ -49,7 +49,7 @@ pub view RelabelDialog(entry: Entry, choices: List<KindChoice>, on.close) {
     >
       <label>
         "Kind of puzzle"
-        <select value={edit @draft.kind_id} required><KindOptions choices={choices}/></select>
+        <select value={edit @draft.kind_id} required><KindOptions offered={offered}/></select>
       </label>
       <label>"How hard" <select value={edit @draft.difficulty}><DifficultyOptions/></select></label>
       <FormButtons submit="Save" on.cancel={on.close()}/>
@@ -58,9 +58,9 @@ pub view RelabelDialog(entry: Entry, choices: List<KindChoice>, on.close) {
 }
 
 // The list starts blank, so that no kind is chosen just for being first in the alphabet.
-pub view KindOptions(choices: List<KindChoice>) {
-  if choices.size > 1 { <option value="">"Choose…"</option> }
-  for kind in choices { <option value={kind.id}>{kind.name}</option> }
+pub view KindOptions(offered: List<KindOption>) {
+  if offered.size > 1 { <option value="">"Choose…"</option> }
+  for kind in offered { <option value={kind.id}>{kind.name}</option> }
 }
 
 pub view DifficultyOptions() {

@@ -51,7 +51,7 @@ view PuzzleScreen(number: Int, edit passed_over: List<Int> = []) at "/catalog/{n
   }
   <Travels printings={@printings}/>
   if @is_relabeling {
-    <RelabelDialog entry={@entry} choices={@all_kinds} on.close={@is_relabeling = false}/>
+    <RelabelDialog entry={@entry} offered={@all_kinds} on.close={@is_relabeling = false}/>
   }
 }
 

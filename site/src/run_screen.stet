@@ -4,7 +4,7 @@ import time { Date }
 import widgets/dialog
 import ../../share/ordering { Difficulty }
 import ../../src/account
-import ../../src/kinds { KindChoice }
+import ../../src/kinds { KindOption }
 import ../../src/orders
 import ../../src/runs { RunSheet, RunSummary }
 import ./badges { StatusBadge }
@@ -62,7 +62,7 @@ view RunScreen(
   // This is outside the review, so that no change to the run can close it or alter its difficulty.
   if @restocking is some(difficulty) {
     <NewPuzzlesDialog
-      choices={[KindChoice { id: @sheet.kind_id, name: @run.kind }]}
+      offered={[KindOption { id: @sheet.kind_id, name: @run.kind }]}
       difficulty={difficulty}
       on.close={@restocking = none}
     />
