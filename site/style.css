@@ -181,4 +181,3 @@ h2 { font-family: var(--font-heading); font-size: 1.35rem }
 .sign-in-again[open] { display: grid; gap: 1rem }
 .sign-in-again > .row { order: -1 }
 .sign-in-again::backdrop { background: var(--background) }
-fieldset[name=code] { display: contents }

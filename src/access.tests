@@ -1,7 +1,7 @@
 import server/access_test { Customer }
 import server/scenarios { Reply, TestClient, anonymous }
 import server/two_worlds
-import ./account { joined, signed_in }
+import ./account { signed_in }
 import ./catalog { add_puzzles }
 import ./kinds { add_kind }
 import ./main { play }
@@ -129,7 +129,7 @@ fn set_up_paper(name: Str) -> Customer {
     _ = paper.client.send(Server.orders.place(paper.id, request))
   }
 
-  signed_out = joined("old-{name}")
+  signed_out = invited("old-{name}").0
   expect signed_out.post("/_calls/sign_out", "").status() == 204
   ((clerk, _), (leaver, leaver_id)) =
     (invited("clerk-{name}", :editor), invited("left-{name}", :editor))

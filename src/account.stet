@@ -1,11 +1,9 @@
-// Joining, signing in, and a user's own account.
+// Signing in, and a user's own account.
 import calls
 import time { Date }
 import server/backend { Now, Password, Session, User }
-import ../share/joining { anyone_may_join }
 import ../share/ordering { tokyo_date }
 import ./access
-import ./account_mail
 import ./papers
 import ./state { database, State }
 
@@ -26,12 +24,9 @@ export query profile(user: User, db: State, now: Now) -> Profile {
   }
 }
 
-// The page calls this twice: the first call mails a code, and the second brings it. Without that, a
-// stranger could take someone's address, and be given their records by editors who go by it. The
-// function that's passed last runs in the transaction that adds the user. It can refuse them or
-// save rows.
+// Accounts come by invitation, so this refuses every caller. The page has no form for it.
 export mutation join(
-  edit session: Session,
+  edit _session: Session,
   name: UserName,
   email: Text,
   password: Password,
@@ -39,11 +34,8 @@ export mutation join(
 ) by anyone {
   safe to repeat
 
-  if not anyone_may_join { fail calls.forbidden("You need an invitation to join.") }
-  account_mail.check_can_send()
-  backend.sign_up_with_code(edit session, email, password, code, database, (draft, user) => {
-    draft.state.names.insert(user.id, name)
-  })
+  _ = (name, email, password, code)  // A call has to fit these, under these names.
+  fail calls.forbidden("You need an invitation to join.")
 }
 
 export mutation sign_in(edit session: Session, email: Text, password: Password) by anyone {

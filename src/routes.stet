@@ -49,7 +49,6 @@ pub fn add(edit router: backend.Router) {
   runs.add_routes(edit router)
   stock.add_routes(edit router)
   backend.add_sign_out(edit router, database)
-  router.background(() => account_mail.send_codes(database))
   router.background(() => account_mail.send_links(database))
   router.background(() => notice_mail.send_queued())
 }
