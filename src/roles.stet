@@ -4,7 +4,7 @@ import calls
 
 pub type Role = client | editor | admin
 
-// The gap is for roles that you add later, since a saved rank can't change its meaning.
+// These ranks are saved, so they can't change their meaning.
 pub table Role.rank(self) -> Int {
   :client => 0
   :editor => 1
