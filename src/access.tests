@@ -26,16 +26,16 @@ test "each route keeps papers apart" with scenarios {
 test "a client can't tell that another paper has ordered" with scenarios {
   set_time_limit(5m)
   two_worlds.run(play, worlds => {
-    Office { sudoku, post, bay, .. } = open_office()
+    Office { sudoku, post, news, .. } = open_office()
     request = Request { kind_id: sudoku, slots: daily(8, [:easy]), note: "For the spring issue" }
     _ = worlds.secretly(
       owner: post.client,
-      outsiders: [bay.client, anonymous()],
+      outsiders: [news.client, anonymous()],
       () => post.client.post_call(Server.orders.place(post.id, request)),
     )
 
-    _ = bay.order(sudoku, daily(8, [:easy]))
-    _ = [bay.client, anonymous()].map(outsider => outsider.post_call(post.dropping(1, [8])))
+    _ = news.order(sudoku, daily(8, [:easy]))
+    _ = [news.client, anonymous()].map(outsider => outsider.post_call(post.dropping(1, [8])))
   })
 }
 
@@ -70,24 +70,24 @@ test "a client can't tell that another paper has been left a notice" with scenar
 }
 
 // `decide` is given the editor and the Post, whose first run is unfilled and whose second is
-// waiting. Either would take the puzzle that the North has had, which is also next in line for the
-// Bay.
+// waiting. Either would take the puzzle that the Times has had, which is also next in line for the
+// News.
 fn check_is_hidden(decide: concurrent fn(TestClient, Newsroom) -> Reply) {
   two_worlds.run(play, worlds => {
-    Office { editor, sudoku, post, bay, north } = open_office()
+    Office { editor, sudoku, post, news, times } = open_office()
     expect post.supply(editor, sudoku, daily(8, [:easy])) == [none]
     add_puzzles(editor, "1-2", sudoku, :easy)
-    expect north.supply(editor, sudoku, daily(8, [:easy])) == [1]
-    _ = (post.order(sudoku, daily(9, [:easy, :easy])), bay.order(sudoku, daily(9, [:easy])))
+    expect times.supply(editor, sudoku, daily(8, [:easy])) == [1]
+    _ = (post.order(sudoku, daily(9, [:easy, :easy])), news.order(sudoku, daily(9, [:easy])))
     _ = worlds.secretly(
       owner: post.client,
-      outsiders: [bay.client, north.client],
+      outsiders: [news.client, times.client],
       () => decide(editor, post),
     )
 
-    bay.client.send(Server.orders.cancel(bay.id, bay.order(sudoku, daily(8, [:easy]))))
-    _ = [bay.client, north.client].map(outsider => outsider.post_call(post.dropping(1, [8])))
-    north.client.send(north.dropping(1, [8]))
+    news.client.send(Server.orders.cancel(news.id, news.order(sudoku, daily(8, [:easy]))))
+    _ = [news.client, times.client].map(outsider => outsider.post_call(post.dropping(1, [8])))
+    times.client.send(times.dropping(1, [8]))
   })
 }
 

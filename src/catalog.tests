@@ -3,7 +3,7 @@ import server/scenarios { TestClient }
 import ./account { signed_in }
 import ./kinds { add_kind }
 import ./main { play }
-import ./office { StockedOffice, daily, stocked_office }
+import ./office { Office, daily, stocked_office }
 import ./stock { busy_office }
 
 pub fn add_puzzles(editor: TestClient, numbers: Str, kind_id: Str, difficulty: Difficulty) {
@@ -55,7 +55,7 @@ fn numbers_for(editor: TestClient, query: Query) -> List<Int> {
 test "the catalog is sorted by how many papers have had a puzzle, or by its standing"
     with scenarios, test_tabs {
   play(() => {
-    StockedOffice { editor, sudoku, post, times, .. } = stocked_office()
+    Office { editor, sudoku, post, times, .. } = stocked_office()
     expect post.supply(editor, sudoku, daily(15, [:easy, :easy])) == [1, 2]
     expect times.supply(editor, sudoku, daily(15, [:easy])) == [1]
     editor.send(Server.catalog.set_retired(3, true))

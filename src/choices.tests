@@ -3,15 +3,15 @@ import test_tabs { BrowserTab, css }
 import server/scenarios { TestClient, becomes_true, checkpoint, kill, start, wait }
 import ../share/ordering { Difficulty, Slot }
 import ./catalog { add_puzzles }
+import ./desk
 import ./kinds { add_kind }
 import ./main { play }
 import ./notice_mail { mailed_to }
-import ./office { Newsroom, StockedOffice, daily, march, stocked_office }
+import ./office { Newsroom, Office, daily, march, stocked_office }
 import ./papers { set_regions }
 import ./people { invited }
 import ./proposals { Plan, changed_message }
 import ./runs { calendar_of, lines_of }
-import ./desk
 import ./stock
 
 // Each pair is a day of March and the puzzle that's chosen for it.
@@ -27,7 +27,7 @@ fn puzzles_in(plan: Plan) -> List<Int?> { plan.picks.map(pick => pick.puzzle) }
 
 test "a chosen puzzle is on its date, and no other date is proposed it" with scenarios {
   play(() => {
-    StockedOffice { editor, sudoku, post, .. } = stocked_office()
+    Office { editor, sudoku, post, .. } = stocked_office()
     _ = post.order(sudoku, daily(15, [:easy, :easy, :easy]))
     expect puzzles_in(plan_for(editor, post, [(16, 5)])) == [1, 5, 2]
     plan = plan_for(editor, post, [(17, 1), (15, 2)])
@@ -39,7 +39,7 @@ test "a chosen puzzle is on its date, and no other date is proposed it" with sce
 
 test "a choice that can't be had leaves its puzzle for the other dates" with scenarios {
   play(() => {
-    StockedOffice { editor, sudoku, post, .. } = stocked_office()
+    Office { editor, sudoku, post, .. } = stocked_office()
     add_puzzles(editor, "6", sudoku, :hard)
     _ = post.order(sudoku, daily(15, [:easy, :easy, :hard]))
     expect puzzles_in(plan_for(editor, post, [(15, 6), (17, 1)])) == [1, 2, 6]
@@ -51,7 +51,7 @@ test "a choice that can't be had leaves its puzzle for the other dates" with sce
 test "a choice reserves nothing, and isn't confirmed once a neighbor has its puzzle"
     with scenarios {
   play(() => {
-    StockedOffice { editor, sudoku, post, news, .. } = stocked_office()
+    Office { editor, sudoku, post, news, .. } = stocked_office()
     _ = (post.order(sudoku, daily(15, [:easy])), news.order(sudoku, daily(16, [:easy])))
     (queue, stock) = (editor.send(Server.desk.queue()), editor.send(Server.stock.outlook()))
     plan = plan_for(editor, post, [(15, 1)])
@@ -67,7 +67,7 @@ test "a choice reserves nothing, and isn't confirmed once a neighbor has its puz
 
 test "a puzzle that's passed over, but chosen, isn't why another date is unfilled" with scenarios {
   play(() => {
-    StockedOffice { editor, sudoku, post, .. } = stocked_office()
+    Office { editor, sudoku, post, .. } = stocked_office()
     add_puzzles(editor, "6", sudoku, :hard)
     _ = post.order(sudoku, daily(15, [:hard, :hard]))
     proposal = editor.send(Server.proposals.propose(post.id, 1, [6], choices: choosing([(16, 6)])))
@@ -76,7 +76,7 @@ test "a puzzle that's passed over, but chosen, isn't why another date is unfille
 }
 
 // Why the puzzle can't be chosen for this day of the Post's second run, or "" if it can.
-fn reason_against(office: StockedOffice, day: Int, puzzle: Int, pairs: [(Int, Int)] = []) -> Text {
+fn reason_against(office: Office, day: Int, puzzle: Int, pairs: [(Int, Int)] = []) -> Text {
   vetting = Server.choices.vet(office.post.id, 2, choosing(pairs), march(day), puzzle)
   office.editor.send(vetting) catch e { return e.message }
   ""
@@ -85,7 +85,7 @@ fn reason_against(office: StockedOffice, day: Int, puzzle: Int, pairs: [(Int, In
 test "a puzzle that isn't eligible for the date is refused, with the reason" with scenarios {
   play(() => {
     office = stocked_office()
-    StockedOffice { editor, sudoku, post, news, times } = office
+    Office { editor, sudoku, post, news, times } = office
     add_puzzles(editor, "6", sudoku, :hard)
     add_puzzles(editor, "7", add_kind(editor, "Kakuro"), :easy)
     expect post.supply(editor, sudoku, daily(8, [:easy])) == [1]
@@ -113,7 +113,7 @@ test "a puzzle that isn't eligible for the date is refused, with the reason" wit
 test "a puzzle isn't chosen for two dates, or for one that isn't open" with scenarios {
   play(() => {
     office = stocked_office()
-    StockedOffice { editor, sudoku, post, .. } = office
+    Office { editor, sudoku, post, .. } = office
     _ = post.order(sudoku, daily(30, [:easy]))
     _ = post.order(sudoku, daily(1, [:easy, :easy, :easy, :hard]))
     expect reason_against(office, 1, 5, pairs: [(2, 5)])
@@ -140,7 +140,7 @@ fn choose_on(tab: BrowserTab, day: Int, typed: Str) {
 }
 
 // The editor's view of a new run of easy dates.
-fn StockedOffice.review(self, paper: Newsroom, from: Int, count: Int) -> BrowserTab {
+fn Office.review(self, paper: Newsroom, from: Int, count: Int) -> BrowserTab {
   number = paper.order(@sudoku, daily(from, List.filled(count, Difficulty.easy)))
   @editor.open_tab("/runs/{paper.id}/{number}")
 }
@@ -220,7 +220,7 @@ test "choices last through a reload and Back, until they're cleared or the run i
 test "an address's entries that can't be read are left out, and the others count"
     with scenarios, test_tabs {
   play(() => {
-    StockedOffice { editor, sudoku, post, .. } = stocked_office()
+    Office { editor, sudoku, post, .. } = stocked_office()
     _ = post.order(sudoku, daily(15, [:easy, :easy, :easy]))
     desk = editor.open_tab("/runs/{post.id}/1?chosen=oops.2027-03-15_x.2027-03-16_5&passed_over=1")
     expect calendar_of(desk)
@@ -258,7 +258,7 @@ test "what the desk can't take is refused with a reason, and the date keeps its 
 
 test "a client has no way to choose" with scenarios, test_tabs {
   play(() => {
-    StockedOffice { editor, sudoku, post, .. } = stocked_office()
+    Office { editor, sudoku, post, .. } = stocked_office()
     _ = post.order(sudoku, daily(15, [:easy]))
     tab = post.client.open_tab("/runs/{post.id}/1?chosen=2027-03-15_5")
     expect calendar_of(tab) == ["Mar 15 Easy Waiting"] and tab.count(css(".calendar button")) == 0
@@ -286,7 +286,7 @@ test "a puzzle that was passed over can be chosen" with scenarios, test_tabs {
 
 test "a date that's filled later can be chosen for" with scenarios, test_tabs {
   play(() => {
-    StockedOffice { editor, sudoku, post, .. } = stocked_office()
+    Office { editor, sudoku, post, .. } = stocked_office()
     expect post.supply(editor, sudoku, daily(17, [:hard])) == [none]
     add_puzzles(editor, "6-7", sudoku, :hard)
     desk = editor.open_tab("/runs/{post.id}/1")
@@ -315,7 +315,7 @@ test "a choice isn't made if its dialog is closed before the desk answers"
 test "a whole year's choices last through a reload" with scenarios, test_tabs {
   set_time_limit(5m)
   play(() => {
-    StockedOffice { editor, sudoku, post, .. } = stocked_office()
+    Office { editor, sudoku, post, .. } = stocked_office()
     add_puzzles(editor, "9999634-9999999", sudoku, :easy)
     year = List.filled_by(366, i => Slot {
       date: march(2).plus_days(i) else panic("that's on the calendar"),
@@ -415,7 +415,7 @@ test "a date that has passed, been dropped or been filled says that its choice c
 test "a replacement takes no account of the choices, and doesn't clear them"
     with scenarios, test_tabs {
   play(() => {
-    StockedOffice { editor, sudoku, post, .. } = stocked_office()
+    Office { editor, sudoku, post, .. } = stocked_office()
     add_puzzles(editor, "11", sudoku, :medium)
     expect post.supply(editor, sudoku, daily(20, [:medium, :medium, :medium])) == [11, none, none]
     add_puzzles(editor, "12-15", sudoku, :medium)

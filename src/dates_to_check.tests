@@ -4,16 +4,16 @@ import ./account { signed_in }
 import ./catalog { add_puzzles }
 import ./kinds { add_kind }
 import ./main { play }
-import ./office { Newsroom, StockedOffice, daily, march, newsroom, stocked_office }
+import ./office { Newsroom, Office, daily, march, newsroom, stocked_office }
 import ./papers { set_regions }
 import ./runs { calendar_of, lines_of }
 
 pub fn listed_on(desk: BrowserTab) -> List<Text> { lines_of(desk, ".to-check li") }
 
 // The Post has Nos. 1 to 3 from March 15, and the Times has Nos. 1 and 2 from March 22.
-fn supplied_office() -> StockedOffice {
+fn supplied_office() -> Office {
   office = stocked_office()
-  StockedOffice { editor, sudoku, post, times, .. } = office
+  Office { editor, sudoku, post, times, .. } = office
   expect post.supply(editor, sudoku, daily(15, [:easy, :easy, :easy])) == [1, 2, 3]
   expect times.supply(editor, sudoku, daily(22, [:easy, :easy])) == [1, 2]
   office
@@ -22,7 +22,7 @@ fn supplied_office() -> StockedOffice {
 test "the desk lists the dates whose puzzles are shared or retired, and the run says why"
     with scenarios, test_tabs {
   play(() => {
-    StockedOffice { editor, post, times, .. } = supplied_office()
+    Office { editor, post, times, .. } = supplied_office()
     tab = editor.open_tab("/")
     expect not tab.is_visible("Dates to check")
 
@@ -52,7 +52,7 @@ test "the desk lists the dates whose puzzles are shared or retired, and the run 
   })
 }
 
-fn move_and_retire(office: StockedOffice) {
+fn move_and_retire(office: Office) {
   set_regions(office.editor, office.times.id, ["Osaka"], moving_into: ["Tokyo"])
   for number in [2, 3] { office.editor.send(Server.catalog.set_retired(number, true)) }
 }
@@ -82,7 +82,7 @@ test "a date leaves the list when it has passed in Tokyo, or its reasons have go
 test "a paper's readers include a region that it dropped while it had the puzzle"
     with scenarios, test_tabs {
   play(() => {
-    StockedOffice { editor, sudoku, post, times, .. } = stocked_office()
+    Office { editor, sudoku, post, times, .. } = stocked_office()
     expect times.supply(editor, sudoku, daily(15, [:easy, :easy])) == [1, 2]
     expect post.supply(editor, sudoku, daily(15, [:easy])) == [1]
     set_regions(editor, post.id, ["Tokyo"])
@@ -96,7 +96,7 @@ test "a paper's readers include a region that it dropped while it had the puzzle
 test "runs that tie go by paper and then by run, and a date names every other paper"
     with scenarios, test_tabs {
   play(() => {
-    StockedOffice { editor, sudoku, post, times, .. } = stocked_office()
+    Office { editor, sudoku, post, times, .. } = stocked_office()
     (kakuro, echo) = (add_kind(editor, "Kakuro"), newsroom(editor, "Echo", ["Nara"], "di"))
     add_puzzles(editor, "9", kakuro, :easy)
     expect echo.supply(editor, sudoku, daily(15, [:easy])) == [1]
@@ -150,7 +150,7 @@ fn seen_by(room: Newsroom) -> List<Text> {
 test "a replaced puzzle is a reason to check another paper's dates until its own has got the notice"
     with scenarios, test_tabs {
   play(() => {
-    StockedOffice { editor, sudoku, post, times, .. } = stocked_office()
+    Office { editor, sudoku, post, times, .. } = stocked_office()
     _ = post.supply(editor, sudoku, daily(15, [:easy, :easy]))
     expect times.supply(editor, sudoku, daily(22, [:easy, :easy])) == [1, 2]
     set_regions(editor, times.id, ["Osaka"], moving_into: ["Tokyo"])
@@ -176,9 +176,9 @@ test "a replaced puzzle is a reason to check another paper's dates until its own
 
 // The Times had No. 1 on March 10, and has a notice that it's now No. 2. The Post has No. 1 on
 // March 15.
-fn office_with_a_notice() -> StockedOffice {
+fn office_with_a_notice() -> Office {
   office = stocked_office()
-  StockedOffice { editor, sudoku, post, times, .. } = office
+  Office { editor, sudoku, post, times, .. } = office
   _ = times.supply(editor, sudoku, daily(10, [:easy]))
   expect post.supply(editor, sudoku, daily(15, [:easy])) == [1]
   set_regions(editor, times.id, ["Osaka"], moving_into: ["Tokyo"])
@@ -217,7 +217,7 @@ test "a paper that drops a date knows about every puzzle that it had, but an edi
     with scenarios {
   is_by_client = each(false, true)
   play(() => {
-    StockedOffice { editor, times, .. } = office_with_a_notice()
+    Office { editor, times, .. } = office_with_a_notice()
     (if is_by_client { times.client } else { editor }).send(times.dropping(1, [10]))
     expect editor.send(Server.dates_to_check.list()).is_empty() == is_by_client
     editor.send(times.ticking_off())

@@ -9,15 +9,15 @@ import ./stock { busy_office }
 
 test "the desk lists what needs doing, soonest first" with scenarios, test_tabs {
   play(() => {
-    Office { editor, sudoku, post, bay, .. } = busy_office()
+    Office { editor, sudoku, post, news, .. } = busy_office()
     tab = editor.open_tab("/")
     expect lines_of(tab, ".stats dd") == ["3", "6", "1", "7"]
     expect lines_of(tab, ".low-stock li") == ["Sudoku Medium 1 left", "Sudoku Hard 1 short"]
 
-    editor.send(bay.confirming(editor, 1))
+    editor.send(news.confirming(editor, 1))
     tab.reload()
     expect lines_of(tab, ".queue li") == [
-      "Sudoku for North Mar 5, 2027 · Due in 4 days To confirm",
+      "Sudoku for Times Mar 5, 2027 · Due in 4 days To confirm",
       "Sudoku for Post Mar 8 – Mar 11, 2027 · Due in 1 week 1 unfilled To confirm",
     ]
 
@@ -28,7 +28,7 @@ test "the desk lists what needs doing, soonest first" with scenarios, test_tabs 
     later = signed_in("admin").open_tab("/")
     expect lines_of(later, ".stats dd") == ["1", "1", "0", "5"]
     expect lines_of(later, ".queue li") == [
-      "Sudoku for North Mar 5, 2027 · Due yesterday Its dates have passed",
+      "Sudoku for Times Mar 5, 2027 · Due yesterday Its dates have passed",
       "Sudoku for Post Mar 8 – Mar 11, 2027 · Due in 5 days 1 can now be filled",
     ]
   })

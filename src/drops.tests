@@ -1,16 +1,16 @@
 import test_tabs { css }
 import server/scenarios { wait }
-import ./main { play }
-import ./office { StockedOffice, daily, stocked_office }
-import ./stock
-import ./runs { calendar_of, lines_of }
-import ./desk
 import ./catalog
 import ./dates_to_check
+import ./desk
+import ./main { play }
+import ./office { Office, daily, stocked_office }
+import ./runs { calendar_of, lines_of }
+import ./stock
 
 test "a dropped date leaves the queue and the forecast, and its puzzle is used up" with scenarios {
   play(() => {
-    StockedOffice { editor, sudoku, post, news, times } = stocked_office()
+    Office { editor, sudoku, post, news, times } = stocked_office()
     expect post.supply(editor, sudoku, daily(15, [:easy, :easy, :hard])) == [1, 2, none]
     expect editor.send(Server.stock.outlook())[0].levels[2].shortfall == 1
     expect news.client.send(post.dropping(1, [16])) fails e and e.kind is :not_found
@@ -35,7 +35,7 @@ test "a dropped date leaves the queue and the forecast, and its puzzle is used u
 
 test "if any date can't be dropped, none is" with scenarios {
   play(() => {
-    StockedOffice { editor, sudoku, post, .. } = stocked_office()
+    Office { editor, sudoku, post, .. } = stocked_office()
     _ = post.supply(editor, sudoku, daily(1, [:easy, :easy, :easy, :easy, :easy]))
     post.client.send(post.dropping(1, [5]))
     wait(6h)  // It's now March 2 in Tokyo, and still March 1 in UTC.
@@ -62,7 +62,7 @@ test "if any date can't be dropped, none is" with scenarios {
 test "a client drops all from a date, which stays on the run and the schedule"
     with scenarios, test_tabs {
   play(() => {
-    StockedOffice { editor, sudoku, post, .. } = stocked_office()
+    Office { editor, sudoku, post, .. } = stocked_office()
     _ = post.supply(editor, sudoku, daily(15, [:easy, :easy, :hard, :hard]))
     post.client.send(post.dropping(1, [18]))
     tab = post.client.open_tab("/runs/{post.id}/1")
@@ -94,7 +94,7 @@ test "a client drops all from a date, which stays on the run and the schedule"
 test "the question gives more than five dates as a span, and counts one that's unfilled"
     with scenarios, test_tabs {
   play(() => {
-    StockedOffice { editor, sudoku, post, .. } = stocked_office()
+    Office { editor, sudoku, post, .. } = stocked_office()
     expect post.supply(editor, sudoku, daily(15, List.filled(6, :easy))) == [1, 2, 3, 4, 5, none]
     tab = post.client.open_tab("/runs/{post.id}/1")
     tab.click("Drop all from…")
@@ -107,7 +107,7 @@ test "the question gives more than five dates as a span, and counts one that's u
 test "a client picks dates after today, and is asked before they're dropped"
     with scenarios, test_tabs {
   play(() => {
-    StockedOffice { editor, sudoku, post, .. } = stocked_office()
+    Office { editor, sudoku, post, .. } = stocked_office()
     _ = post.order(sudoku, daily(1, [:easy, :easy, :easy, :easy]))
     tab = post.client.open_tab("/runs/{post.id}/1")
     expect tab.count(css(".pick")) == 0 and not tab.is_visible("Drop")

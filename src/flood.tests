@@ -46,7 +46,7 @@ test "however a paper's people go about it, they add few canceled runs in a year
   set_time_limit(5m)
   (batch, pause) = each((1, 0h), (20, 24h * 300))
   play(() => {
-    Office { editor, sudoku, post, bay, .. } = open_office()
+    Office { editor, sudoku, post, news, .. } = open_office()
     kinds = [copy sudoku, add_kind(editor, "Kakuro")]
     _ = invited("di", paper_id: post.id)
     days = List.filled_by(batch, i => 400 + i)
@@ -61,7 +61,7 @@ test "however a paper's people go about it, they add few canceled runs in a year
     expect 500 <= admin.send(Server.runs.list()).size < 500 + 2 * batch
 
     // That doesn't stop another paper, or the editor, or this paper a year later.
-    expect Newsroom { ..bay, client: signed_in("bo") }.order(sudoku, on_day(500)) == 1
+    expect Newsroom { ..news, client: signed_in("bo") }.order(sudoku, on_day(500)) == 1
     _ = Newsroom { ..post, client: admin }.order(sudoku, on_day(500))
     expect ann.order(sudoku, on_day(501)) fails e and e.message.contains("Ask the editor")
     wait(24h * 366 - pause)

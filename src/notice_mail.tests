@@ -1,7 +1,7 @@
 import server/scenarios { Checkpoint, checkpoint, kill, move_clock, set_peer, start, wait }
 import ./catalog { add_puzzles }
 import ./main { play }
-import ./office { StockedOffice, daily, stocked_office }
+import ./office { Office, daily, stocked_office }
 import ./people { invited }
 import ./relay { Answer, Mailroom, Relay }
 
@@ -16,7 +16,7 @@ pub fn mailed_to(name: Str, since: Checkpoint) -> List<List<Text>> {
 test "each of a paper's clients gets one mail for an editor's drop, and none for their own"
     with scenarios {
   play(() => {
-    StockedOffice { editor, sudoku, post, .. } = stocked_office()
+    Office { editor, sudoku, post, .. } = stocked_office()
 
     // She hasn't accepted.
     editor.send(Server.people.invite("Di", "di@example.com", :client, post.id))
@@ -40,7 +40,7 @@ test "each of a paper's clients gets one mail for an editor's drop, and none for
 test "a mail waits for the relay through a restart, and skips whoever has left by then"
     with scenarios {
   play(() => {
-    StockedOffice { editor, sudoku, post, news, .. } = stocked_office()
+    Office { editor, sudoku, post, news, .. } = stocked_office()
     (mover, leaver) = (invited("di", paper_id: post.id).1, invited("ed", paper_id: post.id).1)
     _ = post.supply(editor, sudoku, daily(15, [:easy]))
     since = checkpoint()
@@ -62,7 +62,7 @@ test "a mail waits for the relay through a restart, and skips whoever has left b
 // ## The order of a client's mails
 
 // Ann and Di work for the Post, which has No. 1 on March 15. Mail now goes through `Relay`.
-fn office_with_two_clients() -> StockedOffice {
+fn office_with_two_clients() -> Office {
   office = stocked_office()
   _ = invited("di", paper_id: office.post.id)
   expect office.post.supply(office.editor, office.sudoku, daily(15, [:easy])) == [1]
@@ -70,7 +70,7 @@ fn office_with_two_clients() -> StockedOffice {
   office
 }
 
-fn replace_the_date(office: StockedOffice) {
+fn replace_the_date(office: Office) {
   office.editor.send(office.post.replacing(office.editor, 1, [15]))
 }
 

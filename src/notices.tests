@@ -1,7 +1,7 @@
 import test_tabs { BrowserTab }
 import server/scenarios { TestClient, becomes_true, kill, start, wait }
 import ./main { play }
-import ./office { StockedOffice, daily, march, stocked_office }
+import ./office { Office, daily, march, stocked_office }
 import ./people { invited }
 import ./runs { lines_of }
 
@@ -14,7 +14,7 @@ fn unseen_by_paper(editor: TestClient) -> List<(Text, Int, Int)> {
 
 test "an editor's drop leaves a notice for each date, and a client's leaves none" with scenarios {
   play(() => {
-    StockedOffice { editor, sudoku, post, .. } = stocked_office()
+    Office { editor, sudoku, post, .. } = stocked_office()
     _ = post.supply(editor, sudoku, daily(15, [:easy, :easy, :hard]))
     post.client.send(post.dropping(1, [16]))
     expect post.notices().is_empty() and unseen_by_paper(editor).is_empty()
@@ -39,7 +39,7 @@ test "an editor's drop leaves a notice for each date, and a client's leaves none
 test "notices go by date and then by age, and stay open once their dates have passed"
     with scenarios {
   play(() => {
-    StockedOffice { editor, sudoku, post, news, times } = stocked_office()
+    Office { editor, sudoku, post, news, times } = stocked_office()
     _ = post.supply(editor, sudoku, daily(3, [:easy, :easy]))
     _ = post.supply(editor, sudoku, daily(3, [:hard]))
     _ = (
@@ -60,7 +60,7 @@ test "notices go by date and then by age, and stay open once their dates have pa
 test "the paper or an editor ticks off just the notices that they saw, for the whole paper"
     with scenarios {
   play(() => {
-    StockedOffice { editor, sudoku, post, news, .. } = stocked_office()
+    Office { editor, sudoku, post, news, .. } = stocked_office()
     colleague = invited("di", paper_id: post.id).0
     _ = post.supply(editor, sudoku, daily(15, [:easy, :easy]))
     editor.send(post.dropping(1, [16]))
@@ -85,7 +85,7 @@ test "the paper or an editor ticks off just the notices that they saw, for the w
 test "the editor drops dates, and they head the front page until the client has got them"
     with scenarios, test_tabs {
   play(() => {
-    StockedOffice { editor, sudoku, post, news, .. } = stocked_office()
+    Office { editor, sudoku, post, news, .. } = stocked_office()
     _ = post.supply(editor, sudoku, daily(15, [:easy, :easy, :hard]))
     desk = editor.open_tab("/runs/{post.id}/1")
     for day in [15, 17] { desk.click("Pick Mar {day}, 2027") }
@@ -107,7 +107,7 @@ test "the editor drops dates, and they head the front page until the client has 
 test "the editor opens a paper's notices from the desk, and ticks them off"
     with scenarios, test_tabs {
   play(() => {
-    StockedOffice { editor, sudoku, post, .. } = stocked_office()
+    Office { editor, sudoku, post, .. } = stocked_office()
     _ = post.supply(editor, sudoku, daily(15, [:easy]))
     editor.send(post.dropping(1, [15]))
     desk = editor.open_tab("/")
@@ -121,7 +121,7 @@ test "the editor opens a paper's notices from the desk, and ticks them off"
 test "a notice that appears while the screen is open isn't ticked off unread"
     with scenarios, test_tabs {
   play(() => {
-    StockedOffice { editor, sudoku, post, .. } = stocked_office()
+    Office { editor, sudoku, post, .. } = stocked_office()
     _ = post.supply(editor, sudoku, daily(15, [:easy, :easy]))
     editor.send(post.dropping(1, [15]))
     tab = post.client.open_tab("/")

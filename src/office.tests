@@ -18,23 +18,8 @@ import ./runs
 // A paper, and someone who works for it.
 pub data Newsroom { id: Text, client: TestClient }
 
-// The Post and the Bay share Chiba, and the North shares a region with neither.
-pub data Office { editor: TestClient, sudoku: Text, post: Newsroom, bay: Newsroom, north: Newsroom }
-
-pub fn open_office() -> Office {
-  editor = signed_in("admin")
-  Office {
-    editor,
-    sudoku: add_kind(editor, "Sudoku"),
-    post: newsroom(editor, "Post", ["Tokyo", "Chiba"], "ann"),
-    bay: newsroom(editor, "Bay", ["Ibaraki", "Chiba"], "bo"),
-    north: newsroom(editor, "North", ["Hokkaido"], "cy"),
-  }
-}
-
-// An office with easy Nos. 1 to 5. The News has only Chiba, which it shares with the Post, and the
-// Times is in Osaka.
-pub data StockedOffice {
+// The Post and the News share Chiba, and the Times shares a region with neither.
+pub data Office {
   editor: TestClient,
   sudoku: Text,
   post: Newsroom,
@@ -42,17 +27,23 @@ pub data StockedOffice {
   times: Newsroom,
 }
 
-pub fn stocked_office() -> StockedOffice {
+// Its catalog is empty.
+pub fn open_office() -> Office {
   editor = signed_in("admin")
-  sudoku = add_kind(editor, "Sudoku")
-  add_puzzles(editor, "1-5", sudoku, :easy)
-  StockedOffice {
+  Office {
     editor,
-    sudoku,
+    sudoku: add_kind(editor, "Sudoku"),
     post: newsroom(editor, "Post", ["Tokyo", "Chiba"], "ann"),
     news: newsroom(editor, "News", ["Chiba"], "bo"),
     times: newsroom(editor, "Times", ["Osaka"], "cy"),
   }
+}
+
+// The same, with easy Nos. 1 to 5.
+pub fn stocked_office() -> Office {
+  office = open_office()
+  add_puzzles(office.editor, "1-5", office.sudoku, :easy)
+  office
 }
 
 pub fn newsroom(editor: TestClient, name: Str, circulation: List<Text>, person: Str) -> Newsroom {

@@ -3,21 +3,21 @@ import test_tabs { css }
 import server/scenarios { anonymous, wait }
 import ./kinds { add_kind }
 import ./main { play }
-import ./office { Office, StockedOffice, daily, march, open_office, stocked_office }
+import ./office { Office, daily, march, open_office, stocked_office }
 import ./people { invited }
 import ./runs { calendar_of, lines_of }
 
 test "each paper's runs are numbered from 1, and only an editor sees them all" with scenarios {
   play(() => {
-    Office { editor, sudoku, post, bay, .. } = open_office()
+    Office { editor, sudoku, post, news, .. } = open_office()
     expect post.order(sudoku, daily(8, [:easy, :hard]).reversed()) == 1
-    expect bay.order(sudoku, daily(8, [:easy])) == 1
+    expect news.order(sudoku, daily(8, [:easy])) == 1
     expect post.order(sudoku, daily(10, [:easy])) == 2
 
     days = post.client.send(Server.runs.sheet(post.id, 1)).days
     expect days.map(day => (day.date.day, day.difficulty)) == [(8, :easy), (9, :hard)]
-    expect bay.client.send(Server.runs.list()).map(run => run.paper) == ["Bay"]
-    expect editor.send(Server.runs.list()).map(run => run.paper) == ["Post", "Post", "Bay"]
+    expect news.client.send(Server.runs.list()).map(run => run.paper) == ["News"]
+    expect editor.send(Server.runs.list()).map(run => run.paper) == ["Post", "Post", "News"]
   })
 }
 
@@ -86,10 +86,10 @@ test "a run is canceled or declined only while it's waiting" with scenarios {
 
 test "nobody outside a paper can read, cancel or add to its runs" with scenarios {
   play(() => {
-    Office { sudoku, post, bay, .. } = open_office()
+    Office { sudoku, post, news, .. } = open_office()
     _ = post.order(sudoku, daily(8, [:easy]))
     request = Request { kind_id: sudoku, slots: daily(8, [:easy]) }
-    for outsider in [copy bay.client, invited("di").0] {
+    for outsider in [copy news.client, invited("di").0] {
       expect outsider.send(Server.runs.list()).is_empty()
       expect outsider.send(Server.runs.sheet(post.id, 1)) fails e and e.kind is :not_found
       expect outsider.send(Server.orders.cancel(post.id, 1)) fails e and e.kind is :not_found
@@ -126,7 +126,7 @@ test "a client orders a usual week with an exception, once, whatever the network
 test "an editor orders for a paper, whose client sees who did and can cancel it"
     with scenarios, test_tabs {
   play(() => {
-    StockedOffice { editor, post, .. } = stocked_office()
+    Office { editor, post, .. } = stocked_office()
     desk = editor.open_tab("/papers/{post.id}")
     desk.click("Order for them")
     desk.type("Last date", "2027-03-09")

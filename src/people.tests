@@ -3,7 +3,7 @@ import server/scenarios { TestClient, anonymous, checkpoint }
 import ./account { mailed_code, signed_in }
 import ./main { play }
 import ./notice_mail { mailed_to }
-import ./office { StockedOffice, daily, stocked_office }
+import ./office { Office, daily, stocked_office }
 import ./papers { add_paper }
 import ./people
 import ./reset
@@ -107,7 +107,7 @@ fn paper_of(staff: TestClient, name: Str) -> Text? {
 test "a client who's invited again keeps their paper, unless another is picked"
     with scenarios, test_tabs {
   play(() => {
-    StockedOffice { editor, sudoku, post, .. } = stocked_office()
+    Office { editor, sudoku, post, .. } = stocked_office()
     _ = post.supply(editor, sudoku, daily(15, [:easy]))
     tab = editor.open_tab("/people")
     first_code = invite_by_form(tab, "di", paper: "Post")

@@ -5,7 +5,7 @@ import server/scenarios { becomes_true, kill, start, wait }
 import ./catalog { Labels, add_puzzles }
 import ./kinds { add_kind }
 import ./main { play }
-import ./office { Office, StockedOffice, daily, open_office, stocked_office }
+import ./office { Office, daily, open_office, stocked_office }
 import ./orders
 import ./papers { set_regions }
 import ./people { invited }
@@ -13,13 +13,16 @@ import ./runs { calendar_of, lines_of }
 
 test "a puzzle is reused where no readers are shared, and nowhere else" with scenarios {
   play(() => {
-    Office { editor, sudoku, post, bay, north } = open_office()
+    Office { editor, sudoku, post, news, times } = open_office()
+
+    // Each now has a region that the other lacks.
+    set_regions(editor, news.id, ["Ibaraki", "Chiba"])
     add_puzzles(editor, "1", add_kind(editor, "Kakuro"), :easy)
     add_puzzles(editor, "21-22", sudoku, :easy)
     expect post.supply(editor, sudoku, daily(8, [:easy, :easy])) == [21, 22]
     add_puzzles(editor, "11-13", sudoku, :easy)
-    expect north.supply(editor, sudoku, daily(8, [:easy, :easy, :easy])) == [21, 22, 11]
-    expect bay.supply(editor, sudoku, daily(8, [:easy, :easy])) == [11, 12]
+    expect times.supply(editor, sudoku, daily(8, [:easy, :easy, :easy])) == [21, 22, 11]
+    expect news.supply(editor, sudoku, daily(8, [:easy, :easy])) == [11, 12]
     expect post.supply(editor, sudoku, daily(15, [:easy, :easy])) == [13, none]
   })
 }
@@ -42,7 +45,7 @@ test "an unfilled date is filled later, unless it has passed, and the others sta
 
 test "a puzzle that has gone out can only be retired, and is then not proposed" with scenarios {
   play(() => {
-    Office { editor, sudoku, post, north, .. } = open_office()
+    Office { editor, sudoku, post, times, .. } = open_office()
     add_puzzles(editor, "1-2", sudoku, :easy)
     _ = post.supply(editor, sudoku, daily(8, [:easy]))
     refusal = "No. 1 has gone to a paper, so it can only be retired."
@@ -55,22 +58,22 @@ test "a puzzle that has gone out can only be retired, and is then not proposed" 
     expect editor.send(Server.catalog.relabel(1, change)) fails e and e.message == refusal
 
     editor.send(Server.catalog.set_retired(1, true))
-    expect north.supply(editor, sudoku, daily(8, [:easy])) == [2] and post.numbers(1) == [1]
+    expect times.supply(editor, sudoku, daily(8, [:easy])) == [2] and post.numbers(1) == [1]
   })
 }
 
 test "a paper can't take a region where its puzzles have run, but can be moving into it"
     with scenarios {
   play(() => {
-    Office { editor, sudoku, post, north, .. } = open_office()
+    Office { editor, sudoku, post, times, .. } = open_office()
     add_puzzles(editor, "1-4", sudoku, :easy)
     expect post.supply(editor, sudoku, daily(8, [:easy, :easy])) == [1, 2]
-    expect north.supply(editor, sudoku, daily(8, [:easy])) == [1]
-    expect set_regions(editor, north.id, ["Hokkaido", "Tokyo"]) fails e
+    expect times.supply(editor, sudoku, daily(8, [:easy])) == [1]
+    expect set_regions(editor, times.id, ["Osaka", "Tokyo"]) fails e
       and e.message.starts_with("No. 1 has gone to both this paper and Post,")
 
-    set_regions(editor, north.id, ["Hokkaido"], moving_into: ["Tokyo"])
-    expect north.supply(editor, sudoku, daily(9, [:easy])) == [3]
+    set_regions(editor, times.id, ["Osaka"], moving_into: ["Tokyo"])
+    expect times.supply(editor, sudoku, daily(9, [:easy])) == [3]
     expect post.supply(editor, sudoku, daily(10, [:easy])) == [4]
   })
 }
@@ -78,35 +81,35 @@ test "a paper can't take a region where its puzzles have run, but can be moving 
 test "nothing is confirmed from a forged plan, by a client, twice, or after a cancel"
     with scenarios {
   play(() => {
-    Office { editor, sudoku, post, bay, .. } = open_office()
+    Office { editor, sudoku, post, news, .. } = open_office()
     add_puzzles(editor, "1-2", sudoku, :easy)
     for_post = post.confirming(editor, post.order(sudoku, daily(8, [:easy])))
     expect post.client.send(for_post) fails e and e.kind is :forbidden
     editor.send(for_post)
     expect editor.send(for_post) fails e and e.message == "This run has already been confirmed."
 
-    for_bay = bay.confirming(editor, bay.order(sudoku, daily(8, [:easy])))
-    var forged = editor.send(Server.proposals.propose(bay.id, 1, [])).plan
+    for_news = news.confirming(editor, news.order(sudoku, daily(8, [:easy])))
+    var forged = editor.send(Server.proposals.propose(news.id, 1, [])).plan
     forged.picks[0].puzzle = 1
     expect editor.send(Server.proposals.confirm(Seen.of(forged))) fails e
       and e.message == changed_message
-    bay.client.send(Server.orders.cancel(bay.id, 1))
-    expect editor.send(for_bay) fails e and e.message == "This run has already been canceled."
-    expect bay.numbers(1) == [none]
+    news.client.send(Server.orders.cancel(news.id, 1))
+    expect editor.send(for_news) fails e and e.message == "This run has already been canceled."
+    expect news.numbers(1) == [none]
   })
 }
 
 test "of three runs that are confirmed together, the two that share a region never share a puzzle"
     with scenarios {
   play(() => {
-    Office { editor, sudoku, post, bay, north } = open_office()
+    Office { editor, sudoku, post, news, times } = open_office()
     add_puzzles(editor, "1-3", sudoku, :easy)
-    rooms = [copy post, copy bay, copy north]
+    rooms = [copy post, copy news, copy times]
     confirmations =
       rooms.map(room => room.confirming(editor, room.order(sudoku, daily(8, [:easy, :easy]))))
     replies = simulate(only: [], () => tasks.map_index(3, i => editor.post_call(confirmations[i])))
     (winner, loser) = if replies[0].status() == 200 { (0, 1) } else { (1, 0) }
-    expect rooms[winner].numbers(1) == [1, 2] and north.numbers(1) == [1, 2]
+    expect rooms[winner].numbers(1) == [1, 2] and times.numbers(1) == [1, 2]
     expect replies[loser].contains(changed_message) and rooms[loser].numbers(1) == [none, none]
 
     editor.send(rooms[loser].confirming(editor, 1))
@@ -117,7 +120,7 @@ test "of three runs that are confirmed together, the two that share a region nev
 test "a run is confirmed whole and once through a crash, and a restart remembers it"
     with scenarios {
   play(() => {
-    Office { editor, sudoku, post, bay, .. } = open_office()
+    Office { editor, sudoku, post, news, .. } = open_office()
     add_puzzles(editor, "1-3", sudoku, :easy)
     confirming = post.confirming(editor, post.order(sudoku, daily(8, [:easy, :easy])))
     same_call = editor.with_header("idempotency-key", "first-run")
@@ -127,7 +130,7 @@ test "a run is confirmed whole and once through a crash, and a restart remembers
     kill()
     start([])
     expect post.numbers(1) == [1, 2]
-    expect bay.supply(editor, sudoku, daily(8, [:easy, :easy])) == [3, none]
+    expect news.supply(editor, sudoku, daily(8, [:easy, :easy])) == [3, none]
   })
 }
 
@@ -136,9 +139,9 @@ test "a run is confirmed whole and once through a crash, and a restart remembers
 test "the editor reviews and confirms a run, and only then the client sees its numbers"
     with scenarios, test_tabs {
   play(() => {
-    Office { editor, sudoku, post, north, .. } = open_office()
+    Office { editor, sudoku, post, times, .. } = open_office()
     add_puzzles(editor, "1-4", sudoku, :easy)
-    _ = north.supply(editor, sudoku, daily(20, [:easy]))
+    _ = times.supply(editor, sudoku, daily(20, [:easy]))
     _ = post.order(sudoku, daily(8, [:easy, :hard, :easy, :easy]))
     (desk, tab) = (editor.open_tab("/runs/{post.id}/1"), post.client.open_tab("/runs/{post.id}/1"))
     expect lines_of(desk, ".tally") == ["Reused 1 Fresh 2 Unfilled 1"]
@@ -167,33 +170,33 @@ test "the editor reviews and confirms a run, and only then the client sees its n
     expect becomes_true(15s, () => calendar_of(tab)[1] == "9 Hard No. 9")
 
     desk.click("No. 1")
-    expect lines_of(desk, ".printings li") == ["Post Mar 8, 2027", "North Mar 20, 2027"]
-    expect lines_of(desk, ".tile.covered") == ["Hokkaido", "Chiba", "Tokyo"]
+    expect lines_of(desk, ".printings li") == ["Post Mar 8, 2027", "Times Mar 20, 2027"]
+    expect lines_of(desk, ".tile.covered") == ["Chiba", "Tokyo", "Osaka"]
   })
 }
 
 test "an editor whose puzzle was just taken is told, and shown the new proposal"
     with scenarios, test_tabs {
   play(() => {
-    Office { editor, sudoku, post, bay, .. } = open_office()
+    Office { editor, sudoku, post, news, .. } = open_office()
     add_puzzles(editor, "1-2", sudoku, :easy)
-    _ = (post.order(sudoku, daily(8, [:easy])), bay.order(sudoku, daily(8, [:easy])))
+    _ = (post.order(sudoku, daily(8, [:easy])), news.order(sudoku, daily(8, [:easy])))
     quick = editor.open_tab("/runs/{post.id}/1")
-    slow = invited("emi", :editor).0.open_tab("/runs/{bay.id}/1")
+    slow = invited("emi", :editor).0.open_tab("/runs/{news.id}/1")
     slow.set_network(:late_request(2s))
     slow.click("Confirm this run")
     quick.click("Confirm this run")
     slow.set_network(:ok)
     expect becomes_true(15s, () => slow.has_text(css("body"), changed_message))
-    expect calendar_of(slow) == ["Mar 8 Easy No. 2 Fresh"] and bay.numbers(1) == [none]
+    expect calendar_of(slow) == ["Mar 8 Easy No. 2 Fresh"] and news.numbers(1) == [none]
     slow.click("Confirm this run")
-    expect post.numbers(1) == [1] and bay.numbers(1) == [2]
+    expect post.numbers(1) == [1] and news.numbers(1) == [2]
   })
 }
 
 test "a date that could have had a puzzle which was passed over says so" with scenarios, test_tabs {
   play(() => {
-    StockedOffice { editor, sudoku, times, .. } = stocked_office()
+    Office { editor, sudoku, times, .. } = stocked_office()
     tab = editor.open_tab("/runs/{times.id}/{times.order(sudoku, daily(15, [:easy, :hard]))}")
     for number in 1..=5 { tab.click("Pass over No. {number}") }
     expect calendar_of(tab)
@@ -203,7 +206,7 @@ test "a date that could have had a puzzle which was passed over says so" with sc
 
 test "a puzzle that was passed over only counts while it's eligible" with scenarios, test_tabs {
   play(() => {
-    StockedOffice { editor, sudoku, post, news, .. } = stocked_office()
+    Office { editor, sudoku, post, news, .. } = stocked_office()
     add_puzzles(editor, "9", sudoku, :hard)
     tab = editor.open_tab("/runs/{news.id}/{news.order(sudoku, daily(15, [:hard, :hard]))}")
     expect calendar_of(tab) == ["Mar 15 Hard No. 9 Fresh", "16 Hard Unfilled None eligible"]

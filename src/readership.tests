@@ -7,7 +7,7 @@ import ./choices
 import ./dates_to_check { listed_on }
 import ./desk
 import ./main { play }
-import ./office { StockedOffice, daily, march, newsroom, stocked_office }
+import ./office { Office, daily, march, newsroom, stocked_office }
 import ./papers { set_regions }
 import ./regions
 import ./runs { calendar_of, lines_of }
@@ -15,7 +15,7 @@ import ./runs { calendar_of, lines_of }
 test "a dropped region isn't sent the paper's puzzles, and can be listed again"
     with scenarios, test_tabs {
   play(() => {
-    StockedOffice { editor, sudoku, post, news, times } = stocked_office()
+    Office { editor, sudoku, post, news, times } = stocked_office()
     expect post.supply(editor, sudoku, daily(15, [:easy])) == [1]
     set_regions(editor, post.id, ["Tokyo"])
     kill()
@@ -39,7 +39,7 @@ test "a dropped region isn't sent the paper's puzzles, and can be listed again"
 
 test "puzzles that a paper gets after dropping a region don't count there" with scenarios {
   play(() => {
-    StockedOffice { editor, sudoku, post, news, .. } = stocked_office()
+    Office { editor, sudoku, post, news, .. } = stocked_office()
     expect post.supply(editor, sudoku, daily(15, [:easy])) == [1]
     set_regions(editor, post.id, ["Tokyo"])
     expect post.supply(editor, sudoku, daily(16, [:easy])) == [2]
@@ -51,7 +51,7 @@ test "puzzles that a paper gets after dropping a region don't count there" with 
 
 test "a paper can't list a region that another left with the same puzzle" with scenarios {
   play(() => {
-    StockedOffice { editor, sudoku, post, times, .. } = stocked_office()
+    Office { editor, sudoku, post, times, .. } = stocked_office()
     for room in [copy post, copy times] {
       expect room.supply(editor, sudoku, daily(15, [:easy])) == [1]
     }
@@ -71,7 +71,7 @@ test "a paper can't list a region that another left with the same puzzle" with s
 
 test "the queue and the stock go by the regions that a paper has left" with scenarios, test_tabs {
   play(() => {
-    StockedOffice { editor, sudoku, post, news, .. } = stocked_office()
+    Office { editor, sudoku, post, news, .. } = stocked_office()
     expect post.supply(editor, sudoku, daily(15, [Difficulty.easy; 5])) == [1, 2, 3, 4, 5]
     set_regions(editor, post.id, ["Tokyo"])
     _ = news.order(sudoku, daily(15, [:easy]))
@@ -89,7 +89,7 @@ test "the queue and the stock go by the regions that a paper has left" with scen
 
 test "a puzzle whose date has passed counts too, and each drop adds to the last" with scenarios {
   play(() => {
-    StockedOffice { editor, sudoku, post, news, times } = stocked_office()
+    Office { editor, sudoku, post, news, times } = stocked_office()
     expect post.supply(editor, sudoku, daily(1, [:easy])) == [1]
     wait(6h)  // Tokyo's March 1 is now over.
     set_regions(editor, post.id, ["Osaka", "Tokyo"])
@@ -102,7 +102,7 @@ test "a puzzle whose date has passed counts too, and each drop adds to the last"
 
 test "a region abroad stays while a puzzle counts as having gone there" with scenarios {
   play(() => {
-    StockedOffice { editor, sudoku, post, times, .. } = stocked_office()
+    Office { editor, sudoku, post, times, .. } = stocked_office()
     for name in ["Hawaii", "Guam"] { editor.send(Server.regions.add(name)) }
     set_regions(editor, post.id, ["Tokyo", "Chiba", "Hawaii"])
     expect post.supply(editor, sudoku, daily(15, [:easy])) == [1]
@@ -119,7 +119,7 @@ test "a region abroad stays while a puzzle counts as having gone there" with sce
 
 test "a puzzle's map has the regions that its papers have left" with scenarios, test_tabs {
   play(() => {
-    StockedOffice { editor, sudoku, post, .. } = stocked_office()
+    Office { editor, sudoku, post, .. } = stocked_office()
     expect post.supply(editor, sudoku, daily(15, [:easy])) == [1]
     set_regions(editor, post.id, ["Tokyo"])
     expect post.supply(editor, sudoku, daily(16, [:easy])) == [2]
@@ -136,7 +136,7 @@ test "a puzzle's map has the regions that its papers have left" with scenarios, 
 test "a puzzle that a paper got while moving into a region stays out of it"
     with scenarios, test_tabs {
   play(() => {
-    StockedOffice { editor, sudoku, post, times, .. } = stocked_office()
+    Office { editor, sudoku, post, times, .. } = stocked_office()
     for room in [copy post, copy times] {
       expect room.supply(editor, sudoku, daily(2, [:easy])) == [1]
     }
@@ -158,7 +158,7 @@ test "a puzzle that a paper got while moving into a region stays out of it"
 
 test "puzzles from before a move, or after it, don't count in its region" with scenarios {
   play(() => {
-    StockedOffice { editor, sudoku, post, times, .. } = stocked_office()
+    Office { editor, sudoku, post, times, .. } = stocked_office()
     expect post.supply(editor, sudoku, daily(2, [:easy])) == [1]
     set_regions(editor, post.id, ["Tokyo", "Chiba"], moving_into: ["Osaka"])
     expect post.supply(editor, sudoku, daily(9, [:easy])) == [2]
@@ -171,7 +171,7 @@ test "puzzles from before a move, or after it, don't count in its region" with s
 test "a paper can't list a region where another got the same puzzle while moving in"
     with scenarios, test_tabs {
   play(() => {
-    StockedOffice { editor, sudoku, post, .. } = stocked_office()
+    Office { editor, sudoku, post, .. } = stocked_office()
     set_regions(editor, post.id, ["Tokyo", "Chiba"], moving_into: ["Osaka"])
     expect post.supply(editor, sudoku, daily(9, [:easy])) == [1]
     herald = newsroom(editor, "Herald", ["Fukuoka"], "di")
@@ -193,7 +193,7 @@ test "a paper can't list a region where another got the same puzzle while moving
 test "a replacement counts where its paper is moving, and so does a puzzle that's withdrawn"
     with scenarios {
   play(() => {
-    StockedOffice { editor, sudoku, post, times, .. } = stocked_office()
+    Office { editor, sudoku, post, times, .. } = stocked_office()
     expect post.supply(editor, sudoku, daily(15, [:easy])) == [1]
     set_regions(editor, post.id, ["Tokyo", "Chiba"], moving_into: ["Osaka"])
     for _ in 0..2 { editor.send(post.replacing(editor, 1, [15])) }
@@ -208,7 +208,7 @@ test "a replacement counts where its paper is moving, and so does a puzzle that'
 test "a region abroad stays once a puzzle has gone to a paper that was moving into it"
     with scenarios {
   play(() => {
-    StockedOffice { editor, sudoku, post, .. } = stocked_office()
+    Office { editor, sudoku, post, .. } = stocked_office()
     for name in ["Hawaii", "Guam"] { editor.send(Server.regions.add(name)) }
     set_regions(editor, post.id, ["Tokyo"], moving_into: ["Hawaii"])
     expect post.supply(editor, sudoku, daily(15, [:easy])) == [1]
@@ -226,7 +226,7 @@ test "a region abroad stays once a puzzle has gone to a paper that was moving in
 
 test "a paper can list the region that it was moving into, and keep its puzzles" with scenarios {
   play(() => {
-    StockedOffice { editor, sudoku, post, .. } = stocked_office()
+    Office { editor, sudoku, post, .. } = stocked_office()
     set_regions(editor, post.id, ["Tokyo"], moving_into: ["Osaka"])
     expect post.supply(editor, sudoku, daily(15, [:easy])) == [1]
     set_regions(editor, post.id, ["Tokyo", "Osaka"])

@@ -3,7 +3,7 @@ import server/scenarios
 import ../share/prefectures { all_of_japan }
 import ./account { signed_in }
 import ./main { play }
-import ./office { StockedOffice, stocked_office }
+import ./office { Office, stocked_office }
 import ./papers { set_regions }
 
 // In the order of their official codes, as the list of regions is.
@@ -80,7 +80,7 @@ test "different places abroad can each be added, but only once" with scenarios {
 
 test "a region abroad stays while a paper is moving into it" with scenarios {
   play(() => {
-    StockedOffice { editor, times, .. } = stocked_office()
+    Office { editor, times, .. } = stocked_office()
     editor.send(Server.regions.add("Hawaii"))
     set_regions(editor, times.id, ["Osaka"], moving_into: ["Hawaii"])
     expect editor.send(Server.regions.remove("Hawaii")) fails e

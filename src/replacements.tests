@@ -2,18 +2,18 @@ import tasks
 import test_tabs { BrowserTab, css }
 import server/scenarios { becomes_true, checkpoint, kill, set_peer, start, wait }
 import ./catalog { add_puzzles }
+import ./desk
 import ./main { play }
 import ./notice_mail { mailed_to }
 import ./notices { notices_on, unseen_on }
-import ./office { StockedOffice, daily, march, newsroom, stocked_office }
+import ./office { Office, daily, march, newsroom, stocked_office }
 import ./papers { set_regions }
 import ./runs { calendar_of, lines_of }
-import ./desk
 import ./stock
 
 test "a replacement is refused whole if one of its dates has been dropped" with scenarios {
   play(() => {
-    StockedOffice { editor, sudoku, post, .. } = stocked_office()
+    Office { editor, sudoku, post, .. } = stocked_office()
     expect post.supply(editor, sudoku, daily(15, [:easy, :easy])) == [1, 2]
     plan =
       editor.send(Server.replacements.propose(:picked(post.id, 1, [march(16), march(15)]), [])).plan
@@ -29,7 +29,7 @@ test "a replacement is refused whole if one of its dates has been dropped" with 
 test "of a replacement and a neighbor's run that want one puzzle, just one is saved"
     with scenarios {
   play(() => {
-    StockedOffice { editor, sudoku, post, news, .. } = stocked_office()
+    Office { editor, sudoku, post, news, .. } = stocked_office()
     _ = post.supply(editor, sudoku, daily(15, [:easy, :easy]))
     post.client.send(post.dropping(1, [16]))
     both = [
@@ -50,7 +50,7 @@ test "of a replacement and a neighbor's run that want one puzzle, just one is sa
 test "nothing is replaced from a forged plan, by a client, twice, or once its date has come"
     with scenarios {
   play(() => {
-    StockedOffice { editor, sudoku, post, .. } = stocked_office()
+    Office { editor, sudoku, post, .. } = stocked_office()
     _ = post.supply(editor, sudoku, daily(2, [:easy, :easy, :hard]))
     var forged = editor.send(Server.replacements.propose(:picked(post.id, 1, [march(2)]), [])).plan
     forged.swaps[0].new_puzzle = 2
@@ -73,7 +73,7 @@ test "nothing is replaced from a forged plan, by a client, twice, or once its da
 
 test "a replacement, its notices and its mail are saved together, through a crash" with scenarios {
   play(() => {
-    StockedOffice { editor, sudoku, post, .. } = stocked_office()
+    Office { editor, sudoku, post, .. } = stocked_office()
     _ = post.supply(editor, sudoku, daily(15, [:easy, :easy]))
     (replacing, since) = (post.replacing(editor, 1, [15, 16]), checkpoint())
     same_call = editor.with_header("idempotency-key", "first-replacement")
@@ -105,7 +105,7 @@ pub fn swaps_on(desk: BrowserTab) -> List<Text> {
 test "the editor replaces a date, the paper is told, and the old puzzle stays used"
     with scenarios, test_tabs {
   play(() => {
-    StockedOffice { editor, sudoku, post, news, times } = stocked_office()
+    Office { editor, sudoku, post, news, times } = stocked_office()
     _ = post.supply(editor, sudoku, daily(15, [:easy, :easy]))
     (desk, since) = (editor.open_tab("/runs/{post.id}/1"), checkpoint())
     expect desk.is_disabled("Replace") and not desk.is_visible("Pick the dates to check")
@@ -143,7 +143,7 @@ test "the editor replaces a date, the paper is told, and the old puzzle stays us
 test "a date with no replacement is marked, becomes unfilled, and is filled later"
     with scenarios, test_tabs {
   play(() => {
-    StockedOffice { editor, sudoku, post, .. } = stocked_office()
+    Office { editor, sudoku, post, .. } = stocked_office()
     _ = post.supply(editor, sudoku, daily(15, List.filled(5, :easy)))
     editor.send(Server.catalog.set_retired(1, true))
     (desk, since) = (editor.open_tab("/runs/{post.id}/1"), checkpoint())
@@ -173,7 +173,7 @@ test "a date with no replacement is marked, becomes unfilled, and is filled late
 test "there's nothing to confirm once the client has dropped the only date that's picked"
     with scenarios, test_tabs {
   play(() => {
-    StockedOffice { editor, sudoku, post, .. } = stocked_office()
+    Office { editor, sudoku, post, .. } = stocked_office()
     expect post.supply(editor, sudoku, daily(15, [:easy, :easy])) == [1, 2]
     desk = editor.open_tab("/runs/{post.id}/1")
     desk.click("Pick Mar 15, 2027")
@@ -188,7 +188,7 @@ test "there's nothing to confirm once the client has dropped the only date that'
 test "one button picks the dates to check after today, and the editor can pass over"
     with scenarios, test_tabs {
   play(() => {
-    StockedOffice { editor, sudoku, post, times, .. } = stocked_office()
+    Office { editor, sudoku, post, times, .. } = stocked_office()
     add_puzzles(editor, "6", sudoku, :easy)
     _ = post.supply(editor, sudoku, daily(1, List.filled(4, :easy)))
     _ = times.supply(editor, sudoku, daily(1, List.filled(5, :easy)))
@@ -220,7 +220,7 @@ test "one button picks the dates to check after today, and the editor can pass o
 test "“Got it” on an old screen leaves a newer notice open, whether or not mail can be sent"
     with scenarios, test_tabs {
   play(() => {
-    StockedOffice { editor, sudoku, post, news, .. } = stocked_office()
+    Office { editor, sudoku, post, news, .. } = stocked_office()
     _ = post.supply(editor, sudoku, daily(15, [:easy]))
     set_peer("smtp", :down)
     editor.send(post.replacing(editor, 1, [15]))
@@ -245,7 +245,7 @@ test "“Got it” on an old screen leaves a newer notice open, whether or not m
 test "a whole year's replacements are on the screen together" with scenarios, test_tabs {
   set_time_limit(5m)
   play(() => {
-    StockedOffice { editor, sudoku, post, times, .. } = stocked_office()
+    Office { editor, sudoku, post, times, .. } = stocked_office()
     add_puzzles(editor, "6-731", sudoku, :easy)
     year = List.filled_by(366, i => Slot {
       date: march(2).plus_days(i) else panic("that's on the calendar"),
@@ -270,7 +270,7 @@ test "a whole year's replacements are on the screen together" with scenarios, te
 // ## A retired puzzle
 
 // The Post has No. 1 on March 15, and the Times has it on March 12.
-fn office_with_a_faulty_puzzle() -> StockedOffice {
+fn office_with_a_faulty_puzzle() -> Office {
   office = stocked_office()
   expect office.post.supply(office.editor, office.sudoku, daily(15, [:easy])) == [1]
   expect office.times.supply(office.editor, office.sudoku, daily(12, [:easy])) == [1]
@@ -281,7 +281,7 @@ fn office_with_a_faulty_puzzle() -> StockedOffice {
 test "a retired puzzle's page replaces it in every paper, and tells each of its own date"
     with scenarios, test_tabs {
   play(() => {
-    StockedOffice { editor, post, times, .. } = office_with_a_faulty_puzzle()
+    Office { editor, post, times, .. } = office_with_a_faulty_puzzle()
     (desk, since) = (editor.open_tab("/catalog/1"), checkpoint())
     expect swaps_on(desk) == [
       "Mar 12, 2027 | Times | Easy | No. 1 | No. 2 Fresh",
@@ -309,7 +309,7 @@ test "a retired puzzle's page replaces it in every paper, and tells each of its 
 test "each of a retired puzzle's dates counts those before it as confirmed"
     with scenarios, test_tabs {
   play(() => {
-    StockedOffice { editor, post, times, .. } = office_with_a_faulty_puzzle()
+    Office { editor, post, times, .. } = office_with_a_faulty_puzzle()
     set_regions(editor, times.id, ["Osaka"], moving_into: ["Tokyo"])
     desk = editor.open_tab("/catalog/1")
     expect swaps_on(desk) == [
@@ -326,7 +326,7 @@ test "each of a retired puzzle's dates counts those before it as confirmed"
 test "a retired puzzle's dates tie by paper, and leave out today and those that it has left"
     with scenarios {
   play(() => {
-    StockedOffice { editor, sudoku, post, times, .. } = stocked_office()
+    Office { editor, sudoku, post, times, .. } = stocked_office()
     (echo, star) =
       (newsroom(editor, "Echo", ["Nara"], "di"), newsroom(editor, "Star", ["Mie"], "ed"))
     for (room, day) in [(copy times, 15), (copy post, 15), (copy echo, 1), (copy star, 9)] {
@@ -349,9 +349,9 @@ test "a retired puzzle's dates tie by paper, and leave out today and those that 
 
 // The Post has No. 1 on March 20 and No. 11 on March 21. March 22 is proposed No. 12, out of the
 // medium Nos. 12 to 15.
-fn office_with_a_gap() -> StockedOffice {
+fn office_with_a_gap() -> Office {
   office = stocked_office()
-  StockedOffice { editor, sudoku, post, .. } = office
+  Office { editor, sudoku, post, .. } = office
   add_puzzles(editor, "11", sudoku, :medium)
   expect post.supply(editor, sudoku, daily(20, [:easy, :medium, :medium])) == [1, 11, none]
   add_puzzles(editor, "12-15", sudoku, :medium)
@@ -361,7 +361,7 @@ fn office_with_a_gap() -> StockedOffice {
 test "what's passed over on a run, or while replacing its dates, stays so after the replacement"
     with scenarios, test_tabs {
   play(() => {
-    StockedOffice { editor, post, .. } = office_with_a_gap()
+    Office { editor, post, .. } = office_with_a_gap()
     desk = editor.open_tab("/runs/{post.id}/1")
     for target in [
       "Pass over No. 12",

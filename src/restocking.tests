@@ -5,12 +5,12 @@ import ../share/ordering { Difficulty }
 import ./catalog { add_puzzles }
 import ./kinds { add_kind }
 import ./main { play }
-import ./office { StockedOffice, daily, stocked_office }
+import ./office { Office, daily, stocked_office }
 import ./orders
 import ./runs { calendar_of }
 
 // An editor has pressed "Add puzzles" on the Post's first run, and typed 101-110.
-fn begin_adding(office: StockedOffice) -> BrowserTab {
+fn begin_adding(office: Office) -> BrowserTab {
   desk = office.editor.open_tab("/runs/{office.post.id}/1")
   desk.click("Add puzzles")
   desk.type("Numbers", "101-110")
@@ -30,7 +30,7 @@ test "“How hard” stays as it was when a neighbor's run leaves an earlier dat
     with scenarios, test_tabs {
   play(() => {
     office = stocked_office()
-    StockedOffice { editor, sudoku, post, news, .. } = office
+    Office { editor, sudoku, post, news, .. } = office
     _ = post.order(sudoku, daily(15, [:easy, :hard]))
     _ = news.order(sudoku, daily(15, [Difficulty.easy; 5]))
     desk = begin_adding(office)
@@ -44,7 +44,7 @@ test "“How hard” stays as it was when a neighbor's run leaves an earlier dat
 test "“Add puzzles” stays open when someone else fills the last gap" with scenarios, test_tabs {
   play(() => {
     office = stocked_office()
-    StockedOffice { editor, sudoku, post, .. } = office
+    Office { editor, sudoku, post, .. } = office
     _ = post.order(sudoku, daily(15, [:easy, :hard]))
     desk = begin_adding(office)
     add_puzzles(editor, "11", sudoku, :hard)
@@ -70,8 +70,8 @@ type Event =
 type Events = List<Event> where it.size <= 6
 
 // Some of these are refused, as when a run that's been canceled is confirmed.
-fn happen(office: StockedOffice, event: Event, step: Int) {
-  StockedOffice { editor, sudoku, post, news, .. } = office
+fn happen(office: Office, event: Event, step: Int) {
+  Office { editor, sudoku, post, news, .. } = office
   match event {
     :catalog(difficulty) => add_puzzles(editor, "{11 + step}", sudoku, difficulty)
     :serve_neighbor => _ = news.supply(editor, sudoku, daily(15, [Difficulty.easy; 5]))

@@ -17,9 +17,9 @@ pub fn lines_of(tab: BrowserTab, selector: Str) -> List<Text> {
 
 test "a client finds their run, sees its dates, and cancels it" with scenarios, test_tabs {
   play(() => {
-    Office { sudoku, post, bay, .. } = open_office()
+    Office { sudoku, post, news, .. } = open_office()
     _ = post.order(sudoku, daily(8, [:easy]) + daily(10, [:hard]))
-    _ = bay.order(sudoku, daily(8, [:easy]))
+    _ = news.order(sudoku, daily(8, [:easy]))
     tab = post.client.open_tab("/runs")
     expect lines_of(tab, "td") == ["Sudoku run 1", "Mar 8 – Mar 10, 2027", "Waiting", "2", "–"]
     tab.click("Sudoku run 1")
@@ -46,13 +46,13 @@ test "a client is told why the editor declined a run" with scenarios, test_tabs 
 
 test "a client's schedule has this month of their own live runs" with scenarios, test_tabs {
   play(() => {
-    Office { editor, sudoku, post, north, .. } = open_office()
+    Office { editor, sudoku, post, times, .. } = open_office()
     add_puzzles(editor, "1-3", sudoku, :easy)
     in_april = Slot { date: Date { year: 2027, month: 4, day: 1 }, difficulty: :easy }
     _ = post.supply(editor, sudoku, daily(1, [:easy, :hard, :easy]) + [in_april])
     _ = post.order(add_kind(editor, "Kakuro"), daily(3, [:medium]) + daily(30, [:easy, :easy]))
     post.client.send(Server.orders.cancel(post.id, post.order(sudoku, daily(4, [:easy]))))
-    _ = north.supply(editor, sudoku, daily(5, [:easy]))
+    _ = times.supply(editor, sudoku, daily(5, [:easy]))
 
     tab = post.client.open_tab("/")
     expect lines_of(tab, ".tally") == ["Confirmed 2 Waiting 3 Unfilled 1"]

@@ -8,22 +8,22 @@ import ./orders
 import ./runs { lines_of }
 
 // Sudoku's reserve is 2.
-// - Easy: the North has had No. 1, No. 5 is retired, and the Post's two dates will take 1 and 2.
-// - Medium: the Post and the North will share one puzzle, and the Bay has canceled.
-// - Hard: the Post and the Bay both want the only one.
+// - Easy: the Times has had No. 1, No. 5 is retired, and the Post's two dates will take 1 and 2.
+// - Medium: the Post and the Times will share one puzzle, and the News has canceled.
+// - Hard: the Post and the News both want the only one.
 pub fn busy_office() -> Office {
   office = open_office()
-  Office { editor, sudoku, post, bay, north } = office
+  Office { editor, sudoku, post, news, times } = office
   add_puzzles(editor, "1-5", sudoku, :easy)
   add_puzzles(editor, "11-12", sudoku, :medium)
   add_puzzles(editor, "21", sudoku, :hard)
   add_puzzles(editor, "31", add_kind(editor, "Kakuro", reserve: 0), :hard)
   editor.send(Server.catalog.set_retired(5, true))
-  _ = north.supply(editor, sudoku, daily(2, [:easy]))
+  _ = times.supply(editor, sudoku, daily(2, [:easy]))
   _ = post.order(sudoku, daily(8, [:easy, :easy, :medium, :hard]))
-  _ = north.order(sudoku, daily(5, [:medium]))
-  _ = bay.order(sudoku, daily(20, [:hard]))
-  bay.client.send(Server.orders.cancel(bay.id, bay.order(sudoku, daily(8, [:medium]))))
+  _ = times.order(sudoku, daily(5, [:medium]))
+  _ = news.order(sudoku, daily(20, [:hard]))
+  news.client.send(Server.orders.cancel(news.id, news.order(sudoku, daily(8, [:medium]))))
   office
 }
 
