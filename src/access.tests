@@ -1,13 +1,12 @@
 import server/access_test { Customer }
 import server/scenarios { Reply, TestClient, anonymous }
 import server/two_worlds
-import ./account { signed_in }
-import ./catalog { add_puzzles }
-import ./kinds { add_kind }
 import ./main { play }
-import ./office { Newsroom, Office, daily, newsroom, open_office }
 import ./orders { Request }
-import ./people { invited }
+import ./people
+import ./testing/accounts { invited, signed_in }
+import ./testing/dates { daily }
+import ./testing/office { Newsroom, Office, add_kind, add_puzzles, newsroom, open_office }
 
 // This fails if a client can see or change what's another paper's, or use what's only for editors.
 // It finds each export by itself.

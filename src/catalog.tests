@@ -1,14 +1,9 @@
 import test_tabs { css }
 import server/scenarios { TestClient }
-import ./account { signed_in }
-import ./kinds { add_kind }
 import ./main { play }
-import ./office { Office, daily, stocked_office }
-import ./stock { busy_office }
-
-pub fn add_puzzles(editor: TestClient, numbers: Str, kind_id: Str, difficulty: Difficulty) {
-  _ = editor.send(Server.catalog.add(numbers, Labels { kind_id, difficulty }))
-}
+import ./testing/accounts { signed_in }
+import ./testing/dates { daily }
+import ./testing/office { Office, add_kind, add_puzzles, busy_office, stocked_office }
 
 test "an editor catalogs a batch, and none of one that repeats a number" with scenarios, test_tabs {
   play(() => {

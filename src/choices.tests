@@ -2,17 +2,17 @@ import calls { Seen }
 import test_tabs { BrowserTab, css }
 import server/scenarios { TestClient, becomes_true, checkpoint, kill, start, wait }
 import ../share/ordering { Difficulty, Slot }
-import ./catalog { add_puzzles }
+import ./catalog
 import ./desk
-import ./kinds { add_kind }
 import ./main { play }
-import ./notice_mail { mailed_to }
-import ./office { Newsroom, Office, daily, march, stocked_office }
-import ./papers { set_regions }
-import ./people { invited }
 import ./proposals { Plan, changed_message }
-import ./runs { calendar_of, lines_of }
+import ./runs
 import ./stock
+import ./testing/accounts { invited }
+import ./testing/dates { daily, march }
+import ./testing/mailbox { mailed_to }
+import ./testing/office { Newsroom, Office, add_kind, add_puzzles, set_regions, stocked_office }
+import ./testing/screens { calendar_of, lines_of }
 
 // Each pair is a day of March and the puzzle that's chosen for it.
 fn choosing(pairs: [(Int, Int)]) -> Choices {

@@ -1,14 +1,15 @@
-import test_tabs { BrowserTab }
+import test_tabs
 import server/scenarios { becomes_true, wait }
-import ./account { signed_in }
-import ./catalog { add_puzzles }
-import ./kinds { add_kind }
+import ./account
+import ./catalog
 import ./main { play }
-import ./office { Newsroom, Office, daily, march, newsroom, stocked_office }
-import ./papers { set_regions }
-import ./runs { calendar_of, lines_of }
-
-pub fn listed_on(desk: BrowserTab) -> List<Text> { lines_of(desk, ".to-check li") }
+import ./runs
+import ./testing/accounts { signed_in }
+import ./testing/dates { daily, march }
+import ./testing/office {
+  Newsroom, Office, add_kind, add_puzzles, newsroom, set_regions, stocked_office,
+}
+import ./testing/screens { calendar_of, to_check_on }
 
 // The Post has Nos. 1 to 3 from March 15, and the Times has Nos. 1 and 2 from March 22.
 fn supplied_office() -> Office {
@@ -29,7 +30,7 @@ test "the desk lists the dates whose puzzles are shared or retired, and the run 
     set_regions(editor, times.id, ["Osaka"], moving_into: ["Tokyo"])
     tab.reload()
     expect tab.is_visible("Dates to check")
-    expect listed_on(tab) == [
+    expect to_check_on(tab) == [
       "Sudoku for Post 2 dates, from Mar 15, 2027",
       "Sudoku for Times 2 dates, from Mar 22, 2027",
     ]
@@ -47,7 +48,7 @@ test "the desk lists the dates whose puzzles are shared or retired, and the run 
     ]
 
     tab.click("Desk")
-    expect listed_on(tab)[0] == "Sudoku for Post 3 dates, from Mar 15, 2027"
+    expect to_check_on(tab)[0] == "Sudoku for Post 3 dates, from Mar 15, 2027"
     expect post.numbers(1) == [1, 2, 3]
   })
 }
@@ -63,7 +64,7 @@ test "a date leaves the list when it has passed in Tokyo, or its reasons have go
     office = supplied_office()
     move_and_retire(office)
     wait(24h * 16 + 5h)  // It's now just after 23:00 on March 17.
-    expect listed_on(signed_in("admin").open_tab("/")) == [
+    expect to_check_on(signed_in("admin").open_tab("/")) == [
       "Sudoku for Post 1 date, from Mar 17, 2027",
       "Sudoku for Times 2 dates, from Mar 22, 2027",
     ]
@@ -71,9 +72,12 @@ test "a date leaves the list when it has passed in Tokyo, or its reasons have go
     wait(1h)
     editor = signed_in("admin")
     tab = editor.open_tab("/")
-    expect listed_on(tab) == ["Sudoku for Times 2 dates, from Mar 22, 2027"]
+    expect to_check_on(tab) == ["Sudoku for Times 2 dates, from Mar 22, 2027"]
     set_regions(editor, office.times.id, ["Osaka"])
-    expect becomes_true(15s, () => listed_on(tab) == ["Sudoku for Times 1 date, from Mar 23, 2027"])
+    expect becomes_true(
+      15s,
+      () => to_check_on(tab) == ["Sudoku for Times 1 date, from Mar 23, 2027"],
+    )
     editor.send(Server.catalog.set_retired(2, false))
     expect becomes_true(15s, () => not tab.is_visible("Dates to check"))
   })
@@ -88,7 +92,7 @@ test "a paper's readers include a region that it dropped while it had the puzzle
     set_regions(editor, post.id, ["Tokyo"])
     expect post.supply(editor, sudoku, daily(16, [:easy])) == [2]
     set_regions(editor, times.id, ["Osaka"], moving_into: ["Chiba"])
-    expect listed_on(editor.open_tab("/"))
+    expect to_check_on(editor.open_tab("/"))
       == ["Sudoku for Post 1 date, from Mar 15, 2027", "Sudoku for Times 1 date, from Mar 15, 2027"]
   })
 }
@@ -106,7 +110,7 @@ test "runs that tie go by paper and then by run, and a date names every other pa
     editor.send(Server.catalog.set_retired(9, true))
     set_regions(editor, post.id, ["Tokyo", "Chiba"], moving_into: ["Osaka", "Nara"])
 
-    expect listed_on(editor.open_tab("/")) == [
+    expect to_check_on(editor.open_tab("/")) == [
       "Sudoku for Times 1 date, from Mar 14, 2027",
       "Sudoku for Post 1 date, from Mar 15, 2027",
       "Kakuro for Post 1 date, from Mar 15, 2027",
@@ -166,7 +170,7 @@ test "a replaced puzzle is a reason to check another paper's dates until its own
     }
 
     expect times.numbers(1) == [3, 4]
-    expect listed_on(desk) == ["Sudoku for Post 2 dates, from Mar 15, 2027"]
+    expect to_check_on(desk) == ["Sudoku for Post 2 dates, from Mar 15, 2027"]
     times.client.open_tab("/").click("Got it")
     expect becomes_true(15s, () => not desk.is_visible("Dates to check"))
     expect set_regions(editor, times.id, ["Osaka", "Tokyo"]) fails e

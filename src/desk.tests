@@ -1,11 +1,9 @@
 import test_tabs { css }
 import server/scenarios { wait }
-import ./account { signed_in }
-import ./catalog { add_puzzles }
 import ./main { play }
-import ./office { Office, open_office }
-import ./runs { lines_of }
-import ./stock { busy_office }
+import ./testing/accounts { signed_in }
+import ./testing/office { Office, add_puzzles, busy_office, open_office }
+import ./testing/screens { lines_of }
 
 test "the desk lists what needs doing, soonest first" with scenarios, test_tabs {
   play(() => {

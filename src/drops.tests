@@ -4,9 +4,11 @@ import ./catalog
 import ./dates_to_check
 import ./desk
 import ./main { play }
-import ./office { Office, daily, stocked_office }
-import ./runs { calendar_of, lines_of }
+import ./runs
 import ./stock
+import ./testing/dates { daily }
+import ./testing/office { Office, stocked_office }
+import ./testing/screens { calendar_of, lines_of }
 
 test "a dropped date leaves the queue and the forecast, and its puzzle is used up" with scenarios {
   play(() => {

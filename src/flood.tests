@@ -3,13 +3,12 @@
 import tasks
 import server/scenarios { wait }
 import ../share/ordering { Slot }
-import ./account { signed_in }
-import ./kinds { add_kind }
 import ./main { play }
-import ./office { Newsroom, Office, daily, march, open_office }
-import ./orders { Request }
-import ./people { invited }
+import ./orders
 import ./runs
+import ./testing/accounts { invited, signed_in }
+import ./testing/dates { daily, march }
+import ./testing/office { Newsroom, Office, add_kind, open_office }
 
 test "a client can't order and cancel without end" with scenarios {
   set_time_limit(5m)

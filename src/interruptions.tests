@@ -3,12 +3,12 @@
 import test_tabs { BrowserTab, css }
 import server/scenarios { wait }
 import ../share/ordering { Difficulty }
-import ./catalog { add_puzzles }
-import ./kinds { add_kind }
 import ./main { play }
-import ./office { Office, daily, open_office }
 import ./papers
-import ./runs { lines_of }
+import ./runs
+import ./testing/dates { daily }
+import ./testing/office { Office, add_kind, add_puzzles, open_office }
+import ./testing/screens { lines_of }
 
 type Interruption = nothing | reload | look_elsewhere
 

@@ -1,11 +1,8 @@
 import test_tabs { css }
-import server/scenarios { TestClient }
-import ./account { signed_in }
+import server/scenarios
 import ./main { play }
-
-pub fn add_kind(editor: TestClient, name: Str, reserve: Int = 2) -> Text {
-  editor.send(Server.kinds.add(KindDetails { name, reserve }))
-}
+import ./testing/accounts { signed_in }
+import ./testing/office { add_kind }
 
 test "an editor adds kinds, but not the same one twice" with scenarios, test_tabs {
   play(() => {

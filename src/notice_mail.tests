@@ -1,17 +1,11 @@
-import server/scenarios { Checkpoint, checkpoint, kill, move_clock, set_peer, start, wait }
-import ./catalog { add_puzzles }
+import server/scenarios { checkpoint, kill, move_clock, set_peer, start, wait }
 import ./main { play }
-import ./office { Office, daily, stocked_office }
-import ./people { invited }
-import ./relay { Answer, Mailroom, Relay }
-
-// The changes that each mail to this person has listed, once any that's due has had time to go.
-pub fn mailed_to(name: Str, since: Checkpoint) -> List<List<Text>> {
-  wait(20s)
-  since.outgoing_calls("MAIL {name}@example.com").map(
-    sent => sent.body.lines().filter(line => line.starts_with("Sudoku")).map(line => Text(line))
-  )
-}
+import ./people
+import ./testing/accounts { invited }
+import ./testing/dates { daily }
+import ./testing/mailbox { mailed_to }
+import ./testing/office { Office, add_puzzles, stocked_office }
+import ./testing/relay { Answer, Mailroom, Relay }
 
 test "each of a paper's clients gets one mail for an editor's drop, and none for their own"
     with scenarios {

@@ -1,12 +1,10 @@
-import test_tabs { BrowserTab }
+import test_tabs
 import server/scenarios { TestClient, becomes_true, kill, start, wait }
 import ./main { play }
-import ./office { Office, daily, march, stocked_office }
-import ./people { invited }
-import ./runs { lines_of }
-
-pub fn notices_on(tab: BrowserTab) -> List<Text> { lines_of(tab, ".notices li") }
-pub fn unseen_on(desk: BrowserTab) -> List<Text> { lines_of(desk, ".unseen li") }
+import ./testing/accounts { invited }
+import ./testing/dates { daily, march }
+import ./testing/office { Office, stocked_office }
+import ./testing/screens { notices_on, unseen_on }
 
 fn unseen_by_paper(editor: TestClient) -> List<(Text, Int, Int)> {
   editor.send(Server.notices.unseen()).map(it => (it.paper, it.count, Int(it.earliest.day)))

@@ -1,11 +1,12 @@
 import tasks
 import test_tabs { css }
 import server/scenarios { anonymous, wait }
-import ./kinds { add_kind }
 import ./main { play }
-import ./office { Office, daily, march, open_office, stocked_office }
-import ./people { invited }
-import ./runs { calendar_of, lines_of }
+import ./runs
+import ./testing/accounts { invited }
+import ./testing/dates { daily }
+import ./testing/office { Office, add_kind, open_office, stocked_office }
+import ./testing/screens { calendar_of, lines_of }
 
 test "each paper's runs are numbered from 1, and only an editor sees them all" with scenarios {
   play(() => {

@@ -1,22 +1,8 @@
 import test_tabs { css }
-import server/scenarios { TestClient }
-import ./account { signed_in }
+import server/scenarios
 import ./main { play }
-
-pub fn add_paper(editor: TestClient, name: Str, circulation: List<Text>) -> Text {
-  editor.send(Server.papers.add(PaperDetails { name, regions: circulation }))
-}
-
-pub fn set_regions(
-  editor: TestClient,
-  id: Str,
-  circulation: List<Text>,
-  moving_into: List<Text> = [],
-) {
-  saved = editor.send(Server.papers.profile(id)).details
-  changed = PaperDetails { name: saved.name, regions: circulation, moving_into }
-  _ = editor.send(Server.papers.update(id, Edit.of(saved, changed)))
-}
+import ./testing/accounts { signed_in }
+import ./testing/office { add_paper, set_regions }
 
 test "a paper's neighbors are those that share a region, or are moving into one" with scenarios {
   play(() => {

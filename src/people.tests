@@ -1,26 +1,14 @@
 import test_tabs { BrowserTab, css, open_tab }
 import server/scenarios { TestClient, anonymous, checkpoint }
-import ./account { mailed_code, signed_in }
+import ./account
 import ./main { play }
-import ./notice_mail { mailed_to }
-import ./office { Office, daily, stocked_office }
-import ./papers { add_paper }
 import ./people
 import ./reset
 import ./roles { Role }
-
-// Returns someone whom the admin has invited, and their account's id.
-pub fn invited(name: Str, role: Role = :client, paper_id: Text? = none) -> (TestClient, Text) {
-  (admin, since) = (signed_in("admin"), checkpoint())
-  admin.send(Server.people.invite(name, "{name}@example.com", role, paper_id))
-  anonymous().send(Server.reset.set_password(mailed_code(name, since), "a-password"))
-  (signed_in(name), id_of(admin, name))
-}
-
-fn id_of(staff: TestClient, name: Str) -> Text {
-  everyone = staff.send(Server.people.list())
-  copy (everyone.first_where(it => it.email == "{name}@example.com") else panic("not listed")).id
-}
+import ./testing/accounts { id_of, invited, signed_in }
+import ./testing/dates { daily }
+import ./testing/mailbox { mailed_code, mailed_to }
+import ./testing/office { Office, add_paper, stocked_office }
 
 test "an admin invites someone as an editor, demotes them, and disables them"
     with scenarios, test_tabs {

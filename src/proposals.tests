@@ -2,14 +2,13 @@ import calls { Edit }
 import tasks
 import test_tabs { css }
 import server/scenarios { becomes_true, kill, start, wait }
-import ./catalog { Labels, add_puzzles }
-import ./kinds { add_kind }
+import ./catalog { Labels }
 import ./main { play }
-import ./office { Office, daily, open_office, stocked_office }
 import ./orders
-import ./papers { set_regions }
-import ./people { invited }
-import ./runs { calendar_of, lines_of }
+import ./testing/accounts { invited }
+import ./testing/dates { daily }
+import ./testing/office { Office, add_kind, add_puzzles, open_office, set_regions, stocked_office }
+import ./testing/screens { calendar_of, lines_of }
 
 test "a puzzle is reused where no readers are shared, and nowhere else" with scenarios {
   play(() => {

@@ -5,8 +5,8 @@ import random
 import tasks
 import server/scenarios
 import ./main { play }
-import ./model { Change, Day, Model, Run, Territory }
-import ./twins { Twins }
+import ./testing/model { Change, Day, Model, Run, Territory }
+import ./testing/twins { Twins }
 
 // Paper 3, in Osaka, has had No. 2. Runs 0 to 2 are waiting, for the papers with those positions,
 // and each is proposed No. 2 and then the fresh No. 6.

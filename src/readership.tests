@@ -4,13 +4,14 @@ import server/scenarios { kill, start, wait }
 import ../share/ordering { Difficulty }
 import ./catalog
 import ./choices
-import ./dates_to_check { listed_on }
+import ./dates_to_check
 import ./desk
 import ./main { play }
-import ./office { Office, daily, march, newsroom, stocked_office }
-import ./papers { set_regions }
+import ./papers
 import ./regions
-import ./runs { calendar_of, lines_of }
+import ./testing/dates { daily, march }
+import ./testing/office { Office, newsroom, set_regions, stocked_office }
+import ./testing/screens { calendar_of, lines_of, to_check_on }
 
 test "a dropped region isn't sent the paper's puzzles, and can be listed again"
     with scenarios, test_tabs {
@@ -185,7 +186,7 @@ test "a paper can't list a region where another got the same puzzle while moving
       and e.message.starts_with(refusal)
 
     set_regions(editor, herald.id, ["Fukuoka"], moving_into: ["Osaka"])
-    expect listed_on(editor.open_tab("/"))
+    expect to_check_on(editor.open_tab("/"))
       == ["Sudoku for Post 1 date, from Mar 9, 2027", "Sudoku for Herald 1 date, from Mar 10, 2027"]
   })
 }

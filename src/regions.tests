@@ -1,10 +1,9 @@
 // The proofs take two different names for two different regions, so no place may get a second one.
 import server/scenarios
 import ../share/prefectures { all_of_japan }
-import ./account { signed_in }
 import ./main { play }
-import ./office { Office, stocked_office }
-import ./papers { set_regions }
+import ./testing/accounts { signed_in }
+import ./testing/office { Office, set_regions, stocked_office }
 
 // In the order of their official codes, as the list of regions is.
 const in_japanese = """

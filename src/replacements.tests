@@ -1,15 +1,15 @@
 import tasks
 import test_tabs { BrowserTab, css }
 import server/scenarios { becomes_true, checkpoint, kill, set_peer, start, wait }
-import ./catalog { add_puzzles }
+import ./catalog
 import ./desk
 import ./main { play }
-import ./notice_mail { mailed_to }
-import ./notices { notices_on, unseen_on }
-import ./office { Office, daily, march, newsroom, stocked_office }
-import ./papers { set_regions }
-import ./runs { calendar_of, lines_of }
+import ./notices
 import ./stock
+import ./testing/dates { daily, march }
+import ./testing/mailbox { mailed_to }
+import ./testing/office { Office, add_puzzles, newsroom, set_regions, stocked_office }
+import ./testing/screens { calendar_of, lines_of, notices_on, unseen_on }
 
 test "a replacement is refused whole if one of its dates has been dropped" with scenarios {
   play(() => {
@@ -97,7 +97,7 @@ test "a replacement, its notices and its mail are saved together, through a cras
 
 // ## Through the page
 
-pub fn swaps_on(desk: BrowserTab) -> List<Text> {
+fn swaps_on(desk: BrowserTab) -> List<Text> {
   cells = lines_of(desk, ".swaps tbody td").filter(cell => not cell.is_empty())
   cells.chunks(5).map(row => row.join(" | "))
 }

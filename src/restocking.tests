@@ -2,12 +2,12 @@
 import test_tabs { BrowserTab }
 import server/scenarios { TestClient, move_clock, wait }
 import ../share/ordering { Difficulty }
-import ./catalog { add_puzzles }
-import ./kinds { add_kind }
+import ./catalog
 import ./main { play }
-import ./office { Office, daily, stocked_office }
 import ./orders
-import ./runs { calendar_of }
+import ./testing/dates { daily }
+import ./testing/office { Office, add_kind, add_puzzles, stocked_office }
+import ./testing/screens { calendar_of }
 
 // An editor has pressed "Add puzzles" on the Post's first run, and typed 101-110.
 fn begin_adding(office: Office) -> BrowserTab {

@@ -1,19 +1,12 @@
-import test_tabs { BrowserTab, css }
+import test_tabs { css }
 import server/scenarios
 import ../share/ordering { Slot }
-import ./catalog { add_puzzles }
-import ./kinds { add_kind }
 import ./main { play }
-import ./office { Office, daily, open_office }
 import ./orders
-import ./people { invited }
-
-// Reads each date of the calendar as one line, such as "9 Easy No. 101".
-pub fn calendar_of(tab: BrowserTab) -> List<Text> { lines_of(tab, ".calendar li") }
-
-pub fn lines_of(tab: BrowserTab, selector: Str) -> List<Text> {
-  tab.texts(css(selector)).map(text => text.words().list().join(" "))
-}
+import ./testing/accounts { invited }
+import ./testing/dates { daily }
+import ./testing/office { Office, add_kind, add_puzzles, open_office }
+import ./testing/screens { calendar_of, lines_of }
 
 test "a client finds their run, sees its dates, and cancels it" with scenarios, test_tabs {
   play(() => {

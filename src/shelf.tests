@@ -2,10 +2,10 @@
 import random
 import test_tabs
 import server/scenarios { wait }
-import ./account { signed_in }
 import ./main { play }
-import ./model { Day, Proposal, Puzzle, Replacement, Run, Territory }
-import ./twins { Twins }
+import ./testing/accounts { signed_in }
+import ./testing/model { Day, Proposal, Puzzle, Replacement, Run, Territory }
+import ./testing/twins { Twins }
 
 type Step =
   | order

@@ -1,31 +1,8 @@
 import test_tabs { css }
 import server/scenarios
-import ./catalog { add_puzzles }
-import ./kinds { add_kind }
 import ./main { play }
-import ./office { Office, daily, open_office }
-import ./orders
-import ./runs { lines_of }
-
-// Sudoku's reserve is 2.
-// - Easy: the Times has had No. 1, No. 5 is retired, and the Post's two dates will take 1 and 2.
-// - Medium: the Post and the Times will share one puzzle, and the News has canceled.
-// - Hard: the Post and the News both want the only one.
-pub fn busy_office() -> Office {
-  office = open_office()
-  Office { editor, sudoku, post, news, times } = office
-  add_puzzles(editor, "1-5", sudoku, :easy)
-  add_puzzles(editor, "11-12", sudoku, :medium)
-  add_puzzles(editor, "21", sudoku, :hard)
-  add_puzzles(editor, "31", add_kind(editor, "Kakuro", reserve: 0), :hard)
-  editor.send(Server.catalog.set_retired(5, true))
-  _ = times.supply(editor, sudoku, daily(2, [:easy]))
-  _ = post.order(sudoku, daily(8, [:easy, :easy, :medium, :hard]))
-  _ = times.order(sudoku, daily(5, [:medium]))
-  _ = news.order(sudoku, daily(20, [:hard]))
-  news.client.send(Server.orders.cancel(news.id, news.order(sudoku, daily(8, [:medium]))))
-  office
-}
+import ./testing/office { busy_office }
+import ./testing/screens { lines_of }
 
 test "the stock counts what open runs will take, and what they can share"
     with scenarios, test_tabs {

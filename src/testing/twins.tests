@@ -2,25 +2,25 @@
 import calls { Seen }
 import time { Date }
 import server/scenarios { TestClient }
-import ../share/ordering { Difficulty, Slot, days_between }
-import ./account { signed_in }
-import ./catalog { add_puzzles }
-import ./choices { Choices }
-import ./dates_to_check { DateToCheck, listed_on }
-import ./desk
-import ./drops
-import ./kinds { add_kind }
+import ../../share/ordering { Difficulty, Slot, days_between }
+import ../catalog
+import ../choices { Choices }
+import ../dates_to_check { DateToCheck }
+import ../desk
+import ../drops
+import ../notices { OpenNotice }
+import ../orders { Request }
+import ../papers
+import ../placing { Pick }
+import ../proposals { Plan, Reuse }
+import ../replacements { Swap, Target }
+import ../runs
+import ../stock
+import ./accounts { invited, signed_in }
+import ./dates { march }
 import ./model { Change, Day, Model, Proposal, Puzzle, Replacement, Scope, Territory }
-import ./notices { OpenNotice }
-import ./office { march }
-import ./orders { Request }
-import ./papers { add_paper, set_regions }
-import ./people { invited }
-import ./placing { Pick }
-import ./proposals { Plan, Reuse }
-import ./replacements { Swap, Target }
-import ./runs { calendar_of }
-import ./stock
+import ./office { add_kind, add_paper, add_puzzles, set_regions }
+import ./screens { calendar_of, to_check_on }
 
 pub data Twins {
   editor: TestClient,
@@ -232,7 +232,7 @@ pub fn Twins.check_maps(self) {
 // Reads the dates to check off the editor's desk, and off each run.
 pub fn Twins.check_desk_and_runs(self) {
   tab = @editor.open_tab("/")
-  expect listed_on(tab) == @model.runs_to_check().map(i => {
+  expect to_check_on(tab) == @model.runs_to_check().map(i => {
     (run, troubles) = (copy @model.runs[i], @model.troubles(i))
     count = troubles.size.with_noun("date", "dates")
     "Kind {run.kind} for Paper {run.paper} {count}, from Mar {1 + troubles[0].date}, 2027"

@@ -1,8 +1,8 @@
 // A slow, plain model of the desk, written from SPEC.md and NOTES.md. It calls none of the server's
 // code. Papers, kinds and runs go by their positions, and dates count from a scene's first day.
-import ../share/ordering { Difficulty }
-import ./records { RunStatus }
-import ./stock { Level }
+import ../../share/ordering { Difficulty }
+import ../records { RunStatus }
+import ../stock { Level }
 
 pub data Territory { regions: List<Text>, moving_into: List<Text> = [] }
 pub data Puzzle { number: Int, kind: Int, difficulty: Difficulty, is_retired: Bool = false }

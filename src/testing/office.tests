@@ -1,19 +1,18 @@
-// The small publisher that most scenes start from. A scene's first day is Monday 2027-03-01.
-import calls { ExportCall, Seen }
-import time { Date }
+// The small publisher that most scenes start from.
+import calls { Edit, ExportCall, Seen }
 import server/scenarios { TestClient }
-import ../share/ordering { Difficulty, Slot }
-import ./account { signed_in }
-import ./catalog { add_puzzles }
-import ./drops
-import ./kinds { add_kind }
-import ./notices { OpenNotice }
-import ./orders { Request }
-import ./papers { add_paper }
-import ./people { invited }
-import ./proposals
-import ./replacements
-import ./runs
+import ../../share/ordering { Difficulty, Slot }
+import ../catalog { Labels }
+import ../drops
+import ../kinds { KindDetails }
+import ../notices { OpenNotice }
+import ../orders { Request }
+import ../papers { PaperDetails }
+import ../proposals
+import ../replacements
+import ../runs
+import ./accounts { invited, signed_in }
+import ./dates { daily, march }
 
 // A paper, and someone who works for it.
 pub data Newsroom { id: Text, client: TestClient }
@@ -46,20 +45,57 @@ pub fn stocked_office() -> Office {
   office
 }
 
+// Sudoku's reserve is 2.
+// - Easy: the Times has had No. 1, No. 5 is retired, and the Post's two dates will take 1 and 2.
+// - Medium: the Post and the Times will share one puzzle, and the News has canceled.
+// - Hard: the Post and the News both want the only one.
+pub fn busy_office() -> Office {
+  office = open_office()
+  Office { editor, sudoku, post, news, times } = office
+  add_puzzles(editor, "1-5", sudoku, :easy)
+  add_puzzles(editor, "11-12", sudoku, :medium)
+  add_puzzles(editor, "21", sudoku, :hard)
+  add_puzzles(editor, "31", add_kind(editor, "Kakuro", reserve: 0), :hard)
+  editor.send(Server.catalog.set_retired(5, true))
+  _ = times.supply(editor, sudoku, daily(2, [:easy]))
+  _ = post.order(sudoku, daily(8, [:easy, :easy, :medium, :hard]))
+  _ = times.order(sudoku, daily(5, [:medium]))
+  _ = news.order(sudoku, daily(20, [:hard]))
+  news.client.send(Server.orders.cancel(news.id, news.order(sudoku, daily(8, [:medium]))))
+  office
+}
+
+// ## What an editor sets up
+
+pub fn add_kind(editor: TestClient, name: Str, reserve: Int = 2) -> Text {
+  editor.send(Server.kinds.add(KindDetails { name, reserve }))
+}
+
+pub fn add_puzzles(editor: TestClient, numbers: Str, kind_id: Str, difficulty: Difficulty) {
+  _ = editor.send(Server.catalog.add(numbers, Labels { kind_id, difficulty }))
+}
+
+pub fn add_paper(editor: TestClient, name: Str, circulation: List<Text>) -> Text {
+  editor.send(Server.papers.add(PaperDetails { name, regions: circulation }))
+}
+
+pub fn set_regions(
+  editor: TestClient,
+  id: Str,
+  circulation: List<Text>,
+  moving_into: List<Text> = [],
+) {
+  saved = editor.send(Server.papers.profile(id)).details
+  changed = PaperDetails { name: saved.name, regions: circulation, moving_into }
+  _ = editor.send(Server.papers.update(id, Edit.of(saved, changed)))
+}
+
 pub fn newsroom(editor: TestClient, name: Str, circulation: List<Text>, person: Str) -> Newsroom {
   id = add_paper(editor, name, circulation)
   Newsroom { id, client: invited(person, paper_id: id).0 }
 }
 
-pub fn march(day: Int) -> Date { Date.of(2027, 3, day) else panic("March has no such day") }
-
-// One date after another, from the day of March that's given.
-pub fn daily(from: Int, difficulties: [Difficulty]) -> List<Slot> {
-  List.filled_by(difficulties.size, i => Slot {
-    date: march(from + i),
-    difficulty: difficulties[i],
-  })
-}
+// ## A paper's runs
 
 // Returns the run's number.
 pub fn Newsroom.order(self, kind_id: Str, slots: List<Slot>) -> Int {
