@@ -1,7 +1,7 @@
 import calls { Seen }
 import test_tabs { BrowserTab, css }
 import server/scenarios { TestClient, becomes_true, checkpoint, kill, start, wait }
-import ../share/ordering { Difficulty, Slot }
+import ../share/ordering { Difficulty }
 import ./catalog
 import ./desk
 import ./main { play }
@@ -9,10 +9,10 @@ import ./proposals { Plan, changed_message }
 import ./runs
 import ./stock
 import ./testing/accounts { invited }
-import ./testing/dates { daily, march }
+import ./testing/dates { a_whole_year, daily, march }
 import ./testing/mailbox { mailed_to }
 import ./testing/office { Newsroom, Office, add_kind, add_puzzles, set_regions, stocked_office }
-import ./testing/screens { calendar_of, lines_of }
+import ./testing/screens { calendar_of, choose_on, lines_of }
 
 // Each pair is a day of March and the puzzle that's chosen for it.
 fn choosing(pairs: [(Int, Int)]) -> Choices {
@@ -132,12 +132,6 @@ test "a puzzle isn't chosen for two dates, or for one that isn't open" with scen
 }
 
 // ## Through the page
-
-fn choose_on(tab: BrowserTab, day: Int, typed: Str) {
-  tab.click("Choose for Mar {day}, 2027")
-  tab.type("Puzzle number", typed)
-  tab.click("Choose it")
-}
 
 // The editor's view of a new run of easy dates.
 fn Office.review(self, paper: Newsroom, from: Int, count: Int) -> BrowserTab {
@@ -317,11 +311,7 @@ test "a whole year's choices last through a reload" with scenarios, test_tabs {
   play(() => {
     Office { editor, sudoku, post, .. } = stocked_office()
     add_puzzles(editor, "9999634-9999999", sudoku, :easy)
-    year = List.filled_by(366, i => Slot {
-      date: march(2).plus_days(i) else panic("that's on the calendar"),
-      difficulty: :easy,
-    })
-
+    year = a_whole_year()
     chosen = List.filled_by(365, i => Text("{year[i + 1].date}_{9_999_998 - i}")).join(".")
     desk = editor.open_tab("/runs/{post.id}/{post.order(sudoku, year)}?chosen={chosen}")
     choose_on(desk, 2, "9999999")

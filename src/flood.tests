@@ -2,12 +2,11 @@
 // paper's live runs, so these test that its clients can't pile up the others.
 import tasks
 import server/scenarios { wait }
-import ../share/ordering { Slot }
 import ./main { play }
 import ./orders
 import ./runs
 import ./testing/accounts { invited, signed_in }
-import ./testing/dates { daily, march }
+import ./testing/dates { daily, easy_days }
 import ./testing/office { Newsroom, Office, add_kind, open_office }
 
 test "a client can't order and cancel without end" with scenarios {
@@ -27,15 +26,10 @@ test "a client can't order and cancel without end" with scenarios {
   })
 }
 
-// An easy puzzle for one date, which counts from a scene's first day.
-fn on_day(day: Int) -> List<Slot> {
-  [Slot { date: march(1).plus_days(day) else panic("that's off the calendar"), difficulty: :easy }]
-}
-
 // Orders a run for each day and then cancels them all, until an order is refused.
 fn churn(room: Newsroom, kind_id: Str, days: [Int], rounds: Int) {
   for _ in 0..rounds {
-    numbers = days.filter_map(day => some(room.order(kind_id, on_day(day))) catch _ { none })
+    numbers = days.filter_map(day => some(room.order(kind_id, easy_days(day, 1))) catch _ { none })
     for number in numbers { room.client.send(Server.orders.cancel(room.id, number)) }
     if numbers.size < days.size { return }
   }
@@ -60,11 +54,11 @@ test "however a paper's people go about it, they add few canceled runs in a year
     expect 500 <= admin.send(Server.runs.list()).size < 500 + 2 * batch
 
     // That doesn't stop another paper, or the editor, or this paper a year later.
-    expect Newsroom { ..news, client: signed_in("bo") }.order(sudoku, on_day(500)) == 1
-    _ = Newsroom { ..post, client: admin }.order(sudoku, on_day(500))
-    expect ann.order(sudoku, on_day(501)) fails e and e.message.contains("Ask the editor")
+    expect Newsroom { ..news, client: signed_in("bo") }.order(sudoku, easy_days(500, 1)) == 1
+    _ = Newsroom { ..post, client: admin }.order(sudoku, easy_days(500, 1))
+    expect ann.order(sudoku, easy_days(501, 1)) fails e and e.message.contains("Ask the editor")
     wait(24h * 366 - pause)
-    _ = Newsroom { ..post, client: signed_in("ann") }.order(sudoku, on_day(501))
+    _ = Newsroom { ..post, client: signed_in("ann") }.order(sudoku, easy_days(501, 1))
   })
 }
 
@@ -72,6 +66,6 @@ test "a paper can order every day of two years as a run of its own" with scenari
   set_time_limit(5m)
   play(() => {
     Office { sudoku, post, .. } = open_office()
-    for day in 0..=730 { expect post.order(sudoku, on_day(day)) == day + 1 }
+    for day in 0..=730 { expect post.order(sudoku, easy_days(day, 1)) == day + 1 }
   })
 }

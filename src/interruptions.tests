@@ -8,7 +8,7 @@ import ./papers
 import ./runs
 import ./testing/dates { daily }
 import ./testing/office { Office, add_kind, add_puzzles, open_office }
-import ./testing/screens { lines_of }
+import ./testing/screens { choose_on, lines_of }
 
 type Interruption = nothing | reload | look_elsewhere
 
@@ -26,9 +26,8 @@ fn Worker.click(self, target: Str) {
 }
 
 fn Worker.choose(self, day: Int, puzzle: Int) {
-  @tab.click("Choose for Mar {day}, 2027")
-  @tab.type("Puzzle number", "{puzzle}")
-  @click("Choose it")
+  choose_on(@tab, day, "{puzzle}")
+  @be_interrupted()
 }
 
 fn Worker.be_interrupted(self) {

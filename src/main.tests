@@ -1,5 +1,6 @@
 // Scenes run the real main on a simulated network, disk and clock.
 import server/scenarios
+import ./testing/accounts { signed_in }  // so that stet eval has it
 
 // Starts the server, with an admin and a mail relay, and runs a scene.
 pub fn play(beside: concurrent fn() = scenarios.no_service, scene: fn()) {

@@ -1,34 +1,44 @@
 import test_tabs { BrowserTab, css, open_tab }
-import server/scenarios { TestClient, anonymous, checkpoint }
+import server/scenarios { TestClient, checkpoint }
 import ./account
 import ./main { play }
 import ./people
-import ./reset
 import ./roles { Role }
-import ./testing/accounts { id_of, invited, signed_in }
+import ./testing/accounts { accept, id_of, invited, signed_in }
 import ./testing/dates { daily }
 import ./testing/mailbox { mailed_code, mailed_to }
 import ./testing/office { Office, add_paper, stocked_office }
 
+// Returns the code in their link.
+fn invite_by_form(tab: BrowserTab, name: Str, role: Str? = none, paper: Str? = none) -> Text {
+  since = checkpoint()
+  tab.click("Invite someone")
+  tab.type("Their name", name)
+  tab.type("Their email", "{name}@example.com")
+  if role is some(given) { tab.type("Their role", given) }
+  if paper is some(picked) { tab.type("Their paper", picked) }
+  tab.click("Invite")
+  mailed_code(name, since)
+}
+
+fn paper_of(staff: TestClient, name: Str) -> Text? {
+  staff.send(Server.people.list()).first_where(it => it.email == "{name}@example.com")?.paper
+}
+
 test "an admin invites someone as an editor, demotes them, and disables them"
     with scenarios, test_tabs {
   play(() => {
-    (office, since) = (signed_in("admin").open_tab("/account"), checkpoint())
-    office.click("People")
-    office.click("Invite someone")
-    office.type("Their name", "ann")
-    office.type("Their email", "ann@example.com")
-    office.type("Their role", "editor")
-    office.click("Invite")
-    anonymous().send(Server.reset.set_password(mailed_code("ann", since), "a-password"))
+    tab = signed_in("admin").open_tab("/account")
+    tab.click("People")
+    accept(invite_by_form(tab, "ann", role: "editor"))
 
     ann = signed_in("ann")
     expect ann.send(Server.people.list()).size == 2
-    office.click("Change ann@example.com")
-    office.click("Make client")
+    tab.click("Change ann@example.com")
+    tab.click("Make client")
     expect ann.send(Server.people.list()) fails e and e.kind is :forbidden
-    office.click("Change ann@example.com")
-    office.click("Disable")
+    tab.click("Change ann@example.com")
+    tab.click("Disable")
     expect ann.send(Server.people.list()) fails e and e.kind is :signed_out
   })
 }
@@ -58,38 +68,18 @@ test "an editor invites a client for one paper, and moves them to another"
   play(() => {
     (editor, _) = invited("emi", :editor)
     (post, _) = (add_paper(editor, "Post", ["Tokyo"]), add_paper(editor, "Bay", ["Chiba"]))
-    (office, since) = (editor.open_tab("/people"), checkpoint())
-    office.click("Invite someone")
-    office.type("Their name", "ann")
-    office.type("Their email", "ann@example.com")
-    office.type("Their paper", "Post")
-    office.click("Invite")
-    anonymous().send(Server.reset.set_password(mailed_code("ann", since), "a-password"))
+    tab = editor.open_tab("/people")
+    accept(invite_by_form(tab, "ann", paper: "Post"))
     ann = signed_in("ann")
     expect ann.send(Server.account.profile()).paper?.name == "Post"
 
-    office.click("Change ann@example.com")
-    office.click("Works for")
-    office.click("Bay")
+    tab.click("Change ann@example.com")
+    tab.click("Works for")
+    tab.click("Bay")
     expect ann.send(Server.account.profile()).paper?.name == "Bay"
     moving_back = Server.people.set_paper(id_of(editor, "ann"), post)
     expect ann.send(moving_back) fails e and e.kind is :forbidden
   })
-}
-
-// Returns the code in their link.
-fn invite_by_form(tab: BrowserTab, name: Str, paper: Str? = none) -> Text {
-  since = checkpoint()
-  tab.click("Invite someone")
-  tab.type("Their name", name)
-  tab.type("Their email", "{name}@example.com")
-  if paper is some(picked) { tab.type("Their paper", picked) }
-  tab.click("Invite")
-  mailed_code(name, since)
-}
-
-fn paper_of(staff: TestClient, name: Str) -> Text? {
-  staff.send(Server.people.list()).first_where(it => it.email == "{name}@example.com")?.paper
 }
 
 test "a client who's invited again keeps their paper, unless another is picked"

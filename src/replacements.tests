@@ -6,7 +6,7 @@ import ./desk
 import ./main { play }
 import ./notices
 import ./stock
-import ./testing/dates { daily, march }
+import ./testing/dates { a_whole_year, daily, march }
 import ./testing/mailbox { mailed_to }
 import ./testing/office { Office, add_puzzles, newsroom, set_regions, stocked_office }
 import ./testing/screens { calendar_of, lines_of, notices_on, unseen_on }
@@ -247,11 +247,7 @@ test "a whole year's replacements are on the screen together" with scenarios, te
   play(() => {
     Office { editor, sudoku, post, times, .. } = stocked_office()
     add_puzzles(editor, "6-731", sudoku, :easy)
-    year = List.filled_by(366, i => Slot {
-      date: march(2).plus_days(i) else panic("that's on the calendar"),
-      difficulty: :easy,
-    })
-
+    year = a_whole_year()
     expect post.supply(editor, sudoku, year) == times.supply(editor, sudoku, year)
     set_regions(editor, times.id, ["Osaka"], moving_into: ["Tokyo"])
     desk = editor.open_tab("/runs/{times.id}/1")

@@ -137,6 +137,16 @@ def set_regions(paper, regions, moving_into):
     call("papers/update", id=paper, change={"was": was, "now": now})
 
 
+def order_like(like, details, difficulty=None):
+    """Adds a paper, which orders the same kind and dates as `like` did. Each date has the same
+    difficulty too, unless one is given. Returns the new paper's id."""
+    sheet = call("runs/sheet", paper_id=like, number=1)
+    slots = [{"date": day["date"], "difficulty": difficulty or day["difficulty"]} for day in sheet["days"]]
+    paper = call("papers/add", details=details)
+    call("orders/place", paper_id=paper, request={"kind_id": sheet["kind_id"], "slots": slots})
+    return paper
+
+
 def check_after_leaving(papers, puzzles):
     current = {paper: numbers_of(paper) for paper in papers}
     japan = call("regions/list")
@@ -154,25 +164,20 @@ def check_after_leaving(papers, puzzles):
     assert len(call("dates_to_check/on_run", paper_id=mover, number=1)) == counts[mover]
 
     # No paper is in Japan now, but every puzzle that has gone out has been there.
-    sheet = call("runs/sheet", paper_id=mover, number=1)
-    slots = [{"date": day["date"], "difficulty": day["difficulty"]} for day in sheet["days"]]
-    national = call("papers/add", details={"name": "Nation", "regions": japan})
-    call("orders/place", paper_id=national, request={"kind_id": sheet["kind_id"], "slots": slots})
+    national = order_like(mover, {"name": "Nation", "regions": japan})
     proposal = call("proposals/propose", paper_id=national, number=1, passed_over=[])
     assert proposal["reuses"] == [] and all(pick["puzzle"] for pick in proposal["plan"]["picks"])
 
 
 def check_choosing(like):
     """Chooses the longest numbers there are, for a run with the same dates as this paper's."""
-    sheet = call("runs/sheet", paper_id=like, number=1)
-    call("catalog/add", numbers="9999000-9999999", labels={"kind_id": sheet["kind_id"], "difficulty": "easy"})
-    slots = [{"date": day["date"], "difficulty": "easy"} for day in sheet["days"]]
-    paper = call("papers/add", details={"name": "Chooser", "regions": ["Abroad 1"]})
-    call("orders/place", paper_id=paper, request={"kind_id": sheet["kind_id"], "slots": slots})
+    kind = call("runs/sheet", paper_id=like, number=1)["kind_id"]
+    call("catalog/add", numbers="9999000-9999999", labels={"kind_id": kind, "difficulty": "easy"})
+    paper = order_like(like, {"name": "Chooser", "regions": ["Abroad 1"]}, difficulty="easy")
     run, choices = {"paper_id": paper, "number": 1}, {}
-    for i, slot in enumerate(slots):
-        call("choices/vet", **run, choices=choices, date=slot["date"], puzzle=9999999 - i)
-        choices[slot["date"]] = 9999999 - i
+    for i, date in enumerate(dates_of(paper)):
+        call("choices/vet", **run, choices=choices, date=date, puzzle=9999999 - i)
+        choices[date] = 9999999 - i
 
     # A reload asks for the address that has them all, and every date may be picked too.
     chosen = ".".join(f"{date}_{puzzle}" for date, puzzle in choices.items())
@@ -187,19 +192,15 @@ def check_choosing(like):
 
 def check_moving(like):
     """A paper gets a year's puzzles, and their replacements, while it's moving into all of Japan."""
-    sheet = call("runs/sheet", paper_id=like, number=1)
-    slots = [{"date": day["date"], "difficulty": day["difficulty"]} for day in sheet["days"]]
-    request, japan = {"kind_id": sheet["kind_id"], "slots": slots}, call("regions/list")[:47]
-    mover = call("papers/add", details={"name": "Mover", "regions": ["Abroad 2"], "moving_into": japan})
-    call("orders/place", paper_id=mover, request=request)
+    japan = call("regions/list")[:47]
+    mover = order_like(like, {"name": "Mover", "regions": ["Abroad 2"], "moving_into": japan})
     confirm(mover)
     had = numbers_of(mover)
     replace({"picked": [mover, 1, dates_of(mover)]})
     had |= numbers_of(mover)
     set_regions(mover, ["Abroad 2"], [])
 
-    local = call("papers/add", details={"name": "Local", "regions": japan[-1:]})
-    call("orders/place", paper_id=local, request=request)
+    local = order_like(like, {"name": "Local", "regions": japan[-1:]})
     confirm(local)
     assert len(had) == 2 * 366 and len(numbers_of(local) - had) == 366
 

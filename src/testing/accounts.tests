@@ -18,8 +18,13 @@ pub fn signed_in(name: Str) -> TestClient {
 pub fn invited(name: Str, role: Role = :client, paper_id: Text? = none) -> (TestClient, Text) {
   (admin, since) = (signed_in("admin"), checkpoint())
   admin.send(Server.people.invite(name, "{name}@example.com", role, paper_id))
-  anonymous().send(Server.reset.set_password(mailed_code(name, since), "a-password"))
+  accept(mailed_code(name, since))
   (signed_in(name), id_of(admin, name))
+}
+
+// Accepts the invitation whose link has this code.
+pub fn accept(code: Str) {
+  anonymous().send(Server.reset.set_password(code, "a-password"))
 }
 
 pub fn id_of(staff: TestClient, name: Str) -> Text {

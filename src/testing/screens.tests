@@ -19,3 +19,9 @@ pub fn sign_in_by_form(tab: BrowserTab, name: Str, password: Str) {
   tab.type("Password", password)
   tab.click("Sign in")
 }
+
+pub fn choose_on(tab: BrowserTab, day: Int, typed: Str) {
+  tab.click("Choose for Mar {day}, 2027")
+  tab.type("Puzzle number", typed)
+  tab.click("Choose it")
+}

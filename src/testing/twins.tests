@@ -17,7 +17,7 @@ import ../replacements { Swap, Target }
 import ../runs
 import ../stock
 import ./accounts { invited, signed_in }
-import ./dates { march }
+import ./dates { date_of, march }
 import ./model { Change, Day, Model, Proposal, Puzzle, Replacement, Scope, Territory }
 import ./office { add_kind, add_paper, add_puzzles, set_regions }
 import ./screens { calendar_of, to_check_on }
@@ -354,8 +354,4 @@ fn slot_of(day: Day) -> Slot { Slot { date: date_of(day.date), difficulty: day.d
 
 fn dated(choices: Map<Int, Int>) -> Choices {
   Map.of(choices.keys(), day => (date_of(day), choices[day]))
-}
-
-fn date_of(day: Int) -> Date {
-  march(1).plus_days(day) else panic("that's off the calendar")
 }
