@@ -83,7 +83,7 @@ test "a date leaves the list when it has passed in Tokyo, or its reasons have go
   })
 }
 
-test "a paper's readers include a region that it dropped while it had the puzzle"
+test "a paper's readers include a region that it left while it had the puzzle"
     with scenarios, test_tabs {
   play(() => {
     Office { editor, sudoku, post, times, .. } = stocked_office()

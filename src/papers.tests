@@ -29,31 +29,6 @@ test "a paper needs a name of its own, and regions from the list" with scenarios
   })
 }
 
-test "a region abroad is added once, and stays while a paper lists it" with scenarios {
-  play(() => {
-    editor = signed_in("admin")
-    editor.send(Server.regions.add(" Hawaii "))
-    for name in ["HAWAII", "tokyo"] {
-      expect editor.send(Server.regions.add(name)) fails e
-        and e.message.contains("already a region")
-    }
-
-    pacific = add_paper(editor, "Pacific", ["Hawaii"])
-    expect editor.send(Server.regions.remove("hawaii")) fails e
-      and e.message == "Hawaii can't be removed while Pacific lists it."
-    set_regions(editor, pacific, ["Okinawa"])
-    editor.send(Server.regions.remove("Hawaii"))
-    expect editor.send(Server.regions.list()).size == 47
-  })
-}
-
-test "Tokyo can't be added again under its Japanese name" with scenarios {
-  play(() => {
-    expect signed_in("admin").send(Server.regions.add("東京都")) fails e
-      and e.message == "Tokyo is already a region."
-  })
-}
-
 // ## Through the page
 
 test "an editor picks a paper's regions on the map, or by typing" with scenarios, test_tabs {

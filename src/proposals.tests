@@ -7,24 +7,8 @@ import ./main { play }
 import ./orders
 import ./testing/accounts { invited }
 import ./testing/dates { daily }
-import ./testing/office { Office, add_kind, add_puzzles, open_office, set_regions, stocked_office }
+import ./testing/office { Office, add_kind, add_puzzles, open_office, stocked_office }
 import ./testing/screens { calendar_of, lines_of }
-
-test "a puzzle is reused where no readers are shared, and nowhere else" with scenarios {
-  play(() => {
-    Office { editor, sudoku, post, news, times } = open_office()
-
-    // Each now has a region that the other lacks.
-    set_regions(editor, news.id, ["Ibaraki", "Chiba"])
-    add_puzzles(editor, "1", add_kind(editor, "Kakuro"), :easy)
-    add_puzzles(editor, "21-22", sudoku, :easy)
-    expect post.supply(editor, sudoku, daily(8, [:easy, :easy])) == [21, 22]
-    add_puzzles(editor, "11-13", sudoku, :easy)
-    expect times.supply(editor, sudoku, daily(8, [:easy, :easy, :easy])) == [21, 22, 11]
-    expect news.supply(editor, sudoku, daily(8, [:easy, :easy])) == [11, 12]
-    expect post.supply(editor, sudoku, daily(15, [:easy, :easy])) == [13, none]
-  })
-}
 
 test "an unfilled date is filled later, unless it has passed, and the others stay" with scenarios {
   play(() => {
@@ -58,22 +42,6 @@ test "a puzzle that has gone out can only be retired, and is then not proposed" 
 
     editor.send(Server.catalog.set_retired(1, true))
     expect times.supply(editor, sudoku, daily(8, [:easy])) == [2] and post.numbers(1) == [1]
-  })
-}
-
-test "a paper can't take a region where its puzzles have run, but can be moving into it"
-    with scenarios {
-  play(() => {
-    Office { editor, sudoku, post, times, .. } = open_office()
-    add_puzzles(editor, "1-4", sudoku, :easy)
-    expect post.supply(editor, sudoku, daily(8, [:easy, :easy])) == [1, 2]
-    expect times.supply(editor, sudoku, daily(8, [:easy])) == [1]
-    expect set_regions(editor, times.id, ["Osaka", "Tokyo"]) fails e
-      and e.message.starts_with("No. 1 has gone to both this paper and Post,")
-
-    set_regions(editor, times.id, ["Osaka"], moving_into: ["Tokyo"])
-    expect times.supply(editor, sudoku, daily(9, [:easy])) == [3]
-    expect post.supply(editor, sudoku, daily(10, [:easy])) == [4]
   })
 }
 

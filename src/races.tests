@@ -127,7 +127,7 @@ test "a choice that's retired as it's confirmed is saved as it was shown, or not
 
 const leaving_chiba = Change.move(1, Territory { regions: ["Tokyo"] })
 
-test "a paper's puzzles stay out of a region that it's dropping at that moment" with scenarios {
+test "a paper's puzzles stay out of a region that it's leaving at that moment" with scenarios {
   play(() => {
     var twins = contested_desk()
     (for_leaver, for_chiba) = (confirming(twins, 1), confirming(twins, 2))
@@ -141,7 +141,7 @@ test "a paper's puzzles stay out of a region that it's dropping at that moment" 
   })
 }
 
-test "a run that's confirmed as its paper drops a region counts there only if it came first" (
+test "a run that's confirmed as its paper leaves a region counts there only if it came first" (
   seed: u64,
 ) with scenarios {
   set_time_limit(5m)

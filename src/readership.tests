@@ -1,4 +1,4 @@
-// What becomes of a paper's puzzles when it drops a region, or gets them while moving into one.
+// What a paper's regions mean for its puzzles, as it lists them, leaves them and moves into them.
 import test_tabs
 import server/scenarios { kill, start, wait }
 import ../share/ordering { Difficulty }
@@ -8,12 +8,47 @@ import ./dates_to_check
 import ./desk
 import ./main { play }
 import ./papers
-import ./regions
 import ./testing/dates { daily, march }
-import ./testing/office { Office, newsroom, set_regions, stocked_office }
+import ./testing/office {
+  Office, add_kind, add_puzzles, newsroom, open_office, set_regions, stocked_office,
+}
 import ./testing/screens { calendar_of, lines_of, to_check_on }
 
-test "a dropped region isn't sent the paper's puzzles, and can be listed again"
+test "a puzzle is reused where no readers are shared, and nowhere else" with scenarios {
+  play(() => {
+    Office { editor, sudoku, post, news, times } = open_office()
+
+    // The Post and the News now each have a region that the other lacks.
+    set_regions(editor, news.id, ["Ibaraki", "Chiba"])
+    add_puzzles(editor, "1", add_kind(editor, "Kakuro"), :easy)
+    add_puzzles(editor, "21-22", sudoku, :easy)
+    expect post.supply(editor, sudoku, daily(8, [:easy, :easy])) == [21, 22]
+    add_puzzles(editor, "11-13", sudoku, :easy)
+    expect times.supply(editor, sudoku, daily(8, [:easy, :easy, :easy])) == [21, 22, 11]
+    expect news.supply(editor, sudoku, daily(8, [:easy, :easy])) == [11, 12]
+    expect post.supply(editor, sudoku, daily(15, [:easy, :easy])) == [13, none]
+  })
+}
+
+test "a paper can't take a region where its puzzles have run, but can be moving into it"
+    with scenarios {
+  play(() => {
+    Office { editor, sudoku, post, times, .. } = open_office()
+    add_puzzles(editor, "1-4", sudoku, :easy)
+    expect post.supply(editor, sudoku, daily(8, [:easy, :easy])) == [1, 2]
+    expect times.supply(editor, sudoku, daily(8, [:easy])) == [1]
+    expect set_regions(editor, times.id, ["Osaka", "Tokyo"]) fails e
+      and e.message.starts_with("No. 1 has gone to both this paper and Post,")
+
+    set_regions(editor, times.id, ["Osaka"], moving_into: ["Tokyo"])
+    expect times.supply(editor, sudoku, daily(9, [:easy])) == [3]
+    expect post.supply(editor, sudoku, daily(10, [:easy])) == [4]
+  })
+}
+
+// ## Leaving a region
+
+test "a region that a paper has left isn't sent its puzzles, and can be listed again"
     with scenarios, test_tabs {
   play(() => {
     Office { editor, sudoku, post, news, times } = stocked_office()
@@ -38,7 +73,7 @@ test "a dropped region isn't sent the paper's puzzles, and can be listed again"
   })
 }
 
-test "puzzles that a paper gets after dropping a region don't count there" with scenarios {
+test "puzzles that a paper gets after leaving a region don't count there" with scenarios {
   play(() => {
     Office { editor, sudoku, post, news, .. } = stocked_office()
     expect post.supply(editor, sudoku, daily(15, [:easy])) == [1]
@@ -88,7 +123,8 @@ test "the queue and the stock go by the regions that a paper has left" with scen
   })
 }
 
-test "a puzzle whose date has passed counts too, and each drop adds to the last" with scenarios {
+test "a puzzle whose date has passed counts too, and each region that's left adds to the last"
+    with scenarios {
   play(() => {
     Office { editor, sudoku, post, news, times } = stocked_office()
     expect post.supply(editor, sudoku, daily(1, [:easy])) == [1]
@@ -98,23 +134,6 @@ test "a puzzle whose date has passed counts too, and each drop adds to the last"
     for room in [copy news, copy times] {
       expect room.supply(editor, sudoku, daily(15, [:easy])) == [2]
     }
-  })
-}
-
-test "a region abroad stays while a puzzle counts as having gone there" with scenarios {
-  play(() => {
-    Office { editor, sudoku, post, times, .. } = stocked_office()
-    for name in ["Hawaii", "Guam"] { editor.send(Server.regions.add(name)) }
-    set_regions(editor, post.id, ["Tokyo", "Chiba", "Hawaii"])
-    expect post.supply(editor, sudoku, daily(15, [:easy])) == [1]
-    set_regions(editor, post.id, ["Tokyo", "Chiba"])
-    set_regions(editor, times.id, ["Osaka", "Guam"])
-    set_regions(editor, times.id, ["Osaka"])
-
-    expect editor.send(Server.regions.remove("Hawaii")) fails e
-      and e.message == "Hawaii can't be removed, since No. 1 has gone there."
-    editor.send(Server.regions.remove("Guam"))
-    expect editor.send(Server.regions.list())[47..] == ["Hawaii"]
   })
 }
 
@@ -203,25 +222,6 @@ test "a replacement counts where its paper is moving, and so does a puzzle that'
     expect times.supply(editor, sudoku, daily(20, [:easy])) == [1]
     editor.send(times.replacing(editor, 1, [20]))
     expect times.numbers(1) == [4]
-  })
-}
-
-test "a region abroad stays once a puzzle has gone to a paper that was moving into it"
-    with scenarios {
-  play(() => {
-    Office { editor, sudoku, post, .. } = stocked_office()
-    for name in ["Hawaii", "Guam"] { editor.send(Server.regions.add(name)) }
-    set_regions(editor, post.id, ["Tokyo"], moving_into: ["Hawaii"])
-    expect post.supply(editor, sudoku, daily(15, [:easy])) == [1]
-
-    // This move is called off before anything is confirmed.
-    set_regions(editor, post.id, ["Tokyo"], moving_into: ["Guam"])
-    _ = post.order(sudoku, daily(16, [:easy]))
-    set_regions(editor, post.id, ["Tokyo"])
-
-    editor.send(Server.regions.remove("Guam"))
-    expect editor.send(Server.regions.remove("Hawaii")) fails e
-      and e.message == "Hawaii can't be removed, since No. 1 has gone there."
   })
 }
 

@@ -1,9 +1,13 @@
-// The proofs take two different names for two different regions, so no place may get a second one.
+// The list of regions. The proofs take two names for two regions, so no place may get a second one.
+// What a paper's regions mean for its puzzles is in readership.tests.
 import server/scenarios
 import ../share/prefectures { all_of_japan }
 import ./main { play }
 import ./testing/accounts { signed_in }
-import ./testing/office { Office, set_regions, stocked_office }
+import ./testing/dates { daily }
+import ./testing/office { Office, add_paper, set_regions, stocked_office }
+
+// ## Adding a region
 
 // In the order of their official codes, as the list of regions is.
 const in_japanese = """
@@ -29,6 +33,13 @@ fn retyped(name: Str) -> List<Text> {
     name.replace(" ", "-"),
     "{name}.",
   ]
+}
+
+test "Tokyo can't be added again under its Japanese name" with scenarios {
+  play(() => {
+    expect signed_in("admin").send(Server.regions.add("東京都")) fails e
+      and e.message == "Tokyo is already a region."
+  })
 }
 
 test "no prefecture can be added again, in English or in Japanese" with scenarios {
@@ -77,6 +88,26 @@ test "different places abroad can each be added, but only once" with scenarios {
   })
 }
 
+// ## Removing one
+
+test "a region abroad is added once, and stays while a paper lists it" with scenarios {
+  play(() => {
+    editor = signed_in("admin")
+    editor.send(Server.regions.add(" Hawaii "))
+    for name in ["HAWAII", "tokyo"] {
+      expect editor.send(Server.regions.add(name)) fails e
+        and e.message.contains("already a region")
+    }
+
+    pacific = add_paper(editor, "Pacific", ["Hawaii"])
+    expect editor.send(Server.regions.remove("hawaii")) fails e
+      and e.message == "Hawaii can't be removed while Pacific lists it."
+    set_regions(editor, pacific, ["Okinawa"])
+    editor.send(Server.regions.remove("Hawaii"))
+    expect editor.send(Server.regions.list()).size == 47
+  })
+}
+
 test "a region abroad stays while a paper is moving into it" with scenarios {
   play(() => {
     Office { editor, times, .. } = stocked_office()
@@ -87,5 +118,41 @@ test "a region abroad stays while a paper is moving into it" with scenarios {
     set_regions(editor, times.id, ["Osaka"])
     editor.send(Server.regions.remove("Hawaii"))
     expect editor.send(Server.regions.list()) == all_of_japan()
+  })
+}
+
+test "a region abroad stays while a puzzle counts as having gone there" with scenarios {
+  play(() => {
+    Office { editor, sudoku, post, times, .. } = stocked_office()
+    for name in ["Hawaii", "Guam"] { editor.send(Server.regions.add(name)) }
+    set_regions(editor, post.id, ["Tokyo", "Chiba", "Hawaii"])
+    expect post.supply(editor, sudoku, daily(15, [:easy])) == [1]
+    set_regions(editor, post.id, ["Tokyo", "Chiba"])
+    set_regions(editor, times.id, ["Osaka", "Guam"])
+    set_regions(editor, times.id, ["Osaka"])
+
+    expect editor.send(Server.regions.remove("Hawaii")) fails e
+      and e.message == "Hawaii can't be removed, since No. 1 has gone there."
+    editor.send(Server.regions.remove("Guam"))
+    expect editor.send(Server.regions.list())[47..] == ["Hawaii"]
+  })
+}
+
+test "a region abroad stays once a puzzle has gone to a paper that was moving into it"
+    with scenarios {
+  play(() => {
+    Office { editor, sudoku, post, .. } = stocked_office()
+    for name in ["Hawaii", "Guam"] { editor.send(Server.regions.add(name)) }
+    set_regions(editor, post.id, ["Tokyo"], moving_into: ["Hawaii"])
+    expect post.supply(editor, sudoku, daily(15, [:easy])) == [1]
+
+    // This move is called off before anything is confirmed.
+    set_regions(editor, post.id, ["Tokyo"], moving_into: ["Guam"])
+    _ = post.order(sudoku, daily(16, [:easy]))
+    set_regions(editor, post.id, ["Tokyo"])
+
+    editor.send(Server.regions.remove("Guam"))
+    expect editor.send(Server.regions.remove("Hawaii")) fails e
+      and e.message == "Hawaii can't be removed, since No. 1 has gone there."
   })
 }

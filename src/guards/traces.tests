@@ -1,4 +1,4 @@
-test "a dropped region counts for each puzzle that the paper has, and for no other" {
+test "a region that a paper leaves counts for each puzzle that it has, and for no other" {
   expect broken_by(:editor, db => set_regions(edit db, "bay", ["Ibaraki"])) == ""
   expect broken_by(:editor, db => set_regions(edit db, "post", ["Tokyo"], moving_into: ["Chiba"]))
     .contains("counts for each")

@@ -2,6 +2,7 @@
 import random
 import test_tabs
 import server/scenarios { wait }
+import ../share/ordering { Difficulty }
 import ./main { play }
 import ./testing/accounts { signed_in }
 import ./testing/model { Day, Proposal, Puzzle, Replacement, Run, Territory }
@@ -23,7 +24,7 @@ type Step =
   | move
   | move_into
   | end_moves
-  | withdraw
+  | leave_regions
   | pick
   | recall
   | pass_over_replacement
@@ -119,7 +120,7 @@ fn Shift.perform(edit self, step: Step) {
       territory = Territory { regions: @twins.model.papers[paper].regions }
       @twins.apply(:move(paper, territory))
     }
-    :withdraw => {
+    :leave_regions => {
       // The paper keeps one region, and half the time is put down as moving back into the rest.
       paper = @dice.below(4)
       listed = copy @twins.model.papers[paper].regions
@@ -248,7 +249,7 @@ test "the desk agrees with the model through a busy week" (seed: u64) with scena
   day: List<Step> = [
     :supply, :order, :order, :review, :pass_over, :confirm, :review, :retire, :move_into, :supply,
     :confirm, :catalog, :catalog, :restore, :review, :confirm, :review, :cancel, :move, :confirm,
-    :decline, :withdraw, :review, :sleep, :confirm,
+    :decline, :leave_regions, :review, :sleep, :confirm,
   ]
 
   check_against_model(List.filled_by(5 * day.size, i => day[i % day.size]), seed)
