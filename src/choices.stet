@@ -148,6 +148,8 @@ export query vet(
   if found.is_retired { fail refusal("No. {puzzle} is retired.") }
   key = (puzzle, copy paper_id)
   if db.placements.has(key) { fail refusal("No. {puzzle} has already gone to this paper.") }
+
+  // The first test is for rows that no change could have saved, as `is_new_to_readers` explains.
   if has_trace_among(db, key, readership.reach_of(db, paper_id))
       or not readership.is_kept_apart_counting_moves(db, key) {
     fail refusal("No. {puzzle} has gone to another paper with the same readers.")

@@ -149,7 +149,7 @@ fn deletes_no_paper_or_kind(before: State, after: State) -> Bool {
 }
 
 // Looks inside any paper's row. A claim in main.stet says that only the rules get here.
-pub fn opened<T: Copy + Owned>(stored: Private<T>?) -> T? {
+fn opened<T: Copy + Owned>(stored: Private<T>?) -> T? {
   row = try stored
   copy try row.read(private_rows.read_as(row.owner))
 }
