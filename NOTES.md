@@ -99,8 +99,8 @@ Proposals:
 - Dates that aren't chosen for are filled in order. Each gets the eligible puzzle that the most
   papers have had, and of those the lowest number. A paper has had a puzzle from when it's
   confirmed, even if that date hasn't come yet.
-- Neither a proposal nor a choice reserves anything. So the queue, the stock, replacements, other
-  runs and other editors take no account of one.
+- Neither a proposal nor a choice reserves anything. The queue, the stock, replacements, other runs
+  and other editors take no account of a choice.
 - The editor can pass over a proposed puzzle for the next best, even if that's a fresh one. A run's
   page and its replacements share what's passed over.
 - An unfilled date says "Passed over" if a puzzle that was passed over is eligible for it, and
@@ -146,15 +146,14 @@ Dates to check:
 
 Changing a confirmed run:
 
-- Only its dates after today can be replaced or dropped, and only one with a puzzle can be replaced.
-- A replacement is proposed, passed over and confirmed by the rules above. A date that has none is
-  marked first, and then becomes unfilled. A picked date that can no longer be replaced is left out
-  of the proposal, so one that still has it is refused.
+- Only a date with a puzzle can be replaced. Its replacement is proposed, passed over and confirmed
+  by the rules above. A date that has none is marked first, and then becomes unfilled. A picked date
+  that can no longer be replaced is left out of the proposal, so one that still has it is refused.
 - A retired puzzle's page replaces it on all its dates after today, in every paper, with one
   confirmation. They're filled nearest first, with ties as in the queue, and each counts those
   before it as confirmed. A puzzle that's passed over there is passed over for all of them.
-- A drop is asked about first, and if any of its dates can't be dropped, none is. "All from" a date
-  leaves out those that are already dropped, and is refused if it takes in today or an earlier date.
+- A drop is asked about first. "All from" a date leaves out those that are already dropped, and is
+  refused if it takes in today or an earlier date.
 - A dropped date stays on its run and the schedule, marked "Dropped". It isn't unfilled, and isn't
   in the queue, the forecast or "Dates to check".
 - A puzzle's page marks the date that it was withdrawn from.

@@ -30,7 +30,7 @@ Within a few seconds, Ann's window shows these numbers. The last Sunday is unfil
 ## How the same readers can still get a puzzle twice
 - Two regions overlap, as Hawaii and the United States do. The desk takes two names for two places.
 - A paper begins moving into the region of another that has some of the same puzzles. Both keep them, and those dates are listed for the editor to check.
-- A paper prints a puzzle during a move, but it was confirmed before the move began. "Moving into" only counts for good for the puzzles that are confirmed meanwhile, so if the move is called off, that one can go to the region again.
+- A paper prints a puzzle during a move, but it was confirmed before the move began. "Moving into" only counts for good for the puzzles that are confirmed during the move, and not before or after it. So if the paper never comes to list the region, that puzzle can go there again once the move is over.
 - The desk's records don't go back far enough. Earlier releases' data opens, but nothing is guessed about regions that a paper left, or puzzles that it got during a move, before the desk kept each of those records. That's so even if the paper is still moving.
 
 ## What's proved
@@ -40,23 +40,24 @@ These hold for every change that the server saves:
 - Two papers that list the same region never have the same puzzle, and a paper gets a puzzle for just one date.
 - A puzzle never goes out to a region that another paper left while it had that puzzle, or was moving into when it got it.
 - A puzzle only goes out if it's eligible, and only to a confirmed run's date that isn't dropped. It's never forgotten, relabeled or deleted after that.
-- Only a date after today is replaced or dropped, and an editor who does that leaves the paper a notice. A dropped date stays dropped.
-- A run is confirmed, declined or canceled just once, and what it ordered never changes.
+- Only a date after today is replaced or dropped, and an editor who does that leaves the paper a notice, which is never removed or reworded. A dropped date stays dropped.
+- A run is confirmed, declined or canceled just once, and what it ordered never changes. A paper or a kind is never deleted.
 - Only an editor changes the catalog, the kinds, the regions or the papers, or confirms or declines a run. A client only orders, cancels and drops for their own paper.
 
 These hold for the desk's main calls:
 - An order that's accepted is saved as it was sent, and a client is sent each of its dates with the puzzle that's saved for it.
-- A run's proposal has every date that still needs a puzzle. A date gets the editor's choice if it can have that. Any other date, and any replacement, gets a fresh puzzle only if no eligible used one is left, and is unfilled only if none is left at all. A puzzle that's passed over doesn't count as left.
+- A run's proposal has every date that still needs a puzzle. A date gets the editor's choice if it can have that. Any other date, and any replacement, gets a fresh puzzle only if no eligible used one is left, and is unfilled only if none is left at all. A puzzle isn't left if it's passed over, or the proposal has given it to the same readers.
 - Confirming a proposal, of a run or of replacements, succeeds just when it's unchanged and has a date. It then saves exactly those puzzles.
 - A drop is accepted or refused whole, and withdraws just its own dates' puzzles.
 - A client is sent just their paper's open notices, and ticking off closes just the ones that it names.
 - "Dates to check" has just the runs that have a date to check, and each such date comes with just its own reasons.
+- A region abroad can't be removed once a paper has left it with a puzzle, or got one while moving in. Inviting a client takes nobody off their paper, unless another was picked.
 - Nothing that a client's eleven calls at the desk return depends on the catalog, or on another paper's runs, puzzles or notices. That doesn't cover how long a reply takes, or other papers' names, regions and people. Papers also draw on one stock, so a gap in a client's own numbers can hint that another paper has had a puzzle.
 
 The server also refuses any change that gives a date two puzzles, or in which a client sets someone else's name. Those two are checked on every change, and not proved for every one. Data that another release saved is only checked for a puzzle that two papers have had in the same region.
 
 ## What's only tested
-Everything else is only tested. That includes:
+Take anything else as only tested. That includes:
 - the whole page, and all of the mail;
 - that regions, puzzles and people are saved as they were entered, and that a place can't be added under a second name;
 - that the editors' calls, which show every paper's orders, refuse a client;
